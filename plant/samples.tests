@@ -1,0 +1,13 @@
+// Pasta for the tests of this folder.
+
+import ./pasta { Grams, Lot, Pasta, Product, Time }
+
+pub const penne = Pasta { product: Product { shape: 1, recipe: 0 }, has_egg: false, dry_yield: 800 }
+pub const fusilli = Pasta { ..penne, product: Product { shape: 2, recipe: 0 } }
+pub const spelt_penne = Pasta { ..penne, product: Product { shape: 1, recipe: 2 } }
+pub const egg_penne = Pasta { ..penne, product: Product { shape: 1, recipe: 1 }, has_egg: true }
+pub const egg_fusilli = Pasta { ..egg_penne, product: Product { shape: 2, recipe: 1 } }
+
+pub fn lot_of(pasta: Pasta, dry: Grams, due: Time = 100) -> Lot {
+  Lot { line: 0, pasta, due, dry, moisture: dry / 4 }
+}

@@ -1,0 +1,150 @@
+// One silo, and the lots in the dryers that it has promised room to. Only this module can change a
+// silo, so its claims hold whatever the planner decides.
+
+import ./books { Books, weight_of }
+import ./pasta { Grams, Lot, Pasta, Time, Total }
+
+pub type Silo {
+  pub readonly capacity: Grams,
+  // What it holds or is waiting for. An empty silo keeps this until it's given to other pasta.
+  pub readonly pasta: Pasta? = none,
+  // The last reading, plus what has landed since.
+  pub readonly level: Total = 0,
+  pub readonly incoming: List<Lot> = [],
+  // The dry weight of the incoming lots.
+  pub readonly booked: Total = 0,
+  // Egg pasta has been sent here since the last cleaning.
+  pub readonly has_egg: Bool = false,
+  // Nothing goes in, and nothing is packed, until it has been cleaned.
+  pub readonly awaits_cleaning: Bool = false,
+  pub readonly is_working: Bool = true,
+  // What became of the lots that have landed here.
+  pub readonly books: Books = Books {},
+  // The books as they stood when this pasta first landed. It's none until then.
+  opening_books: Books? = none,
+}
+  claim @booked == @incoming.sum(lot => lot.dry)
+  claim @books.drying == 0 and @books.stored <= @level
+  claim if @opening_books is some(opening) {
+    opening.packed <= @books.packed and opening.scrapped <= @books.scrapped
+  }
+  // **No mixing.** It takes one kind of pasta, which changes only while it's empty. Only a reading
+  // can show that it has emptied.
+  claim every lot in @incoming { @pasta == lot.pasta }
+  claim every method {
+    if @pasta != old @pasta { old @level == 0 and @level == 0 }
+  }
+  claim every method except [read_level] { @level >= old @level }
+  // **No egg in plain pasta.** Egg marks the silo until it's cleaned, and keeps plain pasta out.
+  claim every lot in @incoming { lot.pasta.has_egg == @has_egg and not lot.is_tainted }
+  claim if @has_egg { @pasta is some(pasta) and pasta.has_egg }
+  claim every method except [clean] {
+    if old @has_egg { @has_egg }
+  }
+  claim every method except [clean] {
+    if old @awaits_cleaning { @awaits_cleaning }
+  }
+
+// All the pressed weight that this silo accounts for.
+pub spec fn Silo.weight(self) -> Int { weight_of(@incoming) + @books.total() }
+
+pub fn Silo.new(capacity: Grams) -> Silo {
+  claim result.weight() == 0
+
+  Silo { capacity }
+}
+
+pub fn Silo.is_usable(self) -> Bool { @is_working and not @awaits_cleaning }
+
+// Whether it's empty, with nothing on its way.
+pub fn Silo.is_vacant(self) -> Bool { @level == 0 and @incoming.is_empty() }
+
+// Whether it could be given over to this pasta now.
+pub fn Silo.can_switch_to(self, pasta: Pasta) -> Bool {
+  @is_usable() and @is_vacant() and (pasta.has_egg or not @has_egg)
+}
+
+// How much more of this pasta it could take if no packer ever emptied it.
+pub fn Silo.room_for(self, pasta: Pasta) -> Grams {
+  if @is_usable() and @pasta == pasta { max(@capacity - @level - @booked, 0) } else { 0 }
+}
+
+pub fn Silo.switch_to(edit self, pasta: Pasta) {
+  require @can_switch_to(pasta)
+  claim @weight() == (old self).weight()
+
+  if @pasta != pasta { (@pasta, @opening_books) = (pasta, none) }
+}
+
+// Promises room to a lot that's still drying.
+pub fn Silo.book(edit self, lot: Lot) {
+  require @pasta == lot.pasta and not lot.is_tainted and lot.dry <= @room_for(lot.pasta)
+  claim @weight() == (old self).weight() + lot.weight()
+
+  @incoming.push(lot)
+  @booked += lot.dry
+
+  // This doesn't wait for the lot to land, since its first pieces may come early.
+  if lot.pasta.has_egg { @has_egg = true }
+}
+
+// Gives up the lots that are due in a span of time, for the caller to account for.
+pub fn Silo.recall(edit self, from: Int, to: Int) -> List<Lot> {
+  claim @weight() + weight_of(result) == (old self).weight()
+
+  lots = @incoming.filter(lot => from <= lot.due <= to)
+  @incoming.retain(lot => not from <= lot.due <= to)
+  @booked -= lots.sum(lot => lot.dry)
+  lots
+}
+
+// Takes in the lots that have come out of their dryers.
+pub fn Silo.land(edit self, now: Time) {
+  claim @weight() == (old self).weight()
+  claim @books.scrapped == old @books.scrapped
+
+  lots = @recall(0, now)
+  if lots.is_empty() { return }
+
+  if @opening_books is none { @opening_books = @books }
+  dry = lots.sum(lot => lot.dry)
+  @level += dry
+  @books.stored += dry
+  @books.moisture_lost += lots.sum(lot => lot.moisture)
+}
+
+// Takes a reading as the truth. `was_packing` says whether a packer has been on the silo since the
+// last one. A lot that's due by `soon` may have begun to land.
+pub fn Silo.read_level(edit self, level: Grams, was_packing: Bool, soon: Time) {
+  claim @weight() == (old self).weight()
+  claim @level == level
+
+  // Nobody knows what unexplained pasta is, so it can't be packed or added to.
+  is_explained = @level > 0 or @opening_books is not none or @incoming.any(lot => lot.due <= soon)
+  if level > 0 and not is_explained { @awaits_cleaning = true }
+
+  @level = level
+  if level < @books.stored {
+    fall = @books.stored - level
+    @books.stored = level
+    if was_packing { @books.packed += fall } else { @books.scrapped += fall }
+  } else if @opening_books is some(opening) {
+    // Earlier readings were too low. Without this, a sensor's noise would add up in the books.
+    rise = level - @books.stored
+    unscrapped = min(rise, @books.scrapped - opening.scrapped)
+    unpacked = min(rise - unscrapped, @books.packed - opening.packed)
+    @books.scrapped -= unscrapped
+    @books.packed -= unpacked
+    @books.stored += unscrapped + unpacked
+  }
+}
+
+pub fn Silo.set_working(edit self, is_working: Bool) { @is_working = is_working }
+
+pub fn Silo.order_cleaning(edit self) { @awaits_cleaning = true }
+
+pub fn Silo.clean(edit self) {
+  require @is_vacant()
+
+  (@has_egg, @awaits_cleaning, @opening_books) = (false, false, none)
+}

@@ -98,6 +98,27 @@ pub fn Silo.recall(edit self, from: Int, to: Int) -> List<Lot> {
   lots
 }
 
+// Whether it can take in all that it has promised room to.
+pub fn Silo.can_keep_promises(self) -> Bool {
+  @incoming.is_empty() or (@is_usable() and @level + @booked <= @capacity)
+}
+
+// Gives up its latest bookings until it can keep the rest, after a breakdown or a high reading.
+pub fn Silo.shed(edit self) -> List<Lot> {
+  claim @weight() + weight_of(result) == (old self).weight()
+  claim @can_keep_promises()
+  claim if (old self).can_keep_promises() { result.is_empty() and identical(self, old self) }
+
+  var lots = List<Lot>()
+  while not @can_keep_promises() {
+    lot = @incoming.pop() else panic("a silo with no bookings can keep them")
+    @booked -= lot.dry
+    lots.push(lot)
+  }
+
+  lots
+}
+
 // Takes in the lots that have come out of their dryers.
 pub fn Silo.land(edit self, now: Time) {
   claim @weight() == (old self).weight()

@@ -1,1 +1,179 @@
 // Routes pasta from dryers into silos and on to packing machines, for a supervisor program in C.
+// Weights are in grams, rates in grams an hour, and times in seconds on a clock that never jumps.
+
+import ./plant/books { Books, weight_of }
+import ./plant/line { Line }
+import ./plant/orders { Arrival, Orders, arrivals }
+import ./plant/pasta { Lot, Pasta, Product, Time, Total }
+import ./plant/reports { Machine, Refusal, Report }
+import ./plant/routing { route, weight_in }
+import ./plant/setup { BadSetup, Setup, is_grams }
+import ./plant/silo { Silo }
+
+pub type Plant {
+  setup: Setup,
+  lines: List<Line>,
+  silos: List<Silo>,
+  // The lots in the dryers that have no silo.
+  unrouted: List<Lot> = [],
+  // What became of the lots that came out with no silo.
+  spilled: Books = Books {},
+  pressed: Total = 0,
+  now: Time = 0,
+}
+  // **Nothing goes missing.**
+  claim @pressed == weight_in(@silos) + weight_of(@unrouted) + @spilled.total()
+
+// Starts with a plant that's empty, clean and in working order.
+export fn Plant.new(setup: Setup) -> Plant fails BadSetup {
+  claim if succeeds { result.pressed == 0 }
+
+  if setup.fault() is some(fault) { fail fault }
+
+  Plant {
+    setup,
+    lines: setup.lines.map(line => Line.new(line.drying_time, line.slowest_rate)),
+    silos: setup.silo_capacities.map(capacity => Silo.new(capacity)),
+  }
+}
+
+// Records something that has happened in the plant.
+export fn Plant.report(edit self, now: Int, report: Report) fails Refusal {
+  // **A bad report does no harm.**
+  claim fails == ((old self).refusal(now, report) is not none)
+  claim if fails { identical(self, old self) }
+
+  // **Nothing goes missing.**
+  claim if succeeds {
+    @pressed == old @pressed + if report is :pressed(it) { it.grams } else { 0 }
+  }
+
+  if @refusal(now, report) is some(refusal) { fail refusal }
+  @advance(now)
+
+  match report {
+    :pressed(pressed) => {
+      if pressed.grams == 0 { return }
+      pasta = @pasta_of(pressed.product)
+      @unrouted.push(@lines[pressed.line].press(pressed.line, pasta, pressed.grams, now))
+      @pressed += pressed.grams
+    }
+    :level(level) => {
+      @silos[level.silo].read_level(level.grams, was_packing: false, soon: now + @setup.period)
+    }
+    :broke_down(machine) => @set_working(machine, false)
+    :repaired(machine) => @set_working(machine, true)
+    :cleaned(:line(line)) => @lines[line].clean(now)
+    :cleaned(:silo(silo)) => @silos[silo].clean()
+  }
+}
+
+// Decides what the plant does next. Call it at least once in each period, after reporting all that
+// has been pressed. Orders change only here, and the library takes it that they're followed.
+export fn Plant.plan(edit self, now: Int) -> Orders fails Refusal {
+  claim fails == not (old self).is_valid_time(now)
+  claim if fails { identical(self, old self) }
+  claim @pressed == old @pressed
+
+  if not @is_valid_time(now) { fail :bad_time }
+  @advance(now)
+  route(edit @silos, edit @unrouted, clearing: none)
+
+  expires_at = now + @setup.period
+  Orders {
+    expires_at,
+    arrivals: arrivals(@silos, @unrouted, lot => lot.due <= expires_at),
+    grams_at_risk: @unrouted.sum(lot => if lot.is_tainted { 0 } else { lot.dry }),
+  }
+}
+
+// Everything that's in a line's dryer, earliest first, with where the last plan sends it.
+export fn Plant.dryer_contents(self, line: Int) -> List<Arrival> fails Refusal {
+  if not @has(:line(line)) { fail :unknown_machine }
+  arrivals(@silos, @unrouted, lot => lot.line == line)
+}
+
+// All that has been reported pressed.
+export fn Plant.total_pressed(self) -> Int { @pressed }
+
+// Where that pasta was at the time of the last report or plan.
+export fn Plant.books(self) -> Books {
+  // **Nothing goes missing.**
+  claim result.total() == @total_pressed()
+
+  var books = @spilled.plus(books_of_drying(@unrouted))
+  for at, silo in @silos {
+    invariant books.total() + weight_in(@silos[at..]) == @pressed
+
+    books = books.plus(silo.books).plus(books_of_drying(silo.incoming))
+  }
+
+  books
+}
+
+fn books_of_drying(lots: [Lot]) -> Books {
+  Books { drying: lots.sum(lot => lot.dry + lot.moisture) }
+}
+
+fn Plant.refusal(self, now: Int, report: Report) -> Refusal? {
+  if not @is_valid_time(now) { return :bad_time }
+
+  match report {
+    :pressed(pressed) => {
+      if not @has(:line(pressed.line)) { return :unknown_machine }
+      if not 0 <= pressed.product.recipe < @setup.recipes.size { return :unknown_recipe }
+      if not is_grams(pressed.grams) { return :out_of_range }
+    }
+    :level(level) => {
+      if not @has(:silo(level.silo)) { return :unknown_machine }
+      if not is_grams(level.grams) { return :out_of_range }
+    }
+    :broke_down(machine) | :repaired(machine) => if not @has(machine) { return :unknown_machine }
+    :cleaned(machine) => {
+      if not @has(machine) { return :unknown_machine }
+      if @is_in_use(machine, now) { return :in_use }
+    }
+  }
+
+  none
+}
+
+fn Plant.is_valid_time(self, now: Int) -> Bool { @now <= now <= 1 << 56 }
+
+fn Plant.has(self, machine: Machine) -> Bool {
+  match machine {
+    :line(line) => 0 <= line < @lines.size
+    :silo(silo) => 0 <= silo < @silos.size
+  }
+}
+
+fn Plant.is_in_use(self, machine: Machine, now: Time) -> Bool {
+  match machine {
+    :line(line) => not @lines[line].is_empty(now)
+    :silo(silo) => not @silos[silo].is_vacant()
+  }
+}
+
+fn Plant.pasta_of(self, product: Product) -> Pasta {
+  recipe = @setup.recipes[product.recipe]
+  Pasta { product, has_egg: recipe.has_egg, dry_yield: 1000 - recipe.moisture_per_kilo }
+}
+
+fn Plant.set_working(edit self, machine: Machine, is_working: Bool) {
+  match machine {
+    :line(line) => @lines[line].is_working = is_working
+    :silo(silo) => @silos[silo].set_working(is_working)
+  }
+}
+
+// Moves the lots that are due out of the dryers, to wherever the last plan sent them.
+fn Plant.advance(edit self, now: Time) {
+  if now == @now { return }
+  @now = now
+  for edit silo in @silos { silo.land(now) }
+
+  due = @unrouted.filter(lot => lot.due <= now)
+  @unrouted.retain(lot => not lot.due <= now)
+  @spilled.scrapped += due.sum(lot => lot.dry)
+  @spilled.moisture_lost += due.sum(lot => lot.moisture)
+}

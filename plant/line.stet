@@ -1,0 +1,45 @@
+// A press and its dryer. The lots in the dryer are kept by the silos that they're going to.
+
+import ./pasta { Grams, Lot, Pasta, Time }
+
+pub type Line {
+  pub readonly drying_time: Size,
+  pub readonly slowest_rate: Grams,
+  // Egg pasta has been pressed since the last cleaning.
+  pub readonly has_egg: Bool = false,
+  // When the last lot comes out of the dryer.
+  pub readonly empty_at: Time = 0,
+  pub is_working: Bool = true,
+}
+  // **No egg in plain pasta.**
+  claim every method except [clean] {
+    if old @has_egg { @has_egg }
+  }
+
+pub fn Line.new(drying_time: Size, slowest_rate: Grams) -> Line {
+  Line { drying_time, slowest_rate }
+}
+
+pub fn Line.would_taint(self, pasta: Pasta) -> Bool { @has_egg and not pasta.has_egg }
+
+// Records pasta that has gone into the dryer. It's too late to refuse it, so plain pasta that
+// followed egg is marked, and no silo will take it.
+pub fn Line.press(edit self, number: Size, pasta: Pasta, grams: Grams, now: Time) -> Lot {
+  claim result.weight() == grams and result.pasta == pasta
+  claim result.is_tainted == (old @has_egg and not pasta.has_egg)
+  claim if pasta.has_egg { @has_egg }
+
+  dry = pasta.dry_weight(grams)
+  is_tainted = @would_taint(pasta)
+  @empty_at = now + @drying_time
+  if pasta.has_egg { @has_egg = true }
+  Lot { line: number, pasta, due: @empty_at, dry, moisture: grams - dry, is_tainted }
+}
+
+pub fn Line.is_empty(self, now: Time) -> Bool { @empty_at <= now }
+
+pub fn Line.clean(edit self, now: Time) {
+  require @is_empty(now)
+
+  @has_egg = false
+}

@@ -1,0 +1,46 @@
+// What the library tells the supervisor to do.
+
+import ./pasta { Lot, Product }
+import ./silo { Silo }
+
+pub type Destination =
+  | silo(Size)
+  // Scrap, since no silo has room. A later plan may still find one.
+  | no_room
+  // Scrap, since it's plain pasta that followed egg through a line that wasn't cleaned.
+  | tainted
+
+// Pasta that's in a dryer, and where to send it when it comes out. `grams` is its dry weight.
+pub data Arrival { line: Size, product: Product, grams: Int, due: Int, destination: Destination }
+
+pub data Orders {
+  // Plan again by this time.
+  expires_at: Int,
+  // What will come out of the dryers by then, earliest first.
+  arrivals: List<Arrival>,
+  // The dry pasta in the dryers that has no room yet, however far off it is.
+  grams_at_risk: Int,
+}
+
+// Lists the lots in the dryers that are wanted, earliest first.
+pub fn arrivals(silos: [Silo], unrouted: [Lot], is_wanted: fn(Lot) -> Bool) -> List<Arrival> {
+  var found = List<Arrival>()
+  for at, silo in silos {
+    for lot in silo.incoming {
+      if is_wanted(lot) { found.push(arrival(lot, :silo(at))) }
+    }
+  }
+
+  for lot in unrouted {
+    if is_wanted(lot) {
+      found.push(arrival(lot, if lot.is_tainted { :tainted } else { :no_room }))
+    }
+  }
+
+  found.sort_by_int(each => each.due)
+  found
+}
+
+fn arrival(lot: Lot, destination: Destination) -> Arrival {
+  Arrival { line: lot.line, product: lot.pasta.product, grams: lot.dry, due: lot.due, destination }
+}

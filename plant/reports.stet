@@ -1,0 +1,30 @@
+// What the supervisor tells the library while the plant runs.
+
+import ./pasta { Product }
+
+// A line is a press and its dryer.
+pub type Machine = line(Int) | silo(Int)
+
+// What a press has put into its dryer since this was last reported.
+pub data Pressed { line: Int, product: Product, grams: Int }
+
+// A reading of 0 has to mean that the silo is really empty.
+pub data Level { silo: Int, grams: Int }
+
+pub type Report =
+  | pressed(Pressed)
+  | level(Level)
+  | broke_down(Machine)
+  | repaired(Machine)
+  | cleaned(Machine)
+
+// Why a call was refused. A refused call changes nothing.
+pub type Refusal =
+  // The time is earlier than the last call's, or is over 2^56.
+  | bad_time
+  | unknown_machine
+  | unknown_recipe
+  // A weight or a rate is negative, or is over 1,000,000,000.
+  | out_of_range
+  // The machine has pasta in it or on its way, so it can't have been cleaned.
+  | in_use

@@ -1,0 +1,60 @@
+// What the supervisor says about the plant when it starts. Weights are in grams, rates in grams an
+// hour, and times in seconds. Each number is checked here, so that a bad one can't stop the caller.
+
+import ./pasta { max_grams }
+
+// The most lines, silos or packers that a plant can have, of each kind.
+pub const max_machines = 1000
+
+// The longest span of time in a setup, which is about 30 years.
+pub const max_seconds = 1_000_000_000
+
+pub data Recipe {
+  has_egg: Bool,
+  // The grams of water that a kilogram of pressed pasta loses in the dryer, from 0 to 999.
+  moisture_per_kilo: Int,
+}
+
+// A press and the dryer that it feeds.
+pub data LineSetup {
+  // The time from the press to the silo, which has to be longer than Setup.period.
+  drying_time: Int,
+  // The press can't run below this rate, so it stops instead.
+  slowest_rate: Int,
+}
+
+// A machine or a recipe is known by its position in one of these lists.
+pub data Setup {
+  recipes: List<Recipe>,
+  lines: List<LineSetup>,
+  silo_capacities: List<Int>,
+  // The longest time from one plan to the next. Orders are good for this long.
+  period: Int,
+}
+
+// The part of a setup that's out of range, with its position if it has one.
+pub type BadSetup = recipe(Size) | line(Size) | silo(Size) | timing | too_many_machines
+
+pub fn is_grams(number: Int) -> Bool { 0 <= number <= max_grams }
+
+pub fn Setup.fault(self) -> BadSetup? {
+  if max(@lines.size, @silo_capacities.size) > max_machines { return :too_many_machines }
+  if not 1 <= @period <= max_seconds { return :timing }
+
+  if @recipes.find_where(recipe => not 0 <= recipe.moisture_per_kilo < 1000) is some(at) {
+    return :recipe(at)
+  }
+
+  // A lot has to stay in its dryer until a plan has said where it goes.
+  for at, line in @lines {
+    if not (@period < line.drying_time <= max_seconds and is_grams(line.slowest_rate)) {
+      return :line(at)
+    }
+  }
+
+  if @silo_capacities.find_where(grams => not 1 <= grams <= max_grams) is some(at) {
+    return :silo(at)
+  }
+
+  none
+}

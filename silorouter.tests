@@ -1,0 +1,117 @@
+import ./plant/reports { Level, Pressed }
+import ./plant/setup { LineSetup, Recipe }
+
+const hour = 3600
+const penne = Product { shape: 1, recipe: 0 }
+const egg_penne = Product { shape: 1, recipe: 1 }
+
+// Pasta dries for an hour and loses a fifth of its weight. Each silo holds 1,000 grams.
+fn small_setup(silos: Size = 2) -> Setup {
+  Setup {
+    recipes: [
+      Recipe { has_egg: false, moisture_per_kilo: 200 },
+      Recipe { has_egg: true, moisture_per_kilo: 200 },
+    ],
+    lines: List.filled(2, LineSetup { drying_time: hour, slowest_rate: 0 }),
+    silo_capacities: List.filled(silos, 1000),
+    period: 60,
+  }
+}
+
+fn pressed(product: Product, grams: Int, line: Int = 0) -> Report {
+  :pressed(Pressed { line, product, grams })
+}
+
+fn level(silo: Int, grams: Int) -> Report { :level(Level { silo, grams }) }
+
+test "a setup that's out of range is refused, with the part that's wrong" {
+  good = small_setup()
+  expect Plant.new(Setup { ..good, period: each(0, Int.max_value()) }) fails :timing
+  expect Plant.new(Setup { ..good, period: hour }) fails :line(0)
+  expect Plant.new(Setup { ..good, silo_capacities: [1, each(0, 1_000_000_001)] }) fails :silo(1)
+  expect Plant.new(small_setup(silos: 1001)) fails :too_many_machines
+
+  water = Recipe { has_egg: false, moisture_per_kilo: each(-1, 1000) }
+  expect Plant.new(Setup { ..good, recipes: [water] }) fails :recipe(0)
+}
+
+test "a bad report is refused, with the reason" {
+  var plant = Plant.new(small_setup())
+  plant.report(10, pressed(penne, 100))
+  expect plant.report(each(9, Int.max_value()), pressed(penne, 1)) fails :bad_time
+  expect plant.report(10, pressed(penne, 1, line: each(-1, 2))) fails :unknown_machine
+  expect plant.report(10, pressed(Product { shape: 1, recipe: 2 }, 1)) fails :unknown_recipe
+  expect plant.report(10, pressed(penne, each(-1, 1_000_000_001))) fails :out_of_range
+  expect plant.report(10, level(2, 0)) fails :unknown_machine
+  expect plant.report(10, level(0, -1)) fails :out_of_range
+  expect plant.report(10, :broke_down(:silo(2))) fails :unknown_machine
+  expect plant.books() == Books { drying: 100 }
+}
+
+test "pasta that comes out with no silo is scrapped" {
+  var plant = Plant.new(small_setup(silos: 0))
+  plant.report(0, pressed(penne, 500))
+  plant.report(hour - 1, pressed(penne, 0))
+  expect plant.books() == Books { drying: 500 }
+
+  plant.report(hour, pressed(penne, 0))
+  expect plant.books() == Books { moisture_lost: 100, scrapped: 400 }
+  expect plant.total_pressed() == 500
+}
+
+test "a line can't have been cleaned while there's pasta in its dryer" {
+  var plant = Plant.new(small_setup())
+  plant.report(0, pressed(egg_penne, 500))
+  expect plant.report(hour - 1, :cleaned(:line(0))) fails :in_use
+  plant.report(hour, :cleaned(:line(0)))
+}
+
+test "pasta is announced in the period before it comes out, and is then stored" {
+  var plant = Plant.new(small_setup())
+  plant.report(0, pressed(penne, 500, line: 1))
+  expected = Arrival { line: 1, product: penne, grams: 400, due: hour, destination: :silo(0) }
+  expect plant.plan(hour - 61).arrivals == []
+  expect plant.dryer_contents(0) == [] and plant.dryer_contents(1) == [expected]
+  expect plant.plan(hour - 60).arrivals == [expected]
+
+  expect plant.plan(hour).arrivals == []
+  expect plant.books() == Books { moisture_lost: 100, stored: 400 }
+  expect plant.dryer_contents(2) fails :unknown_machine
+  expect plant.plan(hour - 1) fails :bad_time
+}
+
+test "pasta with no room is flagged hours ahead, and saved if room appears" {
+  var plant = Plant.new(small_setup())
+  plant.report(0, pressed(penne, 2000))
+  plant.report(0, :broke_down(:silo(0)))
+  expect plant.plan(0).grams_at_risk == 600
+  expect plant.dryer_contents(0).map(each => each.destination) == [:silo(1), :no_room]
+
+  plant.report(600, :repaired(:silo(0)))
+  expect plant.plan(600).grams_at_risk == 0
+  _ = plant.plan(hour)
+  expect plant.books() == Books { moisture_lost: 400, stored: 1600 }
+}
+
+test "plain pasta that follows egg through a line is scrapped, unless the line was cleaned" {
+  is_cleaned = each(false, true)
+  var plant = Plant.new(small_setup())
+  plant.report(0, pressed(egg_penne, 500))
+  _ = plant.plan(0)
+  if is_cleaned { plant.report(hour, :cleaned(:line(0))) }
+
+  plant.report(hour, pressed(penne, 500))
+  expect plant.plan(hour).grams_at_risk == 0
+  expect plant.dryer_contents(0)[0].destination == if is_cleaned { :silo(1) } else { :tainted }
+  _ = plant.plan(2 * hour)
+  expect plant.books().scrapped == if is_cleaned { 0 } else { 400 }
+}
+
+test "a silo can't have been cleaned while it has pasta in it or on its way" {
+  var plant = Plant.new(small_setup())
+  plant.report(0, pressed(egg_penne, 500))
+  _ = plant.plan(0)
+  expect plant.report(each(0, hour), :cleaned(:silo(0))) fails :in_use
+  plant.report(hour, level(0, 0))
+  plant.report(hour, :cleaned(:silo(0)))
+}

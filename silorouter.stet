@@ -1,9 +1,11 @@
 // Routes pasta from dryers into silos and on to packing machines, for a supervisor program in C.
 // Weights are in grams, rates in grams an hour, and times in seconds on a clock that never jumps.
 
+import ./plant/allocation { allocate }
 import ./plant/books { Books, weight_of }
-import ./plant/line { Line }
-import ./plant/orders { Arrival, Orders, arrivals }
+import ./plant/line { Line, PressJob }
+import ./plant/orders { Arrival, Orders, arrivals, silo_order }
+import ./plant/pacing { wanted_room }
 import ./plant/pasta { Lot, Pasta, Product, Time, Total }
 import ./plant/reports { Machine, Refusal, Report }
 import ./plant/routing { route, weight_in }
@@ -18,6 +20,8 @@ pub type Plant {
   unrouted: List<Lot> = [],
   // What became of the lots that came out with no silo.
   spilled: Books = Books {},
+  // The silo that the last plan closed, so that it can be emptied for another product.
+  clearing: Size? = none,
   pressed: Total = 0,
   now: Time = 0,
 }
@@ -52,6 +56,10 @@ export fn Plant.report(edit self, now: Int, report: Report) fails Refusal {
   @advance(now)
 
   match report {
+    :job(job) => {
+      pasta = @pasta_of(job.product)
+      @lines[job.line].job = if job.rate > 0 { PressJob { pasta, rate: job.rate } } else { none }
+    }
     :pressed(pressed) => {
       if pressed.grams == 0 { return }
       pasta = @pasta_of(pressed.product)
@@ -77,12 +85,15 @@ export fn Plant.plan(edit self, now: Int) -> Orders fails Refusal {
 
   if not @is_valid_time(now) { fail :bad_time }
   @advance(now)
-  route(edit @silos, edit @unrouted, clearing: none)
+  route(edit @silos, edit @unrouted, @clearing)
+  allocation = allocate(edit @silos, wanted_room(@lines, @setup.warning_time))
+  @clearing = allocation.clearing
 
   expires_at = now + @setup.period
   Orders {
     expires_at,
     arrivals: arrivals(@silos, @unrouted, lot => lot.due <= expires_at),
+    silos: @silos.map(silo_order),
     grams_at_risk: @unrouted.sum(lot => if lot.is_tainted { 0 } else { lot.dry }),
   }
 }
@@ -119,11 +130,8 @@ fn Plant.refusal(self, now: Int, report: Report) -> Refusal? {
   if not @is_valid_time(now) { return :bad_time }
 
   match report {
-    :pressed(pressed) => {
-      if not @has(:line(pressed.line)) { return :unknown_machine }
-      if not 0 <= pressed.product.recipe < @setup.recipes.size { return :unknown_recipe }
-      if not is_grams(pressed.grams) { return :out_of_range }
-    }
+    :job(job) => return @press_refusal(job.line, job.product, job.rate)
+    :pressed(pressed) => return @press_refusal(pressed.line, pressed.product, pressed.grams)
     :level(level) => {
       if not @has(:silo(level.silo)) { return :unknown_machine }
       if not is_grams(level.grams) { return :out_of_range }
@@ -136,6 +144,12 @@ fn Plant.refusal(self, now: Int, report: Report) -> Refusal? {
   }
 
   none
+}
+
+fn Plant.press_refusal(self, line: Int, product: Product, grams: Int) -> Refusal? {
+  if not @has(:line(line)) { return :unknown_machine }
+  if not 0 <= product.recipe < @setup.recipes.size { return :unknown_recipe }
+  if is_grams(grams) { none } else { :out_of_range }
 }
 
 fn Plant.is_valid_time(self, now: Int) -> Bool { @now <= now <= 1 << 56 }

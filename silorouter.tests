@@ -1,4 +1,4 @@
-import ./plant/reports { Level, Pressed }
+import ./plant/reports { Job, Level, Pressed }
 import ./plant/setup { LineSetup, Recipe }
 
 const hour = 3600
@@ -15,6 +15,7 @@ fn small_setup(silos: Size = 2) -> Setup {
     lines: List.filled(2, LineSetup { drying_time: hour, slowest_rate: 0 }),
     silo_capacities: List.filled(silos, 1000),
     period: 60,
+    warning_time: hour,
   }
 }
 
@@ -22,11 +23,14 @@ fn pressed(product: Product, grams: Int, line: Int = 0) -> Report {
   :pressed(Pressed { line, product, grams })
 }
 
+fn job(product: Product, rate: Int, line: Int = 0) -> Report { :job(Job { line, product, rate }) }
+
 fn level(silo: Int, grams: Int) -> Report { :level(Level { silo, grams }) }
 
 test "a setup that's out of range is refused, with the part that's wrong" {
   good = small_setup()
   expect Plant.new(Setup { ..good, period: each(0, Int.max_value()) }) fails :timing
+  expect Plant.new(Setup { ..good, warning_time: each(59, 1_000_001) }) fails :timing
   expect Plant.new(Setup { ..good, period: hour }) fails :line(0)
   expect Plant.new(Setup { ..good, silo_capacities: [1, each(0, 1_000_000_001)] }) fails :silo(1)
   expect Plant.new(small_setup(silos: 1001)) fails :too_many_machines
@@ -42,6 +46,7 @@ test "a bad report is refused, with the reason" {
   expect plant.report(10, pressed(penne, 1, line: each(-1, 2))) fails :unknown_machine
   expect plant.report(10, pressed(Product { shape: 1, recipe: 2 }, 1)) fails :unknown_recipe
   expect plant.report(10, pressed(penne, each(-1, 1_000_000_001))) fails :out_of_range
+  expect plant.report(10, job(penne, -1)) fails :out_of_range
   expect plant.report(10, level(2, 0)) fails :unknown_machine
   expect plant.report(10, level(0, -1)) fails :out_of_range
   expect plant.report(10, :broke_down(:silo(2))) fails :unknown_machine
@@ -114,4 +119,25 @@ test "a silo can't have been cleaned while it has pasta in it or on its way" {
   expect plant.report(each(0, hour), :cleaned(:silo(0))) fails :in_use
   plant.report(hour, level(0, 0))
   plant.report(hour, :cleaned(:silo(0)))
+}
+
+test "a silo is cleaned between an egg job and a plain one" {
+  var plant = Plant.new(small_setup(silos: 1))
+  plant.report(0, pressed(egg_penne, 500))
+  plant.report(0, job(penne, 100, line: 1))
+  expect plant.plan(0).silos == [:carry_on]
+
+  plant.report(hour, level(0, 0))
+  expect plant.plan(hour).silos == [:clean]
+  plant.report(hour, :cleaned(:silo(0)))
+  expect plant.plan(hour).silos == [:carry_on]
+}
+
+test "pasta that's found in a silo at the start is thrown out, and the silo is cleaned" {
+  var plant = Plant.new(small_setup(silos: 1))
+  plant.report(0, level(0, 300))
+  expect plant.plan(0).silos == [:empty_to_scrap]
+  plant.report(60, level(0, 0))
+  expect plant.plan(60).silos == [:clean]
+  expect plant.books() == Books {}
 }

@@ -2,6 +2,9 @@
 
 import ./pasta { Grams, Lot, Pasta, Time }
 
+// What the supervisor wants a press to make, and how fast in pressed grams an hour.
+pub data PressJob { pasta: Pasta, rate: Grams }
+
 pub type Line {
   pub readonly drying_time: Size,
   pub readonly slowest_rate: Grams,
@@ -10,6 +13,7 @@ pub type Line {
   // When the last lot comes out of the dryer.
   pub readonly empty_at: Time = 0,
   pub is_working: Bool = true,
+  pub job: PressJob? = none,
 }
   // **No egg in plain pasta.**
   claim every method except [clean] {
@@ -21,6 +25,12 @@ pub fn Line.new(drying_time: Size, slowest_rate: Grams) -> Line {
 }
 
 pub fn Line.would_taint(self, pasta: Pasta) -> Bool { @has_egg and not pasta.has_egg }
+
+// Its job, unless a breakdown or a cleaning is in the way.
+pub fn Line.ready_job(self) -> PressJob? {
+  job = try @job
+  if @is_working and not @would_taint(job.pasta) { job } else { none }
+}
 
 // Records pasta that has gone into the dryer. It's too late to refuse it, so plain pasta that
 // followed egg is marked, and no silo will take it.

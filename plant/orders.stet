@@ -13,11 +13,24 @@ pub type Destination =
 // Pasta that's in a dryer, and where to send it when it comes out. `grams` is its dry weight.
 pub data Arrival { line: Size, product: Product, grams: Int, due: Int, destination: Destination }
 
+pub type SiloOrder =
+  | carry_on
+  // It has pasta in it that the library didn't send there.
+  | empty_to_scrap
+  // It's out of use until it's reported cleaned.
+  | clean
+
+pub fn silo_order(silo: Silo) -> SiloOrder {
+  if not silo.awaits_cleaning { return :carry_on }
+  if silo.level > 0 { :empty_to_scrap } else { :clean }
+}
+
 pub data Orders {
   // Plan again by this time.
   expires_at: Int,
   // What will come out of the dryers by then, earliest first.
   arrivals: List<Arrival>,
+  silos: List<SiloOrder>,
   // The dry pasta in the dryers that has no room yet, however far off it is.
   grams_at_risk: Int,
 }

@@ -5,6 +5,10 @@ import ./pasta { Product }
 // A line is a press and its dryer.
 pub type Machine = line(Int) | silo(Int)
 
+// What a press is to make from now on, and its full rate in pressed grams an hour. A rate of 0
+// ends its job.
+pub data Job { line: Int, product: Product, rate: Int }
+
 // What a press has put into its dryer since this was last reported.
 pub data Pressed { line: Int, product: Product, grams: Int }
 
@@ -12,6 +16,7 @@ pub data Pressed { line: Int, product: Product, grams: Int }
 pub data Level { silo: Int, grams: Int }
 
 pub type Report =
+  | job(Job)
   | pressed(Pressed)
   | level(Level)
   | broke_down(Machine)

@@ -1,6 +1,4 @@
-import ./samples { egg_penne, fusilli, lot_of, penne }
-
-fn empty_silos(count: Size) -> List<Silo> { List.filled(count, Silo.new(1000)) }
+import ./samples { egg_penne, empty_silos, fusilli, lot_of, penne }
 
 // Routes these lots, and returns those that have no room.
 fn send(edit silos: [Silo], take lots: List<Lot>) -> List<Lot> {

@@ -1,6 +1,7 @@
 // Pasta for the tests of this folder.
 
 import ./pasta { Grams, Lot, Pasta, Product, Time }
+import ./silo { Silo }
 
 pub const penne = Pasta { product: Product { shape: 1, recipe: 0 }, has_egg: false, dry_yield: 800 }
 pub const fusilli = Pasta { ..penne, product: Product { shape: 2, recipe: 0 } }
@@ -10,4 +11,14 @@ pub const egg_fusilli = Pasta { ..egg_penne, product: Product { shape: 2, recipe
 
 pub fn lot_of(pasta: Pasta, dry: Grams, due: Time = 100) -> Lot {
   Lot { line: 0, pasta, due, dry, moisture: dry / 4 }
+}
+
+pub fn empty_silos(count: Size) -> List<Silo> { List.filled(count, Silo.new(1000)) }
+
+pub fn silo_holding(pasta: Pasta, grams: Grams) -> Silo {
+  var silo = Silo.new(1000)
+  silo.switch_to(pasta)
+  silo.book(lot_of(pasta, grams))
+  silo.land(100)
+  silo
 }

@@ -6,8 +6,8 @@ import ./pasta { max_grams }
 // The most lines, silos or packers that a plant can have, of each kind.
 pub const max_machines = 1000
 
-// The longest span of time in a setup, which is about 30 years.
-pub const max_seconds = 1_000_000_000
+// The longest span of time in a setup, which is over 11 days.
+pub const max_seconds = 1_000_000
 
 pub data Recipe {
   has_egg: Bool,
@@ -30,6 +30,9 @@ pub data Setup {
   silo_capacities: List<Int>,
   // The longest time from one plan to the next. Orders are good for this long.
   period: Int,
+  // How early the presses slow down, which is at least one period. Each product is given free room
+  // for this long at its full rate, if there is any.
+  warning_time: Int,
 }
 
 // The part of a setup that's out of range, with its position if it has one.
@@ -39,7 +42,7 @@ pub fn is_grams(number: Int) -> Bool { 0 <= number <= max_grams }
 
 pub fn Setup.fault(self) -> BadSetup? {
   if max(@lines.size, @silo_capacities.size) > max_machines { return :too_many_machines }
-  if not 1 <= @period <= max_seconds { return :timing }
+  if not 1 <= @period <= @warning_time <= max_seconds { return :timing }
 
   if @recipes.find_where(recipe => not 0 <= recipe.moisture_per_kilo < 1000) is some(at) {
     return :recipe(at)

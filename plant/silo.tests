@@ -1,12 +1,4 @@
-import ./samples { egg_fusilli, egg_penne, fusilli, lot_of, penne, spelt_penne }
-
-fn silo_holding(pasta: Pasta, grams: Grams) -> Silo {
-  var silo = Silo.new(1000)
-  silo.switch_to(pasta)
-  silo.book(lot_of(pasta, grams))
-  silo.land(100)
-  silo
-}
+import ./samples { egg_fusilli, egg_penne, fusilli, lot_of, penne, silo_holding, spelt_penne }
 
 test "a lot takes its room at once, and lands when it's due" {
   var silo = Silo.new(1000)

@@ -1,0 +1,85 @@
+// Shares the empty silos among the products that the presses are to make, and has egg silos cleaned
+// before they're needed.
+
+import ./pasta { Pasta }
+import ./routing { weight_in }
+import ./silo { Silo }
+
+pub data Allocation {
+  // Some product has less room than it wants.
+  is_short: Bool,
+  // A silo to empty next, for a product that has none.
+  clearing: Size?,
+}
+
+// A product's claim on the empty silos.
+data Need { pasta: Pasta, shortfall: Int, silo_count: Int }
+
+// `wanted_room` has the dry grams of free room that each product would like.
+pub fn allocate(edit silos: [Silo], wanted_room: Map<Pasta, Int>) -> Allocation {
+  claim weight_in(silos) == weight_in(old silos)
+
+  var spares = List<Size>()
+  for at, silo in silos {
+    if silo.is_working and silo.is_vacant() { spares.push(at) }
+  }
+
+  var needs = wanted_room.map((pasta, room) => need_of(silos, pasta, room))
+
+  // The product with the fewest silos goes first, so that a jammed one can't take them all.
+  while needs.find_min_by(need => (need.shortfall <= 0, need.silo_count)) is some(neediest) {
+    edit need = needs[neediest]
+    if need.shortfall <= 0 { break }
+
+    best = spares.find_min_by(at => drawbacks(silos[at], need.pasta, wanted_room)) else break
+    edit silo = silos[spares.remove(best)]
+    if silo.can_switch_to(need.pasta) { silo.switch_to(need.pasta) } else { silo.order_cleaning() }
+
+    // A silo that's being cleaned counts, or every plan would send another to be cleaned.
+    need.shortfall -= silo.capacity
+    need.silo_count += 1
+  }
+
+  // While egg pasta is being made, its silos can be used again as they are.
+  if not wanted_room.any((pasta, _) => pasta.has_egg) {
+    for at in spares {
+      if silos[at].has_egg { silos[at].order_cleaning() }
+    }
+  }
+
+  is_starved = needs.any(need => need.silo_count == 0)
+  Allocation {
+    is_short: needs.any(need => need.shortfall > 0),
+    clearing: if is_starved { quickest_to_clear(silos, wanted_room) } else { none },
+  }
+}
+
+fn need_of(silos: [Silo], pasta: Pasta, wanted_room: Int) -> Need {
+  room = silos.sum(silo => if silo.is_vacant() { 0 } else { Int(silo.room_for(pasta)) })
+  Need { pasta, shortfall: wanted_room - room, silo_count: silos_in_use(silos, pasta) }
+}
+
+fn silos_in_use(silos: [Silo], pasta: Pasta) -> Int {
+  silos.count(silo => silo.pasta == pasta and silo.is_usable() and not silo.is_vacant())
+}
+
+// What counts against giving an empty silo to this pasta, worst first.
+fn drawbacks(silo: Silo, pasta: Pasta, wanted_room: Map<Pasta, Int>) -> (Bool, Bool, Bool, Bool) {
+  if not silo.can_switch_to(pasta) { return (true, not silo.awaits_cleaning, false, false) }
+
+  is_wanted_by_another = silo.pasta is some(last) and last != pasta and wanted_room.has(last)
+  (false, silo.has_egg != pasta.has_egg, silo.pasta != pasta, is_wanted_by_another)
+}
+
+// A press that outruns its packer refills each silo as room appears, so none would ever come free
+// unless it was closed. A product that's being made keeps its last silo.
+fn quickest_to_clear(silos: [Silo], wanted_room: Map<Pasta, Int>) -> Size? {
+  var candidates = List<Size>()
+  for at, silo in silos {
+    pasta = silo.pasta else continue
+    can_be_spared = not wanted_room.has(pasta) or silos_in_use(silos, pasta) > 1
+    if silo.is_usable() and not silo.is_vacant() and can_be_spared { candidates.push(at) }
+  }
+
+  candidates.min_by(at => silos[at].level + silos[at].booked)
+}

@@ -4,8 +4,10 @@
 import ./plant/allocation { allocate }
 import ./plant/books { Books, weight_of }
 import ./plant/line { Line, PressJob }
-import ./plant/orders { Arrival, Orders, arrivals, silo_order }
+import ./plant/orders { Arrival, Orders, arrivals, packer_order, silo_order }
 import ./plant/pacing { wanted_room }
+import ./plant/packer { Packer }
+import ./plant/packing { Packing }
 import ./plant/pasta { Lot, Pasta, Product, Time, Total }
 import ./plant/reports { Machine, Refusal, Report }
 import ./plant/routing { route, weight_in }
@@ -16,6 +18,7 @@ pub type Plant {
   setup: Setup,
   lines: List<Line>,
   silos: List<Silo>,
+  packing: Packing,
   // The lots in the dryers that have no silo.
   unrouted: List<Lot> = [],
   // What became of the lots that came out with no silo.
@@ -34,10 +37,12 @@ export fn Plant.new(setup: Setup) -> Plant fails BadSetup {
 
   if setup.fault() is some(fault) { fail fault }
 
+  packers = setup.packer_speeds.map(speed => Packer.new(speed))
   Plant {
     setup,
     lines: setup.lines.map(line => Line.new(line.drying_time, line.slowest_rate)),
     silos: setup.silo_capacities.map(capacity => Silo.new(capacity)),
+    packing: Packing.new(packers, setup.silo_capacities.size),
   }
 }
 
@@ -67,12 +72,15 @@ export fn Plant.report(edit self, now: Int, report: Report) fails Refusal {
       @pressed += pressed.grams
     }
     :level(level) => {
-      @silos[level.silo].read_level(level.grams, was_packing: false, soon: now + @setup.period)
+      was_packing = @packing.note_reading(level.silo)
+      @silos[level.silo].read_level(level.grams, was_packing, soon: now + @setup.period)
     }
+    :speed(speed) => @packing.packers[speed.packer].speed = speed.rate
     :broke_down(machine) => @set_working(machine, false)
     :repaired(machine) => @set_working(machine, true)
     :cleaned(:line(line)) => @lines[line].clean(now)
     :cleaned(:silo(silo)) => @silos[silo].clean()
+    :cleaned(:packer(packer)) => @packing.packers[packer].clean(now)
   }
 }
 
@@ -88,12 +96,14 @@ export fn Plant.plan(edit self, now: Int) -> Orders fails Refusal {
   route(edit @silos, edit @unrouted, @clearing)
   allocation = allocate(edit @silos, wanted_room(@lines, @setup.warning_time))
   @clearing = allocation.clearing
+  @packing.assign(@silos, now)
 
   expires_at = now + @setup.period
   Orders {
     expires_at,
     arrivals: arrivals(@silos, @unrouted, lot => lot.due <= expires_at),
     silos: @silos.map(silo_order),
+    packers: @packing.packers.map(packer_order),
     grams_at_risk: @unrouted.sum(lot => if lot.is_tainted { 0 } else { lot.dry }),
   }
 }
@@ -136,6 +146,10 @@ fn Plant.refusal(self, now: Int, report: Report) -> Refusal? {
       if not @has(:silo(level.silo)) { return :unknown_machine }
       if not is_grams(level.grams) { return :out_of_range }
     }
+    :speed(speed) => {
+      if not @has(:packer(speed.packer)) { return :unknown_machine }
+      if not is_grams(speed.rate) { return :out_of_range }
+    }
     :broke_down(machine) | :repaired(machine) => if not @has(machine) { return :unknown_machine }
     :cleaned(machine) => {
       if not @has(machine) { return :unknown_machine }
@@ -158,6 +172,7 @@ fn Plant.has(self, machine: Machine) -> Bool {
   match machine {
     :line(line) => 0 <= line < @lines.size
     :silo(silo) => 0 <= silo < @silos.size
+    :packer(packer) => 0 <= packer < @packing.packers.size
   }
 }
 
@@ -165,6 +180,7 @@ fn Plant.is_in_use(self, machine: Machine, now: Time) -> Bool {
   match machine {
     :line(line) => not @lines[line].is_empty(now)
     :silo(silo) => not @silos[silo].is_vacant()
+    :packer(packer) => @packing.packers[packer].source() is not none
   }
 }
 
@@ -177,6 +193,7 @@ fn Plant.set_working(edit self, machine: Machine, is_working: Bool) {
   match machine {
     :line(line) => @lines[line].is_working = is_working
     :silo(silo) => @silos[silo].set_working(is_working)
+    :packer(packer) => @packing.packers[packer].is_working = is_working
   }
 }
 

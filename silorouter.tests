@@ -1,4 +1,5 @@
-import ./plant/reports { Job, Level, Pressed }
+import ./plant/orders { Pack }
+import ./plant/reports { Job, Level, Pressed, Speed }
 import ./plant/setup { LineSetup, Recipe }
 
 const hour = 3600
@@ -14,6 +15,7 @@ fn small_setup(silos: Size = 2) -> Setup {
     ],
     lines: List.filled(2, LineSetup { drying_time: hour, slowest_rate: 0 }),
     silo_capacities: List.filled(silos, 1000),
+    packer_speeds: [600],
     period: 60,
     warning_time: hour,
   }
@@ -25,6 +27,8 @@ fn pressed(product: Product, grams: Int, line: Int = 0) -> Report {
 
 fn job(product: Product, rate: Int, line: Int = 0) -> Report { :job(Job { line, product, rate }) }
 
+fn speed(packer: Int, rate: Int) -> Report { :speed(Speed { packer, rate }) }
+
 fn level(silo: Int, grams: Int) -> Report { :level(Level { silo, grams }) }
 
 test "a setup that's out of range is refused, with the part that's wrong" {
@@ -33,6 +37,7 @@ test "a setup that's out of range is refused, with the part that's wrong" {
   expect Plant.new(Setup { ..good, warning_time: each(59, 1_000_001) }) fails :timing
   expect Plant.new(Setup { ..good, period: hour }) fails :line(0)
   expect Plant.new(Setup { ..good, silo_capacities: [1, each(0, 1_000_000_001)] }) fails :silo(1)
+  expect Plant.new(Setup { ..good, packer_speeds: [-1] }) fails :packer(0)
   expect Plant.new(small_setup(silos: 1001)) fails :too_many_machines
 
   water = Recipe { has_egg: false, moisture_per_kilo: each(-1, 1000) }
@@ -47,6 +52,8 @@ test "a bad report is refused, with the reason" {
   expect plant.report(10, pressed(Product { shape: 1, recipe: 2 }, 1)) fails :unknown_recipe
   expect plant.report(10, pressed(penne, each(-1, 1_000_000_001))) fails :out_of_range
   expect plant.report(10, job(penne, -1)) fails :out_of_range
+  expect plant.report(10, speed(1, 0)) fails :unknown_machine
+  expect plant.report(10, speed(0, -1)) fails :out_of_range
   expect plant.report(10, level(2, 0)) fails :unknown_machine
   expect plant.report(10, level(0, -1)) fails :out_of_range
   expect plant.report(10, :broke_down(:silo(2))) fails :unknown_machine
@@ -140,4 +147,21 @@ test "pasta that's found in a silo at the start is thrown out, and the silo is c
   plant.report(60, level(0, 0))
   expect plant.plan(60).silos == [:clean]
   expect plant.books() == Books {}
+}
+
+test "a packer packs egg pasta, is cleaned, and then packs plain pasta" {
+  var plant = Plant.new(small_setup())
+  plant.report(0, pressed(egg_penne, 500))
+  plant.report(0, pressed(penne, 250, line: 1))
+  expect plant.plan(0).packers == [:idle]
+  expect plant.plan(hour).packers == [:pack(Pack { silo: 0, product: egg_penne })]
+  expect plant.report(hour, :cleaned(:packer(0))) fails :in_use
+
+  plant.report(2 * hour, level(0, 0))
+  expect plant.plan(2 * hour).packers == [:clean]
+  plant.report(2 * hour, :cleaned(:packer(0)))
+  expect plant.plan(2 * hour).packers == [:pack(Pack { silo: 1, product: penne })]
+
+  plant.report(3 * hour, level(1, 0))
+  expect plant.books() == Books { moisture_lost: 150, packed: 600 }
 }

@@ -1,5 +1,6 @@
 // What the library tells the supervisor to do.
 
+import ./packer { Packer }
 import ./pasta { Lot, Product }
 import ./silo { Silo }
 
@@ -25,12 +26,30 @@ pub fn silo_order(silo: Silo) -> SiloOrder {
   if silo.level > 0 { :empty_to_scrap } else { :clean }
 }
 
+pub data Pack { silo: Size, product: Product }
+
+pub type PackerOrder =
+  | idle
+  // It has had egg pasta, and plain pasta is next. Report when it has been cleaned.
+  | clean
+  // Change over first, if it's set up for another product.
+  | pack(Pack)
+
+pub fn packer_order(packer: Packer) -> PackerOrder {
+  if packer.source() is some(silo) and packer.pasta is some(pasta) {
+    return :pack(Pack { silo, product: pasta.product })
+  }
+
+  if packer.silo is none { :idle } else { :clean }
+}
+
 pub data Orders {
   // Plan again by this time.
   expires_at: Int,
   // What will come out of the dryers by then, earliest first.
   arrivals: List<Arrival>,
   silos: List<SiloOrder>,
+  packers: List<PackerOrder>,
   // The dry pasta in the dryers that has no room yet, however far off it is.
   grams_at_risk: Int,
 }

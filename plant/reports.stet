@@ -3,7 +3,7 @@
 import ./pasta { Product }
 
 // A line is a press and its dryer.
-pub type Machine = line(Int) | silo(Int)
+pub type Machine = line(Int) | silo(Int) | packer(Int)
 
 // What a press is to make from now on, and its full rate in pressed grams an hour. A rate of 0
 // ends its job.
@@ -15,10 +15,15 @@ pub data Pressed { line: Int, product: Product, grams: Int }
 // A reading of 0 has to mean that the silo is really empty.
 pub data Level { silo: Int, grams: Int }
 
+// How fast a packer goes when it has pasta, in dry grams an hour. 0 means that it's jammed, so
+// don't report 0 for one that's idle or changing over.
+pub data Speed { packer: Int, rate: Int }
+
 pub type Report =
   | job(Job)
   | pressed(Pressed)
   | level(Level)
+  | speed(Speed)
   | broke_down(Machine)
   | repaired(Machine)
   | cleaned(Machine)

@@ -28,6 +28,8 @@ pub data Setup {
   recipes: List<Recipe>,
   lines: List<LineSetup>,
   silo_capacities: List<Int>,
+  // Each packer's speed, until another is reported.
+  packer_speeds: List<Int>,
   // The longest time from one plan to the next. Orders are good for this long.
   period: Int,
   // How early the presses slow down, which is at least one period. Each product is given free room
@@ -36,12 +38,19 @@ pub data Setup {
 }
 
 // The part of a setup that's out of range, with its position if it has one.
-pub type BadSetup = recipe(Size) | line(Size) | silo(Size) | timing | too_many_machines
+pub type BadSetup =
+  | recipe(Size)
+  | line(Size)
+  | silo(Size)
+  | packer(Size)
+  | timing
+  | too_many_machines
 
 pub fn is_grams(number: Int) -> Bool { 0 <= number <= max_grams }
 
 pub fn Setup.fault(self) -> BadSetup? {
-  if max(@lines.size, @silo_capacities.size) > max_machines { return :too_many_machines }
+  counts = [@lines.size, @silo_capacities.size, @packer_speeds.size]
+  if counts.any(count => count > max_machines) { return :too_many_machines }
   if not 1 <= @period <= @warning_time <= max_seconds { return :timing }
 
   if @recipes.find_where(recipe => not 0 <= recipe.moisture_per_kilo < 1000) is some(at) {
@@ -58,6 +67,8 @@ pub fn Setup.fault(self) -> BadSetup? {
   if @silo_capacities.find_where(grams => not 1 <= grams <= max_grams) is some(at) {
     return :silo(at)
   }
+
+  if @packer_speeds.find_where(rate => not is_grams(rate)) is some(at) { return :packer(at) }
 
   none
 }

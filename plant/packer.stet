@@ -1,0 +1,52 @@
+// One packing machine. Only this module can change one, so its claims hold whatever the planner
+// decides.
+
+import ./pasta { Grams, Pasta, Time }
+
+pub type Packer {
+  // In dry grams an hour.
+  pub speed: Grams,
+  pub is_working: Bool = true,
+  // What it's set up for, and since when.
+  pub readonly pasta: Pasta? = none,
+  pub readonly run_began: Time = 0,
+  pub readonly silo: Size? = none,
+  // Egg pasta has been sent here since the last cleaning.
+  pub readonly has_egg: Bool = false,
+}
+  claim if @silo is not none { @pasta is not none }
+  // **No egg in plain pasta.**
+  claim if @silo is not none and @pasta is some(pasta) and pasta.has_egg { @has_egg }
+  claim every method except [clean] {
+    if old @has_egg { @has_egg }
+  }
+
+pub fn Packer.new(speed: Grams) -> Packer { Packer { speed } }
+
+pub fn Packer.can_run(self) -> Bool { @is_working and @speed > 0 }
+
+pub fn Packer.would_taint(self, pasta: Pasta) -> Bool { @has_egg and not pasta.has_egg }
+
+// The silo that it's drawing from. One that has a silo but needs a cleaning first has none.
+pub fn Packer.source(self) -> Size? {
+  // **No egg in plain pasta.**
+  claim if result is not none { @pasta is some(pasta) and pasta.has_egg == @has_egg }
+
+  if @would_taint(try @pasta) { none } else { @silo }
+}
+
+pub fn Packer.assign(edit self, silo: Size, pasta: Pasta, now: Time) {
+  if @pasta != pasta { @run_began = now }
+  (@pasta, @silo) = (pasta, silo)
+  if pasta.has_egg { @has_egg = true }
+}
+
+pub fn Packer.release(edit self) { @silo = none }
+
+pub fn Packer.clean(edit self, now: Time) {
+  require @source() is none
+
+  // The wait for a cleaning isn't part of the run.
+  if @silo is not none { @run_began = now }
+  @has_egg = false
+}

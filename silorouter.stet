@@ -11,6 +11,7 @@ import ./plant/packing { Packing }
 import ./plant/pasta { Lot, Pasta, Product, Time, Total }
 import ./plant/reports { Machine, Refusal, Report }
 import ./plant/routing { route, weight_in }
+import ./plant/runs { Situation }
 import ./plant/setup { BadSetup, Setup, is_grams }
 import ./plant/silo { Silo }
 
@@ -94,9 +95,19 @@ export fn Plant.plan(edit self, now: Int) -> Orders fails Refusal {
   if not @is_valid_time(now) { fail :bad_time }
   @advance(now)
   route(edit @silos, edit @unrouted, @clearing)
+  grams_at_risk = @unrouted.sum(lot => if lot.is_tainted { 0 } else { lot.dry })
   allocation = allocate(edit @silos, wanted_room(@lines, @setup.warning_time))
   @clearing = allocation.clearing
-  @packing.assign(@silos, now)
+
+  situation = Situation {
+    now,
+    period: @setup.period,
+    shortest_run: @setup.shortest_run,
+    is_short: allocation.is_short or grams_at_risk > 0,
+    clearing: @clearing,
+  }
+
+  @packing.assign(@silos, situation)
 
   expires_at = now + @setup.period
   Orders {
@@ -104,7 +115,7 @@ export fn Plant.plan(edit self, now: Int) -> Orders fails Refusal {
     arrivals: arrivals(@silos, @unrouted, lot => lot.due <= expires_at),
     silos: @silos.map(silo_order),
     packers: @packing.packers.map(packer_order),
-    grams_at_risk: @unrouted.sum(lot => if lot.is_tainted { 0 } else { lot.dry }),
+    grams_at_risk,
   }
 }
 

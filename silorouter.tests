@@ -1,8 +1,8 @@
 import ./plant/orders { Pack }
+import ./plant/pasta { hour }
 import ./plant/reports { Job, Level, Pressed, Speed }
 import ./plant/setup { LineSetup, Recipe }
 
-const hour = 3600
 const penne = Product { shape: 1, recipe: 0 }
 const egg_penne = Product { shape: 1, recipe: 1 }
 
@@ -18,6 +18,7 @@ fn small_setup(silos: Size = 2) -> Setup {
     packer_speeds: [600],
     period: 60,
     warning_time: hour,
+    shortest_run: hour,
   }
 }
 
@@ -35,6 +36,7 @@ test "a setup that's out of range is refused, with the part that's wrong" {
   good = small_setup()
   expect Plant.new(Setup { ..good, period: each(0, Int.max_value()) }) fails :timing
   expect Plant.new(Setup { ..good, warning_time: each(59, 1_000_001) }) fails :timing
+  expect Plant.new(Setup { ..good, shortest_run: each(-1, 1_000_001) }) fails :timing
   expect Plant.new(Setup { ..good, period: hour }) fails :line(0)
   expect Plant.new(Setup { ..good, silo_capacities: [1, each(0, 1_000_000_001)] }) fails :silo(1)
   expect Plant.new(Setup { ..good, packer_speeds: [-1] }) fails :packer(0)

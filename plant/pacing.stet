@@ -1,9 +1,7 @@
 // Decides how much room the presses need.
 
 import ./line { Line }
-import ./pasta { Pasta }
-
-const hour = 3600
+import ./pasta { Pasta, hour }
 
 // The rate that the presses would like to make each product at, all together.
 fn wanted_rates(lines: [Line]) -> Map<Pasta, Int> {

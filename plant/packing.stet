@@ -2,6 +2,7 @@
 
 import ./packer { Packer }
 import ./pasta { Pasta, Time }
+import ./runs { Situation, Tie, is_being_packed, tie_of }
 import ./silo { Silo }
 
 pub type Packing { pub packers: List<Packer>, outlets: List<Outlet> }
@@ -29,7 +30,7 @@ pub fn Packing.note_reading(edit self, silo: Size) -> Bool {
   replace(edit @outlets[silo].was_drawn, false) or @packers.any(packer => packer.source() == silo)
 }
 
-pub fn Packing.assign(edit self, silos: [Silo], now: Time) {
+pub fn Packing.assign(edit self, silos: [Silo], situation: Situation) {
   for edit packer in @packers {
     // A silo's next reading may come after its packer has left.
     if packer.source() is some(at) { @outlets[at].was_drawn = true }
@@ -38,16 +39,19 @@ pub fn Packing.assign(edit self, silos: [Silo], now: Time) {
     }
   }
 
-  var moves = @possible_moves(silos)
-  moves.sort_by(move => @drawbacks(move))
+  ties = @packers.map(packer => tie_of(packer, @packers, silos, situation))
+  var moves = @possible_moves(silos), has_moved = List.filled(@packers.size, false)
+  moves.sort_by(move => @drawbacks(move, ties[move.packer], situation))
   for move in moves {
-    if @packers[move.packer].silo is none and not @is_taken(move.silo) {
-      @packers[move.packer].assign(move.silo, move.pasta, now)
+    if has_moved[move.packer] or @is_taken(move.silo) { continue }
+    if @is_worthwhile(move, ties[move.packer], situation) {
+      @packers[move.packer].assign(move.silo, move.pasta, situation.now)
+      has_moved[move.packer] = true
     }
   }
 
   for at, silo in silos {
-    if @is_taken(at) or packable(silo) is none { @outlets[at].waiting_since = now }
+    if @is_taken(at) or packable(silo) is none { @outlets[at].waiting_since = situation.now }
   }
 }
 
@@ -72,11 +76,36 @@ fn Packing.possible_moves(self, silos: [Silo]) -> List<Move> {
   moves
 }
 
-// Cheap changeovers come first, which groups the shapes. Then the oldest pasta gets the fastest
-// packer.
-fn Packing.drawbacks(self, move: Move) -> (Int, Int, Int) {
+fn Packing.is_worthwhile(self, move: Move, tie: Tie, situation: Situation) -> Bool {
   packer = @packers[move.packer]
-  (Int(changeover(packer, move.pasta)), @outlets[move.silo].waiting_since, -packer.speed)
+  if packer.pasta == move.pasta {
+    return packer.silo is none or situation.clearing == move.silo
+  }
+
+  match tie {
+    :bound => false
+    :loose => not is_being_packed(@packers, move.pasta)
+    :free => {
+      // A product has two silos for a while whenever one fills up. That alone isn't a backlog.
+      is_backlog = situation.now - @outlets[move.silo].waiting_since >= situation.shortest_run
+      is_needed = situation.is_short or is_backlog or not is_being_packed(@packers, move.pasta)
+      is_needed or packer.pasta is none
+    }
+  }
+}
+
+// What counts against a move, worst first. Cheap changeovers are preferred, which groups the
+// shapes, and then the oldest pasta gets the fastest packer.
+fn Packing.drawbacks(self, move: Move, tie: Tie, situation: Situation) -> [Int; 6] {
+  packer = @packers[move.packer]
+  cost = changeover(packer, move.pasta)
+  waiting_since = @outlets[move.silo].waiting_since
+
+  // When room is short, turns go by age, or two recipes of one shape could shut out the rest.
+  turn = if tie is :loose and situation.is_short { waiting_since } else { 0 }
+  disruption = if cost is :not_needed { -1 } else { Int(tie) }
+  urgency = if situation.clearing == move.silo { -1 } else { 0 }
+  [disruption, urgency, turn, Int(cost), waiting_since, -packer.speed]
 }
 
 fn changeover(packer: Packer, pasta: Pasta) -> Changeover {

@@ -1,4 +1,4 @@
-import ./samples { egg_penne, fusilli, penne, silo_holding, spelt_penne }
+import ./samples { egg_penne, fusilli, lot_of, penne, silo_holding, spelt_penne }
 
 // A packer that last packed this pasta at time 0, and is now idle.
 fn set_up_for(pasta: Pasta) -> Packer {
@@ -10,11 +10,23 @@ fn set_up_for(pasta: Pasta) -> Packer {
 
 fn full_silos(contents: [Pasta]) -> List<Silo> { contents.map(pasta => silo_holding(pasta, 1000)) }
 
+fn at(now: Time, is_short: Bool = false) -> Situation {
+  Situation { now, period: 60, shortest_run: 1000, is_short }
+}
+
+// A silo with more of its pasta due at time 1,500.
+fn filling(pasta: Pasta, level: Int) -> Silo {
+  var silo = silo_holding(pasta, 500)
+  silo.read_level(level, was_packing: true, soon: 0)
+  silo.book(lot_of(pasta, 100, due: 1500))
+  silo
+}
+
 fn Packing.sources(self) -> List<Size?> { @packers.map(packer => packer.source()) }
 
 test "each packer takes the product that it's set up for" {
   var packing = Packing.new([set_up_for(penne), set_up_for(fusilli)], 2)
-  packing.assign(full_silos([fusilli, penne]), 0)
+  packing.assign(full_silos([fusilli, penne]), at(0))
   expect packing.sources() == [1, 0]
 }
 
@@ -22,19 +34,19 @@ test "a packer finishes its product, then its shape, and then changes over" {
   var silos = full_silos([fusilli, spelt_penne, penne, penne])
   var packing = Packing.new([set_up_for(penne)], 4)
   for expected in [2, 3, 1, 0] {
-    packing.assign(silos, 0)
+    packing.assign(silos, at(0))
     expect packing.sources() == [expected]
     silos[expected].read_level(0, was_packing: true, soon: 0)
   }
 
-  packing.assign(silos, 0)
+  packing.assign(silos, at(0))
   expect packing.sources() == [none]
 }
 
 test "the faster packer is used, and the other takes over when it jams or breaks" {
   silos = full_silos([penne])
   var packing = Packing.new([Packer.new(100), Packer.new(200)], 1)
-  packing.assign(silos, 0)
+  packing.assign(silos, at(0))
   expect packing.sources() == [none, 0]
 
   if each(false, true) {
@@ -43,16 +55,16 @@ test "the faster packer is used, and the other takes over when it jams or breaks
     packing.packers[1].is_working = false
   }
 
-  packing.assign(silos, 0)
+  packing.assign(silos, at(0))
   expect packing.sources() == [0, none]
 }
 
 test "an egg packer takes plain pasta only as a last resort, and after a cleaning" {
   var packing = Packing.new([set_up_for(egg_penne), set_up_for(fusilli)], 2)
-  packing.assign(full_silos([penne]), 0)
+  packing.assign(full_silos([penne]), at(0))
   expect packing.sources() == [none, 0]
 
-  packing.assign(full_silos([penne, spelt_penne]), 0)
+  packing.assign(full_silos([penne, spelt_penne]), at(0))
   expect packing.sources() == [none, 0]
   packing.packers[0].clean(0)
   expect packing.sources() == [1, 0]
@@ -60,9 +72,9 @@ test "an egg packer takes plain pasta only as a last resort, and after a cleanin
 
 test "nothing is packed from a silo that's broken or waiting to be cleaned" {
   var silos = full_silos([penne]), packing = Packing.new([set_up_for(penne)], 1)
-  packing.assign(silos, 0)
+  packing.assign(silos, at(0))
   if each(false, true) { silos[0].set_working(false) } else { silos[0].order_cleaning() }
-  packing.assign(silos, 0)
+  packing.assign(silos, at(0))
   expect packing.sources() == [none]
 }
 
@@ -71,9 +83,62 @@ test "a reading that comes after the packer has left still counts as packing, on
   var packing = Packing.new([set_up_for(penne)], 1)
   expect not packing.note_reading(0)
 
-  packing.assign(silos, 0)
+  packing.assign(silos, at(0))
   packing.packers[0].speed = 0
-  packing.assign(silos, 60)
+  packing.assign(silos, at(60))
   expect packing.note_reading(0)
   expect not packing.note_reading(0)
+}
+
+test "a packer waits for more of its product, but only until it has had its turn" {
+  silos = [filling(penne, 0), silo_holding(fusilli, 1000)]
+  now = each(499, 500, 999, 1000)
+  var packing = Packing.new([set_up_for(penne)], 2)
+  packing.assign(silos, at(now))
+  expect packing.sources() == [if 500 <= now < 1000 { none } else { 1 }]
+}
+
+test "a busy packer gives way after its turn, if it has caught up or room is short" {
+  level = each(10, 11)
+  now = each(999, 1000)
+  is_short = each(false, true)
+  silos = [filling(penne, level), silo_holding(fusilli, 1000)]
+  var packing = Packing.new([set_up_for(penne)], 2)
+  packing.assign(silos, at(0))
+  packing.assign(silos, at(now, is_short))
+  gives_way = now == 1000 and (level == 10 or is_short)
+  expect packing.sources() == [if gives_way { 1 } else { 0 }]
+}
+
+test "a packer doesn't leave the last of a product behind" {
+  silos = [silo_holding(penne, 1), silo_holding(fusilli, 1000)]
+  var packing = Packing.new([set_up_for(penne)], 2)
+  for now in [0, 5000] { packing.assign(silos, at(now, is_short: true)) }
+  expect packing.sources() == [0]
+}
+
+test "when room is short, the pasta that has waited longest is next, whatever its shape" {
+  is_short = each(false, true)
+  var silos = [filling(penne, 10), filling(spelt_penne, 0), silo_holding(fusilli, 1000)]
+  var packing = Packing.new([set_up_for(penne)], 3)
+  packing.assign(silos, at(10))
+  silos[1].read_level(500, was_packing: false, soon: 0)
+  packing.assign(silos, at(1000, is_short))
+  expect packing.sources() == [if is_short { 2 } else { 1 }]
+}
+
+test "a second packer changes over to help only with a real backlog" {
+  now = each(999, 1000)
+  is_short = each(false, true)
+  var packing = Packing.new([set_up_for(penne), set_up_for(fusilli)], 2)
+  packing.assign(full_silos([penne, penne]), at(now, is_short))
+  expect packing.sources() == [0, if now == 1000 or is_short { 1 } else { none }]
+}
+
+test "a packer moves to a silo of its product that's being cleared" {
+  silos = full_silos([penne, penne])
+  var packing = Packing.new([set_up_for(penne)], 2)
+  packing.assign(silos, at(0))
+  packing.assign(silos, Situation { ..at(60, is_short: true), clearing: 1 })
+  expect packing.sources() == [1]
 }

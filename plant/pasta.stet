@@ -9,6 +9,9 @@ pub type Grams = Int where 0 <= it <= max_grams
 // A running total, in grams.
 pub type Total = Int where it >= 0
 
+// Times are in seconds, and rates are by the hour.
+pub const hour = 3600
+
 // Seconds on the supervisor's clock.
 pub type Time = Int where 0 <= it <= 1 << 60
 

@@ -35,6 +35,8 @@ pub data Setup {
   // How early the presses slow down, which is at least one period. Each product is given free room
   // for this long at its full rate, if there is any.
   warning_time: Int,
+  // How long a packer stays with a product that's still coming, before it may change over.
+  shortest_run: Int,
 }
 
 // The part of a setup that's out of range, with its position if it has one.
@@ -52,6 +54,7 @@ pub fn Setup.fault(self) -> BadSetup? {
   counts = [@lines.size, @silo_capacities.size, @packer_speeds.size]
   if counts.any(count => count > max_machines) { return :too_many_machines }
   if not 1 <= @period <= @warning_time <= max_seconds { return :timing }
+  if not 0 <= @shortest_run <= max_seconds { return :timing }
 
   if @recipes.find_where(recipe => not 0 <= recipe.moisture_per_kilo < 1000) is some(at) {
     return :recipe(at)

@@ -1,0 +1,51 @@
+// Decides when a packer may leave its product. Staying saves a changeover, but staying for good
+// would leave the other products' silos to fill up.
+
+import ./packer { Packer }
+import ./pasta { Pasta, Time, hour }
+import ./silo { Silo }
+
+// The facts of one plan that the packers' moves depend on.
+pub data Situation {
+  now: Time,
+  period: Int,
+  shortest_run: Int,
+  // Some product is short of room.
+  is_short: Bool = false,
+  // A silo that's to be emptied before the others.
+  clearing: Size? = none,
+}
+
+pub type Tie =
+  // It has nothing to stay for.
+  | free
+  // It has had its turn, and gives way to a product that has no packer.
+  | loose
+  | bound
+
+pub fn is_being_packed(packers: [Packer], pasta: Pasta) -> Bool {
+  packers.any(packer => packer.silo is not none and packer.pasta == pasta)
+}
+
+// How firmly one of the packers is tied to the product that it's set up for.
+pub fn tie_of(packer: Packer, packers: [Packer], silos: [Silo], situation: Situation) -> Tie {
+  pasta = packer.pasta else return :free
+  is_more_due = is_due_by(silos, pasta, situation.now + situation.shortest_run)
+  has_had_turn = situation.now - packer.run_began >= situation.shortest_run
+
+  if packer.silo is none {
+    if not is_more_due or is_being_packed(packers, pasta) { return :free }
+    return if has_had_turn { :loose } else { :bound }
+  }
+
+  // A run that's coming to its end is finished, and a cleaning isn't wasted.
+  if not is_more_due or not has_had_turn or packer.source() is none { return :bound }
+
+  stock = silos.sum(silo => if silo.pasta == pasta and silo.is_usable() { silo.level } else { 0 })
+  has_caught_up = stock <= packer.speed * situation.period / hour
+  if has_caught_up or situation.is_short { :loose } else { :bound }
+}
+
+fn is_due_by(silos: [Silo], pasta: Pasta, time: Int) -> Bool {
+  silos.any(silo => silo.pasta == pasta and silo.incoming.any(lot => lot.due <= time))
+}

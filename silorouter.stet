@@ -5,7 +5,7 @@ import ./plant/allocation { allocate }
 import ./plant/books { Books, weight_of }
 import ./plant/line { Line, PressJob }
 import ./plant/orders { Arrival, Orders, arrivals, packer_order, silo_order }
-import ./plant/pacing { wanted_room }
+import ./plant/pacing { Outlook, pace, wanted_room }
 import ./plant/packer { Packer }
 import ./plant/packing { Packing }
 import ./plant/pasta { Lot, Pasta, Product, Time, Total }
@@ -109,10 +109,18 @@ export fn Plant.plan(edit self, now: Int) -> Orders fails Refusal {
 
   @packing.assign(@silos, situation)
 
+  outlook = Outlook {
+    now,
+    period: @setup.period,
+    warning_time: @setup.warning_time,
+    clearing: @clearing,
+  }
+
   expires_at = now + @setup.period
   Orders {
     expires_at,
     arrivals: arrivals(@silos, @unrouted, lot => lot.due <= expires_at),
+    presses: pace(@lines, @silos, @packing.packers, outlook),
     silos: @silos.map(silo_order),
     packers: @packing.packers.map(packer_order),
     grams_at_risk,

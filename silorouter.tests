@@ -1,4 +1,4 @@
-import ./plant/orders { Pack }
+import ./plant/orders { Pack, PressOrder }
 import ./plant/pasta { hour }
 import ./plant/reports { Job, Level, Pressed, Speed }
 import ./plant/setup { LineSetup, Recipe }
@@ -166,4 +166,17 @@ test "a packer packs egg pasta, is cleaned, and then packs plain pasta" {
 
   plant.report(3 * hour, level(1, 0))
   expect plant.books() == Books { moisture_lost: 150, packed: 600 }
+}
+
+test "a press waits for its dryer to empty and be cleaned before a plain job" {
+  var plant = Plant.new(small_setup())
+  plant.report(0, pressed(egg_penne, 500))
+  plant.report(0, job(penne, 100))
+  expect plant.plan(hour - 1).presses.map(press => press.pace) == [:emptying, :idle]
+  expect plant.plan(hour).presses[0] == PressOrder { pace: :clean, rate: 0 }
+
+  plant.report(hour, :cleaned(:line(0)))
+  expect plant.plan(hour).presses[0] == PressOrder { pace: :full_speed, rate: 100 }
+  plant.report(hour, each(:broke_down(:line(0)), job(penne, 0)))
+  expect plant.plan(hour).presses[0] == PressOrder { pace: :idle, rate: 0 }
 }

@@ -14,6 +14,21 @@ pub type Destination =
 // Pasta that's in a dryer, and where to send it when it comes out. `grams` is its dry weight.
 pub data Arrival { line: Size, product: Product, grams: Int, due: Int, destination: Destination }
 
+pub type Pace =
+  | full_speed
+  | slowed
+  // It's stopped, since the silos couldn't take what it would make.
+  | no_room
+  // It has no job, or it's broken.
+  | idle
+  // Its job has no egg, and egg pasta is still in its dryer.
+  | emptying
+  // Its job has no egg, and can start once the line is reported cleaned.
+  | clean
+
+// `rate` is the most that the press may make of its job, in pressed grams an hour.
+pub data PressOrder { pace: Pace, rate: Int }
+
 pub type SiloOrder =
   | carry_on
   // It has pasta in it that the library didn't send there.
@@ -44,10 +59,12 @@ pub fn packer_order(packer: Packer) -> PackerOrder {
 }
 
 pub data Orders {
-  // Plan again by this time.
+  // Plan again by this time, or stop the presses.
   expires_at: Int,
   // What will come out of the dryers by then, earliest first.
   arrivals: List<Arrival>,
+  // These three have an order for each machine, by its position in the setup.
+  presses: List<PressOrder>,
   silos: List<SiloOrder>,
   packers: List<PackerOrder>,
   // The dry pasta in the dryers that has no room yet, however far off it is.

@@ -1,7 +1,11 @@
-// Decides how much room the presses need.
+// Decides how much room the presses need, and how fast they may run with the room that they have.
 
 import ./line { Line }
-import ./pasta { Pasta, hour }
+import ./orders { PressOrder }
+import ./packer { Packer }
+import ./pasta { Pasta, Time, hour }
+import ./routing { room_in }
+import ./silo { Silo }
 
 // The rate that the presses would like to make each product at, all together.
 fn wanted_rates(lines: [Line]) -> Map<Pasta, Int> {
@@ -21,4 +25,110 @@ pub fn wanted_room(lines: [Line], warning_time: Int) -> Map<Pasta, Int> {
   }
 
   room
+}
+
+// The facts of one plan that the presses' rates depend on.
+pub data Outlook {
+  now: Time,
+  period: Int where it > 0,
+  warning_time: Int where it > 0,
+  // A silo that's being emptied for another product, so its room isn't offered.
+  clearing: Size? = none,
+}
+
+// The rate that all the presses together are told to make this pasta at.
+pub spec fn ordered_rate(lines: [Line], orders: [PressOrder], pasta: Pasta) -> Int {
+  range_list(0, min(lines.size, orders.size)).sum(at => {
+    if lines[at].job?.pasta == pasta { orders[at].rate } else { 0 }
+  })
+}
+
+// Whether all that the presses may make in a period would fit in the silos if no packer ever ran.
+pub spec fn fits(rate: Int, period: Int, pasta: Pasta, room: Int) -> Bool {
+  rate * period * pasta.dry_yield <= room * 1000 * hour
+}
+
+pub fn pace(lines: [Line], silos: [Silo], packers: [Packer], outlook: Outlook) -> List<PressOrder> {
+  claim result.size == lines.size
+
+  // **A jam costs no pasta.**
+  claim every pasta: Pasta {
+    fits(ordered_rate(lines, result, pasta), outlook.period, pasta, room_in(silos, pasta))
+  }
+
+  // **No egg in plain pasta.**
+  claim every at, line in lines {
+    if result[at].rate > 0 {
+      line.job is some(job) and (job.pasta.has_egg or not line.has_egg)
+    }
+  }
+
+  wanted = wanted_rates(lines)
+  var orders = List<PressOrder>(), granted = Map<Pasta, Int>()
+  for at, line in lines {
+    invariant orders.size == at
+    invariant every pasta: Pasta {
+      ordered_rate(lines, orders, pasta) == (granted.get(pasta) else 0)
+    }
+
+    invariant every pasta: Pasta {
+      fits(granted.get(pasta) else 0, outlook.period, pasta, room_in(silos, pasta))
+    }
+
+    job = line.ready_job() else {
+      orders.push(order_to_wait(line, outlook.now))
+      continue
+    }
+
+    // With its packers running, a product keeps its rate on very little room. When they stop, its
+    // presses slow down at once, so that the room lasts for the warning time.
+    room = open_room(silos, job.pasta, outlook.clearing)
+    steady = packing_rate(packers, job.pasta) + rate_to_fill(room, job.pasta, outlook.warning_time)
+    all_wanted = wanted.get(job.pasta) else panic("each ready job was counted")
+    share = Int(i128(min(steady, all_wanted)) * job.rate / all_wanted)
+
+    already_granted = granted.get(job.pasta) else 0
+    limit = rate_to_fill(room, job.pasta, outlook.period) - already_granted
+    order = order_to_press(job.rate, line.slowest_rate, share, limit)
+    granted[job.pasta] = already_granted + order.rate
+    orders.push(order)
+  }
+
+  orders
+}
+
+fn open_room(silos: [Silo], pasta: Pasta, clearing: Size?) -> Int {
+  claim 0 <= result <= room_in(silos, pasta)
+
+  room = silos.sum(silo => Int(silo.room_for(pasta)))
+  if clearing is some(at) { room - silos[at].room_for(pasta) } else { room }
+}
+
+// The pressing rate that would fill this much room in this many seconds.
+fn rate_to_fill(room: Int, pasta: Pasta, seconds: Int) -> Int {
+  room * 1000 * hour / (pasta.dry_yield * seconds)
+}
+
+// The pressing rate that this pasta's packers keep up with.
+fn packing_rate(packers: [Packer], pasta: Pasta) -> Int {
+  dry = packers.sum(packer => {
+    if packer.source() is not none and packer.pasta == pasta { Int(packer.speed) } else { 0 }
+  })
+
+  dry * 1000 / pasta.dry_yield
+}
+
+// A press that can't go as slowly as its share keeps to its slowest rate until the room runs out.
+fn order_to_press(wanted: Int, slowest: Int, share: Int, limit: Int) -> PressOrder {
+  least = min(max(slowest, 1), wanted)
+  if limit < least { return PressOrder { pace: :no_room, rate: 0 } }
+
+  rate = min(max(share, least), limit)
+  PressOrder { pace: if rate < wanted { :slowed } else { :full_speed }, rate }
+}
+
+fn order_to_wait(line: Line, now: Time) -> PressOrder {
+  needs_cleaning = line.job is some(job) and line.would_taint(job.pasta)
+  if not needs_cleaning { return PressOrder { pace: :idle, rate: 0 } }
+  PressOrder { pace: if line.is_empty(now) { :clean } else { :emptying }, rate: 0 }
 }

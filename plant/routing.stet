@@ -6,6 +6,11 @@ import ./silo { Silo }
 
 pub spec fn weight_in(silos: [Silo]) -> Int { silos.sum(silo => silo.weight()) }
 
+// The room that's set aside for this pasta, and not yet promised to any lot.
+pub spec fn room_in(silos: [Silo], pasta: Pasta) -> Int {
+  silos.sum(silo => Int(silo.room_for(pasta)))
+}
+
 // Finds room for the unrouted lots, and for any that a silo can no longer take. What has no room
 // stays in `unrouted`. The silo that's `clearing` is used last.
 pub fn route(edit silos: [Silo], edit unrouted: List<Lot>, clearing: Size?) {

@@ -1,0 +1,220 @@
+// A factory that follows the library's orders, and fails the test if they'd do any harm. It keeps
+// its own account of what's really in each machine, and shares no logic with the library.
+
+import /plant/books { Books }
+import /plant/orders as instructions { Arrival, Orders }
+import /plant/pasta { Product }
+import /plant/reports { Job, Level, Pressed, Report, Speed }
+import /plant/setup { LineSetup, Recipe, Setup }
+import /silorouter { Plant }
+
+// There are six turns in an hour.
+pub const turn = 600
+
+const recipes: List<Recipe> = [
+  Recipe { has_egg: false, moisture_per_kilo: 200 },
+  Recipe { has_egg: true, moisture_per_kilo: 230 },
+  Recipe { has_egg: false, moisture_per_kilo: 170 },
+]
+
+fn has_egg(product: Product) -> Bool { recipes[product.recipe].has_egg }
+
+pub data Batch { product: Product, due: Int, pressed: Int, dry: Int, is_tainted: Bool }
+pub data Dryer { job: Product? = none, batches: List<Batch> = [], has_egg: Bool = false }
+
+pub data Bin {
+  product: Product? = none,
+  grams: Int = 0,
+  has_egg: Bool = false,
+  is_broken: Bool = false,
+}
+
+pub data Bagger {
+  speed: Int,
+  product: Product? = none,
+  has_egg: Bool = false,
+  is_broken: Bool = false,
+}
+
+pub data Factory {
+  setup: Setup,
+  plant: Plant,
+  dryers: List<Dryer>,
+  bins: List<Bin>,
+  baggers: List<Bagger>,
+  books: Books = Books {},
+  packed: Map<Product, Int> = Map(),
+  changeovers: Int = 0,
+  now: Int = 0,
+}
+
+// Its two dryers take one hour and two.
+pub fn Factory.new(take silo_capacities: List<Int>, take packer_speeds: List<Int>) -> Factory {
+  lines: List<LineSetup> = [
+    LineSetup { drying_time: 6 * turn, slowest_rate: 0 },
+    LineSetup { drying_time: 12 * turn, slowest_rate: 120 },
+  ]
+
+  setup = Setup {
+    recipes,
+    lines,
+    silo_capacities,
+    packer_speeds,
+    period: turn,
+    warning_time: 6 * turn,
+    shortest_run: 12 * turn,
+  }
+
+  Factory {
+    plant: Plant.new(setup),
+    dryers: lines.map(_ => Dryer {}),
+    bins: setup.silo_capacities.map(_ => Bin {}),
+    baggers: setup.packer_speeds.map(speed => Bagger { speed }),
+    setup,
+  }
+}
+
+fn Factory.report(edit self, report: Report) { @plant.report(@now, report) }
+
+pub fn Factory.start_job(edit self, line: Int, product: Product, rate: Int) {
+  @dryers[line].job = product
+  @report(:job(Job { line, product, rate }))
+}
+
+pub fn Factory.set_speed(edit self, packer: Int, rate: Int) {
+  @baggers[packer].speed = rate
+  @report(:speed(Speed { packer, rate }))
+}
+
+pub fn Factory.set_packer_broken(edit self, packer: Int, is_broken: Bool) {
+  @baggers[packer].is_broken = is_broken
+  @report(if is_broken { :broke_down(:packer(packer)) } else { :repaired(:packer(packer)) })
+}
+
+pub fn Factory.set_silo_broken(edit self, silo: Int, is_broken: Bool) {
+  @bins[silo].is_broken = is_broken
+  @report(if is_broken { :broke_down(:silo(silo)) } else { :repaired(:silo(silo)) })
+}
+
+pub fn Factory.press(edit self, line: Int, product: Product, grams: Int) {
+  edit dryer = @dryers[line]
+  due = @now + @setup.lines[line].drying_time
+  dry = grams * (1000 - recipes[product.recipe].moisture_per_kilo) / 1000
+  is_tainted = dryer.has_egg and not has_egg(product)
+  dryer.batches.push(Batch { product, due, pressed: grams, dry, is_tainted })
+  if has_egg(product) { dryer.has_egg = true }
+
+  @books.drying += grams
+  @report(:pressed(Pressed { line, product, grams }))
+}
+
+// Runs for a number of turns, and returns the orders of each.
+pub fn Factory.run(edit self, turns: Int) -> List<Orders> {
+  var history = List<Orders>()
+  for _ in 0..turns {
+    orders = @plant.plan(@now)
+    @now += turn
+    @run_packers(orders)
+    @run_cleaners(orders)
+    @run_dryers(orders.arrivals)
+    @run_presses(orders)
+    for silo in 0..@bins.size { @report(:level(Level { silo, grams: @bins[silo].grams })) }
+
+    expect @plant.books() == @books
+    history.push(orders)
+  }
+
+  history
+}
+
+fn Factory.run_packers(edit self, orders: Orders) {
+  for number, order in orders.packers {
+    :pack(pack) = order else continue
+    edit bagger = @baggers[number]
+    edit bin = @bins[pack.silo]
+    expect bin.product == pack.product and not bin.is_broken and not bagger.is_broken
+    expect has_egg(pack.product) or not bagger.has_egg
+    expect orders.packers.count(other => other == order) == 1
+    if has_egg(pack.product) { bagger.has_egg = true }
+
+    // A changeover takes a turn.
+    if replace(edit bagger.product, pack.product) != pack.product {
+      @changeovers += 1
+      continue
+    }
+
+    grams = min(bin.grams, bagger.speed / 6)
+    bin.grams -= grams
+    @books.stored -= grams
+    @books.packed += grams
+    @packed.get_or_insert(pack.product, 0) += grams
+  }
+}
+
+fn Factory.run_cleaners(edit self, orders: Orders) {
+  for line, order in orders.presses {
+    if order.pace is not :clean { continue }
+    expect @dryers[line].batches.is_empty()
+    @dryers[line].has_egg = false
+    @report(:cleaned(:line(line)))
+  }
+
+  for silo, order in orders.silos {
+    if order is :carry_on { continue }
+    expect order is :clean and @bins[silo].grams == 0
+    @bins[silo].has_egg = false
+    @report(:cleaned(:silo(silo)))
+  }
+
+  for packer, order in orders.packers {
+    if order is not :clean { continue }
+    @baggers[packer].has_egg = false
+    @report(:cleaned(:packer(packer)))
+  }
+}
+
+fn Factory.run_dryers(edit self, arrivals: [Arrival]) {
+  // The arrivals are exactly what comes out of the dryers, and only tainted pasta is called that.
+  var unrouted = Map<(Int, Product, Bool), Int>()
+  for line, edit dryer in @dryers {
+    for batch in dryer.batches {
+      if batch.due > @now { continue }
+      unrouted.get_or_insert((line, batch.product, batch.is_tainted), 0) += batch.dry
+      @books.drying -= batch.pressed
+      @books.moisture_lost += batch.pressed - batch.dry
+    }
+
+    dryer.batches.retain(batch => batch.due > @now)
+  }
+
+  for arrival in arrivals {
+    key = (Int(arrival.line), arrival.product, arrival.destination is :tainted)
+    unrouted.get_or_insert(key, 0) -= arrival.grams
+    match arrival.destination {
+      :silo(silo) => @fill(silo, arrival.product, arrival.grams)
+      :no_room | :tainted => @books.scrapped += arrival.grams
+    }
+  }
+
+  expect unrouted.all((_, grams) => grams == 0)
+}
+
+fn Factory.fill(edit self, silo: Int, product: Product, grams: Int) {
+  edit bin = @bins[silo]
+  expect bin.grams == 0 or bin.product == product
+  expect has_egg(product) or not bin.has_egg
+  expect bin.grams + grams <= @setup.silo_capacities[silo] and not bin.is_broken
+
+  bin = Bin { product, grams: bin.grams + grams, has_egg: has_egg(product) }
+  @books.stored += grams
+}
+
+fn Factory.run_presses(edit self, orders: Orders) {
+  for line, order in orders.presses {
+    grams = order.rate / 6
+    if grams == 0 { continue }
+    product = @dryers[line].job else panic("a press with no job was told to run")
+    expect has_egg(product) or not @dryers[line].has_egg
+    @press(line, product, grams)
+  }
+}

@@ -1,0 +1,122 @@
+// Whole shifts in a simulated factory, which checks the rules on every turn.
+
+import /plant/pasta { Product }
+import ./factory { Factory }
+
+const penne = Product { shape: 1, recipe: 0 }
+const fusilli = Product { shape: 2, recipe: 0 }
+const egg_penne = Product { shape: 1, recipe: 1 }
+
+type OneOfTwo = Int where 0 <= it < 2
+type OneOfThree = Int where 0 <= it < 3
+type Amount = Int where 0 <= it <= 3000
+type Turns = Int where 1 <= it <= 20
+
+data Choice { line: OneOfTwo, shape: OneOfTwo, recipe: OneOfThree, amount: Amount }
+
+fn Choice.product(self) -> Product { Product { shape: @shape, recipe: @recipe } }
+
+// What can happen while the silos work and the presses do as they're told.
+type Event = job(Choice) | speed(OneOfTwo, Amount) | packer_broken(OneOfTwo, Bool)
+type Mishap = ordinary(Event) | silo_broken(OneOfThree, Bool) | pressed_anyway(Choice)
+
+fn Factory.meet(edit self, event: Event) {
+  match event {
+    :job(choice) => @start_job(choice.line, choice.product(), choice.amount)
+    :speed(packer, rate) => @set_speed(packer, rate)
+    :packer_broken(packer, is_broken) => @set_packer_broken(packer, is_broken)
+  }
+}
+
+fn busy_factory() -> Factory {
+  var factory = Factory([1000, 700, 1500], [600, 900])
+  factory.start_job(0, egg_penne, 900)
+  factory.start_job(1, fusilli, 600)
+  factory
+}
+
+// Once the jobs are over and everything works, no pasta may be left behind.
+fn Factory.wind_down(edit self) {
+  for number in 0..2 {
+    @start_job(number, penne, 0)
+    @set_packer_broken(number, false)
+    @set_speed(number, 3000)
+  }
+
+  for silo in 0..3 { @set_silo_broken(silo, false) }
+  _ = @run(50)
+  expect @books.drying == 0 and @books.stored == 0
+}
+
+test "no run of jams and job changes costs any pasta" (steps: List<(Event, Turns)>) {
+  var factory = busy_factory()
+  for (event, turns) in steps {
+    factory.meet(event)
+    expect factory.run(turns).all(orders => orders.grams_at_risk == 0)
+  }
+
+  factory.wind_down()
+  expect factory.books.scrapped == 0
+}
+
+test "broken silos and disobedient presses never mix, taint or lose pasta" (
+  steps: List<(Mishap, Turns)>,
+) {
+  var factory = busy_factory()
+  for (mishap, turns) in steps {
+    match mishap {
+      :ordinary(event) => factory.meet(event)
+      :silo_broken(silo, is_broken) => factory.set_silo_broken(silo, is_broken)
+      :pressed_anyway(choice) => factory.press(choice.line, choice.product(), choice.amount + 1)
+    }
+
+    _ = factory.run(turns)
+  }
+
+  factory.wind_down()
+}
+
+test "a healthy plant runs at full speed, and its packers never change over" {
+  var factory = Factory(List.filled(6, 1500), [900, 900])
+  factory.start_job(0, penne, 900)
+  factory.start_job(1, fusilli, 600)
+  expect factory.run(300).all(orders => orders.presses.all(press => press.pace is :full_speed))
+  expect factory.changeovers == 2  // Each packer is set up once.
+}
+
+test "a jam slows the press while the silos are far from full, and it recovers afterward" {
+  var factory = Factory(List.filled(3, 1000), [900])
+  factory.start_job(1, penne, 600)
+  _ = factory.run(30)
+  factory.set_speed(0, 0)
+  for _ in 0..60 {
+    if factory.run(1)[0].presses[1].pace is not :full_speed { break }
+  }
+
+  expect 1000 < factory.books.stored < 1800
+
+  expect factory.run(60)[59].presses[1].pace is :no_room
+  expect factory.books.stored > 2980 and factory.books.scrapped == 0
+
+  factory.set_speed(0, 900)
+  expect factory.run(2)[1].presses[1].pace is :full_speed
+}
+
+test "one overworked packer serves two products in long runs" {
+  var factory = Factory(List.filled(4, 1500), [600])
+  factory.start_job(0, penne, 900)
+  factory.start_job(1, fusilli, 900)
+  _ = factory.run(300)
+  expect factory.changeovers <= 300 / 12
+  expect [penne, fusilli].all(product => (factory.packed.get(product) else 0) > 10_000)
+}
+
+test "a new job gets a silo, though a faster press has filled them all" {
+  (first, second) = each((penne, fusilli), (egg_penne, fusilli), (penne, egg_penne))
+  var factory = Factory(List.filled(3, 1000), [600])
+  factory.start_job(0, first, 3000)
+  _ = factory.run(60)
+  factory.start_job(1, second, 600)
+  _ = factory.run(60)
+  expect factory.packed.has(second)
+}

@@ -1,0 +1,130 @@
+// Tests what only C can show: that results cross the boundary intact, that bad numbers are refused
+// without stopping the process, and that the largest plant works.
+#include <stdio.h>
+#include <stdlib.h>
+
+#include "silorouter.h"
+
+#define CHECK(condition)                                              \
+  do {                                                                \
+    if (!(condition)) {                                               \
+      fprintf(stderr, "%s:%d: %s\n", __FILE__, __LINE__, #condition); \
+      exit(1);                                                        \
+    }                                                                 \
+  } while (0)
+
+enum { MOST_MACHINES = 1000, MOST_GRAMS = 1000000000, MOST_SECONDS = 1000000, ACCEPTED = -1 };
+
+// A plant with `count` machines of each kind, whose pasta loses a fifth of its weight.
+static silorouter_PlantOrBadSetup make(size_t count, int64_t capacity, int64_t period,
+                                       int64_t drying_time) {
+  static silorouter_LineSetup lines[MOST_MACHINES + 1];
+  static int64_t amounts[MOST_MACHINES + 1];
+  for (size_t i = 0; i < count; i++) {
+    lines[i] = (silorouter_LineSetup){.drying_time = drying_time, .slowest_rate = 0};
+    amounts[i] = capacity;
+  }
+
+  silorouter_Recipe recipe = {.has_egg = false, .moisture_per_kilo = 200};
+  return silorouter_Plant_new(&(silorouter_Setup){
+      .recipes = {&recipe, 1, 0},
+      .lines = {lines, count, 0},
+      .silo_capacities = {amounts, count, 0},
+      .packer_speeds = {amounts, count, 0},
+      .period = period,
+      .warning_time = drying_time,
+      .shortest_run = drying_time,
+  });
+}
+
+static int send(silorouter_Plant *plant, int64_t now, silorouter_Report report) {
+  silorouter_NothingOrRefusal result = silorouter_Plant_report(plant, now, &report);
+  return result.kind == silorouter_NothingOrRefusal_ok ? ACCEPTED : result.failed;
+}
+
+static silorouter_Report pressed(int64_t line, int64_t shape, int64_t grams) {
+  return (silorouter_Report){.kind = silorouter_Report_pressed,
+                             .pressed = {.line = line, .product = {.shape = shape}, .grams = grams}};
+}
+
+static silorouter_Orders plan(silorouter_Plant *plant, int64_t now) {
+  silorouter_OrdersOrRefusal result = silorouter_Plant_plan(plant, now);
+  CHECK(result.kind == silorouter_OrdersOrRefusal_ok);
+  return result.ok;
+}
+
+static void test_bad_numbers_are_refused(void) {
+  CHECK(make(1, INT64_MIN, 60, 3600).failed.kind == silorouter_BadSetup_silo);
+  CHECK(make(1, 1000, INT64_MAX, 3600).failed.kind == silorouter_BadSetup_timing);
+  CHECK(make(MOST_MACHINES + 1, 1000, 60, 3600).failed.kind == silorouter_BadSetup_too_many_machines);
+
+  silorouter_Plant plant = make(1, 1000, 60, 3600).ok;
+  int64_t extremes[] = {INT64_MIN, -1, INT64_MAX};
+  for (int i = 0; i < 3; i++) {
+    CHECK(send(&plant, extremes[i], pressed(0, 0, 1)) == silorouter_Refusal_bad_time);
+    CHECK(send(&plant, 0, pressed(extremes[i], 0, 1)) == silorouter_Refusal_unknown_machine);
+    CHECK(send(&plant, 0, pressed(0, 0, extremes[i])) == silorouter_Refusal_out_of_range);
+    CHECK(silorouter_Plant_plan(&plant, extremes[i]).kind == silorouter_OrdersOrRefusal_failed);
+  }
+
+  CHECK(silorouter_Plant_total_pressed(&plant) == 0);
+  silorouter_drop_Plant(&plant);
+}
+
+static void test_a_dryer_lists_its_pasta(void) {
+  silorouter_Plant plant = make(1, 1000, 60, 3600).ok;
+  CHECK(send(&plant, 5, pressed(0, 7, 1500)) == ACCEPTED);
+  silorouter_Orders orders = plan(&plant, 5);
+  CHECK(orders.expires_at == 65 && orders.arrivals.size == 0 && orders.grams_at_risk == 200);
+
+  silorouter_ArrivalList lots = silorouter_Plant_dryer_contents(&plant, 0).ok;
+  CHECK(lots.size == 2 && lots.data[0].due == 3605 && lots.data[0].product.shape == 7);
+  CHECK(lots.data[0].grams == 1000 && lots.data[0].destination.kind == silorouter_Destination_silo);
+  CHECK(lots.data[1].grams == 200 && lots.data[1].destination.kind == silorouter_Destination_no_room);
+
+  silorouter_drop_ArrivalList(&lots);
+  silorouter_drop_Orders(&orders);
+  silorouter_drop_Plant(&plant);
+}
+
+// Every line makes one of `shapes` as fast as it's allowed to, and the packers never empty a silo.
+static void test_a_jammed_plant(int count, int shapes, int64_t period, int64_t drying_time,
+                                int64_t rate, int plans) {
+  silorouter_PlantOrBadSetup made = make(count, MOST_GRAMS, period, drying_time);
+  CHECK(made.kind == silorouter_PlantOrBadSetup_ok);
+  for (int line = 0; line < count; line++) {
+    silorouter_Job job = {.line = line, .product = {.shape = line % shapes}, .rate = rate};
+    CHECK(send(&made.ok, 0, (silorouter_Report){.kind = silorouter_Report_job, .job = job}) == ACCEPTED);
+  }
+
+  int64_t total = 0;
+  for (int64_t now = 0; now < plans * period; now += period) {
+    silorouter_Orders orders = plan(&made.ok, now);
+    CHECK(orders.grams_at_risk == 0);
+    for (int line = 0; line < count; line++) {
+      int64_t grams = orders.presses.data[line].rate * period / 3600;
+      if (grams > MOST_GRAMS) grams = MOST_GRAMS;  // The most that one report can carry.
+      CHECK(send(&made.ok, now + period, pressed(line, line % shapes, grams)) == ACCEPTED);
+      total += grams;
+    }
+    silorouter_drop_Orders(&orders);
+  }
+
+  silorouter_Books books = silorouter_Plant_books(&made.ok);
+  CHECK(books.stored > 0 && books.packed == 0 && books.scrapped == 0);
+  CHECK(books.drying + books.moisture_lost + books.stored == total);
+  silorouter_drop_Plant(&made.ok);
+}
+
+int main(void) {
+  test_bad_numbers_are_refused();
+  test_a_dryer_lists_its_pasta();
+
+  // The most machines, with the largest numbers and then with the most products.
+  test_a_jammed_plant(MOST_MACHINES, 1, MOST_SECONDS - 1, MOST_SECONDS, MOST_GRAMS, 4);
+  test_a_jammed_plant(MOST_MACHINES, MOST_MACHINES, 60, 120, MOST_GRAMS, 6);
+
+  // Ten lines that report every ten seconds and dry for ten hours, which is 36,000 lots.
+  test_a_jammed_plant(10, 10, 10, 36000, 2000000, 4000);
+  puts("ok");
+}

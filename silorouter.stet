@@ -5,13 +5,14 @@ import ./plant/allocation { allocate }
 import ./plant/books { Books, weight_of }
 import ./plant/line { Line, PressJob }
 import ./plant/orders { Arrival, Orders, arrivals, packer_order, silo_order }
-import ./plant/pacing { Outlook, pace, wanted_room }
+import ./plant/pacing { Outlook, fits, ordered_rate, pace, wanted_room }
 import ./plant/packer { Packer }
 import ./plant/packing { Packing }
 import ./plant/pasta { Lot, Pasta, Product, Time, Total }
 import ./plant/reports { Machine, Refusal, Report }
-import ./plant/routing { route, weight_in }
+import ./plant/routing { all_keep_promises, room_in, route, weight_in }
 import ./plant/runs { Situation }
+import ./plant/safety { is_safe_arrival, is_safe_packing, is_safe_pressing }
 import ./plant/setup { BadSetup, Setup, is_grams }
 import ./plant/silo { Silo }
 
@@ -91,6 +92,34 @@ export fn Plant.plan(edit self, now: Int) -> Orders fails Refusal {
   claim fails == not (old self).is_valid_time(now)
   claim if fails { identical(self, old self) }
   claim @pressed == old @pressed
+
+  // **No silo overflows.**
+  claim if succeeds { all_keep_promises(@silos) }
+
+  // **A jam costs no pasta.** All that the presses may make already has room.
+  claim if succeeds {
+    every pasta: Pasta {
+      fits(
+        ordered_rate(@lines, result.presses, pasta),
+        @setup.period,
+        pasta,
+        room_in(@silos, pasta),
+      )
+    }
+  }
+
+  // **No mixing, and no egg in plain pasta,** in the orders that the supervisor is given.
+  claim if succeeds {
+    every arrival in result.arrivals { is_safe_arrival(arrival, @silos) }
+  }
+
+  claim if succeeds {
+    every at, packer in @packing.packers { is_safe_packing(result.packers[at], packer, @silos) }
+  }
+
+  claim if succeeds {
+    every at, line in @lines { is_safe_pressing(result.presses[at], line) }
+  }
 
   if not @is_valid_time(now) { fail :bad_time }
   @advance(now)

@@ -2,7 +2,7 @@
 // before they're needed.
 
 import ./pasta { Pasta }
-import ./routing { weight_in }
+import ./routing { all_keep_promises, weight_in }
 import ./silo { Silo }
 
 pub data Allocation {
@@ -18,6 +18,7 @@ data Need { pasta: Pasta, shortfall: Int, silo_count: Int }
 // `wanted_room` has the dry grams of free room that each product would like.
 pub fn allocate(edit silos: [Silo], wanted_room: Map<Pasta, Int>) -> Allocation {
   claim weight_in(silos) == weight_in(old silos)
+  claim if all_keep_promises(old silos) { all_keep_promises(silos) }
 
   var spares = List<Size>()
   for at, silo in silos {
@@ -28,6 +29,9 @@ pub fn allocate(edit silos: [Silo], wanted_room: Map<Pasta, Int>) -> Allocation 
 
   // The product with the fewest silos goes first, so that a jammed one can't take them all.
   while needs.find_min_by(need => (need.shortfall <= 0, need.silo_count)) is some(neediest) {
+    invariant every spare in spares { spare < silos.size and silos[spare].is_vacant() }
+    invariant if all_keep_promises(old silos) { all_keep_promises(silos) }
+
     edit need = needs[neediest]
     if need.shortfall <= 0 { break }
 

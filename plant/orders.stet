@@ -2,6 +2,7 @@
 
 import ./packer { Packer }
 import ./pasta { Lot, Product }
+import ./safety { is_safe_arrival }
 import ./silo { Silo }
 
 pub type Destination =
@@ -73,6 +74,8 @@ pub data Orders {
 
 // Lists the lots in the dryers that are wanted, earliest first.
 pub fn arrivals(silos: [Silo], unrouted: [Lot], is_wanted: fn(Lot) -> Bool) -> List<Arrival> {
+  claim every each in result { is_safe_arrival(each, silos) }
+
   var found = List<Arrival>()
   for at, silo in silos {
     for lot in silo.incoming {

@@ -5,6 +5,7 @@ import ./orders { PressOrder }
 import ./packer { Packer }
 import ./pasta { Pasta, Time, hour }
 import ./routing { room_in }
+import ./safety { is_safe_pressing }
 import ./silo { Silo }
 
 // The rate that the presses would like to make each product at, all together.
@@ -57,11 +58,7 @@ pub fn pace(lines: [Line], silos: [Silo], packers: [Packer], outlook: Outlook) -
   }
 
   // **No egg in plain pasta.**
-  claim every at, line in lines {
-    if result[at].rate > 0 {
-      line.job is some(job) and (job.pasta.has_egg or not line.has_egg)
-    }
-  }
+  claim every at, line in lines { is_safe_pressing(result[at], line) }
 
   wanted = wanted_rates(lines)
   var orders = List<PressOrder>(), granted = Map<Pasta, Int>()

@@ -31,6 +31,8 @@ pub fn Packing.note_reading(edit self, silo: Size) -> Bool {
 }
 
 pub fn Packing.assign(edit self, silos: [Silo], situation: Situation) {
+  claim every packer in @packers { is_well_placed(packer, silos) }
+
   for edit packer in @packers {
     // A silo's next reading may come after its packer has left.
     if packer.source() is some(at) { @outlets[at].was_drawn = true }
@@ -55,6 +57,14 @@ pub fn Packing.assign(edit self, silos: [Silo], situation: Situation) {
   }
 }
 
+spec fn is_well_placed(packer: Packer, silos: [Silo]) -> Bool {
+  if packer.silo is some(at) {
+    at < silos.size and packable(silos[at]) == packer.pasta
+  } else {
+    true
+  }
+}
+
 // What a packer could take from a silo now.
 fn packable(silo: Silo) -> Pasta? {
   if silo.is_usable() and silo.level > 0 { silo.pasta } else { none }
@@ -63,6 +73,10 @@ fn packable(silo: Silo) -> Pasta? {
 fn Packing.is_taken(self, silo: Size) -> Bool { @packers.any(packer => packer.silo == silo) }
 
 fn Packing.possible_moves(self, silos: [Silo]) -> List<Move> {
+  claim every move in result {
+    move.silo < silos.size and packable(silos[move.silo]) == move.pasta
+  }
+
   var moves = List<Move>()
   for at, silo in silos {
     pasta = packable(silo) else continue

@@ -11,12 +11,32 @@ pub spec fn room_in(silos: [Silo], pasta: Pasta) -> Int {
   silos.sum(silo => Int(silo.room_for(pasta)))
 }
 
+// The dry weight of the lots of this pasta that are fit for a silo.
+pub spec fn load_of(lots: [Lot], pasta: Pasta) -> Int {
+  lots.sum(lot => if lot.pasta == pasta and not lot.is_tainted { Int(lot.dry) } else { 0 })
+}
+
+// No silo is due more than it can hold, and one that's out of use is due nothing.
+pub spec fn all_keep_promises(silos: [Silo]) -> Bool {
+  every silo in silos { silo.can_keep_promises() }
+}
+
 // Finds room for the unrouted lots, and for any that a silo can no longer take. What has no room
 // stays in `unrouted`. The silo that's `clearing` is used last.
 pub fn route(edit silos: [Silo], edit unrouted: List<Lot>, clearing: Size?) {
   claim weight_in(silos) + weight_of(unrouted) == weight_in(old silos) + weight_of(old unrouted)
 
-  for edit silo in silos { unrouted.append(silo.shed()) }
+  // **No silo overflows.**
+  claim all_keep_promises(silos)
+
+  // **A jam costs no pasta.** Pasta that fits in the room set aside for it is always given a silo.
+  claim every pasta: Pasta {
+    if all_keep_promises(old silos) and load_of(old unrouted, pasta) <= room_in(old silos, pasta) {
+      load_of(unrouted, pasta) == 0
+    }
+  }
+
+  recall_excess(edit silos, edit unrouted)
 
   // A press was promised the room in its own product's silos, so that's used before any silo
   // changes hands. Otherwise a press that made too much could take it.
@@ -24,20 +44,46 @@ pub fn route(edit silos: [Silo], edit unrouted: List<Lot>, clearing: Size?) {
   book_all(edit silos, edit unrouted, clearing, may_switch: true)
 
   // What comes out first gets the room, since the packers may yet make more for the rest.
+  recall_later_lots(edit silos, edit unrouted)
+  book_all(edit silos, edit unrouted, clearing, may_switch: false)
+}
+
+fn recall_excess(edit silos: [Silo], edit unrouted: List<Lot>) {
+  claim weight_in(silos) + weight_of(unrouted) == weight_in(old silos) + weight_of(old unrouted)
+  claim all_keep_promises(silos)
+  claim if all_keep_promises(old silos) { identical(silos, old silos) and unrouted == old unrouted }
+
+  for edit silo in silos { unrouted.append(silo.shed()) }
+}
+
+// Recalls the lots that are due after an unrouted one of the same pasta.
+fn recall_later_lots(edit silos: [Silo], edit unrouted: List<Lot>) {
+  claim weight_in(silos) + weight_of(unrouted) == weight_in(old silos) + weight_of(old unrouted)
+  claim if all_keep_promises(old silos) { all_keep_promises(silos) }
+  claim every pasta: Pasta {
+    if load_of(old unrouted, pasta) == 0 { load_of(unrouted, pasta) == 0 }
+  }
+
   first_due = first_due_of_each(unrouted)
   for edit silo in silos {
+    invariant every pasta: Pasta {
+      if not first_due.has(pasta) { load_of(unrouted, pasta) == 0 }
+    }
+
     if silo.pasta is some(pasta) and first_due.get(pasta) is some(due) {
       unrouted.append(silo.recall(due + 1, Int.max_value()))
     }
   }
-
-  book_all(edit silos, edit unrouted, clearing, may_switch: false)
 }
 
 fn first_due_of_each(lots: [Lot]) -> Map<Pasta, Time> {
+  claim every pasta: Pasta { result.has(pasta) == (load_of(lots, pasta) > 0) }
+
   var first_due = Map<Pasta, Time>()
-  for lot in lots {
-    if lot.is_tainted { continue }
+  for at, lot in lots {
+    invariant every pasta: Pasta { first_due.has(pasta) == (load_of(lots[..at], pasta) > 0) }
+
+    if lot.is_tainted or lot.dry == 0 { continue }
     edit due = first_due.get_or_insert(lot.pasta, lot.due)
     due = min(due, lot.due)
   }
@@ -47,11 +93,23 @@ fn first_due_of_each(lots: [Lot]) -> Map<Pasta, Time> {
 
 fn book_all(edit silos: [Silo], edit unrouted: List<Lot>, clearing: Size?, may_switch: Bool) {
   claim weight_in(silos) + weight_of(unrouted) == weight_in(old silos) + weight_of(old unrouted)
+  claim if all_keep_promises(old silos) { all_keep_promises(silos) }
+  claim every pasta: Pasta { load_of(unrouted, pasta) <= load_of(old unrouted, pasta) }
+  claim every pasta: Pasta {
+    if not may_switch {
+      load_of(unrouted, pasta) == max(load_of(old unrouted, pasta) - room_in(old silos, pasta), 0)
+    }
+  }
 
   var lots = replace(edit unrouted, [])
   lots.sort_by_int(lot => lot.due)
   for at, lot in lots {
     invariant weight_in(silos) + weight_of(unrouted) == weight_in(old silos) + weight_of(lots[..at])
+    invariant every pasta: Pasta { load_of(unrouted, pasta) <= load_of(lots[..at], pasta) }
+    invariant may_switch or every pasta: Pasta {
+      left = room_in(old silos, pasta) - load_of(lots[..at], pasta)
+      room_in(silos, pasta) == max(left, 0) and load_of(unrouted, pasta) == max(-left, 0)
+    }
 
     if lot.is_tainted {
       unrouted.push(lot)
@@ -65,9 +123,25 @@ fn book_all(edit silos: [Silo], edit unrouted: List<Lot>, clearing: Size?, may_s
 fn book(edit silos: [Silo], lot: Lot, clearing: Size?, may_switch: Bool) -> Lot? {
   require not lot.is_tainted
   claim weight_in(silos) + (result?.weight() else 0) == weight_in(old silos) + lot.weight()
+  claim if all_keep_promises(old silos) { all_keep_promises(silos) }
+  claim if result is some(rest) {
+    rest.pasta == lot.pasta and not rest.is_tainted and rest.dry <= lot.dry
+  }
+
+  claim if result is not none { room_in(silos, lot.pasta) == 0 }
+  claim every pasta: Pasta {
+    placed = if pasta == lot.pasta { lot.dry - (result?.dry else 0) } else { 0 }
+    if not may_switch { room_in(silos, pasta) == room_in(old silos, pasta) - placed }
+  }
 
   var rest = lot
   loop {
+    invariant if all_keep_promises(old silos) { all_keep_promises(silos) }
+    invariant may_switch or every pasta: Pasta {
+      placed = if pasta == lot.pasta { lot.dry - rest.dry } else { 0 }
+      room_in(silos, pasta) == room_in(old silos, pasta) - placed
+    }
+
     at = best_silo(silos, rest.pasta, clearing, may_switch) else return rest
     edit silo = silos[at]
     if silo.pasta != rest.pasta { silo.switch_to(rest.pasta) }
@@ -86,6 +160,15 @@ fn book(edit silos: [Silo], lot: Lot, clearing: Size?, may_switch: Bool) -> Lot?
 
 // Keeps to the silo that's being filled until it's full, so that the others get a chance to empty.
 fn best_silo(silos: [Silo], pasta: Pasta, clearing: Size?, may_switch: Bool) -> Size? {
+  claim if result is none {
+    every silo in silos { silo.room_for(pasta) == 0 }
+  }
+
+  claim if result is some(at) {
+    at < silos.size
+      and (silos[at].room_for(pasta) > 0 or (may_switch and silos[at].can_switch_to(pasta)))
+  }
+
   var candidates = List<Size>()
   for at, silo in silos {
     can_switch = may_switch and silo.capacity > 0 and silo.can_switch_to(pasta)

@@ -80,6 +80,7 @@ pub fn Silo.switch_to(edit self, pasta: Pasta) {
 pub fn Silo.book(edit self, lot: Lot) {
   require @pasta == lot.pasta and not lot.is_tainted and lot.dry <= @room_for(lot.pasta)
   claim @weight() == (old self).weight() + lot.weight()
+  claim @room_for(lot.pasta) == (old self).room_for(lot.pasta) - lot.dry
 
   @incoming.push(lot)
   @booked += lot.dry
@@ -91,6 +92,7 @@ pub fn Silo.book(edit self, lot: Lot) {
 // Gives up the lots that are due in a span of time, for the caller to account for.
 pub fn Silo.recall(edit self, from: Int, to: Int) -> List<Lot> {
   claim @weight() + weight_of(result) == (old self).weight()
+  claim every lot in result { @pasta == lot.pasta }
 
   lots = @incoming.filter(lot => from <= lot.due <= to)
   @incoming.retain(lot => not from <= lot.due <= to)

@@ -180,3 +180,62 @@ test "a press waits for its dryer to empty and be cleaned before a plain job" {
   plant.report(hour, each(:broke_down(:line(0)), job(penne, 0)))
   expect plant.plan(hour).presses[0] == PressOrder { pace: :idle, rate: 0 }
 }
+
+type Few = Int where 0 <= it <= 1
+type Amount = Int where 0 <= it <= 2500
+
+// Unlike most generated reports, these name machines that exist.
+type Call =
+  | any_report(Report)
+  | start(Few, Few, Amount)
+  | press(Few, Few, Amount)
+  | reading(Few, Amount)
+  | emptied(Few)
+  | plan
+
+test "no order of calls stops the library or unbalances the books, however the sensors lie" (
+  calls: List<(Amount, Call)>,
+) {
+  var plant = Plant.new(small_setup()), now = 0
+  for (delay, call) in calls {
+    now += delay
+    report = match call {
+      :any_report(report) => report
+      :start(line, recipe, rate) => job(Product { shape: 0, recipe }, rate, line)
+      :press(line, recipe, grams) => pressed(Product { shape: 0, recipe }, grams, line)
+      :reading(silo, grams) => level(silo, grams)
+      :emptied(silo) => level(silo, 0)
+      :plan => {
+        _ = plant.plan(now)
+        continue
+      }
+    }
+
+    plant.report(now, report) catch _ { expect call is :any_report(_) }
+    books = plant.books()
+    dried = books.moisture_lost + books.stored + books.packed + books.scrapped
+    expect books.drying + dried == plant.total_pressed()
+  }
+}
+
+test "the largest numbers and the latest time don't overflow" {
+  (most, longest) = (1_000_000_000, 1_000_000)
+  var plant = Plant.new(Setup {
+    recipes: [Recipe { has_egg: false, moisture_per_kilo: each(0, 999) }],
+    lines: List.filled(1000, LineSetup { drying_time: longest, slowest_rate: most }),
+    silo_capacities: List.filled(1000, most),
+    packer_speeds: [most],
+    period: each(1, longest - 1),
+    warning_time: longest,
+    shortest_run: longest,
+  })
+
+  end = 1 << 56
+  for line in 0..1000 { plant.report(0, job(penne, most, line)) }
+  for now in [0, end] {
+    plant.report(now, pressed(penne, most))
+    expect (plant.plan(now).packers[0] is :idle) == (now == 0)
+  }
+
+  expect plant.books().drying == most
+}

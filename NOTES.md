@@ -30,3 +30,39 @@ SPEC.md is a brief, so these were decided here. The owner may want them otherwis
 5. **A jam costs no pasta.** If the presses do as they're told, no packer's jam or breakdown, however
    long, sends pasta to scrap.
 6. **A bad report does no harm.** It's refused with a reason, and changes nothing.
+
+## Other rules
+Silos
+- A dryer fills one silo until it's full, and a lot may be split between silos.
+- When a silo breaks or reads high, the lots that it can't take go elsewhere. If there isn't room for
+  them all, a product's earliest lots come first, and what still has none when it's due is scrapped.
+- Pasta that was pressed beyond the allowed rate is still counted, and gets a silo if one has room.
+- Empty silos go first to the product that has the fewest. If a product has none, another's emptiest
+  silo is closed and packed out for it, but never the last silo of a product that's being made.
+- An empty egg silo is sent for cleaning when plain pasta needs it, or when no egg job is ready to run.
+  It's out of use until it's reported cleaned.
+- A broken silo is neither filled nor packed from. To dump one, report it broken and then its level.
+- A reading that rises takes back what was counted as scrapped, and then as packed, since that product
+  first landed there. Anything more takes up room, but isn't in the books.
+- Pasta in a silo where none of its product has landed or is about to has to be thrown out, and the
+  silo cleaned. That includes pasta that's there when the plant starts.
+
+Presses
+- A press slows down when its room would last less than the warning time, at its packers' speeds. It
+  keeps to its slowest rate until one period's pasta wouldn't fit, and then stops.
+- Presses that make the same product share its room in proportion to their rates.
+- A broken line stops pressing, but its dryer still delivers. A line is cleaned only when it's empty.
+
+Packers
+- A silo has at most one packer. A packer that's broken, or whose speed is 0, gives its silo up.
+- A packer's next silo is of the same product if possible, then of the same shape, then of any shape,
+  and last one that needs a cleaning first. A silo that was closed for another product goes ahead.
+- A packer stays with a product for the shortest run if more is due within that time. After that it
+  gives way to a product with no packer, if it has caught up or room is short. It finishes a product
+  that's coming to its end.
+- A spare packer changes over to help another only when room is short, or a silo has waited for as long
+  as the shortest run.
+
+Limits, which keep the arithmetic within 64 bits
+- A weight is at most 1,000 metric tons, a rate 1,000 metric tons an hour, and a span of time 1,000,000
+  seconds. A plant has at most 1,000 machines of each kind.

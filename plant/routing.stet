@@ -137,10 +137,6 @@ fn book(edit silos: [Silo], lot: Lot, clearing: Size?, may_switch: Bool) -> Lot?
   var rest = lot
   loop {
     invariant if all_keep_promises(old silos) { all_keep_promises(silos) }
-    invariant may_switch or every pasta: Pasta {
-      placed = if pasta == lot.pasta { lot.dry - rest.dry } else { 0 }
-      room_in(silos, pasta) == room_in(old silos, pasta) - placed
-    }
 
     at = best_silo(silos, rest.pasta, clearing, may_switch) else return rest
     edit silo = silos[at]

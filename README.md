@@ -47,7 +47,8 @@ These are about the library's picture of the plant, which is only as true as the
 - **No mixing.** A silo's product changes only while it's empty, and only a reading can empty it. An
   order sends pasta only to a silo of its product, and tells a packer the product of its silo.
 - **No egg in plain pasta.** Egg marks a line, a silo or a packer until it's cleaned, and no order gives
-  plain pasta to one that's marked. No silo takes plain pasta that went through a marked line.
+  plain pasta to one that's marked. Plain pasta that's pressed on a marked line anyway is flagged, and
+  no silo takes a flagged lot.
 - **Nothing goes missing.** Drying, moisture lost, stored, packed and scrapped always add up to exactly
   what was reported pressed.
 - **No silo overflows.** After a plan, all that's booked into a silo fits on top of its level, and

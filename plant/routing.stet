@@ -167,6 +167,13 @@ fn best_silo(silos: [Silo], pasta: Pasta, clearing: Size?, may_switch: Bool) -> 
 
   var candidates = List<Size>()
   for at, silo in silos {
+    // This makes the proof quick.
+    invariant every chosen in candidates {
+      chosen < at
+        and (silos[chosen].room_for(pasta) > 0
+          or (may_switch and silos[chosen].can_switch_to(pasta)))
+    }
+
     can_switch = may_switch and silo.capacity > 0 and silo.can_switch_to(pasta)
     if silo.room_for(pasta) > 0 or can_switch { candidates.push(at) }
   }

@@ -66,6 +66,11 @@ pub fn Silo.can_switch_to(self, pasta: Pasta) -> Bool {
 
 // How much more of this pasta it could take if no packer ever emptied it.
 pub fn Silo.room_for(self, pasta: Pasta) -> Grams {
+  // **No silo overflows.** The planner's claims rest on this function, so it has its own.
+  claim if result > 0 {
+    @pasta == pasta and @is_working and @level + @incoming.sum(lot => lot.dry) + result <= @capacity
+  }
+
   if @is_usable() and @pasta == pasta { max(@capacity - @level - @booked, 0) } else { 0 }
 }
 
@@ -102,6 +107,11 @@ pub fn Silo.recall(edit self, from: Int, to: Int) -> List<Lot> {
 
 // Whether it can take in all that it has promised room to.
 pub fn Silo.can_keep_promises(self) -> Bool {
+  // **No silo overflows.** The planner's claims rest on this function, so it has its own.
+  claim if result and not @incoming.is_empty() {
+    @is_working and @level + @incoming.sum(lot => lot.dry) <= @capacity
+  }
+
   @incoming.is_empty() or (@is_usable() and @level + @booked <= @capacity)
 }
 

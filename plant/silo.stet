@@ -44,6 +44,10 @@ pub type Silo {
   claim every method except [clean] {
     if old @awaits_cleaning { @awaits_cleaning }
   }
+  // **A dump is never packed.**
+  claim every method {
+    if not old @is_working { @books.packed <= old @books.packed }
+  }
 
 // All the pressed weight that this silo accounts for.
 pub spec fn Silo.weight(self) -> Int { weight_of(@incoming) + @books.total() }
@@ -151,6 +155,11 @@ pub fn Silo.land(edit self, now: Time) {
 pub fn Silo.read_level(edit self, level: Grams, was_packing: Bool, soon: Time) {
   claim @weight() == (old self).weight()
   claim @level == level
+
+  // **A dump is never packed.** All that a broken silo is found to have lost is scrap.
+  claim if not old @is_working and level <= old @books.stored {
+    @books.scrapped == old @books.scrapped + old @books.stored - level
+  }
 
   // Nobody knows what unexplained pasta is, so it can't be packed or added to.
   is_explained = @level > 0 or @opening_books is not none or @incoming.any(lot => lot.due <= soon)

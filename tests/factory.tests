@@ -96,6 +96,16 @@ pub fn Factory.set_silo_broken(edit self, silo: Int, is_broken: Bool) {
   @report(if is_broken { :broke_down(:silo(silo)) } else { :repaired(:silo(silo)) })
 }
 
+// Throws out up to this much of a silo's pasta, and leaves the silo broken.
+pub fn Factory.dump(edit self, silo: Int, most: Int) {
+  @set_silo_broken(silo, true)
+  grams = min(@bins[silo].grams, most)
+  @bins[silo].grams -= grams
+  @books.stored -= grams
+  @books.scrapped += grams
+  @report(:level(Level { silo, grams: @bins[silo].grams }))
+}
+
 pub fn Factory.press(edit self, line: Int, product: Product, grams: Int) {
   edit dryer = @dryers[line]
   due = @now + @setup.lines[line].drying_time

@@ -18,7 +18,12 @@ fn Choice.product(self) -> Product { Product { shape: @shape, recipe: @recipe } 
 
 // What can happen while the silos work and the presses do as they're told.
 type Event = job(Choice) | speed(OneOfTwo, Amount) | packer_broken(OneOfTwo, Bool)
-type Mishap = ordinary(Event) | silo_broken(OneOfThree, Bool) | pressed_anyway(Choice)
+
+type Mishap =
+  | ordinary(Event)
+  | silo_broken(OneOfThree, Bool)
+  | dumped(OneOfThree, Amount)
+  | pressed_anyway(Choice)
 
 fn Factory.meet(edit self, event: Event) {
   match event {
@@ -67,6 +72,7 @@ test "broken silos and disobedient presses never mix, taint or lose pasta" (
     match mishap {
       :ordinary(event) => factory.meet(event)
       :silo_broken(silo, is_broken) => factory.set_silo_broken(silo, is_broken)
+      :dumped(silo, grams) => factory.dump(silo, grams)
       :pressed_anyway(choice) => factory.press(choice.line, choice.product(), choice.amount + 1)
     }
 

@@ -11,7 +11,8 @@ SPEC.md is a brief, so these were decided here. The owner may want them otherwis
 3. **What becomes of plain pasta that's pressed on a line with egg in it, against orders?** It's
    counted as pressed, and goes to scrap when it comes out.
 4. **Where do the packed kilograms come from?** The supervisor reports levels and speeds, and no bag
-   counts. So a fall in a silo's level is packed if a packer was on the silo, and otherwise scrapped.
+   counts. So a fall in a working silo's level is packed if a packer was on the silo, and otherwise
+   scrapped. A fall that's reported while the silo is broken is all scrapped, packer or no packer.
    Moisture lost is the recipe's figure, and isn't measured.
 5. **Does grouping shapes cover the presses?** No. The supervisor says what each press is to make, and
    the library groups the work of the packers.
@@ -30,6 +31,7 @@ SPEC.md is a brief, so these were decided here. The owner may want them otherwis
 5. **A jam costs no pasta.** If the presses do as they're told, no packer's jam or breakdown, however
    long, sends pasta to scrap.
 6. **A bad report does no harm.** It's refused with a reason, and changes nothing.
+7. **A dump is never packed.** No reading of a broken silo adds to the packed weight.
 
 ## Other rules
 Silos
@@ -41,7 +43,7 @@ Silos
   silo is closed and packed out for it, but never the last silo of a product that's being made.
 - An empty egg silo is sent for cleaning when plain pasta needs it, or when no egg job is ready to run.
   It's out of use until it's reported cleaned.
-- A broken silo is neither filled nor packed from. To dump one, report it broken and then its level.
+- A broken silo is neither filled nor packed from.
 - A reading that rises takes back what was counted as scrapped, and then as packed, since that product
   first landed there. Anything more takes up room, but isn't in the books.
 - Pasta in a silo where none of its product has landed or is about to has to be thrown out, and the

@@ -38,6 +38,10 @@ The supervisor has to do its part:
 - At least once a period, report what was pressed and the levels, then plan, and follow the orders.
   Start a new job only after the next plan. If the orders expire, stop the presses.
 - Report a level of 0 when a silo is really empty, and only then. That's what frees it.
+- To dump a silo, report it broken, then its level, and only then its repair. Any fall that's reported
+  while it's broken is scrapped, even what was packed between the last reading and the breakdown, since
+  the reports can't tell how much that was. To have those last kilograms counted as packed, report the
+  level first, and then the breakdown.
 - Keep the period short. Each report of pressed pasta is taken to land all at once, one drying time
   later, so give each silo a capacity that leaves headroom for that and for the sensor's error.
 - Use a plant from one thread at a time.
@@ -51,6 +55,8 @@ These are about the library's picture of the plant, which is only as true as the
   no silo takes a flagged lot.
 - **Nothing goes missing.** Drying, moisture lost, stored, packed and scrapped always add up to exactly
   what was reported pressed.
+- **A dump is never packed.** Nothing adds to a silo's packed weight while it's broken, and all the
+  stored pasta that a reading then finds gone is scrapped.
 - **No silo overflows.** After a plan, all that's booked into a silo fits on top of its level, and
   nothing is booked into a broken one.
 - **The presses never outrun the room.** What a plan lets them make in a period fits in room that's
@@ -60,7 +66,8 @@ These are about the library's picture of the plant, which is only as true as the
 
 ## What's only tested
 - That those steps add up, over whole shifts, to a jam never costing any pasta. A simulated factory
-  follows the orders through random jams, job changes and breakdowns, and checks the rules on each turn.
+  follows the orders through random jams, job changes, breakdowns and dumps, and checks the rules on
+  each turn.
 - That the listed arrivals are exactly what comes out of the dryers, and that each gram is in the right
   one of the five accounts.
 - The choices: which silo, which packer, when to change over or clean, how early to slow down, and that

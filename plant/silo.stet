@@ -169,7 +169,7 @@ pub fn Silo.read_level(edit self, level: Grams, was_packing: Bool, soon: Time) {
   if level < @books.stored {
     fall = @books.stored - level
     @books.stored = level
-    if was_packing { @books.packed += fall } else { @books.scrapped += fall }
+    if was_packing and @is_working { @books.packed += fall } else { @books.scrapped += fall }
   } else if @opening_books is some(opening) {
     // Earlier readings were too low. Without this, a sensor's noise would add up in the books.
     rise = level - @books.stored

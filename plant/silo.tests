@@ -35,7 +35,7 @@ test "only egg pasta can follow egg pasta without a cleaning" {
   expect silo.can_switch_to(penne)
 }
 
-test "a fall is packed if a packer was on the silo, and otherwise scrapped" {
+test "a fall in a working silo is packed if a packer was on it, and otherwise scrapped" {
   var silo = silo_holding(penne, 400)
   silo.read_level(300, was_packing: true, soon: 0)
   silo.read_level(270, was_packing: false, soon: 0)

@@ -1,5 +1,6 @@
 // How the books count a silo that breaks, is dumped and is repaired. Weights here are in kilograms.
 
+import random
 import /plant/books { Books }
 import /plant/pasta { Product, hour }
 import /plant/reports { Level, Pressed }
@@ -87,5 +88,59 @@ test "a sensor's noise doesn't add up while the silo is broken" {
   plant.follow(3660, [:broken, :plan])
   plant.follow(3720, [:level(1980), :plan])
   plant.follow(3780, [:level(1990)])
+  expect plant.books() == books(stored: 1990, packed: 10, scrapped: 0)
+}
+
+test "a rise after a repair takes back packed pasta, and none of the dump" {
+  var plant = packing_plant()
+  plant.follow(3660, [:broken, :plan])
+  plant.follow(3720, [:level(1200), :repaired, :plan])
+  plant.follow(3780, [:level(1190)])
+  expect plant.books() == books(stored: 1190, packed: 20, scrapped: 790)
+
+  plant.follow(3780, [:level(1195)])
+  expect plant.books() == books(stored: 1195, packed: 15, scrapped: 790)
+}
+
+test "a dump stays scrapped when the same pasta fills the silo again" {
+  var plant = packing_plant()
+  plant.follow(3660, [:broken, :plan])
+  plant.follow(3720, [:level(1990), :plan])
+  plant.follow(3780, [:level(0), :repaired, :press(1000), :plan])
+  plant.follow(7380, [:plan])
+  plant.follow(7440, [:level(780), :plan, :level(790)])
+  expect plant.books() == books(stored: 790, packed: 20, scrapped: 1990, moisture_lost: 700)
+}
+
+test "a dump stays scrapped when the silo breaks again" {
+  var plant = packing_plant()
+  plant.follow(3660, [:broken, :level(1200), :repaired, :broken, :level(1100), :level(1205)])
+  expect plant.books() == books(stored: 1205, packed: 5, scrapped: 790)
+}
+
+test "nine hours of a noisy sensor take none of a dump back" {
+  var plant = packing_plant(), noise = random.new(1)
+  plant.follow(3660, [:broken, :level(0), :repaired, :press(1000), :plan])
+
+  // The packer takes 10 kg a minute, and each hour's lot brings the silo back to 800 kg.
+  for hours in 1..=9 {
+    start = 3660 + hours * hour
+    plant.follow(start, [:press(750), :plan])
+    for minutes in 1..60 {
+      reading = 800 - 10 * minutes + noise.below(31) - 15
+      plant.follow(start + 60 * minutes, [:level(reading), :plan])
+    }
+  }
+
+  expect plant.books().scrapped == 1990 * kilo
+}
+
+test "a repair of a silo that isn't broken makes no scrap final" {
+  var plant = packing_plant()
+  plant.report(3660, :broke_down(:packer(0)))
+  plant.follow(3660, [:plan, :level(1990), :level(1980), :repaired])
+  expect plant.books() == books(stored: 1980, packed: 10, scrapped: 10)
+
+  plant.follow(3720, [:level(1990)])
   expect plant.books() == books(stored: 1990, packed: 10, scrapped: 0)
 }

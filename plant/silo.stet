@@ -48,9 +48,18 @@ pub type Silo {
   claim every method {
     if not old @is_working { @books.packed <= old @books.packed }
   }
+  // **A repair makes scrap final.** It covers all the scrap so far, and what's final stays so.
+  claim @final_scrap() <= @books.scrapped
+  claim every method { @final_scrap() >= (old self).final_scrap() }
+  claim every method {
+    if @is_working and not old @is_working { @final_scrap() >= old @books.scrapped }
+  }
 
 // All the pressed weight that this silo accounts for.
 pub spec fn Silo.weight(self) -> Int { weight_of(@incoming) + @books.total() }
+
+// The scrap that no reading can take back.
+spec fn Silo.final_scrap(self) -> Int { @opening_books?.scrapped else @books.scrapped }
 
 pub fn Silo.new(capacity: Grams) -> Silo {
   claim result.weight() == 0

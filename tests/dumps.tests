@@ -144,3 +144,65 @@ test "a repair of a silo that isn't broken makes no scrap final" {
   plant.follow(3720, [:level(1990)])
   expect plant.books() == books(stored: 1990, packed: 10, scrapped: 0)
 }
+
+// A plain model of that silo's books, written from the rules in NOTES.md.
+data Ledger {
+  stored: Int = 1990,
+  packed: Int = 10,
+  final_scrap: Int = 0,
+  new_scrap: Int = 0,
+  is_broken: Bool = false,
+  has_packer: Bool = true,
+  had_packer_since_reading: Bool = true,
+}
+
+fn Ledger.read_level(edit self, kilos: Int) {
+  is_packing = @had_packer_since_reading and not @is_broken
+  @had_packer_since_reading = @has_packer
+  while @stored > kilos {
+    @stored -= 1
+    if is_packing { @packed += 1 } else { @new_scrap += 1 }
+  }
+
+  while @stored < kilos and @new_scrap + @packed > 0 {
+    @stored += 1
+    if @new_scrap > 0 { @new_scrap -= 1 } else { @packed -= 1 }
+  }
+}
+
+type Kilos = Int where 0 <= it <= 2100
+type Event = reading(Kilos) | breakdown | repair | plan | packer_broken(Bool)
+
+test "the books match a plain model through any readings, breakdowns and repairs" (
+  events: List<Event>,
+) {
+  var plant = packing_plant(), ledger = Ledger {}, now = 3660
+  for event in events {
+    now += 10
+    match event {
+      :reading(kilos) => {
+        plant.follow(now, [:level(kilos)])
+        ledger.read_level(kilos)
+      }
+      :breakdown => {
+        plant.follow(now, [:broken])
+        ledger.is_broken = true
+      }
+      :repair => {
+        plant.follow(now, [:repaired])
+        if ledger.is_broken { ledger.final_scrap += replace(edit ledger.new_scrap, 0) }
+        ledger.is_broken = false
+      }
+      :plan => {
+        ledger.has_packer = plant.plan(now).packers[0] is :pack(_)
+        if ledger.has_packer { ledger.had_packer_since_reading = true }
+      }
+      :packer_broken(is_broken) => {
+        plant.report(now, if is_broken { :broke_down(:packer(0)) } else { :repaired(:packer(0)) })
+      }
+    }
+
+    scrapped = ledger.final_scrap + ledger.new_scrap
+    expect plant.books() == books(ledger.stored, ledger.packed, scrapped)
+  }
+}

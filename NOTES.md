@@ -32,6 +32,8 @@ SPEC.md is a brief, so these were decided here. The owner may want them otherwis
    long, sends pasta to scrap.
 6. **A bad report does no harm.** It's refused with a reason, and changes nothing.
 7. **A dump is never packed.** No reading of a broken silo adds to the packed weight.
+8. **A repair makes scrap final.** What was scrapped from a silo before its repair stays scrapped, even
+   if the silo breaks again.
 
 ## Other rules
 Silos
@@ -44,8 +46,10 @@ Silos
 - An empty egg silo is sent for cleaning when plain pasta needs it, or when no egg job is ready to run.
   It's out of use until it's reported cleaned.
 - A broken silo is neither filled nor packed from.
-- A reading that rises takes back what was counted as scrapped, and then as packed, since that product
-  first landed there. Anything more takes up room, but isn't in the books.
+- A reading that rises takes back scrap that isn't final, and then packed pasta, whether or not the
+  silo is broken. It takes only what was counted since that product first landed there. Anything more
+  takes up room, but isn't in the books.
+- Reporting a repair of a silo that isn't broken changes nothing.
 - Pasta in a silo where none of its product has landed or is about to has to be thrown out, and the
   silo cleaned. That includes pasta that's there when the plant starts.
 

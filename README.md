@@ -57,6 +57,8 @@ These are about the library's picture of the plant, which is only as true as the
   what was reported pressed.
 - **A dump is never packed.** Nothing adds to a silo's packed weight while it's broken, and all the
   stored pasta that a reading then finds gone is scrapped.
+- **A repair makes scrap final.** Once a broken silo is repaired, its scrap never falls below what it was
+  at the repair.
 - **No silo overflows.** After a plan, all that's booked into a silo fits on top of its level, and
   nothing is booked into a broken one.
 - **The presses never outrun the room.** What a plan lets them make in a period fits in room that's
@@ -69,7 +71,7 @@ These are about the library's picture of the plant, which is only as true as the
   follows the orders through random jams, job changes, breakdowns and dumps, and checks the rules on
   each turn.
 - That the listed arrivals are exactly what comes out of the dryers, and that each gram is in the right
-  one of the five accounts.
+  one of the five accounts. What a rising reading takes back is checked against a plain model.
 - The choices: which silo, which packer, when to change over or clean, how early to slow down, and that
   a healthy plant runs at full speed.
 - Which reports and setups are refused, that a report reaches the right machine and recipe, and the C
@@ -80,4 +82,4 @@ of memory aborts the process, unless the call is inside `silorouter_TRY` (see si
 
 ## Where things are
 silorouter.stet has the exports, and plant/ has the rest, with its tests beside it. tests/ has the
-simulated factory, and test/hosts.sh builds and runs the C programs in hosts/c/.
+simulated factory and the tests of dumps, and test/hosts.sh builds and runs the C programs in hosts/c/.

@@ -20,13 +20,14 @@ pub type Silo {
   pub readonly is_working: Bool = true,
   // What became of the lots that have landed here.
   pub readonly books: Books = Books {},
-  // The books as they stood when this pasta first landed. It's none until then.
-  opening_books: Books? = none,
+  // What no reading can take back: the books as they stood when this pasta first landed, and any
+  // more that was scrapped before the last repair. It's none until this pasta has landed.
+  final_books: Books? = none,
 }
   claim @booked == @incoming.sum(lot => lot.dry)
   claim @books.drying == 0 and @books.stored <= @level
-  claim if @opening_books is some(opening) {
-    opening.packed <= @books.packed and opening.scrapped <= @books.scrapped
+  claim if @final_books is some(final) {
+    final.packed <= @books.packed and final.scrapped <= @books.scrapped
   }
   // **No mixing.** It takes one kind of pasta, which changes only while it's empty. Only a reading
   // can show that it has emptied.
@@ -59,7 +60,7 @@ pub type Silo {
 pub spec fn Silo.weight(self) -> Int { weight_of(@incoming) + @books.total() }
 
 // The scrap that no reading can take back.
-spec fn Silo.final_scrap(self) -> Int { @opening_books?.scrapped else @books.scrapped }
+spec fn Silo.final_scrap(self) -> Int { @final_books?.scrapped else @books.scrapped }
 
 pub fn Silo.new(capacity: Grams) -> Silo {
   claim result.weight() == 0
@@ -91,7 +92,7 @@ pub fn Silo.switch_to(edit self, pasta: Pasta) {
   require @can_switch_to(pasta)
   claim @weight() == (old self).weight()
 
-  if @pasta != pasta { (@pasta, @opening_books) = (pasta, none) }
+  if @pasta != pasta { (@pasta, @final_books) = (pasta, none) }
 }
 
 // Promises room to a lot that's still drying.
@@ -152,7 +153,7 @@ pub fn Silo.land(edit self, now: Time) {
   lots = @recall(0, now)
   if lots.is_empty() { return }
 
-  if @opening_books is none { @opening_books = @books }
+  if @final_books is none { @final_books = @books }
   dry = lots.sum(lot => lot.dry)
   @level += dry
   @books.stored += dry
@@ -171,7 +172,7 @@ pub fn Silo.read_level(edit self, level: Grams, was_packing: Bool, soon: Time) {
   }
 
   // Nobody knows what unexplained pasta is, so it can't be packed or added to.
-  is_explained = @level > 0 or @opening_books is not none or @incoming.any(lot => lot.due <= soon)
+  is_explained = @level > 0 or @final_books is not none or @incoming.any(lot => lot.due <= soon)
   if level > 0 and not is_explained { @awaits_cleaning = true }
 
   @level = level
@@ -179,23 +180,27 @@ pub fn Silo.read_level(edit self, level: Grams, was_packing: Bool, soon: Time) {
     fall = @books.stored - level
     @books.stored = level
     if was_packing and @is_working { @books.packed += fall } else { @books.scrapped += fall }
-  } else if @opening_books is some(opening) {
+  } else if @final_books is some(final) {
     // Earlier readings were too low. Without this, a sensor's noise would add up in the books.
     rise = level - @books.stored
-    unscrapped = min(rise, @books.scrapped - opening.scrapped)
-    unpacked = min(rise - unscrapped, @books.packed - opening.packed)
+    unscrapped = min(rise, @books.scrapped - final.scrapped)
+    unpacked = min(rise - unscrapped, @books.packed - final.packed)
     @books.scrapped -= unscrapped
     @books.packed -= unpacked
     @books.stored += unscrapped + unpacked
   }
 }
 
-pub fn Silo.set_working(edit self, is_working: Bool) { @is_working = is_working }
+pub fn Silo.set_working(edit self, is_working: Bool) {
+  is_repair = is_working and not @is_working
+  if is_repair and edit @final_books is some(final) { final.scrapped = @books.scrapped }
+  @is_working = is_working
+}
 
 pub fn Silo.order_cleaning(edit self) { @awaits_cleaning = true }
 
 pub fn Silo.clean(edit self) {
   require @is_vacant()
 
-  (@has_egg, @awaits_cleaning, @opening_books) = (false, false, none)
+  (@has_egg, @awaits_cleaning, @final_books) = (false, false, none)
 }

@@ -5,7 +5,7 @@ clock. The library tracks what's inside each dryer, chooses silos for it, assign
 cleaning, and says how fast each press may run.
 
 Pasta gets its room in a silo *before* it's pressed, so a jam at the packers slows the presses and
-never strands what's already drying. NOTES.md has the rules and the open questions.
+never strands what's already drying. NOTES.md has the rules and the owner's decisions.
 
 ## Build it and run the demo
 

@@ -116,9 +116,38 @@ static void test_a_jammed_plant(int count, int shapes, int64_t period, int64_t d
   silorouter_drop_Plant(&made.ok);
 }
 
+// Every silo is filled, dumped from under its packer and repaired, and then reads full again.
+static void test_the_largest_dump(void) {
+  silorouter_Plant plant = make(MOST_MACHINES, MOST_GRAMS, 60, 3600).ok;
+  for (int line = 0; line < MOST_MACHINES; line++) {
+    CHECK(send(&plant, 0, pressed(line, line, MOST_GRAMS)) == ACCEPTED);
+  }
+
+  silorouter_Orders routed = plan(&plant, 0), landed = plan(&plant, 3600);
+  for (int silo = 0; silo < MOST_MACHINES; silo++) {
+    CHECK(landed.packers.data[silo].kind == silorouter_PackerOrder_pack);
+    silorouter_Machine machine = {.kind = silorouter_Machine_silo, .silo = silo};
+    silorouter_Report reports[] = {
+        {.kind = silorouter_Report_broke_down, .broke_down = machine},
+        {.kind = silorouter_Report_level, .level = {.silo = silo, .grams = 0}},
+        {.kind = silorouter_Report_repaired, .repaired = machine},
+        {.kind = silorouter_Report_level, .level = {.silo = silo, .grams = MOST_GRAMS}},
+    };
+    for (int i = 0; i < 4; i++) CHECK(send(&plant, 3600, reports[i]) == ACCEPTED);
+  }
+
+  silorouter_Books books = silorouter_Plant_books(&plant);
+  CHECK(books.stored == 0 && books.packed == 0);
+  CHECK(books.scrapped == (int64_t)MOST_MACHINES * MOST_GRAMS / 5 * 4);
+  silorouter_drop_Orders(&routed);
+  silorouter_drop_Orders(&landed);
+  silorouter_drop_Plant(&plant);
+}
+
 int main(void) {
   test_bad_numbers_are_refused();
   test_a_dryer_lists_its_pasta();
+  test_the_largest_dump();
 
   // The most machines, with the largest numbers and then with the most products.
   test_a_jammed_plant(MOST_MACHINES, 1, MOST_SECONDS - 1, MOST_SECONDS, MOST_GRAMS, 4);

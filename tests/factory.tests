@@ -1,15 +1,24 @@
 // A factory that follows the library's orders, and fails the test if they'd do any harm. It keeps
 // its own account of what's really in each machine, and shares no logic with the library.
 
+import random
 import /plant/books { Books }
 import /plant/orders as instructions { Arrival, Orders }
-import /plant/pasta { Product }
-import /plant/reports { Job, Level, Pressed, Report, Speed }
+import /plant/pasta { Product, hour }
+import /plant/reports { Job, Level, Machine, Pressed, Report, Speed }
 import /plant/setup { LineSetup, Recipe, Setup }
 import /silorouter { Plant }
 
-// There are six turns in an hour.
+// A full turn is the plant's period, and there are six in an hour.
 pub const turn = 600
+
+// How far the factory is from the ideal one, which the defaults describe.
+pub data Conditions {
+  // Each turn lasts anything from no time at all to a full period.
+  is_irregular: Bool = false,
+  cleaning_time: u8 = 0,  // In minutes.
+  seed: u8 = 0,
+}
 
 const recipes: List<Recipe> = [
   Recipe { has_egg: false, moisture_per_kilo: 200 },
@@ -37,11 +46,15 @@ pub data Bagger {
 }
 
 pub data Factory {
+  conditions: Conditions,
+  chance: random.Rng,
   setup: Setup,
   plant: Plant,
   dryers: List<Dryer>,
   bins: List<Bin>,
   baggers: List<Bagger>,
+  // When each cleaning that's under way will be done.
+  cleanings: Map<Machine, Int> = Map(),
   books: Books = Books {},
   packed: Map<Product, Int> = Map(),
   changeovers: Int = 0,
@@ -49,7 +62,11 @@ pub data Factory {
 }
 
 // Its two dryers take one hour and two.
-pub fn Factory.new(take silo_capacities: List<Int>, take packer_speeds: List<Int>) -> Factory {
+pub fn Factory.new(
+  take silo_capacities: List<Int>,
+  take packer_speeds: List<Int>,
+  conditions: Conditions = Conditions {},
+) -> Factory {
   lines: List<LineSetup> = [
     LineSetup { drying_time: 6 * turn, slowest_rate: 0 },
     LineSetup { drying_time: 12 * turn, slowest_rate: 120 },
@@ -66,6 +83,8 @@ pub fn Factory.new(take silo_capacities: List<Int>, take packer_speeds: List<Int
   }
 
   Factory {
+    conditions,
+    chance: random.new(conditions.seed),
     plant: Plant.new(setup),
     dryers: lines.map(_ => Dryer {}),
     bins: setup.silo_capacities.map(_ => Bin {}),
@@ -107,6 +126,7 @@ pub fn Factory.dump(edit self, silo: Int, most: Int) {
 }
 
 pub fn Factory.press(edit self, line: Int, product: Product, grams: Int) {
+  _ = @cleanings.swap_remove(:line(line))
   edit dryer = @dryers[line]
   due = @now + @setup.lines[line].drying_time
   dry = grams * (1000 - recipes[product.recipe].moisture_per_kilo) / 1000
@@ -123,11 +143,14 @@ pub fn Factory.run(edit self, turns: Int) -> List<Orders> {
   var history = List<Orders>()
   for _ in 0..turns {
     orders = @plant.plan(@now)
-    @now += turn
-    @run_packers(orders)
+    @check_arrivals(orders)
+
+    seconds = @turn_length()
+    @now += seconds
+    @run_packers(orders, seconds)
     @run_cleaners(orders)
     @run_dryers(orders.arrivals)
-    @run_presses(orders)
+    @run_presses(orders, seconds)
     for silo in 0..@bins.size { @report(:level(Level { silo, grams: @bins[silo].grams })) }
 
     expect @plant.books() == @books
@@ -137,7 +160,13 @@ pub fn Factory.run(edit self, turns: Int) -> List<Orders> {
   history
 }
 
-fn Factory.run_packers(edit self, orders: Orders) {
+// The two extremes are the likeliest lengths to go wrong, so they come up often.
+fn Factory.turn_length(edit self) -> Int {
+  if not @conditions.is_irregular { return turn }
+  (@chance.below(2 * turn) - turn / 4).clamp(0, turn)
+}
+
+fn Factory.run_packers(edit self, orders: Orders, seconds: Int) {
   for number, order in orders.packers {
     :pack(pack) = order else continue
     edit bagger = @baggers[number]
@@ -147,13 +176,16 @@ fn Factory.run_packers(edit self, orders: Orders) {
     expect orders.packers.count(other => other == order) == 1
     if has_egg(pack.product) { bagger.has_egg = true }
 
+    // Going back to work spoils a cleaning that isn't finished.
+    _ = @cleanings.swap_remove(:packer(number))
+
     // A changeover takes a turn.
     if replace(edit bagger.product, pack.product) != pack.product {
       @changeovers += 1
       continue
     }
 
-    grams = min(bin.grams, bagger.speed / 6)
+    grams = min(bin.grams, bagger.speed * seconds / hour)
     bin.grams -= grams
     @books.stored -= grams
     @books.packed += grams
@@ -161,35 +193,67 @@ fn Factory.run_packers(edit self, orders: Orders) {
   }
 }
 
+// A cleaning that has begun is finished and reported, even if the orders no longer ask for it.
 fn Factory.run_cleaners(edit self, orders: Orders) {
   for line, order in orders.presses {
+    if order.rate > 0 { _ = @cleanings.swap_remove(:line(line)) }
     if order.pace is not :clean { continue }
     expect @dryers[line].batches.is_empty()
-    @dryers[line].has_egg = false
-    @report(:cleaned(:line(line)))
+    @start_cleaning(:line(line))
   }
 
   for silo, order in orders.silos {
     if order is :carry_on { continue }
     expect order is :clean and @bins[silo].grams == 0
-    @bins[silo].has_egg = false
-    @report(:cleaned(:silo(silo)))
+    @start_cleaning(:silo(silo))
   }
 
   for packer, order in orders.packers {
-    if order is not :clean { continue }
-    @baggers[packer].has_egg = false
-    @report(:cleaned(:packer(packer)))
+    if order is :clean { @start_cleaning(:packer(packer)) }
+  }
+
+  for machine in @cleanings.keys() {
+    if @cleanings[machine] > @now { continue }
+    _ = @cleanings.swap_remove(machine)
+    match machine {
+      :line(line) => @dryers[line].has_egg = false
+      :silo(silo) => @bins[silo].has_egg = false
+      :packer(packer) => @baggers[packer].has_egg = false
+    }
+
+    @report(:cleaned(machine))
   }
 }
 
+fn Factory.start_cleaning(edit self, machine: Machine) {
+  _ = @cleanings.get_or_insert(machine, @now + 60 * Int(@conditions.cleaning_time))
+}
+
+// The arrivals are exactly what will come out of the dryers before the orders expire, each at its
+// time, and only tainted pasta is called that.
+fn Factory.check_arrivals(self, orders: Orders) {
+  expect orders.expires_at == @now + turn
+
+  var unlisted = Map<(Int, Product, Int, Bool), Int>()
+  for line, dryer in @dryers {
+    for batch in dryer.batches {
+      if batch.due > orders.expires_at { continue }
+      unlisted.get_or_insert((line, batch.product, batch.due, batch.is_tainted), 0) += batch.dry
+    }
+  }
+
+  for arrival in orders.arrivals {
+    key = (Int(arrival.line), arrival.product, arrival.due, arrival.destination is :tainted)
+    unlisted.get_or_insert(key, 0) -= arrival.grams
+  }
+
+  expect unlisted.all((_, grams) => grams == 0)
+}
+
 fn Factory.run_dryers(edit self, arrivals: [Arrival]) {
-  // The arrivals are exactly what comes out of the dryers, and only tainted pasta is called that.
-  var unrouted = Map<(Int, Product, Bool), Int>()
-  for line, edit dryer in @dryers {
+  for edit dryer in @dryers {
     for batch in dryer.batches {
       if batch.due > @now { continue }
-      unrouted.get_or_insert((line, batch.product, batch.is_tainted), 0) += batch.dry
       @books.drying -= batch.pressed
       @books.moisture_lost += batch.pressed - batch.dry
     }
@@ -198,15 +262,12 @@ fn Factory.run_dryers(edit self, arrivals: [Arrival]) {
   }
 
   for arrival in arrivals {
-    key = (Int(arrival.line), arrival.product, arrival.destination is :tainted)
-    unrouted.get_or_insert(key, 0) -= arrival.grams
+    if arrival.due > @now { continue }
     match arrival.destination {
       :silo(silo) => @fill(silo, arrival.product, arrival.grams)
       :no_room | :tainted => @books.scrapped += arrival.grams
     }
   }
-
-  expect unrouted.all((_, grams) => grams == 0)
 }
 
 fn Factory.fill(edit self, silo: Int, product: Product, grams: Int) {
@@ -214,14 +275,15 @@ fn Factory.fill(edit self, silo: Int, product: Product, grams: Int) {
   expect bin.grams == 0 or bin.product == product
   expect has_egg(product) or not bin.has_egg
   expect bin.grams + grams <= @setup.silo_capacities[silo] and not bin.is_broken
+  expect not @cleanings.has(:silo(silo))
 
   bin = Bin { product, grams: bin.grams + grams, has_egg: has_egg(product) }
   @books.stored += grams
 }
 
-fn Factory.run_presses(edit self, orders: Orders) {
+fn Factory.run_presses(edit self, orders: Orders, seconds: Int) {
   for line, order in orders.presses {
-    grams = order.rate / 6
+    grams = order.rate * seconds / hour
     if grams == 0 { continue }
     product = @dryers[line].job else panic("a press with no job was told to run")
     expect has_egg(product) or not @dryers[line].has_egg

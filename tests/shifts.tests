@@ -1,7 +1,7 @@
 // Whole shifts in a simulated factory, which checks the rules on every turn.
 
 import /plant/pasta { Product }
-import ./factory { Factory }
+import ./factory { Conditions, Factory }
 
 const penne = Product { shape: 1, recipe: 0 }
 const fusilli = Product { shape: 2, recipe: 0 }
@@ -33,8 +33,8 @@ fn Factory.meet(edit self, event: Event) {
   }
 }
 
-fn busy_factory() -> Factory {
-  var factory = Factory([1000, 700, 1500], [600, 900])
+fn busy_factory(conditions: Conditions) -> Factory {
+  var factory = Factory([1000, 700, 1500], [600, 900], conditions)
   factory.start_job(0, egg_penne, 900)
   factory.start_job(1, fusilli, 600)
   factory
@@ -49,12 +49,18 @@ fn Factory.wind_down(edit self) {
   }
 
   for silo in 0..3 { @set_silo_broken(silo, false) }
-  _ = @run(50)
+
+  // The last pasta may have to wait for a packer to be cleaned.
+  @conditions.is_irregular = false
+  _ = @run(50 + Int(@conditions.cleaning_time).ceil_div(10))
   expect @books.drying == 0 and @books.stored == 0
 }
 
-test "no run of jams and job changes costs any pasta" (steps: List<(Event, Turns)>) {
-  var factory = busy_factory()
+test "no run of jams and job changes costs any pasta" (
+  conditions: Conditions,
+  steps: List<(Event, Turns)>,
+) {
+  var factory = busy_factory(each(Conditions {}, conditions))
   for (event, turns) in steps {
     factory.meet(event)
     expect factory.run(turns).all(orders => orders.grams_at_risk == 0)
@@ -65,9 +71,10 @@ test "no run of jams and job changes costs any pasta" (steps: List<(Event, Turns
 }
 
 test "broken silos and disobedient presses never mix, taint or lose pasta" (
+  conditions: Conditions,
   steps: List<(Mishap, Turns)>,
 ) {
-  var factory = busy_factory()
+  var factory = busy_factory(each(Conditions {}, conditions))
   for (mishap, turns) in steps {
     match mishap {
       :ordinary(event) => factory.meet(event)

@@ -1,7 +1,13 @@
 # Notes
 
 ## Open questions
-None.
+1. **Should the library be told the sensors' error?** Rules 4 and 5 conflict when a sensor is noisy. In
+   a long jam all the room gets promised, so a reading that's then too high leaves some pasta with no
+   silo, and it's scrapped. Headroom in the capacity doesn't help, since the library can't see it. In
+   the simulated factory, a two-day jam with an error of 1.7% of a silo scraps 0.6% of what the silos
+   hold. For now the library believes the reading, since an overflow is worse, and README.md tells the
+   supervisor how to smooth its readings so that nothing is lost. With the error in `Setup`, the
+   library could do that itself, but every supervisor would have to be rebuilt.
 
 ## Decisions
 SPEC.md is a brief, and the owner has settled what it leaves open.
@@ -33,7 +39,7 @@ SPEC.md is a brief, and the owner has settled what it leaves open.
    or scrapped.
 4. **No silo overflows.** A silo is never sent more than it has room for.
 5. **A jam costs no pasta.** If the presses do as they're told, no packer's jam or breakdown, however
-   long, sends pasta to scrap.
+   long, sends pasta to scrap. A reading that's too high still can (see the open question).
 6. **A bad report does no harm.** It's refused with a reason, and changes nothing.
 7. **A dump is never packed.** No reading of a broken silo adds to the packed weight.
 8. **A repair makes scrap final.** What was scrapped from a silo before its repair stays scrapped, even

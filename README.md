@@ -44,6 +44,10 @@ The supervisor has to do its part:
   level first, and then the breakdown.
 - Keep the period short. Each report of pressed pasta is taken to land all at once, one drying time
   later, so give each silo a capacity that leaves headroom for that and for the sensor's error.
+- Smooth the readings. The library believes a reading that's too high, and in a long jam it then sends
+  pasta to scrap that would have fitted in the headroom. So work out the level that you last reported
+  plus the arrivals that have come due since. If a reading is above that by no more than twice the
+  sensor's error, plus any pasta that has landed early, report that sum in its place.
 - Use a plant from one thread at a time.
 
 ## What's proved

@@ -20,6 +20,13 @@ pub data Conditions {
   seed: u8 = 0,
 }
 
+pub data Sensors {
+  // A reading is off by up to this many grams, and each silo has that much headroom.
+  error: u8 = 0,
+  // The supervisor doesn't pass on a rise that the error could explain, as README.md advises.
+  are_smoothed: Bool = false,
+}
+
 const recipes: List<Recipe> = [
   Recipe { has_egg: false, moisture_per_kilo: 200 },
   Recipe { has_egg: true, moisture_per_kilo: 230 },
@@ -34,6 +41,8 @@ pub data Dryer { job: Product? = none, batches: List<Batch> = [], has_egg: Bool 
 pub data Bin {
   product: Product? = none,
   grams: Int = 0,
+  // The level that was last reported, plus what has been sent here since.
+  expected: Int = 0,
   has_egg: Bool = false,
   is_broken: Bool = false,
 }
@@ -47,6 +56,7 @@ pub data Bagger {
 
 pub data Factory {
   conditions: Conditions,
+  sensors: Sensors = Sensors {},
   chance: random.Rng,
   setup: Setup,
   plant: Plant,
@@ -57,6 +67,8 @@ pub data Factory {
   cleanings: Map<Machine, Int> = Map(),
   books: Books = Books {},
   packed: Map<Product, Int> = Map(),
+  // The scrap that came out of a dryer and had no silo.
+  stranded: Int = 0,
   changeovers: Int = 0,
   now: Int = 0,
 }
@@ -122,7 +134,22 @@ pub fn Factory.dump(edit self, silo: Int, most: Int) {
   @bins[silo].grams -= grams
   @books.stored -= grams
   @books.scrapped += grams
-  @report(:level(Level { silo, grams: @bins[silo].grams }))
+  @read_sensor(silo)
+}
+
+// Only a silo that's really empty reads 0.
+fn Factory.read_sensor(edit self, silo: Int) {
+  edit bin = @bins[silo]
+  error = Int(@sensors.error)
+  reading = if bin.grams == 0 {
+    0
+  } else {
+    max(bin.grams + @chance.below(2 * error + 1) - error, 1)
+  }
+
+  is_noise = @sensors.are_smoothed and bin.expected < reading <= bin.expected + 2 * error
+  if not is_noise { bin.expected = reading }
+  @report(:level(Level { silo, grams: bin.expected }))
 }
 
 pub fn Factory.press(edit self, line: Int, product: Product, grams: Int) {
@@ -151,13 +178,23 @@ pub fn Factory.run(edit self, turns: Int) -> List<Orders> {
     @run_cleaners(orders)
     @run_dryers(orders.arrivals)
     @run_presses(orders, seconds)
-    for silo in 0..@bins.size { @report(:level(Level { silo, grams: @bins[silo].grams })) }
+    for silo in 0..@bins.size { @read_sensor(silo) }
 
-    expect @plant.books() == @books
+    @check_books()
     history.push(orders)
   }
 
   history
+}
+
+fn Factory.check_books(self) {
+  books = @plant.books()
+  if @sensors.error == 0 { expect books == @books }
+
+  // Noise can move pasta between the other three accounts, but it mustn't add up in the stock.
+  expect books.drying == @books.drying and books.moisture_lost == @books.moisture_lost
+  expect (books.stored - @books.stored).abs()
+    <= Int(@sensors.error) * @bins.count(bin => bin.grams > 0)
 }
 
 // The two extremes are the likeliest lengths to go wrong, so they come up often.
@@ -265,7 +302,10 @@ fn Factory.run_dryers(edit self, arrivals: [Arrival]) {
     if arrival.due > @now { continue }
     match arrival.destination {
       :silo(silo) => @fill(silo, arrival.product, arrival.grams)
-      :no_room | :tainted => @books.scrapped += arrival.grams
+      :no_room | :tainted => {
+        @books.scrapped += arrival.grams
+        @stranded += arrival.grams
+      }
     }
   }
 }
@@ -274,10 +314,16 @@ fn Factory.fill(edit self, silo: Int, product: Product, grams: Int) {
   edit bin = @bins[silo]
   expect bin.grams == 0 or bin.product == product
   expect has_egg(product) or not bin.has_egg
-  expect bin.grams + grams <= @setup.silo_capacities[silo] and not bin.is_broken
+  expect bin.grams + grams <= @setup.silo_capacities[silo] + @sensors.error and not bin.is_broken
   expect not @cleanings.has(:silo(silo))
 
-  bin = Bin { product, grams: bin.grams + grams, has_egg: has_egg(product) }
+  bin = Bin {
+    product,
+    grams: bin.grams + grams,
+    expected: bin.expected + grams,
+    has_egg: has_egg(product),
+  }
+
   @books.stored += grams
 }
 

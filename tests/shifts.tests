@@ -1,7 +1,7 @@
 // Whole shifts in a simulated factory, which checks the rules on every turn.
 
 import /plant/pasta { Product }
-import ./factory { Conditions, Factory }
+import ./factory { Conditions, Factory, Sensors }
 
 const penne = Product { shape: 1, recipe: 0 }
 const fusilli = Product { shape: 2, recipe: 0 }
@@ -70,11 +70,47 @@ test "no run of jams and job changes costs any pasta" (
   expect factory.books.scrapped == 0
 }
 
+test "noisy sensors put no more at risk than their error, and nothing if they're smoothed" (
+  conditions: Conditions,
+  error: u8,
+  steps: List<(Event, Turns)>,
+) {
+  are_smoothed = each(true, false)
+  var factory = busy_factory(conditions)
+  factory.sensors = Sensors { error, are_smoothed }
+
+  // Each of the three silos may read low when its room is promised, and high afterward.
+  most_at_risk = if are_smoothed { 0 } else { 3 * 2 * Int(error) }
+  for (event, turns) in steps {
+    factory.meet(event)
+    expect factory.run(turns).all(orders => orders.grams_at_risk <= most_at_risk)
+  }
+
+  factory.wind_down()
+  if are_smoothed { expect factory.books.scrapped == 0 }
+}
+
+// This is the open question in NOTES.md.
+test "in a long jam, a high reading strands pasta unless the supervisor smooths it" {
+  are_smoothed = each(true, false)
+  var factory = Factory(List.filled(3, 3000), [900], Conditions { seed: 1 })
+  factory.sensors = Sensors { error: 50, are_smoothed }
+  factory.start_job(0, penne, 900)
+  _ = factory.run(30)
+  factory.set_speed(0, 0)
+  _ = factory.run(48 * 6)
+  expect factory.books.stored > 9000
+  expect factory.stranded == if are_smoothed { 0 } else { 53 }
+}
+
 test "broken silos and disobedient presses never mix, taint or lose pasta" (
   conditions: Conditions,
+  sensors: Sensors,
   steps: List<(Mishap, Turns)>,
 ) {
-  var factory = busy_factory(each(Conditions {}, conditions))
+  is_ideal = each(true, false)
+  var factory = busy_factory(if is_ideal { Conditions {} } else { conditions })
+  if not is_ideal { factory.sensors = sensors }
   for (mishap, turns) in steps {
     match mishap {
       :ordinary(event) => factory.meet(event)

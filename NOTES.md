@@ -71,6 +71,7 @@ Presses
 
 Packers
 - A silo has at most one packer. A packer that's broken, or whose speed is 0, gives its silo up.
+- A packer counts as being on a silo from the plan that tells it to pack there, until a plan doesn't.
 - A packer's next silo is of the same product if possible, then of the same shape, then of any shape,
   and last one that needs a cleaning first. A silo that was closed for another product goes ahead.
 - A packer stays with a product for the shortest run if more is due within that time. After that it

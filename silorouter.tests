@@ -168,6 +168,25 @@ test "a packer packs egg pasta, is cleaned, and then packs plain pasta" {
   expect plant.books() == Books { moisture_lost: 150, packed: 600 }
 }
 
+test "a packer that has just been cleaned has packed nothing until a plan tells it to" {
+  var plant = Plant.new(small_setup())
+  plant.report(0, pressed(egg_penne, 500))
+  plant.report(0, pressed(penne, 250, line: 1))
+  for now in [0, hour] { _ = plant.plan(now) }
+  plant.report(2 * hour, level(0, 0))
+  expect plant.plan(2 * hour).packers == [:clean]
+  plant.report(2 * hour + 30, :cleaned(:packer(0)))
+
+  // The next plan either doesn't come before the reading, or takes the packer off the silo.
+  if each(false, true) {
+    plant.report(2 * hour + 40, speed(0, 0))
+    expect plant.plan(2 * hour + 40).packers == [:idle]
+  }
+
+  plant.report(2 * hour + 50, level(1, 170))
+  expect plant.books() == Books { moisture_lost: 150, stored: 170, packed: 400, scrapped: 30 }
+}
+
 test "a press waits for its dryer to empty and be cleaned before a plain job" {
   var plant = Plant.new(small_setup())
   plant.report(0, pressed(egg_penne, 500))

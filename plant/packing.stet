@@ -11,7 +11,11 @@ pub type Packing { pub packers: List<Packer>, outlets: List<Outlet> }
 data Outlet {
   // When it last had a packer, or nothing to pack.
   waiting_since: Time = 0,
-  // A packer may have drawn from it since its last reading.
+  // The last plan told a packer to draw from it. A packer's own `source` won't do for this, since
+  // that changes as soon as it's reported cleaned.
+  has_packer: Bool = false,
+  // A packer may have drawn from it since its last reading, which may come after the packer has
+  // left.
   was_drawn: Bool = false,
 }
 
@@ -27,15 +31,14 @@ pub fn Packing.new(take packers: List<Packer>, silo_count: Size) -> Packing {
 
 // Says whether a packer may have drawn from a silo since its last reading, and starts afresh.
 pub fn Packing.note_reading(edit self, silo: Size) -> Bool {
-  replace(edit @outlets[silo].was_drawn, false) or @packers.any(packer => packer.source() == silo)
+  edit outlet = @outlets[silo]
+  replace(edit outlet.was_drawn, outlet.has_packer)
 }
 
 pub fn Packing.assign(edit self, silos: [Silo], situation: Situation) {
   claim every packer in @packers { is_well_placed(packer, silos) }
 
   for edit packer in @packers {
-    // A silo's next reading may come after its packer has left.
-    if packer.source() is some(at) { @outlets[at].was_drawn = true }
     if packer.silo is some(at) and not (packer.can_run() and packable(silos[at]) == packer.pasta) {
       packer.release()
     }
@@ -54,6 +57,10 @@ pub fn Packing.assign(edit self, silos: [Silo], situation: Situation) {
 
   for at, silo in silos {
     if @is_taken(at) or packable(silo) is none { @outlets[at].waiting_since = situation.now }
+
+    edit outlet = @outlets[at]
+    outlet.has_packer = @packers.any(packer => packer.source() == at)
+    if outlet.has_packer { outlet.was_drawn = true }
   }
 }
 

@@ -15,6 +15,7 @@ import ./plant/runs { Situation }
 import ./plant/safety { is_safe_arrival, is_safe_packing, is_safe_pressing }
 import ./plant/setup { BadSetup, Setup, is_grams }
 import ./plant/silo { Silo }
+import ./plant/validity
 
 pub type Plant {
   setup: Setup,
@@ -30,12 +31,18 @@ pub type Plant {
   pressed: Total = 0,
   now: Time = 0,
 }
+  claim @lines.size == @setup.lines.size and @silos.size == @setup.silo_capacities.size
+  claim @packing.packers.size == @setup.packer_speeds.size
+  claim every method { @setup == old @setup }
   // **Nothing goes missing.**
   claim @pressed == weight_in(@silos) + weight_of(@unrouted) + @spilled.total()
 
 // Starts with a plant that's empty, clean and in working order.
 export fn Plant.new(setup: Setup) -> Plant fails BadSetup {
-  claim if succeeds { result.pressed == 0 }
+  claim succeeds == validity.is_good_setup(setup)
+  claim if succeeds {
+    result.setup == setup and result.pressed == 0 and result.now == 0
+  }
 
   if setup.fault() is some(fault) { fail fault }
 
@@ -50,9 +57,22 @@ export fn Plant.new(setup: Setup) -> Plant fails BadSetup {
 
 // Records something that has happened in the plant.
 export fn Plant.report(edit self, now: Int, report: Report) fails Refusal {
-  // **A bad report does no harm.**
-  claim fails == ((old self).refusal(now, report) is not none)
-  claim if fails { identical(self, old self) }
+  spec is_bad_time = validity.is_bad_time(now, old @now)
+  spec is_unknown_machine = validity.names_unknown_machine(report, old @setup)
+  spec is_unknown_recipe = validity.names_unknown_recipe(report, old @setup)
+  spec is_out_of_range = validity.is_out_of_range(report)
+  spec is_in_use =
+    validity.cleans_machine_in_use(report, now, old @lines, old @silos, old @packing.packers)
+
+  // **A bad report does no harm.** It's refused with a true reason, and any other is accepted.
+  claim fails
+    == (is_bad_time or is_unknown_machine or is_unknown_recipe or is_out_of_range or is_in_use)
+  claim if fails :bad_time { is_bad_time }
+  claim if fails :unknown_machine { is_unknown_machine }
+  claim if fails :unknown_recipe { is_unknown_recipe }
+  claim if fails :out_of_range { is_out_of_range }
+  claim if fails :in_use { is_in_use }
+  claim if fails { identical(self, old self) } else { @now == now }
 
   // **Nothing goes missing.**
   claim if succeeds {
@@ -89,8 +109,8 @@ export fn Plant.report(edit self, now: Int, report: Report) fails Refusal {
 // Decides what the plant does next. Call it at least once in each period, after reporting all that
 // has been pressed. Orders change only here, and the library takes it that they're followed.
 export fn Plant.plan(edit self, now: Int) -> Orders fails Refusal {
-  claim fails == not (old self).is_valid_time(now)
-  claim if fails { identical(self, old self) }
+  claim fails == validity.is_bad_time(now, old @now)
+  claim if fails { identical(self, old self) } else { @now == now }
   claim @pressed == old @pressed
 
   // **No silo overflows.**
@@ -158,6 +178,8 @@ export fn Plant.plan(edit self, now: Int) -> Orders fails Refusal {
 
 // Everything that's in a line's dryer, earliest first, with where the last plan sends it.
 export fn Plant.dryer_contents(self, line: Int) -> List<Arrival> fails Refusal {
+  claim succeeds == (0 <= line < @setup.lines.size)
+
   if not @has(:line(line)) { fail :unknown_machine }
   arrivals(@silos, @unrouted, lot => lot.line == line)
 }

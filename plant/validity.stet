@@ -1,0 +1,85 @@
+// Which setups and reports are good. Only claims use these, so they share no code, and no constant,
+// with the checks that they judge.
+
+import ./line { Line }
+import ./packer { Packer }
+import ./reports { Machine, Report }
+import ./setup { Setup }
+import ./silo { Silo }
+
+pub spec fn is_good_setup(setup: Setup) -> Bool {
+  setup.lines.size <= 1000
+    and setup.silo_capacities.size <= 1000
+    and setup.packer_speeds.size <= 1000
+    and 1 <= setup.period <= setup.warning_time <= 1_000_000
+    and 0 <= setup.shortest_run <= 1_000_000
+    and every recipe in setup.recipes { 0 <= recipe.moisture_per_kilo <= 999 }
+    and every line in setup.lines {
+      setup.period < line.drying_time <= 1_000_000 and 0 <= line.slowest_rate <= 1_000_000_000
+    }
+    and every capacity in setup.silo_capacities { 1 <= capacity <= 1_000_000_000 }
+    and every speed in setup.packer_speeds { 0 <= speed <= 1_000_000_000 }
+}
+
+pub spec fn is_bad_time(now: Int, last_call: Int) -> Bool { now < last_call or now > 1 << 56 }
+
+pub spec fn names_unknown_machine(report: Report, setup: Setup) -> Bool {
+  (number, count) = match report {
+    :job(job) => (job.line, setup.lines.size)
+    :pressed(pressed) => (pressed.line, setup.lines.size)
+    :level(level) => (level.silo, setup.silo_capacities.size)
+    :speed(speed) => (speed.packer, setup.packer_speeds.size)
+    :broke_down(machine) | :repaired(machine) | :cleaned(machine) => place_of(machine, setup)
+  }
+
+  number < 0 or number >= count
+}
+
+// A machine's number, and how many of its kind there are.
+spec fn place_of(machine: Machine, setup: Setup) -> (Int, Int) {
+  match machine {
+    :line(number) => (number, setup.lines.size)
+    :silo(number) => (number, setup.silo_capacities.size)
+    :packer(number) => (number, setup.packer_speeds.size)
+  }
+}
+
+pub spec fn names_unknown_recipe(report: Report, setup: Setup) -> Bool {
+  match report {
+    :job(job) => setup.recipes.get(job.product.recipe) is none
+    :pressed(pressed) => setup.recipes.get(pressed.product.recipe) is none
+    :level(_) | :speed(_) | :broke_down(_) | :repaired(_) | :cleaned(_) => false
+  }
+}
+
+pub spec fn is_out_of_range(report: Report) -> Bool {
+  amount = match report {
+    :job(job) => job.rate
+    :pressed(pressed) => pressed.grams
+    :level(level) => level.grams
+    :speed(speed) => speed.rate
+    :broke_down(_) | :repaired(_) | :cleaned(_) => 0
+  }
+
+  amount < 0 or amount > 1_000_000_000
+}
+
+// Whether it says that a machine was cleaned while it had pasta in it or on its way.
+pub spec fn cleans_machine_in_use(
+  report: Report,
+  now: Int,
+  lines: [Line],
+  silos: [Silo],
+  packers: [Packer],
+) -> Bool {
+  :cleaned(machine) = report else return false
+  match machine {
+    :line(at) => lines.get(at) is some(line) and now < line.empty_at
+    :silo(at) => silos.get(at) is some(silo) and (silo.level > 0 or silo.incoming.size > 0)
+    // One with egg in it and plain pasta next is only waiting for this cleaning.
+    :packer(at) => packers.get(at) is some(packer)
+      and packer.silo is not none
+      and packer.pasta is some(pasta)
+      and (pasta.has_egg or not packer.has_egg)
+  }
+}

@@ -10,9 +10,9 @@ import ./plant/packer { Packer }
 import ./plant/packing { Packing }
 import ./plant/pasta { Lot, Pasta, Product, Time, Total }
 import ./plant/reports { Machine, Refusal, Report }
-import ./plant/routing { all_keep_promises, room_in, route, weight_in }
+import ./plant/routing { room_in, route, weight_in }
 import ./plant/runs { Situation }
-import ./plant/safety { is_safe_arrival, is_safe_packing, is_safe_pressing }
+import ./plant/safety { has_room_for_bookings, is_safe_arrival, is_safe_packing, is_safe_pressing }
 import ./plant/setup { BadSetup, Setup, is_grams }
 import ./plant/silo { Silo }
 import ./plant/validity
@@ -114,7 +114,9 @@ export fn Plant.plan(edit self, now: Int) -> Orders fails Refusal {
   claim @pressed == old @pressed
 
   // **No silo overflows.**
-  claim if succeeds { all_keep_promises(@silos) }
+  claim if succeeds {
+    every silo in @silos { has_room_for_bookings(silo) }
+  }
 
   // **A jam costs no pasta.** All that the presses may make already has room.
   claim if succeeds {

@@ -64,12 +64,11 @@ pub fn Packing.assign(edit self, silos: [Silo], situation: Situation) {
   }
 }
 
+// This reads the fields themselves, so that a slip in `packable` can't change it too.
 spec fn is_well_placed(packer: Packer, silos: [Silo]) -> Bool {
-  if packer.silo is some(at) {
-    at < silos.size and packable(silos[at]) == packer.pasta
-  } else {
-    true
-  }
+  at = packer.silo else return true
+  silo = silos.get(at) else return false
+  silo.pasta == packer.pasta and silo.level > 0 and silo.is_working and not silo.awaits_cleaning
 }
 
 // What a packer could take from a silo now.

@@ -13,12 +13,21 @@ pub spec fn is_safe_arrival(arrival: Arrival, silos: [Silo]) -> Bool {
   pasta.product == arrival.product and pasta.has_egg == silo.has_egg
 }
 
-// A packer is told the product that its silo holds, and packs plain pasta only if it's clean.
+// No pasta is sent to a silo that's out of use, or that couldn't hold all that's booked into it.
+pub spec fn has_room_for_bookings(silo: Silo) -> Bool {
+  if silo.incoming.size == 0 { return true }
+  is_in_service = silo.is_working and not silo.awaits_cleaning
+  is_in_service and silo.level + silo.incoming.sum(lot => lot.dry) <= silo.capacity
+}
+
+// A packer is told the product that its silo holds, and packs plain pasta only if it's clean. The
+// silo has pasta in it, and isn't out of use.
 pub spec fn is_safe_packing(order: PackerOrder, packer: Packer, silos: [Silo]) -> Bool {
   :pack(pack) = order else return true
   silo = silos.get(pack.silo) else return false
   pasta = silo.pasta else return false
-  pasta.product == pack.product and pasta.has_egg == packer.has_egg and not silo.awaits_cleaning
+  is_ready = silo.level > 0 and silo.is_working and not silo.awaits_cleaning
+  is_ready and pasta.product == pack.product and pasta.has_egg == packer.has_egg
 }
 
 // A press runs only on a job, and on a plain one only if its line is clean.

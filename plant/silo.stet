@@ -29,6 +29,7 @@ pub type Silo {
   claim if @final_books is some(final) {
     final.packed <= @books.packed and final.scrapped <= @books.scrapped
   }
+  claim every method { @capacity == old @capacity }
   // **No mixing.** It takes one kind of pasta, which changes only while it's empty. Only a reading
   // can show that it has emptied.
   claim every lot in @incoming { @pasta == lot.pasta }
@@ -75,15 +76,24 @@ pub fn Silo.is_vacant(self) -> Bool { @level == 0 and @incoming.is_empty() }
 
 // Whether it could be given over to this pasta now.
 pub fn Silo.can_switch_to(self, pasta: Pasta) -> Bool {
+  // The planner's claims rest on this function, so it has its own.
+  claim if @level > 0 or @incoming.size > 0 { not result }
+  claim if @awaits_cleaning or not @is_working { not result }
+  claim if @has_egg and not pasta.has_egg { not result }
+  claim if @level == 0 and @incoming.size == 0 and @is_working and not @awaits_cleaning {
+    if pasta.has_egg or not @has_egg { result }
+  }
+
   @is_usable() and @is_vacant() and (pasta.has_egg or not @has_egg)
 }
 
 // How much more of this pasta it could take if no packer ever emptied it.
 pub fn Silo.room_for(self, pasta: Pasta) -> Grams {
   // **No silo overflows.** The planner's claims rest on this function, so it has its own.
-  claim if result > 0 {
-    @pasta == pasta and @is_working and @level + @incoming.sum(lot => lot.dry) + result <= @capacity
-  }
+  spec due_to_hold = @level + @incoming.sum(lot => lot.dry)
+  claim (result > 0)
+    == (@pasta == pasta and @is_working and not @awaits_cleaning and due_to_hold < @capacity)
+  claim if result > 0 { due_to_hold + result == @capacity }
 
   if @is_usable() and @pasta == pasta { max(@capacity - @level - @booked, 0) } else { 0 }
 }
@@ -122,9 +132,8 @@ pub fn Silo.recall(edit self, from: Int, to: Int) -> List<Lot> {
 // Whether it can take in all that it has promised room to.
 pub fn Silo.can_keep_promises(self) -> Bool {
   // **No silo overflows.** The planner's claims rest on this function, so it has its own.
-  claim if result and not @incoming.is_empty() {
-    @is_working and @level + @incoming.sum(lot => lot.dry) <= @capacity
-  }
+  spec would_overflow = @level + @incoming.sum(lot => lot.dry) > @capacity
+  claim result != (@incoming.size > 0 and (would_overflow or @awaits_cleaning or not @is_working))
 
   @incoming.is_empty() or (@is_usable() and @level + @booked <= @capacity)
 }

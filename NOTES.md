@@ -44,6 +44,9 @@ SPEC.md is a brief, and the owner has settled what it leaves open.
 7. **A dump is never packed.** No reading of a broken silo adds to the packed weight.
 8. **A repair makes scrap final.** What was scrapped from a silo before its repair stays scrapped, even
    if the silo breaks again.
+9. **A silo has at most one packer.**
+10. **A broken machine gets no work.** No plan runs a broken press, fills or packs from a broken silo,
+    or gives a silo to a packer that's broken or whose speed is 0.
 
 ## Other rules
 Silos
@@ -55,7 +58,6 @@ Silos
   silo is closed and packed out for it, but never the last silo of a product that's being made.
 - An empty egg silo is sent for cleaning when plain pasta needs it, or when no egg job is ready to run.
   It's out of use until it's reported cleaned.
-- A broken silo is neither filled nor packed from.
 - A reading that rises takes back scrap that isn't final, and then packed pasta, whether or not the
   silo is broken. It takes only what was counted since that product first landed there. Anything more
   takes up room, but isn't in the books.
@@ -67,10 +69,10 @@ Presses
 - A press slows down when its room would last less than the warning time, at its packers' speeds. It
   keeps to its slowest rate until one period's pasta wouldn't fit, and then stops.
 - Presses that make the same product share its room in proportion to their rates.
-- A broken line stops pressing, but its dryer still delivers. A line is cleaned only when it's empty.
+- A broken line's dryer still delivers. A line is cleaned only when it's empty, and may be told to
+  clean while it's broken.
 
 Packers
-- A silo has at most one packer. A packer that's broken, or whose speed is 0, gives its silo up.
 - A packer counts as being on a silo from the plan that tells it to pack there, until a plan doesn't.
 - A packer's next silo is of the same product if possible, then of the same shape, then of any shape,
   and last one that needs a cleaning first. A silo that was closed for another product goes ahead.

@@ -12,7 +12,9 @@ import ./plant/pasta { Lot, Pasta, Product, Time, Total }
 import ./plant/reports { Machine, Refusal, Report }
 import ./plant/routing { room_in, route, weight_in }
 import ./plant/runs { Situation }
-import ./plant/safety { has_room_for_bookings, is_safe_arrival, is_safe_packing, is_safe_pressing }
+import ./plant/safety {
+  has_room_for_bookings, is_safe_arrival, is_safe_packing, is_safe_pressing, share_no_silo,
+}
 import ./plant/setup { BadSetup, Setup, is_grams }
 import ./plant/silo { Silo }
 import ./plant/validity
@@ -97,12 +99,12 @@ export fn Plant.report(edit self, now: Int, report: Report) fails Refusal {
       was_packing = @packing.note_reading(level.silo)
       @silos[level.silo].read_level(level.grams, was_packing, soon: now + @setup.period)
     }
-    :speed(speed) => @packing.packers[speed.packer].speed = speed.rate
+    :speed(speed) => @packing.set_speed(speed.packer, speed.rate)
     :broke_down(machine) => @set_working(machine, false)
     :repaired(machine) => @set_working(machine, true)
     :cleaned(:line(line)) => @lines[line].clean(now)
     :cleaned(:silo(silo)) => @silos[silo].clean()
-    :cleaned(:packer(packer)) => @packing.packers[packer].clean(now)
+    :cleaned(:packer(packer)) => @packing.clean(packer, now)
   }
 }
 
@@ -130,7 +132,17 @@ export fn Plant.plan(edit self, now: Int) -> Orders fails Refusal {
     }
   }
 
-  // **No mixing, and no egg in plain pasta,** in the orders that the supervisor is given.
+  claim if succeeds {
+    result.presses.size == @lines.size
+      and result.silos.size == @silos.size
+      and result.packers.size == @packing.packers.size
+  }
+
+  // **A silo has at most one packer.**
+  claim if succeeds { share_no_silo(result.packers) }
+
+  // **No mixing, no egg in plain pasta, and a broken machine gets no work,** in the orders that the
+  // supervisor is given.
   claim if succeeds {
     every arrival in result.arrivals { is_safe_arrival(arrival, @silos) }
   }
@@ -265,7 +277,7 @@ fn Plant.set_working(edit self, machine: Machine, is_working: Bool) {
   match machine {
     :line(line) => @lines[line].is_working = is_working
     :silo(silo) => @silos[silo].set_working(is_working)
-    :packer(packer) => @packing.packers[packer].is_working = is_working
+    :packer(packer) => @packing.set_working(packer, is_working)
   }
 }
 

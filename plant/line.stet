@@ -3,7 +3,7 @@
 import ./pasta { Grams, Lot, Pasta, Time }
 
 // What the supervisor wants a press to make, and how fast in pressed grams an hour.
-pub data PressJob { pasta: Pasta, rate: Grams }
+pub data PressJob { pasta: Pasta, rate: Grams where it > 0 }
 
 pub type Line {
   pub readonly drying_time: Size,

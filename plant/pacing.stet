@@ -3,15 +3,24 @@
 import ./line { Line }
 import ./orders { PressOrder }
 import ./packer { Packer }
-import ./pasta { Pasta, Time, hour }
+import ./pasta { Grams, Pasta, Time, hour }
 import ./routing { room_in }
 import ./safety { is_safe_pressing }
 import ./silo { Silo }
 
 // The rate that the presses would like to make each product at, all together.
 fn wanted_rates(lines: [Line]) -> Map<Pasta, Int> {
+  claim every line in lines {
+    if line.ready_job() is some(job) { (result.get(job.pasta) else 0) >= job.rate }
+  }
+
   var rates = Map<Pasta, Int>()
-  for line in lines {
+  for at, line in lines {
+    invariant every _, rate in rates { rate > 0 }
+    invariant every done in lines[..at] {
+      if done.ready_job() is some(job) { (rates.get(job.pasta) else 0) >= job.rate }
+    }
+
     if line.ready_job() is some(job) { rates.get_or_insert(job.pasta, 0) += job.rate }
   }
 
@@ -57,7 +66,7 @@ pub fn pace(lines: [Line], silos: [Silo], packers: [Packer], outlook: Outlook) -
     fits(ordered_rate(lines, result, pasta), outlook.period, pasta, room_in(silos, pasta))
   }
 
-  // **No egg in plain pasta.**
+  // **No egg in plain pasta, and a broken machine gets no work.**
   claim every at, line in lines { is_safe_pressing(result[at], line) }
 
   wanted = wanted_rates(lines)
@@ -82,7 +91,7 @@ pub fn pace(lines: [Line], silos: [Silo], packers: [Packer], outlook: Outlook) -
     room = open_room(silos, job.pasta, outlook.clearing)
     steady = packing_rate(packers, job.pasta) + rate_to_fill(room, job.pasta, outlook.warning_time)
     all_wanted = wanted.get(job.pasta) else panic("each ready job was counted")
-    share = Int(i128(min(steady, all_wanted)) * job.rate / all_wanted)
+    share = share_of(min(steady, all_wanted), job.rate, all_wanted)
 
     already_granted = granted.get(job.pasta) else 0
     limit = rate_to_fill(room, job.pasta, outlook.period) - already_granted
@@ -113,6 +122,14 @@ fn packing_rate(packers: [Packer], pasta: Pasta) -> Int {
   })
 
   dry * 1000 / pasta.dry_yield
+}
+
+// One press's part of what all the presses of its product are granted.
+fn share_of(granted: Int, wanted: Grams, all_wanted: Int) -> Int {
+  require 0 <= granted <= all_wanted and all_wanted > 0
+  claim 0 <= result <= wanted
+
+  Int(i128(granted) * wanted / all_wanted)
 }
 
 // A press that can't go as slowly as its share keeps to its slowest rate until the room runs out.

@@ -1,11 +1,21 @@
 // Assigns the packers to silos, with as few changeovers as will keep the plant moving.
 
 import ./packer { Packer }
-import ./pasta { Pasta, Time }
+import ./pasta { Grams, Pasta, Time }
 import ./runs { Situation, Tie, is_being_packed, tie_of }
 import ./silo { Silo }
 
-pub type Packing { pub packers: List<Packer>, outlets: List<Outlet> }
+pub type Packing { pub readonly packers: List<Packer>, outlets: List<Outlet> }
+  // **A silo has at most one packer.**
+  claim have_own_silos(@packers)
+
+spec fn have_own_silos(packers: [Packer]) -> Bool {
+  every first in 0..packers.size {
+    every second in 0..packers.size {
+      first == second or packers[first].silo is none or packers[first].silo != packers[second].silo
+    }
+  }
+}
 
 // What the packers have done with one silo.
 data Outlet {
@@ -26,8 +36,18 @@ data Move { packer: Size, silo: Size, pasta: Pasta }
 type Changeover = not_needed | recipe | shape | cleaning
 
 pub fn Packing.new(take packers: List<Packer>, silo_count: Size) -> Packing {
+  proved require every packer in packers { packer.silo is none }
+
   Packing { packers, outlets: List.filled(silo_count, Outlet {}) }
 }
+
+pub fn Packing.set_speed(edit self, packer: Size, speed: Grams) { @packers[packer].speed = speed }
+
+pub fn Packing.set_working(edit self, packer: Size, is_working: Bool) {
+  @packers[packer].is_working = is_working
+}
+
+pub fn Packing.clean(edit self, packer: Size, now: Time) { @packers[packer].clean(now) }
 
 // Says whether a packer may have drawn from a silo since its last reading, and starts afresh.
 pub fn Packing.note_reading(edit self, silo: Size) -> Bool {
@@ -37,6 +57,11 @@ pub fn Packing.note_reading(edit self, silo: Size) -> Bool {
 
 pub fn Packing.assign(edit self, silos: [Silo], situation: Situation) {
   claim every packer in @packers { is_well_placed(packer, silos) }
+
+  // **A broken machine gets no work.**
+  claim every packer in @packers {
+    packer.silo is none or (packer.is_working and packer.speed > 0)
+  }
 
   for edit packer in @packers {
     if packer.silo is some(at) and not (packer.can_run() and packable(silos[at]) == packer.pasta) {
@@ -81,6 +106,10 @@ fn Packing.is_taken(self, silo: Size) -> Bool { @packers.any(packer => packer.si
 fn Packing.possible_moves(self, silos: [Silo]) -> List<Move> {
   claim every move in result {
     move.silo < silos.size and packable(silos[move.silo]) == move.pasta
+  }
+
+  claim every move in result {
+    move.packer < @packers.size and @packers[move.packer].can_run()
   }
 
   var moves = List<Move>()

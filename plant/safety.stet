@@ -23,6 +23,9 @@ pub spec fn has_room_for_bookings(silo: Silo) -> Bool {
 // A packer is told the product that its silo holds, and packs plain pasta only if it's clean. The
 // silo has pasta in it, and isn't out of use.
 pub spec fn is_safe_packing(order: PackerOrder, packer: Packer, silos: [Silo]) -> Bool {
+  // **A broken machine gets no work,** and nor does a jammed one.
+  if not packer.is_working or packer.speed == 0 { return order is :idle }
+
   :pack(pack) = order else return true
   silo = silos.get(pack.silo) else return false
   pasta = silo.pasta else return false
@@ -30,7 +33,19 @@ pub spec fn is_safe_packing(order: PackerOrder, packer: Packer, silos: [Silo]) -
   is_ready and pasta.product == pack.product and pasta.has_egg == packer.has_egg
 }
 
-// A press runs only on a job, and on a plain one only if its line is clean.
+// **A silo has at most one packer.**
+pub spec fn share_no_silo(orders: [PackerOrder]) -> Bool {
+  every first in 0..orders.size {
+    every second in 0..first {
+      if orders[first] is :pack(one) and orders[second] is :pack(other) { one.silo != other.silo }
+    }
+  }
+}
+
+// A press runs only if it's working and has a job, and no faster than that asks. It runs a plain
+// one only if its line is clean.
 pub spec fn is_safe_pressing(order: PressOrder, line: Line) -> Bool {
-  order.rate == 0 or (line.job is some(job) and (job.pasta.has_egg or not line.has_egg))
+  if order.rate == 0 { return true }
+  job = line.job else return false
+  line.is_working and 0 < order.rate <= job.rate and (job.pasta.has_egg or not line.has_egg)
 }

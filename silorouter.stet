@@ -7,10 +7,10 @@ import ./plant/line { Line, PressJob }
 import ./plant/orders { Arrival, Orders, arrivals, packer_order, silo_order }
 import ./plant/pacing { Outlook, fits, ordered_rate, pace, wanted_room }
 import ./plant/packer { Packer }
-import ./plant/packing { Packing }
+import ./plant/packing { Packing, are_reassigned }
 import ./plant/pasta { Lot, Pasta, Product, Time, Total }
-import ./plant/reports { Machine, Refusal, Report }
-import ./plant/routing { room_in, route, weight_in }
+import ./plant/reports { Job, Machine, Refusal, Report }
+import ./plant/routing { are_replanned, room_in, route, weight_in }
 import ./plant/runs { Situation }
 import ./plant/safety {
   has_room_for_bookings, is_safe_arrival, is_safe_packing, is_safe_pressing, share_no_silo,
@@ -38,6 +38,26 @@ pub type Plant {
   claim every method { @setup == old @setup }
   // **Nothing goes missing.**
   claim @pressed == weight_in(@silos) + weight_of(@unrouted) + @spilled.total()
+  claim every at, silo in @silos { silo.capacity == @setup.silo_capacities[at] }
+  // **No mixing.** A silo's product changes only while it's empty.
+  claim every method {
+    every at, was in old @silos {
+      @silos[at].pasta == was.pasta or (was.level == 0 and @silos[at].level == 0)
+    }
+  }
+  // **A dump is never packed.**
+  claim every method {
+    every at, was in old @silos {
+      was.is_working or @silos[at].books.packed <= was.books.packed
+    }
+  }
+  // **A repair makes scrap final.** A silo's scrap is never less than its final scrap.
+  claim every method {
+    every at, was in old @silos {
+      is_repaired = @silos[at].is_working and not was.is_working
+      @silos[at].final_scrap() >= if is_repaired { was.books.scrapped } else { was.final_scrap() }
+    }
+  }
 
 // Starts with a plant that's empty, clean and in working order.
 export fn Plant.new(setup: Setup) -> Plant fails BadSetup {
@@ -75,6 +95,52 @@ export fn Plant.report(edit self, now: Int, report: Report) fails Refusal {
   claim if fails :out_of_range { is_out_of_range }
   claim if fails :in_use { is_in_use }
   claim if fails { identical(self, old self) } else { @now == now }
+
+  // A machine is broken from its own breakdown until its own repair.
+  claim if succeeds {
+    every machine: Machine {
+      @is_broken(machine)
+        == (report == :broke_down(machine)
+          or ((old self).is_broken(machine) and report != :repaired(machine)))
+    }
+  }
+
+  // **No egg in plain pasta.** Only a machine's own cleaning takes its mark off.
+  claim if succeeds {
+    every machine: Machine {
+      if report == :cleaned(machine) {
+        not @has_egg(machine)
+      } else if (old self).has_egg(machine) {
+        @has_egg(machine)
+      }
+    }
+  }
+
+  claim if succeeds and report is :pressed(it) and it.grams > 0 {
+    if @setup.recipes[it.product.recipe].has_egg { @has_egg(:line(it.line)) }
+  }
+
+  // A job or a speed is recorded for its own machine, and nothing else changes one.
+  claim if succeeds {
+    every at, line in @lines {
+      if report is :job(job) and job.line == at {
+        is_job(line.job, job, @setup)
+      } else {
+        line.job == old @lines[at].job
+      }
+    }
+  }
+
+  claim if succeeds {
+    every at, packer in @packing.packers {
+      packer.speed
+        == if report is :speed(it) and it.packer == at {
+          it.rate
+        } else {
+          old @packing.packers[at].speed
+        }
+    }
+  }
 
   // **Nothing goes missing.**
   claim if succeeds {
@@ -114,6 +180,12 @@ export fn Plant.plan(edit self, now: Int) -> Orders fails Refusal {
   claim fails == validity.is_bad_time(now, old @now)
   claim if fails { identical(self, old self) } else { @now == now }
   claim @pressed == old @pressed
+
+  // A plan changes no job or speed, repairs and breaks nothing, and takes no egg mark off.
+  claim @lines == old @lines and are_reassigned(@packing.packers, old @packing.packers)
+  claim every at, was in old @silos {
+    @silos[at].is_working == was.is_working and (@silos[at].has_egg or not was.has_egg)
+  }
 
   // **No silo overflows.**
   claim if succeeds {
@@ -157,10 +229,12 @@ export fn Plant.plan(edit self, now: Int) -> Orders fails Refusal {
 
   if not @is_valid_time(now) { fail :bad_time }
   @advance(now)
+  spec landed = @silos
   route(edit @silos, edit @unrouted, @clearing)
   grams_at_risk = @unrouted.sum(lot => if lot.is_tainted { 0 } else { lot.dry })
   allocation = allocate(edit @silos, wanted_room(@lines, @setup.warning_time))
   @clearing = allocation.clearing
+  prove are_replanned(@silos, landed)
 
   situation = Situation {
     now,
@@ -214,6 +288,34 @@ export fn Plant.books(self) -> Books {
   }
 
   books
+}
+
+spec fn Plant.is_broken(self, machine: Machine) -> Bool {
+  match machine {
+    :line(at) => @lines.get(at)?.is_working == false
+    :silo(at) => @silos.get(at)?.is_working == false
+    :packer(at) => @packing.packers.get(at)?.is_working == false
+  }
+}
+
+spec fn Plant.has_egg(self, machine: Machine) -> Bool {
+  match machine {
+    :line(at) => @lines.get(at)?.has_egg == true
+    :silo(at) => @silos.get(at)?.has_egg == true
+    :packer(at) => @packing.packers.get(at)?.has_egg == true
+  }
+}
+
+spec fn is_job(recorded: PressJob?, job: Job, setup: Setup) -> Bool {
+  kept = recorded else return job.rate == 0
+  kept.rate == job.rate and is_pasta_of(kept.pasta, job.product, setup)
+}
+
+spec fn is_pasta_of(pasta: Pasta, product: Product, setup: Setup) -> Bool {
+  recipe = setup.recipes.get(product.recipe) else return false
+  pasta.product == product
+    and pasta.has_egg == recipe.has_egg
+    and pasta.dry_yield + recipe.moisture_per_kilo == 1000
 }
 
 fn books_of_drying(lots: [Lot]) -> Books {
@@ -283,6 +385,8 @@ fn Plant.set_working(edit self, machine: Machine, is_working: Bool) {
 
 // Moves the lots that are due out of the dryers, to wherever the last plan sent them.
 fn Plant.advance(edit self, now: Time) {
+  claim every at, was in old @silos { @silos[at].has_only_landed(was) }
+
   if now == @now { return }
   @now = now
   for edit silo in @silos { silo.land(now) }

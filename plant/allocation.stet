@@ -2,7 +2,7 @@
 // before they're needed.
 
 import ./pasta { Pasta }
-import ./routing { all_keep_promises, weight_in }
+import ./routing { all_keep_promises, are_replanned, weight_in }
 import ./silo { Silo }
 
 pub data Allocation {
@@ -17,6 +17,7 @@ data Need { pasta: Pasta, shortfall: Int, silo_count: Int }
 
 // `wanted_room` has the dry grams of free room that each product would like.
 pub fn allocate(edit silos: [Silo], wanted_room: Map<Pasta, Int>) -> Allocation {
+  claim are_replanned(silos, old silos)
   claim weight_in(silos) == weight_in(old silos)
   claim if all_keep_promises(old silos) { all_keep_promises(silos) }
 

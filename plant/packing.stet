@@ -56,6 +56,7 @@ pub fn Packing.note_reading(edit self, silo: Size) -> Bool {
 }
 
 pub fn Packing.assign(edit self, silos: [Silo], situation: Situation) {
+  claim are_reassigned(@packers, old @packers)
   claim every packer in @packers { is_well_placed(packer, silos) }
 
   // **A broken machine gets no work.**
@@ -86,6 +87,16 @@ pub fn Packing.assign(edit self, silos: [Silo], situation: Situation) {
     edit outlet = @outlets[at]
     outlet.has_packer = @packers.any(packer => packer.source() == at)
     if outlet.has_packer { outlet.was_drawn = true }
+  }
+}
+
+// Whether all that has changed is which silos and pasta the packers have been given.
+pub spec fn are_reassigned(packers: [Packer], before: [Packer]) -> Bool {
+  packers.size == before.size and every at, packer in packers {
+    was = before[at]
+    packer.speed == was.speed
+      and packer.is_working == was.is_working
+      and (packer.has_egg or not was.has_egg)
   }
 }
 

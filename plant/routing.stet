@@ -21,9 +21,14 @@ pub spec fn all_keep_promises(silos: [Silo]) -> Bool {
   every silo in silos { silo.can_keep_promises() }
 }
 
+pub spec fn are_replanned(silos: [Silo], before: [Silo]) -> Bool {
+  silos.size == before.size and every at, silo in silos { silo.is_replanned(before[at]) }
+}
+
 // Finds room for the unrouted lots, and for any that a silo can no longer take. What has no room
 // stays in `unrouted`. The silo that's `clearing` is used last.
 pub fn route(edit silos: [Silo], edit unrouted: List<Lot>, clearing: Size?) {
+  claim are_replanned(silos, old silos)
   claim weight_in(silos) + weight_of(unrouted) == weight_in(old silos) + weight_of(old unrouted)
 
   // **No silo overflows.**
@@ -49,6 +54,7 @@ pub fn route(edit silos: [Silo], edit unrouted: List<Lot>, clearing: Size?) {
 }
 
 fn recall_excess(edit silos: [Silo], edit unrouted: List<Lot>) {
+  claim are_replanned(silos, old silos)
   claim weight_in(silos) + weight_of(unrouted) == weight_in(old silos) + weight_of(old unrouted)
   claim all_keep_promises(silos)
   claim if all_keep_promises(old silos) { identical(silos, old silos) and unrouted == old unrouted }
@@ -58,6 +64,7 @@ fn recall_excess(edit silos: [Silo], edit unrouted: List<Lot>) {
 
 // Recalls the lots that are due after an unrouted one of the same pasta.
 fn recall_later_lots(edit silos: [Silo], edit unrouted: List<Lot>) {
+  claim are_replanned(silos, old silos)
   claim weight_in(silos) + weight_of(unrouted) == weight_in(old silos) + weight_of(old unrouted)
   claim if all_keep_promises(old silos) { all_keep_promises(silos) }
   claim every pasta: Pasta {
@@ -92,6 +99,7 @@ fn first_due_of_each(lots: [Lot]) -> Map<Pasta, Time> {
 }
 
 fn book_all(edit silos: [Silo], edit unrouted: List<Lot>, clearing: Size?, may_switch: Bool) {
+  claim are_replanned(silos, old silos)
   claim weight_in(silos) + weight_of(unrouted) == weight_in(old silos) + weight_of(old unrouted)
   claim if all_keep_promises(old silos) { all_keep_promises(silos) }
   claim every pasta: Pasta { load_of(unrouted, pasta) <= load_of(old unrouted, pasta) }
@@ -122,6 +130,7 @@ fn book_all(edit silos: [Silo], edit unrouted: List<Lot>, clearing: Size?, may_s
 // Spreads a lot over as many silos as it needs, and returns any part that has no room.
 fn book(edit silos: [Silo], lot: Lot, clearing: Size?, may_switch: Bool) -> Lot? {
   require not lot.is_tainted
+  claim are_replanned(silos, old silos)
   claim weight_in(silos) + (result?.weight() else 0) == weight_in(old silos) + lot.weight()
   claim if all_keep_promises(old silos) { all_keep_promises(silos) }
   claim if result is some(rest) {

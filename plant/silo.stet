@@ -61,7 +61,31 @@ pub type Silo {
 pub spec fn Silo.weight(self) -> Int { weight_of(@incoming) + @books.total() }
 
 // The scrap that no reading can take back.
-spec fn Silo.final_scrap(self) -> Int { @final_books?.scrapped else @books.scrapped }
+pub spec fn Silo.final_scrap(self) -> Int { @final_books?.scrapped else @books.scrapped }
+
+// Whether all that has changed is what it expects, and what it's to be used for while it's empty.
+pub spec fn Silo.is_replanned(self, before: Silo) -> Bool {
+  @capacity == before.capacity
+    and @level == before.level
+    and @books == before.books
+    and @is_working == before.is_working
+    and @final_scrap() >= before.final_scrap()
+    and (@has_egg or not before.has_egg)
+    and (@awaits_cleaning or not before.awaits_cleaning)
+    and (@level == 0 or (@pasta == before.pasta and @awaits_cleaning == before.awaits_cleaning))
+}
+
+// Whether all that has changed is that some lots have landed.
+pub spec fn Silo.has_only_landed(self, before: Silo) -> Bool {
+  @level >= before.level
+    and @pasta == before.pasta
+    and @has_egg == before.has_egg
+    and @awaits_cleaning == before.awaits_cleaning
+    and @is_working == before.is_working
+    and @books.packed == before.books.packed
+    and @books.scrapped == before.books.scrapped
+    and @final_scrap() == before.final_scrap()
+}
 
 pub fn Silo.new(capacity: Grams) -> Silo {
   claim result.weight() == 0

@@ -2,7 +2,8 @@
 // Weights are in grams, rates in grams an hour, and times in seconds on a clock that never jumps.
 
 import ./plant/allocation { allocate }
-import ./plant/books { Books, weight_of }
+import ./plant/books { Books, Measure, weight_of }
+import ./plant/landing { land_all, spill }
 import ./plant/line { Line, PressJob }
 import ./plant/orders { Arrival, Orders, arrivals, packer_order, silo_order }
 import ./plant/pacing { Outlook, fits, ordered_rate, pace, wanted_room }
@@ -10,7 +11,7 @@ import ./plant/packer { Packer }
 import ./plant/packing { Packing, are_reassigned }
 import ./plant/pasta { Lot, Pasta, Product, Time, Total }
 import ./plant/reports { Job, Machine, Refusal, Report }
-import ./plant/routing { are_replanned, room_in, route, weight_in }
+import ./plant/routing { all_due, are_replanned, room_in, route, weight_in }
 import ./plant/runs { Situation }
 import ./plant/safety {
   has_room_for_bookings, is_safe_arrival, is_safe_packing, is_safe_pressing, share_no_silo,
@@ -33,11 +34,17 @@ pub type Plant {
   pressed: Total = 0,
   now: Time = 0,
 }
+  claim validity.is_good_setup(@setup) and @now <= 1 << 56
   claim @lines.size == @setup.lines.size and @silos.size == @setup.silo_capacities.size
   claim @packing.packers.size == @setup.packer_speeds.size
+  claim every at, line in @lines { line.drying_time == @setup.lines[at].drying_time }
   claim every method { @setup == old @setup }
   // **Nothing goes missing.**
   claim @pressed == weight_in(@silos) + weight_of(@unrouted) + @spilled.total()
+  // Nothing stays in a dryer past its time.
+  claim every measure: Measure {
+    measure.due_by > @now or all_due(@silos, @unrouted, measure) == 0
+  }
   claim every at, silo in @silos { silo.capacity == @setup.silo_capacities[at] }
   // **No mixing.** A silo's product changes only while it's empty.
   claim every method {
@@ -147,6 +154,14 @@ export fn Plant.report(edit self, now: Int, report: Report) fails Refusal {
     @pressed == old @pressed + if report is :pressed(it) { it.grams } else { 0 }
   }
 
+  // Pressed pasta is due one drying time later, less its recipe's moisture, and nothing else is.
+  claim if succeeds {
+    every measure: Measure {
+      @due(measure)
+        == (old self).due_after(@now, measure) + pressed_part(report, now, @setup, measure)
+    }
+  }
+
   if @refusal(now, report) is some(refusal) { fail refusal }
   @advance(now)
 
@@ -180,6 +195,11 @@ export fn Plant.plan(edit self, now: Int) -> Orders fails Refusal {
   claim fails == validity.is_bad_time(now, old @now)
   claim if fails { identical(self, old self) } else { @now == now }
   claim @pressed == old @pressed
+
+  // A plan changes where pasta goes, but not when it comes out or how much of it is moisture.
+  claim if succeeds {
+    every measure: Measure { @due(measure) == (old self).due_after(@now, measure) }
+  }
 
   // A plan changes no job or speed, repairs and breaks nothing, and takes no egg mark off.
   claim @lines == old @lines and are_reassigned(@packing.packers, old @packing.packers)
@@ -306,6 +326,27 @@ spec fn Plant.has_egg(self, machine: Machine) -> Bool {
   }
 }
 
+spec fn Plant.due(self, measure: Measure) -> Int { all_due(@silos, @unrouted, measure) }
+
+// The part of that which will still be in the dryers at `now`.
+spec fn Plant.due_after(self, now: Time, measure: Measure) -> Int {
+  @due(measure) - @due(measure.until(now))
+}
+
+spec fn pressed_part(report: Report, now: Int, setup: Setup, measure: Measure) -> Int {
+  :pressed(pressed) = report else return 0
+  line = setup.lines.get(pressed.line) else return 0
+  recipe = setup.recipes.get(pressed.product.recipe) else return 0
+  dry = pressed.grams * (1000 - recipe.moisture_per_kilo) / 1000
+  if now + line.drying_time > measure.due_by {
+    0
+  } else if measure.is_dry {
+    dry
+  } else {
+    pressed.grams - dry
+  }
+}
+
 spec fn is_job(recorded: PressJob?, job: Job, setup: Setup) -> Bool {
   kept = recorded else return job.rate == 0
   kept.rate == job.rate and is_pasta_of(kept.pasta, job.product, setup)
@@ -385,14 +426,12 @@ fn Plant.set_working(edit self, machine: Machine, is_working: Bool) {
 
 // Moves the lots that are due out of the dryers, to wherever the last plan sent them.
 fn Plant.advance(edit self, now: Time) {
+  proved require not validity.is_bad_time(now, @now)
   claim every at, was in old @silos { @silos[at].has_only_landed(was) }
+  claim every measure: Measure { @due(measure) == (old self).due_after(now, measure) }
 
   if now == @now { return }
   @now = now
-  for edit silo in @silos { silo.land(now) }
-
-  due = @unrouted.filter(lot => lot.due <= now)
-  @unrouted.retain(lot => not lot.due <= now)
-  @spilled.scrapped += due.sum(lot => lot.dry)
-  @spilled.moisture_lost += due.sum(lot => lot.moisture)
+  land_all(edit @silos, now)
+  spill(edit @unrouted, edit @spilled, now)
 }

@@ -1,8 +1,9 @@
 // Shares the empty silos among the products that the presses are to make, and has egg silos cleaned
 // before they're needed.
 
+import ./books { Measure }
 import ./pasta { Pasta }
-import ./routing { all_keep_promises, are_replanned, weight_in }
+import ./routing { all_keep_promises, are_replanned, due_in, weight_in }
 import ./silo { Silo }
 
 pub data Allocation {
@@ -19,6 +20,7 @@ data Need { pasta: Pasta, shortfall: Int, silo_count: Int }
 pub fn allocate(edit silos: [Silo], wanted_room: Map<Pasta, Int>) -> Allocation {
   claim are_replanned(silos, old silos)
   claim weight_in(silos) == weight_in(old silos)
+  claim every measure: Measure { due_in(silos, measure) == due_in(old silos, measure) }
   claim if all_keep_promises(old silos) { all_keep_promises(silos) }
 
   var spares = List<Size>()

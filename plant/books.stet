@@ -1,6 +1,6 @@
 // The five accounts that pressed pasta can be in.
 
-import ./pasta { Lot, Total }
+import ./pasta { Lot, Time, Total }
 
 // Where the pressed pasta is now, in grams. Pasta that's drying counts at its pressed weight.
 pub data Books {
@@ -26,3 +26,21 @@ pub fn Books.plus(self, other: Books) -> Books {
 }
 
 pub spec fn weight_of(lots: [Lot]) -> Int { lots.sum(lot => lot.dry + lot.moisture) }
+
+// For claims, a way to weigh lots: by the dry pasta or the moisture in those that are due by a
+// time.
+pub data Measure { due_by: Time, is_dry: Bool }
+
+pub spec fn dry_by(time: Time) -> Measure { Measure { due_by: time, is_dry: true } }
+pub spec fn moisture_by(time: Time) -> Measure { Measure { due_by: time, is_dry: false } }
+
+// The same, but only of the lots that have come out by `now`.
+pub spec fn Measure.until(self, now: Time) -> Measure {
+  Measure { ..self, due_by: min(@due_by, now) }
+}
+
+pub spec fn Measure.of_lot(self, lot: Lot) -> Int {
+  if lot.due > @due_by { 0 } else if @is_dry { lot.dry } else { lot.moisture }
+}
+
+pub spec fn due_of(lots: [Lot], measure: Measure) -> Int { lots.sum(lot => measure.of_lot(lot)) }

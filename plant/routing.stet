@@ -1,10 +1,19 @@
 // Chooses a silo for each lot in the dryers.
 
-import ./books { weight_of }
+import ./books { Measure, due_of, weight_of }
 import ./pasta { Lot, Pasta, Time }
 import ./silo { Silo }
 
 pub spec fn weight_in(silos: [Silo]) -> Int { silos.sum(silo => silo.weight()) }
+
+pub spec fn due_in(silos: [Silo], measure: Measure) -> Int {
+  silos.sum(silo => due_of(silo.incoming, measure))
+}
+
+// What's to come out of the dryers, whether or not it has a silo.
+pub spec fn all_due(silos: [Silo], unrouted: [Lot], measure: Measure) -> Int {
+  due_in(silos, measure) + due_of(unrouted, measure)
+}
 
 // The room that's set aside for this pasta, and not yet promised to any lot.
 pub spec fn room_in(silos: [Silo], pasta: Pasta) -> Int {
@@ -30,6 +39,9 @@ pub spec fn are_replanned(silos: [Silo], before: [Silo]) -> Bool {
 pub fn route(edit silos: [Silo], edit unrouted: List<Lot>, clearing: Size?) {
   claim are_replanned(silos, old silos)
   claim weight_in(silos) + weight_of(unrouted) == weight_in(old silos) + weight_of(old unrouted)
+  claim every measure: Measure {
+    all_due(silos, unrouted, measure) == all_due(old silos, old unrouted, measure)
+  }
 
   // **No silo overflows.**
   claim all_keep_promises(silos)
@@ -56,6 +68,10 @@ pub fn route(edit silos: [Silo], edit unrouted: List<Lot>, clearing: Size?) {
 fn recall_excess(edit silos: [Silo], edit unrouted: List<Lot>) {
   claim are_replanned(silos, old silos)
   claim weight_in(silos) + weight_of(unrouted) == weight_in(old silos) + weight_of(old unrouted)
+  claim every measure: Measure {
+    all_due(silos, unrouted, measure) == all_due(old silos, old unrouted, measure)
+  }
+
   claim all_keep_promises(silos)
   claim if all_keep_promises(old silos) { identical(silos, old silos) and unrouted == old unrouted }
 
@@ -66,6 +82,10 @@ fn recall_excess(edit silos: [Silo], edit unrouted: List<Lot>) {
 fn recall_later_lots(edit silos: [Silo], edit unrouted: List<Lot>) {
   claim are_replanned(silos, old silos)
   claim weight_in(silos) + weight_of(unrouted) == weight_in(old silos) + weight_of(old unrouted)
+  claim every measure: Measure {
+    all_due(silos, unrouted, measure) == all_due(old silos, old unrouted, measure)
+  }
+
   claim if all_keep_promises(old silos) { all_keep_promises(silos) }
   claim every pasta: Pasta {
     if load_of(old unrouted, pasta) == 0 { load_of(unrouted, pasta) == 0 }
@@ -101,6 +121,10 @@ fn first_due_of_each(lots: [Lot]) -> Map<Pasta, Time> {
 fn book_all(edit silos: [Silo], edit unrouted: List<Lot>, clearing: Size?, may_switch: Bool) {
   claim are_replanned(silos, old silos)
   claim weight_in(silos) + weight_of(unrouted) == weight_in(old silos) + weight_of(old unrouted)
+  claim every measure: Measure {
+    all_due(silos, unrouted, measure) == all_due(old silos, old unrouted, measure)
+  }
+
   claim if all_keep_promises(old silos) { all_keep_promises(silos) }
   claim every pasta: Pasta { load_of(unrouted, pasta) <= load_of(old unrouted, pasta) }
   claim every pasta: Pasta {
@@ -113,6 +137,10 @@ fn book_all(edit silos: [Silo], edit unrouted: List<Lot>, clearing: Size?, may_s
   lots.sort_by_int(lot => lot.due)
   for at, lot in lots {
     invariant weight_in(silos) + weight_of(unrouted) == weight_in(old silos) + weight_of(lots[..at])
+    invariant every measure: Measure {
+      all_due(silos, unrouted, measure) == all_due(old silos, lots[..at], measure)
+    }
+
     invariant every pasta: Pasta { load_of(unrouted, pasta) <= load_of(lots[..at], pasta) }
     invariant may_switch or every pasta: Pasta {
       left = room_in(old silos, pasta) - load_of(lots[..at], pasta)
@@ -132,6 +160,11 @@ fn book(edit silos: [Silo], lot: Lot, clearing: Size?, may_switch: Bool) -> Lot?
   require not lot.is_tainted
   claim are_replanned(silos, old silos)
   claim weight_in(silos) + (result?.weight() else 0) == weight_in(old silos) + lot.weight()
+  claim every measure: Measure {
+    left = if result is some(rest) { measure.of_lot(rest) } else { 0 }
+    due_in(silos, measure) + left == due_in(old silos, measure) + measure.of_lot(lot)
+  }
+
   claim if all_keep_promises(old silos) { all_keep_promises(silos) }
   claim if result is some(rest) {
     rest.pasta == lot.pasta and not rest.is_tainted and rest.dry <= lot.dry
@@ -146,6 +179,11 @@ fn book(edit silos: [Silo], lot: Lot, clearing: Size?, may_switch: Bool) -> Lot?
   var rest = lot
   loop {
     invariant if all_keep_promises(old silos) { all_keep_promises(silos) }
+
+    invariant every measure: Measure {
+      due_in(silos, measure) + measure.of_lot(rest)
+        == due_in(old silos, measure) + measure.of_lot(lot)
+    }
 
     at = best_silo(silos, rest.pasta, clearing, may_switch) else return rest
     edit silo = silos[at]

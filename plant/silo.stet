@@ -1,7 +1,7 @@
 // One silo, and the lots in the dryers that it has promised room to. Only this module can change a
 // silo, so its claims hold whatever the planner decides.
 
-import ./books { Books, weight_of }
+import ./books { Books, Measure, due_of, weight_of }
 import ./pasta { Grams, Lot, Pasta, Time, Total }
 
 pub type Silo {
@@ -146,6 +146,9 @@ pub fn Silo.book(edit self, lot: Lot) {
 pub fn Silo.recall(edit self, from: Int, to: Int) -> List<Lot> {
   claim @weight() + weight_of(result) == (old self).weight()
   claim every lot in result { @pasta == lot.pasta }
+  claim every measure: Measure {
+    due_of(@incoming, measure) + due_of(result, measure) == due_of(old @incoming, measure)
+  }
 
   lots = @incoming.filter(lot => from <= lot.due <= to)
   @incoming.retain(lot => not from <= lot.due <= to)
@@ -165,6 +168,10 @@ pub fn Silo.can_keep_promises(self) -> Bool {
 // Gives up its latest bookings until it can keep the rest, after a breakdown or a high reading.
 pub fn Silo.shed(edit self) -> List<Lot> {
   claim @weight() + weight_of(result) == (old self).weight()
+  claim every measure: Measure {
+    due_of(@incoming, measure) + due_of(result, measure) == due_of(old @incoming, measure)
+  }
+
   claim @can_keep_promises()
   claim if (old self).can_keep_promises() { result.is_empty() and identical(self, old self) }
 
@@ -182,6 +189,10 @@ pub fn Silo.shed(edit self) -> List<Lot> {
 pub fn Silo.land(edit self, now: Time) {
   claim @weight() == (old self).weight()
   claim @books.scrapped == old @books.scrapped
+  claim every measure: Measure {
+    due_of(@incoming, measure)
+      == due_of(old @incoming, measure) - due_of(old @incoming, measure.until(now))
+  }
 
   lots = @recall(0, now)
   if lots.is_empty() { return }

@@ -1,0 +1,31 @@
+// What happens to the lots that come out of the dryers.
+
+import ./books { Books, Measure, due_of, weight_of }
+import ./pasta { Lot, Time }
+import ./routing { due_in, weight_in }
+import ./silo { Silo }
+
+// Each silo takes in those of its lots that are due.
+pub fn land_all(edit silos: [Silo], now: Time) {
+  claim weight_in(silos) == weight_in(old silos)
+  claim every at, was in old silos { silos[at].has_only_landed(was) }
+  claim every measure: Measure {
+    due_in(silos, measure) == due_in(old silos, measure) - due_in(old silos, measure.until(now))
+  }
+
+  for edit silo in silos { silo.land(now) }
+}
+
+// Scraps the lots that are due and have no silo.
+pub fn spill(edit unrouted: List<Lot>, edit spilled: Books, now: Time) {
+  claim weight_of(unrouted) + spilled.total() == weight_of(old unrouted) + (old spilled).total()
+  claim every measure: Measure {
+    due_of(unrouted, measure)
+      == due_of(old unrouted, measure) - due_of(old unrouted, measure.until(now))
+  }
+
+  due = unrouted.filter(lot => lot.due <= now)
+  unrouted.retain(lot => not lot.due <= now)
+  spilled.scrapped += due.sum(lot => lot.dry)
+  spilled.moisture_lost += due.sum(lot => lot.moisture)
+}

@@ -3,6 +3,7 @@
 
 import ./plant/allocation { allocate }
 import ./plant/books { Books, Measure, weight_of }
+import ./plant/effects
 import ./plant/landing { land_all, spill }
 import ./plant/line { Line, PressJob }
 import ./plant/orders { Arrival, Orders, arrivals, packer_order, silo_order }
@@ -10,7 +11,7 @@ import ./plant/pacing { Outlook, fits, ordered_rate, pace, wanted_room }
 import ./plant/packer { Packer }
 import ./plant/packing { Packing, are_reassigned }
 import ./plant/pasta { Lot, Pasta, Product, Time, Total }
-import ./plant/reports { Job, Machine, Refusal, Report }
+import ./plant/reports { Machine, Refusal, Report }
 import ./plant/routing { all_due, are_replanned, room_in, route, weight_in }
 import ./plant/runs { Situation }
 import ./plant/safety {
@@ -103,51 +104,8 @@ export fn Plant.report(edit self, now: Int, report: Report) fails Refusal {
   claim if fails :in_use { is_in_use }
   claim if fails { identical(self, old self) } else { @now == now }
 
-  // A machine is broken from its own breakdown until its own repair.
-  claim if succeeds {
-    every machine: Machine {
-      @is_broken(machine)
-        == (report == :broke_down(machine)
-          or ((old self).is_broken(machine) and report != :repaired(machine)))
-    }
-  }
-
-  // **No egg in plain pasta.** Only a machine's own cleaning takes its mark off.
-  claim if succeeds {
-    every machine: Machine {
-      if report == :cleaned(machine) {
-        not @has_egg(machine)
-      } else if (old self).has_egg(machine) {
-        @has_egg(machine)
-      }
-    }
-  }
-
-  claim if succeeds and report is :pressed(it) and it.grams > 0 {
-    if @setup.recipes[it.product.recipe].has_egg { @has_egg(:line(it.line)) }
-  }
-
-  // A job or a speed is recorded for its own machine, and nothing else changes one.
-  claim if succeeds {
-    every at, line in @lines {
-      if report is :job(job) and job.line == at {
-        is_job(line.job, job, @setup)
-      } else {
-        line.job == old @lines[at].job
-      }
-    }
-  }
-
-  claim if succeeds {
-    every at, packer in @packing.packers {
-      packer.speed
-        == if report is :speed(it) and it.packer == at {
-          it.rate
-        } else {
-          old @packing.packers[at].speed
-        }
-    }
-  }
+  // It reaches its own machine, and no other.
+  claim if succeeds { @machines_follow(old self, report) }
 
   // **Nothing goes missing.**
   claim if succeeds {
@@ -158,13 +116,25 @@ export fn Plant.report(edit self, now: Int, report: Report) fails Refusal {
   claim if succeeds {
     every measure: Measure {
       @due(measure)
-        == (old self).due_after(@now, measure) + pressed_part(report, now, @setup, measure)
+        == (old self).due_after(@now, measure) + effects.pressed_part(report, now, @setup, measure)
     }
   }
 
   if @refusal(now, report) is some(refusal) { fail refusal }
   @advance(now)
+  @record(report)
+}
 
+// Applies a report that has been accepted, once the plant has advanced to its time.
+fn Plant.record(edit self, report: Report) {
+  proved require @accepts(report)
+  claim @now == old @now and @machines_follow(old self, report)
+  claim @pressed == old @pressed + if report is :pressed(it) { it.grams } else { 0 }
+  claim every measure: Measure {
+    @due(measure) == (old self).due(measure) + effects.pressed_part(report, @now, @setup, measure)
+  }
+
+  now = @now
   match report {
     :job(job) => {
       pasta = @pasta_of(job.product)
@@ -310,20 +280,24 @@ export fn Plant.books(self) -> Books {
   books
 }
 
-spec fn Plant.is_broken(self, machine: Machine) -> Bool {
-  match machine {
-    :line(at) => @lines.get(at)?.is_working == false
-    :silo(at) => @silos.get(at)?.is_working == false
-    :packer(at) => @packing.packers.get(at)?.is_working == false
-  }
+spec fn Plant.accepts(self, report: Report) -> Bool {
+  not validity.names_unknown_machine(report, @setup)
+    and not validity.names_unknown_recipe(report, @setup)
+    and not validity.is_out_of_range(report)
+    and not validity.cleans_machine_in_use(report, @now, @lines, @silos, @packing.packers)
 }
 
-spec fn Plant.has_egg(self, machine: Machine) -> Bool {
-  match machine {
-    :line(at) => @lines.get(at)?.has_egg == true
-    :silo(at) => @silos.get(at)?.has_egg == true
-    :packer(at) => @packing.packers.get(at)?.has_egg == true
+spec fn Plant.machines_follow(self, was: Plant, report: Report) -> Bool {
+  every at, line in @lines {
+    was.lines.get(at) is some(before) and effects.line_follows(line, before, at, report, @setup)
   }
+    and every at, silo in @silos {
+      was.silos.get(at) is some(before) and effects.silo_follows(silo, before, at, report)
+    }
+    and every at, packer in @packing.packers {
+      was.packing.packers.get(at) is some(before)
+        and effects.packer_follows(packer, before, at, report)
+    }
 }
 
 spec fn Plant.due(self, measure: Measure) -> Int { all_due(@silos, @unrouted, measure) }
@@ -331,32 +305,6 @@ spec fn Plant.due(self, measure: Measure) -> Int { all_due(@silos, @unrouted, me
 // The part of that which will still be in the dryers at `now`.
 spec fn Plant.due_after(self, now: Time, measure: Measure) -> Int {
   @due(measure) - @due(measure.until(now))
-}
-
-spec fn pressed_part(report: Report, now: Int, setup: Setup, measure: Measure) -> Int {
-  :pressed(pressed) = report else return 0
-  line = setup.lines.get(pressed.line) else return 0
-  recipe = setup.recipes.get(pressed.product.recipe) else return 0
-  dry = pressed.grams * (1000 - recipe.moisture_per_kilo) / 1000
-  if now + line.drying_time > measure.due_by {
-    0
-  } else if measure.is_dry {
-    dry
-  } else {
-    pressed.grams - dry
-  }
-}
-
-spec fn is_job(recorded: PressJob?, job: Job, setup: Setup) -> Bool {
-  kept = recorded else return job.rate == 0
-  kept.rate == job.rate and is_pasta_of(kept.pasta, job.product, setup)
-}
-
-spec fn is_pasta_of(pasta: Pasta, product: Product, setup: Setup) -> Bool {
-  recipe = setup.recipes.get(product.recipe) else return false
-  pasta.product == product
-    and pasta.has_egg == recipe.has_egg
-    and pasta.dry_yield + recipe.moisture_per_kilo == 1000
 }
 
 fn books_of_drying(lots: [Lot]) -> Books {
@@ -428,6 +376,10 @@ fn Plant.set_working(edit self, machine: Machine, is_working: Bool) {
 fn Plant.advance(edit self, now: Time) {
   proved require not validity.is_bad_time(now, @now)
   claim every at, was in old @silos { @silos[at].has_only_landed(was) }
+  claim @now == now
+    and @pressed == old @pressed
+    and @lines == old @lines
+    and identical(@packing, old @packing)
   claim every measure: Measure { @due(measure) == (old self).due_after(now, measure) }
 
   if now == @now { return }

@@ -78,6 +78,7 @@ pub spec fn Silo.is_replanned(self, before: Silo) -> Bool {
 // Whether all that has changed is that some lots have landed.
 pub spec fn Silo.has_only_landed(self, before: Silo) -> Bool {
   @level >= before.level
+    and (@is_vacant() or not before.is_vacant())
     and @pasta == before.pasta
     and @has_egg == before.has_egg
     and @awaits_cleaning == before.awaits_cleaning

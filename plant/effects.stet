@@ -1,0 +1,73 @@
+// What an accepted report does to each machine. Only claims use these, so they share no code with
+// the plant.
+
+import ./books { Measure }
+import ./line { Line, PressJob }
+import ./packer { Packer }
+import ./pasta { Pasta, Product }
+import ./reports { Job, Machine, Report }
+import ./setup { Setup }
+import ./silo { Silo }
+
+pub spec fn line_follows(line: Line, was: Line, at: Size, report: Report, setup: Setup) -> Bool {
+  has_right_job = if report is :job(job) and job.line == at {
+    is_job(line.job, job, setup)
+  } else {
+    line.job == was.job
+  }
+
+  got_egg = report is :pressed(it)
+    and it.line == at
+    and it.grams > 0
+    and setup.recipes.get(it.product.recipe)?.has_egg == true
+
+  has_right_job
+    and line.is_working == is_working_after(was.is_working, :line(at), report)
+    and line.has_egg == (got_egg or has_egg_after(was.has_egg, :line(at), report))
+}
+
+pub spec fn silo_follows(silo: Silo, was: Silo, at: Size, report: Report) -> Bool {
+  silo.pasta == was.pasta
+    and silo.is_working == is_working_after(was.is_working, :silo(at), report)
+    and silo.has_egg == has_egg_after(was.has_egg, :silo(at), report)
+}
+
+pub spec fn packer_follows(packer: Packer, was: Packer, at: Size, report: Report) -> Bool {
+  speed = if report is :speed(it) and it.packer == at { it.rate } else { was.speed }
+  packer.speed == speed
+    and packer.is_working == is_working_after(was.is_working, :packer(at), report)
+    and packer.has_egg == has_egg_after(was.has_egg, :packer(at), report)
+}
+
+// A machine is broken from its own breakdown until its own repair.
+spec fn is_working_after(was_working: Bool, machine: Machine, report: Report) -> Bool {
+  report == :repaired(machine) or (was_working and report != :broke_down(machine))
+}
+
+// **No egg in plain pasta.** Only a machine's own cleaning takes its mark off.
+spec fn has_egg_after(had_egg: Bool, machine: Machine, report: Report) -> Bool {
+  had_egg and report != :cleaned(machine)
+}
+
+spec fn is_job(recorded: PressJob?, job: Job, setup: Setup) -> Bool {
+  kept = recorded else return job.rate == 0
+  kept.rate == job.rate and is_pasta_of(kept.pasta, job.product, setup)
+}
+
+pub spec fn is_pasta_of(pasta: Pasta, product: Product, setup: Setup) -> Bool {
+  recipe = setup.recipes.get(product.recipe) else return false
+  pasta.product == product
+    and pasta.has_egg == recipe.has_egg
+    and pasta.dry_yield + recipe.moisture_per_kilo == 1000
+}
+
+// What a report adds to the dryers. It's due one drying time later, less its recipe's moisture.
+pub spec fn pressed_part(report: Report, now: Int, setup: Setup, measure: Measure) -> Int {
+  :pressed(pressed) = report else return 0
+  line = setup.lines.get(pressed.line) else return 0
+  recipe = setup.recipes.get(pressed.product.recipe) else return 0
+  if now + line.drying_time > measure.due_by { return 0 }
+
+  dry = pressed.grams * (1000 - recipe.moisture_per_kilo) / 1000
+  if measure.is_dry { dry } else { pressed.grams - dry }
+}

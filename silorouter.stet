@@ -1,8 +1,9 @@
 // Routes pasta from dryers into silos and on to packing machines, for a supervisor program in C.
 // Weights are in grams, rates in grams an hour, and times in seconds on a clock that never jumps.
 
+import ./plant/accounts { adds_up, has_booked_reading, has_spilled, has_stored_arrivals }
 import ./plant/allocation { allocate }
-import ./plant/books { Books, Measure, weight_of }
+import ./plant/books { Books, Measure, dry_by, due_of, moisture_by, weight_of }
 import ./plant/effects
 import ./plant/landing { land_all, spill }
 import ./plant/line { Line, PressJob }
@@ -37,11 +38,12 @@ pub type Plant {
 }
   claim validity.is_good_setup(@setup) and @now <= 1 << 56
   claim @lines.size == @setup.lines.size and @silos.size == @setup.silo_capacities.size
-  claim @packing.packers.size == @setup.packer_speeds.size
+  claim @packing.packers.size == @setup.packer_speeds.size and @packing.silo_count() == @silos.size
   claim every at, line in @lines { line.drying_time == @setup.lines[at].drying_time }
   claim every method { @setup == old @setup }
   // **Nothing goes missing.**
   claim @pressed == weight_in(@silos) + weight_of(@unrouted) + @spilled.total()
+  claim @spilled.drying == 0 and @spilled.stored == 0 and @spilled.packed == 0
   // Nothing stays in a dryer past its time.
   claim every measure: Measure {
     measure.due_by > @now or all_due(@silos, @unrouted, measure) == 0
@@ -112,6 +114,9 @@ export fn Plant.report(edit self, now: Int, report: Report) fails Refusal {
     @pressed == old @pressed + if report is :pressed(it) { it.grams } else { 0 }
   }
 
+  // Each gram goes to the right account.
+  claim if succeeds { @books_follow(old self, report) }
+
   // Pressed pasta is due one drying time later, less its recipe's moisture, and nothing else is.
   claim if succeeds {
     every measure: Measure {
@@ -128,10 +133,15 @@ export fn Plant.report(edit self, now: Int, report: Report) fails Refusal {
 // Applies a report that has been accepted, once the plant has advanced to its time.
 fn Plant.record(edit self, report: Report) {
   proved require @accepts(report)
-  claim @now == old @now and @machines_follow(old self, report)
+  claim @now == old @now and @machines_follow(old self, report) and @books_follow(old self, report)
   claim @pressed == old @pressed + if report is :pressed(it) { it.grams } else { 0 }
   claim every measure: Measure {
     @due(measure) == (old self).due(measure) + effects.pressed_part(report, @now, @setup, measure)
+  }
+
+  prove @due(dry_by(@now)) == 0 and @due(moisture_by(@now)) == 0
+  prove every silo in @silos {
+    due_of(silo.incoming, dry_by(@now)) == 0 and due_of(silo.incoming, moisture_by(@now)) == 0
   }
 
   now = @now
@@ -165,6 +175,19 @@ export fn Plant.plan(edit self, now: Int) -> Orders fails Refusal {
   claim fails == validity.is_bad_time(now, old @now)
   claim if fails { identical(self, old self) } else { @now == now }
   claim @pressed == old @pressed
+
+  // Each gram goes to the right account, and a silo has a packer if these orders give it one.
+  claim if succeeds { has_spilled(@spilled, old @spilled, old @unrouted, @now) }
+  claim if succeeds {
+    every at, was in old @silos { has_stored_arrivals(@silos[at], was, @now) }
+  }
+
+  claim if succeeds {
+    every at in 0..@silos.size {
+      @packing.has_packer(at) == result.packers.any(order => order is :pack(it) and it.silo == at)
+        and @packing.was_drawn(at) == (@packing.has_packer(at) or (old @packing).was_drawn(at))
+    }
+  }
 
   // A plan changes where pasta goes, but not when it comes out or how much of it is moisture.
   claim if succeeds {
@@ -269,10 +292,12 @@ export fn Plant.total_pressed(self) -> Int { @pressed }
 export fn Plant.books(self) -> Books {
   // **Nothing goes missing.**
   claim result.total() == @total_pressed()
+  claim adds_up(result, @silos, @unrouted, @spilled)
 
   var books = @spilled.plus(books_of_drying(@unrouted))
   for at, silo in @silos {
     invariant books.total() + weight_in(@silos[at..]) == @pressed
+    invariant adds_up(books, @silos[..at], @unrouted, @spilled)
 
     books = books.plus(silo.books).plus(books_of_drying(silo.incoming))
   }
@@ -297,6 +322,23 @@ spec fn Plant.machines_follow(self, was: Plant, report: Report) -> Bool {
     and every at, packer in @packing.packers {
       was.packing.packers.get(at) is some(before)
         and effects.packer_follows(packer, before, at, report)
+    }
+}
+
+// Only a silo's own reading packs or scraps its pasta, and that starts its packer's record afresh.
+spec fn Plant.books_follow(self, was: Plant, report: Report) -> Bool {
+  has_spilled(@spilled, was.spilled, was.unrouted, @now)
+    and @silos.size == was.silos.size
+    and every at, before in was.silos {
+      had_packer = was.packing.was_drawn(at)
+      has_packer = was.packing.has_packer(at)
+      @packing.has_packer(at) == has_packer
+        and if report is :level(it) and it.silo == at {
+          has_booked_reading(@silos[at], before, @now, it.grams, had_packer)
+            and @packing.was_drawn(at) == has_packer
+        } else {
+          has_stored_arrivals(@silos[at], before, @now) and @packing.was_drawn(at) == had_packer
+        }
     }
 }
 
@@ -375,12 +417,18 @@ fn Plant.set_working(edit self, machine: Machine, is_working: Bool) {
 // Moves the lots that are due out of the dryers, to wherever the last plan sent them.
 fn Plant.advance(edit self, now: Time) {
   proved require not validity.is_bad_time(now, @now)
-  claim every at, was in old @silos { @silos[at].has_only_landed(was) }
+  claim every at, was in old @silos {
+    @silos[at].has_only_landed(was) and has_stored_arrivals(@silos[at], was, now)
+  }
+
+  claim has_spilled(@spilled, old @spilled, old @unrouted, now)
   claim @now == now
     and @pressed == old @pressed
     and @lines == old @lines
     and identical(@packing, old @packing)
   claim every measure: Measure { @due(measure) == (old self).due_after(now, measure) }
+
+  prove @due(dry_by(@now)) == 0 and @due(moisture_by(@now)) == 0
 
   if now == @now { return }
   @now = now

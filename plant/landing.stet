@@ -1,5 +1,6 @@
 // What happens to the lots that come out of the dryers.
 
+import ./accounts { has_spilled, has_stored_arrivals }
 import ./books { Books, Measure, due_of, weight_of }
 import ./pasta { Lot, Time }
 import ./routing { due_in, weight_in }
@@ -8,7 +9,10 @@ import ./silo { Silo }
 // Each silo takes in those of its lots that are due.
 pub fn land_all(edit silos: [Silo], now: Time) {
   claim weight_in(silos) == weight_in(old silos)
-  claim every at, was in old silos { silos[at].has_only_landed(was) }
+  claim every at, was in old silos {
+    silos[at].has_only_landed(was) and has_stored_arrivals(silos[at], was, now)
+  }
+
   claim every measure: Measure {
     due_in(silos, measure) == due_in(old silos, measure) - due_in(old silos, measure.until(now))
   }
@@ -19,6 +23,7 @@ pub fn land_all(edit silos: [Silo], now: Time) {
 // Scraps the lots that are due and have no silo.
 pub fn spill(edit unrouted: List<Lot>, edit spilled: Books, now: Time) {
   claim weight_of(unrouted) + spilled.total() == weight_of(old unrouted) + (old spilled).total()
+  claim has_spilled(spilled, old spilled, old unrouted, now)
   claim every measure: Measure {
     due_of(unrouted, measure)
       == due_of(old unrouted, measure) - due_of(old unrouted, measure.until(now))

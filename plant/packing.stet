@@ -8,6 +8,7 @@ import ./silo { Silo }
 pub type Packing { pub readonly packers: List<Packer>, outlets: List<Outlet> }
   // **A silo has at most one packer.**
   claim have_own_silos(@packers)
+  claim every method { @outlets.size == old @outlets.size }
 
 spec fn have_own_silos(packers: [Packer]) -> Bool {
   every first in 0..packers.size {
@@ -35,6 +36,14 @@ data Move { packer: Size, silo: Size, pasta: Pasta }
 // What a move costs, cheapest first.
 type Changeover = not_needed | recipe | shape | cleaning
 
+// Whether the last plan told a packer to draw from a silo.
+pub spec fn Packing.has_packer(self, silo: Int) -> Bool { @outlets.get(silo)?.has_packer == true }
+
+// Whether a packer has had such an order at any time since the silo's last reading.
+pub spec fn Packing.was_drawn(self, silo: Int) -> Bool { @outlets.get(silo)?.was_drawn == true }
+
+pub spec fn Packing.silo_count(self) -> Int { @outlets.size }
+
 pub fn Packing.new(take packers: List<Packer>, silo_count: Size) -> Packing {
   proved require every packer in packers { packer.silo is none }
 
@@ -56,7 +65,13 @@ pub fn Packing.note_reading(edit self, silo: Size) -> Bool {
 }
 
 pub fn Packing.assign(edit self, silos: [Silo], situation: Situation) {
+  proved require silos.size == @silo_count()
   claim are_reassigned(@packers, old @packers)
+  claim every at in 0..silos.size {
+    @has_packer(at) == @packers.any(packer => packer.source() == at)
+      and @was_drawn(at) == (@has_packer(at) or (old self).was_drawn(at))
+  }
+
   claim every packer in @packers { is_well_placed(packer, silos) }
 
   // **A broken machine gets no work.**

@@ -1,6 +1,7 @@
 // One silo, and the lots in the dryers that it has promised room to. Only this module can change a
 // silo, so its claims hold whatever the planner decides.
 
+import ./accounts { has_stored_arrivals }
 import ./books { Books, Measure, due_of, weight_of }
 import ./pasta { Grams, Lot, Pasta, Time, Total }
 
@@ -189,7 +190,7 @@ pub fn Silo.shed(edit self) -> List<Lot> {
 // Takes in the lots that have come out of their dryers.
 pub fn Silo.land(edit self, now: Time) {
   claim @weight() == (old self).weight()
-  claim @books.scrapped == old @books.scrapped
+  claim has_stored_arrivals(self, old self, now)
   claim every measure: Measure {
     due_of(@incoming, measure)
       == due_of(old @incoming, measure) - due_of(old @incoming, measure.until(now))

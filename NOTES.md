@@ -85,3 +85,4 @@ Packers
 Limits, which keep the arithmetic within 64 bits
 - A weight is at most 1,000 metric tons, a rate 1,000 metric tons an hour, and a span of time 1,000,000
   seconds. A plant has at most 1,000 machines of each kind.
+- A report of pressed pasta is refused if it would take the total beyond 2^63 - 1 grams.

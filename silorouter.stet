@@ -11,7 +11,7 @@ import ./plant/orders { Arrival, Orders, arrivals, packer_order, silo_order }
 import ./plant/pacing { Outlook, fits, ordered_rate, pace, wanted_room }
 import ./plant/packer { Packer }
 import ./plant/packing { Packing, are_reassigned }
-import ./plant/pasta { Lot, Pasta, Product, Time, Total }
+import ./plant/pasta { Lot, Pasta, Product, Time, Total, max_total }
 import ./plant/reports { Machine, Refusal, Report }
 import ./plant/routing { all_due, are_replanned, room_in, route, weight_in }
 import ./plant/runs { Situation }
@@ -92,7 +92,7 @@ export fn Plant.report(edit self, now: Int, report: Report) fails Refusal {
   spec is_bad_time = validity.is_bad_time(now, old @now)
   spec is_unknown_machine = validity.names_unknown_machine(report, old @setup)
   spec is_unknown_recipe = validity.names_unknown_recipe(report, old @setup)
-  spec is_out_of_range = validity.is_out_of_range(report)
+  spec is_out_of_range = validity.is_out_of_range(report, old @pressed)
   spec is_in_use =
     validity.cleans_machine_in_use(report, now, old @lines, old @silos, old @packing.packers)
 
@@ -308,7 +308,7 @@ export fn Plant.books(self) -> Books {
 spec fn Plant.accepts(self, report: Report) -> Bool {
   not validity.names_unknown_machine(report, @setup)
     and not validity.names_unknown_recipe(report, @setup)
-    and not validity.is_out_of_range(report)
+    and not validity.is_out_of_range(report, @pressed)
     and not validity.cleans_machine_in_use(report, @now, @lines, @silos, @packing.packers)
 }
 
@@ -358,7 +358,13 @@ fn Plant.refusal(self, now: Int, report: Report) -> Refusal? {
 
   match report {
     :job(job) => return @press_refusal(job.line, job.product, job.rate)
-    :pressed(pressed) => return @press_refusal(pressed.line, pressed.product, pressed.grams)
+    :pressed(pressed) => {
+      if @press_refusal(pressed.line, pressed.product, pressed.grams) is some(refusal) {
+        return refusal
+      }
+
+      if pressed.grams > max_total - @pressed { return :out_of_range }
+    }
     :level(level) => {
       if not @has(:silo(level.silo)) { return :unknown_machine }
       if not is_grams(level.grams) { return :out_of_range }

@@ -62,6 +62,23 @@ test "a bad report is refused, with the reason" {
   expect plant.books() == Books { drying: 100 }
 }
 
+test "pasta that the books couldn't count is refused" {
+  // It takes over nine billion reports to get this far.
+  so_far = Int.max_value() - 100
+  var plant = Plant {
+    ..Plant.new(small_setup()),
+    pressed: so_far,
+    spilled: Books { scrapped: so_far },
+  }
+
+  expect plant.report(0, pressed(penne, 101)) fails :out_of_range
+
+  plant.report(0, pressed(penne, 100))
+  _ = plant.plan(0)
+  plant.report(hour, level(0, 0))
+  expect plant.books() == Books { moisture_lost: 20, scrapped: Int.max_value() - 20 }
+}
+
 test "pasta that comes out with no silo is scrapped" {
   var plant = Plant.new(small_setup(silos: 0))
   plant.report(0, pressed(penne, 500))

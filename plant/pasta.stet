@@ -6,7 +6,8 @@ pub const max_grams = 1_000_000_000
 // The weight of one lot, or of what one silo holds.
 pub type Grams = Int where 0 <= it <= max_grams
 
-// A running total, in grams.
+// A running total, in grams. The plant refuses any pasta that would take one beyond `max_total`.
+pub const max_total = Int.max_value()
 pub type Total = Int where it >= 0
 
 // Times are in seconds, and rates are by the hour.

@@ -34,7 +34,8 @@ pub type Refusal =
   | bad_time
   | unknown_machine
   | unknown_recipe
-  // A weight or a rate is negative, or is over 1,000,000,000.
+  // A weight or a rate is negative, or is over 1,000,000,000, or the total pressed wouldn't fit in
+  // 64 bits.
   | out_of_range
   // The machine has pasta in it or on its way, so it can't have been cleaned.
   | in_use

@@ -52,7 +52,9 @@ pub spec fn names_unknown_recipe(report: Report, setup: Setup) -> Bool {
   }
 }
 
-pub spec fn is_out_of_range(report: Report) -> Bool {
+pub spec fn is_out_of_range(report: Report, pressed_so_far: Int) -> Bool {
+  if report is :pressed(it) and pressed_so_far + it.grams >= 1 << 63 { return true }
+
   amount = match report {
     :job(job) => job.rate
     :pressed(pressed) => pressed.grams

@@ -1,6 +1,10 @@
 // Routes pasta from dryers into silos and on to packing machines, for a supervisor program in C.
 // Weights are in grams, rates in grams an hour, and times in seconds on a clock that never jumps.
 
+// A panic would abort the plant's supervisor, and an endless loop would hang it.
+must not panic
+must terminate
+
 import ./plant/accounts { adds_up, has_booked_reading, has_spilled, has_stored_arrivals }
 import ./plant/allocation { allocate }
 import ./plant/books { Books, Measure, dry_by, due_of, moisture_by, weight_of }
@@ -39,6 +43,7 @@ pub type Plant {
   claim validity.is_good_setup(@setup) and @now <= 1 << 56
   claim @lines.size == @setup.lines.size and @silos.size == @setup.silo_capacities.size
   claim @packing.packers.size == @setup.packer_speeds.size and @packing.silo_count() == @silos.size
+  claim if @clearing is some(at) { at < @silos.size }
   claim every at, line in @lines { line.drying_time == @setup.lines[at].drying_time }
   claim every method { @setup == old @setup }
   // **Nothing goes missing.**
@@ -244,6 +249,9 @@ export fn Plant.plan(edit self, now: Int) -> Orders fails Refusal {
   @advance(now)
   spec landed = @silos
   route(edit @silos, edit @unrouted, @clearing)
+  prove @unrouted.sum(lot => if lot.is_tainted { 0 } else { lot.dry })
+    <= weight_of(@unrouted)
+    <= max_total
   grams_at_risk = @unrouted.sum(lot => if lot.is_tainted { 0 } else { lot.dry })
   allocation = allocate(edit @silos, wanted_room(@lines, @setup.warning_time))
   @clearing = allocation.clearing
@@ -350,6 +358,8 @@ spec fn Plant.due_after(self, now: Time, measure: Measure) -> Int {
 }
 
 fn books_of_drying(lots: [Lot]) -> Books {
+  proved require weight_of(lots) <= max_total
+
   Books { drying: lots.sum(lot => lot.dry + lot.moisture) }
 }
 
@@ -400,6 +410,8 @@ fn Plant.has(self, machine: Machine) -> Bool {
 }
 
 fn Plant.is_in_use(self, machine: Machine, now: Time) -> Bool {
+  proved require @has(machine)
+
   match machine {
     :line(line) => not @lines[line].is_empty(now)
     :silo(silo) => not @silos[silo].is_vacant()
@@ -408,11 +420,15 @@ fn Plant.is_in_use(self, machine: Machine, now: Time) -> Bool {
 }
 
 fn Plant.pasta_of(self, product: Product) -> Pasta {
+  proved require 0 <= product.recipe < @setup.recipes.size
+
   recipe = @setup.recipes[product.recipe]
   Pasta { product, has_egg: recipe.has_egg, dry_yield: 1000 - recipe.moisture_per_kilo }
 }
 
 fn Plant.set_working(edit self, machine: Machine, is_working: Bool) {
+  proved require @has(machine)
+
   match machine {
     :line(line) => @lines[line].is_working = is_working
     :silo(silo) => @silos[silo].set_working(is_working)

@@ -4,6 +4,7 @@
 import ./books { Measure }
 import ./pasta { Pasta }
 import ./routing { all_keep_promises, are_replanned, due_in, weight_in }
+import ./setup { max_machines }
 import ./silo { Silo }
 
 pub data Allocation {
@@ -18,6 +19,8 @@ data Need { pasta: Pasta, shortfall: Int, silo_count: Int }
 
 // `wanted_room` has the dry grams of free room that each product would like.
 pub fn allocate(edit silos: [Silo], wanted_room: Map<Pasta, Int>) -> Allocation {
+  proved require silos.size <= max_machines and every _, room in wanted_room { room >= 0 }
+  claim if result.clearing is some(at) { at < silos.size }
   claim are_replanned(silos, old silos)
   claim weight_in(silos) == weight_in(old silos)
   claim every measure: Measure { due_in(silos, measure) == due_in(old silos, measure) }
@@ -32,6 +35,7 @@ pub fn allocate(edit silos: [Silo], wanted_room: Map<Pasta, Int>) -> Allocation 
 
   // The product with the fewest silos goes first, so that a jammed one can't take them all.
   while needs.find_min_by(need => (need.shortfall <= 0, need.silo_count)) is some(neediest) {
+    invariant every need in needs { need.silo_count + spares.size <= 2 * silos.size }
     invariant every spare in spares { spare < silos.size and silos[spare].is_vacant() }
     invariant if all_keep_promises(old silos) { all_keep_promises(silos) }
 
@@ -62,6 +66,9 @@ pub fn allocate(edit silos: [Silo], wanted_room: Map<Pasta, Int>) -> Allocation 
 }
 
 fn need_of(silos: [Silo], pasta: Pasta, wanted_room: Int) -> Need {
+  proved require silos.size <= max_machines and wanted_room >= 0
+  claim 0 <= result.silo_count <= silos.size
+
   room = silos.sum(silo => if silo.is_vacant() { 0 } else { Int(silo.room_for(pasta)) })
   Need { pasta, shortfall: wanted_room - room, silo_count: silos_in_use(silos, pasta) }
 }

@@ -1,6 +1,6 @@
 // The five accounts that pressed pasta can be in.
 
-import ./pasta { Lot, Time, Total }
+import ./pasta { Lot, Time, Total, max_total }
 
 // Where the pressed pasta is now, in grams. Pasta that's drying counts at its pressed weight.
 pub data Books {
@@ -14,6 +14,7 @@ pub data Books {
 pub spec fn Books.total(self) -> Int { @drying + @moisture_lost + @stored + @packed + @scrapped }
 
 pub fn Books.plus(self, other: Books) -> Books {
+  proved require @total() + other.total() <= max_total
   claim result.total() == @total() + other.total()
 
   Books {
@@ -26,6 +27,18 @@ pub fn Books.plus(self, other: Books) -> Books {
 }
 
 pub spec fn weight_of(lots: [Lot]) -> Int { lots.sum(lot => lot.dry + lot.moisture) }
+
+pub fn dry_of(lots: [Lot]) -> Total {
+  proved require lots.sum(lot => lot.dry) <= max_total
+
+  lots.sum(lot => lot.dry)
+}
+
+pub fn moisture_of(lots: [Lot]) -> Total {
+  proved require lots.sum(lot => lot.moisture) <= max_total
+
+  lots.sum(lot => lot.moisture)
+}
 
 // For claims, a way to weigh lots: by the dry pasta or the moisture in those that are due by a
 // time.

@@ -1,13 +1,14 @@
 // What happens to the lots that come out of the dryers.
 
 import ./accounts { has_spilled, has_stored_arrivals }
-import ./books { Books, Measure, due_of, weight_of }
-import ./pasta { Lot, Time }
+import ./books { Books, Measure, dry_of, due_of, moisture_of, weight_of }
+import ./pasta { Lot, Time, max_total }
 import ./routing { due_in, weight_in }
 import ./silo { Silo }
 
 // Each silo takes in those of its lots that are due.
 pub fn land_all(edit silos: [Silo], now: Time) {
+  proved require weight_in(silos) <= max_total
   claim weight_in(silos) == weight_in(old silos)
   claim every at, was in old silos {
     silos[at].has_only_landed(was) and has_stored_arrivals(silos[at], was, now)
@@ -22,6 +23,7 @@ pub fn land_all(edit silos: [Silo], now: Time) {
 
 // Scraps the lots that are due and have no silo.
 pub fn spill(edit unrouted: List<Lot>, edit spilled: Books, now: Time) {
+  proved require weight_of(unrouted) + spilled.total() <= max_total
   claim weight_of(unrouted) + spilled.total() == weight_of(old unrouted) + (old spilled).total()
   claim has_spilled(spilled, old spilled, old unrouted, now)
   claim every measure: Measure {
@@ -31,6 +33,9 @@ pub fn spill(edit unrouted: List<Lot>, edit spilled: Books, now: Time) {
 
   due = unrouted.filter(lot => lot.due <= now)
   unrouted.retain(lot => not lot.due <= now)
-  spilled.scrapped += due.sum(lot => lot.dry)
-  spilled.moisture_lost += due.sum(lot => lot.moisture)
+  prove due.sum(lot => lot.dry) + due.sum(lot => lot.moisture)
+    == weight_of(due)
+    <= max_total - spilled.total()
+  spilled.scrapped += dry_of(due)
+  spilled.moisture_lost += moisture_of(due)
 }

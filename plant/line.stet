@@ -1,12 +1,12 @@
 // A press and its dryer. The lots in the dryer are kept by the silos that they're going to.
 
-import ./pasta { Grams, Lot, Pasta, Time }
+import ./pasta { Grams, Lot, Pasta, Seconds, Time }
 
 // What the supervisor wants a press to make, and how fast in pressed grams an hour.
 pub data PressJob { pasta: Pasta, rate: Grams where it > 0 }
 
 pub type Line {
-  pub readonly drying_time: Size,
+  pub readonly drying_time: Seconds,
   pub readonly slowest_rate: Grams,
   // Egg pasta has been pressed since the last cleaning.
   pub readonly has_egg: Bool = false,
@@ -20,7 +20,7 @@ pub type Line {
     if old @has_egg { @has_egg }
   }
 
-pub fn Line.new(drying_time: Size, slowest_rate: Grams) -> Line {
+pub fn Line.new(drying_time: Seconds, slowest_rate: Grams) -> Line {
   Line { drying_time, slowest_rate }
 }
 
@@ -35,6 +35,7 @@ pub fn Line.ready_job(self) -> PressJob? {
 // Records pasta that has gone into the dryer. It's too late to refuse it, so plain pasta that
 // followed egg is marked, and no silo will take it.
 pub fn Line.press(edit self, number: Size, pasta: Pasta, grams: Grams, now: Time) -> Lot {
+  proved require now <= 1 << 56
   claim result.weight() == grams and result.pasta == pasta
   claim result.is_tainted == (old @has_egg and not pasta.has_egg)
   claim if pasta.has_egg { @has_egg }

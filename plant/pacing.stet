@@ -3,20 +3,26 @@
 import ./line { Line }
 import ./orders { PressOrder }
 import ./packer { Packer }
-import ./pasta { Grams, Pasta, Time, hour }
+import ./pasta { Grams, Pasta, Seconds, Time, hour, max_grams }
 import ./routing { room_in }
 import ./safety { is_safe_pressing }
+import ./setup { max_machines }
 import ./silo { Silo }
+
+// The most that all the machines of one kind can hold together, or make in an hour.
+const max_combined = max_machines * max_grams
 
 // The rate that the presses would like to make each product at, all together.
 fn wanted_rates(lines: [Line]) -> Map<Pasta, Int> {
+  proved require lines.size <= max_machines
+  claim every _, rate in result { 0 < rate <= max_combined }
   claim every line in lines {
     if line.ready_job() is some(job) { (result.get(job.pasta) else 0) >= job.rate }
   }
 
   var rates = Map<Pasta, Int>()
   for at, line in lines {
-    invariant every _, rate in rates { rate > 0 }
+    invariant every _, rate in rates { 0 < rate <= at * max_grams }
     invariant every done in lines[..at] {
       if done.ready_job() is some(job) { (rates.get(job.pasta) else 0) >= job.rate }
     }
@@ -28,7 +34,10 @@ fn wanted_rates(lines: [Line]) -> Map<Pasta, Int> {
 }
 
 // The free room that would let each product be pressed at its full rate for `warning_time`.
-pub fn wanted_room(lines: [Line], warning_time: Int) -> Map<Pasta, Int> {
+pub fn wanted_room(lines: [Line], warning_time: Seconds) -> Map<Pasta, Int> {
+  proved require lines.size <= max_machines
+  claim every _, grams in result { grams >= 0 }
+
   var room = wanted_rates(lines)
   for pasta, edit amount in room {
     amount = ((amount * warning_time).ceil_div(hour) * pasta.dry_yield).ceil_div(1000)
@@ -40,8 +49,8 @@ pub fn wanted_room(lines: [Line], warning_time: Int) -> Map<Pasta, Int> {
 // The facts of one plan that the presses' rates depend on.
 pub data Outlook {
   now: Time,
-  period: Int where it > 0,
-  warning_time: Int where it > 0,
+  period: Seconds where it > 0,
+  warning_time: Seconds where it > 0,
   // A silo that's being emptied for another product, so its room isn't offered.
   clearing: Size? = none,
 }
@@ -59,6 +68,10 @@ pub spec fn fits(rate: Int, period: Int, pasta: Pasta, room: Int) -> Bool {
 }
 
 pub fn pace(lines: [Line], silos: [Silo], packers: [Packer], outlook: Outlook) -> List<PressOrder> {
+  proved require lines.size <= max_machines
+    and silos.size <= max_machines
+    and packers.size <= max_machines
+  proved require if outlook.clearing is some(at) { at < silos.size }
   claim result.size == lines.size
 
   // **A jam costs no pasta.**
@@ -90,7 +103,7 @@ pub fn pace(lines: [Line], silos: [Silo], packers: [Packer], outlook: Outlook) -
     // presses slow down at once, so that the room lasts for the warning time.
     room = open_room(silos, job.pasta, outlook.clearing)
     steady = packing_rate(packers, job.pasta) + rate_to_fill(room, job.pasta, outlook.warning_time)
-    all_wanted = wanted.get(job.pasta) else panic("each ready job was counted")
+    all_wanted = wanted.get(job.pasta) else never  // Each ready job was counted.
     share = share_of(min(steady, all_wanted), job.rate, all_wanted)
 
     already_granted = granted.get(job.pasta) else 0
@@ -104,19 +117,26 @@ pub fn pace(lines: [Line], silos: [Silo], packers: [Packer], outlook: Outlook) -
 }
 
 fn open_room(silos: [Silo], pasta: Pasta, clearing: Size?) -> Int {
-  claim 0 <= result <= room_in(silos, pasta)
+  proved require silos.size <= max_machines
+  proved require if clearing is some(at) { at < silos.size }
+  claim 0 <= result <= room_in(silos, pasta) and result <= max_combined
 
   room = silos.sum(silo => Int(silo.room_for(pasta)))
   if clearing is some(at) { room - silos[at].room_for(pasta) } else { room }
 }
 
 // The pressing rate that would fill this much room in this many seconds.
-fn rate_to_fill(room: Int, pasta: Pasta, seconds: Int) -> Int {
+fn rate_to_fill(room: Int, pasta: Pasta, seconds: Seconds) -> Int {
+  require 0 <= room <= max_combined and seconds > 0
+
   room * 1000 * hour / (pasta.dry_yield * seconds)
 }
 
 // The pressing rate that this pasta's packers keep up with.
 fn packing_rate(packers: [Packer], pasta: Pasta) -> Int {
+  proved require packers.size <= max_machines
+  claim 0 <= result <= max_combined * 1000
+
   dry = packers.sum(packer => {
     if packer.source() is not none and packer.pasta == pasta { Int(packer.speed) } else { 0 }
   })

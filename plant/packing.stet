@@ -3,11 +3,15 @@
 import ./packer { Packer }
 import ./pasta { Grams, Pasta, Time }
 import ./runs { Situation, Tie, is_being_packed, tie_of }
+import ./setup { max_machines }
 import ./silo { Silo }
 
 pub type Packing { pub readonly packers: List<Packer>, outlets: List<Outlet> }
   // **A silo has at most one packer.**
   claim have_own_silos(@packers)
+  claim every packer in @packers {
+    (packer.silo is none) or (packer.silo is some(at) and at < @outlets.size)
+  }
   claim every method { @outlets.size == old @outlets.size }
 
 spec fn have_own_silos(packers: [Packer]) -> Bool {
@@ -50,22 +54,34 @@ pub fn Packing.new(take packers: List<Packer>, silo_count: Size) -> Packing {
   Packing { packers, outlets: List.filled(silo_count, Outlet {}) }
 }
 
-pub fn Packing.set_speed(edit self, packer: Size, speed: Grams) { @packers[packer].speed = speed }
+pub fn Packing.set_speed(edit self, packer: Size, speed: Grams) {
+  require packer < @packers.size
+
+  @packers[packer].speed = speed
+}
 
 pub fn Packing.set_working(edit self, packer: Size, is_working: Bool) {
+  require packer < @packers.size
+
   @packers[packer].is_working = is_working
 }
 
-pub fn Packing.clean(edit self, packer: Size, now: Time) { @packers[packer].clean(now) }
+pub fn Packing.clean(edit self, packer: Size, now: Time) {
+  require packer < @packers.size and @packers[packer].source() is none
+
+  @packers[packer].clean(now)
+}
 
 // Says whether a packer may have drawn from a silo since its last reading, and starts afresh.
 pub fn Packing.note_reading(edit self, silo: Size) -> Bool {
+  proved require silo < @silo_count()
+
   edit outlet = @outlets[silo]
   replace(edit outlet.was_drawn, outlet.has_packer)
 }
 
 pub fn Packing.assign(edit self, silos: [Silo], situation: Situation) {
-  proved require silos.size == @silo_count()
+  proved require silos.size == @silo_count() and silos.size <= max_machines
   claim are_reassigned(@packers, old @packers)
   claim every at in 0..silos.size {
     @has_packer(at) == @packers.any(packer => packer.source() == at)
@@ -152,6 +168,8 @@ fn Packing.possible_moves(self, silos: [Silo]) -> List<Move> {
 }
 
 fn Packing.is_worthwhile(self, move: Move, tie: Tie, situation: Situation) -> Bool {
+  proved require move.packer < @packers.size and move.silo < @outlets.size
+
   packer = @packers[move.packer]
   if packer.pasta == move.pasta {
     return packer.silo is none or situation.clearing == move.silo
@@ -172,6 +190,8 @@ fn Packing.is_worthwhile(self, move: Move, tie: Tie, situation: Situation) -> Bo
 // What counts against a move, worst first. Cheap changeovers are preferred, which groups the
 // shapes, and then the oldest pasta gets the fastest packer.
 fn Packing.drawbacks(self, move: Move, tie: Tie, situation: Situation) -> [Int; 6] {
+  proved require move.packer < @packers.size and move.silo < @outlets.size
+
   packer = @packers[move.packer]
   cost = changeover(packer, move.pasta)
   waiting_since = @outlets[move.silo].waiting_since

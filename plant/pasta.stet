@@ -16,6 +16,11 @@ pub const hour = 3600
 // Seconds on the supervisor's clock.
 pub type Time = Int where 0 <= it <= 1 << 60
 
+// The longest span of time in a setup, which is over 11 days.
+pub const max_seconds = 1_000_000
+
+pub type Seconds = Int where 0 <= it <= max_seconds
+
 // What's left of a kilogram of pressed pasta once it's dry, in grams.
 pub type DryYield = Int where 1 <= it <= 1000
 

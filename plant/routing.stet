@@ -178,6 +178,7 @@ fn book(edit silos: [Silo], lot: Lot, clearing: Size?, may_switch: Bool) -> Lot?
 
   var rest = lot
   loop {
+    decreases rest.dry
     invariant if all_keep_promises(old silos) { all_keep_promises(silos) }
 
     invariant every measure: Measure {
@@ -209,6 +210,7 @@ fn best_silo(silos: [Silo], pasta: Pasta, clearing: Size?, may_switch: Bool) -> 
 
   claim if result is some(at) {
     at < silos.size
+      and silos[at].capacity > 0
       and (silos[at].room_for(pasta) > 0 or (may_switch and silos[at].can_switch_to(pasta)))
   }
 
@@ -217,6 +219,7 @@ fn best_silo(silos: [Silo], pasta: Pasta, clearing: Size?, may_switch: Bool) -> 
     // This makes the proof quick.
     invariant every chosen in candidates {
       chosen < at
+        and silos[chosen].capacity > 0
         and (silos[chosen].room_for(pasta) > 0
           or (may_switch and silos[chosen].can_switch_to(pasta)))
     }

@@ -2,14 +2,15 @@
 // would leave the other products' silos to fill up.
 
 import ./packer { Packer }
-import ./pasta { Pasta, Time, hour }
+import ./pasta { Pasta, Seconds, Time, hour }
+import ./setup { max_machines }
 import ./silo { Silo }
 
 // The facts of one plan that the packers' moves depend on.
 pub data Situation {
   now: Time,
-  period: Int,
-  shortest_run: Int,
+  period: Seconds,
+  shortest_run: Seconds,
   // Some product is short of room.
   is_short: Bool = false,
   // A silo that's to be emptied before the others.
@@ -29,6 +30,8 @@ pub fn is_being_packed(packers: [Packer], pasta: Pasta) -> Bool {
 
 // How firmly one of the packers is tied to the product that it's set up for.
 pub fn tie_of(packer: Packer, packers: [Packer], silos: [Silo], situation: Situation) -> Tie {
+  proved require silos.size <= max_machines
+
   pasta = packer.pasta else return :free
   is_more_due = is_due_by(silos, pasta, situation.now + situation.shortest_run)
   has_had_turn = situation.now - packer.run_began >= situation.shortest_run

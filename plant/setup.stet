@@ -1,13 +1,10 @@
 // What the supervisor says about the plant when it starts. Weights are in grams, rates in grams an
 // hour, and times in seconds. Each number is checked here, so that a bad one can't stop the caller.
 
-import ./pasta { max_grams }
+import ./pasta { max_grams, max_seconds }
 
 // The most lines, silos or packers that a plant can have, of each kind.
 pub const max_machines = 1000
-
-// The longest span of time in a setup, which is over 11 days.
-pub const max_seconds = 1_000_000
 
 pub data Recipe {
   has_egg: Bool,

@@ -2,18 +2,18 @@
 // silo, so its claims hold whatever the planner decides.
 
 import ./accounts { has_stored_arrivals }
-import ./books { Books, Measure, due_of, weight_of }
-import ./pasta { Grams, Lot, Pasta, Time, Total }
+import ./books { Books, Measure, dry_of, due_of, moisture_of, weight_of }
+import ./pasta { Grams, Lot, Pasta, Time, max_grams, max_total }
 
 pub type Silo {
   pub readonly capacity: Grams,
   // What it holds or is waiting for. An empty silo keeps this until it's given to other pasta.
   pub readonly pasta: Pasta? = none,
   // The last reading, plus what has landed since.
-  pub readonly level: Total = 0,
+  pub readonly level: Int where 0 <= it <= 2 * max_grams = 0,
   pub readonly incoming: List<Lot> = [],
   // The dry weight of the incoming lots.
-  pub readonly booked: Total = 0,
+  pub readonly booked: Grams = 0,
   // Egg pasta has been sent here since the last cleaning.
   pub readonly has_egg: Bool = false,
   // Nothing goes in, and nothing is packed, until it has been cleaned.
@@ -26,6 +26,7 @@ pub type Silo {
   final_books: Books? = none,
 }
   claim @booked == @incoming.sum(lot => lot.dry)
+  claim @level + @booked <= 2 * max_grams
   claim @books.drying == 0 and @books.stored <= @level
   claim if @final_books is some(final) {
     final.packed <= @books.packed and final.scrapped <= @books.scrapped
@@ -154,7 +155,8 @@ pub fn Silo.recall(edit self, from: Int, to: Int) -> List<Lot> {
 
   lots = @incoming.filter(lot => from <= lot.due <= to)
   @incoming.retain(lot => not from <= lot.due <= to)
-  @booked -= lots.sum(lot => lot.dry)
+  prove lots.sum(lot => lot.dry) <= @booked
+  @booked -= dry_of(lots)
   lots
 }
 
@@ -179,7 +181,7 @@ pub fn Silo.shed(edit self) -> List<Lot> {
 
   var lots = List<Lot>()
   while not @can_keep_promises() {
-    lot = @incoming.pop() else panic("a silo with no bookings can keep them")
+    lot = @incoming.pop() else never  // A silo with no bookings can keep them.
     @booked -= lot.dry
     lots.push(lot)
   }
@@ -189,6 +191,7 @@ pub fn Silo.shed(edit self) -> List<Lot> {
 
 // Takes in the lots that have come out of their dryers.
 pub fn Silo.land(edit self, now: Time) {
+  proved require @weight() <= max_total
   claim @weight() == (old self).weight()
   claim has_stored_arrivals(self, old self, now)
   claim every measure: Measure {
@@ -199,16 +202,20 @@ pub fn Silo.land(edit self, now: Time) {
   lots = @recall(0, now)
   if lots.is_empty() { return }
 
+  prove lots.sum(lot => lot.dry) + lots.sum(lot => lot.moisture)
+    == weight_of(lots)
+    <= max_total - @books.total()
   if @final_books is none { @final_books = @books }
-  dry = lots.sum(lot => lot.dry)
+  dry = dry_of(lots)
   @level += dry
   @books.stored += dry
-  @books.moisture_lost += lots.sum(lot => lot.moisture)
+  @books.moisture_lost += moisture_of(lots)
 }
 
 // Takes a reading as the truth. `was_packing` says whether a packer has been on the silo since the
 // last one. A lot that's due by `soon` may have begun to land.
 pub fn Silo.read_level(edit self, level: Grams, was_packing: Bool, soon: Time) {
+  proved require @weight() <= max_total
   claim @weight() == (old self).weight()
   claim @level == level
 

@@ -17,10 +17,13 @@ import ./plant/packer { Packer }
 import ./plant/packing { Packing, are_reassigned }
 import ./plant/pasta { Lot, Pasta, Product, Time, Total, max_total }
 import ./plant/reports { Machine, Refusal, Report }
-import ./plant/routing { all_due, are_replanned, room_in, route, weight_in }
+import ./plant/routing {
+  all_due, all_keep_promises, are_replanned, load_of, none_tainted, room_in, route, weight_in,
+}
 import ./plant/runs { Situation }
 import ./plant/safety {
-  has_room_for_bookings, is_safe_arrival, is_safe_packing, is_safe_pressing, share_no_silo,
+  has_room_for_bookings, is_safe_arrival, is_safe_packing, is_safe_pressing, scraps_nothing,
+  share_no_silo,
 }
 import ./plant/setup { BadSetup, Setup, is_grams }
 import ./plant/silo { Silo }
@@ -45,6 +48,9 @@ pub type Plant {
   claim @packing.packers.size == @setup.packer_speeds.size and @packing.silo_count() == @silos.size
   claim if @clearing is some(at) { at < @silos.size }
   claim every at, line in @lines { line.drying_time == @setup.lines[at].drying_time }
+  claim every line in @lines {
+    if line.job is some(job) { effects.is_pasta_of(job.pasta, job.pasta.product, @setup) }
+  }
   claim every method { @setup == old @setup }
   // **Nothing goes missing.**
   claim @pressed == weight_in(@silos) + weight_of(@unrouted) + @spilled.total()
@@ -119,6 +125,11 @@ export fn Plant.report(edit self, now: Int, report: Report) fails Refusal {
     @pressed == old @pressed + if report is :pressed(it) { it.grams } else { 0 }
   }
 
+  // **A jam costs no pasta.** Nothing that happens to a packer takes room, or unroutes a lot.
+  claim if succeeds {
+    @room_follows(old self, report) and @unrouted_follow(old self, report)
+  }
+
   // Each gram goes to the right account.
   claim if succeeds { @books_follow(old self, report) }
 
@@ -139,6 +150,7 @@ export fn Plant.report(edit self, now: Int, report: Report) fails Refusal {
 fn Plant.record(edit self, report: Report) {
   proved require @accepts(report)
   claim @now == old @now and @machines_follow(old self, report) and @books_follow(old self, report)
+  claim @room_follows(old self, report) and @unrouted_follow(old self, report)
   claim @pressed == old @pressed + if report is :pressed(it) { it.grams } else { 0 }
   claim every measure: Measure {
     @due(measure) == (old self).due(measure) + effects.pressed_part(report, @now, @setup, measure)
@@ -222,6 +234,13 @@ export fn Plant.plan(edit self, now: Int) -> Orders fails Refusal {
     }
   }
 
+  // **A jam costs no pasta.** If the pasta pressed since the last plan has room, it all gets a
+  // silo.
+  claim if succeeds and (old self).has_room_for_all() {
+    scraps_nothing(result) and @has_room_for_all() and every lot in @unrouted { lot.dry == 0 }
+  }
+
+  claim if succeeds { result.expires_at == now + @setup.period }
   claim if succeeds {
     result.presses.size == @lines.size
       and result.silos.size == @silos.size
@@ -248,7 +267,14 @@ export fn Plant.plan(edit self, now: Int) -> Orders fails Refusal {
   if not @is_valid_time(now) { fail :bad_time }
   @advance(now)
   spec landed = @silos
+  spec had_room = @has_room_for_all()
   route(edit @silos, edit @unrouted, @clearing)
+  prove if had_room {
+    every lot in @unrouted {
+      not lot.is_tainted and lot.dry == 0 and load_of(@unrouted, lot.pasta) == 0
+    }
+  }
+
   prove @unrouted.sum(lot => if lot.is_tainted { 0 } else { lot.dry })
     <= weight_of(@unrouted)
     <= max_total
@@ -350,6 +376,31 @@ spec fn Plant.books_follow(self, was: Plant, report: Report) -> Bool {
     }
 }
 
+spec fn Plant.room_follows(self, was: Plant, report: Report) -> Bool {
+  @silos.size == was.silos.size and every at, before in was.silos {
+    @silos[at].has_kept_room(before) or effects.takes_room(report, at, before, @now)
+  }
+}
+
+// Pressed pasta has no silo until the next plan.
+spec fn Plant.unrouted_follow(self, was: Plant, report: Report) -> Bool {
+  waiting = if @now == was.now { was.unrouted } else { was.unrouted.filter(lot => lot.due > @now) }
+  if report is :pressed(pressed) and pressed.grams > 0 {
+    lot = @unrouted.last() else return false
+    @unrouted == waiting + [lot] and effects.is_lot_of(lot, pressed, was.lines, @now, @setup)
+  } else {
+    @unrouted == waiting
+  }
+}
+
+// All that's in the dryers is fit for a silo and has room in one, and no silo holds unknown pasta.
+spec fn Plant.has_room_for_all(self) -> Bool {
+  all_keep_promises(@silos)
+    and none_tainted(@unrouted)
+    and every silo in @silos { silo.level == 0 or not silo.awaits_cleaning }
+    and every pasta: Pasta { load_of(@unrouted, pasta) <= room_in(@silos, pasta) }
+}
+
 spec fn Plant.due(self, measure: Measure) -> Int { all_due(@silos, @unrouted, measure) }
 
 // The part of that which will still be in the dryers at `now`.
@@ -444,6 +495,9 @@ fn Plant.advance(edit self, now: Time) {
   }
 
   claim has_spilled(@spilled, old @spilled, old @unrouted, now)
+  claim if (old self).has_room_for_all() { @has_room_for_all() }
+  claim @unrouted
+    == if now == old @now { old @unrouted } else { (old @unrouted).filter(lot => lot.due > now) }
   claim @now == now
     and @pressed == old @pressed
     and @lines == old @lines

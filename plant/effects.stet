@@ -1,11 +1,11 @@
 // What an accepted report does to each machine. Only claims use these, so they share no code with
 // the plant.
 
-import ./books { Measure }
+import ./books { Measure, dry_by, due_of }
 import ./line { Line, PressJob }
 import ./packer { Packer }
-import ./pasta { Pasta, Product }
-import ./reports { Job, Machine, Report }
+import ./pasta { Lot, Pasta, Product, Time }
+import ./reports { Job, Machine, Pressed, Report }
 import ./setup { Setup }
 import ./silo { Silo }
 
@@ -70,4 +70,22 @@ pub spec fn pressed_part(report: Report, now: Int, setup: Setup, measure: Measur
 
   dry = pressed.grams * (1000 - recipe.moisture_per_kilo) / 1000
   if measure.is_dry { dry } else { pressed.grams - dry }
+}
+
+// Whether it's the lot that this report put into its line's dryer.
+pub spec fn is_lot_of(lot: Lot, pressed: Pressed, lines: [Line], now: Time, setup: Setup) -> Bool {
+  line = lines.get(pressed.line) else return false
+  is_pasta_of(lot.pasta, pressed.product, setup)
+    and lot.line == pressed.line
+    and lot.due == now + line.drying_time
+    and lot.dry == pressed.grams * lot.pasta.dry_yield / 1000
+    and lot.is_tainted == (line.has_egg and not lot.pasta.has_egg)
+}
+
+// A silo loses room only by its breakdown, or by a reading above its last one plus what has landed.
+pub spec fn takes_room(report: Report, at: Size, silo: Silo, now: Time) -> Bool {
+  if report == :broke_down(:silo(at)) { return true }
+  report is :level(it)
+    and it.silo == at
+    and it.grams > silo.level + due_of(silo.incoming, dry_by(now))
 }

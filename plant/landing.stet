@@ -2,8 +2,8 @@
 
 import ./accounts { has_spilled, has_stored_arrivals }
 import ./books { Books, Measure, dry_of, due_of, moisture_of, weight_of }
-import ./pasta { Lot, Time, max_total }
-import ./routing { due_in, weight_in }
+import ./pasta { Lot, Pasta, Time, max_total }
+import ./routing { due_in, load_of, weight_in }
 import ./silo { Silo }
 
 // Each silo takes in those of its lots that are due.
@@ -25,6 +25,8 @@ pub fn land_all(edit silos: [Silo], now: Time) {
 pub fn spill(edit unrouted: List<Lot>, edit spilled: Books, now: Time) {
   proved require weight_of(unrouted) + spilled.total() <= max_total
   claim weight_of(unrouted) + spilled.total() == weight_of(old unrouted) + (old spilled).total()
+  claim unrouted == (old unrouted).filter(lot => lot.due > now)
+  claim every pasta: Pasta { load_of(unrouted, pasta) <= load_of(old unrouted, pasta) }
   claim has_spilled(spilled, old spilled, old unrouted, now)
   claim every measure: Measure {
     due_of(unrouted, measure)
@@ -32,7 +34,7 @@ pub fn spill(edit unrouted: List<Lot>, edit spilled: Books, now: Time) {
   }
 
   due = unrouted.filter(lot => lot.due <= now)
-  unrouted.retain(lot => not lot.due <= now)
+  unrouted.retain(lot => lot.due > now)
   prove due.sum(lot => lot.dry) + due.sum(lot => lot.moisture)
     == weight_of(due)
     <= max_total - spilled.total()

@@ -75,6 +75,9 @@ pub data Orders {
 // Lists the lots in the dryers that are wanted, earliest first.
 pub fn arrivals(silos: [Silo], unrouted: [Lot], is_wanted: fn(Lot) -> Bool) -> List<Arrival> {
   claim every each in result { is_safe_arrival(each, silos) }
+  claim if every lot in unrouted { lot.dry == 0 } {
+    every each in result { each.destination is :silo(_) or each.grams == 0 }
+  }
 
   var found = List<Arrival>()
   for at, silo in silos {

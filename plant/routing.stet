@@ -25,6 +25,10 @@ pub spec fn load_of(lots: [Lot], pasta: Pasta) -> Int {
   lots.sum(lot => if lot.pasta == pasta and not lot.is_tainted { Int(lot.dry) } else { 0 })
 }
 
+pub spec fn none_tainted(lots: [Lot]) -> Bool {
+  every lot in lots { not lot.is_tainted }
+}
+
 // No silo is due more than it can hold, and one that's out of use is due nothing.
 pub spec fn all_keep_promises(silos: [Silo]) -> Bool {
   every silo in silos { silo.can_keep_promises() }
@@ -38,6 +42,7 @@ pub spec fn are_replanned(silos: [Silo], before: [Silo]) -> Bool {
 // stays in `unrouted`. The silo that's `clearing` is used last.
 pub fn route(edit silos: [Silo], edit unrouted: List<Lot>, clearing: Size?) {
   claim are_replanned(silos, old silos)
+  claim if none_tainted(old unrouted) { none_tainted(unrouted) }
   claim weight_in(silos) + weight_of(unrouted) == weight_in(old silos) + weight_of(old unrouted)
   claim every measure: Measure {
     all_due(silos, unrouted, measure) == all_due(old silos, old unrouted, measure)
@@ -67,6 +72,7 @@ pub fn route(edit silos: [Silo], edit unrouted: List<Lot>, clearing: Size?) {
 
 fn recall_excess(edit silos: [Silo], edit unrouted: List<Lot>) {
   claim are_replanned(silos, old silos)
+  claim if none_tainted(old unrouted) { none_tainted(unrouted) }
   claim weight_in(silos) + weight_of(unrouted) == weight_in(old silos) + weight_of(old unrouted)
   claim every measure: Measure {
     all_due(silos, unrouted, measure) == all_due(old silos, old unrouted, measure)
@@ -81,6 +87,7 @@ fn recall_excess(edit silos: [Silo], edit unrouted: List<Lot>) {
 // Recalls the lots that are due after an unrouted one of the same pasta.
 fn recall_later_lots(edit silos: [Silo], edit unrouted: List<Lot>) {
   claim are_replanned(silos, old silos)
+  claim if none_tainted(old unrouted) { none_tainted(unrouted) }
   claim weight_in(silos) + weight_of(unrouted) == weight_in(old silos) + weight_of(old unrouted)
   claim every measure: Measure {
     all_due(silos, unrouted, measure) == all_due(old silos, old unrouted, measure)
@@ -120,6 +127,7 @@ fn first_due_of_each(lots: [Lot]) -> Map<Pasta, Time> {
 
 fn book_all(edit silos: [Silo], edit unrouted: List<Lot>, clearing: Size?, may_switch: Bool) {
   claim are_replanned(silos, old silos)
+  claim if none_tainted(old unrouted) { none_tainted(unrouted) }
   claim weight_in(silos) + weight_of(unrouted) == weight_in(old silos) + weight_of(old unrouted)
   claim every measure: Measure {
     all_due(silos, unrouted, measure) == all_due(old silos, old unrouted, measure)

@@ -1,7 +1,7 @@
 // What makes an order harmless. Only claims use these, so they share no code with the planner.
 
 import ./line { Line }
-import ./orders { Arrival, PackerOrder, PressOrder }
+import ./orders as instructions { Arrival, Orders, PackerOrder, PressOrder }
 import ./packer { Packer }
 import ./silo { Silo }
 
@@ -48,4 +48,11 @@ pub spec fn is_safe_pressing(order: PressOrder, line: Line) -> Bool {
   if order.rate == 0 { return true }
   job = line.job else return false
   line.is_working and 0 < order.rate <= job.rate and (job.pasta.has_egg or not line.has_egg)
+}
+
+// No pasta in the dryers lacks a silo, and none in the silos is to be thrown out.
+pub spec fn scraps_nothing(orders: Orders) -> Bool {
+  orders.grams_at_risk == 0
+    and every arrival in orders.arrivals { arrival.destination is :silo(_) or arrival.grams == 0 }
+    and every order in orders.silos { order is not :empty_to_scrap }
 }

@@ -80,14 +80,24 @@ pub spec fn Silo.is_replanned(self, before: Silo) -> Bool {
 // Whether all that has changed is that some lots have landed.
 pub spec fn Silo.has_only_landed(self, before: Silo) -> Bool {
   @level >= before.level
-    and (@is_vacant() or not before.is_vacant())
-    and @pasta == before.pasta
+    and @has_kept_room(before)
     and @has_egg == before.has_egg
     and @awaits_cleaning == before.awaits_cleaning
     and @is_working == before.is_working
     and @books.packed == before.books.packed
     and @books.scrapped == before.books.scrapped
     and @final_scrap() == before.final_scrap()
+}
+
+// Whether it has all the room that it had, and can still take what it had promised to.
+pub spec fn Silo.has_kept_room(self, before: Silo) -> Bool {
+  @capacity == before.capacity
+    and @pasta == before.pasta
+    and @level + @booked <= before.level + before.booked
+    and @incoming.size <= before.incoming.size
+    and (@is_vacant() or not before.is_vacant())
+    and (@is_working or not before.is_working)
+    and (before.awaits_cleaning or not @awaits_cleaning)
 }
 
 pub fn Silo.new(capacity: Grams) -> Silo {
@@ -193,7 +203,7 @@ pub fn Silo.shed(edit self) -> List<Lot> {
 pub fn Silo.land(edit self, now: Time) {
   proved require @weight() <= max_total
   claim @weight() == (old self).weight()
-  claim has_stored_arrivals(self, old self, now)
+  claim has_stored_arrivals(self, old self, now) and @has_only_landed(old self)
   claim every measure: Measure {
     due_of(@incoming, measure)
       == due_of(old @incoming, measure) - due_of(old @incoming, measure.until(now))

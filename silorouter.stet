@@ -5,17 +5,21 @@
 must not panic
 must terminate
 
+part shift
+
 import ./plant/accounts { adds_up, has_booked_reading, has_spilled, has_stored_arrivals }
 import ./plant/allocation { allocate }
-import ./plant/books { Books, Measure, dry_by, due_of, moisture_by, weight_of }
+import ./plant/books { Books, Measure, dry_by, dry_of, due_of, moisture_by, weight_of }
 import ./plant/effects
 import ./plant/landing { land_all, spill }
 import ./plant/line { Line, PressJob }
-import ./plant/orders { Arrival, Orders, arrivals, packer_order, silo_order }
+import ./plant/orders { Arrival, Orders, PressOrder, arrivals, packer_order, silo_order }
 import ./plant/pacing { Outlook, fits, ordered_rate, pace, wanted_room }
 import ./plant/packer { Packer }
 import ./plant/packing { Packing, are_reassigned }
-import ./plant/pasta { Lot, Pasta, Product, Time, Total, max_total }
+import ./plant/pasta {
+  Grams, Lot, Pasta, Product, Seconds, Time, Total, hour, max_grams, max_total,
+}
 import ./plant/reports { Machine, Refusal, Report }
 import ./plant/routing {
   all_due, all_keep_promises, are_replanned, load_of, none_tainted, room_in, route, weight_in,

@@ -1,5 +1,4 @@
-import ./plant/orders { Pack, PressOrder }
-import ./plant/pasta { hour }
+import ./plant/orders { Pack }
 import ./plant/reports { Job, Level, Pressed, Speed }
 import ./plant/setup { LineSetup, Recipe }
 
@@ -215,6 +214,26 @@ test "a press waits for its dryer to empty and be cleaned before a plain job" {
   expect plant.plan(hour).presses[0] == PressOrder { pace: :full_speed, rate: 100 }
   plant.report(hour, each(:broke_down(:line(0)), job(penne, 0)))
   expect plant.plan(hour).presses[0] == PressOrder { pace: :idle, rate: 0 }
+}
+
+test "the proof of a whole shift covers all that the orders allow, and no more" {
+  var shift = Shift.new(small_setup())
+  shift.report(0, job(penne, 600))
+  expect shift.plan(0).presses[0].rate == 600
+
+  shift.report(30, pressed(penne, 5))
+  expect shift.report(
+    60,
+    each(pressed(penne, 6), pressed(egg_penne, 1), pressed(penne, 1, line: 1)),
+  ) fails Lapse.disobeyed
+  shift.report(60, pressed(penne, 5))
+  expect shift.plan(61) fails Lapse.late
+  for now in 60..=hour by 60 { _ = shift.plan(now) }
+
+  expect shift.report(hour + 30, level(0, 5)) fails Lapse.read_high
+  shift.report(hour + 30, level(0, 4))
+  expect shift.report(hour + 30, :broke_down(:silo(0))) fails Lapse.silo_broke
+  shift.report(hour + 30, each(:broke_down(:packer(0)), :broke_down(:line(0)), speed(0, 0)))
 }
 
 type Few = Int where 0 <= it <= 1

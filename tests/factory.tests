@@ -7,7 +7,7 @@ import /plant/orders as instructions { Arrival, Orders }
 import /plant/pasta { Product, hour }
 import /plant/reports { Job, Level, Machine, Pressed, Report, Speed }
 import /plant/setup { LineSetup, Recipe, Setup }
-import /silorouter { Plant }
+import /silorouter { Lapse, Plant, Shift }
 
 // A full turn is the plant's period, and there are six in an hour.
 pub const turn = 600
@@ -60,6 +60,9 @@ pub data Factory {
   chance: random.Rng,
   setup: Setup,
   plant: Plant,
+  // It's given the same calls until the first lapse, to show which shifts the proof covers.
+  shift: Shift,
+  lapse: Lapse? = none,
   dryers: List<Dryer>,
   bins: List<Bin>,
   baggers: List<Bagger>,
@@ -98,6 +101,7 @@ pub fn Factory.new(
     conditions,
     chance: random.new(conditions.seed),
     plant: Plant.new(setup),
+    shift: Shift.new(setup),
     dryers: lines.map(_ => Dryer {}),
     bins: setup.silo_capacities.map(_ => Bin {}),
     baggers: setup.packer_speeds.map(speed => Bagger { speed }),
@@ -105,7 +109,18 @@ pub fn Factory.new(
   }
 }
 
-fn Factory.report(edit self, report: Report) { @plant.report(@now, report) }
+fn Factory.report(edit self, report: Report) {
+  @plant.report(@now, report)
+  if @lapse is none {
+    @shift.report(@now, report) catch Lapse(lapse) { @lapse = lapse }
+  }
+}
+
+fn Factory.plan(edit self) -> Orders {
+  orders = @plant.plan(@now)
+  if @lapse is none { expect @shift.plan(@now) == orders }
+  orders
+}
 
 pub fn Factory.start_job(edit self, line: Int, product: Product, rate: Int) {
   @dryers[line].job = product
@@ -169,7 +184,7 @@ pub fn Factory.press(edit self, line: Int, product: Product, grams: Int) {
 pub fn Factory.run(edit self, turns: Int) -> List<Orders> {
   var history = List<Orders>()
   for _ in 0..turns {
-    orders = @plant.plan(@now)
+    orders = @plan()
     @check_arrivals(orders)
 
     seconds = @turn_length()

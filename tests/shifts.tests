@@ -67,7 +67,7 @@ test "no run of jams and job changes costs any pasta" (
   }
 
   factory.wind_down()
-  expect factory.books.scrapped == 0
+  expect factory.books.scrapped == 0 and factory.lapse is none
 }
 
 test "noisy sensors put no more at risk than their error, and nothing if they're smoothed" (
@@ -87,7 +87,7 @@ test "noisy sensors put no more at risk than their error, and nothing if they're
   }
 
   factory.wind_down()
-  if are_smoothed { expect factory.books.scrapped == 0 }
+  if are_smoothed { expect factory.books.scrapped == 0 and factory.lapse is none }
 }
 
 // This is the open question in NOTES.md.
@@ -101,6 +101,7 @@ test "in a long jam, a high reading strands pasta unless the supervisor smooths 
   _ = factory.run(48 * 6)
   expect factory.books.stored > 9000
   expect factory.stranded == if are_smoothed { 0 } else { 53 }
+  expect factory.lapse == if are_smoothed { none } else { :read_high }
 }
 
 test "broken silos and disobedient presses never mix, taint or lose pasta" (

@@ -26,8 +26,8 @@ import ./plant/routing {
 }
 import ./plant/runs { Situation }
 import ./plant/safety {
-  has_room_for_bookings, is_safe_arrival, is_safe_packing, is_safe_pressing, scraps_nothing,
-  share_no_silo,
+  has_room_for_bookings, is_safe_arrival, is_safe_packing, is_safe_pressing, lots_like,
+  scraps_nothing, share_no_silo,
 }
 import ./plant/setup { BadSetup, Setup, is_grams }
 import ./plant/silo { Silo }
@@ -141,7 +141,8 @@ export fn Plant.report(edit self, now: Int, report: Report) fails Refusal {
   claim if succeeds {
     every measure: Measure {
       @due(measure)
-        == (old self).due_after(@now, measure) + effects.pressed_part(report, now, @setup, measure)
+        == (old self).due_after(@now, measure)
+          + effects.pressed_part(report, now, old @lines, @setup, measure)
     }
   }
 
@@ -157,7 +158,8 @@ fn Plant.record(edit self, report: Report) {
   claim @room_follows(old self, report) and @unrouted_follow(old self, report)
   claim @pressed == old @pressed + if report is :pressed(it) { it.grams } else { 0 }
   claim every measure: Measure {
-    @due(measure) == (old self).due(measure) + effects.pressed_part(report, @now, @setup, measure)
+    @due(measure)
+      == (old self).due(measure) + effects.pressed_part(report, @now, old @lines, @setup, measure)
   }
 
   prove @due(dry_by(@now)) == 0 and @due(moisture_by(@now)) == 0
@@ -210,7 +212,7 @@ export fn Plant.plan(edit self, now: Int) -> Orders fails Refusal {
     }
   }
 
-  // A plan changes where pasta goes, but not when it comes out or how much of it is moisture.
+  // A plan changes where pasta goes, but not what it is, when it comes out or how much is moisture.
   claim if succeeds {
     every measure: Measure { @due(measure) == (old self).due_after(@now, measure) }
   }
@@ -244,7 +246,15 @@ export fn Plant.plan(edit self, now: Int) -> Orders fails Refusal {
     scraps_nothing(result) and @has_room_for_all() and every lot in @unrouted { lot.dry == 0 }
   }
 
+  // The arrivals are exactly the lots that come out before the orders expire.
   claim if succeeds { result.expires_at == now + @setup.period }
+  claim if succeeds {
+    every each: Arrival {
+      result.arrivals.count_of(each)
+        == if each.due <= result.expires_at { lots_like(each, @silos, @unrouted) } else { 0 }
+    }
+  }
+
   claim if succeeds {
     result.presses.size == @lines.size
       and result.silos.size == @silos.size
@@ -307,7 +317,7 @@ export fn Plant.plan(edit self, now: Int) -> Orders fails Refusal {
   expires_at = now + @setup.period
   Orders {
     expires_at,
-    arrivals: arrivals(@silos, @unrouted, lot => lot.due <= expires_at),
+    arrivals: arrivals(@silos, @unrouted, (_, due) => due <= expires_at),
     presses: pace(@lines, @silos, @packing.packers, outlook),
     silos: @silos.map(silo_order),
     packers: @packing.packers.map(packer_order),
@@ -318,9 +328,15 @@ export fn Plant.plan(edit self, now: Int) -> Orders fails Refusal {
 // Everything that's in a line's dryer, earliest first, with where the last plan sends it.
 export fn Plant.dryer_contents(self, line: Int) -> List<Arrival> fails Refusal {
   claim succeeds == (0 <= line < @setup.lines.size)
+  claim if succeeds {
+    every each: Arrival {
+      result.count_of(each)
+        == if each.line == line { lots_like(each, @silos, @unrouted) } else { 0 }
+    }
+  }
 
   if not @has(:line(line)) { fail :unknown_machine }
-  arrivals(@silos, @unrouted, lot => lot.line == line)
+  arrivals(@silos, @unrouted, (from, _) => from == line)
 }
 
 // All that has been reported pressed.

@@ -1,6 +1,6 @@
 // The five accounts that pressed pasta can be in.
 
-import ./pasta { Lot, Time, Total, max_total }
+import ./pasta { Lot, Pasta, Time, Total, max_total }
 
 // Where the pressed pasta is now, in grams. Pasta that's drying counts at its pressed weight.
 pub data Books {
@@ -42,7 +42,9 @@ pub fn moisture_of(lots: [Lot]) -> Total {
 
 // For claims, a way to weigh lots: by the dry pasta or the moisture in those that are due by a
 // time.
-pub data Measure { due_by: Time, is_dry: Bool }
+// With an origin, it counts only the lots that have that origin.
+pub data Measure { due_by: Time, is_dry: Bool, origin: Origin? = none }
+pub data Origin { line: Size, pasta: Pasta, is_tainted: Bool }
 
 pub spec fn dry_by(time: Time) -> Measure { Measure { due_by: time, is_dry: true } }
 pub spec fn moisture_by(time: Time) -> Measure { Measure { due_by: time, is_dry: false } }
@@ -53,6 +55,11 @@ pub spec fn Measure.until(self, now: Time) -> Measure {
 }
 
 pub spec fn Measure.of_lot(self, lot: Lot) -> Int {
+  if @origin is some(it)
+      and (it.line != lot.line or it.pasta != lot.pasta or it.is_tainted != lot.is_tainted) {
+    return 0
+  }
+
   if lot.due > @due_by { 0 } else if @is_dry { lot.dry } else { lot.moisture }
 }
 

@@ -62,11 +62,21 @@ pub spec fn is_pasta_of(pasta: Pasta, product: Product, setup: Setup) -> Bool {
 }
 
 // What a report adds to the dryers. It's due one drying time later, less its recipe's moisture.
-pub spec fn pressed_part(report: Report, now: Int, setup: Setup, measure: Measure) -> Int {
+pub spec fn pressed_part(
+  report: Report,
+  now: Int,
+  lines: [Line],
+  setup: Setup,
+  measure: Measure,
+) -> Int {
   :pressed(pressed) = report else return 0
-  line = setup.lines.get(pressed.line) else return 0
+  line = lines.get(pressed.line) else return 0
   recipe = setup.recipes.get(pressed.product.recipe) else return 0
   if now + line.drying_time > measure.due_by { return 0 }
+  if measure.origin is some(it) {
+    if it.line != pressed.line or not is_pasta_of(it.pasta, pressed.product, setup) { return 0 }
+    if it.is_tainted != (line.has_egg and not recipe.has_egg) { return 0 }
+  }
 
   dry = pressed.grams * (1000 - recipe.moisture_per_kilo) / 1000
   if measure.is_dry { dry } else { pressed.grams - dry }

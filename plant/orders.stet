@@ -2,7 +2,7 @@
 
 import ./packer { Packer }
 import ./pasta { Lot, Product }
-import ./safety { is_safe_arrival }
+import ./safety { describes, is_safe_arrival, lots_like }
 import ./silo { Silo }
 
 pub type Destination =
@@ -72,22 +72,49 @@ pub data Orders {
   grams_at_risk: Int,
 }
 
-// Lists the lots in the dryers that are wanted, earliest first.
-pub fn arrivals(silos: [Silo], unrouted: [Lot], is_wanted: fn(Lot) -> Bool) -> List<Arrival> {
+// Lists the lots in the dryers whose line and time are wanted, earliest first.
+pub fn arrivals(
+  silos: [Silo],
+  unrouted: [Lot],
+  is_wanted: pure fn(Int, Int) -> Bool,
+) -> List<Arrival> {
   claim every each in result { is_safe_arrival(each, silos) }
+  claim every each: Arrival {
+    result.count_of(each)
+      == if is_wanted(each.line, each.due) { lots_like(each, silos, unrouted) } else { 0 }
+  }
+
   claim if every lot in unrouted { lot.dry == 0 } {
     every each in result { each.destination is :silo(_) or each.grams == 0 }
   }
 
   var found = List<Arrival>()
   for at, silo in silos {
-    for lot in silo.incoming {
-      if is_wanted(lot) { found.push(arrival(lot, :silo(at))) }
+    invariant every each: Arrival {
+      found.count_of(each)
+        == if is_wanted(each.line, each.due) { lots_like(each, silos[..at], []) } else { 0 }
+    }
+
+    spec earlier = found
+    for done, lot in silo.incoming {
+      invariant every each: Arrival {
+        is_listed = is_wanted(each.line, each.due) and each.destination == :silo(at)
+        found.count_of(each)
+          == earlier.count_of(each)
+            + if is_listed { silo.incoming[..done].count(it => describes(each, it)) } else { 0 }
+      }
+
+      if is_wanted(lot.line, lot.due) { found.push(arrival(lot, :silo(at))) }
     }
   }
 
-  for lot in unrouted {
-    if is_wanted(lot) {
+  for done, lot in unrouted {
+    invariant every each: Arrival {
+      found.count_of(each)
+        == if is_wanted(each.line, each.due) { lots_like(each, silos, unrouted[..done]) } else { 0 }
+    }
+
+    if is_wanted(lot.line, lot.due) {
       found.push(arrival(lot, if lot.is_tainted { :tainted } else { :no_room }))
     }
   }

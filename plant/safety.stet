@@ -3,6 +3,7 @@
 import ./line { Line }
 import ./orders as instructions { Arrival, Orders, PackerOrder, PressOrder }
 import ./packer { Packer }
+import ./pasta { Lot }
 import ./silo { Silo }
 
 // Pasta goes only to a silo that's given over to its product, and plain pasta only to a clean one.
@@ -11,6 +12,26 @@ pub spec fn is_safe_arrival(arrival: Arrival, silos: [Silo]) -> Bool {
   silo = silos.get(at) else return false
   pasta = silo.pasta else return false
   pasta.product == arrival.product and pasta.has_egg == silo.has_egg
+}
+
+// How many of the lots in the dryers an arrival describes.
+pub spec fn lots_like(arrival: Arrival, silos: [Silo], unrouted: [Lot]) -> Int {
+  match arrival.destination {
+    :silo(at) => if at < silos.size {
+      silos[at].incoming.count(lot => describes(arrival, lot))
+    } else {
+      0
+    }
+    :no_room => unrouted.count(lot => describes(arrival, lot) and not lot.is_tainted)
+    :tainted => unrouted.count(lot => describes(arrival, lot) and lot.is_tainted)
+  }
+}
+
+pub spec fn describes(arrival: Arrival, lot: Lot) -> Bool {
+  arrival.line == lot.line
+    and arrival.product == lot.pasta.product
+    and arrival.grams == lot.dry
+    and arrival.due == lot.due
 }
 
 // No pasta is sent to a silo that's out of use, or that couldn't hold all that's booked into it.

@@ -2,7 +2,7 @@
 // silo, so its claims hold whatever the planner decides.
 
 import ./accounts { has_stored_arrivals }
-import ./books { Books, Measure, dry_of, due_of, moisture_of, weight_of }
+import ./books { Books, Measure, dry_by, dry_of, due_of, moisture_by, moisture_of, weight_of }
 import ./pasta { Grams, Lot, Pasta, Time, max_grams, max_total }
 
 pub type Silo {
@@ -210,6 +210,11 @@ pub fn Silo.land(edit self, now: Time) {
   }
 
   lots = @recall(0, now)
+
+  // This makes the proof quick.
+  prove lots.sum(lot => lot.dry) == due_of(old @incoming, dry_by(now))
+    and lots.sum(lot => lot.moisture) == due_of(old @incoming, moisture_by(now))
+
   if lots.is_empty() { return }
 
   prove lots.sum(lot => lot.dry) + lots.sum(lot => lot.moisture)

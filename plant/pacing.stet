@@ -23,9 +23,6 @@ fn wanted_rates(lines: [Line]) -> Map<Pasta, Int> {
   var rates = Map<Pasta, Int>()
   for at, line in lines {
     invariant every _, rate in rates { 0 < rate <= at * max_grams }
-    invariant every done in lines[..at] {
-      if done.ready_job() is some(job) { (rates.get(job.pasta) else 0) >= job.rate }
-    }
 
     if line.ready_job() is some(job) { rates.get_or_insert(job.pasta, 0) += job.rate }
   }

@@ -240,8 +240,7 @@ export fn Plant.plan(edit self, now: Int) -> Orders fails Refusal {
     }
   }
 
-  // **A jam costs no pasta.** If the pasta pressed since the last plan has room, it all gets a
-  // silo.
+  // **A jam costs no pasta.** If what was pressed since the last plan has room, it gets a silo.
   claim if succeeds and (old self).has_room_for_all() {
     scraps_nothing(result) and @has_room_for_all() and every lot in @unrouted { lot.dry == 0 }
   }
@@ -368,7 +367,8 @@ spec fn Plant.accepts(self, report: Report) -> Bool {
 
 spec fn Plant.machines_follow(self, was: Plant, report: Report) -> Bool {
   every at, line in @lines {
-    was.lines.get(at) is some(before) and effects.line_follows(line, before, at, report, @setup)
+    was.lines.get(at) is some(before)
+      and effects.line_follows(line, before, at, report, @now, @setup)
   }
     and every at, silo in @silos {
       was.silos.get(at) is some(before) and effects.silo_follows(silo, before, at, report)

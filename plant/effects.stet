@@ -9,7 +9,14 @@ import ./reports { Job, Machine, Pressed, Report }
 import ./setup { Setup }
 import ./silo { Silo }
 
-pub spec fn line_follows(line: Line, was: Line, at: Size, report: Report, setup: Setup) -> Bool {
+pub spec fn line_follows(
+  line: Line,
+  was: Line,
+  at: Size,
+  report: Report,
+  now: Time,
+  setup: Setup,
+) -> Bool {
   has_right_job = if report is :job(job) and job.line == at {
     is_job(line.job, job, setup)
   } else {
@@ -21,13 +28,17 @@ pub spec fn line_follows(line: Line, was: Line, at: Size, report: Report, setup:
     and it.grams > 0
     and setup.recipes.get(it.product.recipe)?.has_egg == true
 
+  is_fed = report is :pressed(pressed) and pressed.line == at and pressed.grams > 0
   has_right_job
+    and line.empty_at == if is_fed { now + was.drying_time } else { was.empty_at }
     and line.is_working == is_working_after(was.is_working, :line(at), report)
     and line.has_egg == (got_egg or has_egg_after(was.has_egg, :line(at), report))
 }
 
 pub spec fn silo_follows(silo: Silo, was: Silo, at: Size, report: Report) -> Bool {
+  is_reopened = was.awaits_cleaning and not silo.awaits_cleaning
   silo.pasta == was.pasta
+    and is_reopened == (was.awaits_cleaning and report == :cleaned(:silo(at)))
     and silo.is_working == is_working_after(was.is_working, :silo(at), report)
     and silo.has_egg == has_egg_after(was.has_egg, :silo(at), report)
 }
@@ -35,6 +46,8 @@ pub spec fn silo_follows(silo: Silo, was: Silo, at: Size, report: Report) -> Boo
 pub spec fn packer_follows(packer: Packer, was: Packer, at: Size, report: Report) -> Bool {
   speed = if report is :speed(it) and it.packer == at { it.rate } else { was.speed }
   packer.speed == speed
+    and packer.silo == was.silo
+    and packer.pasta == was.pasta
     and packer.is_working == is_working_after(was.is_working, :packer(at), report)
     and packer.has_egg == has_egg_after(was.has_egg, :packer(at), report)
 }

@@ -7,7 +7,8 @@
    the simulated factory, a two-day jam with an error of 1.7% of a silo scraps 0.6% of what the silos
    hold. For now the library believes the reading, since an overflow is worse, and README.md tells the
    supervisor how to smooth its readings so that nothing is lost. With the error in `Setup`, the
-   library could do that itself, but every supervisor would have to be rebuilt.
+   library could do that itself, but every supervisor would have to be rebuilt. Pasta that lands
+   before its lot is due makes a reading too high in the same way.
 
 ## Decisions
 SPEC.md is a brief, and the owner has settled what it leaves open.

@@ -47,43 +47,70 @@ The supervisor has to do its part:
 - Smooth the readings. The library believes a reading that's too high, and in a long jam it then sends
   pasta to scrap that would have fitted in the headroom. So work out the level that you last reported
   plus the arrivals that have come due since. If a reading is above that by no more than twice the
-  sensor's error, plus any pasta that has landed early, report that sum in its place.
+  sensor's error, plus any pasta that has landed early, report that sum in its place, unless it's 0.
 - Use a plant from one thread at a time.
 
 ## What's proved
-These are about the library's picture of the plant, which is only as true as the reports.
-- **No mixing.** A silo's product changes only while it's empty, and only a reading can empty it. An
-  order sends pasta only to a silo of its product, and tells a packer the product of its silo.
-- **No egg in plain pasta.** Egg marks a line, a silo or a packer until it's cleaned, and no order gives
-  plain pasta to one that's marked. Plain pasta that's pressed on a marked line anyway is flagged, and
-  no silo takes a flagged lot.
+These hold for any series of calls. They're about the library's picture of the plant, which is only as
+true as the reports.
+- **No mixing.** A silo's product changes only while it's empty, and only its own reading can empty it.
+  An order sends pasta only to a silo of its product, and tells a packer the product of its silo.
+- **No egg in plain pasta.** Egg marks a line, a silo or a packer until its own cleaning is reported, and
+  no order gives plain pasta to one that's marked. Plain pasta that's pressed on a marked line anyway is
+  flagged, and no silo takes a flagged lot.
 - **Nothing goes missing.** Drying, moisture lost, stored, packed and scrapped always add up to exactly
   what was reported pressed.
-- **A dump is never packed.** Nothing adds to a silo's packed weight while it's broken, and all the
-  stored pasta that a reading then finds gone is scrapped.
+- **Each gram is in the right account.** Pasta dries for its line's drying time and loses its recipe's
+  moisture. It's then stored, or scrapped if it has no silo. After that only its silo's readings move
+  it. A fall is packed if the silo works and the orders have had a packer on it since the last reading,
+  and is otherwise scrapped. A rise takes back no more than itself, and takes scrap that isn't final
+  before packed pasta.
+- **A dump is never packed.** From a silo's breakdown until its repair, no call adds to its packed
+  weight, and all the stored pasta that a reading finds gone is scrapped.
 - **A repair makes scrap final.** Once a broken silo is repaired, its scrap never falls below what it was
   at the repair.
-- **No silo overflows.** After a plan, all that's booked into a silo fits on top of its level, and
-  nothing is booked into a broken one.
-- **The presses never outrun the room.** What a plan lets them make in a period fits in room that's
-  already set aside, even if no packer runs. Pasta that fits that room is given a silo, unless a silo
-  has meanwhile lost room that it had promised.
-- **A refused report or plan changes nothing.**
+- **No silo overflows.** After a plan, all that's booked into a silo fits on top of its level.
+- **The arrivals are exactly what's in the dryers,** with the line, product, dry weight and time of what
+  was pressed. A plan lists all that's due before it expires, and `dryer_contents` all of one line's.
+- **A silo has at most one packer, and a broken machine gets no work.** No plan runs a broken press,
+  fills or packs from a broken silo, or uses a packer that's broken or jammed. No press is told to go
+  faster than its job asks.
+- **A jam costs no pasta, over a whole shift.** Whatever the packers do, no pasta comes out of a dryer
+  without a silo, none is ever at risk, and no silo is ordered emptied to scrap. Plans may come at uneven
+  times, cleanings may take any time, and readings may be too low. The proof stops at the first of
+  these, which shift.stet calls lapses:
+  - A call comes after the last orders have expired.
+  - A press reports more than one period of its ordered rate between two plans, or another product.
+  - A silo breaks.
+  - A reading is above the silo's last one plus what has come due since. An unsmoothed sensor does that,
+    and then a jam *can* cost pasta (see the open question in NOTES.md).
+
+  A level that falls with no packer on the silo is still booked as scrap, even if the fall is noise.
+- **A bad report does no harm.** A setup, a report or a plan is refused exactly when plant/validity.stet
+  says that it's bad. A refused report gives a true reason, and a refused call changes nothing. An
+  accepted report reaches its own machine and recipe.
+- **No call panics or runs forever.** No index is out of range, and no sum overflows. The proofs take
+  Stet's standard library on trust where it isn't proved itself, as in parts of its sorts.
 
 ## What's only tested
-- That those steps add up, over whole shifts, to a jam never costing any pasta. A simulated factory
-  follows the orders through random jams, job changes, breakdowns and dumps, and checks the rules on
-  each turn.
-- That the listed arrivals are exactly what comes out of the dryers, and that each gram is in the right
-  one of the five accounts. What a rising reading takes back is checked against a plain model.
-- The choices: which silo, which packer, when to change over or clean, how early to slow down, and that
-  a healthy plant runs at full speed.
-- Which reports and setups are refused, that a report reaches the right machine and recipe, and the C
-  interface, up to 1,000 machines of each kind.
+- The choices: which silo, which packer, when to change over or clean, and how early to slow down. The
+  proofs would allow presses that never ran, so it's only tested that a healthy plant runs at full speed
+  and that every silo is packed out in the end.
+- That the library's picture matches a plant. A simulated factory follows the orders through random
+  jams, job changes, breakdowns and dumps, with uneven plans, slow cleanings and noisy sensors, and
+  checks the rules on each turn. Its lots land all at once, so pasta that lands early isn't simulated.
+- That a supervisor who follows the advice above has no lapse unless a silo breaks, and that unsmoothed
+  noise puts at most twice its error at risk for each silo.
+- Exactly how much a rising reading takes back, which is checked against a plain model.
+- That unexplained pasta is noticed and thrown out, the order of the arrivals, `grams_at_risk` when it
+  isn't 0, each press's `pace`, and which part of a bad setup is named.
+- The C interface, up to 1,000 machines of each kind.
 
-Indexes and arithmetic are checked at run time. A failed check, an invalid `kind` in a report or a lack
-of memory aborts the process, unless the call is inside `silorouter_TRY` (see silorouter_rt.h).
+An invalid `kind` in a report is checked at run time. That or a lack of memory aborts the process, unless
+the call is inside `silorouter_TRY` (see silorouter_rt.h).
 
 ## Where things are
-silorouter.stet has the exports, and plant/ has the rest, with its tests beside it. tests/ has the
-simulated factory and the tests of dumps, and test/hosts.sh builds and runs the C programs in hosts/c/.
+silorouter.stet has the exports and their claims, and plant/ has the rest, with its tests beside it.
+There, accounts.stet, effects.stet, safety.stet and validity.stet state the rules for the claims, and
+are never run. shift.stet has the proof of a whole shift. tests/ has the simulated factory and the tests
+of dumps, and test/hosts.sh builds and runs the C programs in hosts/c/.

@@ -3,6 +3,7 @@ import ./plant/reports { Job, Level, Pressed, Speed }
 import ./plant/setup { LineSetup, Recipe }
 
 const penne = Product { shape: 1, recipe: 0 }
+const fusilli = Product { shape: 2, recipe: 0 }
 const egg_penne = Product { shape: 1, recipe: 1 }
 
 // Pasta dries for an hour and loses a fifth of its weight. Each silo holds 1,000 grams.
@@ -156,6 +157,41 @@ test "a silo is cleaned between an egg job and a plain one" {
   expect plant.plan(hour).silos == [:clean]
   plant.report(hour, :cleaned(:silo(0)))
   expect plant.plan(hour).silos == [:carry_on]
+}
+
+test "an empty egg silo is cleaned for plain pasta that has lost its silo, ahead of an egg job" {
+  var plant = Plant.new(small_setup())
+  plant.report(0, pressed(egg_penne, 500))
+  _ = plant.plan(0)
+  plant.report(hour, pressed(penne, 500, line: 1))
+  _ = plant.plan(hour)
+
+  plant.report(hour, job(egg_penne, 100))
+  plant.report(hour, job(penne, each(0, 100), line: 1))
+  plant.report(hour, level(0, 0))
+  plant.report(hour, :broke_down(:silo(1)))
+  orders = plant.plan(hour)
+  expect orders.grams_at_risk == 400
+  expect orders.silos == [:clean, :carry_on] and orders.presses[0].pace is :no_room
+
+  plant.report(hour + 60, :cleaned(:silo(0)))
+  expect plant.plan(hour + 60).grams_at_risk == 0
+  _ = plant.plan(2 * hour)
+  expect plant.books() == Books { moisture_lost: 200, stored: 400, packed: 400 }
+}
+
+test "the emptiest silo is packed out for pasta that has lost its silo, though its job is over" {
+  var plant = Plant.new(small_setup(silos: 3))
+  plant.report(0, pressed(fusilli, 1375))
+  _ = plant.plan(0)
+  plant.report(hour, pressed(penne, 500))
+  expect plant.plan(hour).packers == [:pack(Pack { silo: 0, product: fusilli })]
+
+  // The packer needs ten minutes for silo 1, and for silo 0 longer than the penne has left to dry.
+  plant.report(hour, :broke_down(:silo(2)))
+  expect plant.plan(hour).packers == [:pack(Pack { silo: 1, product: fusilli })]
+  plant.report(hour + 600, level(1, 0))
+  expect plant.plan(hour + 600).grams_at_risk == 0
 }
 
 test "pasta that's found in a silo at the start is thrown out, and the silo is cleaned" {

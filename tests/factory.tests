@@ -186,6 +186,7 @@ pub fn Factory.run(edit self, turns: Int) -> List<Orders> {
   for _ in 0..turns {
     orders = @plan()
     @check_arrivals(orders)
+    @check_empty_silos(orders)
 
     seconds = @turn_length()
     @now += seconds
@@ -300,6 +301,24 @@ fn Factory.check_arrivals(self, orders: Orders) {
   }
 
   expect unlisted.all((_, grams) => grams == 0)
+}
+
+// While any pasta has no room, an empty silo is being cleaned for it, unless enough others are.
+fn Factory.check_empty_silos(self, orders: Orders) {
+  if orders.grams_at_risk == 0 { return }
+
+  drying = @plant.dryer_contents(0) + @plant.dryer_contents(1)
+  var room_to_come = 0, unused_room = 0
+  for silo, bin in @bins {
+    if bin.is_broken or bin.grams > 0 or drying.any(lot => lot.destination == :silo(silo)) {
+      continue
+    }
+
+    capacity = @setup.silo_capacities[silo]
+    if orders.silos[silo] is :clean { room_to_come += capacity } else { unused_room += capacity }
+  }
+
+  expect unused_room == 0 or room_to_come >= orders.grams_at_risk
 }
 
 fn Factory.run_dryers(edit self, arrivals: [Arrival]) {

@@ -55,8 +55,9 @@ Silos
 - When a silo breaks or reads high, the lots that it can't take go elsewhere. If there isn't room for
   them all, a product's earliest lots come first, and what still has none when it's due is scrapped.
 - Pasta that was pressed beyond the allowed rate is still counted, and gets a silo if one has room.
-- Empty silos go first to the product that has the fewest. If a product has none, another's emptiest
-  silo is closed and packed out for it, but never the last silo of a product that's being made.
+- Empty silos go first to pasta that's drying with no room, even if its job is over, and then to the
+  product that has the fewest. If a product has none, another's emptiest silo is closed and packed out
+  for it, but never the last silo of a product that's being made.
 - An empty egg silo is sent for cleaning when plain pasta needs it, or when no egg job is ready to run.
   It's out of use until it's reported cleaned.
 - A reading that rises takes back scrap that isn't final, and then packed pasta, whether or not the

@@ -292,7 +292,7 @@ export fn Plant.plan(edit self, now: Int) -> Orders fails Refusal {
     <= weight_of(@unrouted)
     <= max_total
   grams_at_risk = @unrouted.sum(lot => if lot.is_tainted { 0 } else { lot.dry })
-  allocation = allocate(edit @silos, wanted_room(@lines, @setup.warning_time))
+  allocation = allocate(edit @silos, wanted_room(@lines, @setup.warning_time), @unrouted)
   @clearing = allocation.clearing
   prove are_replanned(@silos, landed)
 

@@ -1,8 +1,8 @@
-// Shares the empty silos among the products that the presses are to make, and has egg silos cleaned
-// before they're needed.
+// Shares the empty silos among the products that are drying with no room, and then those that the
+// presses are to make. It has egg silos cleaned before they're needed.
 
-import ./books { Measure }
-import ./pasta { Pasta }
+import ./books { Measure, weight_of }
+import ./pasta { Lot, Pasta, Total, max_total }
 import ./routing { all_keep_promises, are_replanned, due_in, weight_in }
 import ./setup { max_machines }
 import ./silo { Silo }
@@ -14,12 +14,16 @@ pub data Allocation {
   clearing: Size?,
 }
 
-// A product's claim on the empty silos.
-data Need { pasta: Pasta, shortfall: Int, silo_count: Int }
+// A product's claim on the empty silos: the dry grams that it has in the dryers with no room, and
+// the further room that its presses lack.
+data Need { pasta: Pasta, at_risk: Total, shortfall: Total, silo_count: Int }
 
-// `wanted_room` has the dry grams of free room that each product would like.
-pub fn allocate(edit silos: [Silo], wanted_room: Map<Pasta, Int>) -> Allocation {
+fn Need.is_met(self) -> Bool { @at_risk == 0 and @shortfall == 0 }
+
+// `wanted_room` has the dry grams of free room that each product's presses would like.
+pub fn allocate(edit silos: [Silo], wanted_room: Map<Pasta, Int>, unrouted: [Lot]) -> Allocation {
   proved require silos.size <= max_machines and every _, room in wanted_room { room >= 0 }
+  proved require weight_of(unrouted) <= max_total
   claim if result.clearing is some(at) { at < silos.size }
   claim are_replanned(silos, old silos)
   claim weight_in(silos) == weight_in(old silos)
@@ -31,23 +35,27 @@ pub fn allocate(edit silos: [Silo], wanted_room: Map<Pasta, Int>) -> Allocation 
     if silo.is_working and silo.is_vacant() { spares.push(at) }
   }
 
-  var needs = wanted_room.map((pasta, room) => need_of(silos, pasta, room))
+  var needs = needs_of(silos, wanted_room, unrouted)
 
-  // The product with the fewest silos goes first, so that a jammed one can't take them all.
-  while needs.find_min_by(need => (need.shortfall <= 0, need.silo_count)) is some(neediest) {
+  // A press can wait, but a dryer can't. After that, the product with the fewest silos goes first,
+  // so that a jammed one can't take them all.
+  while needs.find_min_by(need => (need.is_met(), need.at_risk == 0, need.silo_count))
+      is some(neediest) {
     invariant every need in needs { need.silo_count + spares.size <= 2 * silos.size }
     invariant every spare in spares { spare < silos.size and silos[spare].is_vacant() }
     invariant if all_keep_promises(old silos) { all_keep_promises(silos) }
 
     edit need = needs[neediest]
-    if need.shortfall <= 0 { break }
+    if need.is_met() { break }
 
     best = spares.find_min_by(at => drawbacks(silos[at], need.pasta, wanted_room)) else break
     edit silo = silos[spares.remove(best)]
     if silo.can_switch_to(need.pasta) { silo.switch_to(need.pasta) } else { silo.order_cleaning() }
 
     // A silo that's being cleaned counts, or every plan would send another to be cleaned.
-    need.shortfall -= silo.capacity
+    saved = min(need.at_risk, silo.capacity)
+    need.at_risk -= saved
+    need.shortfall = max(need.shortfall - (silo.capacity - saved), 0)
     need.silo_count += 1
   }
 
@@ -60,17 +68,33 @@ pub fn allocate(edit silos: [Silo], wanted_room: Map<Pasta, Int>) -> Allocation 
 
   is_starved = needs.any(need => need.silo_count == 0)
   Allocation {
-    is_short: needs.any(need => need.shortfall > 0),
+    is_short: needs.any(need => not need.is_met()),
     clearing: if is_starved { quickest_to_clear(silos, wanted_room) } else { none },
   }
 }
 
-fn need_of(silos: [Silo], pasta: Pasta, wanted_room: Int) -> Need {
-  proved require silos.size <= max_machines and wanted_room >= 0
-  claim 0 <= result.silo_count <= silos.size
+fn needs_of(silos: [Silo], wanted_room: Map<Pasta, Int>, unrouted: [Lot]) -> List<Need> {
+  proved require silos.size <= max_machines and every _, room in wanted_room { room >= 0 }
+  proved require weight_of(unrouted) <= max_total
+  claim every need in result { 0 <= need.silo_count <= silos.size }
 
-  room = silos.sum(silo => if silo.is_vacant() { 0 } else { Int(silo.room_for(pasta)) })
-  Need { pasta, shortfall: wanted_room - room, silo_count: silos_in_use(silos, pasta) }
+  var at_risk = Map<Pasta, Total>()
+  for at, lot in unrouted {
+    invariant every _, grams in at_risk { grams <= weight_of(unrouted[..at]) }
+
+    if not lot.is_tainted and lot.dry > 0 { at_risk.get_or_insert(lot.pasta, 0) += lot.dry }
+  }
+
+  products = wanted_room.keys() + at_risk.keys().filter(pasta => not wanted_room.has(pasta))
+  products.map(pasta => {
+    room = silos.sum(silo => if silo.is_vacant() { 0 } else { Int(silo.room_for(pasta)) })
+    Need {
+      pasta,
+      at_risk: at_risk.get(pasta) else 0,
+      shortfall: max((wanted_room.get(pasta) else 0) - room, 0),
+      silo_count: silos_in_use(silos, pasta),
+    }
+  })
 }
 
 fn silos_in_use(silos: [Silo], pasta: Pasta) -> Int {

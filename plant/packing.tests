@@ -110,6 +110,14 @@ test "a busy packer gives way after its turn, if it has caught up or room is sho
   expect packing.sources() == [if gives_way { 1 } else { 0 }]
 }
 
+test "a packer gives way however short the shortest run is" {
+  silos = [filling(penne, 500), silo_holding(fusilli, 1000)]
+  situation = Situation { ..at(1440, is_short: true), shortest_run: each(0, 59, 60) }
+  var packing = Packing.new([set_up_for(penne)], 2)
+  for now in [1380, 1440] { packing.assign(silos, Situation { ..situation, now }) }
+  expect packing.sources() == [1]
+}
+
 test "a packer doesn't leave the last of a product behind" {
   silos = [silo_holding(penne, 1), silo_holding(fusilli, 1000)]
   var packing = Packing.new([set_up_for(penne)], 2)

@@ -81,6 +81,7 @@ pub fn Factory.new(
   take silo_capacities: List<Int>,
   take packer_speeds: List<Int>,
   conditions: Conditions = Conditions {},
+  shortest_run: Int = 12 * turn,
 ) -> Factory {
   lines: List<LineSetup> = [
     LineSetup { drying_time: 6 * turn, slowest_rate: 0 },
@@ -94,7 +95,7 @@ pub fn Factory.new(
     packer_speeds,
     period: turn,
     warning_time: 6 * turn,
-    shortest_run: 12 * turn,
+    shortest_run,
   }
 
   Factory {

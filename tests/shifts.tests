@@ -1,7 +1,7 @@
 // Whole shifts in a simulated factory, which checks the rules on every turn.
 
-import /plant/pasta { Product }
-import ./factory { Conditions, Factory, Sensors }
+import /plant/pasta { Product, hour }
+import ./factory { Conditions, Factory, Sensors, turn }
 
 const penne = Product { shape: 1, recipe: 0 }
 const fusilli = Product { shape: 2, recipe: 0 }
@@ -159,6 +159,26 @@ test "one overworked packer serves two products in long runs" {
   _ = factory.run(300)
   expect factory.changeovers <= 300 / 12
   expect [penne, fusilli].all(product => (factory.packed.get(product) else 0) > 10_000)
+}
+
+type Rate = Int where 300 <= it <= 3000
+type ShortestRun = Int where 0 <= it <= 24 * turn
+
+test "one packer keeps coming back to both products, whatever the rates and the shortest run" (
+  conditions: Conditions,
+  shortest_run: ShortestRun,
+  speed: Rate,
+  rates: (Rate, Rate),
+) {
+  first = each(penne, egg_penne)
+  var factory = Factory([1000, 700, 1500], [speed], conditions, shortest_run)
+  factory.start_job(0, first, rates.0)
+  factory.start_job(1, fusilli, rates.1)
+  for day in 1..=3 {
+    factory.packed = Map()
+    while factory.now < day * 24 * hour { _ = factory.run(1) }
+    expect [first, fusilli].all(product => (factory.packed.get(product) else 0) > 0)
+  }
 }
 
 test "a new job gets a silo, though a faster press has filled them all" {

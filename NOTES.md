@@ -81,6 +81,8 @@ Packers
 - A packer stays with a product for the shortest run if more is due within that time. After that it
   gives way to a product with no packer, if it has caught up or room is short. It finishes a product
   that's coming to its end.
+- A run lasts at least a period, and includes the changeover. A packer that was cleaned for a product
+  is told to pack it before it gives way.
 - A spare packer changes over to help another only when room is short, or a silo has waited for as long
   as the shortest run.
 

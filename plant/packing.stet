@@ -101,7 +101,12 @@ pub fn Packing.assign(edit self, silos: [Silo], situation: Situation) {
     }
   }
 
-  ties = @packers.map(packer => tie_of(packer, @packers, silos, situation))
+  ties = @packers.map(packer => {
+    // One that was sent for cleaning hasn't been told to pack yet, and the cleaning isn't wasted.
+    is_yet_to_start = packer.silo is some(at) and not @outlets[at].has_packer
+    if is_yet_to_start { Tie.bound } else { tie_of(packer, @packers, silos, situation) }
+  })
+
   var moves = @possible_moves(silos), has_moved = List.filled(@packers.size, false)
   moves.sort_by(move => @drawbacks(move, ties[move.packer], situation))
   for move in moves {

@@ -118,6 +118,16 @@ test "a packer gives way however short the shortest run is" {
   expect packing.sources() == [1]
 }
 
+test "a packer that was cleaned for a product packs it before it gives way" {
+  silos = [filling(penne, 500), silo_holding(egg_penne, 1000)]
+  situation = Situation { ..at(1380, is_short: true), shortest_run: 0 }
+  var packing = Packing.new([set_up_for(egg_penne)], 2)
+  packing.assign([silos[0], Silo.new(1000)], situation)
+  packing.clean(0, now: 1380)
+  packing.assign(silos, Situation { ..situation, now: 1440 })
+  expect packing.sources() == [0]
+}
+
 test "a packer doesn't leave the last of a product behind" {
   silos = [silo_holding(penne, 1), silo_holding(fusilli, 1000)]
   var packing = Packing.new([set_up_for(penne)], 2)

@@ -33,22 +33,28 @@ pub fn tie_of(packer: Packer, packers: [Packer], silos: [Silo], situation: Situa
   proved require silos.size <= max_machines
 
   pasta = packer.pasta else return :free
-  is_more_due = is_due_by(silos, pasta, situation.now + situation.shortest_run)
-  has_had_turn = situation.now - packer.run_began >= situation.shortest_run
+
+  // Lots can come a period apart, so a shorter look could take a steady run for one that's ending.
+  run = max(situation.shortest_run, situation.period)
+  is_more_due = is_due_by(silos, pasta, situation.now + run)
+  has_had_turn = situation.now - packer.run_began >= run
 
   if packer.silo is none {
     if not is_more_due or is_being_packed(packers, pasta) { return :free }
     return if has_had_turn { :loose } else { :bound }
   }
 
-  // A run that's coming to its end is finished, and a cleaning isn't wasted.
-  if not is_more_due or not has_had_turn or packer.source() is none { return :bound }
+  // A run that's coming to its end is finished.
+  if not is_more_due or not has_had_turn { return :bound }
 
   stock = silos.sum(silo => if silo.pasta == pasta and silo.is_usable() { silo.level } else { 0 })
   has_caught_up = stock <= packer.speed * situation.period / hour
   if has_caught_up or situation.is_short { :loose } else { :bound }
 }
 
+// A press with next to no room can go on making lots that dry to nothing, which don't count.
 fn is_due_by(silos: [Silo], pasta: Pasta, time: Int) -> Bool {
-  silos.any(silo => silo.pasta == pasta and silo.incoming.any(lot => lot.due <= time))
+  silos.any(
+    silo => silo.pasta == pasta and silo.incoming.any(lot => lot.due <= time and lot.dry > 0)
+  )
 }

@@ -32,7 +32,9 @@ pub data Setup {
   // How early the presses slow down, which is at least one period. Each product is given free room
   // for this long at its full rate, if there is any.
   warning_time: Int,
-  // How long a packer stays with a product that's still coming, before it may change over.
+  // How long a packer stays with a product that's still coming, before it may change over. The
+  // changeover is part of this time, so make it much longer than one. It counts as at least a
+  // period.
   shortest_run: Int,
 }
 

@@ -164,14 +164,7 @@ test "one overworked packer serves two products in long runs" {
 type Rate = Int where 300 <= it <= 3000
 type ShortestRun = Int where 0 <= it <= 24 * turn
 
-test "one packer keeps coming back to both products, whatever the rates and the shortest run" (
-  conditions: Conditions,
-  shortest_run: ShortestRun,
-  speed: Rate,
-  rates: (Rate, Rate),
-) {
-  first = each(penne, egg_penne)
-  var factory = Factory([1000, 700, 1500], [speed], conditions, shortest_run)
+fn expect_both_packed_daily(take factory: Factory, first: Product, rates: (Rate, Rate)) {
   factory.start_job(0, first, rates.0)
   factory.start_job(1, fusilli, rates.1)
   for day in 1..=3 {
@@ -179,6 +172,22 @@ test "one packer keeps coming back to both products, whatever the rates and the 
     while factory.now < day * 24 * hour { _ = factory.run(1) }
     expect [first, fusilli].all(product => (factory.packed.get(product) else 0) > 0)
   }
+}
+
+test "one packer keeps coming back to both products, whatever the rates and the shortest run" (
+  conditions: Conditions,
+  shortest_run: ShortestRun,
+  speed: Rate,
+  rates: (Rate, Rate),
+) {
+  factory = Factory([1000, 700, 1500], [speed], conditions, shortest_run)
+  expect_both_packed_daily(factory, each(penne, egg_penne), rates)
+}
+
+test "a product whose press only dribbles is packed, though a changeover outlasts the shortest run" {
+  conditions = Conditions { is_irregular: true, cleaning_time: 242, seed: 188 }
+  factory = Factory([1000, 700, 1500], [300], conditions, shortest_run: 0)
+  expect_both_packed_daily(factory, egg_penne, (300, 2160))
 }
 
 test "a new job gets a silo, though a faster press has filled them all" {

@@ -145,6 +145,23 @@ test "when room is short, the pasta that has waited longest is next, whatever it
   expect packing.sources() == [if is_short { 2 } else { 1 }]
 }
 
+test "cheaper changeovers can't keep a product from its turn when room is short" {
+  var silos = full_silos([penne, spelt_penne, fusilli])
+  var packing = Packing.new([set_up_for(penne)], 3), turns = List<Size>()
+
+  // Each silo is packed out within the shortest run, and the one before it is then full again.
+  for now in 0..20_000 by 500 {
+    packing.assign(silos, at(now, is_short: true))
+    silo = packing.sources()[0] else panic("two silos are full")
+    turns.push(silo)
+    silos = full_silos([penne, spelt_penne, fusilli])
+    silos[silo].read_level(0, was_packing: true, soon: 0)
+  }
+
+  expect turns[..6] == [0, 1, 0, 1, 0, 1]
+  expect turns.has(2)
+}
+
 test "a second packer changes over to help only with a real backlog" {
   now = each(999, 1000)
   is_short = each(false, true)

@@ -1,3 +1,4 @@
+import ./pasta { Product }
 import ./samples { egg_penne, fusilli, lot_of, penne, silo_holding, spelt_penne }
 
 // A packer that last packed this pasta at time 0, and is now idle.
@@ -160,6 +161,54 @@ test "cheaper changeovers can't keep a product from its turn when room is short"
 
   expect turns[..6] == [0, 1, 0, 1, 0, 1]
   expect turns.has(2)
+}
+
+// A product whose silo takes `stock` plans to pack out, and is full again `gap` plans later.
+data Cycle {
+  shape: Int where 0 <= it <= 2,
+  has_egg: Bool,
+  stock: Int where 1 <= it <= 5,
+  gap: Int where 1 <= it <= 12,
+}
+
+type Plans = Int where 0 <= it <= 10
+
+test "when room is short, no mix of products keeps one waiting for more than two rounds" (
+  cycles: [Cycle; 5],
+  run: Plans,
+) {
+  products = List.filled_by(cycles.size, recipe => {
+    Pasta {
+      ..penne,
+      product: Product { shape: cycles[recipe].shape, recipe },
+      has_egg: cycles[recipe].has_egg,
+    }
+  })
+
+  var silos = List.filled_by(cycles.size, at => silo_holding(products[at], cycles[at].stock))
+  var packing = Packing.new([Packer.new(600)], silos.size), waits = List.filled(silos.size, 0)
+
+  // In a round, each product has a cleaning, a shortest run, and time to finish its silo.
+  round = silos.size * (1 + run + 5)
+  for plan in 0..4 * round {
+    now = 60 * plan
+    for edit silo in silos { silo.land(now) }
+    packing.assign(silos, Situation { ..at(now, is_short: true), shortest_run: 60 * run })
+    source = packing.sources()[0]
+    if source is none { packing.clean(0, now) }
+
+    for number, edit silo in silos {
+      waits[number] = if source == number or silo.level == 0 { 0 } else { waits[number] + 1 }
+      expect waits[number] <= 2 * round
+      if source != number { continue }
+
+      cycle = cycles[number]
+      silo.read_level(silo.level - 1, was_packing: true, soon: 0)
+      if silo.level == 0 {
+        silo.book(lot_of(products[number], cycle.stock, now + 60 * (1 + cycle.gap)))
+      }
+    }
+  }
 }
 
 test "a second packer changes over to help only with a real backlog" {

@@ -78,6 +78,8 @@ Packers
 - A packer counts as being on a silo from the plan that tells it to pack there, until a plan doesn't.
 - A packer's next silo is of the same product if possible, then of the same shape, then of any shape,
   and last one that needs a cleaning first. A silo that was closed for another product goes ahead.
+- When room is short, a packer that changes over takes the silo that has waited longest instead, if it's
+  giving way, or if that silo has waited for one shortest run for each silo in the plant.
 - A packer stays with a product for the shortest run if more is due within that time. After that it
   gives way to a product with no packer, if it has caught up or room is short. It finishes a product
   that's coming to its end.

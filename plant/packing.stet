@@ -195,14 +195,17 @@ fn Packing.is_worthwhile(self, move: Move, tie: Tie, situation: Situation) -> Bo
 // What counts against a move, worst first. Cheap changeovers are preferred, which groups the
 // shapes, and then the oldest pasta gets the fastest packer.
 fn Packing.drawbacks(self, move: Move, tie: Tie, situation: Situation) -> [Int; 6] {
-  proved require move.packer < @packers.size and move.silo < @outlets.size
+  proved require move.packer < @packers.size and move.silo < @outlets.size <= max_machines
 
   packer = @packers[move.packer]
   cost = changeover(packer, move.pasta)
   waiting_since = @outlets[move.silo].waiting_since
 
-  // When room is short, turns go by age, or two recipes of one shape could shut out the rest.
-  turn = if tie is :loose and situation.is_short { waiting_since } else { 0 }
+  // When room is short, turns go by age, or a few recipes of one shape could shut out the rest. A
+  // free packer still groups the shapes, until a silo has waited long enough for all to have a run.
+  is_overdue = situation.now - waiting_since >= @outlets.size * situation.shortest_run
+  goes_by_age = situation.is_short and (tie is :loose or is_overdue)
+  turn = if goes_by_age { waiting_since } else { situation.now }
   disruption = if cost is :not_needed { -1 } else { Int(tie) }
   urgency = if situation.clearing == move.silo { -1 } else { 0 }
   [disruption, urgency, turn, Int(cost), waiting_since, -packer.speed]

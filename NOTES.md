@@ -6,9 +6,27 @@
    silo, and it's scrapped. Headroom in the capacity doesn't help, since the library can't see it. In
    the simulated factory, a two-day jam with an error of 1.7% of a silo scraps 0.6% of what the silos
    hold. For now the library believes the reading, since an overflow is worse, and README.md tells the
-   supervisor how to smooth its readings so that nothing is lost. With the error in `Setup`, the
+   supervisor how to smooth its readings so that no pasta is lost. With the error in `Setup`, the
    library could do that itself, but every supervisor would have to be rebuilt. Pasta that lands
-   before its lot is due makes a reading too high in the same way.
+   before its lot is due makes a reading too high in the same way, even with a perfect sensor.
+2. **Should a wrong reading be able to turn packed pasta into scrap?** It can, under decision 4, though
+   only in the books. Say that a silo has had 2,000 kg packed from it, holds 1,000 kg and has no packer.
+   One false reading of 3,000 kg takes back the packed weight, and the next true one books it all as
+   scrap. Smoothed noise does a little of the same, since its dips are never taken back: about 200 kg
+   in a two-day jam of three 3,000 kg silos, with an error of 50 kg. The cure is to let a fall undo
+   the last rise, or to report bag counts, and either changes decision 4.
+3. **Should packers drop their runs to save pasta that's at risk?** For now they keep to their usual
+   order. So after a silo breaks, 1,000 kg of penne can be scrapped with four hours' notice while the
+   only packer finishes the fusilli, though it could have made room. Saving it would cost changeovers.
+4. **Should pasta that turns up in an emptied silo be thrown out?** If a silo has read 0 and hasn't been
+   cleaned or given to another product, whatever it then reads is packed as its last product, even days
+   later. That's right if the 0 was false, but it could pack egg pasta that a conveyor put there by
+   mistake. Throwing it out would make each false 0 cost a silo of good pasta.
+5. **Should a fast packer relieve one that has slowed to a crawl?** Any speed above 0 keeps its silo, so
+   one at 10 kg an hour holds it for days while a spare stands idle. For now the supervisor has to
+   report it jammed. The library would need to be told what a changeover is worth.
+6. **Should a report with an invalid `kind` be refused?** It aborts the supervisor, unless the call is
+   inside `silorouter_TRY`, which is an exception to rule 6. Refusing it would need another C interface.
 
 ## Decisions
 SPEC.md is a brief, and the owner has settled what it leaves open.
@@ -40,7 +58,7 @@ SPEC.md is a brief, and the owner has settled what it leaves open.
    or scrapped.
 4. **No silo overflows.** A silo is never sent more than it has room for.
 5. **A jam costs no pasta.** If the presses do as they're told, no packer's jam or breakdown, however
-   long, sends pasta to scrap. A reading that's too high still can (see the open question).
+   long, sends pasta to scrap. A reading that's too high still can (see open question 1).
 6. **A bad report does no harm.** It's refused with a reason, and changes nothing.
 7. **A dump is never packed.** No reading of a broken silo adds to the packed weight.
 8. **A repair makes scrap final.** What was scrapped from a silo before its repair stays scrapped, even
@@ -51,6 +69,7 @@ SPEC.md is a brief, and the owner has settled what it leaves open.
 
 ## Other rules
 Silos
+- Pasta has no silo until the plan after it's reported, so until then `dryer_contents` says `no_room`.
 - A dryer fills one silo until it's full, and a lot may be split between silos.
 - When a silo breaks or reads high, the lots that it can't take go elsewhere. If there isn't room for
   them all, a product's earliest lots come first, and what still has none when it's due is scrapped.
@@ -70,6 +89,7 @@ Silos
 Presses
 - A press slows down when its room would last less than the warning time, at its packers' speeds. It
   keeps to its slowest rate until one period's pasta wouldn't fit, and then stops.
+- A job that asks for less than its press's slowest rate is given the rate that it asks for.
 - Presses that make the same product share its room in proportion to their rates.
 - A broken line's dryer still delivers. A line is cleaned only when it's empty, and may be told to
   clean while it's broken.

@@ -37,6 +37,8 @@ grams, rates in grams an hour, and times in seconds on a clock that never jumps.
 The supervisor has to do its part:
 - At least once a period, report what was pressed and the levels, then plan, and follow the orders.
   Start a new job only after the next plan. If the orders expire, stop the presses.
+- Plan again as soon as you've reported a breakdown. Until then the old orders stand, and pasta that
+  comes due is taken to land in a broken silo.
 - Report a level of 0 when a silo is really empty, and only then. That's what frees it.
 - To dump a silo, report it broken, then its level, and only then its repair. Any fall that's reported
   while it's broken is scrapped, even what was packed between the last reading and the breakdown, since
@@ -48,6 +50,7 @@ The supervisor has to do its part:
   pasta to scrap that would have fitted in the headroom. So work out the level that you last reported
   plus the arrivals that have come due since. If a reading is above that by no more than twice the
   sensor's error, plus any pasta that has landed early, report that sum in its place, unless it's 0.
+  That saves the pasta, but the books still show a dip in a silo with no packer as scrap.
 - Use a plant from one thread at a time.
 
 ## What's proved
@@ -77,15 +80,17 @@ true as the reports.
   faster than its job asks.
 - **A jam costs no pasta, over a whole shift.** Whatever the packers do, no pasta comes out of a dryer
   without a silo, none is ever at risk, and no silo is ordered emptied to scrap. Plans may come at uneven
-  times, cleanings may take any time, and readings may be too low. The proof stops at the first of
-  these, which shift.stet calls lapses:
+  times, and cleanings may take any time. The proof stops at the first of these, which shift.stet calls
+  lapses:
   - A call comes after the last orders have expired.
   - A press reports more than one period of its ordered rate between two plans, or another product.
   - A silo breaks.
   - A reading is above the silo's last one plus what has come due since. An unsmoothed sensor does that,
-    and then a jam *can* cost pasta (see the open question in NOTES.md).
+    even with a true reading after a low one, and so does pasta that lands early. Then a jam *can* cost
+    pasta (see open question 1 in NOTES.md).
 
-  A level that falls with no packer on the silo is still booked as scrap, even if the fall is noise.
+  A level that falls with no packer on the silo is still booked as scrap, even if the fall is noise, or
+  only corrects a false reading (see open question 2).
 - **A bad report does no harm.** A setup, a report or a plan is refused exactly when plant/validity.stet
   says that it's bad. A refused report gives a true reason, and a refused call changes nothing. An
   accepted report reaches its own machine and recipe.
@@ -94,8 +99,11 @@ true as the reports.
 
 ## What's only tested
 - The choices: which silo, which packer, when to change over or clean, and how early to slow down. The
-  proofs would allow presses that never ran, so it's only tested that a healthy plant runs at full speed
-  and that every silo is packed out in the end.
+  proofs would allow presses that never ran and packers that never moved. So it's only tested that a
+  healthy plant runs at full speed, that each product gets its turn when room is short, and that every
+  silo is packed out in the end.
+- Saving pasta after a lapse. The proofs would allow it all to be scrapped. It's tested that the empty
+  silos go to it first, and are cleaned for it.
 - That the library's picture matches a plant. A simulated factory follows the orders through random
   jams, job changes, breakdowns and dumps, with uneven plans, slow cleanings and noisy sensors, and
   checks the rules on each turn. Its lots land all at once, so pasta that lands early isn't simulated.
@@ -103,7 +111,8 @@ true as the reports.
   noise puts at most twice its error at risk for each silo.
 - Exactly how much a rising reading takes back, which is checked against a plain model.
 - That unexplained pasta is noticed and thrown out, the order of the arrivals, `grams_at_risk` when it
-  isn't 0, each press's `pace`, and which part of a bad setup is named.
+  isn't 0, each press's `pace` and slowest rate, that a silo is empty when it's ordered cleaned, and
+  which part of a bad setup is named.
 - The C interface, up to 1,000 machines of each kind.
 
 An invalid `kind` in a report is checked at run time. That or a lack of memory aborts the process, unless

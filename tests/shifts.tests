@@ -90,7 +90,7 @@ test "noisy sensors put no more at risk than their error, and nothing if they're
   if are_smoothed { expect factory.books.scrapped == 0 and factory.lapse is none }
 }
 
-// This is the open question in NOTES.md.
+// This is open question 1 in NOTES.md.
 test "in a long jam, a high reading strands pasta unless the supervisor smooths it" {
   are_smoothed = each(true, false)
   var factory = Factory(List.filled(3, 3000), [900], Conditions { seed: 1 })

@@ -18,15 +18,6 @@
 3. **Should packers drop their runs to save pasta that's at risk?** For now they keep to their usual
    order. So after a silo breaks, 1,000 kg of penne can be scrapped with four hours' notice while the
    only packer finishes the fusilli, though it could have made room. Saving it would cost changeovers.
-4. **Should pasta that turns up in an emptied silo be thrown out?** If a silo has read 0 and hasn't been
-   cleaned or given to another product, whatever it then reads is packed as its last product, even days
-   later. That's right if the 0 was false, but it could pack egg pasta that a conveyor put there by
-   mistake. Throwing it out would make each false 0 cost a silo of good pasta.
-5. **Should a fast packer relieve one that has slowed to a crawl?** Any speed above 0 keeps its silo, so
-   one at 10 kg an hour holds it for days while a spare stands idle. For now the supervisor has to
-   report it jammed. The library would need to be told what a changeover is worth.
-6. **Should a report with an invalid `kind` be refused?** It aborts the supervisor, unless the call is
-   inside `silorouter_TRY`, which is an exception to rule 6. Refusing it would need another C interface.
 
 ## Decisions
 SPEC.md is a brief, and the owner has settled what it leaves open.
@@ -49,6 +40,11 @@ SPEC.md is a brief, and the owner has settled what it leaves open.
 7. **The library saves nothing when the supervisor restarts.** A new plant is taken to be empty and
    clean. The same calls always give the same answers, so a supervisor that logs its calls can replay
    them.
+8. **Pasta that turns up in an emptied silo is packed as its last product,** unless the silo has since
+   been cleaned or given to another. Throwing it out would make each false 0 cost a silo of good pasta.
+9. **A packer keeps its silo at any speed above 0,** even while a faster one stands idle.
+10. **A report with an invalid `kind` aborts the supervisor,** unless the call is inside
+    `silorouter_TRY`. That's the one exception to rule 6.
 
 ## Rules that must always hold
 1. **No mixing.** A silo never holds two shapes or recipes at once.

@@ -53,6 +53,15 @@ The supervisor has to do its part:
   That saves the pasta, but the books still show a dip in a silo with no packer as scrap.
 - Use a plant from one thread at a time.
 
+## Limits
+- **Pasta that turns up in an emptied silo is packed as its last product,** even days later, unless the
+  silo has since been cleaned or given to another. That's right if the 0 was false, but it could pack
+  egg pasta that a conveyor put there by mistake.
+- **A packer at a crawl keeps its silo,** even at 10 kg an hour while a spare stands idle. Report its
+  speed as 0 to have it relieved.
+- **An invalid `kind` in a report aborts the process,** and so does a lack of memory, unless the call is
+  inside `silorouter_TRY` (see silorouter_rt.h).
+
 ## What's proved
 These hold for any series of calls. They're about the library's picture of the plant, which is only as
 true as the reports.
@@ -114,9 +123,6 @@ true as the reports.
   isn't 0, each press's `pace` and slowest rate, that a silo is empty when it's ordered cleaned, and
   which part of a bad setup is named.
 - The C interface, up to 1,000 machines of each kind.
-
-An invalid `kind` in a report is checked at run time. That or a lack of memory aborts the process, unless
-the call is inside `silorouter_TRY` (see silorouter_rt.h).
 
 ## Where things are
 silorouter.stet has the exports and their claims, and plant/ has the rest, with its tests beside it.

@@ -19,6 +19,7 @@ fn small_setup(silos: Size = 2) -> Setup {
     period: 60,
     warning_time: hour,
     shortest_run: hour,
+    sensor_error: 0,
   }
 }
 
@@ -41,6 +42,7 @@ test "a setup that's out of range is refused, with the part that's wrong" {
   expect Plant.new(Setup { ..good, silo_capacities: [1, each(0, 1_000_000_001)] }) fails :silo(1)
   expect Plant.new(Setup { ..good, packer_speeds: [-1] }) fails :packer(0)
   expect Plant.new(small_setup(silos: 1001)) fails :too_many_machines
+  expect Plant.new(Setup { ..good, sensor_error: each(-1, 1_000_000_001) }) fails :sensor_error
 
   water = Recipe { has_egg: false, moisture_per_kilo: each(-1, 1000) }
   expect Plant.new(Setup { ..good, recipes: [water] }) fails :recipe(0)
@@ -319,6 +321,7 @@ test "the largest numbers and the latest time don't overflow" {
     period: each(1, longest - 1),
     warning_time: longest,
     shortest_run: longest,
+    sensor_error: most,
   })
 
   end = 1 << 56

@@ -36,6 +36,8 @@ pub data Setup {
   // changeover is part of this time, so make it much longer than one. It counts as at least a
   // period.
   shortest_run: Int,
+  // The most that a reading of any silo's level may be off by, in either direction.
+  sensor_error: Int,
 }
 
 // The part of a setup that's out of range, with its position if it has one.
@@ -46,6 +48,7 @@ pub type BadSetup =
   | packer(Size)
   | timing
   | too_many_machines
+  | sensor_error
 
 pub fn is_grams(number: Int) -> Bool { 0 <= number <= max_grams }
 
@@ -71,6 +74,7 @@ pub fn Setup.fault(self) -> BadSetup? {
   }
 
   if @packer_speeds.find_where(rate => not is_grams(rate)) is some(at) { return :packer(at) }
+  if not is_grams(@sensor_error) { return :sensor_error }
 
   none
 }

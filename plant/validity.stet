@@ -13,6 +13,7 @@ pub spec fn is_good_setup(setup: Setup) -> Bool {
     and setup.packer_speeds.size <= 1000
     and 1 <= setup.period <= setup.warning_time <= 1_000_000
     and 0 <= setup.shortest_run <= 1_000_000
+    and 0 <= setup.sensor_error <= 1_000_000_000
     and every recipe in setup.recipes { 0 <= recipe.moisture_per_kilo <= 999 }
     and every line in setup.lines {
       setup.period < line.drying_time <= 1_000_000 and 0 <= line.slowest_rate <= 1_000_000_000

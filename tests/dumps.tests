@@ -44,6 +44,7 @@ fn packing_plant() -> Plant {
     period: 60,
     warning_time: hour,
     shortest_run: hour,
+    sensor_error: 0,
   })
 
   plant.follow(0, [:press(2500), :plan])

@@ -96,6 +96,7 @@ pub fn Factory.new(
     period: turn,
     warning_time: 6 * turn,
     shortest_run,
+    sensor_error: 0,
   }
 
   Factory {

@@ -58,6 +58,9 @@ static void test_bad_numbers_are_refused(void) {
   CHECK(make(1, 1000, INT64_MAX, 3600).failed.kind == silorouter_BadSetup_timing);
   CHECK(make(MOST_MACHINES + 1, 1000, 60, 3600).failed.kind == silorouter_BadSetup_too_many_machines);
 
+  silorouter_Setup noisy = {.period = 60, .warning_time = 60, .sensor_error = -1};
+  CHECK(silorouter_Plant_new(&noisy).failed.kind == silorouter_BadSetup_sensor_error);
+
   silorouter_Plant plant = make(1, 1000, 60, 3600).ok;
   int64_t extremes[] = {INT64_MIN, -1, INT64_MAX};
   for (int i = 0; i < 3; i++) {

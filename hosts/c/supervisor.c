@@ -145,6 +145,7 @@ int main(void) {
       .period = MINUTE,
       .warning_time = 2 * HOUR,
       .shortest_run = 2 * HOUR,
+      .sensor_error = 20 * KG,
   };
 
   silorouter_PlantOrBadSetup made = silorouter_Plant_new(&setup);

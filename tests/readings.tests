@@ -1,0 +1,100 @@
+// Which readings are believed, and what they do to the books. Weights here are in kilograms.
+
+import /plant/orders as instructions { Pack }
+import /plant/reports { Job, Speed }
+import ./bench { Bench, clock, fusilli, kilo, penne }
+
+// At 1:01 its silo holds 2,000 kg and has no packer, and the rest of its room is promised.
+fn full_plant(error: Int) -> Bench {
+  var bench = Bench(error)
+  bench.jam()
+  bench.press(penne, 2000)
+  bench.wait_until(clock(1, 0))
+  bench.press(penne, 1000)
+  bench.wait_until(clock(1, 1))
+  bench
+}
+
+test "a sensor that wavers within its error costs no pasta, and moves nothing in the books" {
+  var bench = full_plant(error: 20)
+  for kilos in [2040, 1960, 2040] {
+    bench.read(kilos)
+    expect bench.plan().grams_at_risk == 0 and bench.books() == (2000, 0, 0)
+    bench.now += 60
+  }
+
+  bench.wait_until(clock(2, 0))
+  expect bench.plan().grams_at_risk == 0 and bench.books() == (3000, 0, 0)
+}
+
+test "a reading that the error can't explain is believed in full" {
+  (error, kilos, at_risk, books) =
+    each((20, 2041, 41, (2000, 0, 0)), (20, 1959, 0, (1959, 0, 41)), (0, 2001, 1, (2000, 0, 0)))
+
+  var bench = full_plant(error)
+  bench.read(kilos)
+  expect bench.plan().grams_at_risk == at_risk * kilo and bench.books() == books
+}
+
+test "pasta that lands early takes no more room than it was promised" {
+  (kilos, at_risk) = each((2985, 0), (3000, 0), (3001, 30))
+  var bench = Bench(error: 0)
+  bench.jam()
+  bench.press(penne, 2970)
+  bench.wait_until(clock(0, 2))
+  bench.press(penne, 30)
+  bench.wait_until(clock(1, 1, 30))
+  bench.read(kilos)
+  expect bench.plan().grams_at_risk == at_risk * kilo
+
+  bench.now = clock(1, 2)
+  _ = bench.plan()
+  expect bench.books() == (3000 - at_risk, 0, at_risk)
+}
+
+test "the least reading of an empty silo is believed, if nothing is due within a period" {
+  var bench = Bench(error: 20)
+  bench.jam()
+  if each(false, true) {
+    bench.press(penne, 30)
+    bench.wait_until(clock(0, 58, 59))
+  }
+
+  bench.read(10)
+  expect bench.plan().silos == [:empty_to_scrap]
+}
+
+// Its silo broke when half of a 30 kg lot had landed early. At 1:01 it's repaired, and its line is
+// given a job of fusilli.
+fn plant_with_early_pasta() -> Bench {
+  var bench = Bench(error: 20)
+  bench.jam()
+  bench.press(penne, 30)
+  bench.wait_until(clock(0, 59, 30))
+  bench.read(15)
+  bench.report(:broke_down(:silo(0)))
+  bench.wait_until(clock(1, 1))
+  bench.report(:repaired(:silo(0)))
+  bench.report(:job(Job { line: 0, product: fusilli, rate: 600 * kilo }))
+  bench
+}
+
+test "a silo whose last reading was above 0 isn't taken for empty, though nothing came due" {
+  var bench = plant_with_early_pasta()
+  expect bench.plan().presses[0].pace is :no_room
+  expect bench.report(:cleaned(:silo(0))) fails :in_use
+
+  bench.wait_until(clock(1, 2))
+  bench.read(15)
+  expect bench.plan().presses[0].pace is :no_room
+
+  bench.wait_until(clock(1, 3))
+  bench.read(0)
+  expect bench.plan().presses[0].pace is :full_speed
+}
+
+test "pasta that landed early is packed out, so that its silo isn't lost for good" {
+  var bench = plant_with_early_pasta()
+  bench.report(:speed(Speed { packer: 0, rate: 600 * kilo }))
+  expect bench.plan().packers == [:pack(Pack { silo: 0, product: penne })]
+}

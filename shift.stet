@@ -11,7 +11,7 @@ pub type Lapse =
   // A press made another product than its job at the last plan, or more than a period of its rate.
   | disobeyed
   | silo_broke
-  // A reading is above the silo's last one plus what has landed since.
+  // A reading is higher than the sensor's error and pasta that's a period early could explain.
   | read_high
 
 // What a press may still make under the last orders, in pressed grams.
@@ -140,7 +140,11 @@ fn Shift.lapse(self, now: Int, report: Report) -> Lapse? {
       }
     }
     :level(level) => if @plant.silos.get(level.silo) is some(silo) {
-      if level.grams > silo.level + landed_by(silo, now) { return :read_high }
+      // The reading that the level came from may have been as low as this one is high. But a silo
+      // that can only be empty reads exactly 0.
+      most = silo.level + landed_by(silo, now + @plant.setup.period)
+      noise = if most > 0 { 2 * @plant.setup.sensor_error } else { 0 }
+      if level.grams > most + noise { return :read_high }
     }
     :broke_down(:silo(_)) => return :silo_broke
     else => {}
@@ -149,8 +153,8 @@ fn Shift.lapse(self, now: Int, report: Report) -> Lapse? {
   none
 }
 
-fn landed_by(silo: Silo, now: Int) -> Grams {
-  claim if 0 <= now <= 1 << 56 { result == due_of(silo.incoming, dry_by(now)) }
+fn landed_by(silo: Silo, time: Int) -> Grams {
+  claim if 0 <= time <= 1 << 60 { result == due_of(silo.incoming, dry_by(time)) }
 
-  dry_of(silo.incoming.filter(lot => lot.due <= now))
+  dry_of(silo.incoming.filter(lot => lot.due <= time))
 }

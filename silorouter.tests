@@ -255,7 +255,7 @@ test "a press waits for its dryer to empty and be cleaned before a plain job" {
 }
 
 test "the proof of a whole shift covers all that the orders allow, and no more" {
-  var shift = Shift.new(small_setup())
+  var shift = Shift.new(Setup { ..small_setup(), sensor_error: 3 })
   shift.report(0, job(penne, 600))
   expect shift.plan(0).presses[0].rate == 600
 
@@ -268,8 +268,9 @@ test "the proof of a whole shift covers all that the orders allow, and no more" 
   expect shift.plan(61) fails Lapse.late
   for now in 60..=hour by 60 { _ = shift.plan(now) }
 
-  expect shift.report(hour + 30, level(0, 5)) fails Lapse.read_high
-  shift.report(hour + 30, level(0, 4))
+  // 4 grams are due by now, and 4 more within a period.
+  expect shift.report(hour + 30, each(level(0, 15), level(1, 1))) fails Lapse.read_high
+  shift.report(hour + 30, level(0, 14))
   expect shift.report(hour + 30, :broke_down(:silo(0))) fails Lapse.silo_broke
   shift.report(hour + 30, each(:broke_down(:packer(0)), :broke_down(:line(0)), speed(0, 0)))
 }

@@ -35,7 +35,7 @@ fn books(stored: Int, packed: Int, scrapped: Int, moisture_lost: Int = 500) -> B
 }
 
 // At 3,660 s, its one silo holds 1,990 kg of penne, and its one packer is on it and has packed 10.
-fn packing_plant() -> Plant {
+fn packing_plant(error: Int = 0) -> Plant {
   var plant = Plant.new(Setup {
     recipes: [Recipe { has_egg: false, moisture_per_kilo: 200 }],
     lines: [LineSetup { drying_time: hour, slowest_rate: 0 }],
@@ -44,7 +44,7 @@ fn packing_plant() -> Plant {
     period: 60,
     warning_time: hour,
     shortest_run: hour,
-    sensor_error: 0,
+    sensor_error: error * kilo,
   })
 
   plant.follow(0, [:press(2500), :plan])
@@ -148,6 +148,9 @@ test "a repair of a silo that isn't broken makes no scrap final" {
 
 // A plain model of that silo's books, written from the rules in NOTES.md.
 data Ledger {
+  error: Int,
+  expected: Int = 1990,
+  last_reading: Int = 1990,
   stored: Int = 1990,
   packed: Int = 10,
   final_scrap: Int = 0,
@@ -158,8 +161,15 @@ data Ledger {
 }
 
 fn Ledger.read_level(edit self, kilos: Int) {
-  is_packing = @had_packer_since_reading and not @is_broken
-  @had_packer_since_reading = @has_packer
+  had_packer = replace(edit @had_packer_since_reading, @has_packer)
+  was_empty = replace(edit @last_reading, kilos) == 0
+  if kilos > 0 and not @is_broken and not was_empty {
+    if @expected <= kilos <= @expected + 2 * @error { return }
+    if @expected - 2 * @error <= kilos <= @expected and not had_packer { return }
+  }
+
+  @expected = kilos
+  is_packing = had_packer and not @is_broken
   while @stored > kilos {
     @stored -= 1
     if is_packing { @packed += 1 } else { @new_scrap += 1 }
@@ -177,7 +187,8 @@ type Event = reading(Kilos) | breakdown | repair | plan | packer_broken(Bool)
 test "the books match a plain model through any readings, breakdowns and repairs" (
   events: List<Event>,
 ) {
-  var plant = packing_plant(), ledger = Ledger {}, now = 3660
+  error = each(0, 1, 20, 400)
+  var plant = packing_plant(error), ledger = Ledger { error }, now = 3660
   for event in events {
     now += 10
     match event {

@@ -20,13 +20,6 @@ pub data Conditions {
   seed: u8 = 0,
 }
 
-pub data Sensors {
-  // A reading is off by up to this many grams, and each silo has that much headroom.
-  error: u8 = 0,
-  // The supervisor doesn't pass on a rise that the error could explain, as README.md advises.
-  are_smoothed: Bool = false,
-}
-
 const recipes: List<Recipe> = [
   Recipe { has_egg: false, moisture_per_kilo: 200 },
   Recipe { has_egg: true, moisture_per_kilo: 230 },
@@ -41,8 +34,6 @@ pub data Dryer { job: Product? = none, batches: List<Batch> = [], has_egg: Bool 
 pub data Bin {
   product: Product? = none,
   grams: Int = 0,
-  // The level that was last reported, plus what has been sent here since.
-  expected: Int = 0,
   has_egg: Bool = false,
   is_broken: Bool = false,
 }
@@ -56,7 +47,11 @@ pub data Bagger {
 
 pub data Factory {
   conditions: Conditions,
-  sensors: Sensors = Sensors {},
+  // Any part of a lot may land up to a period before it's due. That's only simulated for lots that
+  // keep their silos.
+  lands_early: Bool = false,
+  // What has landed of the lots that aren't due yet, by their silo and time.
+  early: Map<(Size, Int), Int> = Map(),
   chance: random.Rng,
   setup: Setup,
   plant: Plant,
@@ -76,12 +71,14 @@ pub data Factory {
   now: Int = 0,
 }
 
-// Its two dryers take one hour and two.
+// Its two dryers take one hour and two. A reading is off by up to `sensor_error` grams, and each
+// silo has that much headroom.
 pub fn Factory.new(
   take silo_capacities: List<Int>,
   take packer_speeds: List<Int>,
   conditions: Conditions = Conditions {},
   shortest_run: Int = 12 * turn,
+  sensor_error: u8 = 0,
 ) -> Factory {
   lines: List<LineSetup> = [
     LineSetup { drying_time: 6 * turn, slowest_rate: 0 },
@@ -96,7 +93,7 @@ pub fn Factory.new(
     period: turn,
     warning_time: 6 * turn,
     shortest_run,
-    sensor_error: 0,
+    sensor_error,
   }
 
   Factory {
@@ -156,17 +153,15 @@ pub fn Factory.dump(edit self, silo: Int, most: Int) {
 
 // Only a silo that's really empty reads 0.
 fn Factory.read_sensor(edit self, silo: Int) {
-  edit bin = @bins[silo]
-  error = Int(@sensors.error)
+  bin = @bins[silo]
+  error = @setup.sensor_error
   reading = if bin.grams == 0 {
     0
   } else {
     max(bin.grams + @chance.below(2 * error + 1) - error, 1)
   }
 
-  is_noise = @sensors.are_smoothed and bin.expected < reading <= bin.expected + 2 * error
-  if not is_noise { bin.expected = reading }
-  @report(:level(Level { silo, grams: bin.expected }))
+  @report(:level(Level { silo, grams: reading }))
 }
 
 pub fn Factory.press(edit self, line: Int, product: Product, grams: Int) {
@@ -195,6 +190,7 @@ pub fn Factory.run(edit self, turns: Int) -> List<Orders> {
     @run_packers(orders, seconds)
     @run_cleaners(orders)
     @run_dryers(orders.arrivals)
+    if @lands_early { @land_early() }
     @run_presses(orders, seconds)
     for silo in 0..@bins.size { @read_sensor(silo) }
 
@@ -207,12 +203,19 @@ pub fn Factory.run(edit self, turns: Int) -> List<Orders> {
 
 fn Factory.check_books(self) {
   books = @plant.books()
-  if @sensors.error == 0 { expect books == @books }
+  error = @setup.sensor_error
+  if error == 0 and not @lands_early { expect books == @books }
 
   // Noise can move pasta between the other three accounts, but it mustn't add up in the stock.
   expect books.drying == @books.drying and books.moisture_lost == @books.moisture_lost
-  expect (books.stored - @books.stored).abs()
-    <= Int(@sensors.error) * @bins.count(bin => bin.grams > 0)
+  noise = error * @bins.count(bin => bin.grams > 0)
+  if @lands_early {
+    // The books don't have what's early, unless a reading that included it was believed. Then they
+    // count it again when it's due, until a reading is more than twice the error below them.
+    expect -noise - @early.values().sum() <= books.stored - @books.stored <= 3 * noise
+  } else {
+    expect (books.stored - @books.stored).abs() <= noise
+  }
 }
 
 // The two extremes are the likeliest lengths to go wrong, so they come up often.
@@ -309,7 +312,7 @@ fn Factory.check_arrivals(self, orders: Orders) {
 fn Factory.check_empty_silos(self, orders: Orders) {
   if orders.grams_at_risk == 0 { return }
 
-  drying = @plant.dryer_contents(0) + @plant.dryer_contents(1)
+  drying = @drying()
   var room_to_come = 0, unused_room = 0
   for silo, bin in @bins {
     if bin.is_broken or bin.grams > 0 or drying.any(lot => lot.destination == :silo(silo)) {
@@ -337,29 +340,46 @@ fn Factory.run_dryers(edit self, arrivals: [Arrival]) {
   for arrival in arrivals {
     if arrival.due > @now { continue }
     match arrival.destination {
-      :silo(silo) => @fill(silo, arrival.product, arrival.grams)
+      :silo(silo) => {
+        edit early = @early.get_or_insert((silo, arrival.due), 0)
+        landed = min(early, arrival.grams)
+        early -= landed
+        @fill(silo, arrival.product, arrival.grams - landed)
+      }
       :no_room | :tainted => {
         @books.scrapped += arrival.grams
         @stranded += arrival.grams
       }
     }
   }
+
+  @early.retain((_, grams) => grams > 0)
 }
+
+// All of a lot and none of it are the likeliest parts to go wrong, so they come up often.
+fn Factory.land_early(edit self) {
+  for lot in @drying() {
+    :silo(silo) = lot.destination else continue
+    if not @now < lot.due <= @now + turn or @early.has((silo, lot.due)) { continue }
+
+    grams = (@chance.below(2 * lot.grams + 1) - lot.grams / 2).clamp(0, lot.grams)
+    if grams == 0 { continue }
+    @early[(silo, lot.due)] = grams
+    @fill(silo, lot.product, grams)
+  }
+}
+
+fn Factory.drying(self) -> List<Arrival> { @plant.dryer_contents(0) + @plant.dryer_contents(1) }
 
 fn Factory.fill(edit self, silo: Int, product: Product, grams: Int) {
   edit bin = @bins[silo]
   expect bin.grams == 0 or bin.product == product
   expect has_egg(product) or not bin.has_egg
-  expect bin.grams + grams <= @setup.silo_capacities[silo] + @sensors.error and not bin.is_broken
+  expect bin.grams + grams <= @setup.silo_capacities[silo] + @setup.sensor_error
+    and not bin.is_broken
   expect not @cleanings.has(:silo(silo))
 
-  bin = Bin {
-    product,
-    grams: bin.grams + grams,
-    expected: bin.expected + grams,
-    has_egg: has_egg(product),
-  }
-
+  bin = Bin { product, grams: bin.grams + grams, has_egg: has_egg(product) }
   @books.stored += grams
 }
 

@@ -1,7 +1,7 @@
 // Whole shifts in a simulated factory, which checks the rules on every turn.
 
 import /plant/pasta { Product, hour }
-import ./factory { Conditions, Factory, Sensors, turn }
+import ./factory { Conditions, Factory, turn }
 
 const penne = Product { shape: 1, recipe: 0 }
 const fusilli = Product { shape: 2, recipe: 0 }
@@ -33,8 +33,8 @@ fn Factory.meet(edit self, event: Event) {
   }
 }
 
-fn busy_factory(conditions: Conditions) -> Factory {
-  var factory = Factory([1000, 700, 1500], [600, 900], conditions)
+fn busy_factory(conditions: Conditions, sensor_error: u8 = 0) -> Factory {
+  var factory = Factory([1000, 700, 1500], [600, 900], conditions, sensor_error: sensor_error)
   factory.start_job(0, egg_penne, 900)
   factory.start_job(1, fusilli, 600)
   factory
@@ -70,48 +70,48 @@ test "no run of jams and job changes costs any pasta" (
   expect factory.books.scrapped == 0 and factory.lapse is none
 }
 
-test "noisy sensors put no more at risk than their error, and nothing if they're smoothed" (
+test "no run of jams costs any pasta, though the sensors waver and lots land early" (
   conditions: Conditions,
   error: u8,
   steps: List<(Event, Turns)>,
 ) {
-  are_smoothed = each(true, false)
-  var factory = busy_factory(conditions)
-  factory.sensors = Sensors { error, are_smoothed }
-
-  // Each of the three silos may read low when its room is promised, and high afterward.
-  most_at_risk = if are_smoothed { 0 } else { 3 * 2 * Int(error) }
+  (sensor_error, lands_early) = each((error, false), (error, true), (u8(0), true))
+  var factory = busy_factory(conditions, sensor_error)
+  factory.lands_early = lands_early
   for (event, turns) in steps {
     factory.meet(event)
-    expect factory.run(turns).all(orders => orders.grams_at_risk <= most_at_risk)
+    expect factory.run(turns).all(orders => orders.grams_at_risk == 0)
   }
 
   factory.wind_down()
-  if are_smoothed { expect factory.books.scrapped == 0 and factory.lapse is none }
+  expect factory.books.scrapped == 0 and factory.lapse is none
+
+  // Early landing can still put packed pasta in the wrong account, as README.md says.
+  if not lands_early { expect factory.plant.books() == factory.books }
 }
 
-// This is open question 1 in NOTES.md.
-test "in a long jam, a high reading strands pasta unless the supervisor smooths it" {
-  are_smoothed = each(true, false)
-  var factory = Factory(List.filled(3, 3000), [900], Conditions { seed: 1 })
-  factory.sensors = Sensors { error: 50, are_smoothed }
+test "a two-day jam with noisy sensors scraps nothing, in the plant or in the books" {
+  var factory = Factory(List.filled(3, 3000), [900], Conditions { seed: 1 }, sensor_error: 50)
   factory.start_job(0, penne, 900)
   _ = factory.run(30)
   factory.set_speed(0, 0)
   _ = factory.run(48 * 6)
-  expect factory.books.stored > 9000
-  expect factory.stranded == if are_smoothed { 0 } else { 53 }
-  expect factory.lapse == if are_smoothed { none } else { :read_high }
+  expect factory.stranded == 0 and factory.plant.books().scrapped == 0 and factory.lapse is none
+  expect factory.books.stored > 9000 - 3 * 50
 }
 
 test "broken silos and disobedient presses never mix, taint or lose pasta" (
   conditions: Conditions,
-  sensors: Sensors,
+  sensor_error: u8,
   steps: List<(Mishap, Turns)>,
 ) {
   is_ideal = each(true, false)
-  var factory = busy_factory(if is_ideal { Conditions {} } else { conditions })
-  if not is_ideal { factory.sensors = sensors }
+  var factory = if is_ideal {
+    busy_factory(Conditions {})
+  } else {
+    busy_factory(conditions, sensor_error)
+  }
+
   for (mishap, turns) in steps {
     match mishap {
       :ordinary(event) => factory.meet(event)

@@ -1,14 +1,6 @@
 # Notes
 
 ## Open questions
-1. **Should the library be told the sensors' error?** Rules 4 and 5 conflict when a sensor is noisy. In
-   a long jam all the room gets promised, so a reading that's then too high leaves some pasta with no
-   silo, and it's scrapped. Headroom in the capacity doesn't help, since the library can't see it. In
-   the simulated factory, a two-day jam with an error of 1.7% of a silo scraps 0.6% of what the silos
-   hold. For now the library believes the reading, since an overflow is worse, and README.md tells the
-   supervisor how to smooth its readings so that no pasta is lost. With the error in `Setup`, the
-   library could do that itself, but every supervisor would have to be rebuilt. Pasta that lands
-   before its lot is due makes a reading too high in the same way, even with a perfect sensor.
 2. **Should a wrong reading be able to turn packed pasta into scrap?** It can, under decision 4, though
    only in the books. Say that a silo has had 2,000 kg packed from it, holds 1,000 kg and has no packer.
    One false reading of 3,000 kg takes back the packed weight, and the next true one books it all as
@@ -47,14 +39,16 @@ SPEC.md is a brief, and the owner has settled what it leaves open.
     `silorouter_TRY`. That's the one exception to rule 6.
 
 ## Rules that must always hold
-1. **No mixing.** A silo never holds two shapes or recipes at once.
+1. **No mixing.** A silo never holds two shapes or recipes at once. One whose last reading was above 0
+   is never taken for empty, whether or not that reading was believed.
 2. **No egg in plain pasta.** After egg pasta, a line, a silo or a packer is cleaned before it handles
    pasta without egg.
 3. **Nothing goes missing.** Every kilogram reported pressed is drying, moisture lost, stored, packed
    or scrapped.
-4. **No silo overflows.** A silo is never sent more than it has room for.
+4. **No silo overflows.** A silo is never sent more than it has room for, above its expected level.
 5. **A jam costs no pasta.** If the presses do as they're told, no packer's jam or breakdown, however
-   long, sends pasta to scrap. A reading that's too high still can (see open question 1).
+   long, sends pasta to scrap. That takes silos that don't break, readings that are within the
+   sensors' error and 0 exactly when a silo is empty, and pasta that lands at most a period early.
 6. **A bad report does no harm.** It's refused with a reason, and changes nothing.
 7. **A dump is never packed.** No reading of a broken silo adds to the packed weight.
 8. **A repair makes scrap final.** What was scrapped from a silo before its repair stays scrapped, even
@@ -64,18 +58,30 @@ SPEC.md is a brief, and the owner has settled what it leaves open.
     or gives a silo to a packer that's broken or whose speed is 0.
 
 ## Other rules
+Readings
+- A silo's expected level is the last reading that was believed, plus what has come due since. A reading
+  that isn't believed takes no room, gives none, and moves nothing in the books.
+- A reading isn't believed if it's above that level by at most twice the sensors' error, plus the silo's
+  lots that are due within a period. Nor is one that's below it by at most twice the error, if no packer
+  has been on the silo since its last reading, believed or not.
+- Every other reading is believed in full. So is any reading of 0, of a broken silo, or of an empty silo
+  with nothing due within a period.
+- A silo that has read above 0 can be given a packer before anything has come due there, and can't be
+  reported cleaned.
+
 Silos
 - Pasta has no silo until the plan after it's reported, so until then `dryer_contents` says `no_room`.
 - A dryer fills one silo until it's full, and a lot may be split between silos.
-- When a silo breaks or reads high, the lots that it can't take go elsewhere. If there isn't room for
-  them all, a product's earliest lots come first, and what still has none when it's due is scrapped.
+- When a silo breaks or a high reading is believed, the lots that it can't take go elsewhere. If there
+  isn't room for them all, a product's earliest lots come first, and what still has none when it's due
+  is scrapped.
 - Pasta that was pressed beyond the allowed rate is still counted, and gets a silo if one has room.
 - Empty silos go first to pasta that's drying with no room, even if its job is over, and then to the
   product that has the fewest. If a product has none, another's emptiest silo is closed and packed out
   for it, but never the last silo of a product that's being made.
 - An empty egg silo is sent for cleaning when plain pasta needs it, or when no egg job is ready to run.
   It's out of use until it's reported cleaned.
-- A reading that rises takes back scrap that isn't final, and then packed pasta, whether or not the
+- A rise that's believed takes back scrap that isn't final, and then packed pasta, whether or not the
   silo is broken. It takes only what was counted since that product first landed there. Anything more
   takes up room, but isn't in the books.
 - Reporting a repair of a silo that isn't broken changes nothing.
@@ -105,6 +111,6 @@ Packers
   as the shortest run.
 
 Limits, which keep the arithmetic within 64 bits
-- A weight is at most 1,000 metric tons, a rate 1,000 metric tons an hour, and a span of time 1,000,000
-  seconds. A plant has at most 1,000 machines of each kind.
+- A weight, including the sensors' error, is at most 1,000 metric tons, a rate 1,000 metric tons an hour,
+  and a span of time 1,000,000 seconds. A plant has at most 1,000 machines of each kind.
 - A report of pressed pasta is refused if it would take the total beyond 2^63 - 1 grams.

@@ -27,7 +27,7 @@ grams, rates in grams an hour, and times in seconds on a clock that never jumps.
 
 | Call | What it does |
 |-|-|
-| `silorouter_Plant_new` | Starts an empty, clean plant from its recipes, lines, silos and packers |
+| `silorouter_Plant_new` | Starts an empty, clean plant from its recipes, lines, silos, packers and sensors' error |
 | `silorouter_Plant_report` | Records a job, pasta pressed, a level, a packing speed, a breakdown, a repair or a cleaning |
 | `silorouter_Plant_plan` | Returns the orders for the next period. Free them with `silorouter_drop_Orders` |
 | `silorouter_Plant_dryer_contents` | Lists what's in a dryer, and where it will go. Free it with `silorouter_drop_ArrivalList` |
@@ -44,16 +44,24 @@ The supervisor has to do its part:
   while it's broken is scrapped, even what was packed between the last reading and the breakdown, since
   the reports can't tell how much that was. To have those last kilograms counted as packed, report the
   level first, and then the breakdown.
-- Keep the period short. Each report of pressed pasta is taken to land all at once, one drying time
-  later, so give each silo a capacity that leaves headroom for that and for the sensor's error.
-- Smooth the readings. The library believes a reading that's too high, and in a long jam it then sends
-  pasta to scrap that would have fitted in the headroom. So work out the level that you last reported
-  plus the arrivals that have come due since. If a reading is above that by no more than twice the
-  sensor's error, plus any pasta that has landed early, report that sum in its place, unless it's 0.
-  That saves the pasta, but the books still show a dip in a silo with no packer as scrap.
+- Give the most that a reading can be off by as `sensor_error`, and report the readings as they are.
+  The library doesn't believe one that the error, or pasta that lands up to a period early, could
+  explain. NOTES.md has the exact rule.
+- Keep the period short, and give each silo a capacity that leaves headroom (see below).
 - Use a plant from one thread at a time.
 
 ## Limits
+- **A silo still needs headroom above its capacity.** It needs the sensors' error, since a low reading
+  may be believed. That's enough while it gets only the pasta that the library expects, and gets it on
+  time or early. But a real rise can pass for noise, as when pasta is damper than its recipe says, and
+  pasta that's late looks like room. To allow for those, leave three times the error, plus the most that
+  can land in the silo in a period.
+- **Early landing can still put packed pasta in the books as scrap.** A lot is booked when it's due. If a
+  packer takes some of it before then and leaves, the silo is found short with no packer on it. That's
+  scrap, if the shortfall is over twice the error or the silo reads 0. And if a silo breaks while a lot
+  is landing, the whole lot is booked wherever the rest of it goes. The accounts still add up.
+- **A small loss isn't booked at once.** With no packer on a silo, the books can show up to twice the
+  error more than it reads. If a packer comes next, the difference is counted as packed.
 - **Pasta that turns up in an emptied silo is packed as its last product,** even days later, unless the
   silo has since been cleaned or given to another. That's right if the 0 was false, but it could pack
   egg pasta that a conveyor put there by mistake.
@@ -65,15 +73,18 @@ The supervisor has to do its part:
 ## What's proved
 These hold for any series of calls. They're about the library's picture of the plant, which is only as
 true as the reports.
-- **No mixing.** A silo's product changes only while it's empty, and only its own reading can empty it.
-  An order sends pasta only to a silo of its product, and tells a packer the product of its silo.
+- **No mixing.** A silo's product changes only while it's empty and its last reading, if it has had one,
+  was 0. Only its own reading can empty it. An order sends pasta only to a silo of its product, and tells
+  a packer the product of its silo.
 - **No egg in plain pasta.** Egg marks a line, a silo or a packer until its own cleaning is reported, and
   no order gives plain pasta to one that's marked. Plain pasta that's pressed on a marked line anyway is
   flagged, and no silo takes a flagged lot.
 - **Nothing goes missing.** Drying, moisture lost, stored, packed and scrapped always add up to exactly
   what was reported pressed.
+- **A reading is believed exactly when NOTES.md says.** One that isn't leaves the silo's expected level
+  and the books as they were.
 - **Each gram is in the right account.** Pasta dries for its line's drying time and loses its recipe's
-  moisture. It's then stored, or scrapped if it has no silo. After that only its silo's readings move
+  moisture. It's then stored, or scrapped if it has no silo. After that only a believed reading moves
   it. A fall is packed if the silo works and the orders have had a packer on it since the last reading,
   and is otherwise scrapped. A rise takes back no more than itself, and takes scrap that isn't final
   before packed pasta.
@@ -81,7 +92,7 @@ true as the reports.
   weight, and all the stored pasta that a reading finds gone is scrapped.
 - **A repair makes scrap final.** Once a broken silo is repaired, its scrap never falls below what it was
   at the repair.
-- **No silo overflows.** After a plan, all that's booked into a silo fits on top of its level.
+- **No silo overflows.** After a plan, all that's booked into a silo fits on top of its expected level.
 - **The arrivals are exactly what's in the dryers,** with the line, product, dry weight and time of what
   was pressed. A plan lists all that's due before it expires, and `dryer_contents` all of one line's.
 - **A silo has at most one packer, and a broken machine gets no work.** No plan runs a broken press,
@@ -94,12 +105,8 @@ true as the reports.
   - A call comes after the last orders have expired.
   - A press reports more than one period of its ordered rate between two plans, or another product.
   - A silo breaks.
-  - A reading is above the silo's last one plus what has come due since. An unsmoothed sensor does that,
-    even with a true reading after a low one, and so does pasta that lands early. Then a jam *can* cost
-    pasta (see open question 1 in NOTES.md).
-
-  A level that falls with no packer on the silo is still booked as scrap, even if the fall is noise, or
-  only corrects a false reading (see open question 2).
+  - A reading is above the silo's expected level by more than twice the error, plus its lots that are
+    due within a period. Or it's above 0, in an empty silo with nothing due by then.
 - **A bad report does no harm.** A setup, a report or a plan is refused exactly when plant/validity.stet
   says that it's bad. A refused report gives a true reason, and a refused call changes nothing. An
   accepted report reaches its own machine and recipe.
@@ -115,9 +122,9 @@ true as the reports.
   silos go to it first, and are cleaned for it.
 - That the library's picture matches a plant. A simulated factory follows the orders through random
   jams, job changes, breakdowns and dumps, with uneven plans, slow cleanings and noisy sensors, and
-  checks the rules on each turn. Its lots land all at once, so pasta that lands early isn't simulated.
-- That a supervisor who follows the advice above has no lapse unless a silo breaks, and that unsmoothed
-  noise puts at most twice its error at risk for each silo.
+  checks the rules on each turn. Lots land early there only in shifts where no silo breaks.
+- That readings within the error, and pasta that's at most a period early, never make a lapse. With
+  noise alone, the books are exactly right once the silos are packed out.
 - Exactly how much a rising reading takes back, which is checked against a plain model.
 - That unexplained pasta is noticed and thrown out, the order of the arrivals, `grams_at_risk` when it
   isn't 0, each press's `pace` and slowest rate, that a silo is empty when it's ordered cleaned, and
@@ -127,5 +134,5 @@ true as the reports.
 ## Where things are
 silorouter.stet has the exports and their claims, and plant/ has the rest, with its tests beside it.
 There, accounts.stet, effects.stet, safety.stet and validity.stet state the rules for the claims, and
-are never run. shift.stet has the proof of a whole shift. tests/ has the simulated factory and the tests
-of dumps, and test/hosts.sh builds and runs the C programs in hosts/c/.
+are never run. shift.stet has the proof of a whole shift. tests/ has the simulated factory and the worked
+examples, and test/hosts.sh builds and runs the C programs in hosts/c/.

@@ -22,7 +22,7 @@ pub type Shift { plant: Plant, expires_at: Time = 1 << 56, quotas: List<Quota> =
   claim @plant.spilled.scrapped == 0
   // The rest is what keeps that true. All that's drying has room, and so has all that may be
   // pressed.
-  claim @plant.has_room_for_all()
+  claim @plant.has_room_for_all() and every silo in @plant.silos { silo.is_working }
   claim every pasta: Pasta { has_room_for_quotas(@plant, @quotas, pasta) }
   // What has no silo yet won't come out before the next plan, and nor will what's pressed next.
   claim every lot in @plant.unrouted { lot.dry == 0 or lot.due > @expires_at }

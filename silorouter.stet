@@ -7,7 +7,9 @@ must terminate
 
 part shift
 
-import ./plant/accounts { adds_up, has_booked_reading, has_spilled, has_stored_arrivals }
+import ./plant/accounts {
+  adds_up, has_booked_reading, has_kept_later_lots, has_spilled, has_stored_arrivals, is_noise,
+}
 import ./plant/allocation { allocate }
 import ./plant/books { Books, Measure, dry_by, dry_of, due_of, moisture_by, weight_of }
 import ./plant/effects
@@ -67,7 +69,7 @@ pub type Plant {
   // **No mixing.** A silo's product changes only while it's empty.
   claim every method {
     every at, was in old @silos {
-      @silos[at].pasta == was.pasta or (was.level == 0 and @silos[at].level == 0)
+      @silos[at].pasta == was.pasta or (was.holds_nothing() and @silos[at].holds_nothing())
     }
   }
   // **A dump is never packed.**
@@ -181,7 +183,8 @@ fn Plant.record(edit self, report: Report) {
     }
     :level(level) => {
       was_packing = @packing.note_reading(level.silo)
-      @silos[level.silo].read_level(level.grams, was_packing, soon: now + @setup.period)
+      soon = now + @setup.period
+      @silos[level.silo].read_level(level.grams, was_packing, soon, @setup.sensor_error)
     }
     :speed(speed) => @packing.set_speed(speed.packer, speed.rate)
     :broke_down(machine) => @set_working(machine, false)
@@ -222,6 +225,9 @@ export fn Plant.plan(edit self, now: Int) -> Orders fails Refusal {
   claim every at, was in old @silos {
     @silos[at].is_working == was.is_working and (@silos[at].has_egg or not was.has_egg)
   }
+
+  // **No mixing.** Nor does it forget a reading.
+  claim every at, was in old @silos { @silos[at].last_reading == was.last_reading }
 
   // **No silo overflows.**
   claim if succeeds {
@@ -388,8 +394,12 @@ spec fn Plant.books_follow(self, was: Plant, report: Report) -> Bool {
       has_packer = was.packing.has_packer(at)
       @packing.has_packer(at) == has_packer
         and if report is :level(it) and it.silo == at {
-          has_booked_reading(@silos[at], before, @now, it.grams, had_packer)
-            and @packing.was_drawn(at) == has_packer
+          @packing.was_drawn(at) == has_packer
+            and if is_noise(it.grams, before, had_packer, @now, @soon(), @setup.sensor_error) {
+              has_stored_arrivals(@silos[at], before, @now)
+            } else {
+              has_booked_reading(@silos[at], before, @now, it.grams, had_packer)
+            }
         } else {
           has_stored_arrivals(@silos[at], before, @now) and @packing.was_drawn(at) == had_packer
         }
@@ -398,7 +408,8 @@ spec fn Plant.books_follow(self, was: Plant, report: Report) -> Bool {
 
 spec fn Plant.room_follows(self, was: Plant, report: Report) -> Bool {
   @silos.size == was.silos.size and every at, before in was.silos {
-    @silos[at].has_kept_room(before) or effects.takes_room(report, at, before, @now)
+    @silos[at].has_kept_room(before)
+      or effects.takes_room(report, at, before, @now, @soon(), @setup.sensor_error)
   }
 }
 
@@ -417,9 +428,12 @@ spec fn Plant.unrouted_follow(self, was: Plant, report: Report) -> Bool {
 spec fn Plant.has_room_for_all(self) -> Bool {
   all_keep_promises(@silos)
     and none_tainted(@unrouted)
-    and every silo in @silos { silo.level == 0 or not silo.awaits_cleaning }
+    and every silo in @silos { silo.holds_nothing() or not silo.awaits_cleaning }
     and every pasta: Pasta { load_of(@unrouted, pasta) <= room_in(@silos, pasta) }
 }
+
+// The pasta that's due by this time may have landed already.
+spec fn Plant.soon(self) -> Time { @now + @setup.period }
 
 spec fn Plant.due(self, measure: Measure) -> Int { all_due(@silos, @unrouted, measure) }
 
@@ -514,6 +528,7 @@ fn Plant.advance(edit self, now: Time) {
     @silos[at].has_only_landed(was) and has_stored_arrivals(@silos[at], was, now)
   }
 
+  claim every at, was in old @silos { has_kept_later_lots(@silos[at], was, now) }
   claim has_spilled(@spilled, old @spilled, old @unrouted, now)
   claim if (old self).has_room_for_all() { @has_room_for_all() }
   claim @unrouted

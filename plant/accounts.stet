@@ -23,6 +23,33 @@ pub spec fn has_stored_arrivals(silo: Silo, was: Silo, now: Time) -> Bool {
     and silo.books.scrapped == was.books.scrapped
 }
 
+// What it will hold by any later time is the same as before the lots that came due had landed.
+pub spec fn has_kept_later_lots(silo: Silo, was: Silo, now: Time) -> Bool {
+  every time: Time {
+    time < now
+      or silo.level + due_of(silo.incoming, dry_by(time))
+        == was.level + due_of(was.incoming, dry_by(time))
+  }
+}
+
+// Whether a reading is to be put down to the sensor's error, or to lots that are due by `soon`.
+pub spec fn is_noise(
+  reading: Int,
+  silo: Silo,
+  had_packer: Bool,
+  now: Time,
+  soon: Time,
+  error: Int,
+) -> Bool {
+  expected = silo.level + due_of(silo.incoming, dry_by(now))
+  with_early = silo.level + due_of(silo.incoming, dry_by(soon))
+  least = if had_packer { expected } else { expected - 2 * error }
+  reading > 0
+    and silo.is_working
+    and (with_early > 0 or silo.last_reading > 0)
+    and least <= reading <= with_early + 2 * error
+}
+
 // The lots that came due have landed, and then the books have followed a reading.
 pub spec fn has_booked_reading(
   silo: Silo,

@@ -1,6 +1,7 @@
 // What an accepted report does to each machine. Only claims use these, so they share no code with
 // the plant.
 
+import ./accounts { is_noise }
 import ./books { Measure, dry_by, due_of }
 import ./line { Line, PressJob }
 import ./packer { Packer }
@@ -37,7 +38,9 @@ pub spec fn line_follows(
 
 pub spec fn silo_follows(silo: Silo, was: Silo, at: Size, report: Report) -> Bool {
   is_reopened = was.awaits_cleaning and not silo.awaits_cleaning
+  last_reading = if report is :level(it) and it.silo == at { it.grams } else { was.last_reading }
   silo.pasta == was.pasta
+    and silo.last_reading == last_reading
     and is_reopened == (was.awaits_cleaning and report == :cleaned(:silo(at)))
     and silo.is_working == is_working_after(was.is_working, :silo(at), report)
     and silo.has_egg == has_egg_after(was.has_egg, :silo(at), report)
@@ -105,10 +108,18 @@ pub spec fn is_lot_of(lot: Lot, pressed: Pressed, lines: [Line], now: Time, setu
     and lot.is_tainted == (line.has_egg and not lot.pasta.has_egg)
 }
 
-// A silo loses room only by its breakdown, or by a reading above its last one plus what has landed.
-pub spec fn takes_room(report: Report, at: Size, silo: Silo, now: Time) -> Bool {
+// A silo loses room only by its breakdown, or by a high reading that isn't noise.
+pub spec fn takes_room(
+  report: Report,
+  at: Size,
+  silo: Silo,
+  now: Time,
+  soon: Time,
+  error: Int,
+) -> Bool {
   if report == :broke_down(:silo(at)) { return true }
   report is :level(it)
     and it.silo == at
     and it.grams > silo.level + due_of(silo.incoming, dry_by(now))
+    and not is_noise(it.grams, silo, had_packer: true, now, soon, error)
 }

@@ -1,6 +1,6 @@
 // What happens to the lots that come out of the dryers.
 
-import ./accounts { has_spilled, has_stored_arrivals }
+import ./accounts { has_kept_later_lots, has_spilled, has_stored_arrivals }
 import ./books { Books, Measure, dry_of, due_of, moisture_of, weight_of }
 import ./pasta { Lot, Pasta, Time, max_total }
 import ./routing { due_in, load_of, weight_in }
@@ -14,6 +14,7 @@ pub fn land_all(edit silos: [Silo], now: Time) {
     silos[at].has_only_landed(was) and has_stored_arrivals(silos[at], was, now)
   }
 
+  claim every at, was in old silos { has_kept_later_lots(silos[at], was, now) }
   claim every measure: Measure {
     due_in(silos, measure) == due_in(old silos, measure) - due_in(old silos, measure.until(now))
   }

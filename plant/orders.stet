@@ -39,7 +39,7 @@ pub type SiloOrder =
 
 pub fn silo_order(silo: Silo) -> SiloOrder {
   if not silo.awaits_cleaning { return :carry_on }
-  if silo.level > 0 { :empty_to_scrap } else { :clean }
+  if silo.is_empty() { :clean } else { :empty_to_scrap }
 }
 
 pub data Pack { silo: Size, product: Product }

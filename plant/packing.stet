@@ -140,12 +140,15 @@ pub spec fn are_reassigned(packers: [Packer], before: [Packer]) -> Bool {
 spec fn is_well_placed(packer: Packer, silos: [Silo]) -> Bool {
   at = packer.silo else return true
   silo = silos.get(at) else return false
-  silo.pasta == packer.pasta and silo.level > 0 and silo.is_working and not silo.awaits_cleaning
+  silo.pasta == packer.pasta
+    and not silo.holds_nothing()
+    and silo.is_working
+    and not silo.awaits_cleaning
 }
 
 // What a packer could take from a silo now.
 fn packable(silo: Silo) -> Pasta? {
-  if silo.is_usable() and silo.level > 0 { silo.pasta } else { none }
+  if silo.is_usable() and not silo.is_empty() { silo.pasta } else { none }
 }
 
 fn Packing.is_taken(self, silo: Size) -> Bool { @packers.any(packer => packer.silo == silo) }

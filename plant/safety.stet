@@ -50,7 +50,7 @@ pub spec fn is_safe_packing(order: PackerOrder, packer: Packer, silos: [Silo]) -
   :pack(pack) = order else return true
   silo = silos.get(pack.silo) else return false
   pasta = silo.pasta else return false
-  is_ready = silo.level > 0 and silo.is_working and not silo.awaits_cleaning
+  is_ready = not silo.holds_nothing() and silo.is_working and not silo.awaits_cleaning
   is_ready and pasta.product == pack.product and pasta.has_egg == packer.has_egg
 }
 

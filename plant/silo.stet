@@ -9,8 +9,10 @@ pub type Silo {
   pub readonly capacity: Grams,
   // What it holds or is waiting for. An empty silo keeps this until it's given to other pasta.
   pub readonly pasta: Pasta? = none,
-  // The last reading, plus what has landed since.
+  // The last reading that was believed, plus what has come due since.
   pub readonly level: Int where 0 <= it <= 2 * max_grams = 0,
+  // Believed or not. If it's above 0, there's pasta here even if none has come due.
+  pub readonly last_reading: Grams = 0,
   pub readonly incoming: List<Lot> = [],
   // The dry weight of the incoming lots.
   pub readonly booked: Grams = 0,
@@ -36,9 +38,11 @@ pub type Silo {
   // can show that it has emptied.
   claim every lot in @incoming { @pasta == lot.pasta }
   claim every method {
-    if @pasta != old @pasta { old @level == 0 and @level == 0 }
+    if @pasta != old @pasta { (old self).holds_nothing() and @holds_nothing() }
   }
-  claim every method except [read_level] { @level >= old @level }
+  claim every method except [read_level] {
+    @level >= old @level and @last_reading == old @last_reading
+  }
   // **No egg in plain pasta.** Egg marks the silo until it's cleaned, and keeps plain pasta out.
   claim every lot in @incoming { lot.pasta.has_egg == @has_egg and not lot.is_tainted }
   claim if @has_egg { @pasta is some(pasta) and pasta.has_egg }
@@ -62,6 +66,9 @@ pub type Silo {
 // All the pressed weight that this silo accounts for.
 pub spec fn Silo.weight(self) -> Int { weight_of(@incoming) + @books.total() }
 
+// Whether it's empty. Claims use this, so that a slip in `is_empty` can't change them too.
+pub spec fn Silo.holds_nothing(self) -> Bool { @level == 0 and @last_reading == 0 }
+
 // The scrap that no reading can take back.
 pub spec fn Silo.final_scrap(self) -> Int { @final_books?.scrapped else @books.scrapped }
 
@@ -69,17 +76,20 @@ pub spec fn Silo.final_scrap(self) -> Int { @final_books?.scrapped else @books.s
 pub spec fn Silo.is_replanned(self, before: Silo) -> Bool {
   @capacity == before.capacity
     and @level == before.level
+    and @last_reading == before.last_reading
     and @books == before.books
     and @is_working == before.is_working
     and @final_scrap() >= before.final_scrap()
     and (@has_egg or not before.has_egg)
     and (@awaits_cleaning or not before.awaits_cleaning)
-    and (@level == 0 or (@pasta == before.pasta and @awaits_cleaning == before.awaits_cleaning))
+    and (@holds_nothing()
+      or (@pasta == before.pasta and @awaits_cleaning == before.awaits_cleaning))
 }
 
 // Whether all that has changed is that some lots have landed.
 pub spec fn Silo.has_only_landed(self, before: Silo) -> Bool {
   @level >= before.level
+    and @last_reading == before.last_reading
     and @has_kept_room(before)
     and @has_egg == before.has_egg
     and @awaits_cleaning == before.awaits_cleaning
@@ -108,16 +118,18 @@ pub fn Silo.new(capacity: Grams) -> Silo {
 
 pub fn Silo.is_usable(self) -> Bool { @is_working and not @awaits_cleaning }
 
+pub fn Silo.is_empty(self) -> Bool { @level == 0 and @last_reading == 0 }
+
 // Whether it's empty, with nothing on its way.
-pub fn Silo.is_vacant(self) -> Bool { @level == 0 and @incoming.is_empty() }
+pub fn Silo.is_vacant(self) -> Bool { @is_empty() and @incoming.is_empty() }
 
 // Whether it could be given over to this pasta now.
 pub fn Silo.can_switch_to(self, pasta: Pasta) -> Bool {
   // The planner's claims rest on this function, so it has its own.
-  claim if @level > 0 or @incoming.size > 0 { not result }
+  claim if not @holds_nothing() or @incoming.size > 0 { not result }
   claim if @awaits_cleaning or not @is_working { not result }
   claim if @has_egg and not pasta.has_egg { not result }
-  claim if @level == 0 and @incoming.size == 0 and @is_working and not @awaits_cleaning {
+  claim if @holds_nothing() and @incoming.size == 0 and @is_working and not @awaits_cleaning {
     if pasta.has_egg or not @has_egg { result }
   }
 
@@ -227,12 +239,23 @@ pub fn Silo.land(edit self, now: Time) {
   @books.moisture_lost += moisture_of(lots)
 }
 
-// Takes a reading as the truth. `was_packing` says whether a packer has been on the silo since the
-// last one. A lot that's due by `soon` may have begun to land.
-pub fn Silo.read_level(edit self, level: Grams, was_packing: Bool, soon: Time) {
+// Whether a reading shows a real change, and not just the sensor's error or pasta that's early.
+fn Silo.believes(self, level: Grams, was_packing: Bool, soon: Time, error: Grams) -> Bool {
+  early = dry_of(@incoming.filter(lot => lot.due <= soon))
+  prove early == due_of(@incoming, dry_by(soon))
+  if level == 0 or not @is_working or (@is_empty() and early == 0) { return true }
+
+  // The reading that was last believed may have been as far out the other way.
+  if level >= @level { return level - @level > 2 * error + early }
+  was_packing or @level - level > 2 * error
+}
+
+// Records a reading that may be off by `error`. `was_packing` says whether a packer has been on the
+// silo since the last one. A lot that's due by `soon` may have begun to land.
+pub fn Silo.read_level(edit self, level: Grams, was_packing: Bool, soon: Time, error: Grams = 0) {
   proved require @weight() <= max_total
   claim @weight() == (old self).weight()
-  claim @level == level
+  claim @last_reading == level
 
   // **A dump is never packed.** All that a broken silo is found to have lost is scrap.
   claim if not old @is_working and level <= old @books.stored {
@@ -240,8 +263,13 @@ pub fn Silo.read_level(edit self, level: Grams, was_packing: Bool, soon: Time) {
   }
 
   // Nobody knows what unexplained pasta is, so it can't be packed or added to.
-  is_explained = @level > 0 or @final_books is not none or @incoming.any(lot => lot.due <= soon)
+  is_explained =
+    not @is_empty() or @final_books is not none or @incoming.any(lot => lot.due <= soon)
   if level > 0 and not is_explained { @awaits_cleaning = true }
+
+  is_believed = @believes(level, was_packing, soon, error)
+  @last_reading = level
+  if not is_believed { return }
 
   @level = level
   if level < @books.stored {

@@ -78,7 +78,8 @@ pub spec fn cleans_machine_in_use(
   :cleaned(machine) = report else return false
   match machine {
     :line(at) => lines.get(at) is some(line) and now < line.empty_at
-    :silo(at) => silos.get(at) is some(silo) and (silo.level > 0 or silo.incoming.size > 0)
+    :silo(at) =>
+      silos.get(at) is some(silo) and (not silo.holds_nothing() or silo.incoming.size > 0)
     // One with egg in it and plain pasta next is only waiting for this cleaning.
     :packer(at) => packers.get(at) is some(packer)
       and packer.silo is not none

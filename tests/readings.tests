@@ -98,3 +98,41 @@ test "pasta that landed early is packed out, so that its silo isn't lost for goo
   bench.report(:speed(Speed { packer: 0, rate: 600 * kilo }))
   expect bench.plan().packers == [:pack(Pack { silo: 0, product: penne })]
 }
+
+// 2,000 kg has been packed from its silo, which holds 1,000 kg and has no packer.
+fn partly_packed_plant() -> Bench {
+  var bench = Bench(error: 20)
+  bench.press(penne, 3000)
+  bench.wait_until(clock(4, 20))
+  bench.read(1000)
+  bench.jam()
+  bench
+}
+
+fn Bench.read_each_minute(edit self, readings: [Int]) {
+  for kilos in readings {
+    @wait_until(@now + 60)
+    @read(kilos)
+  }
+}
+
+test "a false high reading doesn't turn packed pasta into scrap" {
+  var bench = partly_packed_plant()
+  bench.read_each_minute([1000, 3000, 1000])
+  expect bench.books() == (1000, 2000, 0)
+
+  bench.read_each_minute([900])
+  expect bench.books() == (900, 2000, 100)
+}
+
+test "a broken silo's fall is all scrap, and after its repair nothing is owed" {
+  var bench = partly_packed_plant()
+  bench.read_each_minute([1000, 3000])
+  bench.report(:broke_down(:silo(0)))
+  bench.read_each_minute([2500])
+  bench.report(:repaired(:silo(0)))
+  expect bench.books() == (2500, 0, 500)
+
+  bench.read_each_minute([2400])
+  expect bench.books() == (2400, 0, 600)
+}

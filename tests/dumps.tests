@@ -155,6 +155,7 @@ data Ledger {
   packed: Int = 10,
   final_scrap: Int = 0,
   new_scrap: Int = 0,
+  owed: Int = 0,
   is_broken: Bool = false,
   has_packer: Bool = true,
   had_packer_since_reading: Bool = true,
@@ -172,12 +173,18 @@ fn Ledger.read_level(edit self, kilos: Int) {
   is_packing = had_packer and not @is_broken
   while @stored > kilos {
     @stored -= 1
-    if is_packing { @packed += 1 } else { @new_scrap += 1 }
+    if @owed > 0 and not @is_broken {
+      (@owed, @packed) = (@owed - 1, @packed + 1)
+    } else if is_packing {
+      @packed += 1
+    } else {
+      @new_scrap += 1
+    }
   }
 
   while @stored < kilos and @new_scrap + @packed > 0 {
     @stored += 1
-    if @new_scrap > 0 { @new_scrap -= 1 } else { @packed -= 1 }
+    if @new_scrap > 0 { @new_scrap -= 1 } else { (@owed, @packed) = (@owed + 1, @packed - 1) }
   }
 }
 
@@ -202,7 +209,11 @@ test "the books match a plain model through any readings, breakdowns and repairs
       }
       :repair => {
         plant.follow(now, [:repaired])
-        if ledger.is_broken { ledger.final_scrap += replace(edit ledger.new_scrap, 0) }
+        if ledger.is_broken {
+          ledger.final_scrap += replace(edit ledger.new_scrap, 0)
+          ledger.owed = 0
+        }
+
         ledger.is_broken = false
       }
       :plan => {

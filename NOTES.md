@@ -1,13 +1,11 @@
 # Notes
 
 ## Open questions
-2. **Should a wrong reading be able to turn packed pasta into scrap?** It can, under decision 4, though
-   only in the books. Say that a silo has had 2,000 kg packed from it, holds 1,000 kg and has no packer.
-   One false reading of 3,000 kg takes back the packed weight, and the next true one books it all as
-   scrap. Smoothed noise does a little of the same, since its dips are never taken back: about 200 kg
-   in a two-day jam of three 3,000 kg silos, with an error of 50 kg. The cure is to let a fall undo
-   the last rise, or to report bag counts, and either changes decision 4.
-3. **Should packers drop their runs to save pasta that's at risk?** For now they keep to their usual
+1. **Is it enough that rule 11 is about the expected level?** A silo with no packer may read 1,000, 3,000,
+   1,030 and 1,000 kg, with an error of 20 kg. The last reading is too close to the one before to be
+   believed, so 30 kg stays stored and isn't packed again until the level next falls. None of it becomes
+   scrap. Believing that reading would break the rule that such a dip moves nothing, so for now it isn't.
+2. **Should packers drop their runs to save pasta that's at risk?** For now they keep to their usual
    order. So after a silo breaks, 1,000 kg of penne can be scrapped with four hours' notice while the
    only packer finishes the fusilli, though it could have made room. Saving it would cost changeovers.
 
@@ -22,10 +20,11 @@ SPEC.md is a brief, and the owner has settled what it leaves open.
 3. **Plain pasta that's pressed on a line with egg in it, against orders, is scrapped.** It's counted
    as pressed, and goes to scrap when it comes out.
 4. **The packed kilograms come from the silos' levels.** The supervisor reports levels and speeds, and
-   no bag counts. So a fall in a working silo's level is packed if a packer was on the silo, and
-   otherwise scrapped. A fall that's reported while the silo is broken is all scrapped, whether or not
-   a packer is or was on it, and the repair makes the silo's scrap final. Moisture lost is the recipe's
-   figure, and isn't measured.
+   no bag counts. In a working silo, a fall in the stored weight first gives back to the packed weight
+   whatever rises took from it and falls haven't yet returned. The rest is packed if a packer was on the
+   silo, and otherwise scrapped. A fall that's reported while the silo is broken is all scrapped, whether
+   or not a packer is or was on it. The repair makes the silo's scrap final, and leaves nothing owed.
+   Moisture lost is the recipe's figure, and isn't measured.
 5. **Grouping shapes doesn't cover the presses.** The supervisor says what each press is to make, and
    the library groups the work of the packers.
 6. **Every dryer can reach every silo, and every packer can pack every shape from any silo.**
@@ -56,6 +55,8 @@ SPEC.md is a brief, and the owner has settled what it leaves open.
 9. **A silo has at most one packer.**
 10. **A broken machine gets no work.** No plan runs a broken press, fills or packs from a broken silo,
     or gives a silo to a packer that's broken or whose speed is 0.
+11. **A false reading unpacks nothing.** Once a working silo's level is back where it was before a false
+    high reading, no less is packed than before.
 
 ## Other rules
 Readings

@@ -60,6 +60,9 @@ The supervisor has to do its part:
   packer takes some of it before then and leaves, the silo is found short with no packer on it. That's
   scrap, if the shortfall is over twice the error or the silo reads 0. And if a silo breaks while a lot
   is landing, the whole lot is booked wherever the rest of it goes. The accounts still add up.
+- **A real loss after a rise is counted as packed.** The readings can't tell it from a false reading
+  that's being corrected, so a fall first gives back what rises took from the packed weight. If the silo
+  breaks before a false high reading is corrected, the whole fall is scrap instead.
 - **A small loss isn't booked at once.** With no packer on a silo, the books can show up to twice the
   error more than it reads. If a packer comes next, the difference is counted as packed.
 - **Pasta that turns up in an emptied silo is packed as its last product,** even days later, unless the
@@ -85,9 +88,12 @@ true as the reports.
   and the books as they were.
 - **Each gram is in the right account.** Pasta dries for its line's drying time and loses its recipe's
   moisture. It's then stored, or scrapped if it has no silo. After that only a believed reading moves
-  it. A fall is packed if the silo works and the orders have had a packer on it since the last reading,
-  and is otherwise scrapped. A rise takes back no more than itself, and takes scrap that isn't final
-  before packed pasta.
+  it. In a working silo, a fall first gives back what rises took from the packed weight. The rest is
+  packed if the orders have had a packer on it since the last reading, and is otherwise scrapped. A rise
+  takes back no more than itself, and takes scrap that isn't final before packed pasta.
+- **A false reading unpacks nothing.** While a silo works, no call lowers the sum of what's packed from it
+  and what's owed to that. Through any readings and landings, once its expected level is back where it
+  was, plus what has come due, no less is packed than before.
 - **A dump is never packed.** From a silo's breakdown until its repair, no call adds to its packed
   weight, and all the stored pasta that a reading finds gone is scrapped.
 - **A repair makes scrap final.** Once a broken silo is repaired, its scrap never falls below what it was
@@ -134,5 +140,5 @@ true as the reports.
 ## Where things are
 silorouter.stet has the exports and their claims, and plant/ has the rest, with its tests beside it.
 There, accounts.stet, effects.stet, safety.stet and validity.stet state the rules for the claims, and
-are never run. shift.stet has the proof of a whole shift. tests/ has the simulated factory and the worked
+are never run. shift.stet has the proof of a whole shift, and plant/corrections.stet that of a series of readings. tests/ has the simulated factory and the worked
 examples, and test/hosts.sh builds and runs the C programs in hosts/c/.

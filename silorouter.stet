@@ -78,6 +78,13 @@ pub type Plant {
       was.is_working or @silos[at].books.packed <= was.books.packed
     }
   }
+  // **A false reading unpacks nothing.** While a silo works, what's packed or owed never falls.
+  claim every method {
+    every at, was in old @silos {
+      silo = @silos[at]
+      not silo.is_working or silo.books.packed + silo.owed >= was.books.packed + was.owed
+    }
+  }
   // **A repair makes scrap final.** A silo's scrap is never less than its final scrap.
   claim every method {
     every at, was in old @silos {

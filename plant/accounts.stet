@@ -21,6 +21,7 @@ pub spec fn has_stored_arrivals(silo: Silo, was: Silo, now: Time) -> Bool {
     and silo.books.moisture_lost == was.books.moisture_lost + due_of(was.incoming, moisture_by(now))
     and silo.books.packed == was.books.packed
     and silo.books.scrapped == was.books.scrapped
+    and silo.owed == if silo.is_working { was.owed } else { 0 }
 }
 
 // What it will hold by any later time is the same as before the lots that came due had landed.
@@ -75,13 +76,14 @@ pub spec fn has_booked_reading(
       and packed <= 0
       and scrapped <= 0
       and (packed == 0 or silo.books.scrapped == silo.final_scrap())
+      and silo.owed == if was.is_working { was.owed - packed } else { 0 }
   }
 
-  if had_packer and was.is_working {
-    packed == fall and scrapped == 0
-  } else {
-    packed == 0 and scrapped == fall
-  }
+  if not was.is_working { return packed == 0 and scrapped == fall }
+
+  // A fall first gives back what rises took from the packed weight.
+  rest = max(fall - was.owed, 0)
+  silo.owed == max(was.owed - fall, 0) and scrapped == if had_packer { 0 } else { rest }
 }
 
 // The lots that came due with no silo have lost their moisture and are scrap.

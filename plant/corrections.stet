@@ -1,7 +1,7 @@
 // What false readings can do to a silo's books, over any series of calls to a real Silo. It isn't
 // in the C library.
 
-import ./pasta { Grams, Lot, Time, max_total }
+import ./pasta { Grams, Time, max_total }
 import ./silo { Silo }
 
 pub data Reading { now: Time, level: Grams, was_packing: Bool, soon: Time }
@@ -18,9 +18,19 @@ pub fn after_readings(before: Silo, readings: [Reading], error: Grams) -> Silo {
 
   var silo = before
   for reading in readings {
+    invariant silo.is_working and silo.weight() == before.weight()
+    invariant silo.books.packed + silo.owed >= before.books.packed
+    invariant silo.final_scrap() == before.final_scrap()
+      and silo.final_packed() == before.final_packed()
+    invariant dry_weight(silo) == dry_weight(before)
+
     silo.land(reading.now)
     silo.read_level(reading.level, reading.was_packing, reading.soon, error)
   }
 
   silo
+}
+
+spec fn dry_weight(silo: Silo) -> Int {
+  silo.booked + silo.books.stored + silo.books.packed + silo.books.scrapped
 }

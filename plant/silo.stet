@@ -3,7 +3,7 @@
 
 import ./accounts { has_stored_arrivals }
 import ./books { Books, Measure, dry_by, dry_of, due_of, moisture_by, moisture_of, weight_of }
-import ./pasta { Grams, Lot, Pasta, Time, max_grams, max_total }
+import ./pasta { Grams, Lot, Pasta, Time, Total, max_grams, max_total }
 
 pub type Silo {
   pub readonly capacity: Grams,
@@ -23,6 +23,8 @@ pub type Silo {
   pub readonly is_working: Bool = true,
   // What became of the lots that have landed here.
   pub readonly books: Books = Books {},
+  // What rises have taken from the packed weight, and falls haven't yet given back.
+  pub readonly owed: Total = 0,
   // What no reading can take back: the books as they stood when this pasta first landed, and any
   // more that was scrapped before the last repair. It's none until this pasta has landed.
   final_books: Books? = none,
@@ -33,6 +35,11 @@ pub type Silo {
   claim if @final_books is some(final) {
     final.packed <= @books.packed and final.scrapped <= @books.scrapped
   }
+  // A rise takes back all that it can, and the scrap first.
+  claim if @books.stored < @level { @books.packed == @final_packed() }
+  claim if @books.stored < @level or @owed > 0 { @books.scrapped == @final_scrap() }
+  claim @owed <= @books.stored and (@is_working or @owed == 0)
+  claim if @final_books is none { @books.stored == 0 }
   claim every method { @capacity == old @capacity }
   // **No mixing.** It takes one kind of pasta, which changes only while it's empty. Only a reading
   // can show that it has emptied.
@@ -72,12 +79,16 @@ pub spec fn Silo.holds_nothing(self) -> Bool { @level == 0 and @last_reading == 
 // The scrap that no reading can take back.
 pub spec fn Silo.final_scrap(self) -> Int { @final_books?.scrapped else @books.scrapped }
 
+// The packed weight that no reading can take back.
+pub spec fn Silo.final_packed(self) -> Int { @final_books?.packed else @books.packed }
+
 // Whether all that has changed is what it expects, and what it's to be used for while it's empty.
 pub spec fn Silo.is_replanned(self, before: Silo) -> Bool {
   @capacity == before.capacity
     and @level == before.level
     and @last_reading == before.last_reading
     and @books == before.books
+    and @owed == before.owed
     and @is_working == before.is_working
     and @final_scrap() >= before.final_scrap()
     and (@has_egg or not before.has_egg)
@@ -95,6 +106,7 @@ pub spec fn Silo.has_only_landed(self, before: Silo) -> Bool {
     and @awaits_cleaning == before.awaits_cleaning
     and @is_working == before.is_working
     and @books.packed == before.books.packed
+    and @owed == before.owed
     and @books.scrapped == before.books.scrapped
     and @final_scrap() == before.final_scrap()
 }
@@ -273,9 +285,14 @@ pub fn Silo.read_level(edit self, level: Grams, was_packing: Bool, soon: Time, e
 
   @level = level
   if level < @books.stored {
+    // The rise that took packed pasta back may have been false, so a fall undoes that first.
     fall = @books.stored - level
+    repaid = min(fall, @owed)
+    packed = if was_packing and @is_working { fall } else { repaid }
+    @owed -= repaid
     @books.stored = level
-    if was_packing and @is_working { @books.packed += fall } else { @books.scrapped += fall }
+    @books.packed += packed
+    @books.scrapped += fall - packed
   } else if @final_books is some(final) {
     // Earlier readings were too low. Without this, a sensor's noise would add up in the books.
     rise = level - @books.stored
@@ -284,6 +301,7 @@ pub fn Silo.read_level(edit self, level: Grams, was_packing: Bool, soon: Time, e
     @books.scrapped -= unscrapped
     @books.packed -= unpacked
     @books.stored += unscrapped + unpacked
+    if @is_working { @owed += unpacked }
   }
 }
 
@@ -291,6 +309,9 @@ pub fn Silo.set_working(edit self, is_working: Bool) {
   is_repair = is_working and not @is_working
   if is_repair and edit @final_books is some(final) { final.scrapped = @books.scrapped }
   @is_working = is_working
+
+  // All that a broken silo loses is scrap, and nothing is owed after its repair.
+  if not is_working { @owed = 0 }
 }
 
 pub fn Silo.order_cleaning(edit self) { @awaits_cleaning = true }

@@ -43,6 +43,8 @@ pub data Bagger {
   product: Product? = none,
   has_egg: Bool = false,
   is_broken: Bool = false,
+  // When it was last cleaned or changed over.
+  run_began: Int = 0,
 }
 
 pub data Factory {
@@ -184,6 +186,7 @@ pub fn Factory.run(edit self, turns: Int) -> List<Orders> {
     orders = @plan()
     @check_arrivals(orders)
     @check_empty_silos(orders)
+    @check_rescues(orders)
 
     seconds = @turn_length()
     @now += seconds
@@ -239,6 +242,7 @@ fn Factory.run_packers(edit self, orders: Orders, seconds: Int) {
 
     // A changeover takes a turn.
     if replace(edit bagger.product, pack.product) != pack.product {
+      bagger.run_began = @now - seconds
       @changeovers += 1
       continue
     }
@@ -267,7 +271,9 @@ fn Factory.run_cleaners(edit self, orders: Orders) {
   }
 
   for packer, order in orders.packers {
-    if order is :clean { @start_cleaning(:packer(packer)) }
+    if order is not :clean { continue }
+    @start_cleaning(:packer(packer))
+    @baggers[packer].run_began = @now
   }
 
   for machine in @cleanings.keys() {
@@ -324,6 +330,39 @@ fn Factory.check_empty_silos(self, orders: Orders) {
   }
 
   expect unused_room == 0 or room_to_come >= orders.grams_at_risk
+}
+
+// Pasta at risk is never left without a packer that could have made room for it. The orders don't
+// say why a packer is being cleaned or began its run, so those get the benefit of the doubt.
+fn Factory.check_rescues(self, orders: Orders) {
+  if orders.grams_at_risk == 0 { return }
+
+  at_risk = @drying().filter(lot => lot.destination is :no_room and lot.grams > 0)
+  for lot in at_risk {
+    is_served = orders.packers.any(order => {
+      (order is :pack(it) and it.product == lot.product) or (order is :clean and not has_egg(lot.product))
+    })
+
+    if is_served or not @can_pack(lot.product) { continue }
+
+    for number, order in orders.packers {
+      bagger = @baggers[number]
+      if bagger.is_broken or bagger.speed == 0 or order is :clean { continue }
+      :pack(pack) = order else panic("a packer is idle while pasta is at risk")
+
+      // A product that's in no silo may be having this one packed out for it.
+      has_worthier_work = at_risk.any(other => {
+        other.due <= lot.due and (other.product == pack.product or not @can_pack(other.product))
+      })
+
+      is_new_run = @now - bagger.run_began < max(@setup.shortest_run, turn)
+      expect has_worthier_work or is_new_run
+    }
+  }
+}
+
+fn Factory.can_pack(self, product: Product) -> Bool {
+  @bins.any(bin => bin.product == product and bin.grams > 0 and not bin.is_broken)
 }
 
 fn Factory.run_dryers(edit self, arrivals: [Arrival]) {

@@ -5,9 +5,11 @@
    1,030 and 1,000 kg, with an error of 20 kg. The last reading is too close to the one before to be
    believed, so 30 kg stays stored and isn't packed again until the level next falls. None of it becomes
    scrap. Believing that reading would break the rule that such a dip moves nothing, so for now it isn't.
-2. **Should packers drop their runs to save pasta that's at risk?** For now they keep to their usual
-   order. So after a silo breaks, 1,000 kg of penne can be scrapped with four hours' notice while the
-   only packer finishes the fusilli, though it could have made room. Saving it would cost changeovers.
+2. **May pasta at risk take the last packer from other pasta at risk?** The last packer that's making room
+   "isn't moved to other work", but the pasta that's due first "gets one first". For now, making room
+   for pasta that's due sooner doesn't count as other work, so the packer goes, unless its run began for
+   pasta at risk and the shortest run isn't up. Keeping it could scrap pasta that's due in an hour for
+   the sake of some that can wait four.
 
 ## Decisions
 SPEC.md is a brief, and the owner has settled what it leaves open.
@@ -96,6 +98,20 @@ Presses
 - Presses that make the same product share its room in proportion to their rates.
 - A broken line's dryer still delivers. A line is cleaned only when it's empty, and may be told to
   clean while it's broken.
+
+Pasta at risk
+- When a product has pasta with no room, the next plan puts a packer on a silo that makes room for it,
+  unless one is there already. That's a working silo that holds the product, or else the one that's being
+  packed out, which goes to pasta at risk first. A silo that's over its capacity is chosen last.
+- An idle packer goes if there is one, even if it's waiting for more of its own product. One that can go
+  straight on to another silo of its product isn't idle. Otherwise the packer with the cheapest changeover
+  drops its run, however new. Either is cleaned first if rule 2 says so.
+- If packers are too few, the product whose pasta at risk is due first gets one first. The last packer
+  that's making room for a product leaves it only for pasta at risk that's due sooner, and only if no
+  other packer can go.
+- A run that began with a changeover for pasta at risk isn't dropped for other pasta at risk until the
+  shortest run is up. A wait for a cleaning doesn't count toward that.
+- These rules go ahead of the packers' others.
 
 Packers
 - A packer counts as being on a silo from the plan that tells it to pack there, until a plan doesn't.

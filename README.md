@@ -65,6 +65,9 @@ The supervisor has to do its part:
   breaks before a false high reading is corrected, the whole fall is scrap instead.
 - **A small loss isn't booked at once.** With no packer on a silo, the books can show up to twice the
   error more than it reads. If a packer comes next, the difference is counted as packed.
+- **Pasta at risk can still be lost.** It gets a packer as soon as the rules allow, but the library doesn't
+  work out whether that's in time. A run that began for other pasta at risk keeps its packer for the
+  shortest run, and no packer can make room in a silo where nothing has landed yet.
 - **Pasta that turns up in an emptied silo is packed as its last product,** even days later, unless the
   silo has since been cleaned or given to another. That's right if the 0 was false, but it could pack
   egg pasta that a conveyor put there by mistake.
@@ -125,7 +128,7 @@ true as the reports.
   healthy plant runs at full speed, that each product gets its turn when room is short, and that every
   silo is packed out in the end.
 - Saving pasta after a lapse. The proofs would allow it all to be scrapped. It's tested that the empty
-  silos go to it first, and are cleaned for it.
+  silos go to it first and are cleaned for it, and that it gets a packer by the rules in NOTES.md.
 - That the library's picture matches a plant. A simulated factory follows the orders through random
   jams, job changes, breakdowns and dumps, with uneven plans, slow cleanings and noisy sensors, and
   checks the rules on each turn. Lots land early there only in shifts where no silo breaks.

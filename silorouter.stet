@@ -24,7 +24,8 @@ import ./plant/pasta {
 }
 import ./plant/reports { Machine, Refusal, Report }
 import ./plant/routing {
-  all_due, all_keep_promises, are_replanned, load_of, none_tainted, room_in, route, weight_in,
+  all_due, all_keep_promises, are_replanned, first_due_of_each, load_of, none_tainted, room_in,
+  route, weight_in,
 }
 import ./plant/runs { Situation }
 import ./plant/safety {
@@ -315,6 +316,7 @@ export fn Plant.plan(edit self, now: Int) -> Orders fails Refusal {
     shortest_run: @setup.shortest_run,
     is_short: allocation.is_short or grams_at_risk > 0,
     clearing: @clearing,
+    at_risk: first_due_of_each(@unrouted),
   }
 
   @packing.assign(@silos, situation)

@@ -10,6 +10,8 @@ pub type Packer {
   // What it's set up for, and since when.
   pub readonly pasta: Pasta? = none,
   pub readonly run_began: Time = 0,
+  // The pasta at risk that it changed over for, if that's how its run began.
+  pub readonly rescuing: Pasta? = none,
   pub readonly silo: Size? = none,
   // Egg pasta has been sent here since the last cleaning.
   pub readonly has_egg: Bool = false,
@@ -35,8 +37,8 @@ pub fn Packer.source(self) -> Size? {
   if @would_taint(try @pasta) { none } else { @silo }
 }
 
-pub fn Packer.assign(edit self, silo: Size, pasta: Pasta, now: Time) {
-  if @pasta != pasta { @run_began = now }
+pub fn Packer.assign(edit self, silo: Size, pasta: Pasta, now: Time, rescuing: Pasta? = none) {
+  if @pasta != pasta { (@run_began, @rescuing) = (now, rescuing) }
   (@pasta, @silo) = (pasta, silo)
   if pasta.has_egg { @has_egg = true }
 }

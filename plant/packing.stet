@@ -2,7 +2,8 @@
 
 import ./packer { Packer }
 import ./pasta { Grams, Pasta, Time }
-import ./runs { Situation, Tie, is_being_packed, tie_of }
+import ./risks { Risk, needed_for, risks_of }
+import ./runs { Situation, Tie, is_being_packed, is_held_from, tie_of }
 import ./setup { max_machines }
 import ./silo { Silo }
 
@@ -82,6 +83,7 @@ pub fn Packing.note_reading(edit self, silo: Size) -> Bool {
 
 pub fn Packing.assign(edit self, silos: [Silo], situation: Situation) {
   proved require silos.size == @silo_count() and silos.size <= max_machines
+  proved require if situation.clearing is some(at) { at < silos.size }
   claim are_reassigned(@packers, old @packers)
   claim every at in 0..silos.size {
     @has_packer(at) == @packers.any(packer => packer.source() == at)
@@ -95,10 +97,17 @@ pub fn Packing.assign(edit self, silos: [Silo], situation: Situation) {
     packer.silo is none or (packer.is_working and packer.speed > 0)
   }
 
+  were_busy = @packers.map(packer => packer.silo is not none)
   for edit packer in @packers {
-    if packer.silo is some(at) and not (packer.can_run() and packable(silos[at]) == packer.pasta) {
+    if packer.silo is some(at) and not (packer.can_run() and silos[at].packable() == packer.pasta) {
       packer.release()
     }
+  }
+
+  risks = risks_of(silos, situation)
+  if not risks.is_empty() {
+    @continue_runs(were_busy, silos, situation.now)
+    @rescue(risks, silos, situation)
   }
 
   ties = @packers.map(packer => {
@@ -111,19 +120,93 @@ pub fn Packing.assign(edit self, silos: [Silo], situation: Situation) {
   moves.sort_by(move => @drawbacks(move, ties[move.packer], situation))
   for move in moves {
     if has_moved[move.packer] or @is_taken(move.silo) { continue }
-    if @is_worthwhile(move, ties[move.packer], situation) {
+    if @is_worthwhile(move, ties[move.packer], risks, situation) {
       @packers[move.packer].assign(move.silo, move.pasta, situation.now)
       has_moved[move.packer] = true
     }
   }
 
   for at, silo in silos {
-    if @is_taken(at) or packable(silo) is none { @outlets[at].waiting_since = situation.now }
+    if @is_taken(at) or silo.packable() is none { @outlets[at].waiting_since = situation.now }
 
     edit outlet = @outlets[at]
     outlet.has_packer = @packers.any(packer => packer.source() == at)
     if outlet.has_packer { outlet.was_drawn = true }
   }
+}
+
+// A packer whose silo has just run out isn't idle if there's another of its product to go on to.
+fn Packing.continue_runs(edit self, were_busy: [Bool], silos: [Silo], now: Time) {
+  proved require were_busy.size == @packers.size and silos.size == @silo_count()
+  proved require are_fit(@packers, silos)
+  claim are_fit(@packers, silos)
+    and are_reassigned(@packers, old @packers)
+    and @outlets == old @outlets
+
+  var moves = @possible_moves(silos)
+  moves.retain(move => were_busy[move.packer] and @packers[move.packer].pasta == move.pasta)
+  moves.sort_by(move => @outlets[move.silo].waiting_since)
+  for move in moves {
+    if @packers[move.packer].silo is none and not @is_taken(move.silo) {
+      @packers[move.packer].assign(move.silo, move.pasta, now)
+    }
+  }
+}
+
+// Gives a packer to each product at risk that has none, in the order that they're due.
+fn Packing.rescue(edit self, risks: [Risk], silos: [Silo], situation: Situation) {
+  proved require silos.size == @silo_count() and are_fit(@packers, silos)
+  proved require every risk in risks {
+    every at in risk.silos { at < silos.size }
+  }
+
+  claim are_fit(@packers, silos)
+    and are_reassigned(@packers, old @packers)
+    and @outlets == old @outlets
+
+  for risk in risks {
+    if risk.packer_count(@packers) > 0 { continue }
+
+    // A silo that's over its capacity has no room to give until the excess has been packed.
+    at = risk.silos.min_by(at => {
+      (silos[at].level + silos[at].booked - silos[at].capacity, @outlets[at].waiting_since)
+    }) else continue
+
+    pasta = silos[at].packable() else continue
+    number = rescuer(@packers, pasta, risk, risks, situation) else continue
+    @packers[number].assign(at, pasta, situation.now, rescuing: risk.pasta)
+  }
+}
+
+// The packer to set to this pasta for one of the risks. An idle one is best, then one that no pasta
+// at risk needs, and last the one whose pasta has the longest to wait.
+fn rescuer(
+  packers: [Packer],
+  pasta: Pasta,
+  risk: Risk,
+  risks: [Risk],
+  situation: Situation,
+) -> Size? {
+  claim if result is some(number) { number < packers.size and packers[number].can_run() }
+
+  var candidates = List<(Size, Int)>()
+  for number, packer in packers {
+    if not packer.can_run() { continue }
+
+    drops_run = packer.silo is not none and packer.pasta != pasta
+    if drops_run and is_held_from(packer, risk.pasta, situation) { continue }
+
+    needed = if drops_run { needed_for(packer, packers, risks) } else { none }
+    deadline: Int = needed else Int.max_value()
+    if deadline > risk.due { candidates.push((number, deadline)) }
+  }
+
+  best = try candidates.min_by(((number, deadline)) => {
+    packer = packers[number]
+    (packer.silo is not none, -deadline, Int(changeover(packer, pasta)), -packer.speed)
+  })
+
+  best.0
 }
 
 // Whether all that has changed is which silos and pasta the packers have been given.
@@ -133,6 +216,13 @@ pub spec fn are_reassigned(packers: [Packer], before: [Packer]) -> Bool {
     packer.speed == was.speed
       and packer.is_working == was.is_working
       and (packer.has_egg or not was.has_egg)
+  }
+}
+
+spec fn are_fit(packers: [Packer], silos: [Silo]) -> Bool {
+  every packer in packers {
+    is_well_placed(packer, silos)
+      and (packer.silo is none or (packer.is_working and packer.speed > 0))
   }
 }
 
@@ -146,16 +236,11 @@ spec fn is_well_placed(packer: Packer, silos: [Silo]) -> Bool {
     and not silo.awaits_cleaning
 }
 
-// What a packer could take from a silo now.
-fn packable(silo: Silo) -> Pasta? {
-  if silo.is_usable() and not silo.is_empty() { silo.pasta } else { none }
-}
-
 fn Packing.is_taken(self, silo: Size) -> Bool { @packers.any(packer => packer.silo == silo) }
 
 fn Packing.possible_moves(self, silos: [Silo]) -> List<Move> {
   claim every move in result {
-    move.silo < silos.size and packable(silos[move.silo]) == move.pasta
+    move.silo < silos.size and silos[move.silo].packable() == move.pasta
   }
 
   claim every move in result {
@@ -164,7 +249,7 @@ fn Packing.possible_moves(self, silos: [Silo]) -> List<Move> {
 
   var moves = List<Move>()
   for at, silo in silos {
-    pasta = packable(silo) else continue
+    pasta = silo.packable() else continue
     if @is_taken(at) { continue }
 
     for number, packer in @packers {
@@ -175,7 +260,7 @@ fn Packing.possible_moves(self, silos: [Silo]) -> List<Move> {
   moves
 }
 
-fn Packing.is_worthwhile(self, move: Move, tie: Tie, situation: Situation) -> Bool {
+fn Packing.is_worthwhile(self, move: Move, tie: Tie, risks: [Risk], situation: Situation) -> Bool {
   proved require move.packer < @packers.size and move.silo < @outlets.size
 
   packer = @packers[move.packer]
@@ -185,7 +270,8 @@ fn Packing.is_worthwhile(self, move: Move, tie: Tie, situation: Situation) -> Bo
 
   match tie {
     :bound => false
-    :loose => not is_being_packed(@packers, move.pasta)
+    :loose =>
+      not is_being_packed(@packers, move.pasta) and needed_for(packer, @packers, risks) is none
     :free => {
       // A product has two silos for a while whenever one fills up. That alone isn't a backlog.
       is_backlog = situation.now - @outlets[move.silo].waiting_since >= situation.shortest_run

@@ -110,7 +110,8 @@ fn recall_later_lots(edit silos: [Silo], edit unrouted: List<Lot>) {
   }
 }
 
-fn first_due_of_each(lots: [Lot]) -> Map<Pasta, Time> {
+// When the first of each pasta is due, of the lots that are fit for a silo and need any room.
+pub fn first_due_of_each(lots: [Lot]) -> Map<Pasta, Time> {
   claim every pasta: Pasta { result.has(pasta) == (load_of(lots, pasta) > 0) }
 
   var first_due = Map<Pasta, Time>()

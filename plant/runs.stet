@@ -15,7 +15,12 @@ pub data Situation {
   is_short: Bool = false,
   // A silo that's to be emptied before the others.
   clearing: Size? = none,
+  // When each product's first pasta with no room is due.
+  at_risk: Map<Pasta, Time> = Map(),
 }
+
+// Lots can come a period apart, so a shorter look could take a steady run for one that's ending.
+fn Situation.run(self) -> Seconds { max(@shortest_run, @period) }
 
 pub type Tie =
   // It has nothing to stay for.
@@ -33,11 +38,8 @@ pub fn tie_of(packer: Packer, packers: [Packer], silos: [Silo], situation: Situa
   proved require silos.size <= max_machines
 
   pasta = packer.pasta else return :free
-
-  // Lots can come a period apart, so a shorter look could take a steady run for one that's ending.
-  run = max(situation.shortest_run, situation.period)
-  is_more_due = is_due_by(silos, pasta, situation.now + run)
-  has_had_turn = situation.now - packer.run_began >= run
+  is_more_due = is_due_by(silos, pasta, situation.now + situation.run())
+  has_had_turn = situation.now - packer.run_began >= situation.run()
 
   if packer.silo is none {
     if not is_more_due or is_being_packed(packers, pasta) { return :free }
@@ -50,6 +52,15 @@ pub fn tie_of(packer: Packer, packers: [Packer], silos: [Silo], situation: Situa
   stock = silos.sum(silo => if silo.pasta == pasta and silo.is_usable() { silo.level } else { 0 })
   has_caught_up = stock <= packer.speed * situation.period / hour
   if has_caught_up or situation.is_short { :loose } else { :bound }
+}
+
+// Whether its run began for other pasta at risk, and is too new to drop for this. Otherwise two
+// products could take the packer from each other at every plan.
+pub fn is_held_from(packer: Packer, at_risk: Pasta, situation: Situation) -> Bool {
+  if packer.rescuing is none or packer.rescuing == at_risk { return false }
+
+  is_being_cleaned = packer.source() is none
+  is_being_cleaned or situation.now - packer.run_began < situation.run()
 }
 
 // A press with next to no room can go on making lots that dry to nothing, which don't count.

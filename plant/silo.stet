@@ -135,6 +135,11 @@ pub fn Silo.is_empty(self) -> Bool { @level == 0 and @last_reading == 0 }
 // Whether it's empty, with nothing on its way.
 pub fn Silo.is_vacant(self) -> Bool { @is_empty() and @incoming.is_empty() }
 
+// What a packer could take from it now.
+pub fn Silo.packable(self) -> Pasta? {
+  if @is_usable() and not @is_empty() { @pasta } else { none }
+}
+
 // Whether it could be given over to this pasta now.
 pub fn Silo.can_switch_to(self, pasta: Pasta) -> Bool {
   // The planner's claims rest on this function, so it has its own.

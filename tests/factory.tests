@@ -340,7 +340,8 @@ fn Factory.check_rescues(self, orders: Orders) {
   at_risk = @drying().filter(lot => lot.destination is :no_room and lot.grams > 0)
   for lot in at_risk {
     is_served = orders.packers.any(order => {
-      (order is :pack(it) and it.product == lot.product) or (order is :clean and not has_egg(lot.product))
+      (order is :pack(it) and it.product == lot.product)
+        or (order is :clean and not has_egg(lot.product))
     })
 
     if is_served or not @can_pack(lot.product) { continue }

@@ -147,10 +147,42 @@ static void test_the_largest_dump(void) {
   silorouter_drop_Plant(&plant);
 }
 
+// Each silo is full of its own shape, and half of them have a packer. Then every shape has pasta at
+// risk, and that of the shapes with no packer is due first.
+static void test_the_largest_rescue(void) {
+  enum { HALF = MOST_MACHINES / 2 };
+  silorouter_Plant plant = make(MOST_MACHINES, 800, 60, 3600).ok;
+  for (int i = 0; i < MOST_MACHINES; i++) {
+    CHECK(send(&plant, 0, pressed(i, i, 1000)) == ACCEPTED);
+    silorouter_Speed speed = {.packer = i, .rate = i < HALF ? 800 : 0};
+    CHECK(send(&plant, 0, (silorouter_Report){.kind = silorouter_Report_speed, .speed = speed}) == ACCEPTED);
+  }
+
+  silorouter_Orders routed = plan(&plant, 0), landed = plan(&plant, 3600);
+  for (int i = 0; i < HALF; i++) CHECK(landed.packers.data[i].pack.product.shape < HALF);
+  for (int i = 0; i < MOST_MACHINES; i++) {
+    int shape = MOST_MACHINES - 1 - i;
+    CHECK(send(&plant, 3600 + i, pressed(i, shape, 1000)) == ACCEPTED);
+  }
+
+  silorouter_Orders rescued = plan(&plant, 3600 + MOST_MACHINES);
+  CHECK(rescued.grams_at_risk == 800 * MOST_MACHINES);
+  for (int i = 0; i < HALF; i++) {
+    silorouter_PackerOrder order = rescued.packers.data[i];
+    CHECK(order.kind == silorouter_PackerOrder_pack && order.pack.product.shape >= HALF);
+  }
+
+  silorouter_drop_Orders(&routed);
+  silorouter_drop_Orders(&landed);
+  silorouter_drop_Orders(&rescued);
+  silorouter_drop_Plant(&plant);
+}
+
 int main(void) {
   test_bad_numbers_are_refused();
   test_a_dryer_lists_its_pasta();
   test_the_largest_dump();
+  test_the_largest_rescue();
 
   // The most machines, with the largest numbers and then with the most products.
   test_a_jammed_plant(MOST_MACHINES, 1, MOST_SECONDS - 1, MOST_SECONDS, MOST_GRAMS, 4);

@@ -1,0 +1,42 @@
+// Works out where a packer would make room for the pasta that's drying with none.
+
+import ./packer { Packer }
+import ./pasta { Pasta, Time }
+import ./runs { Situation }
+import ./silo { Silo }
+
+// One product's pasta at risk: when the first of it is due, and the silos that it needs packed.
+pub data Risk { pasta: Pasta, due: Time, silos: List<Size> }
+
+// The earliest comes first. A product that's in no silo needs the one that's being cleared, since
+// pasta at risk has the first claim on an empty silo.
+pub fn risks_of(silos: [Silo], situation: Situation) -> List<Risk> {
+  proved require if situation.clearing is some(at) { at < silos.size }
+  claim every risk in result {
+    every at in risk.silos { at < silos.size }
+  }
+
+  var risks = List<Risk>()
+  for pasta, due in situation.at_risk {
+    var holders = List<Size>()
+    for at, silo in silos {
+      if silo.packable() == pasta { holders.push(at) }
+    }
+
+    if holders.is_empty() and situation.clearing is some(at) { holders.push(at) }
+    risks.push(Risk { pasta, due, silos: holders })
+  }
+
+  risks.sort_by_int(risk => risk.due)
+  risks
+}
+
+pub fn Risk.packer_count(self, packers: [Packer]) -> Int {
+  packers.count(packer => packer.silo is some(at) and @silos.has(at))
+}
+
+// When the first pasta is due that only this one of the packers is making room for.
+pub fn needed_for(packer: Packer, packers: [Packer], risks: [Risk]) -> Time? {
+  at = try packer.silo
+  risks.first_where(risk => risk.silos.has(at) and risk.packer_count(packers) == 1)?.due
+}

@@ -96,3 +96,122 @@ test "a silo that's over its capacity is the last choice for making room" {
   packing.assign(silos, at(60, [(penne, 5000)]))
   expect packing.silos() == [2]
 }
+
+const products = [penne, fusilli, spelt_penne, egg_penne]
+
+type OneOfThree = Int where 0 <= it < 3
+type OneOfFour = Int where 0 <= it < 4
+type Due = Int where 1 <= it <= 3
+
+// What can change between two plans, with three packers, four silos and four products.
+type Change =
+  | filled(OneOfFour, OneOfFour)
+  | emptied(OneOfFour)
+  | at_risk(OneOfFour, Due?)
+  | clearing(OneOfFour?)
+  | speed(OneOfThree, Bool)
+  | cleaned(OneOfThree)
+  | waited
+
+// Whether a packer is on a silo that makes room for this pasta.
+fn helps(packer: Packer, pasta: Pasta, silos: [Silo], situation: Situation) -> Bool {
+  at = packer.silo else return false
+  if silos[at].level == 0 or packer.speed == 0 { return false }
+
+  is_in_a_silo = silos.any(silo => silo.pasta == pasta and silo.level > 0)
+  if is_in_a_silo {
+    packer.pasta == pasta and silos[at].pasta == pasta
+  } else {
+    situation.clearing == at
+  }
+}
+
+// When the first pasta is due that this packer alone makes room for.
+fn first_served(packer: Packer, packers: [Packer], silos: [Silo], situation: Situation) -> Time? {
+  situation.at_risk
+    .filter_map((pasta, due) => {
+      is_alone = packers.count(other => helps(other, pasta, silos, situation)) == 1
+      if is_alone and helps(packer, pasta, silos, situation) { due } else { none }
+    })
+    .min()
+}
+
+test "the packers follow the rules on pasta at risk, whatever changes between plans" (
+  changes: List<Change>,
+) {
+  var silos = full_silos(products), packing = busy_packers(3, silos)
+  var situation = at(0, [(egg_penne, 100_002)])
+  for packer in 0..each(0..3) { packing.set_speed(packer, 0) }
+
+  // The pasta at risk that each packer's run began for, and when it was set up or cleaned.
+  var rescues: [(Pasta, Time)?; 3] = [none; 3]
+  for change in changes {
+    match change {
+      :filled(silo, product) => if silos[silo].level == 0 {
+        // More is always about to come, so that a packer may give way.
+        silos[silo] = silo_holding(products[product], 500)
+        silos[silo].book(lot_of(products[product], 500))
+      }
+      :emptied(silo) => silos[silo] = Silo.new(1000)
+      :at_risk(product, some(due)) => situation.at_risk[products[product]] = 100_000 + due
+      :at_risk(product, none) => _ = situation.at_risk.swap_remove(products[product])
+      :clearing(silo) => situation.clearing = silo
+      :speed(packer, is_running) => packing.set_speed(packer, if is_running { 600 } else { 0 })
+      :cleaned(number) => if packing.packers[number].silo is not none
+          and packing.packers[number].source() is none {
+        packing.clean(number, situation.now)
+        if edit rescues[number] is some(rescue) { rescue.1 = situation.now }
+      }
+      :waited => situation.now += 400
+    }
+
+    situation.now += 100
+    before = copy packing.packers
+    packing.assign(silos, situation)
+    packers = packing.packers
+    for number, packer in packers {
+      was = before[number]
+      if packer.pasta == was.pasta { continue }
+
+      // A new run for pasta at risk is dropped only for the same pasta, or when it has run out.
+      has_work = was.silo is some(at) and silos[at].level > 0
+      if has_work and rescues[number] is some((pasta, began)) and situation.now - began < 1000 {
+        expect packer.rescuing == pasta
+      }
+
+      // No packer drops its run for pasta at risk while another stands idle.
+      if has_work and packer.rescuing is not none {
+        expect packers.all(other => other.silo is not none or other.speed == 0)
+      }
+
+      rescues[number] = packer.rescuing.map(pasta => (pasta, situation.now))
+    }
+
+    for pasta, due in situation.at_risk {
+      if packers.any(packer => helps(packer, pasta, silos, situation)) { continue }
+
+      is_clearing = situation.clearing is some(at) and silos[at].level > 0
+      if not is_clearing and not silos.any(silo => silo.pasta == pasta and silo.level > 0) {
+        continue
+      }
+
+      // It has no packer only if each is held, or is the last for pasta that's due no later. It
+      // loses its last one only to pasta that's due sooner.
+      had_packer = before.filter(packer => helps(packer, pasta, silos, situation)).size > 0
+      var is_outranked = false
+      for number, packer in packers {
+        if packer.speed == 0 { continue }
+        expect packer.silo is not none
+
+        is_held = rescues[number] is some((other, began))
+          and other != pasta
+          and (situation.now - began < 1000 or packer.source() is none)
+        first: Int = first_served(packer, packers, silos, situation) else Int.max_value()
+        expect is_held or first <= due
+        if first < due { is_outranked = true }
+      }
+
+      expect is_outranked or not had_packer
+    }
+  }
+}

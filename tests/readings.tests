@@ -146,3 +146,21 @@ test "a broken silo's fall is all scrap, and after its repair nothing is owed" {
   bench.read_each_minute([2400])
   expect bench.books() == (2400, 0, 600)
 }
+
+// README.md gives this as a limit.
+test "pasta that's packed before it's due can be booked as scrap" {
+  var bench = Bench(error: 0)
+  bench.press(penne, 1000)
+  bench.wait_until(clock(0, 59))
+  bench.read(10)
+  expect bench.plan().packers == [:pack(Pack { silo: 0, product: penne })]
+
+  // The packer takes 5 kg and jams, and the rest of the lot lands on time.
+  bench.now = clock(0, 59, 30)
+  bench.jam()
+  _ = bench.plan()
+  bench.read(5)
+  bench.wait_until(clock(1, 0))
+  bench.read(995)
+  expect bench.books() == (995, 0, 5)
+}

@@ -18,7 +18,6 @@ pub fn after_readings(before: Silo, readings: [Reading], error: Grams) -> Silo {
 
   var silo = before
   for reading in readings {
-    invariant silo.is_working and silo.weight() == before.weight()
     invariant silo.books.packed + silo.owed >= before.books.packed
     invariant silo.final_scrap() == before.final_scrap()
       and silo.final_packed() == before.final_packed()

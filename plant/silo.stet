@@ -258,13 +258,17 @@ pub fn Silo.land(edit self, now: Time) {
 
 // Whether a reading shows a real change, and not just the sensor's error or pasta that's early.
 fn Silo.believes(self, level: Grams, was_packing: Bool, soon: Time, error: Grams) -> Bool {
-  early = dry_of(@incoming.filter(lot => lot.due <= soon))
-  prove early == due_of(@incoming, dry_by(soon))
-  if level == 0 or not @is_working or (@is_empty() and early == 0) { return true }
+  if level == 0 or not @is_working { return true }
 
   // The reading that was last believed may have been as far out the other way.
-  if level >= @level { return level - @level > 2 * error + early }
-  was_packing or @level - level > 2 * error
+  if level < @level { return was_packing or @level - level > 2 * error }
+  excess = level - @level - 2 * error
+
+  // Most readings are settled without a look through the lots, of which there may be thousands.
+  if excess <= 0 and not @is_empty() { return false }
+  early = dry_of(@incoming.filter(lot => lot.due <= soon))
+  prove early == due_of(@incoming, dry_by(soon))
+  excess > early or (@is_empty() and early == 0)
 }
 
 // Records a reading that may be off by `error`. `was_packing` says whether a packer has been on the

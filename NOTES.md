@@ -69,8 +69,8 @@ Readings
   has been on the silo since its last reading, believed or not.
 - Every other reading is believed in full. So is any reading of 0, of a broken silo, or of an empty silo
   with nothing due within a period.
-- A silo that has read above 0 can be given a packer before anything has come due there, and can't be
-  reported cleaned.
+- A silo whose last reading was above 0 can be given a packer before anything has come due there, and
+  can't be reported cleaned.
 
 Silos
 - Pasta has no silo until the plan after it's reported, so until then `dryer_contents` says `no_room`.

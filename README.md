@@ -45,8 +45,8 @@ The supervisor has to do its part:
   the reports can't tell how much that was. To have those last kilograms counted as packed, report the
   level first, and then the breakdown.
 - Give the most that a reading can be off by as `sensor_error`, and report the readings as they are.
-  The library doesn't believe one that the error, or pasta that lands up to a period early, could
-  explain. NOTES.md has the exact rule.
+  The library doesn't believe a rise that the error, or pasta that lands up to a period early, could
+  explain, nor a small dip in a silo with no packer. NOTES.md has the exact rule.
 - Keep the period short, and give each silo a capacity that leaves headroom (see below).
 - Use a plant from one thread at a time.
 
@@ -95,8 +95,9 @@ true as the reports.
   packed if the orders have had a packer on it since the last reading, and is otherwise scrapped. A rise
   takes back no more than itself, and takes scrap that isn't final before packed pasta.
 - **A false reading unpacks nothing.** While a silo works, no call lowers the sum of what's packed from it
-  and what's owed to that. Through any readings and landings, once its expected level is back where it
-  was, plus what has come due, no less is packed than before.
+  and what rises have taken from that. And after any series of its readings and landings that brings its
+  expected level back where it was, plus what has come due, no less is packed than before. Series that
+  have other calls in between are only tested for that, against a plain model.
 - **A dump is never packed.** From a silo's breakdown until its repair, no call adds to its packed
   weight, and all the stored pasta that a reading finds gone is scrapped.
 - **A repair makes scrap final.** Once a broken silo is repaired, its scrap never falls below what it was
@@ -143,5 +144,6 @@ true as the reports.
 ## Where things are
 silorouter.stet has the exports and their claims, and plant/ has the rest, with its tests beside it.
 There, accounts.stet, effects.stet, safety.stet and validity.stet state the rules for the claims, and
-are never run. shift.stet has the proof of a whole shift, and plant/corrections.stet that of a series of readings. tests/ has the simulated factory and the worked
-examples, and test/hosts.sh builds and runs the C programs in hosts/c/.
+are never run. shift.stet has the proof of a whole shift, and plant/corrections.stet that of a series of
+readings. tests/ has the simulated factory and the worked examples, and test/hosts.sh builds and runs the
+C programs in hosts/c/.

@@ -1,4 +1,4 @@
-// What false readings can do to a silo's books, over any series of calls to a real Silo. It isn't
+// What false readings can do to a silo's books, over any series of them in a real Silo. It isn't
 // in the C library.
 
 import ./pasta { Grams, Time, max_total }

@@ -1,15 +1,11 @@
 # Notes
 
 ## Open questions
-1. **Is it enough that rule 11 is about the expected level?** A silo with no packer may read 1,000, 3,000,
-   1,030 and 1,000 kg, with an error of 20 kg. The last reading is too close to the one before to be
-   believed, so 30 kg stays stored and isn't packed again until the level next falls. None of it becomes
-   scrap. Believing that reading would break the rule that such a dip moves nothing, so for now it isn't.
-2. **May pasta at risk take the last packer from other pasta at risk?** The last packer that's making room
-   "isn't moved to other work", but the pasta that's due first "gets one first". For now, making room
-   for pasta that's due sooner doesn't count as other work, so the packer goes, unless its run began for
-   pasta at risk and the shortest run isn't up. Keeping it could scrap pasta that's due in an hour for
-   the sake of some that can wait four.
+1. **Does rule 5 have to hold when a restore lowers the sensors' error or shortens the period?** The ticket
+   excepts only a lower capacity. But a silo's expected level may come from a reading that was 20 kg low,
+   and once the error is 5 kg, an honest reading that's 20 kg above it is believed and takes room. Pasta
+   that landed early under a longer period can do the same. For now the new figures apply at once, and
+   rule 5 takes it that the readings and landings before the restore kept to them too.
 
 ## Decisions
 SPEC.md is a brief, and the owner has settled what it leaves open.
@@ -30,14 +26,19 @@ SPEC.md is a brief, and the owner has settled what it leaves open.
 5. **Grouping shapes doesn't cover the presses.** The supervisor says what each press is to make, and
    the library groups the work of the packers.
 6. **Every dryer can reach every silo, and every packer can pack every shape from any silo.**
-7. **The library saves nothing when the supervisor restarts.** A new plant is taken to be empty and
-   clean. The same calls always give the same answers, so a supervisor that logs its calls can replay
-   them.
+7. **The supervisor stores a save, and restores the plant from it after a restart.** The library touches
+   no file, and knows nothing of what happened after the save unless it's told. A new plant is taken to
+   be empty and clean.
 8. **Pasta that turns up in an emptied silo is packed as its last product,** unless the silo has since
    been cleaned or given to another. Throwing it out would make each false 0 cost a silo of good pasta.
 9. **A packer keeps its silo at any speed above 0,** even while a faster one stands idle.
 10. **A report with an invalid `kind` aborts the supervisor,** unless the call is inside
     `silorouter_TRY`. That's the one exception to rule 6.
+11. **Rule 11 is about the expected level.** A silo with no packer may read 1,000, 3,000, 1,030 and
+    1,000 kg, with an error of 20 kg. The last reading is too close to the one before to be believed, so
+    30 kg stays stored and isn't packed again until the level next falls. None of it becomes scrap.
+12. **Pasta at risk may take the last packer from other pasta at risk that's due later,** unless that
+    run began for pasta at risk and the shortest run isn't up.
 
 ## Rules that must always hold
 1. **No mixing.** A silo never holds two shapes or recipes at once. One whose last reading was above 0
@@ -50,6 +51,7 @@ SPEC.md is a brief, and the owner has settled what it leaves open.
 5. **A jam costs no pasta.** If the presses do as they're told, no packer's jam or breakdown, however
    long, sends pasta to scrap. That takes silos that don't break, readings that are within the
    sensors' error and 0 exactly when a silo is empty, and pasta that lands at most a period early.
+   A restore that lowers a silo's capacity is an exception.
 6. **A bad report does no harm.** It's refused with a reason, and changes nothing.
 7. **A dump is never packed.** No reading of a broken silo adds to the packed weight.
 8. **A repair makes scrap final.** What was scrapped from a silo before its repair stays scrapped, even
@@ -59,6 +61,12 @@ SPEC.md is a brief, and the owner has settled what it leaves open.
     or gives a silo to a packer that's broken or whose speed is 0.
 11. **A false reading unpacks nothing.** Once a working silo's level is back where it was before a false
     high reading, no less is packed than before.
+12. **A restart changes nothing.** With the same setup, a restored plant answers every later call exactly
+    as the saved one would have.
+13. **A restore loses nothing.** Whatever the setup, one that's accepted loses no gram from any account,
+    no lot from a dryer, and no egg mark.
+14. **No bytes do harm.** None, even ones made up with care, crash or hang the caller, then or later, or
+    give a plant whose books don't add up or whose orders mix products.
 
 ## Other rules
 Readings
@@ -126,6 +134,24 @@ Packers
   is told to pack it before it gives way.
 - A spare packer changes over to help another only when room is short, or a silo has waited for as long
   as the shortest run.
+
+Saves
+- A save is the whole state, with the version of its form, and reads the same on any machine. Its size
+  depends on the setup and on what's drying. Saving changes nothing.
+- A restored plant's clock stands at the last accepted report or plan before the save.
+- The setup of a restore may add recipes and machines at the ends of their lists, and new machines are
+  empty, clean and working. It may change the period, the warning time, the shortest run, the sensors'
+  error, the slowest rates and the capacities. An old packer keeps its saved speed.
+- What no longer fits in a silo is moved by the next plan, as after a high reading. A lot that comes due
+  before that plan still lands where it was sent.
+- A restore is refused for a bad setup, or else for an unreadable save, or else for the first recipe,
+  line, silo or packer, in that order, that's missing or whose recipe or drying time has changed.
+- A save is unreadable if it's cut short, added to, changed in any one byte or of an unknown version. So
+  is one whose checksum is right but whose plant contradicts itself.
+
+Status
+- A silo shows no product if it's empty with nothing on its way, or is to be emptied to scrap. That
+  starts with the reading that finds unexplained pasta, and doesn't wait for the plan that gives the order.
 
 Limits, which keep the arithmetic within 64 bits
 - A weight, including the sensors' error, is at most 1,000 metric tons, a rate 1,000 metric tons an hour,

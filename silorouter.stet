@@ -34,6 +34,7 @@ import ./plant/safety {
 }
 import ./plant/setup { BadSetup, Setup, is_grams }
 import ./plant/silo { Silo }
+import ./plant/status { Status, line_status, packer_status, silo_status }
 import ./plant/validity
 
 pub type Plant {
@@ -371,6 +372,16 @@ export fn Plant.books(self) -> Books {
   }
 
   books
+}
+
+// The plant's clock, and the state of each machine at that time.
+export fn Plant.status(self) -> Status {
+  Status {
+    now: @now,
+    lines: @lines.map(line_status),
+    silos: @silos.map(silo_status),
+    packers: @packing.packers.map(packer_status),
+  }
 }
 
 spec fn Plant.accepts(self, report: Report) -> Bool {

@@ -1,6 +1,7 @@
 import ./plant/orders { Pack }
 import ./plant/reports { Job, Level, Pressed, Speed }
 import ./plant/setup { LineSetup, Recipe }
+import ./plant/status { JobStatus, LineStatus, PackerStatus, SiloStatus }
 
 const penne = Product { shape: 1, recipe: 0 }
 const fusilli = Product { shape: 2, recipe: 0 }
@@ -252,6 +253,65 @@ test "a press waits for its dryer to empty and be cleaned before a plain job" {
   expect plant.plan(hour).presses[0] == PressOrder { pace: :full_speed, rate: 100 }
   plant.report(hour, each(:broke_down(:line(0)), job(penne, 0)))
   expect plant.plan(hour).presses[0] == PressOrder { pace: :idle, rate: 0 }
+}
+
+test "the status shows each machine as of the last call that was accepted" {
+  var plant = Plant.new(small_setup())
+  plant.report(0, pressed(egg_penne, 500))
+  plant.report(0, job(fusilli, 70, line: 1))
+  _ = plant.plan(0)
+  plant.report(60, pressed(egg_penne, 125))
+  _ = plant.plan(hour)
+  for machine in [Machine.line(1), :silo(1), :packer(0)] {
+    plant.report(hour + 1, :broke_down(machine))
+  }
+
+  plant.report(hour + 2, speed(0, 450))
+  expect plant.report(hour + 3, speed(1, 0)) fails :unknown_machine
+  expect plant.status() == Status {
+    now: hour + 2,
+    lines: [
+      LineStatus { is_working: true, has_egg: true, job: none },
+      LineStatus {
+        is_working: false,
+        has_egg: false,
+        job: JobStatus { product: fusilli, rate: 70 },
+      },
+    ],
+    silos: [
+      SiloStatus { is_working: true, has_egg: true, level: 400, incoming: 100, product: egg_penne },
+      SiloStatus { is_working: false, has_egg: false, level: 0, incoming: 0, product: none },
+    ],
+    packers: [PackerStatus { is_working: false, has_egg: true, speed: 450 }],
+  }
+}
+
+test "a silo shows a product while that's in it or on its way" {
+  var plant = Plant.new(small_setup(silos: 1))
+  plant.report(0, pressed(penne, 500))
+  _ = plant.plan(0)
+  expect plant.status().silos[0].product == penne
+
+  // The first pieces land early, and then the rest of the lot loses its silo.
+  plant.report(hour - 10, level(0, 30))
+  plant.report(hour - 10, :broke_down(:silo(0)))
+  _ = plant.plan(hour - 10)
+  expect plant.status().silos[0]
+    == SiloStatus { is_working: false, has_egg: false, level: 0, incoming: 0, product: penne }
+
+  plant.report(hour, level(0, 0))
+  expect plant.status().silos[0].product is none
+}
+
+test "a silo that's to be emptied to scrap shows no product, though it was given one" {
+  var plant = Plant.new(small_setup(silos: 1))
+  plant.report(0, pressed(penne, 500))
+  _ = plant.plan(0)
+  plant.report(60, level(0, 300))
+  expect plant.status().silos[0].product is none
+  expect plant.plan(60).silos == [:empty_to_scrap]
+  expect plant.status().silos[0]
+    == SiloStatus { is_working: true, has_egg: false, level: 300, incoming: 0, product: none }
 }
 
 test "the proof of a whole shift covers all that the orders allow, and no more" {

@@ -7,12 +7,14 @@ must terminate
 
 part shift
 
+import bytes { Bytes }
 import ./plant/accounts {
   adds_up, has_booked_reading, has_kept_later_lots, has_spilled, has_stored_arrivals, is_noise,
 }
 import ./plant/allocation { allocate }
 import ./plant/books { Books, Measure, dry_by, dry_of, due_of, moisture_by, weight_of }
 import ./plant/effects
+import ./plant/envelope
 import ./plant/landing { land_all, spill }
 import ./plant/line { Line, PressJob }
 import ./plant/orders { Arrival, Orders, PressOrder, arrivals, packer_order, silo_order }
@@ -32,7 +34,7 @@ import ./plant/safety {
   has_room_for_bookings, is_safe_arrival, is_safe_packing, is_safe_pressing, lots_like,
   scraps_nothing, share_no_silo,
 }
-import ./plant/setup { BadSetup, Setup, is_grams }
+import ./plant/setup { BadSetup, Setup, is_grams, max_machines }
 import ./plant/silo { Silo }
 import ./plant/status { Status, line_status, packer_status, silo_status }
 import ./plant/validity
@@ -51,6 +53,8 @@ pub type Plant {
   pressed: Total = 0,
   now: Time = 0,
 }
+  // This stops a few made-up bytes from asking for a lot of memory.
+  where lines.size <= max_machines and silos.size <= max_machines
   claim validity.is_good_setup(@setup) and @now <= 1 << 56
   claim @lines.size == @setup.lines.size and @silos.size == @setup.silo_capacities.size
   claim @packing.packers.size == @setup.packer_speeds.size and @packing.silo_count() == @silos.size
@@ -95,6 +99,15 @@ pub type Plant {
     }
   }
 
+// Reading a save tests the claims about its state, for the plant and for each of its parts. So a
+// restored plant has all that the proofs rely on, wherever its bytes came from.
+Plant is Bytes
+
+// Why a restore was refused.
+pub type BadRestore =
+  // The save is damaged, is of an unknown version, or isn't one that a plant could have made.
+  | unreadable
+
 // Starts with a plant that's empty, clean and in working order.
 export fn Plant.new(setup: Setup) -> Plant fails BadSetup {
   claim succeeds == validity.is_good_setup(setup)
@@ -111,6 +124,15 @@ export fn Plant.new(setup: Setup) -> Plant fails BadSetup {
     silos: setup.silo_capacities.map(capacity => Silo.new(capacity)),
     packing: Packing.new(packers, setup.silo_capacities.size),
   }
+}
+
+// The plant's whole state, for the supervisor to store.
+export fn Plant.save(self) -> List<u8> { envelope.wrap(bytes.encode(self)) }
+
+// Carries on from a save. The clock stands at the last report or plan that was accepted before it.
+export fn Plant.restore(save: [u8]) -> Plant fails BadRestore {
+  contents = envelope.unwrap(save) else fail :unreadable
+  bytes.try_decode<Plant>(contents) else fail :unreadable
 }
 
 // Records something that has happened in the plant.

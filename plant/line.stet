@@ -1,5 +1,6 @@
 // A press and its dryer. The lots in the dryer are kept by the silos that they're going to.
 
+import bytes { Bytes }
 import ./pasta { Grams, Lot, Pasta, Seconds, Time }
 
 // What the supervisor wants a press to make, and how fast in pressed grams an hour.
@@ -19,6 +20,8 @@ pub type Line {
   claim every method except [clean] {
     if old @has_egg { @has_egg }
   }
+
+pub Line is Bytes
 
 pub fn Line.new(drying_time: Seconds, slowest_rate: Grams) -> Line {
   Line { drying_time, slowest_rate }

@@ -1,6 +1,7 @@
 // One packing machine. Only this module can change one, so its claims hold whatever the planner
 // decides.
 
+import bytes { Bytes }
 import ./pasta { Grams, Pasta, Time }
 
 pub type Packer {
@@ -22,6 +23,8 @@ pub type Packer {
   claim every method except [clean] {
     if old @has_egg { @has_egg }
   }
+
+pub Packer is Bytes
 
 pub fn Packer.new(speed: Grams) -> Packer { Packer { speed } }
 

@@ -1,5 +1,6 @@
 // Assigns the packers to silos, with as few changeovers as will keep the plant moving.
 
+import bytes { Bytes }
 import ./packer { Packer }
 import ./pasta { Grams, Pasta, Time }
 import ./risks { Risk, needed_for, risks_of }
@@ -8,12 +9,16 @@ import ./setup { max_machines }
 import ./silo { Silo }
 
 pub type Packing { pub readonly packers: List<Packer>, outlets: List<Outlet> }
+  where packers.size <= max_machines and outlets.size <= max_machines
   // **A silo has at most one packer.**
+  // allow(slow-guard): A reader refuses more than 1,000 packers before it tests this.
   claim have_own_silos(@packers)
   claim every packer in @packers {
     (packer.silo is none) or (packer.silo is some(at) and at < @outlets.size)
   }
   claim every method { @outlets.size == old @outlets.size }
+
+pub Packing is Bytes
 
 spec fn have_own_silos(packers: [Packer]) -> Bool {
   every first in 0..packers.size {
@@ -50,6 +55,7 @@ pub spec fn Packing.was_drawn(self, silo: Int) -> Bool { @outlets.get(silo)?.was
 pub spec fn Packing.silo_count(self) -> Int { @outlets.size }
 
 pub fn Packing.new(take packers: List<Packer>, silo_count: Size) -> Packing {
+  proved require packers.size <= max_machines and silo_count <= max_machines
   proved require every packer in packers { packer.silo is none }
 
   Packing { packers, outlets: List.filled(silo_count, Outlet {}) }

@@ -1,6 +1,7 @@
 // One silo, and the lots in the dryers that it has promised room to. Only this module can change a
 // silo, so its claims hold whatever the planner decides.
 
+import bytes { Bytes }
 import ./accounts { has_stored_arrivals }
 import ./books { Books, Measure, dry_by, dry_of, due_of, moisture_by, moisture_of, weight_of }
 import ./pasta { Grams, Lot, Pasta, Time, Total, max_grams, max_total }
@@ -69,6 +70,8 @@ pub type Silo {
   claim every method {
     if @is_working and not old @is_working { @final_scrap() >= old @books.scrapped }
   }
+
+pub Silo is Bytes
 
 // All the pressed weight that this silo accounts for.
 pub spec fn Silo.weight(self) -> Int { weight_of(@incoming) + @books.total() }

@@ -34,7 +34,7 @@ import ./plant/safety {
   has_room_for_bookings, is_safe_arrival, is_safe_packing, is_safe_pressing, lots_like,
   scraps_nothing, share_no_silo,
 }
-import ./plant/setup { BadSetup, Setup, is_grams, max_machines }
+import ./plant/setup { BadSetup, Misfit, Setup, is_grams, max_machines }
 import ./plant/silo { Silo }
 import ./plant/status { Status, line_status, packer_status, silo_status }
 import ./plant/validity
@@ -103,10 +103,12 @@ pub type Plant {
 // restored plant has all that the proofs rely on, wherever its bytes came from.
 Plant is Bytes
 
-// Why a restore was refused.
+// Why a restore was refused. It's the first of these that applies.
 pub type BadRestore =
+  | bad_setup(BadSetup)
   // The save is damaged, is of an unknown version, or isn't one that a plant could have made.
   | unreadable
+  | misfit(Misfit)
 
 // Starts with a plant that's empty, clean and in working order.
 export fn Plant.new(setup: Setup) -> Plant fails BadSetup {
@@ -130,9 +132,33 @@ export fn Plant.new(setup: Setup) -> Plant fails BadSetup {
 export fn Plant.save(self) -> List<u8> { envelope.wrap(bytes.encode(self)) }
 
 // Carries on from a save. The clock stands at the last report or plan that was accepted before it.
-export fn Plant.restore(save: [u8]) -> Plant fails BadRestore {
+// The setup may add recipes and machines, and may change anything but an old recipe or drying time.
+export fn Plant.restore(save: [u8], setup: Setup) -> Plant fails BadRestore {
+  if setup.fault() is some(fault) { fail :bad_setup(fault) }
   contents = envelope.unwrap(save) else fail :unreadable
-  bytes.try_decode<Plant>(contents) else fail :unreadable
+  saved = bytes.try_decode<Plant>(contents) else fail :unreadable
+  if setup.misfit(saved.setup) is some(misfit) { fail :misfit(misfit) }
+  saved.with_setup(setup)
+}
+
+// New machines are empty, clean and working, and an old packer keeps its speed.
+fn Plant.with_setup(self, setup: Setup) -> Plant {
+  proved require validity.is_good_setup(setup) and setup.misfit(@setup) is none
+
+  var lines = List<Line>(), silos = List<Silo>()
+  for at, given in setup.lines {
+    line = @lines.get(at) else Line.new(given.drying_time, given.slowest_rate)
+    lines.push(line.with_slowest_rate(given.slowest_rate))
+  }
+
+  for at, capacity in setup.silo_capacities {
+    silo = @silos.get(at) else Silo.new(capacity)
+    silos.push(silo.with_capacity(capacity))
+  }
+
+  new_packers = setup.packer_speeds[@packing.packers.size..].map(speed => Packer.new(speed))
+  packing = @packing.extended(new_packers, silos.size - @silos.size)
+  Plant { ..self, setup, lines, silos, packing }
 }
 
 // Records something that has happened in the plant.

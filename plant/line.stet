@@ -27,6 +27,8 @@ pub fn Line.new(drying_time: Seconds, slowest_rate: Grams) -> Line {
   Line { drying_time, slowest_rate }
 }
 
+pub fn Line.with_slowest_rate(self, slowest_rate: Grams) -> Line { Line { ..self, slowest_rate } }
+
 pub fn Line.would_taint(self, pasta: Pasta) -> Bool { @has_egg and not pasta.has_egg }
 
 // Its job, unless a breakdown or a cleaning is in the way.

@@ -61,6 +61,15 @@ pub fn Packing.new(take packers: List<Packer>, silo_count: Size) -> Packing {
   Packing { packers, outlets: List.filled(silo_count, Outlet {}) }
 }
 
+// The same, with some idle packers and empty silos after the ones that it has.
+pub fn Packing.extended(self, packers: [Packer], silo_count: Size) -> Packing {
+  proved require @packers.size + packers.size <= max_machines
+  proved require @silo_count() + silo_count <= max_machines
+  proved require every packer in packers { packer.silo is none }
+
+  Packing { packers: @packers + packers, outlets: @outlets + List.filled(silo_count, Outlet {}) }
+}
+
 pub fn Packing.set_speed(edit self, packer: Size, speed: Grams) {
   require packer < @packers.size
 

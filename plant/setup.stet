@@ -78,3 +78,22 @@ pub fn Setup.fault(self) -> BadSetup? {
 
   none
 }
+
+// A part of a saved plant's setup that a new one lacks, or changes in a way that it may not.
+pub type Misfit = recipe(Size) | line(Size) | silo(Size) | packer(Size)
+
+// The first thing that stops a plant that was saved with another setup from having this one.
+pub fn Setup.misfit(self, saved: Setup) -> Misfit? {
+  for at, recipe in saved.recipes {
+    if @recipes.get(at) != recipe { return :recipe(at) }
+  }
+
+  for at, line in saved.lines {
+    if @lines.get(at)?.drying_time != line.drying_time { return :line(at) }
+  }
+
+  if @silo_capacities.size < saved.silo_capacities.size { return :silo(@silo_capacities.size) }
+  if @packer_speeds.size < saved.packer_speeds.size { return :packer(@packer_speeds.size) }
+
+  none
+}

@@ -131,6 +131,9 @@ pub fn Silo.new(capacity: Grams) -> Silo {
   Silo { capacity }
 }
 
+// It keeps all its bookings, even those that no longer fit. The next plan sheds them.
+pub fn Silo.with_capacity(self, capacity: Grams) -> Silo { Silo { ..self, capacity } }
+
 pub fn Silo.is_usable(self) -> Bool { @is_working and not @awaits_cleaning }
 
 pub fn Silo.is_empty(self) -> Bool { @level == 0 and @last_reading == 0 }

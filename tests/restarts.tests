@@ -27,6 +27,8 @@ const usual = Setup {
   sensor_error: 20 * kilo,
 }
 
+const one_silo = Setup { ..usual, silo_capacities: [3000 * kilo] }
+
 // At 4:00 the packer is jammed, and silo 0 has 2,000 kg of egg penne with 800 kg on its way.
 fn jammed_save() -> List<u8> {
   var bench = Bench { plant: Plant.new(usual) }
@@ -41,11 +43,11 @@ fn jammed_save() -> List<u8> {
   bench.plant.save()
 }
 
-fn restored() -> Bench {
-  Bench { plant: Plant.restore(jammed_save()), now: clock(4, 0) }
+fn restored(given: Setup = usual) -> Bench {
+  Bench { plant: Plant.restore(jammed_save(), given), now: clock(4, 0) }
 }
 
-fn restart(edit bench: Bench) { bench.plant = Plant.restore(bench.plant.save()) }
+fn restart(edit bench: Bench) { bench.plant = Plant.restore(bench.plant.save(), usual) }
 
 fn books(drying: Int, moisture_lost: Int, stored: Int, packed: Int, scrapped: Int) -> Books {
   Books {
@@ -148,21 +150,120 @@ test "restarts after every call keep what's packed, and what a false reading owe
   expect bench.plant.books() == books(1000, 500, 1400, 600, 0)
 }
 
-test "a save that's cut short, added to or changed in any byte is unreadable" {
+test "a packer that's added starts work, and an old one keeps its saved speed" {
+  var bench = restored(Setup {
+    ..usual,
+    silo_capacities: List.filled(3, 3000 * kilo),
+    packer_speeds: [900 * kilo, 600 * kilo],
+  })
+
+  expect bench.plan().packers == [:idle, :pack(Pack { silo: 0, product: egg_penne })]
+  expect bench.plant.status().packers.map(packer => packer.speed) == [0, 600 * kilo]
+  expect bench.plant.status().silos[2] == empty_silo
+  expect bench.plant.books() == books(1000, 500, 2000, 0, 0)
+}
+
+test "a line that's added is clean, and can make a recipe that's added" {
+  spelt_penne = Product { shape: 1, recipe: 2 }
+  var bench = restored(Setup {
+    ..usual,
+    recipes: [plain, egg, Recipe { has_egg: false, moisture_per_kilo: 100 }],
+    lines: [line, LineSetup { drying_time: hour, slowest_rate: 0 }],
+  })
+
+  expect bench.plant.status().lines[1] == LineStatus { is_working: true, has_egg: false, job: none }
+  bench.press(spelt_penne, 1000, line: 1)
+  _ = bench.plan()
+  expect bench.plant.dryer_contents(1) == [
+    Arrival {
+      line: 1,
+      product: spelt_penne,
+      grams: 900 * kilo,
+      due: clock(5, 0),
+      destination: :silo(1),
+    },
+  ]
+}
+
+test "a new period, warning time, error and slowest rate apply at once" {
+  slowest = each(0, 500)
+  var bench = restored(Setup {
+    ..usual,
+    lines: [LineSetup { ..line, slowest_rate: slowest * kilo }],
+    period: 120,
+    warning_time: 10 * hour,
+    sensor_error: 50 * kilo,
+  })
+
+  // The 3,200 kg of room would take 4,000 kg of pressed pasta.
+  bench.read(2100)
+  bench.report(job(egg_penne, 600))
+  orders = bench.plan()
+  expect orders.expires_at == clock(4, 2)
+  expect orders.presses[0].rate == max(400, slowest) * kilo
+}
+
+const smaller_silo = Setup { ..usual, silo_capacities: [2500 * kilo, 3000 * kilo] }
+
+test "what no longer fits in a silo goes to another" {
+  var bench = restored(smaller_silo)
+  expect bench.plan().grams_at_risk == 0
+  expect bench.plant.dryer_contents(0) == [arrival(500, silo: 0), arrival(300, silo: 1)]
+}
+
+test "what no longer fits in a silo is at risk if no other has room" {
+  var bench = restored(smaller_silo)
+  bench.report(:broke_down(:silo(1)))
+  expect bench.plan().grams_at_risk == 300 * kilo
+}
+
+test "a lot that comes due before the next plan lands where it was sent, though it no longer fits" {
+  var bench = Bench { ..restored(smaller_silo), now: clock(6, 0) }
+  _ = bench.plan()
+  expect bench.plant.status().silos.map(silo => silo.level) == [2800 * kilo, 0]
+}
+
+test "a setup that doesn't fit the save is refused, with the first part that's missing or changed" {
   save = jammed_save()
-  for size in 0..save.size { expect Plant.restore(save[..size]) fails :unreadable }
+  quicker = LineSetup { ..line, drying_time: 3 * hour }
+  expect Plant.restore(save, one_silo) fails :misfit(:silo(1))
+  expect Plant.restore(save, Setup { ..usual, lines: [quicker] }) fails :misfit(:line(0))
+  expect Plant.restore(save, Setup {
+    ..usual,
+    lines: [quicker],
+    recipes: [plain, plain],
+  }) fails :misfit(:recipe(1))
+
+  damper = Recipe { ..plain, moisture_per_kilo: 201 }
+  expect Plant.restore(save, Setup { ..usual, recipes: [damper] }) fails :misfit(:recipe(0))
+  expect Plant.restore(save, Setup { ..usual, recipes: [plain] }) fails :misfit(:recipe(1))
+  expect Plant.restore(save, Setup { ..one_silo, lines: [] }) fails :misfit(:line(0))
+  expect Plant.restore(save, Setup { ..one_silo, packer_speeds: [] }) fails :misfit(:silo(1))
+  expect Plant.restore(save, Setup { ..usual, packer_speeds: [] }) fails :misfit(:packer(0))
+}
+
+test "a bad setup is refused before the save is read" {
+  save = each(jammed_save(), [])
+  expect Plant.restore(save, Setup { ..one_silo, period: 0 }) fails :bad_setup(:timing)
+  expect Plant.restore(save, Setup { ..usual, packer_speeds: [-1] }) fails :bad_setup(:packer(0))
+}
+
+test "a save that's cut short, added to or changed in any byte is unreadable" {
+  given = each(usual, one_silo)
+  save = jammed_save()
+  for size in 0..save.size { expect Plant.restore(save[..size], given) fails :unreadable }
 
   for at in 0..=save.size {
     var longer = copy save
     longer.insert(at, 0)
-    expect Plant.restore(longer) fails :unreadable
+    expect Plant.restore(longer, given) fails :unreadable
   }
 
   var changed = copy save
   for at, byte in save {
     for flipped in 1..256 {
       changed[at] = byte ^ u8(flipped)
-      expect Plant.restore(changed) fails :unreadable
+      expect Plant.restore(changed, given) fails :unreadable
     }
 
     changed[at] = byte

@@ -36,6 +36,7 @@ import ./plant/safety {
 }
 import ./plant/setup { BadSetup, Misfit, Setup, is_grams, max_machines }
 import ./plant/silo { Silo }
+import ./plant/soundness { is_sound }
 import ./plant/status { Status, line_status, packer_status, silo_status }
 import ./plant/validity
 
@@ -59,7 +60,11 @@ pub type Plant {
   claim @lines.size == @setup.lines.size and @silos.size == @setup.silo_capacities.size
   claim @packing.packers.size == @setup.packer_speeds.size and @packing.silo_count() == @silos.size
   claim if @clearing is some(at) { at < @silos.size }
-  claim every at, line in @lines { line.drying_time == @setup.lines[at].drying_time }
+  claim every at, line in @lines {
+    line.drying_time == @setup.lines[at].drying_time
+      and line.slowest_rate == @setup.lines[at].slowest_rate
+      and line.empty_at <= @now + line.drying_time
+  }
   claim every line in @lines {
     if line.job is some(job) { effects.is_pasta_of(job.pasta, job.pasta.product, @setup) }
   }
@@ -67,7 +72,9 @@ pub type Plant {
   // **Nothing goes missing.**
   claim @pressed == weight_in(@silos) + weight_of(@unrouted) + @spilled.total()
   claim @spilled.drying == 0 and @spilled.stored == 0 and @spilled.packed == 0
-  // Nothing stays in a dryer past its time.
+  // Nothing stays in a dryer past its time. A reader can't test the second of these, which follows
+  // from the first.
+  claim is_sound(@silos, @unrouted, @setup, @lines, @now)
   claim every measure: Measure {
     measure.due_by > @now or all_due(@silos, @unrouted, measure) == 0
   }

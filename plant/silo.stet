@@ -54,6 +54,9 @@ pub type Silo {
   // **No egg in plain pasta.** Egg marks the silo until it's cleaned, and keeps plain pasta out.
   claim every lot in @incoming { lot.pasta.has_egg == @has_egg and not lot.is_tainted }
   claim if @has_egg { @pasta is some(pasta) and pasta.has_egg }
+  claim if @final_books is not none or not (@holds_nothing() or @awaits_cleaning) {
+    @pasta is some(pasta) and pasta.has_egg == @has_egg
+  }
   claim every method except [clean] {
     if old @has_egg { @has_egg }
   }

@@ -13,6 +13,7 @@ import ./plant/accounts {
 }
 import ./plant/allocation { allocate }
 import ./plant/books { Books, Measure, dry_by, dry_of, due_of, moisture_by, weight_of }
+import ./plant/continuity
 import ./plant/effects
 import ./plant/envelope
 import ./plant/landing { land_all, spill }
@@ -36,7 +37,7 @@ import ./plant/safety {
 }
 import ./plant/setup { BadSetup, Misfit, Setup, is_grams, max_machines }
 import ./plant/silo { Silo }
-import ./plant/soundness { is_sound }
+import ./plant/soundness { Site, is_drying, is_known, is_sound }
 import ./plant/status { Status, line_status, packer_status, silo_status }
 import ./plant/validity
 
@@ -136,11 +137,44 @@ export fn Plant.new(setup: Setup) -> Plant fails BadSetup {
 }
 
 // The plant's whole state, for the supervisor to store.
-export fn Plant.save(self) -> List<u8> { envelope.wrap(bytes.encode(self)) }
+export fn Plant.save(self) -> List<u8> {
+  claim @is_saved_as(result)
+
+  envelope.wrap(bytes.encode(self))
+}
 
 // Carries on from a save. The clock stands at the last report or plan that was accepted before it.
 // The setup may add recipes and machines, and may change anything but an old recipe or drying time.
 export fn Plant.restore(save: [u8], setup: Setup) -> Plant fails BadRestore {
+  spec is_good_setup = validity.is_good_setup(setup)
+
+  claim (fails :bad_setup(_)) == not is_good_setup
+  claim if is_good_setup and not envelope.is_intact(save) { fails :unreadable }
+  claim if succeeds { result.setup == setup }
+
+  // A true save is refused only for the first part of the setup that doesn't fit.
+  claim every saved: Plant {
+    if is_good_setup and saved.is_saved_as(save) {
+      if validity.can_replace(setup, saved.setup) { succeeds } else { fails :misfit(_) }
+    }
+  }
+
+  claim every saved: Plant {
+    if saved.is_saved_as(save) {
+      if fails :misfit(misfit) { validity.is_first_misfit(misfit, setup, saved.setup) }
+    }
+  }
+
+  // **A restart changes nothing,** with the same setup.
+  claim every saved: Plant {
+    if saved.is_saved_as(save) and setup == saved.setup { succeeds and identical(result, saved) }
+  }
+
+  // **A restore loses nothing,** whatever the setup.
+  claim every saved: Plant {
+    if saved.is_saved_as(save) and succeeds { result.carries_on(saved) }
+  }
+
   if setup.fault() is some(fault) { fail :bad_setup(fault) }
   contents = envelope.unwrap(save) else fail :unreadable
   saved = bytes.try_decode<Plant>(contents) else fail :unreadable
@@ -150,17 +184,35 @@ export fn Plant.restore(save: [u8], setup: Setup) -> Plant fails BadRestore {
 
 // New machines are empty, clean and working, and an old packer keeps its speed.
 fn Plant.with_setup(self, setup: Setup) -> Plant {
-  proved require validity.is_good_setup(setup) and setup.misfit(@setup) is none
+  proved require validity.is_good_setup(setup) and validity.can_replace(setup, @setup)
+  claim result.setup == setup and result.carries_on(self)
+  claim if setup == @setup { identical(result, self) }
 
   var lines = List<Line>(), silos = List<Silo>()
   for at, given in setup.lines {
+    invariant lines.size == at
+    invariant every done, line in lines { continuity.line_carries_on(line, @lines.get(done)) }
+
     line = @lines.get(at) else Line.new(given.drying_time, given.slowest_rate)
     lines.push(line.with_slowest_rate(given.slowest_rate))
   }
 
   for at, capacity in setup.silo_capacities {
+    invariant silos.size == at and weight_in(silos) == weight_in(@silos[..min(at, @silos.size)])
+    invariant every done, silo in silos { continuity.silo_carries_on(silo, @silos.get(done)) }
+
     silo = @silos.get(at) else Silo.new(capacity)
     silos.push(silo.with_capacity(capacity))
+  }
+
+  spec was = Site { setup: @setup, lines: @lines, now: @now }
+  spec site = Site { setup, lines, now: @now }
+  prove every pasta: Pasta {
+    if is_known(pasta, @setup) { is_known(pasta, setup) }
+  }
+
+  prove every lot: Lot {
+    if is_drying(lot, was) { is_drying(lot, site) }
   }
 
   new_packers = setup.packer_speeds[@packing.packers.size..].map(speed => Packer.new(speed))
@@ -437,6 +489,26 @@ export fn Plant.status(self) -> Status {
     silos: @silos.map(silo_status),
     packers: @packing.packers.map(packer_status),
   }
+}
+
+spec fn Plant.is_saved_as(self, save: [u8]) -> Bool {
+  envelope.is_intact(save) and bytes.spells(envelope.contents_of(save), self)
+}
+
+// It has the saved plant's clock, accounts, lots and machines, and any other machine is new.
+spec fn Plant.carries_on(self, saved: Plant) -> Bool {
+  @now == saved.now
+    and @pressed == saved.pressed
+    and @spilled == saved.spilled
+    and @unrouted == saved.unrouted
+    and @lines.size >= saved.lines.size
+    and @silos.size >= saved.silos.size
+    and @packing.packers.size >= saved.packing.packers.size
+    and every at, line in @lines { continuity.line_carries_on(line, saved.lines.get(at)) }
+    and every at, silo in @silos { continuity.silo_carries_on(silo, saved.silos.get(at)) }
+    and every at, packer in @packing.packers {
+      continuity.packer_carries_on(packer, saved.packing.packers.get(at), @setup.packer_speeds[at])
+    }
 }
 
 spec fn Plant.accepts(self, report: Report) -> Bool {

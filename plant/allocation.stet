@@ -6,6 +6,7 @@ import ./pasta { Lot, Pasta, Total, max_total }
 import ./routing { all_keep_promises, are_replanned, due_in, weight_in }
 import ./setup { max_machines }
 import ./silo { Silo }
+import ./soundness { Site, are_drying, are_sound, is_known }
 
 pub data Allocation {
   // Some product has less room than it wants.
@@ -29,6 +30,13 @@ pub fn allocate(edit silos: [Silo], wanted_room: Map<Pasta, Int>, unrouted: [Lot
   claim weight_in(silos) == weight_in(old silos)
   claim every measure: Measure { due_in(silos, measure) == due_in(old silos, measure) }
   claim if all_keep_promises(old silos) { all_keep_promises(silos) }
+  claim every site: Site {
+    if are_sound(old silos, site)
+        and are_drying(unrouted, site)
+        and every pasta, _ in wanted_room { is_known(pasta, site.setup) } {
+      are_sound(silos, site)
+    }
+  }
 
   var spares = List<Size>()
   for at, silo in silos {
@@ -76,11 +84,16 @@ pub fn allocate(edit silos: [Silo], wanted_room: Map<Pasta, Int>, unrouted: [Lot
 fn needs_of(silos: [Silo], wanted_room: Map<Pasta, Int>, unrouted: [Lot]) -> List<Need> {
   proved require silos.size <= max_machines and every _, room in wanted_room { room >= 0 }
   proved require weight_of(unrouted) <= max_total
+  claim every need in result {
+    wanted_room.has(need.pasta) or unrouted.any(lot => lot.pasta == need.pasta)
+  }
+
   claim every need in result { 0 <= need.silo_count <= silos.size }
 
   var at_risk = Map<Pasta, Total>()
   for at, lot in unrouted {
     invariant every _, grams in at_risk { grams <= weight_of(unrouted[..at]) }
+    invariant every pasta, _ in at_risk { unrouted.any(lot => lot.pasta == pasta) }
 
     if not lot.is_tainted and lot.dry > 0 { at_risk.get_or_insert(lot.pasta, 0) += lot.dry }
   }

@@ -14,6 +14,10 @@ pub fn land_all(edit silos: [Silo], now: Time) {
     silos[at].has_only_landed(was) and has_stored_arrivals(silos[at], was, now)
   }
 
+  claim every at, was in old silos {
+    every lot in silos[at].incoming { lot.due > now and was.incoming.has(lot) }
+  }
+
   claim every at, was in old silos { has_kept_later_lots(silos[at], was, now) }
   claim every measure: Measure {
     due_in(silos, measure) == due_in(old silos, measure) - due_in(old silos, measure.until(now))

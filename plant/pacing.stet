@@ -34,6 +34,7 @@ fn wanted_rates(lines: [Line]) -> Map<Pasta, Int> {
 pub fn wanted_room(lines: [Line], warning_time: Seconds) -> Map<Pasta, Int> {
   proved require lines.size <= max_machines
   claim every _, grams in result { grams >= 0 }
+  claim every pasta, _ in result { lines.any(line => line.job?.pasta == pasta) }
 
   var room = wanted_rates(lines)
   for pasta, edit amount in room {

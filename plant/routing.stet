@@ -3,6 +3,7 @@
 import ./books { Measure, due_of, weight_of }
 import ./pasta { Lot, Pasta, Time }
 import ./silo { Silo }
+import ./soundness { Site, are_drying, are_sound, is_drying }
 
 pub spec fn weight_in(silos: [Silo]) -> Int { silos.sum(silo => silo.weight()) }
 
@@ -38,11 +39,20 @@ pub spec fn are_replanned(silos: [Silo], before: [Silo]) -> Bool {
   silos.size == before.size and every at, silo in silos { silo.is_replanned(before[at]) }
 }
 
+spec fn stay_sound(silos: [Silo], unrouted: [Lot], old_silos: [Silo], old_unrouted: [Lot]) -> Bool {
+  every site: Site {
+    if are_sound(old_silos, site) and are_drying(old_unrouted, site) {
+      are_sound(silos, site) and are_drying(unrouted, site)
+    }
+  }
+}
+
 // Finds room for the unrouted lots, and for any that a silo can no longer take. What has no room
 // stays in `unrouted`. The silo that's `clearing` is used last.
 pub fn route(edit silos: [Silo], edit unrouted: List<Lot>, clearing: Size?) {
   claim are_replanned(silos, old silos)
   claim if none_tainted(old unrouted) { none_tainted(unrouted) }
+  claim stay_sound(silos, unrouted, old silos, old unrouted)
   claim weight_in(silos) + weight_of(unrouted) == weight_in(old silos) + weight_of(old unrouted)
   claim every measure: Measure {
     all_due(silos, unrouted, measure) == all_due(old silos, old unrouted, measure)
@@ -73,6 +83,7 @@ pub fn route(edit silos: [Silo], edit unrouted: List<Lot>, clearing: Size?) {
 fn recall_excess(edit silos: [Silo], edit unrouted: List<Lot>) {
   claim are_replanned(silos, old silos)
   claim if none_tainted(old unrouted) { none_tainted(unrouted) }
+  claim stay_sound(silos, unrouted, old silos, old unrouted)
   claim weight_in(silos) + weight_of(unrouted) == weight_in(old silos) + weight_of(old unrouted)
   claim every measure: Measure {
     all_due(silos, unrouted, measure) == all_due(old silos, old unrouted, measure)
@@ -88,6 +99,7 @@ fn recall_excess(edit silos: [Silo], edit unrouted: List<Lot>) {
 fn recall_later_lots(edit silos: [Silo], edit unrouted: List<Lot>) {
   claim are_replanned(silos, old silos)
   claim if none_tainted(old unrouted) { none_tainted(unrouted) }
+  claim stay_sound(silos, unrouted, old silos, old unrouted)
   claim weight_in(silos) + weight_of(unrouted) == weight_in(old silos) + weight_of(old unrouted)
   claim every measure: Measure {
     all_due(silos, unrouted, measure) == all_due(old silos, old unrouted, measure)
@@ -129,6 +141,7 @@ pub fn first_due_of_each(lots: [Lot]) -> Map<Pasta, Time> {
 fn book_all(edit silos: [Silo], edit unrouted: List<Lot>, clearing: Size?, may_switch: Bool) {
   claim are_replanned(silos, old silos)
   claim if none_tainted(old unrouted) { none_tainted(unrouted) }
+  claim stay_sound(silos, unrouted, old silos, old unrouted)
   claim weight_in(silos) + weight_of(unrouted) == weight_in(old silos) + weight_of(old unrouted)
   claim every measure: Measure {
     all_due(silos, unrouted, measure) == all_due(old silos, old unrouted, measure)
@@ -177,6 +190,12 @@ fn book(edit silos: [Silo], lot: Lot, clearing: Size?, may_switch: Bool) -> Lot?
   claim if all_keep_promises(old silos) { all_keep_promises(silos) }
   claim if result is some(rest) {
     rest.pasta == lot.pasta and not rest.is_tainted and rest.dry <= lot.dry
+  }
+
+  claim every site: Site {
+    if are_sound(old silos, site) and is_drying(lot, site) {
+      are_sound(silos, site) and if result is some(rest) { is_drying(rest, site) }
+    }
   }
 
   claim if result is not none { room_in(silos, lot.pasta) == 0 }

@@ -2,6 +2,7 @@
 // hour, and times in seconds. Each number is checked here, so that a bad one can't stop the caller.
 
 import ./pasta { max_grams, max_seconds }
+import ./validity { can_replace, is_first_misfit, is_good_setup }
 
 // The most lines, silos or packers that a plant can have, of each kind.
 pub const max_machines = 1000
@@ -53,6 +54,8 @@ pub type BadSetup =
 pub fn is_grams(number: Int) -> Bool { 0 <= number <= max_grams }
 
 pub fn Setup.fault(self) -> BadSetup? {
+  claim (result is none) == is_good_setup(self)
+
   counts = [@lines.size, @silo_capacities.size, @packer_speeds.size]
   if counts.any(count => count > max_machines) { return :too_many_machines }
   if not 1 <= @period <= @warning_time <= max_seconds { return :timing }
@@ -84,6 +87,9 @@ pub type Misfit = recipe(Size) | line(Size) | silo(Size) | packer(Size)
 
 // The first thing that stops a plant that was saved with another setup from having this one.
 pub fn Setup.misfit(self, saved: Setup) -> Misfit? {
+  claim (result is none) == can_replace(self, saved)
+  claim if result is some(misfit) { is_first_misfit(misfit, self, saved) }
+
   for at, recipe in saved.recipes {
     if @recipes.get(at) != recipe { return :recipe(at) }
   }

@@ -242,6 +242,7 @@ pub fn Silo.land(edit self, now: Time) {
   proved require @weight() <= max_total
   claim @weight() == (old self).weight()
   claim has_stored_arrivals(self, old self, now) and @has_only_landed(old self)
+  claim every lot in @incoming { lot.due > now and (old @incoming).has(lot) }
   claim every measure: Measure {
     due_of(@incoming, measure)
       == due_of(old @incoming, measure) - due_of(old @incoming, measure.until(now))

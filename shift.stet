@@ -13,6 +13,8 @@ pub type Lapse =
   | silo_broke
   // A reading is higher than the sensor's error and pasta that's a period early could explain.
   | read_high
+  // A restart lowers a silo's capacity.
+  | silo_shrank
 
 // What a press may still make under the last orders, in pressed grams.
 data Quota { pasta: Pasta?, grams: Total }
@@ -26,9 +28,10 @@ pub type Shift { plant: Plant, expires_at: Time = 1 << 56, quotas: List<Quota> =
   claim every pasta: Pasta { has_room_for_quotas(@plant, @quotas, pasta) }
   // What has no silo yet won't come out before the next plan, and nor will what's pressed next.
   claim every lot in @plant.unrouted { lot.dry == 0 or lot.due > @expires_at }
-  claim @quotas.is_empty() or @expires_at <= @plant.now + @plant.setup.period
   claim every at, quota in @quotas {
-    @plant.lines.get(at) is some(line) and is_fit(quota, line, @plant.setup)
+    @plant.lines.get(at) is some(line)
+      and is_fit(quota, line, @plant.setup)
+      and @expires_at < @plant.now + line.drying_time
   }
 
 spec fn quota_of(quotas: [Quota], pasta: Pasta) -> Int {
@@ -106,6 +109,30 @@ pub fn Shift.report(edit self, now: Int, report: Report) fails Refusal | Lapse {
 
   prove every pasta: Pasta {
     has_room_for_quotas(@plant, @quotas, pasta) and quota_of(@quotas, pasta) >= 0
+  }
+}
+
+// Saves the plant, and restores it with a setup that may be another.
+pub fn Shift.restart(edit self, setup: Setup) fails BadRestore | Lapse {
+  plant = Plant.restore(@plant.save(), setup)
+  prove plant.carries_on(@plant)
+  for at, was in @plant.silos {
+    if plant.silos[at].capacity < was.capacity { fail Lapse.silo_shrank }
+  }
+
+  proof room_only_grows(plant.silos, @plant.silos)
+  @plant = plant
+}
+
+proof fn room_only_grows(silos: [Silo], before: [Silo]) {
+  require silos.size >= before.size
+  require every at, silo in silos { continuity.silo_carries_on(silo, before.get(at)) }
+  require every at, was in before { silos[at].capacity >= was.capacity }
+  claim every pasta: Pasta { room_in(silos, pasta) >= room_in(before, pasta) }
+  claim if all_keep_promises(before) { all_keep_promises(silos) }
+
+  prove every pasta: Pasta {
+    room_in(silos[..before.size], pasta) >= room_in(before, pasta)
   }
 }
 

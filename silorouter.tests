@@ -335,6 +335,15 @@ test "the proof of a whole shift covers all that the orders allow, and no more" 
   shift.report(hour + 30, each(:broke_down(:packer(0)), :broke_down(:line(0)), speed(0, 0)))
 }
 
+test "the proof of a whole shift covers a restart, unless it lowers a capacity" {
+  var shift = Shift.new(small_setup())
+  shift.restart(Setup { ..small_setup(), silo_capacities: [1000, 1001, 5], period: 30 })
+  expect shift.restart(Setup {
+    ..small_setup(),
+    silo_capacities: [1000, 1000, 5],
+  }) fails Lapse.silo_shrank
+}
+
 type Few = Int where 0 <= it <= 1
 type Amount = Int where 0 <= it <= 2500
 
@@ -347,28 +356,56 @@ type Call =
   | emptied(Few)
   | plan
 
+// It's none for a plan.
+fn Call.report(self) -> Report? {
+  match self {
+    :any_report(report) => report
+    :start(line, recipe, rate) => job(Product { shape: 0, recipe }, rate, line)
+    :press(line, recipe, grams) => pressed(Product { shape: 0, recipe }, grams, line)
+    :reading(silo, grams) => level(silo, grams)
+    :emptied(silo) => level(silo, 0)
+    :plan => none
+  }
+}
+
 test "no order of calls stops the library or unbalances the books, however the sensors lie" (
   calls: List<(Amount, Call)>,
 ) {
   var plant = Plant.new(small_setup()), now = 0
   for (delay, call) in calls {
     now += delay
-    report = match call {
-      :any_report(report) => report
-      :start(line, recipe, rate) => job(Product { shape: 0, recipe }, rate, line)
-      :press(line, recipe, grams) => pressed(Product { shape: 0, recipe }, grams, line)
-      :reading(silo, grams) => level(silo, grams)
-      :emptied(silo) => level(silo, 0)
-      :plan => {
-        _ = plant.plan(now)
-        continue
-      }
+    report = call.report() else {
+      _ = plant.plan(now)
+      continue
     }
 
     plant.report(now, report) catch _ { expect call is :any_report(_) }
     books = plant.books()
     dried = books.moisture_lost + books.stored + books.packed + books.scrapped
     expect books.drying + dried == plant.total_pressed()
+  }
+}
+
+fn refusal_of(edit plant: Plant, now: Int, report: Report) -> Refusal? {
+  plant.report(now, report) catch refusal { return refusal }
+  none
+}
+
+test "a plant that's restarted after every call answers as one that never is" (
+  calls: List<(Amount, Call)>,
+) {
+  var steady = Plant.new(small_setup()), restarted = Plant.new(small_setup()), now = 0
+  for (delay, call) in calls {
+    now += delay
+    if call.report() is some(report) {
+      expect refusal_of(edit restarted, now, report) == refusal_of(edit steady, now, report)
+    } else {
+      expect restarted.plan(now) == steady.plan(now)
+    }
+
+    restarted = Plant.restore(restarted.save(), small_setup())
+    expect restarted.status() == steady.status() and restarted.books() == steady.books()
+    expect restarted.save() == steady.save()
   }
 }
 

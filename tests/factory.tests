@@ -123,6 +123,18 @@ fn Factory.plan(edit self) -> Orders {
   orders
 }
 
+// With the same setup, `shift` carries on without a restart, and has to give the same orders.
+pub fn Factory.restart(edit self, setup: Setup) {
+  @plant = Plant.restore(@plant.save(), setup)
+  if setup != @setup and @lapse is none {
+    @shift.restart(setup) catch Lapse(lapse) { @lapse = lapse }
+  }
+
+  @bins.grow_to(setup.silo_capacities.size, Bin {})
+  for speed in setup.packer_speeds[@baggers.size..] { @baggers.push(Bagger { speed }) }
+  @setup = setup
+}
+
 pub fn Factory.start_job(edit self, line: Int, product: Product, rate: Int) {
   @dryers[line].job = product
   @report(:job(Job { line, product, rate }))

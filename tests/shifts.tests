@@ -1,6 +1,7 @@
 // Whole shifts in a simulated factory, which checks the rules on every turn.
 
 import /plant/pasta { Product, hour }
+import /plant/setup { Setup }
 import ./factory { Conditions, Factory, turn }
 
 const penne = Product { shape: 1, recipe: 0 }
@@ -33,8 +34,10 @@ fn Factory.meet(edit self, event: Event) {
   }
 }
 
+const capacities: List<Int> = [1000, 700, 1500]
+
 fn busy_factory(conditions: Conditions, sensor_error: u8 = 0) -> Factory {
-  var factory = Factory([1000, 700, 1500], [600, 900], conditions, sensor_error: sensor_error)
+  var factory = Factory(capacities, [600, 900], conditions, sensor_error: sensor_error)
   factory.start_job(0, egg_penne, 900)
   factory.start_job(1, fusilli, 600)
   factory
@@ -42,17 +45,20 @@ fn busy_factory(conditions: Conditions, sensor_error: u8 = 0) -> Factory {
 
 // Once the jobs are over and everything works, no pasta may be left behind.
 fn Factory.wind_down(edit self) {
-  for number in 0..2 {
-    @start_job(number, penne, 0)
+  for line in 0..2 { @start_job(line, penne, 0) }
+
+  for number in 0..@baggers.size {
     @set_packer_broken(number, false)
     @set_speed(number, 3000)
   }
 
   for silo in 0..3 { @set_silo_broken(silo, false) }
 
-  // The last pasta may have to wait for a packer to be cleaned.
+  // The last pasta may have to wait for a packer to be cleaned. A packer does 500 grams in a turn,
+  // so room that was added at a restart takes longer.
+  added_room = @setup.silo_capacities.sum() - capacities.sum()
   @conditions.is_irregular = false
-  _ = @run(50 + Int(@conditions.cleaning_time).ceil_div(10))
+  _ = @run(50 + Int(@conditions.cleaning_time).ceil_div(10) + added_room.ceil_div(500))
   expect @books.drying == 0 and @books.stored == 0
 }
 
@@ -88,6 +94,43 @@ test "no run of jams costs any pasta, though the sensors waver and lots land ear
 
   // Early landing can still put packed pasta in the wrong account, as README.md says.
   if not lands_early { expect factory.plant.books() == factory.books }
+}
+
+// What a restart can change without putting any pasta at risk.
+type Refit =
+  | nothing
+  | new_silo(Amount)
+  | new_packer(Amount)
+  | larger_silo(OneOfThree, Amount)
+  | timing(Turns, Turns)
+
+fn refitted(take setup: Setup, refit: Refit) -> Setup {
+  match refit {
+    :nothing => {}
+    :new_silo(grams) => setup.silo_capacities.push(300 + grams)
+    :new_packer(speed) => setup.packer_speeds.push(600 + speed)
+    :larger_silo(silo, grams) => setup.silo_capacities[silo] += grams
+    :timing(warning, run) => (setup.warning_time, setup.shortest_run) = (warning * turn, run * turn)
+  }
+
+  setup
+}
+
+test "no run of jams costs any pasta, though the plant is restarted and enlarged" (
+  conditions: Conditions,
+  sensor_error: u8,
+  steps: List<(Event, Refit, Turns)>,
+) {
+  var factory = busy_factory(conditions, sensor_error)
+  for (event, refit, turns) in steps {
+    factory.meet(event)
+    factory.restart(refitted(factory.setup, refit))
+    expect factory.run(turns).all(orders => orders.grams_at_risk == 0)
+  }
+
+  factory.wind_down()
+  expect factory.plant.books() == factory.books
+  expect factory.books.scrapped == 0 and factory.lapse is none
 }
 
 test "a two-day jam with noisy sensors scraps nothing, in the plant or in the books" {

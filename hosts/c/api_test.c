@@ -2,6 +2,7 @@
 // without stopping the process, and that the largest plant works.
 #include <stdio.h>
 #include <stdlib.h>
+#include <string.h>
 
 #include "silorouter.h"
 
@@ -15,9 +16,10 @@
 
 enum { MOST_MACHINES = 1000, MOST_GRAMS = 1000000000, MOST_SECONDS = 1000000, ACCEPTED = -1 };
 
-// A plant with `count` machines of each kind, whose pasta loses a fifth of its weight.
-static silorouter_PlantOrBadSetup make(size_t count, int64_t capacity, int64_t period,
-                                       int64_t drying_time) {
+// It has `count` machines of each kind, and its pasta loses a fifth of its weight. Its lists are
+// good until the next call.
+static silorouter_Setup setup_of(size_t count, int64_t capacity, int64_t period,
+                                 int64_t drying_time) {
   static silorouter_LineSetup lines[MOST_MACHINES + 1];
   static int64_t amounts[MOST_MACHINES + 1];
   for (size_t i = 0; i < count; i++) {
@@ -25,8 +27,8 @@ static silorouter_PlantOrBadSetup make(size_t count, int64_t capacity, int64_t p
     amounts[i] = capacity;
   }
 
-  silorouter_Recipe recipe = {.has_egg = false, .moisture_per_kilo = 200};
-  return silorouter_Plant_new(&(silorouter_Setup){
+  static silorouter_Recipe recipe = {.has_egg = false, .moisture_per_kilo = 200};
+  return (silorouter_Setup){
       .recipes = {&recipe, 1, 0},
       .lines = {lines, count, 0},
       .silo_capacities = {amounts, count, 0},
@@ -34,7 +36,31 @@ static silorouter_PlantOrBadSetup make(size_t count, int64_t capacity, int64_t p
       .period = period,
       .warning_time = drying_time,
       .shortest_run = drying_time,
-  });
+  };
+}
+
+static silorouter_PlantOrBadSetup make(size_t count, int64_t capacity, int64_t period,
+                                       int64_t drying_time) {
+  silorouter_Setup setup = setup_of(count, capacity, period, drying_time);
+  return silorouter_Plant_new(&setup);
+}
+
+static silorouter_PlantOrBadRestore restore(const uint8_t *save, size_t size, silorouter_Setup setup) {
+  return silorouter_Plant_restore((silorouter_Bytes){save, size}, &setup);
+}
+
+// Saves, frees and restores a plant, which then has to give the same save.
+static void restart(silorouter_Plant *plant, silorouter_Setup setup) {
+  silorouter_U8List save = silorouter_Plant_save(plant);
+  silorouter_drop_Plant(plant);
+  silorouter_PlantOrBadRestore restored = restore(save.data, save.size, setup);
+  CHECK(restored.kind == silorouter_PlantOrBadRestore_ok);
+  *plant = restored.ok;
+
+  silorouter_U8List again = silorouter_Plant_save(plant);
+  CHECK(again.size == save.size && memcmp(again.data, save.data, save.size) == 0);
+  silorouter_drop_U8List(&again);
+  silorouter_drop_U8List(&save);
 }
 
 static int send(silorouter_Plant *plant, int64_t now, silorouter_Report report) {
@@ -90,6 +116,59 @@ static void test_a_dryer_lists_its_pasta(void) {
   silorouter_drop_Plant(&plant);
 }
 
+static void test_a_restore_is_refused_with_its_reason(void) {
+  silorouter_Plant plant = make(2, 1000, 60, 3600).ok;
+  silorouter_U8List save = silorouter_Plant_save(&plant);
+  silorouter_drop_Plant(&plant);
+
+  silorouter_PlantOrBadRestore result = restore(NULL, 0, setup_of(2, 1000, 0, 3600));
+  CHECK(result.kind == silorouter_PlantOrBadRestore_failed);
+  CHECK(result.failed.kind == silorouter_BadRestore_bad_setup);
+  CHECK(result.failed.bad_setup.kind == silorouter_BadSetup_timing);
+
+  for (size_t size = 0; size < save.size; size++) {
+    result = restore(size ? save.data : NULL, size, setup_of(1, 1000, 60, 3600));
+    CHECK(result.kind == silorouter_PlantOrBadRestore_failed);
+    CHECK(result.failed.kind == silorouter_BadRestore_unreadable);
+  }
+
+  result = restore(save.data, save.size, setup_of(1, 1000, 60, 3600));
+  CHECK(result.kind == silorouter_PlantOrBadRestore_failed);
+  CHECK(result.failed.kind == silorouter_BadRestore_misfit);
+  CHECK(result.failed.misfit.kind == silorouter_Misfit_line && result.failed.misfit.line == 1);
+  silorouter_drop_U8List(&save);
+}
+
+static void test_a_plant_grows_to_the_most_machines(void) {
+  silorouter_Plant plant = make(1, 1000, 60, 3600).ok;
+  silorouter_Job job = {.line = 0, .product = {.shape = 7}, .rate = 300};
+  CHECK(send(&plant, 5, (silorouter_Report){.kind = silorouter_Report_job, .job = job}) == ACCEPTED);
+  CHECK(send(&plant, 5, pressed(0, 7, 500)) == ACCEPTED);
+  silorouter_Orders orders = plan(&plant, 9);
+  silorouter_U8List save = silorouter_Plant_save(&plant);
+  silorouter_drop_Plant(&plant);
+
+  silorouter_PlantOrBadRestore grown =
+      restore(save.data, save.size, setup_of(MOST_MACHINES, 2000, 60, 3600));
+  CHECK(grown.kind == silorouter_PlantOrBadRestore_ok);
+  silorouter_Status status = silorouter_Plant_status(&grown.ok);
+  CHECK(status.now == 9 && status.lines.size == MOST_MACHINES);
+  CHECK(status.silos.size == MOST_MACHINES && status.packers.size == MOST_MACHINES);
+  CHECK(status.lines.data[0].job.is_some && status.lines.data[0].job.value.rate == 300);
+  CHECK(status.silos.data[0].incoming == 400 && status.silos.data[0].product.is_some);
+  CHECK(status.silos.data[0].product.value.shape == 7 && status.packers.data[0].speed == 1000);
+  for (int i = 1; i < MOST_MACHINES; i++) {
+    CHECK(status.lines.data[i].is_working && !status.lines.data[i].job.is_some);
+    CHECK(status.silos.data[i].is_working && !status.silos.data[i].product.is_some);
+    CHECK(status.packers.data[i].is_working && status.packers.data[i].speed == 2000);
+  }
+
+  silorouter_drop_Status(&status);
+  silorouter_drop_U8List(&save);
+  silorouter_drop_Orders(&orders);
+  silorouter_drop_Plant(&grown.ok);
+}
+
 // Every line makes one of `shapes` as fast as it's allowed to, and the packers never empty a silo.
 static void test_a_jammed_plant(int count, int shapes, int64_t period, int64_t drying_time,
                                 int64_t rate, int plans) {
@@ -113,6 +192,7 @@ static void test_a_jammed_plant(int count, int shapes, int64_t period, int64_t d
     silorouter_drop_Orders(&orders);
   }
 
+  restart(&made.ok, setup_of(count, MOST_GRAMS, period, drying_time));
   silorouter_Books books = silorouter_Plant_books(&made.ok);
   CHECK(books.stored > 0 && books.packed == 0 && books.scrapped == 0);
   CHECK(books.drying + books.moisture_lost + books.stored == total);
@@ -181,6 +261,8 @@ static void test_the_largest_rescue(void) {
 int main(void) {
   test_bad_numbers_are_refused();
   test_a_dryer_lists_its_pasta();
+  test_a_restore_is_refused_with_its_reason();
+  test_a_plant_grows_to_the_most_machines();
   test_the_largest_dump();
   test_the_largest_rescue();
 

@@ -1,5 +1,6 @@
 // A small supervisor, with a simulated plant in place of the sensors and conveyors. It runs for a
-// day and a half, in which one line goes from egg pasta to plain, and both packers jam.
+// day and a half, in which one line goes from egg pasta to plain, and both packers jam. It
+// restarts during the jam, which changes nothing that it prints.
 #include <inttypes.h>
 #include <stdio.h>
 #include <stdlib.h>
@@ -58,6 +59,22 @@ static void set_packer_speeds(int64_t rate, const char *news) {
   }
   stamp();
   printf("* %s\n", news);
+}
+
+// A real supervisor would store the save, and read it back in its next run.
+static void restart(const silorouter_Setup *setup) {
+  silorouter_U8List save = silorouter_Plant_save(&plant);
+  silorouter_drop_Plant(&plant);
+
+  silorouter_PlantOrBadRestore restored =
+      silorouter_Plant_restore((silorouter_Bytes){save.data, save.size}, setup);
+  silorouter_drop_U8List(&save);
+  if (restored.kind != silorouter_PlantOrBadRestore_ok) {
+    fprintf(stderr, "the restore was refused, for reason %d\n", restored.failed.kind);
+    exit(1);
+  }
+
+  plant = restored.ok;
 }
 
 // Prints each press's pace when it changes, and each packer's changeovers.
@@ -157,6 +174,7 @@ int main(void) {
   while (now < 36 * HOUR) {
     if (now == 6 * HOUR) start_job(1, FUSILLI, PLAIN, 900 * KG);
     if (now == 15 * HOUR) set_packer_speeds(0, "both packers jam");
+    if (now == 20 * HOUR) restart(&setup);
     if (now == 27 * HOUR) set_packer_speeds(1200 * KG, "the jam is cleared");
 
     silorouter_OrdersOrRefusal orders = silorouter_Plant_plan(&plant, now);

@@ -13,7 +13,8 @@ never strands what's already drying. NOTES.md has the rules and the owner's deci
     cc -O2 -iquote dist/c hosts/c/supervisor.c dist/c/libsilorouter.a -pthread -o dist/supervisor
     dist/supervisor
 
-The demo runs a simulated plant for a day and a half. Part of what it prints:
+The demo runs a simulated plant for a day and a half, and saves, frees and restores it during the jam.
+Part of what it prints:
 
     15:00  * both packers jam
     18:22  press 0: slowed (5684 kg in the silos)
@@ -32,6 +33,9 @@ grams, rates in grams an hour, and times in seconds on a clock that never jumps.
 | `silorouter_Plant_plan` | Returns the orders for the next period. Free them with `silorouter_drop_Orders` |
 | `silorouter_Plant_dryer_contents` | Lists what's in a dryer, and where it will go. Free it with `silorouter_drop_ArrivalList` |
 | `silorouter_Plant_books`, `silorouter_Plant_total_pressed` | Account for every gram |
+| `silorouter_Plant_status` | Gives the clock, and each machine's state, marks and work. Free it with `silorouter_drop_Status` |
+| `silorouter_Plant_save` | Gives the whole state as bytes, for you to store. Free them with `silorouter_drop_U8List` |
+| `silorouter_Plant_restore` | Makes a plant from a save and a setup |
 | `silorouter_drop_Plant` | Frees the plant |
 
 The supervisor has to do its part:
@@ -50,7 +54,48 @@ The supervisor has to do its part:
 - Keep the period short, and give each silo a capacity that leaves headroom (see below).
 - Use a plant from one thread at a time.
 
+## Restarting
+**When to save.** Save after each plan, before you act on its orders, and again before you stop on
+purpose. A save can be made at any point, and changes nothing. It takes about 35 bytes for each lot in
+the dryers and at most about 200 a machine, however long the plant has run. The library touches no file, so
+write it to a new one, sync that, and rename it over the last. Then a crash can't leave you half a save.
+
+**The clock has to run on across a restart,** and count the time that the supervisor was down, since the
+dryers didn't stop. A clock that starts again with the process or the computer won't do. If it's behind
+the save, every call is refused for its time, and if it lost time, lots are booked late.
+
+**How to resume.**
+1. Restore the last save. The plant's clock stands at the last report or plan that it accepted.
+2. Report what has happened since then, in order and at the true times: pasta pressed, jobs, speeds,
+   breakdowns, repairs and cleanings. Pasta that came due meanwhile is booked where the last plan sent it.
+3. Report the levels, and have the operators check `silorouter_Plant_status` against the floor.
+4. Plan, and carry on.
+
+If you followed plans that were made after the save, repeat those in step 2 as well, with the old setup,
+so that they give the same orders. Then save, and restore with the new one.
+
+**Changing the setup.** A restore may add recipes, lines, silos and packers at the ends of their lists. It
+may change the period, warning time, shortest run, sensors' error, slowest rates and capacities. An old
+packer keeps its saved speed, so report a new one. A refusal gives the first of these that applies:
+
+| `silorouter_BadRestore` | Why |
+|-|-|
+| `bad_setup` | The setup would be refused for a new plant, and this says why |
+| `unreadable` | The save is damaged, is of an unknown version, or contradicts itself |
+| `misfit` | This recipe, line, silo or packer is missing, or its recipe or drying time has changed |
+
 ## Limits
+- **The library can't know what happened after the last save unless it's told.** Pasta that was pressed
+  since then is in no account and has no silo, and egg that went through a machine leaves no mark. Pasta
+  that no plan has given a silo is booked as scrap when it's due, even if you report it afterward.
+- **Orders expire while the supervisor is down,** and they list only a period's arrivals. The library takes
+  it that later lots went where `dryer_contents` said, so the conveyors need that list to get through a
+  longer stop.
+- **A tighter setup can put pasta at risk.** After a capacity is lowered, the next plan moves what no longer
+  fits, and a lot that's due before that plan still lands where it was sent. A smaller error or a shorter
+  period applies at once, so a reading that's higher than an earlier, rougher one may take room.
+- **A save's checksum shows damage, not forgery.** Made-up bytes are accepted if they describe a plant that
+  agrees with itself. That plant keeps the rules, but needn't match the floor.
 - **A silo still needs headroom above its capacity.** It needs the sensors' error, since a low reading
   may be believed. That's enough while it gets only the pasta that the library expects, and gets it on
   time or early. But a real rise can pass for noise, as when pasta is damper than its recipe says, and
@@ -77,8 +122,8 @@ The supervisor has to do its part:
   inside `silorouter_TRY` (see silorouter_rt.h).
 
 ## What's proved
-These hold for any series of calls. They're about the library's picture of the plant, which is only as
-true as the reports.
+These hold for any series of calls, on a new plant or one that's restored from any bytes. They're about
+the library's picture of the plant, which is only as true as the reports.
 - **No mixing.** A silo's product changes only while it's empty and its last reading, if it has had one,
   was 0. Only its own reading can empty it. An order sends pasta only to a silo of its product, and tells
   a packer the product of its silo.
@@ -109,17 +154,28 @@ true as the reports.
   fills or packs from a broken silo, or uses a packer that's broken or jammed. No press is told to go
   faster than its job asks.
 - **A jam costs no pasta, over a whole shift.** Whatever the packers do, no pasta comes out of a dryer
-  without a silo, none is ever at risk, and no silo is ordered emptied to scrap. Plans may come at uneven
-  times, and cleanings may take any time. The proof stops at the first of these, which shift.stet calls
-  lapses:
+  without a silo, none is ever at risk, and no silo is ordered emptied to scrap. Plans may come at
+  uneven times, cleanings may take any time, and the plant may be saved and restored with another setup.
+  The proof stops at the first of these, which shift.stet calls lapses:
   - A call comes after the last orders have expired.
   - A press reports more than one period of its ordered rate between two plans, or another product.
-  - A silo breaks.
+  - A silo breaks, or a restore lowers its capacity.
   - A reading is above the silo's expected level by more than twice the error, plus its lots that are
     due within a period. Or it's above 0, in an empty silo with nothing due by then.
 - **A bad report does no harm.** A setup, a report or a plan is refused exactly when plant/validity.stet
   says that it's bad. A refused report gives a true reason, and a refused call changes nothing. An
   accepted report reaches its own machine and recipe.
+- **A restart changes nothing.** Any plant's save is accepted with the same setup, and gives a plant
+  that's identical to it.
+- **A restore loses nothing.** With any setup that's accepted, the clock, the accounts, the lots, the
+  levels, the jobs, the egg marks, the breakdowns and the old packers are as they were saved. New machines
+  are empty, clean and working.
+- **A restore is refused for the right reason.** A bad setup comes first. A save that's cut short, added
+  to at its end, changed in any one byte or of another version is unreadable. A true save is refused only
+  if the setup doesn't fit it, and the first part that doesn't is named.
+- **A restored plant agrees with itself.** Its books add up, each lot is of a real line and recipe and
+  isn't yet due, and a line or a silo in use that has egg pasta in it is marked. That's checked on every
+  restore, and it's proved that no true save fails the check.
 - **No call panics or runs forever.** No index is out of range, and no sum overflows. The proofs take
   Stet's standard library on trust where it isn't proved itself, as in parts of its sorts.
 
@@ -139,11 +195,14 @@ true as the reports.
 - That unexplained pasta is noticed and thrown out, the order of the arrivals, `grams_at_risk` when it
   isn't 0, each press's `pace` and slowest rate, that a silo is empty when it's ordered cleaned, and
   which part of a bad setup is named.
+- What the status shows, the size of a save, and that its bytes are those of a stored sample. The form
+  doesn't depend on the machine, but the sample has been tried on only one kind.
 - The C interface, up to 1,000 machines of each kind.
 
 ## Where things are
 silorouter.stet has the exports and their claims, and plant/ has the rest, with its tests beside it.
-There, accounts.stet, effects.stet, safety.stet and validity.stet state the rules for the claims, and
-are never run. shift.stet has the proof of a whole shift, and plant/corrections.stet that of a series of
-readings. tests/ has the simulated factory and the worked examples, and test/hosts.sh builds and runs the
-C programs in hosts/c/.
+There, accounts.stet, continuity.stet, effects.stet, safety.stet, soundness.stet and validity.stet state
+the rules for the claims. Claims aren't run, except that a restore tests those on the saved types.
+saved/ is Stet's record of those types, which it checks later changes against. shift.stet has the proof
+of a whole shift, and plant/corrections.stet that of a series of readings. tests/ has the simulated
+factory and the worked examples, and test/hosts.sh builds and runs the C programs in hosts/c/.

@@ -130,10 +130,6 @@ proof fn room_only_grows(silos: [Silo], before: [Silo]) {
   require every at, was in before { silos[at].capacity >= was.capacity }
   claim every pasta: Pasta { room_in(silos, pasta) >= room_in(before, pasta) }
   claim if all_keep_promises(before) { all_keep_promises(silos) }
-
-  prove every pasta: Pasta {
-    room_in(silos[..before.size], pasta) >= room_in(before, pasta)
-  }
 }
 
 proof fn room_is_kept(silos: [Silo], before: [Silo]) {

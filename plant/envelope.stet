@@ -61,10 +61,5 @@ pub proof fn a_changed_byte_shows(save: [u8], at: Int, byte: u8) {
   claim not is_intact(save.with_item_at(at, byte))
 
   end = save.size - 4
-  if at < end {
-    crc.crc32_shows_change(0, save[..end], at, byte)
-    prove save.with_item_at(at, byte)[..end] == save[..end].with_item_at(at, byte)
-  } else {
-    prove save.with_item_at(at, byte)[..end] == save[..end]
-  }
+  if at < end { crc.crc32_shows_change(0, save[..end], at, byte) }
 }

@@ -73,9 +73,9 @@ pub type Plant {
   // **Nothing goes missing.**
   claim @pressed == weight_in(@silos) + weight_of(@unrouted) + @spilled.total()
   claim @spilled.drying == 0 and @spilled.stored == 0 and @spilled.packed == 0
-  // Nothing stays in a dryer past its time. A reader can't test the second of these, which follows
-  // from the first.
+  // The lots and the silos agree with the recipes, the lines and the clock.
   claim is_sound(@silos, @unrouted, @setup, @lines, @now)
+  // Nothing stays in a dryer past its time. A reader can't test this, but it follows from the last.
   claim every measure: Measure {
     measure.due_by > @now or all_due(@silos, @unrouted, measure) == 0
   }
@@ -114,7 +114,7 @@ Plant is Bytes
 // Why a restore was refused. It's the first of these that applies.
 pub type BadRestore =
   | bad_setup(BadSetup)
-  // The save is damaged, is of an unknown version, or isn't one that a plant could have made.
+  // The save is damaged, is of an unknown version, or contradicts itself.
   | unreadable
   | misfit(Misfit)
 

@@ -1,11 +1,11 @@
 # Notes
 
 ## Open questions
-1. **Does rule 5 have to hold when a restore lowers the sensors' error or shortens the period?** The ticket
-   excepts only a lower capacity. But a silo's expected level may come from a reading that was 20 kg low,
-   and once the error is 5 kg, an honest reading that's 20 kg above it is believed and takes room. Pasta
-   that landed early under a longer period can do the same. For now the new figures apply at once, and
-   rule 5 takes it that the readings and landings before the restore kept to them too.
+1. **Does egg pasta that overtakes plain pasta in a dryer taint it?** Once a line's drying time is
+   shortened, new pasta can come out before old. Plain pasta could then follow egg out of the dryer with no
+   cleaning between, which rule 2 seems to forbid. For now an egg job waits until its pasta can't overtake
+   any plain pasta, which idles the press for up to the difference between the two times. If egg pasta is
+   pressed anyway, it's due at the new time, and the plain pasta keeps its silo and isn't scrapped.
 
 ## Decisions
 SPEC.md is a brief, and the owner has settled what it leaves open.
@@ -39,6 +39,8 @@ SPEC.md is a brief, and the owner has settled what it leaves open.
     30 kg stays stored and isn't packed again until the level next falls. None of it becomes scrap.
 12. **Pasta at risk may take the last packer from other pasta at risk that's due later,** unless that
     run began for pasta at risk and the shortest run isn't up.
+13. **A restore's smaller error or shorter period applies at once, even if that takes room.** An honest
+    reading may then be believed above a level that came from an earlier, rougher reading or landing.
 
 ## Rules that must always hold
 1. **No mixing.** A silo never holds two shapes or recipes at once. One whose last reading was above 0
@@ -51,7 +53,7 @@ SPEC.md is a brief, and the owner has settled what it leaves open.
 5. **A jam costs no pasta.** If the presses do as they're told, no packer's jam or breakdown, however
    long, sends pasta to scrap. That takes silos that don't break, readings that are within the
    sensors' error and 0 exactly when a silo is empty, and pasta that lands at most a period early.
-   A restore that lowers a silo's capacity is an exception.
+   A restore that lowers a silo's capacity is an exception, and so is room that decision 13 takes.
 6. **A bad report does no harm.** It's refused with a reason, and changes nothing.
 7. **A dump is never packed.** No reading of a broken silo adds to the packed weight.
 8. **A repair makes scrap final.** What was scrapped from a silo before its repair stays scrapped, even
@@ -67,6 +69,8 @@ SPEC.md is a brief, and the owner has settled what it leaves open.
     no lot from a dryer, and no egg mark.
 14. **No bytes do harm.** None, even ones made up with care, crash or hang the caller, then or later, or
     give a plant whose books don't add up or whose orders mix products.
+15. **A new drying time is for new pasta.** Setting one changes no lot that's already drying, and no other
+    line. A plant that never gets that report dries for the times in its setup.
 
 ## Other rules
 Readings
@@ -107,6 +111,17 @@ Presses
 - A broken line's dryer still delivers. A line is cleaned only when it's empty, and may be told to
   clean while it's broken.
 
+Drying times
+- Pasta is due one drying time after its own report, by the time that its line had then. The order of the
+  reports decides, even at the same moment.
+- A line's time stands until another is reported, whatever the job. It may be reported while the line is
+  running, idle or broken.
+- A time that's no longer than the period, or is over 1,000,000 seconds, is out of range. A bad clock or an
+  unknown line is refused first.
+- A line is empty once all its lots are out, and the last out needn't be the last that was pressed.
+- A press with an egg job is `emptying` while its dryer has plain pasta that's due more than one drying
+  time from now, unless that's already tainted. The job keeps its share of the room meanwhile.
+
 Pasta at risk
 - When a product has pasta with no room, the next plan puts a packer on a silo that makes room for it,
   unless one is there already. That's a working silo that holds the product, or else the one that's being
@@ -141,15 +156,19 @@ Saves
 - A restored plant's clock stands at the last accepted report or plan before the save.
 - The setup of a restore may add recipes and machines at the ends of their lists, and new machines are
   empty, clean and working. It may change the period, the warning time, the shortest run, the sensors'
-  error, the slowest rates and the capacities. An old packer keeps its saved speed.
+  error, the slowest rates and the capacities. An old packer keeps its saved speed, and an old line its
+  current drying time.
 - What no longer fits in a silo is moved by the next plan, as after a high reading. A lot that comes due
   before that plan still lands where it was sent.
 - A restore is refused for a bad setup, or else for an unreadable save, or else for the first recipe,
-  line, silo or packer, in that order, that's missing or whose recipe or drying time has changed.
+  line, silo or packer, in that order, that doesn't fit. One doesn't if it's missing, or is a recipe that
+  has changed. Nor does a line whose drying time isn't the one that the saved setup gave, or whose current
+  time is no longer than the new period.
 - A save is unreadable if it's cut short, added to, changed in any one byte or of an unknown version. So
   is one whose checksum is right but whose plant contradicts itself.
 
 Status
+- A line shows its current drying time.
 - A silo shows no product if it's empty with nothing on its way, or is to be emptied to scrap. That
   starts with the reading that finds unexplained pasta, and doesn't wait for the plan that gives the order.
 

@@ -23,7 +23,7 @@ import ./plant/pacing { Outlook, fits, ordered_rate, pace, wanted_room }
 import ./plant/packer { Packer }
 import ./plant/packing { Packing, are_reassigned }
 import ./plant/pasta {
-  Grams, Lot, Pasta, Product, Seconds, Time, Total, hour, max_grams, max_total,
+  Grams, Lot, Pasta, Product, Seconds, Time, Total, hour, max_grams, max_seconds, max_total,
 }
 import ./plant/reports { Machine, Refusal, Report }
 import ./plant/routing {
@@ -62,9 +62,9 @@ pub type Plant {
   claim @packing.packers.size == @setup.packer_speeds.size and @packing.silo_count() == @silos.size
   claim if @clearing is some(at) { at < @silos.size }
   claim every at, line in @lines {
-    line.drying_time == @setup.lines[at].drying_time
+    line.drying_time > @setup.period
       and line.slowest_rate == @setup.lines[at].slowest_rate
-      and line.empty_at <= @now + line.drying_time
+      and line.empty_at <= @now + max_seconds
   }
   claim every line in @lines {
     if line.job is some(job) { effects.is_pasta_of(job.pasta, job.pasta.product, @setup) }
@@ -123,6 +123,10 @@ export fn Plant.new(setup: Setup) -> Plant fails BadSetup {
   claim succeeds == validity.is_good_setup(setup)
   claim if succeeds {
     result.setup == setup and result.pressed == 0 and result.now == 0
+  }
+
+  claim if succeeds {
+    every at, line in result.lines { line.drying_time == setup.lines[at].drying_time }
   }
 
   if setup.fault() is some(fault) { fail fault }
@@ -225,7 +229,7 @@ export fn Plant.report(edit self, now: Int, report: Report) fails Refusal {
   spec is_bad_time = validity.is_bad_time(now, old @now)
   spec is_unknown_machine = validity.names_unknown_machine(report, old @setup)
   spec is_unknown_recipe = validity.names_unknown_recipe(report, old @setup)
-  spec is_out_of_range = validity.is_out_of_range(report, old @pressed)
+  spec is_out_of_range = validity.is_out_of_range(report, old @pressed, old @setup.period)
   spec is_in_use =
     validity.cleans_machine_in_use(report, now, old @lines, old @silos, old @packing.packers)
 
@@ -308,6 +312,7 @@ fn Plant.record(edit self, report: Report) {
     :cleaned(:line(line)) => @lines[line].clean(now)
     :cleaned(:silo(silo)) => @silos[silo].clean()
     :cleaned(:packer(packer)) => @packing.clean(packer, now)
+    :drying_time(drying) => @lines[drying.line].drying_time = drying.seconds
   }
 }
 
@@ -514,7 +519,7 @@ spec fn Plant.carries_on(self, saved: Plant) -> Bool {
 spec fn Plant.accepts(self, report: Report) -> Bool {
   not validity.names_unknown_machine(report, @setup)
     and not validity.names_unknown_recipe(report, @setup)
-    and not validity.is_out_of_range(report, @pressed)
+    and not validity.is_out_of_range(report, @pressed, @setup.period)
     and not validity.cleans_machine_in_use(report, @now, @lines, @silos, @packing.packers)
 }
 
@@ -619,6 +624,10 @@ fn Plant.refusal(self, now: Int, report: Report) -> Refusal? {
     :cleaned(machine) => {
       if not @has(machine) { return :unknown_machine }
       if @is_in_use(machine, now) { return :in_use }
+    }
+    :drying_time(drying) => {
+      if not @has(:line(drying.line)) { return :unknown_machine }
+      if not @setup.period < drying.seconds <= max_seconds { return :out_of_range }
     }
   }
 

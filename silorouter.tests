@@ -271,11 +271,12 @@ test "the status shows each machine as of the last call that was accepted" {
   expect plant.status() == Status {
     now: hour + 2,
     lines: [
-      LineStatus { is_working: true, has_egg: true, job: none },
+      LineStatus { is_working: true, has_egg: true, job: none, drying_time: hour },
       LineStatus {
         is_working: false,
         has_egg: false,
         job: JobStatus { product: fusilli, rate: 70 },
+        drying_time: hour,
       },
     ],
     silos: [

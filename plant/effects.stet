@@ -30,8 +30,16 @@ pub spec fn line_follows(
     and setup.recipes.get(it.product.recipe)?.has_egg == true
 
   is_fed = report is :pressed(pressed) and pressed.line == at and pressed.grams > 0
+  drying_time = if report is :drying_time(it) and it.line == at {
+    it.seconds
+  } else {
+    was.drying_time
+  }
+
   has_right_job
-    and line.empty_at == if is_fed { now + was.drying_time } else { was.empty_at }
+    and line.drying_time == drying_time
+    and line.empty_at
+      == if is_fed { max(was.empty_at, now + was.drying_time) } else { was.empty_at }
     and line.is_working == is_working_after(was.is_working, :line(at), report)
     and line.has_egg == (got_egg or has_egg_after(was.has_egg, :line(at), report))
 }

@@ -7,11 +7,12 @@ import ./pasta { Grams, Lot, Pasta, Seconds, Time }
 pub data PressJob { pasta: Pasta, rate: Grams where it > 0 }
 
 pub type Line {
-  pub readonly drying_time: Seconds,
+  // For the pasta that's pressed next. What's in the dryer may have had another.
+  pub drying_time: Seconds,
   pub readonly slowest_rate: Grams,
   // Egg pasta has been pressed since the last cleaning.
   pub readonly has_egg: Bool = false,
-  // When the last lot comes out of the dryer.
+  // When the last lot comes out of the dryer, which needn't be the last that went in.
   pub readonly empty_at: Time = 0,
   pub is_working: Bool = true,
   pub job: PressJob? = none,
@@ -47,9 +48,10 @@ pub fn Line.press(edit self, number: Size, pasta: Pasta, grams: Grams, now: Time
 
   dry = pasta.dry_weight(grams)
   is_tainted = @would_taint(pasta)
-  @empty_at = now + @drying_time
+  due = now + @drying_time
+  @empty_at = max(@empty_at, due)
   if pasta.has_egg { @has_egg = true }
-  Lot { line: number, pasta, due: @empty_at, dry, moisture: grams - dry, is_tainted }
+  Lot { line: number, pasta, due, dry, moisture: grams - dry, is_tainted }
 }
 
 pub fn Line.is_empty(self, now: Time) -> Bool { @empty_at <= now }

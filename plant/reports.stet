@@ -19,6 +19,10 @@ pub data Level { silo: Int, grams: Int }
 // don't report 0 for one that's idle or changing over.
 pub data Speed { packer: Int, rate: Int }
 
+// How long a line takes to dry the pasta that's reported pressed from now on. It has to be longer
+// than the period. Report what has already been pressed first.
+pub data DryingTime { line: Int, seconds: Int }
+
 pub type Report =
   | job(Job)
   | pressed(Pressed)
@@ -27,6 +31,7 @@ pub type Report =
   | broke_down(Machine)
   | repaired(Machine)
   | cleaned(Machine)
+  | drying_time(DryingTime)
 
 // Why a call was refused. A refused call changes nothing.
 pub type Refusal =
@@ -35,7 +40,7 @@ pub type Refusal =
   | unknown_machine
   | unknown_recipe
   // A weight or a rate is negative, or is over 1,000,000,000, or the total pressed wouldn't fit in
-  // 64 bits.
+  // 64 bits. Or a drying time is no longer than the period, or is over 1,000,000.
   | out_of_range
   // The machine has pasta in it or on its way, so it can't have been cleaned.
   | in_use

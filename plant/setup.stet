@@ -15,7 +15,8 @@ pub data Recipe {
 
 // A press and the dryer that it feeds.
 pub data LineSetup {
-  // The time from the press to the silo, which has to be longer than Setup.period.
+  // The time from the press to the silo, until another is reported. It has to be longer than
+  // Setup.period.
   drying_time: Int,
   // The press can't run below this rate, so it stops instead.
   slowest_rate: Int,

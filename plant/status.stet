@@ -10,7 +10,8 @@ import ./silo { Silo }
 pub data JobStatus { product: Product, rate: Int }
 
 // `has_egg`, here and for the other machines, says that it has had egg since its last cleaning.
-pub data LineStatus { is_working: Bool, has_egg: Bool, job: JobStatus? }
+// `drying_time` is the current one, in seconds.
+pub data LineStatus { is_working: Bool, has_egg: Bool, job: JobStatus?, drying_time: Int }
 
 pub data SiloStatus {
   is_working: Bool,
@@ -36,7 +37,12 @@ pub data Status {
 
 pub fn line_status(line: Line) -> LineStatus {
   job = line.job.map(job => JobStatus { product: job.pasta.product, rate: job.rate })
-  LineStatus { is_working: line.is_working, has_egg: line.has_egg, job }
+  LineStatus {
+    is_working: line.is_working,
+    has_egg: line.has_egg,
+    job,
+    drying_time: line.drying_time,
+  }
 }
 
 pub fn silo_status(silo: Silo) -> SiloStatus {

@@ -66,6 +66,7 @@ pub spec fn names_unknown_machine(report: Report, setup: Setup) -> Bool {
   (number, count) = match report {
     :job(job) => (job.line, setup.lines.size)
     :pressed(pressed) => (pressed.line, setup.lines.size)
+    :drying_time(drying) => (drying.line, setup.lines.size)
     :level(level) => (level.silo, setup.silo_capacities.size)
     :speed(speed) => (speed.packer, setup.packer_speeds.size)
     :broke_down(machine) | :repaired(machine) | :cleaned(machine) => place_of(machine, setup)
@@ -87,11 +88,11 @@ pub spec fn names_unknown_recipe(report: Report, setup: Setup) -> Bool {
   match report {
     :job(job) => setup.recipes.get(job.product.recipe) is none
     :pressed(pressed) => setup.recipes.get(pressed.product.recipe) is none
-    :level(_) | :speed(_) | :broke_down(_) | :repaired(_) | :cleaned(_) => false
+    :level(_) | :speed(_) | :broke_down(_) | :repaired(_) | :cleaned(_) | :drying_time(_) => false
   }
 }
 
-pub spec fn is_out_of_range(report: Report, pressed_so_far: Int) -> Bool {
+pub spec fn is_out_of_range(report: Report, pressed_so_far: Int, period: Int) -> Bool {
   if report is :pressed(it) and pressed_so_far + it.grams >= 1 << 63 { return true }
 
   amount = match report {
@@ -99,6 +100,7 @@ pub spec fn is_out_of_range(report: Report, pressed_so_far: Int) -> Bool {
     :pressed(pressed) => pressed.grams
     :level(level) => level.grams
     :speed(speed) => speed.rate
+    :drying_time(drying) => return drying.seconds <= period or drying.seconds > 1_000_000
     :broke_down(_) | :repaired(_) | :cleaned(_) => 0
   }
 

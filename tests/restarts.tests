@@ -91,7 +91,7 @@ test "a restored plant has the books, lots, marks and clock that were saved" {
   expect bench.plant.dryer_contents(0) == [arrival(800, silo: 0)]
   expect bench.plant.status() == Status {
     now: clock(4, 0),
-    lines: [LineStatus { is_working: true, has_egg: true, job: none }],
+    lines: [LineStatus { is_working: true, has_egg: true, job: none, drying_time: 4 * hour }],
     silos: [
       SiloStatus {
         is_working: true,
@@ -192,7 +192,8 @@ test "a line that's added is clean, and can make a recipe that's added" {
     lines: [line, LineSetup { drying_time: hour, slowest_rate: 0 }],
   })
 
-  expect bench.plant.status().lines[1] == LineStatus { is_working: true, has_egg: false, job: none }
+  expect bench.plant.status().lines[1]
+    == LineStatus { is_working: true, has_egg: false, job: none, drying_time: hour }
   bench.press(spelt_penne, 1000, line: 1)
   _ = bench.plan()
   expect bench.plant.dryer_contents(1) == [

@@ -149,6 +149,7 @@ export fn Plant.save(self) -> List<u8> {
 
 // Carries on from a save. The clock stands at the last report or plan that was accepted before it.
 // The setup may add recipes and machines, and may change anything but an old recipe or drying time.
+// An old line keeps its current drying time, and the period has to be shorter than that.
 export fn Plant.restore(save: [u8], setup: Setup) -> Plant fails BadRestore {
   spec is_good_setup = validity.is_good_setup(setup)
 
@@ -159,13 +160,19 @@ export fn Plant.restore(save: [u8], setup: Setup) -> Plant fails BadRestore {
   // A true save is refused only for the first part of the setup that doesn't fit.
   claim every saved: Plant {
     if is_good_setup and saved.is_saved_as(save) {
-      if validity.can_replace(setup, saved.setup) { succeeds } else { fails :misfit(_) }
+      if validity.can_replace(setup, saved.setup, saved.lines) {
+        succeeds
+      } else {
+        fails :misfit(_)
+      }
     }
   }
 
   claim every saved: Plant {
     if saved.is_saved_as(save) {
-      if fails :misfit(misfit) { validity.is_first_misfit(misfit, setup, saved.setup) }
+      if fails :misfit(misfit) {
+        validity.is_first_misfit(misfit, setup, saved.setup, saved.lines)
+      }
     }
   }
 
@@ -182,20 +189,23 @@ export fn Plant.restore(save: [u8], setup: Setup) -> Plant fails BadRestore {
   if setup.fault() is some(fault) { fail :bad_setup(fault) }
   contents = envelope.unwrap(save) else fail :unreadable
   saved = bytes.try_decode<Plant>(contents) else fail :unreadable
-  if setup.misfit(saved.setup) is some(misfit) { fail :misfit(misfit) }
+  if setup.misfit(saved.setup, saved.lines) is some(misfit) { fail :misfit(misfit) }
   saved.with_setup(setup)
 }
 
-// New machines are empty, clean and working, and an old packer keeps its speed.
+// New machines are empty, clean and working. An old line keeps its drying time, and an old packer
+// its speed.
 fn Plant.with_setup(self, setup: Setup) -> Plant {
-  proved require validity.is_good_setup(setup) and validity.can_replace(setup, @setup)
+  proved require validity.is_good_setup(setup) and validity.can_replace(setup, @setup, @lines)
   claim result.setup == setup and result.carries_on(self)
   claim if setup == @setup { identical(result, self) }
 
   var lines = List<Line>(), silos = List<Silo>()
   for at, given in setup.lines {
     invariant lines.size == at
-    invariant every done, line in lines { continuity.line_carries_on(line, @lines.get(done)) }
+    invariant every done, line in lines {
+      continuity.line_carries_on(line, @lines.get(done), setup.lines[done].drying_time)
+    }
 
     line = @lines.get(at) else Line.new(given.drying_time, given.slowest_rate)
     lines.push(line.with_slowest_rate(given.slowest_rate))
@@ -509,7 +519,9 @@ spec fn Plant.carries_on(self, saved: Plant) -> Bool {
     and @lines.size >= saved.lines.size
     and @silos.size >= saved.silos.size
     and @packing.packers.size >= saved.packing.packers.size
-    and every at, line in @lines { continuity.line_carries_on(line, saved.lines.get(at)) }
+    and every at, line in @lines {
+      continuity.line_carries_on(line, saved.lines.get(at), @setup.lines[at].drying_time)
+    }
     and every at, silo in @silos { continuity.silo_carries_on(silo, saved.silos.get(at)) }
     and every at, packer in @packing.packers {
       continuity.packer_carries_on(packer, saved.packing.packers.get(at), @setup.packer_speeds[at])

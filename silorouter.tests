@@ -1,5 +1,5 @@
 import ./plant/orders { Pack }
-import ./plant/reports { Job, Level, Pressed, Speed }
+import ./plant/reports { DryingTime, Job, Level, Pressed, Speed }
 import ./plant/setup { LineSetup, Recipe }
 import ./plant/status { JobStatus, LineStatus, PackerStatus, SiloStatus }
 
@@ -31,6 +31,8 @@ fn pressed(product: Product, grams: Int, line: Int = 0) -> Report {
 fn job(product: Product, rate: Int, line: Int = 0) -> Report { :job(Job { line, product, rate }) }
 
 fn speed(packer: Int, rate: Int) -> Report { :speed(Speed { packer, rate }) }
+
+fn drying_time(line: Int, seconds: Int) -> Report { :drying_time(DryingTime { line, seconds }) }
 
 fn level(silo: Int, grams: Int) -> Report { :level(Level { silo, grams }) }
 
@@ -355,6 +357,7 @@ type Call =
   | press(Few, Few, Amount)
   | reading(Few, Amount)
   | emptied(Few)
+  | retime(Few, Amount)
   | plan
 
 // It's none for a plan.
@@ -365,6 +368,7 @@ fn Call.report(self) -> Report? {
     :press(line, recipe, grams) => pressed(Product { shape: 0, recipe }, grams, line)
     :reading(silo, grams) => level(silo, grams)
     :emptied(silo) => level(silo, 0)
+    :retime(line, extra) => drying_time(line, 61 + 3 * extra)
     :plan => none
   }
 }
@@ -431,4 +435,24 @@ test "the largest numbers and the latest time don't overflow" {
   }
 
   expect plant.books().drying == most
+}
+
+test "a drying time changes no lot and no other line, whatever came before" (
+  calls: List<(Amount, Call)>,
+  line: Few,
+  extra: Amount,
+) {
+  var plant = Plant.new(small_setup()), now = 0
+  for (delay, call) in calls {
+    now += delay
+    if call.report() is some(report) { _ = refusal_of(edit plant, now, report) }
+    _ = plant.plan(now)
+  }
+
+  before = copy plant
+  var status = plant.status()
+  status.lines[line].drying_time = 61 + extra
+  plant.report(now, drying_time(line, 61 + extra))
+  expect plant.status() == status and plant.books() == before.books()
+  for at in 0..2 { expect plant.dryer_contents(at) == before.dryer_contents(at) }
 }

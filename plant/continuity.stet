@@ -6,13 +6,18 @@ import ./line { Line }
 import ./packer { Packer }
 import ./silo { Silo }
 
-pub spec fn line_carries_on(line: Line, saved: Line?) -> Bool {
-  was = saved
-    else return line.is_working and not line.has_egg and line.job is none and line.empty_at == 0
-  line.is_working == was.is_working
+// Only a new line takes its drying time from the setup.
+pub spec fn line_carries_on(line: Line, saved: Line?, given_time: Int) -> Bool {
+  was = saved else return is_new_line(line) and line.drying_time == given_time
+  line.drying_time == was.drying_time
+    and line.is_working == was.is_working
     and line.has_egg == was.has_egg
     and line.job == was.job
     and line.empty_at == was.empty_at
+}
+
+spec fn is_new_line(line: Line) -> Bool {
+  line.is_working and not line.has_egg and line.job is none and line.empty_at == 0
 }
 
 pub spec fn silo_carries_on(silo: Silo, saved: Silo?) -> Bool {

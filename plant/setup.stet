@@ -1,6 +1,7 @@
 // What the supervisor says about the plant when it starts. Weights are in grams, rates in grams an
 // hour, and times in seconds. Each number is checked here, so that a bad one can't stop the caller.
 
+import ./line { Line }
 import ./pasta { max_grams, max_seconds }
 import ./validity { can_replace, is_first_misfit, is_good_setup }
 
@@ -83,13 +84,16 @@ pub fn Setup.fault(self) -> BadSetup? {
   none
 }
 
-// A part of a saved plant's setup that a new one lacks, or changes in a way that it may not.
+// A part of a saved plant's setup that a new one lacks, or changes in a way that it may not. Or a
+// line whose current drying time is no longer than the new period.
 pub type Misfit = recipe(Size) | line(Size) | silo(Size) | packer(Size)
 
-// The first thing that stops a plant that was saved with another setup from having this one.
-pub fn Setup.misfit(self, saved: Setup) -> Misfit? {
-  claim (result is none) == can_replace(self, saved)
-  claim if result is some(misfit) { is_first_misfit(misfit, self, saved) }
+// The first thing that stops a plant that was saved with another setup, and with these lines, from
+// having this one.
+pub fn Setup.misfit(self, saved: Setup, lines: [Line]) -> Misfit? {
+  proved require lines.size == saved.lines.size
+  claim (result is none) == can_replace(self, saved, lines)
+  claim if result is some(misfit) { is_first_misfit(misfit, self, saved, lines) }
 
   for at, recipe in saved.recipes {
     if @recipes.get(at) != recipe { return :recipe(at) }
@@ -97,6 +101,7 @@ pub fn Setup.misfit(self, saved: Setup) -> Misfit? {
 
   for at, line in saved.lines {
     if @lines.get(at)?.drying_time != line.drying_time { return :line(at) }
+    if lines[at].drying_time <= @period { return :line(at) }
   }
 
   if @silo_capacities.size < saved.silo_capacities.size { return :silo(@silo_capacities.size) }

@@ -22,26 +22,26 @@ pub spec fn is_good_setup(setup: Setup) -> Bool {
     and every speed in setup.packer_speeds { 0 <= speed <= 1_000_000_000 }
 }
 
-// Whether a plant that was saved with one setup may be restored with another.
-pub spec fn can_replace(setup: Setup, saved: Setup) -> Bool {
+// Whether a plant that was saved with one setup, and these lines, may be restored with another.
+pub spec fn can_replace(setup: Setup, saved: Setup, lines: [Line]) -> Bool {
   keeps_recipes(setup, saved, saved.recipes.size)
-    and keeps_lines(setup, saved, saved.lines.size)
+    and keeps_lines(setup, saved, lines, saved.lines.size)
     and setup.silo_capacities.size >= saved.silo_capacities.size
     and setup.packer_speeds.size >= saved.packer_speeds.size
 }
 
-// Whether this part is missing or changed, and none before it is.
-pub spec fn is_first_misfit(misfit: Misfit, setup: Setup, saved: Setup) -> Bool {
+// Whether this part doesn't fit, and all those before it do.
+pub spec fn is_first_misfit(misfit: Misfit, setup: Setup, saved: Setup, lines: [Line]) -> Bool {
   has_recipes = keeps_recipes(setup, saved, saved.recipes.size)
-  has_lines = has_recipes and keeps_lines(setup, saved, saved.lines.size)
+  has_lines = has_recipes and keeps_lines(setup, saved, lines, saved.lines.size)
   has_silos = has_lines and setup.silo_capacities.size >= saved.silo_capacities.size
   match misfit {
     :recipe(at) => keeps_recipes(setup, saved, at)
       and setup.recipes.get(at) != saved.recipes.get(at)
       and at < saved.recipes.size
     :line(at) => has_recipes
-      and keeps_lines(setup, saved, at)
-      and setup.lines.get(at)?.drying_time != saved.lines.get(at)?.drying_time
+      and keeps_lines(setup, saved, lines, at)
+      and not keeps_line(setup, saved, lines, at)
       and at < saved.lines.size
     :silo(at) => has_lines and at == setup.silo_capacities.size and at < saved.silo_capacities.size
     :packer(at) => has_silos and at == setup.packer_speeds.size and at < saved.packer_speeds.size
@@ -54,10 +54,15 @@ spec fn keeps_recipes(setup: Setup, saved: Setup, count: Int) -> Bool {
     and every at in 0..count { setup.recipes[at] == saved.recipes[at] }
 }
 
-spec fn keeps_lines(setup: Setup, saved: Setup, count: Int) -> Bool {
-  count <= setup.lines.size
-    and count <= saved.lines.size
-    and every at in 0..count { setup.lines[at].drying_time == saved.lines[at].drying_time }
+spec fn keeps_lines(setup: Setup, saved: Setup, lines: [Line], count: Int) -> Bool {
+  count <= setup.lines.size and every at in 0..count { keeps_line(setup, saved, lines, at) }
+}
+
+// The setup gives the drying time that the saved one gave, and its period is under the current one.
+spec fn keeps_line(setup: Setup, saved: Setup, lines: [Line], at: Int) -> Bool {
+  given = setup.lines.get(at) else return false
+  line = lines.get(at) else return false
+  saved.lines.get(at)?.drying_time == given.drying_time and setup.period < line.drying_time
 }
 
 pub spec fn is_bad_time(now: Int, last_call: Int) -> Bool { now < last_call or now > 1 << 56 }

@@ -2,6 +2,7 @@
 // silos of 3,000 kg and a jammed packer. Pasta loses a fifth of its weight. Weights here are in
 // kilograms.
 
+import codec
 import /plant/books { Books }
 import /plant/pasta { Product, hour }
 import /plant/reports { DryingTime, Job, Refusal, Report }
@@ -138,4 +139,76 @@ test "a line isn't empty until its slowest lot is out, though a later one overta
   expect bench.plan().presses[0].pace is :clean
   bench.report(:cleaned(:line(0)))
   expect bench.plant.books() == books(0, 300, 1200) and bench.drying_times() == [hour, 4 * hour]
+}
+
+test "a restored line keeps its current time, and the setup has to give the one that it gave" {
+  var bench = new_bench()
+  bench.report(drying_time(5 * hour))
+  save = bench.plant.save()
+  bench = Bench { plant: Plant.restore(save, usual), now: clock(1, 0) }
+  expect bench.drying_times() == [5 * hour, 4 * hour]
+  bench.press_and_plan(1000)
+  expect bench.dryer() == [(800, clock(6, 0))]
+
+  five_hours = LineSetup { ..four_hours, drying_time: 5 * hour }
+  changed = Setup { ..usual, lines: [five_hours, four_hours] }
+  expect Plant.restore(save, changed) fails :misfit(:line(0))
+}
+
+test "a save is restored while its dryer has pasta that takes longer than any time in it" {
+  var bench = new_bench()
+  for seconds in [1_000_000, 61] {
+    bench.report(drying_time(seconds))
+    bench.press_and_plan(1000)
+  }
+
+  bench.plant = Plant.restore(bench.plant.save(), usual)
+  expect bench.dryer() == [(800, 61), (800, 1_000_000)]
+}
+
+fn save_with_ten_minutes(line: Int) -> List<u8> {
+  var bench = new_bench()
+  bench.report(drying_time(10 * 60, line))
+  bench.plant.save()
+}
+
+test "a restore's period has to be shorter than each line's current time" {
+  save = save_with_ten_minutes(line: 1)
+  slow = Setup { ..usual, period: each(10 * 60, 11 * 60) }
+  expect Plant.restore(save, slow) fails :misfit(:line(1))
+  expect Plant.restore(save, Setup { ..slow, silo_capacities: [3000 * kilo] }) fails :misfit(
+    :line(1)
+  )
+
+  bench = Bench { plant: Plant.restore(save, Setup { ..usual, period: each(9 * 60, 599) }) }
+  expect bench.drying_times() == [4 * hour, 10 * 60]
+}
+
+test "the first line that doesn't fit is named, whichever the reason" {
+  too_quick = each(0, 1)
+  var setup = Setup { ..usual, period: 10 * 60 }
+  setup.lines[1 - too_quick].drying_time = 5 * hour
+  expect Plant.restore(save_with_ten_minutes(too_quick), setup) fails :misfit(:line(0))
+}
+
+// Saved before there was this report, by a plant whose line 0 pressed 1,000 kg at 0:00.
+const earlier_save: List<Text> = [
+  "01000000490100000000000089a810571328354a50455cd76746b2b9c3d8c7601a40420f82dd8244e5a20380",
+  "000a15c99f000000000000a107ca23aa89759b00bc95dbabfae1ff00010000e0e0e0884527da6c137cd38bd8",
+  "c7cccdbcdbcdde19204e19100e4100ea02c0c62d00c0c62d00a2025851abdc194038001940380019100ea102",
+  "ca23c2850018c8183ce085d0149e190122f152b393000000000000a20c0308ca23447caa8943910aa491a5c4",
+  "b32fda2df0b3fce1ffa106fc016b127b1b68c804fbe1ff00001a00350c1a400d0319403883ca2364a4b0b300",
+  "82e544b17b010019200300000100e01ac0c62d85d0149e190122f152b39300000000001a00350c000083ca23",
+  "64a4b0b30082e544b17b01001920036000000100e01ac0c62d85d0149e190122f152b3930000000000000000",
+  "e0a2069a15ca235851aa89abdc08f2194038001940380100e000001940380100e0025282a8",
+]
+
+test "a save from before this report opens, and its lines' times can be changed" {
+  stored = codec.from_hex(earlier_save.join("")) else panic("it's hex")
+  var bench = Bench { plant: Plant.restore(stored, usual), now: clock(1, 0) }
+  expect bench.drying_times() == [4 * hour, 4 * hour]
+
+  bench.report(drying_time(5 * hour))
+  bench.press_and_plan(500)
+  expect bench.dryer() == [(800, clock(4, 0)), (400, clock(6, 0))]
 }

@@ -19,6 +19,7 @@ import ./plant/envelope
 import ./plant/landing { land_all, spill }
 import ./plant/line { Line, PressJob }
 import ./plant/orders { Arrival, Orders, PressOrder, arrivals, packer_order, silo_order }
+import ./plant/overtaking { lines_with_slower_plain }
 import ./plant/pacing { Outlook, fits, ordered_rate, pace, wanted_room }
 import ./plant/packer { Packer }
 import ./plant/packing { Packing, are_reassigned }
@@ -32,8 +33,8 @@ import ./plant/routing {
 }
 import ./plant/runs { Situation }
 import ./plant/safety {
-  has_room_for_bookings, is_safe_arrival, is_safe_packing, is_safe_pressing, lots_like,
-  scraps_nothing, share_no_silo,
+  has_room_for_bookings, is_safe_arrival, is_safe_packing, is_safe_pressing, keeps_egg_behind,
+  lots_like, scraps_nothing, share_no_silo,
 }
 import ./plant/setup { BadSetup, Misfit, Setup, is_grams, max_machines }
 import ./plant/silo { Silo }
@@ -414,6 +415,12 @@ export fn Plant.plan(edit self, now: Int) -> Orders fails Refusal {
     every at, line in @lines { is_safe_pressing(result.presses[at], line) }
   }
 
+  claim if succeeds {
+    keeps_egg_behind(result.presses, @unrouted, @lines, @now) and every silo in @silos {
+      keeps_egg_behind(result.presses, silo.incoming, @lines, @now)
+    }
+  }
+
   if not @is_valid_time(now) { fail :bad_time }
   @advance(now)
   spec landed = @silos
@@ -449,6 +456,7 @@ export fn Plant.plan(edit self, now: Int) -> Orders fails Refusal {
     period: @setup.period,
     warning_time: @setup.warning_time,
     clearing: @clearing,
+    with_slower_plain: lines_with_slower_plain(@lines, @silos, @unrouted, now),
   }
 
   expires_at = now + @setup.period

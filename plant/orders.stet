@@ -22,7 +22,8 @@ pub type Pace =
   | no_room
   // It has no job, or it's broken.
   | idle
-  // Its job has no egg, and egg pasta is still in its dryer.
+  // Its job has no egg, and egg pasta is still in its dryer. Or its job has egg, which would
+  // overtake plain pasta there since the drying time was shortened.
   | emptying
   // Its job has no egg, and can start once the line is reported cleaned.
   | clean

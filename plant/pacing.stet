@@ -51,6 +51,8 @@ pub data Outlook {
   warning_time: Seconds where it > 0,
   // A silo that's being emptied for another product, so its room isn't offered.
   clearing: Size? = none,
+  // The lines that have plain pasta in the dryer which anything pressed now would overtake.
+  with_slower_plain: Set<Size> = Set(),
 }
 
 // The rate that all the presses together are told to make this pasta at.
@@ -79,6 +81,11 @@ pub fn pace(lines: [Line], silos: [Silo], packers: [Packer], outlook: Outlook) -
 
   // **No egg in plain pasta, and a broken machine gets no work.**
   claim every at, line in lines { is_safe_pressing(result[at], line) }
+  claim every at, line in lines {
+    if outlook.with_slower_plain.has(at) and line.job?.pasta.has_egg == true {
+      result[at].rate == 0
+    }
+  }
 
   wanted = wanted_rates(lines)
   var orders = List<PressOrder>(), granted = Map<Pasta, Int>()
@@ -94,6 +101,11 @@ pub fn pace(lines: [Line], silos: [Silo], packers: [Packer], outlook: Outlook) -
 
     job = line.ready_job() else {
       orders.push(order_to_wait(line, outlook.now))
+      continue
+    }
+
+    if job.pasta.has_egg and outlook.with_slower_plain.has(at) {
+      orders.push(PressOrder { pace: :emptying, rate: 0 })
       continue
     }
 

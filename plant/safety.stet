@@ -3,7 +3,7 @@
 import ./line { Line }
 import ./orders as instructions { Arrival, Orders, PackerOrder, PressOrder }
 import ./packer { Packer }
-import ./pasta { Lot }
+import ./pasta { Lot, Time }
 import ./silo { Silo }
 
 // Pasta goes only to a silo that's given over to its product, and plain pasta only to a clean one.
@@ -69,6 +69,21 @@ pub spec fn is_safe_pressing(order: PressOrder, line: Line) -> Bool {
   if order.rate == 0 { return true }
   job = line.job else return false
   line.is_working and 0 < order.rate <= job.rate and (job.pasta.has_egg or not line.has_egg)
+}
+
+// Whether it's good plain pasta that would come out after what its line pressed now.
+pub spec fn is_overtaken_plain(lot: Lot, lines: [Line], now: Time) -> Bool {
+  line = lines.get(lot.line) else return false
+  not lot.pasta.has_egg and not lot.is_tainted and now + line.drying_time < lot.due
+}
+
+// No press is told to make egg pasta that would come out ahead of plain pasta among these lots.
+pub spec fn keeps_egg_behind(orders: [PressOrder], lots: [Lot], lines: [Line], now: Time) -> Bool {
+  every lot in lots {
+    if is_overtaken_plain(lot, lines, now) and lines.get(lot.line)?.job?.pasta.has_egg == true {
+      orders.get(lot.line)?.rate == 0
+    }
+  }
 }
 
 // No pasta in the dryers lacks a silo, and none in the silos is to be thrown out.

@@ -141,6 +141,43 @@ test "a line isn't empty until its slowest lot is out, though a later one overta
   expect bench.plant.books() == books(0, 300, 1200) and bench.drying_times() == [hour, 4 * hour]
 }
 
+test "an egg job waits until its pasta can't overtake plain pasta, and other jobs don't" {
+  var bench = new_bench(with_egg)
+  bench.press_and_plan(1000)
+  bench.report(drying_time(3 * hour))
+  bench.report(job(penne))
+  expect bench.plan().presses[0].pace is :full_speed
+
+  for line in 0..2 { bench.report(job(egg_penne, line)) }
+  expect bench.plant.plan(clock(0, 59, 59)).presses.map(press => press.pace)
+    == [:emptying, :full_speed]
+  expect bench.plant.plan(clock(1, 0)).presses.all(press => press.pace is :full_speed)
+}
+
+test "an egg job also waits for plain pasta that has no silo yet" {
+  var bench = new_bench(Setup { ..with_egg, silo_capacities: [] })
+  bench.press_and_plan(1000)
+  bench.report(drying_time(3 * hour))
+  bench.report(job(egg_penne))
+  expect bench.plan().presses[0].pace is :emptying
+}
+
+test "an egg job doesn't wait for egg pasta, or for plain pasta that's already tainted" {
+  var bench = new_bench(with_egg)
+  for product in [egg_penne, penne] { bench.press_and_plan(500, product: product) }
+  bench.report(drying_time(3 * hour))
+  bench.report(job(egg_penne))
+  expect bench.plan().presses[0].pace is :full_speed
+}
+
+test "egg pasta that's pressed anyway has the new time, and the plain pasta keeps its silo" {
+  var bench = new_bench(with_egg)
+  bench.press_and_plan(1000)
+  bench.report(drying_time(3 * hour))
+  bench.press_and_plan(500, product: egg_penne)
+  expect bench.dryer() == [(400, clock(3, 0)), (800, clock(4, 0))]
+}
+
 test "a restored line keeps its current time, and the setup has to give the one that it gave" {
   var bench = new_bench()
   bench.report(drying_time(5 * hour))

@@ -5,7 +5,7 @@ import random
 import /plant/books { Books }
 import /plant/orders as instructions { Arrival, Orders }
 import /plant/pasta { Product, hour }
-import /plant/reports { Job, Level, Machine, Pressed, Report, Speed }
+import /plant/reports { DryingTime, Job, Level, Machine, Pressed, Report, Speed }
 import /plant/setup { LineSetup, Recipe, Setup }
 import /silorouter { Lapse, Plant, Shift }
 
@@ -29,7 +29,13 @@ const recipes: List<Recipe> = [
 fn has_egg(product: Product) -> Bool { recipes[product.recipe].has_egg }
 
 pub data Batch { product: Product, due: Int, pressed: Int, dry: Int, is_tainted: Bool }
-pub data Dryer { job: Product? = none, batches: List<Batch> = [], has_egg: Bool = false }
+
+pub data Dryer {
+  drying_time: Int,
+  job: Product? = none,
+  batches: List<Batch> = [],
+  has_egg: Bool = false,
+}
 
 pub data Bin {
   product: Product? = none,
@@ -73,8 +79,8 @@ pub data Factory {
   now: Int = 0,
 }
 
-// Its two dryers take one hour and two. A reading is off by up to `sensor_error` grams, and each
-// silo has that much headroom.
+// Its two dryers take one hour and two at first. A reading is off by up to `sensor_error` grams,
+// and each silo has that much headroom.
 pub fn Factory.new(
   take silo_capacities: List<Int>,
   take packer_speeds: List<Int>,
@@ -103,7 +109,7 @@ pub fn Factory.new(
     chance: random.new(conditions.seed),
     plant: Plant.new(setup),
     shift: Shift.new(setup),
-    dryers: lines.map(_ => Dryer {}),
+    dryers: lines.map(line => Dryer { drying_time: line.drying_time }),
     bins: setup.silo_capacities.map(_ => Bin {}),
     baggers: setup.packer_speeds.map(speed => Bagger { speed }),
     setup,
@@ -138,6 +144,11 @@ pub fn Factory.restart(edit self, setup: Setup) {
 pub fn Factory.start_job(edit self, line: Int, product: Product, rate: Int) {
   @dryers[line].job = product
   @report(:job(Job { line, product, rate }))
+}
+
+pub fn Factory.set_drying_time(edit self, line: Int, seconds: Int) {
+  @dryers[line].drying_time = seconds
+  @report(:drying_time(DryingTime { line, seconds }))
 }
 
 pub fn Factory.set_speed(edit self, packer: Int, rate: Int) {
@@ -181,7 +192,7 @@ fn Factory.read_sensor(edit self, silo: Int) {
 pub fn Factory.press(edit self, line: Int, product: Product, grams: Int) {
   _ = @cleanings.swap_remove(:line(line))
   edit dryer = @dryers[line]
-  due = @now + @setup.lines[line].drying_time
+  due = @now + dryer.drying_time
   dry = grams * (1000 - recipes[product.recipe].moisture_per_kilo) / 1000
   is_tainted = dryer.has_egg and not has_egg(product)
   dryer.batches.push(Batch { product, due, pressed: grams, dry, is_tainted })
@@ -441,6 +452,12 @@ fn Factory.run_presses(edit self, orders: Orders, seconds: Int) {
     if grams == 0 { continue }
     product = @dryers[line].job else panic("a press with no job was told to run")
     expect has_egg(product) or not @dryers[line].has_egg
+
+    // Plain pasta never follows egg out of a dryer, either.
+    due = @now + @dryers[line].drying_time
+    overtaken = @dryers[line].batches.filter(batch => batch.due > due and not batch.is_tainted)
+    expect not has_egg(product) or overtaken.all(batch => has_egg(batch.product))
+
     @press(line, product, grams)
   }
 }

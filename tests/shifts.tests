@@ -11,6 +11,7 @@ const egg_penne = Product { shape: 1, recipe: 1 }
 type OneOfTwo = Int where 0 <= it < 2
 type OneOfThree = Int where 0 <= it < 3
 type Amount = Int where 0 <= it <= 3000
+type DryingSeconds = Int where turn < it <= 18 * turn
 type Turns = Int where 1 <= it <= 20
 
 data Choice { line: OneOfTwo, shape: OneOfTwo, recipe: OneOfThree, amount: Amount }
@@ -18,7 +19,11 @@ data Choice { line: OneOfTwo, shape: OneOfTwo, recipe: OneOfThree, amount: Amoun
 fn Choice.product(self) -> Product { Product { shape: @shape, recipe: @recipe } }
 
 // What can happen while the silos work and the presses do as they're told.
-type Event = job(Choice) | speed(OneOfTwo, Amount) | packer_broken(OneOfTwo, Bool)
+type Event =
+  | job(Choice)
+  | speed(OneOfTwo, Amount)
+  | packer_broken(OneOfTwo, Bool)
+  | drying_time(OneOfTwo, DryingSeconds)
 
 type Mishap =
   | ordinary(Event)
@@ -31,6 +36,7 @@ fn Factory.meet(edit self, event: Event) {
     :job(choice) => @start_job(choice.line, choice.product(), choice.amount)
     :speed(packer, rate) => @set_speed(packer, rate)
     :packer_broken(packer, is_broken) => @set_packer_broken(packer, is_broken)
+    :drying_time(line, seconds) => @set_drying_time(line, seconds)
   }
 }
 
@@ -175,6 +181,18 @@ test "a healthy plant runs at full speed, and its packers never change over" {
   factory.start_job(1, fusilli, 600)
   expect factory.run(300).all(orders => orders.presses.all(press => press.pace is :full_speed))
   expect factory.changeovers == 2  // Each packer is set up once.
+}
+
+test "a line that changes between thick and thin shapes packs all that it presses" {
+  var factory = Factory(List.filled(6, 3000), [900, 900])
+  for (product, hours) in [(penne, 5), (fusilli, 3), (penne, 5), (egg_penne, 1), (fusilli, 4)] {
+    factory.set_drying_time(0, hours * hour)
+    factory.start_job(0, product, 900)
+    expect factory.run(48).last()?.presses.first()?.pace == :full_speed
+  }
+
+  factory.wind_down()
+  expect factory.books.packed > 20_000 and factory.books.scrapped == 0 and factory.lapse is none
 }
 
 test "a jam slows the press while the silos are far from full, and it recovers afterward" {

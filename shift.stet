@@ -6,7 +6,8 @@ part of silorouter
 
 // What the proof doesn't cover.
 pub type Lapse =
-  // The last orders expired before this call.
+  // The last orders expired before this call. If a restart has shortened the period since, and then
+  // a drying time was set, they expire before pasta that was pressed at that moment would be due.
   | late
   // A press made another product than its job at the last plan, or more than a period of its rate.
   | disobeyed
@@ -88,6 +89,9 @@ fn quotas_of(lines: [Line], presses: [PressOrder], period: Seconds) -> List<Quot
 }
 
 pub fn Shift.report(edit self, now: Int, report: Report) fails Refusal | Lapse {
+  // Orders last their full time, unless a restart has shortened the period.
+  claim if old @expires_at <= now + old @plant.setup.period { @expires_at == old @expires_at }
+
   if @lapse(now, report) is some(lapse) { fail lapse }
 
   spec was = @plant
@@ -95,6 +99,10 @@ pub fn Shift.report(edit self, now: Int, report: Report) fails Refusal | Lapse {
   prove every at, silo in was.silos { @plant.silos[at].has_kept_room(silo) }
   proof room_is_kept(@plant.silos, was.silos)
   proof load_grows_by_lot(@plant, was, report)
+  if report is :drying_time(drying) and drying.line < @quotas.size {
+    @expires_at = min(@expires_at, now + drying.seconds - 1)
+  }
+
   if report is :pressed(pressed) and pressed.grams > 0 {
     spec lot = @plant.unrouted[@plant.unrouted.size - 1]
     spec quotas = @quotas

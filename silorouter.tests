@@ -347,6 +347,19 @@ test "the proof of a whole shift covers a restart, unless it lowers a capacity" 
   }) fails Lapse.silo_shrank
 }
 
+test "a drying time cuts a shift's orders short only after a restart has shortened the period" {
+  var shift = Shift.new(small_setup())
+  shift.report(0, drying_time(0, 61))
+  _ = shift.plan(1000)
+  shift.report(1000, drying_time(0, 61))
+  _ = shift.plan(1060)
+
+  shift.restart(Setup { ..small_setup(), period: 10 })
+  shift.report(1060, drying_time(0, 30))
+  expect shift.plan(1090) fails Lapse.late
+  _ = shift.plan(1089)
+}
+
 type Few = Int where 0 <= it <= 1
 type Amount = Int where 0 <= it <= 2500
 

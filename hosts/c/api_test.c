@@ -73,6 +73,11 @@ static silorouter_Report pressed(int64_t line, int64_t shape, int64_t grams) {
                              .pressed = {.line = line, .product = {.shape = shape}, .grams = grams}};
 }
 
+static silorouter_Report drying_time(int64_t line, int64_t seconds) {
+  return (silorouter_Report){.kind = silorouter_Report_drying_time,
+                             .drying_time = {.line = line, .seconds = seconds}};
+}
+
 static silorouter_Orders plan(silorouter_Plant *plant, int64_t now) {
   silorouter_OrdersOrRefusal result = silorouter_Plant_plan(plant, now);
   CHECK(result.kind == silorouter_OrdersOrRefusal_ok);
@@ -93,6 +98,8 @@ static void test_bad_numbers_are_refused(void) {
     CHECK(send(&plant, extremes[i], pressed(0, 0, 1)) == silorouter_Refusal_bad_time);
     CHECK(send(&plant, 0, pressed(extremes[i], 0, 1)) == silorouter_Refusal_unknown_machine);
     CHECK(send(&plant, 0, pressed(0, 0, extremes[i])) == silorouter_Refusal_out_of_range);
+    CHECK(send(&plant, 0, drying_time(extremes[i], 0)) == silorouter_Refusal_unknown_machine);
+    CHECK(send(&plant, 0, drying_time(0, extremes[i])) == silorouter_Refusal_out_of_range);
     CHECK(silorouter_Plant_plan(&plant, extremes[i]).kind == silorouter_OrdersOrRefusal_failed);
   }
 
@@ -258,6 +265,32 @@ static void test_the_largest_rescue(void) {
   silorouter_drop_Plant(&plant);
 }
 
+// Every line presses at the longest time, and then at a short one of its own.
+static void test_every_line_changes_its_time(void) {
+  silorouter_Plant plant = make(MOST_MACHINES, MOST_GRAMS, 60, 3600).ok;
+  for (int line = 0; line < MOST_MACHINES; line++) {
+    silorouter_Report reports[] = {drying_time(line, MOST_SECONDS), pressed(line, line, 1000),
+                                   drying_time(line, 61 + line), pressed(line, line, 500)};
+    for (int i = 0; i < 4; i++) CHECK(send(&plant, 0, reports[i]) == ACCEPTED);
+  }
+
+  silorouter_Orders orders = plan(&plant, 1);
+  CHECK(orders.arrivals.size == 1 && orders.arrivals.data[0].due == 61);
+  restart(&plant, setup_of(MOST_MACHINES, MOST_GRAMS, 60, 3600));
+
+  silorouter_Status status = silorouter_Plant_status(&plant);
+  for (int line = 0; line < MOST_MACHINES; line++) {
+    CHECK(status.lines.data[line].drying_time == 61 + line);
+    silorouter_ArrivalList lots = silorouter_Plant_dryer_contents(&plant, line).ok;
+    CHECK(lots.size == 2 && lots.data[0].due == 61 + line && lots.data[1].due == MOST_SECONDS);
+    silorouter_drop_ArrivalList(&lots);
+  }
+
+  silorouter_drop_Status(&status);
+  silorouter_drop_Orders(&orders);
+  silorouter_drop_Plant(&plant);
+}
+
 int main(void) {
   test_bad_numbers_are_refused();
   test_a_dryer_lists_its_pasta();
@@ -265,6 +298,7 @@ int main(void) {
   test_a_plant_grows_to_the_most_machines();
   test_the_largest_dump();
   test_the_largest_rescue();
+  test_every_line_changes_its_time();
 
   // The most machines, with the largest numbers and then with the most products.
   test_a_jammed_plant(MOST_MACHINES, 1, MOST_SECONDS - 1, MOST_SECONDS, MOST_GRAMS, 4);

@@ -86,7 +86,8 @@ Readings
 
 Silos
 - Pasta has no silo until the plan after it's reported, so until then `dryer_contents` says `no_room`.
-- A dryer fills one silo until it's full, and a lot may be split between silos.
+- A dryer fills one silo until it's full, and a lot may be split between silos. After its time is
+  shortened, it may go back to a silo that's still waiting for slower lots, if that has room again.
 - When a silo breaks or a high reading is believed, the lots that it can't take go elsewhere. If there
   isn't room for them all, a product's earliest lots come first, and what still has none when it's due
   is scrapped.

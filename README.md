@@ -29,11 +29,11 @@ grams, rates in grams an hour, and times in seconds on a clock that never jumps.
 | Call | What it does |
 |-|-|
 | `silorouter_Plant_new` | Starts an empty, clean plant from its recipes, lines, silos, packers and sensors' error |
-| `silorouter_Plant_report` | Records a job, pasta pressed, a level, a packing speed, a breakdown, a repair or a cleaning |
+| `silorouter_Plant_report` | Records a job, pasta pressed, a level, a packing speed, a breakdown, a repair, a cleaning or a drying time |
 | `silorouter_Plant_plan` | Returns the orders for the next period. Free them with `silorouter_drop_Orders` |
 | `silorouter_Plant_dryer_contents` | Lists what's in a dryer, and where it will go. Free it with `silorouter_drop_ArrivalList` |
 | `silorouter_Plant_books`, `silorouter_Plant_total_pressed` | Account for every gram |
-| `silorouter_Plant_status` | Gives the clock, and each machine's state, marks and work. Free it with `silorouter_drop_Status` |
+| `silorouter_Plant_status` | Gives the clock, and each machine's state, marks and work, and each line's current drying time. Free it with `silorouter_drop_Status` |
 | `silorouter_Plant_save` | Gives the whole state as bytes, for you to store. Free them with `silorouter_drop_U8List` |
 | `silorouter_Plant_restore` | Makes a plant from a save and a setup |
 | `silorouter_drop_Plant` | Frees the plant |
@@ -54,6 +54,23 @@ The supervisor has to do its part:
 - Keep the period short, and give each silo a capacity that leaves headroom (see below).
 - Use a plant from one thread at a time.
 
+## Changing a drying time
+Thick shapes dry more slowly than thin ones, so report a line's new time, in seconds, when its shape changes:
+
+    silorouter_Report report = {.kind = silorouter_Report_drying_time,
+                                .drying_time = {.line = 0, .seconds = 5 * 3600}};
+    silorouter_Plant_report(&plant, now, &report);
+
+**Report what has been pressed before you change the time.** Pasta that's reported afterward, even at the same
+moment, is due exactly the new time after its own report. What's already in the dryer keeps its due time.
+
+- The time stands until you report another, whatever the job. The line may be running, idle or broken.
+- It has to be longer than the period, and at most 1,000,000 seconds, or it's refused as `out_of_range`. A
+  bad clock or an unknown line is refused first.
+- With a shorter time, new pasta can come out before old. The line can be cleaned only once all of it is out.
+- Plan again as soon as you've shortened a time. An egg job is then told `emptying` until its pasta can't
+  overtake plain pasta in the dryer.
+
 ## Restarting
 **When to save.** Save after each plan, before you act on its orders, and again before you stop on
 purpose. A save can be made at any point, and changes nothing. It takes about 35 bytes for each lot in
@@ -67,7 +84,8 @@ the save, every call is refused for its time, and if it lost time, lots are book
 **How to resume.**
 1. Restore the last save. The plant's clock stands at the last report or plan that it accepted.
 2. Report what has happened since then, in order and at the true times: pasta pressed, jobs, speeds,
-   breakdowns, repairs and cleanings. Pasta that came due meanwhile is booked where the last plan sent it.
+   drying times, breakdowns, repairs and cleanings. Pasta that came due meanwhile is booked where the last
+   plan sent it.
 3. Report the levels, and have the operators check `silorouter_Plant_status` against the floor.
 4. Plan, and carry on.
 
@@ -76,13 +94,14 @@ so that they give the same orders. Then save, and restore with the new one.
 
 **Changing the setup.** A restore may add recipes, lines, silos and packers at the ends of their lists. It
 may change the period, warning time, shortest run, sensors' error, slowest rates and capacities. An old
-packer keeps its saved speed, so report a new one. A refusal gives the first of these that applies:
+packer keeps its saved speed, so report a new one. An old line keeps its current drying time, and the setup
+still has to give the time that the saved setup gave. A refusal gives the first of these that applies:
 
 | `silorouter_BadRestore` | Why |
 |-|-|
 | `bad_setup` | The setup would be refused for a new plant, and this says why |
 | `unreadable` | The save is damaged, is of an unknown version, or contradicts itself |
-| `misfit` | This recipe, line, silo or packer is missing, or its recipe or drying time has changed |
+| `misfit` | This recipe, line, silo or packer is missing, or the setup has changed its recipe or drying time, or the line's current time is no longer than the period |
 
 ## Limits
 - **The library can't know what happened after the last save unless it's told.** Pasta that was pressed
@@ -93,7 +112,12 @@ packer keeps its saved speed, so report a new one. A refusal gives the first of 
   longer stop.
 - **A tighter setup can put pasta at risk.** After a capacity is lowered, the next plan moves what no longer
   fits, and a lot that's due before that plan still lands where it was sent. A smaller error or a shorter
-  period applies at once, so a reading that's higher than an earlier, rougher one may take room.
+  period applies at once, so a reading that's higher than an earlier, rougher one may take room. Plan
+  within the new period, even if the last orders run for longer.
+- **Egg pasta that overtakes plain pasta isn't flagged.** No plan orders it, but a press may disobey, or run
+  on under orders from before its time was shortened. The plain pasta then keeps its silo.
+- **A version from before the drying time report may refuse a later save** as unreadable, if a time has been
+  changed. That version's own saves still open.
 - **A save's checksum shows damage, not forgery.** Made-up bytes are accepted if they describe a plant that
   agrees with itself. That plant keeps the rules, but needn't match the floor.
 - **A silo still needs headroom above its capacity.** It needs the sensors' error, since a low reading
@@ -129,16 +153,21 @@ the library's picture of the plant, which is only as true as the reports.
   a packer the product of its silo.
 - **No egg in plain pasta.** Egg marks a line, a silo or a packer until its own cleaning is reported, and
   no order gives plain pasta to one that's marked. Plain pasta that's pressed on a marked line anyway is
-  flagged, and no silo takes a flagged lot.
+  flagged, and no silo takes a flagged lot. No plan runs an egg job whose pasta would come out ahead of
+  unflagged plain pasta in its dryer.
 - **Nothing goes missing.** Drying, moisture lost, stored, packed and scrapped always add up to exactly
   what was reported pressed.
+- **A new drying time is for new pasta.** A line starts with its setup's time, and only its own report
+  changes that. The report changes no lot's weight or due time, and no other line. A line can't be reported
+  cleaned while any lot is still in its dryer.
 - **A reading is believed exactly when NOTES.md says.** One that isn't leaves the silo's expected level
   and the books as they were.
-- **Each gram is in the right account.** Pasta dries for its line's drying time and loses its recipe's
-  moisture. It's then stored, or scrapped if it has no silo. After that only a believed reading moves
-  it. In a working silo, a fall first gives back what rises took from the packed weight. The rest is
-  packed if the orders have had a packer on it since the last reading, and is otherwise scrapped. A rise
-  takes back no more than itself, and takes scrap that isn't final before packed pasta.
+- **Each gram is in the right account.** Pasta dries for the time that its line had when it was reported,
+  and loses its recipe's moisture. It's then stored, or scrapped if it has no silo. After that only a
+  believed reading moves it. In a working silo, a fall first gives back what rises took from the packed
+  weight. The rest is packed if the orders have had a packer on it since the last reading, and is
+  otherwise scrapped. A rise takes back no more than itself, and takes scrap that isn't final before
+  packed pasta.
 - **A false reading unpacks nothing.** While a silo works, no call lowers the sum of what's packed from it
   and what rises have taken from that. And after any series of its readings and landings that brings its
   expected level back where it was, plus what has come due, no less is packed than before. Series that
@@ -155,9 +184,11 @@ the library's picture of the plant, which is only as true as the reports.
   faster than its job asks.
 - **A jam costs no pasta, over a whole shift.** Whatever the packers do, no pasta comes out of a dryer
   without a silo, none is ever at risk, and no silo is ordered emptied to scrap. Plans may come at
-  uneven times, cleanings may take any time, and the plant may be saved and restored with another setup.
+  uneven times, cleanings may take any time, drying times may change, and the plant may be saved and
+  restored with another setup.
   The proof stops at the first of these, which shift.stet calls lapses:
-  - A call comes after the last orders have expired.
+  - A call comes after the last orders have expired. If a restore has shortened the period since, and a
+    drying time was then set, they count as expired once that time has passed.
   - A press reports more than one period of its ordered rate between two plans, or another product.
   - A silo breaks, or a restore lowers its capacity.
   - A reading is above the silo's expected level by more than twice the error, plus its lots that are
@@ -168,8 +199,8 @@ the library's picture of the plant, which is only as true as the reports.
 - **A restart changes nothing.** Any plant's save is accepted with the same setup, and gives a plant
   that's identical to it.
 - **A restore loses nothing.** With any setup that's accepted, the clock, the accounts, the lots, the
-  levels, the jobs, the egg marks, the breakdowns and the old packers are as they were saved. New machines
-  are empty, clean and working.
+  levels, the jobs, the drying times, the egg marks, the breakdowns and the old packers are as they were
+  saved. New machines are empty, clean and working.
 - **A restore is refused for the right reason.** A bad setup comes first. A save that's cut short, added
   to at its end, changed in any one byte or of another version is unreadable. A true save is refused only
   if the setup doesn't fit it, and the first part that doesn't is named.
@@ -187,14 +218,16 @@ the library's picture of the plant, which is only as true as the reports.
 - Saving pasta after a lapse. The proofs would allow it all to be scrapped. It's tested that the empty
   silos go to it first and are cleaned for it, and that it gets a packer by the rules in NOTES.md.
 - That the library's picture matches a plant. A simulated factory follows the orders through random
-  jams, job changes, breakdowns and dumps, with uneven plans, slow cleanings and noisy sensors, and
-  checks the rules on each turn. Lots land early there only in shifts where no silo breaks.
+  jams, changes of job and drying time, breakdowns and dumps, with uneven plans, slow cleanings and noisy
+  sensors, and checks the rules on each turn. Lots land early there only in shifts where no silo breaks.
 - That readings within the error, and pasta that's at most a period early, never make a lapse. With
   noise alone, the books are exactly right once the silos are packed out.
 - Exactly how much a rising reading takes back, which is checked against a plain model.
 - That unexplained pasta is noticed and thrown out, the order of the arrivals, `grams_at_risk` when it
   isn't 0, each press's `pace` and slowest rate, that a silo is empty when it's ordered cleaned, and
   which part of a bad setup is named.
+- That setting a drying time leaves each lot its silo, which reason a report gets when several apply, that
+  an egg job waits no longer than it has to, and that earlier saves open.
 - What the status shows, the size of a save, and that its bytes are those of a stored sample. The form
   doesn't depend on the machine, but the sample has been tried on only one kind.
 - The C interface, up to 1,000 machines of each kind.

@@ -146,8 +146,9 @@ still has to give the time that the saved setup gave. A refusal gives the first 
   inside `silorouter_TRY` (see silorouter_rt.h).
 
 ## What's proved
-These hold for any series of calls, on a new plant or one that's restored from any bytes. They're about
-the library's picture of the plant, which is only as true as the reports.
+These hold for any series of calls, on a new plant or one that's restored from any bytes, unless a rule says
+otherwise. They're about the library's picture of the plant, which is only as true as the reports. The proofs
+take parts of Stet's standard library on trust, and assume that memory doesn't run out and each `kind` is valid.
 - **No mixing.** A silo's product changes only while it's empty and its last reading, if it has had one,
   was 0. Only its own reading can empty it. An order sends pasta only to a silo of its product, and tells
   a packer the product of its silo.
@@ -163,39 +164,44 @@ the library's picture of the plant, which is only as true as the reports.
 - **A reading is believed exactly when NOTES.md says.** One that isn't leaves the silo's expected level
   and the books as they were.
 - **Each gram is in the right account.** Pasta dries for the time that its line had when it was reported,
-  and loses its recipe's moisture. It's then stored, or scrapped if it has no silo. After that only a
-  believed reading moves it. In a working silo, a fall first gives back what rises took from the packed
-  weight. The rest is packed if the orders have had a packer on it since the last reading, and is
-  otherwise scrapped. A rise takes back no more than itself, and takes scrap that isn't final before
-  packed pasta.
-- **A false reading unpacks nothing.** While a silo works, no call lowers the sum of what's packed from it
-  and what rises have taken from that. And after any series of its readings and landings that brings its
-  expected level back where it was, plus what has come due, no less is packed than before. Series that
-  have other calls in between are only tested for that, against a plain model.
-- **A dump is never packed.** From a silo's breakdown until its repair, no call adds to its packed
-  weight, and all the stored pasta that a reading finds gone is scrapped.
+  and loses its recipe's moisture, rounded up to a whole gram for each report. It's then stored, or scrapped
+  if it has no silo. After that only a believed reading moves it:
+  - A rise takes back no more than itself, first from scrap that isn't final, and then from packed pasta.
+  - A fall in a working silo first gives back what rises took from the packed weight. The rest is packed
+    if the orders have had a packer on the silo since its last reading, and is otherwise scrapped.
+- **A false reading unpacks nothing.** While a silo works, what a rise takes from its packed weight stays
+  owed until falls give it back. Once its expected level is back where it was, plus what has come due, no
+  less is packed than before. That last part is proved when only readings and landings come in between.
+  With plans or other reports among them, it's only tested.
+- **A dump is never packed, if the silo is reported broken first.** From its breakdown until its repair, no
+  call adds to its packed weight, and all the stored pasta that a reading finds gone is scrapped. An
+  `empty_to_scrap` order isn't enough: pasta that's thrown out on that alone can be counted as packed.
 - **A repair makes scrap final.** Once a broken silo is repaired, its scrap never falls below what it was
   at the repair.
-- **No silo overflows.** After a plan, all that's booked into a silo fits on top of its expected level.
+- **No silo overflows.** After a plan, all that's booked into a silo fits on top of its expected level. The
+  real silo still needs headroom (see Limits).
 - **The arrivals are exactly what's in the dryers,** with the line, product, dry weight and time of what
-  was pressed. A plan lists all that's due before it expires, and `dryer_contents` all of one line's.
+  was pressed. A plan lists all that's due before it expires, and `dryer_contents` all of one line's. A
+  lot that's due later isn't in the plan, even if it starts to land sooner.
 - **A silo has at most one packer, and a broken machine gets no work.** No plan runs a broken press,
   fills or packs from a broken silo, or uses a packer that's broken or jammed. No press is told to go
   faster than its job asks.
-- **A jam costs no pasta, over a whole shift.** Whatever the packers do, no pasta comes out of a dryer
-  without a silo, none is ever at risk, and no silo is ordered emptied to scrap. Plans may come at
-  uneven times, cleanings may take any time, drying times may change, and the plant may be saved and
-  restored with another setup.
-  The proof stops at the first of these, which shift.stet calls lapses:
-  - A call comes after the last orders have expired. If a restore has shortened the period since, and a
-    drying time was then set, they count as expired once that time has passed.
+- **A jam costs no pasta, from a new plant until its first lapse.** Whatever the packers do, no pasta comes
+  out of a dryer without a silo, none is ever at risk, and no silo is ordered emptied to scrap. Plans may
+  come at uneven times, cleanings may take any time, and drying times may change. The plant may be restored,
+  even with another setup, from a save that has every call so far. Each of these is a lapse, and the proof
+  says nothing of the plant from then on:
+  - A call comes after the last orders have expired, as it does after any stop that's longer than a period.
+    If a restore has shortened the period since those orders, and a drying time was then set, they count as
+    expired once that time has passed.
   - A press reports more than one period of its ordered rate between two plans, or another product.
   - A silo breaks, or a restore lowers its capacity.
   - A reading is above the silo's expected level by more than twice the error, plus its lots that are
     due within a period. Or it's above 0, in an empty silo with nothing due by then.
-- **A bad report does no harm.** A setup, a report or a plan is refused exactly when plant/validity.stet
-  says that it's bad. A refused report gives a true reason, and a refused call changes nothing. An
-  accepted report reaches its own machine and recipe.
+- **A bad report does no harm.** A setup, a report or a plan is refused exactly when it has a number out of
+  range, a bad time, an unknown machine or recipe, or a cleaning of a machine that's in use. A refused report
+  gives a true reason, and a refused call changes nothing. An accepted report reaches its own machine and
+  recipe.
 - **A restart changes nothing.** Any plant's save is accepted with the same setup, and gives a plant
   that's identical to it.
 - **A restore loses nothing.** With any setup that's accepted, the clock, the accounts, the lots, the
@@ -207,27 +213,32 @@ the library's picture of the plant, which is only as true as the reports.
 - **A restored plant agrees with itself.** Its books add up, each lot is of a real line and recipe and
   isn't yet due, and a line or a silo in use that has egg pasta in it is marked. That's checked on every
   restore, and it's proved that no true save fails the check.
-- **No call panics or runs forever.** No index is out of range, and no sum overflows. The proofs take
-  Stet's standard library on trust where it isn't proved itself, as in parts of its sorts.
+- **No call panics or runs forever.** No index is out of range, and no sum overflows.
+
+The rules take two things for granted that are neither proved nor tested. One is that a restore which adds
+silos remembers which silos have had a packer since their last reading. The other is that a new plant's
+packer starts out jammed if its setup gives a speed of 0.
 
 ## What's only tested
 - The choices: which silo, which packer, when to change over or clean, and how early to slow down. The
   proofs would allow presses that never ran and packers that never moved. So it's only tested that a
   healthy plant runs at full speed, that each product gets its turn when room is short, and that every
-  silo is packed out in the end.
+  silo is packed out once the jobs are over.
 - Saving pasta after a lapse. The proofs would allow it all to be scrapped. It's tested that the empty
-  silos go to it first and are cleaned for it, and that it gets a packer by the rules in NOTES.md.
+  silos go to it first and are cleaned for it, and that it gets a packer by the rules in NOTES.md. Those
+  tests count a packer that's only waiting for its cleaning as being on the job.
 - That the library's picture matches a plant. A simulated factory follows the orders through random
   jams, changes of job and drying time, breakdowns and dumps, with uneven plans, slow cleanings and noisy
   sensors, and checks the rules on each turn. Lots land early there only in shifts where no silo breaks.
 - That readings within the error, and pasta that's at most a period early, never make a lapse. With
-  noise alone, the books are exactly right once the silos are packed out.
+  noise alone, the books are exactly right once the silos are packed out. Those tests round the moisture as
+  the library does. In a real plant that reports every second, the rounding can add up to a lapse.
 - Exactly how much a rising reading takes back, which is checked against a plain model.
 - That unexplained pasta is noticed and thrown out, the order of the arrivals, `grams_at_risk` when it
   isn't 0, each press's `pace` and slowest rate, that a silo is empty when it's ordered cleaned, and
   which part of a bad setup is named.
-- That setting a drying time leaves each lot its silo, which reason a report gets when several apply, that
-  an egg job waits no longer than it has to, and that earlier saves open.
+- That a report leaves each lot its silo, which reason a report gets when several apply, that an egg job
+  waits no longer than it has to, and that earlier saves open.
 - What the status shows, the size of a save, and that its bytes are those of a stored sample. The form
   doesn't depend on the machine, but the sample has been tried on only one kind.
 - The C interface, up to 1,000 machines of each kind.

@@ -85,3 +85,81 @@ These follow the written rules, or no rule covers them, but each could hurt.
 The program is right in both cases. With both slips made in a copy, `stet prove` and `stet test` still passed.
 - A restore that adds a silo forgets which silos have had a packer. Then 600 kg that was packed is booked as scrap.
 - A new plant's packer starts at a speed of 1 where the setup says 0. Then a jammed packer is given work.
+
+## 2027-01-08, second review, of 201dcf8
+
+Two more bugs were found. The code is the same as in the review above, whose findings I didn't try again. Both were
+seen through the C interface of a release build, and the cases have the same defaults as above.
+
+**What I tried.** I looked at output and at recovery, since the last review looked mostly at safety. 400 random
+factories ran for eight days with a jam and without, and 4,000 more with a jam, mixed silo sizes, slow changeovers and
+changes of job. None mixed products or lost pasta, but some never got back to speed (bug 2). I followed README.md's
+steps for resuming word for word. A plant was handed from thread to thread through 20,000 restores, with each setup
+freed at once, and memory didn't grow. Valgrind found nothing in a shorter run. An empty save was refused, and a plant
+with no machines gave a plan. With 864,000 lots drying and 45 of 60 silos just broken, a plan took 0.2 s. With 1,000
+lines and silos, 500 packers and 500 products at risk, it took 1 s.
+
+### Bugs, worst first
+
+**1. Resuming as README.md says can have one shape packed as another, or a dump counted as packed.** Step 2 of "How to
+resume" lists what to report at its true time, and levels aren't in the list. They come last, in step 3. There's one
+line, two silos and a packer of 600 kg an hour, and no call is refused in either case.
+
+*Plans that were followed after the save.*
+- 12.5 kg of penne is pressed and planned for at 0:00. At 4:00 silo 0 reads 10 kg and gets the packer, and the plant
+  is saved.
+- At 4:01 silo 0 reads 0, and the line gets a job of fusilli at 1,000 kg an hour. It presses until 5:00, with a plan
+  each minute, and those plans send all 787 kg to silo 0. Then the supervisor stops.
+- At 9:30 it restores the save, and repeats the job, the pressed pasta and the plans. It then reports the true levels,
+  which are 787 kg in silo 0 and 0 in silo 1, and plans.
+
+Right: the repeated plans "give the same orders", as README.md says, and the packer is told to pack fusilli from silo 0.
+That's what happens if the reading at 4:01 is repeated too.
+
+What it did: the repeated plans sent the fusilli to silo 1. The packer was told to **pack silo 0 as penne**, and the
+books had **787 kg scrapped**. Only the operators' check of the status in step 3 could catch it.
+
+*A dump during the stop.*
+- 2,500 kg is pressed and planned for at 0:00. At 4:00 silo 0 reads 2,000 kg and gets the packer. The plant is saved,
+  and the supervisor stops.
+- The silo breaks at 4:01, is dumped by 4:20, and is repaired at 4:30.
+- At 5:00 the supervisor restores the save, and reports the breakdown and the repair, and then the level of 0.
+
+Right: 2,000 kg scrapped, by rule 7. That takes the level before the repair, as "Calling it" says, but the steps for
+resuming put it after. What it did: **2,000 kg packed, and none scrapped**.
+
+**2. After a jam is cleared, a press can stay slowed for good, beside a full silo that's never packed.** Run
+hosts/c/supervisor.c with two silos, one packer of 1,200 kg an hour, and one line whose slowest rate is 200. Its job is
+1,400 kg an hour, which dries to 1,120. The packer jams from 10:00 to 13:00, and nothing else goes wrong.
+
+| After 30 days | Packed | The press, in kg an hour | The packer's last move |
+|-|-|-|-|
+| With no jam | 802 t | 1,400 | It takes the silos in turn |
+| With the jam | **533 t** | **About 930** | To silo 0, at 13:00 on the first day |
+
+Right: the packer is faster than the press, so the backlog is packed and the press gets back to full speed. It does
+after a jam of two hours, or of four. SPEC.md slows a press when a jam threatens, and here there's none.
+
+What it did: silo 1 stayed at 3,000 kg to the end, while the packer ran at 62% of its speed on the trickle into silo 0.
+A jam of three hours cost **269 t of output**. With a slowest rate of 0, every jam of 3 to 10 whole hours did the same.
+
+In 39 of the 4,000 factories, a press was still slowed a week after the jam, with the packers under 70% busy and a silo
+of 900 kg or more untouched for four days. Eight of those had packers that take pasta as it lands, so it isn't peculiar
+to the demo. This goes beyond question 1 above, where the packer was too slow and no output was lost.
+
+### For the owner to decide
+These follow the written rules, but each could hurt.
+
+1. **Should the silo that's cleared for pasta at risk be one that can't be emptied in time?** Take four silos, a packer
+   of 1,200 kg an hour and four shapes. One line presses 3,750 kg at 0:00, 375 kg at 0:05, 1,000 kg at 1:00 and 125 kg
+   at 3:00. At 4:10 the third shape's silo breaks. The "emptiest" silo is the one that's waiting for 100 kg at 7:00, so
+   the packer stays where it is, and 800 kg is scrapped at 5:00. Packing out the 300 kg silo would have saved it by
+   4:25, and that's what happens if the fourth silo is out of use.
+2. **Should two tons of unknown pasta be packed because a small lot is nearly due?** A new silo that's waiting for
+   12.8 kg at 4:00 reads 2,000 kg. At 3:58 it's ordered emptied to scrap. At 3:59 it gets a packer instead, and no
+   warning is given.
+3. **Should a press be stopped and started every other minute?** With a slowest rate of 400 kg an hour, three silos
+   and a packer of 160, it was started 720 times on the third day. Nothing sets a shortest run or rest for a press.
+4. **Should a press go from full speed to a stop without slowing?** Take two silos, a packer of 1,200 kg an hour, and
+   slowest rates of 400. Line 0 makes 1,000 kg an hour, and at 10:00 line 1 gets such a job for another shape. Line 0
+   is at full speed at 11:14, and stopped at 11:15. Its packer is on the silo that's been closed, and makes it no room.

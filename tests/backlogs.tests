@@ -2,7 +2,8 @@
 
 import /plant/pasta { hour }
 import /plant/setup { LineSetup, Setup }
-import ./bench { clock, kilo }
+import ./bench { clock, fusilli, kilo, penne }
+import ./factory { Factory, turn }
 import ./floor { Floor, four_hours, usual }
 
 const day = 24 * hour
@@ -38,4 +39,81 @@ test "no silo waits for a day, though the packer is slower than the press" {
   }
 
   expect floor.bench.plant.books().packed >= 425_000 * kilo
+}
+
+type Rate = Int where 600 <= it <= 3000
+type JamHours = Int where 1 <= it <= 12
+type SiloCount = Int where 2 <= it <= 4
+
+// How much more there is of something than the presses need, in percent.
+type Margin = Int where 10 <= it <= 60
+
+fn with_margin(needed: Int, margin: Margin) -> Int { needed * (100 + margin) / 100 }
+
+fn dried(grams: Int) -> Int { grams * 4 / 5 }
+
+// After a jam, the packer has five days to work off the backlog.
+fn expect_recovery(take factory: Factory, jam: JamHours) {
+  _ = factory.run(60)
+  factory.set_speed(0, 0)
+  _ = factory.run(jam * hour / turn)
+  factory.set_speed(0, factory.setup.packer_speeds[0])
+  _ = factory.run(5 * day / turn)
+  for orders in factory.run(day / turn) {
+    expect orders.presses.all(press => press.pace is :full_speed | :idle)
+  }
+}
+
+test "no jam slows a press for good, if its packer is faster and its silos are large enough" (
+  rate: Rate,
+  silos: SiloCount,
+  margins: (Margin, Margin),
+  jam: JamHours,
+) {
+  // The line dries for two hours, and the warning time is one.
+  room = with_margin(3 * dried(rate), margins.0)
+  var factory = Factory(List.filled(silos, room / silos), [with_margin(dried(rate), margins.1)])
+  factory.start_job(1, penne, rate)
+  expect_recovery(factory, jam)
+}
+
+test "no jam slows a press for good, if two products share a packer that's faster than both" (
+  rates: (Rate, Rate),
+  margin: Margin,
+  jam: JamHours,
+) {
+  // Changeovers take up to a twelfth of the packer's time, and each silo holds two hours' pasta.
+  both = dried(rates.0 + rates.1)
+  var factory = Factory(List.filled(6, 2 * both), [with_margin(both * 12 / 11, margin)])
+  factory.start_job(0, penne, rates.0)
+  factory.start_job(1, fusilli, rates.1)
+  expect_recovery(factory, jam)
+}
+
+type Capacity = Int where 500 <= it <= 3000
+
+test "no silo waits for good, whatever the rates, the speed and the jam" (
+  rates: (Rate, Rate),
+  speed: Rate,
+  capacities: [Capacity; 4],
+  jam: JamHours,
+) {
+  var factory = Factory(copy capacities[..], [speed])
+  factory.start_job(0, penne, rates.0)
+  factory.start_job(1, each(penne, fusilli), rates.1)
+
+  // That's long enough for each silo to have a shortest run, and to be packed out twice.
+  longest = capacities.sum(grams => factory.setup.shortest_run + 2 * grams * hour / speed)
+  factory.set_speed(0, 0)
+  _ = factory.run(jam * hour / turn)
+  factory.set_speed(0, speed)
+
+  var waiting_since = [factory.now; 4]
+  for _ in 0..3 * longest / turn {
+    if factory.run(1)[0].packers[0] is :pack(pack) { waiting_since[pack.silo] = factory.now }
+    for silo, bin in factory.bins {
+      if bin.grams == 0 { waiting_since[silo] = factory.now }
+      expect factory.now - waiting_since[silo] <= longest
+    }
+  }
 }

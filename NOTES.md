@@ -71,6 +71,8 @@ SPEC.md is a brief, and the owner has settled what it leaves open.
     give a plant whose books don't add up or whose orders mix products.
 15. **A new drying time is for new pasta.** Setting one changes no lot that's already drying, and no other
     line. A plant that never gets that report dries for the times in its setup.
+16. **A cleared jam doesn't slow a press for good.** Packers that are faster than the presses work off the
+    backlog. No silo waits for good while a packer, however slow, takes newer pasta of the same product.
 
 ## Other rules
 Readings
@@ -141,6 +143,10 @@ Packers
 - A packer counts as being on a silo from the plan that tells it to pack there, until a plan doesn't.
 - A packer's next silo is of the same product if possible, then of the same shape, then of any shape,
   and last one that needs a cleaning first. A silo that was closed for another product goes ahead.
+- A packer's turn at a silo is over once less than a period's packing is left of what it found there. If
+  more is on its way there, it moves to the silo of its product that has waited longest, if any is waiting.
+  That isn't a changeover, and its run goes on. It doesn't leave a silo that was closed for another product,
+  nor go to one that's over its capacity while its product has pasta at risk.
 - When room is short, a packer that changes over takes the silo that has waited longest instead, if it's
   giving way, or if that silo has waited for one shortest run for each silo in the plant.
 - A packer stays with a product for the shortest run if more is due within that time. After that it

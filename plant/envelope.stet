@@ -8,7 +8,7 @@
 import crc
 
 // Raise this when a saved type changes, and go on reading the earlier versions.
-const version = 1
+const version = 2
 
 const head_size = 12
 const checksum_size = 4
@@ -24,22 +24,21 @@ pub fn wrap(contents: [u8]) -> List<u8> {
   save
 }
 
-// The contents, unless the save is damaged or of another version.
+// The contents, unless the save is damaged or of an unknown version.
 pub fn unwrap(save: [u8]) -> [u8]? {
   claim (result is not none) == is_intact(save)
   claim if result is some(contents) { contents == contents_of(save) }
 
   end = save.size - checksum_size
-  if end < head_size or save.le32(0) != version or save.le64(4) != u64(end - head_size) {
-    return none
-  }
+  is_known = save.le32(0) is some(its_version) and 1 <= its_version <= version
+  if end < head_size or not is_known or save.le64(4) != u64(end - head_size) { return none }
 
   if save.le32(end) == crc.crc32(0, save[..end]) { save[head_size..end] } else { none }
 }
 
 pub spec fn is_intact(save: [u8]) -> Bool {
   save.size >= 16
-    and save.le32(0) == 1
+    and (save.le32(0) == 1 or save.le32(0) == 2)
     and save.le64(4) is some(size)
     and size == save.size - 16
     and save.le32(save.size - 4) == crc.crc32_of(0, save[..save.size - 4])

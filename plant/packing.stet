@@ -2,7 +2,7 @@
 
 import bytes { Bytes }
 import ./packer { Packer }
-import ./pasta { Grams, Pasta, Time }
+import ./pasta { Grams, Pasta, Time, Total, hour, max_total }
 import ./risks { Risk, needed_for, risks_of }
 import ./runs { Situation, Tie, is_being_packed, is_held_from, tie_of }
 import ./setup { max_machines }
@@ -38,6 +38,8 @@ data Outlet {
   // A packer may have drawn from it since its last reading, which may come after the packer has
   // left.
   was_drawn: Bool = false,
+  // All that had landed in it when its packer came. What lands later is for another turn.
+  landed_before_turn: Total = 0,
 }
 
 // A packer that could go to a silo.
@@ -99,6 +101,7 @@ pub fn Packing.note_reading(edit self, silo: Size) -> Bool {
 pub fn Packing.assign(edit self, silos: [Silo], situation: Situation) {
   proved require silos.size == @silo_count() and silos.size <= max_machines
   proved require if situation.clearing is some(at) { at < silos.size }
+  proved require every silo in silos { silo.books.total() <= max_total }
   claim are_reassigned(@packers, old @packers)
   claim every at in 0..silos.size {
     @has_packer(at) == @packers.any(packer => packer.source() == at)
@@ -141,12 +144,16 @@ pub fn Packing.assign(edit self, silos: [Silo], situation: Situation) {
     }
   }
 
+  @take_turns(silos, situation)
+
   for at, silo in silos {
     if @is_taken(at) or silo.packable() is none { @outlets[at].waiting_since = situation.now }
 
     edit outlet = @outlets[at]
-    outlet.has_packer = @packers.any(packer => packer.source() == at)
-    if outlet.has_packer { outlet.was_drawn = true }
+    has_packer = @packers.any(packer => packer.source() == at)
+    if has_packer and not outlet.has_packer { outlet.landed_before_turn = silo.landed() }
+    outlet.has_packer = has_packer
+    if has_packer { outlet.was_drawn = true }
   }
 }
 
@@ -166,6 +173,47 @@ fn Packing.continue_runs(edit self, were_busy: [Bool], silos: [Silo], now: Time)
       @packers[move.packer].assign(move.silo, move.pasta, now)
     }
   }
+}
+
+// A silo that's refilled as it's packed may never run out. So a packer whose turn there is over
+// goes on to the silo of its product that has waited longest.
+fn Packing.take_turns(edit self, silos: [Silo], situation: Situation) {
+  proved require silos.size == @silo_count() and are_fit(@packers, silos)
+  proved require every silo in silos { silo.books.total() <= max_total }
+  claim are_fit(@packers, silos)
+    and are_reassigned(@packers, old @packers)
+    and @outlets == old @outlets
+
+  var are_done = @packers.map(packer => @is_turn_over(packer, silos, situation))
+  if not are_done.has(true) { return }
+
+  var moves = @possible_moves(silos)
+  moves.retain(move => are_done[move.packer] and @packers[move.packer].pasta == move.pasta)
+  moves.sort_by(move => @outlets[move.silo].waiting_since)
+  for move in moves {
+    // A silo that's over its capacity has no room to give until the excess has been packed.
+    silo = silos[move.silo]
+    if situation.at_risk.has(move.pasta) and silo.level > silo.capacity { continue }
+
+    if are_done[move.packer] and not @is_taken(move.silo) {
+      @packers[move.packer].assign(move.silo, move.pasta, situation.now)
+      are_done[move.packer] = false
+    }
+  }
+}
+
+// Whether more is on its way to a packer's silo, and too little is left of what it found there to
+// keep it busy for a period.
+fn Packing.is_turn_over(self, packer: Packer, silos: [Silo], situation: Situation) -> Bool {
+  proved require silos.size == @silo_count() and is_well_placed(packer, silos)
+  proved require every silo in silos { silo.books.total() <= max_total }
+
+  at = packer.source() else return false
+  silo = silos[at]
+  if not @outlets[at].has_packer or silo.booked == 0 or situation.clearing == at { return false }
+
+  newer = silo.landed() - @outlets[at].landed_before_turn
+  newer > silo.level - (packer.speed * situation.period).ceil_div(hour)
 }
 
 // Gives a packer to each product at risk that has none, in the order that they're due.

@@ -226,3 +226,48 @@ test "a packer moves to a silo of its product that's being cleared" {
   packing.assign(silos, Situation { ..at(60, is_short: true), clearing: 1 })
   expect packing.sources() == [1]
 }
+
+// At 1,500 the packer has left this much of the 500 that it found in silo 0, and 100 has landed
+// there. Silo 2 has waited longer than silo 1.
+fn after_turn(left: Int, is_more_coming: Bool = true) -> (Packing, List<Silo>) {
+  var silos: List<Silo> = [filling(penne, 500), Silo.new(1000), silo_holding(penne, 1000)]
+  var packing = Packing.new([set_up_for(penne)], 3)
+  packing.assign(silos, at(10))
+  silos[1] = silo_holding(penne, 1000)
+  silos[0].land(1500)
+  silos[0].read_level(left + 100, was_packing: true, soon: 0)
+  if is_more_coming { silos[0].book(lot_of(penne, 100, due: 2000)) }
+  (packing, silos)
+}
+
+test "a packer leaves a silo that's being refilled once it has packed what it found there" {
+  left = each(0, 9, 10)
+  is_more_coming = each(false, true)
+  var (packing, silos) = after_turn(left, is_more_coming)
+  packing.assign(silos, at(1500))
+  expect packing.sources() == [if left < 10 and is_more_coming { 2 } else { 0 }]
+  expect packing.packers[0].run_began == 0
+}
+
+test "a packer whose turn is over stays on a silo that's being cleared" {
+  var (packing, silos) = after_turn(0)
+  packing.assign(silos, Situation { ..at(1500, is_short: true), clearing: 0 })
+  expect packing.sources() == [0]
+}
+
+test "a silo that's over its capacity misses its turn only while its product has pasta at risk" {
+  is_at_risk = each(false, true)
+  var (packing, silos) = after_turn(0)
+  var situation = at(1500, is_short: true)
+  if is_at_risk { situation.at_risk[penne] = 5000 }
+  silos[2].read_level(1200, was_packing: false, soon: 0)
+  packing.assign(silos, situation)
+  expect packing.sources() == [if is_at_risk { 1 } else { 2 }]
+}
+
+test "giving way to another product comes before the next silo's turn" {
+  var (packing, silos) = after_turn(0)
+  silos[1] = silo_holding(fusilli, 1000)
+  packing.assign(silos, at(1500, is_short: true))
+  expect packing.sources() == [1]
+}

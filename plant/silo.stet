@@ -144,6 +144,13 @@ pub fn Silo.is_empty(self) -> Bool { @level == 0 and @last_reading == 0 }
 // Whether it's empty, with nothing on its way.
 pub fn Silo.is_vacant(self) -> Bool { @is_empty() and @incoming.is_empty() }
 
+// The dry weight of all the lots that have ever landed here.
+pub fn Silo.landed(self) -> Total {
+  proved require @books.total() <= max_total
+
+  @books.stored + @books.packed + @books.scrapped
+}
+
 // What a packer could take from it now.
 pub fn Silo.packable(self) -> Pasta? {
   if @is_usable() and not @is_empty() { @pasta } else { none }

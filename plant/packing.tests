@@ -271,3 +271,19 @@ test "giving way to another product comes before the next silo's turn" {
   packing.assign(silos, at(1500, is_short: true))
   expect packing.sources() == [1]
 }
+
+// No more than the packer does in a period.
+type Trickle = Int where 1 <= it <= 10
+
+test "a packer gives way after its run, though each plan finds a new lot in its product's other silo" (
+  grams: Trickle,
+  is_short: Bool,
+) {
+  var packing = Packing.new([set_up_for(penne)], 3)
+  for plan, now in [840, 900, 960, 1020] {
+    var silos = [filling(penne, 0), filling(penne, 0), silo_holding(fusilli, 1000)]
+    silos[plan % 2] = filling(penne, grams)
+    packing.assign(silos, at(now, is_short))
+    expect packing.sources() == [if now < 1000 { plan % 2 } else { 2 }]
+  }
+}

@@ -134,13 +134,15 @@ pub fn Packing.assign(edit self, silos: [Silo], situation: Situation) {
     if is_yet_to_start { Tie.bound } else { tie_of(packer, @packers, silos, situation) }
   })
 
-  var moves = @possible_moves(silos), has_moved = List.filled(@packers.size, false)
+  var moves = @possible_moves(silos), is_settled = List.filled(@packers.size, false)
   moves.sort_by(move => @drawbacks(move, ties[move.packer], situation))
   for move in moves {
-    if has_moved[move.packer] or @is_taken(move.silo) { continue }
+    if is_settled[move.packer] or @is_taken(move.silo) { continue }
     if @is_worthwhile(move, ties[move.packer], risks, situation) {
+      // One that only goes on to its product's next silo may still have to give way.
+      goes_on = @packers[move.packer].pasta == move.pasta and situation.clearing != move.silo
+      is_settled[move.packer] = not (goes_on and ties[move.packer] is :loose)
       @packers[move.packer].assign(move.silo, move.pasta, situation.now)
-      has_moved[move.packer] = true
     }
   }
 

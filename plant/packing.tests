@@ -287,3 +287,11 @@ test "a packer gives way after its run, though each plan finds a new lot in its 
     expect packing.sources() == [if now < 1000 { plan % 2 } else { 2 }]
   }
 }
+
+test "a packer whose silo runs out goes on with a backlog after its run, unless room is short" {
+  is_short = each(false, true)
+  silos = [filling(penne, 0), filling(penne, 11), silo_holding(fusilli, 1000)]
+  var packing = Packing.new([set_up_for(penne)], 3)
+  packing.assign(silos, at(1000, is_short))
+  expect packing.sources() == [if is_short { 2 } else { 1 }]
+}

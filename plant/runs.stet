@@ -41,10 +41,7 @@ pub fn tie_of(packer: Packer, packers: [Packer], silos: [Silo], situation: Situa
   is_more_due = is_due_by(silos, pasta, situation.now + situation.run())
   has_had_turn = situation.now - packer.run_began >= situation.run()
 
-  if packer.silo is none {
-    if not is_more_due or is_being_packed(packers, pasta) { return :free }
-    return if has_had_turn { :loose } else { :bound }
-  }
+  if packer.silo is none and (not is_more_due or is_being_packed(packers, pasta)) { return :free }
 
   // A run that's coming to its end is finished.
   if not is_more_due or not has_had_turn { return :bound }

@@ -6,6 +6,10 @@
    cleaning between, which rule 2 seems to forbid. For now an egg job waits until its pasta can't overtake
    any plain pasta, which idles the press for up to the difference between the two times. If egg pasta is
    pressed anyway, it's due at the new time, and the plain pasta keeps its silo and isn't scrapped.
+2. **Should a shared packer work off one product's backlog while another's press waits?** Rule 16 needs it:
+   with runs of equal length, the faster of two presses could stay slowed for good. So for now a packer
+   that can catch up stays for up to one shortest run for each silo (see Packers). After a jam, the other
+   product may wait that long.
 
 ## Decisions
 SPEC.md is a brief, and the owner has settled what it leaves open.
@@ -152,6 +156,9 @@ Packers
 - A packer stays with a product for the shortest run if more is due within that time. After that it
   gives way to a product with no packer, if it has caught up or room is short. It finishes a product
   that's coming to its end.
+- While the working packers together are faster than all the jobs that are ready to run, a shortage of room
+  doesn't make a packer give way until it has had one shortest run for each silo in the plant. That's only
+  for a product that's still being made, and it still gives way once it has caught up.
 - A run lasts at least a period, and includes the changeover. A packer that was cleaned for a product
   is told to pack it before it gives way.
 - A spare packer changes over to help another only when room is short, or a silo has waited for as long

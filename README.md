@@ -140,6 +140,9 @@ still has to give the time that the saved setup gave. A refusal gives the first 
 - **Pasta that turns up in an emptied silo is packed as its last product,** even days later, unless the
   silo has since been cleaned or given to another. That's right if the 0 was false, but it could pack
   egg pasta that a conveyor put there by mistake.
+- **A plant with little to spare may not regain quite all its pace after a jam.** The backlog can leave the
+  silos shared out in another way, or the packers in another rhythm, in which a press is slowed now and then.
+  That takes several products, or a product that's too fast for any one packer.
 - **A packer at a crawl keeps its silo,** even at 10 kg an hour while a spare stands idle. Report its
   speed as 0 to have it relieved.
 - **An invalid `kind` in a report aborts the process,** and so does a lack of memory, unless the call is
@@ -223,7 +226,8 @@ packer starts out jammed if its setup gives a speed of 0.
 - The choices: which silo, which packer, when to change over or clean, and how early to slow down. The
   proofs would allow presses that never ran and packers that never moved. So it's only tested that a
   healthy plant runs at full speed, that each product gets its turn when room is short, and that every
-  silo is packed out once the jobs are over.
+  silo is packed out once the jobs are over. So is it, with one packer and up to two products, that the
+  presses regain their pace after a jam and that no silo waits for good.
 - Saving pasta after a lapse. The proofs would allow it all to be scrapped. It's tested that the empty
   silos go to it first and are cleaned for it, and that it gets a packer by the rules in NOTES.md. Those
   tests count a packer that's only waiting for its cleaning as being on the job.

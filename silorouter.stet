@@ -20,7 +20,7 @@ import ./plant/landing { land_all, spill }
 import ./plant/line { Line, PressJob }
 import ./plant/orders { Arrival, Orders, PressOrder, arrivals, packer_order, silo_order }
 import ./plant/overtaking { lines_with_slower_plain }
-import ./plant/pacing { Outlook, fits, ordered_rate, pace, wanted_room }
+import ./plant/pacing { Outlook, fits, ordered_rate, outpaced, pace, wanted_room }
 import ./plant/packer { Packer }
 import ./plant/packing { Packing, are_reassigned }
 import ./plant/pasta {
@@ -447,6 +447,7 @@ export fn Plant.plan(edit self, now: Int) -> Orders fails Refusal {
     is_short: allocation.is_short or grams_at_risk > 0,
     clearing: @clearing,
     at_risk: first_due_of_each(@unrouted),
+    outpaced: outpaced(@lines, @packing.packers),
   }
 
   @packing.assign(@silos, situation)

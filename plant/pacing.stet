@@ -44,6 +44,16 @@ pub fn wanted_room(lines: [Line], warning_time: Seconds) -> Map<Pasta, Int> {
   room
 }
 
+// The products that are being made, if all the packers together are faster than all the presses.
+pub fn outpaced(lines: [Line], packers: [Packer]) -> Set<Pasta> {
+  proved require lines.size <= max_machines and packers.size <= max_machines
+
+  jobs = lines.filter_map(line => line.ready_job())
+  dry_rate = jobs.sum(job => job.rate * job.pasta.dry_yield) / 1000
+  speed = packers.sum(packer => if packer.can_run() { Int(packer.speed) } else { 0 })
+  if speed > dry_rate { Set.of(jobs.map(job => job.pasta)) } else { Set() }
+}
+
 // The facts of one plan that the presses' rates depend on.
 pub data Outlook {
   now: Time,

@@ -67,3 +67,12 @@ test "the room that a product asks for is enough for its full rate" (
   silo.switch_to(pasta)
   expect pace(lines, [silo], [], Outlook { ..outlook, warning_time })[0].pace is :full_speed
 }
+
+test "the presses are outpaced only if the working packers are faster than all of them together" {
+  lines = [making(penne, 1000), making(fusilli, 500)]
+  var packers = [Packer.new(1200), Packer.new(1)]
+  expect outpaced(lines, packers) == Set.of([penne, fusilli])
+
+  packers[1].is_working = false
+  expect outpaced(lines, packers).is_empty()
+}

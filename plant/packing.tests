@@ -295,3 +295,14 @@ test "a packer whose silo runs out goes on with a backlog after its run, unless 
   packing.assign(silos, at(1000, is_short))
   expect packing.sources() == [if is_short { 2 } else { 1 }]
 }
+
+test "a packer that can catch up stays until it has, for up to a shortest run for each silo" {
+  level = each(10, 11)
+  now = each(1199, 1200)
+  silos = [filling(penne, level), silo_holding(fusilli, 1000)]
+  situation = Situation { ..at(now, is_short: true), shortest_run: 600, outpaced: Set.of([penne]) }
+  var packing = Packing.new([set_up_for(penne)], 2)
+  packing.assign(silos, at(0))
+  packing.assign(silos, situation)
+  expect packing.sources() == [if level == 10 or now == 1200 { 1 } else { 0 }]
+}

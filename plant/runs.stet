@@ -17,6 +17,8 @@ pub data Situation {
   clearing: Size? = none,
   // When each product's first pasta with no room is due.
   at_risk: Map<Pasta, Time> = Map(),
+  // The products whose presses the packers are fast enough to catch up with.
+  outpaced: Set<Pasta> = Set(),
 }
 
 // Lots can come a period apart, so a shorter look could take a steady run for one that's ending.
@@ -48,7 +50,11 @@ pub fn tie_of(packer: Packer, packers: [Packer], silos: [Silo], situation: Situa
 
   stock = silos.sum(silo => if silo.pasta == pasta and silo.is_usable() { silo.level } else { 0 })
   has_caught_up = stock <= packer.speed * situation.period / hour
-  if has_caught_up or situation.is_short { :loose } else { :bound }
+
+  // Runs of equal length could give a fast press too little of the packer ever to regain its pace.
+  is_catching_up = situation.outpaced.has(pasta)
+    and situation.now - packer.run_began < silos.size * situation.run()
+  if has_caught_up or (situation.is_short and not is_catching_up) { :loose } else { :bound }
 }
 
 // Whether its run began for other pasta at risk, and is too new to drop for this. Otherwise two

@@ -1,12 +1,7 @@
 # Notes
 
 ## Open questions
-1. **Does egg pasta that overtakes plain pasta in a dryer taint it?** Once a line's drying time is
-   shortened, new pasta can come out before old. Plain pasta could then follow egg out of the dryer with no
-   cleaning between, which rule 2 seems to forbid. For now an egg job waits until its pasta can't overtake
-   any plain pasta, which idles the press for up to the difference between the two times. If egg pasta is
-   pressed anyway, it's due at the new time, and the plain pasta keeps its silo and isn't scrapped.
-2. **Should a shared packer work off one product's backlog while another's press waits?** Rule 16 needs it:
+1. **Should a shared packer work off one product's backlog while another's press waits?** Rule 16 needs it:
    with runs of equal length, the faster of two presses could stay slowed for good. So for now a packer
    that can catch up stays for up to one shortest run for each silo (see Packers). After a jam, the other
    product may wait that long.
@@ -45,6 +40,11 @@ SPEC.md is a brief, and the owner has settled what it leaves open.
     run began for pasta at risk and the shortest run isn't up.
 13. **A restore's smaller error or shorter period applies at once, even if that takes room.** An honest
     reading may then be believed above a level that came from an earlier, rougher reading or landing.
+14. **An egg job waits until its pasta can't overtake plain pasta in the dryer,** which it could once a
+    drying time is shortened. Egg pasta that's pressed anyway flags nothing. It's due at the new time, and
+    the plain pasta keeps its silo.
+15. **The questions in REVIEWS.md's reviews of 24cdae0 and 201dcf8 stay as built,** except that no silo is
+    left waiting for good (rule 16).
 
 ## Rules that must always hold
 1. **No mixing.** A silo never holds two shapes or recipes at once. One whose last reading was above 0

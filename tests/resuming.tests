@@ -1,0 +1,83 @@
+// A supervisor that stops, and resumes by the steps in README.md. Weights here are in kilograms.
+
+import /plant/orders as instructions { Orders, Pack }
+import /plant/pasta { Product }
+import /plant/reports { Job, Level, Pressed, Report }
+import /silorouter { Plant }
+import ./bench { Bench, clock, fusilli, kilo, penne }
+import ./floor { usual }
+
+type Entry = report(Report) | plan
+
+// `record` has what has happened since the save, with the times.
+data Supervisor { bench: Bench, save: List<u8>, record: List<(Int, Entry)> = [] }
+
+fn Supervisor.new(take bench: Bench) -> Supervisor {
+  Supervisor { save: bench.plant.save(), bench }
+}
+
+// Records something that happens while the supervisor is stopped.
+fn Supervisor.note(edit self, time: Int, report: Report) { @record.push((time, :report(report))) }
+
+fn Supervisor.report_and_plan(edit self, time: Int, report: Report) {
+  @bench.now = time
+  @bench.report(report)
+  _ = @bench.plan()
+  @record.extend([(time, :report(report)), (time, :plan)])
+}
+
+// Keep this the same as "How to resume".
+fn Supervisor.resume(edit self, now: Int, levels: [Int]) -> Orders {
+  @bench = Bench { plant: Plant.restore(@save, usual), now }
+  for (time, entry) in @record {
+    match entry {
+      :report(:level(_)) => {}
+      :report(report) => @bench.plant.report(time, report)
+      :plan => _ = @bench.plant.plan(time)
+    }
+  }
+
+  for silo, kilos in levels { @bench.read(kilos, silo) }
+  @bench.plan()
+}
+
+fn pressed(product: Product, grams: Int) -> Report { :pressed(Pressed { line: 0, product, grams }) }
+
+fn level(silo: Int, kilos: Int) -> Report { :level(Level { silo, grams: kilos * kilo }) }
+
+fn job(product: Product, kilos: Int) -> Report {
+  :job(Job { line: 0, product, rate: kilos * kilo })
+}
+
+// It saves at 4:00, when silo 0 has this much penne and has just got the packer.
+fn packing_penne(kilos: Int) -> Supervisor {
+  var bench = Bench { plant: Plant.new(usual) }
+  bench.report(pressed(penne, kilos * kilo * 5 / 4))
+  _ = bench.plan()
+  bench.now = clock(4, 0)
+  bench.read(kilos)
+  expect bench.plan().packers == [:pack(Pack { silo: 0, product: penne })]
+  Supervisor(bench)
+}
+
+test "a silo that changed its shape after the save is packed as the new one" {
+  var supervisor = packing_penne(10)
+  supervisor.report_and_plan(clock(4, 1), level(0, 0))
+  supervisor.report_and_plan(clock(4, 1), job(fusilli, 1200))
+  for minute in 2..=60 {
+    supervisor.report_and_plan(clock(4, minute), pressed(fusilli, 20 * kilo))
+  }
+
+  orders = supervisor.resume(clock(9, 30), [944, 0])
+  expect orders.packers == [:pack(Pack { silo: 0, product: fusilli })]
+  expect supervisor.bench.books() == (944, 10, 0)
+}
+
+test "a silo that was dumped during the stop is booked as scrap" {
+  var supervisor = packing_penne(2000)
+  supervisor.note(clock(4, 1), :broke_down(:silo(0)))
+  supervisor.note(clock(4, 20), level(0, 0))
+  supervisor.note(clock(4, 30), :repaired(:silo(0)))
+  _ = supervisor.resume(clock(5, 0), [0, 0])
+  expect supervisor.bench.books() == (0, 0, 2000)
+}

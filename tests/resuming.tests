@@ -2,7 +2,7 @@
 
 import /plant/orders as instructions { Orders, Pack }
 import /plant/pasta { Product }
-import /plant/reports { Job, Level, Pressed, Report }
+import /plant/reports { DryingTime, Job, Level, Pressed, Report, Speed }
 import /silorouter { Plant }
 import ./bench { Bench, clock, fusilli, kilo, penne }
 import ./floor { usual }
@@ -80,4 +80,54 @@ test "a silo that was dumped during the stop is booked as scrap" {
   supervisor.note(clock(4, 30), :repaired(:silo(0)))
   _ = supervisor.resume(clock(5, 0), [0, 0])
   expect supervisor.bench.books() == (0, 0, 2000)
+}
+
+type OneOfTwo = Int where 0 <= it < 2
+type Kilos = Int where 0 <= it <= 3000
+type Minutes = Int where 0 <= it <= 300
+
+type Event =
+  | job(OneOfTwo, Kilos)
+  | pressed(OneOfTwo, Kilos)
+  | level(OneOfTwo, Kilos)
+  | emptied(OneOfTwo)
+  | speed(Kilos)
+  | drying_time(Minutes)
+  | broke_down(OneOfTwo)
+  | repaired(OneOfTwo)
+
+fn Event.report(self) -> Report {
+  match self {
+    :job(shape, kilos) => job(Product { shape, recipe: 0 }, kilos)
+    :pressed(shape, kilos) => pressed(Product { shape, recipe: 0 }, kilos * kilo)
+    :level(silo, kilos) => level(silo, kilos)
+    :emptied(silo) => level(silo, 0)
+    :speed(kilos) => :speed(Speed { packer: 0, rate: kilos * kilo })
+    :drying_time(minutes) => :drying_time(DryingTime { line: 0, seconds: clock(0, 2 + minutes) })
+    :broke_down(silo) => :broke_down(:silo(silo))
+    :repaired(silo) => :repaired(:silo(silo))
+  }
+}
+
+test "the steps give the plant of a supervisor that never forgot anything" (
+  before_stop: List<(Minutes, Event)>,
+  during_stop: List<(Minutes, Event)>,
+  levels: [Kilos; 2],
+) {
+  var supervisor = packing_penne(2000)
+  for (minutes, event) in before_stop {
+    supervisor.report_and_plan(supervisor.bench.now + 60 * minutes, event.report())
+  }
+
+  var steady = copy supervisor.bench
+  for (minutes, event) in during_stop {
+    steady.now += 60 * minutes
+    steady.report(event.report())
+    supervisor.note(steady.now, event.report())
+  }
+
+  for silo, kilos in levels { steady.read(kilos, silo) }
+  expect supervisor.resume(steady.now, levels) == steady.plan()
+  expect supervisor.bench.plant.books() == steady.plant.books()
+  expect supervisor.bench.plant.save() == steady.plant.save()
 }

@@ -26,8 +26,9 @@ SPEC.md is a brief, and the owner has settled what it leaves open.
    the library groups the work of the packers.
 6. **Every dryer can reach every silo, and every packer can pack every shape from any silo.**
 7. **The supervisor stores a save, and restores the plant from it after a restart.** The library touches
-   no file, and knows nothing of what happened after the save unless it's told. A new plant is taken to
-   be empty and clean.
+   no file, and knows nothing of what happened after the save unless it's told. So the supervisor repeats
+   everything since the save, levels and plans included, and without that record the operators check the
+   floor before packing starts. A new plant is taken to be empty and clean.
 8. **Pasta that turns up in an emptied silo is packed as its last product,** unless the silo has since
    been cleaned or given to another. Throwing it out would make each false 0 cost a silo of good pasta.
 9. **A packer keeps its silo at any speed above 0,** even while a faster one stands idle.

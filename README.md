@@ -81,16 +81,35 @@ write it to a new one, sync that, and rename it over the last. Then a crash can'
 dryers didn't stop. A clock that starts again with the process or the computer won't do. If it's behind
 the save, every call is refused for its time, and if it lost time, lots are booked late.
 
-**How to resume.**
-1. Restore the last save. The plant's clock stands at the last report or plan that it accepted.
-2. Report what has happened since then, in order and at the true times: pasta pressed, jobs, speeds,
-   drying times, breakdowns, repairs and cleanings. Pasta that came due meanwhile is booked where the last
-   plan sent it.
-3. Report the levels, and have the operators check `silorouter_Plant_status` against the floor.
-4. Plan, and carry on.
+**Keep a record of everything since the last save:** each report and each plan, with its time. Add what
+happens while the supervisor is down, from the machines' logs or the operators' notes.
 
-If you followed plans that were made after the save, repeat those in step 2 as well, with the old setup,
-so that they give the same orders. Then save, and restore with the new one.
+**How to resume.**
+1. Restore the last save, with the setup that it had. The plant's clock stands at the last report or plan
+   that it accepted.
+2. Repeat everything since the save, in order and at the true times. That's every plan that was made, and
+   every report: levels, pasta pressed, jobs, speeds, drying times, breakdowns, repairs and cleanings. The
+   plans give the orders that they gave before, so don't act on them again.
+3. Report what happened during the stop in the same way, with no plans. For a silo that was dumped, report
+   its breakdown, then its level after the dump, and only then its repair. Pasta that came due meanwhile is
+   booked where the last plan sent it.
+4. Report the levels as they are now, and have the operators check `silorouter_Plant_status` against the floor.
+5. If the setup is to change, save, and restore with the new one.
+6. Plan, and carry on.
+
+**If the record is lost or has gaps,** no call is refused, but the library's picture may be wrong. It may take
+a silo for another product than it holds, and have fusilli packed as penne, or egg pasta as plain. It may give
+plain pasta to a machine that has had egg, book good pasta as scrap, or book a dump as packed. So keep the
+presses and packers stopped, and have the operators do this before step 4:
+1. Report each job, speed, drying time and breakdown as it is now.
+2. Send to scrap any pasta in a dryer that `dryer_contents` doesn't list, and route the rest as it says.
+3. Look in every silo, and compare it with the status. If it was dumped, or holds anything but the product
+   that's shown, or nobody can be sure, report it broken. Empty it to scrap, report a level of 0, clean it,
+   and only then report its repair.
+4. Clean each line, silo and packer that may have had egg and isn't marked for it.
+
+The books still lack the pasta that was never reported, and count as scrap what was packed from such a silo
+after the save.
 
 **Changing the setup.** A restore may add recipes, lines, silos and packers at the ends of their lists. It
 may change the period, warning time, shortest run, sensors' error, slowest rates and capacities. An old

@@ -31,7 +31,6 @@ fn Supervisor.resume(edit self, now: Int, levels: [Int]) -> Orders {
   @bench = Bench { plant: Plant.restore(@save, usual), now }
   for (time, entry) in @record {
     match entry {
-      :report(:level(_)) => {}
       :report(report) => @bench.plant.report(time, report)
       :plan => _ = @bench.plant.plan(time)
     }
@@ -79,6 +78,16 @@ test "a silo that was dumped during the stop is booked as scrap" {
   supervisor.note(clock(4, 20), level(0, 0))
   supervisor.note(clock(4, 30), :repaired(:silo(0)))
   _ = supervisor.resume(clock(5, 0), [0, 0])
+  expect supervisor.bench.books() == (0, 0, 2000)
+}
+
+test "with no record, a silo that the operators can't vouch for is dumped, and none of it packed" {
+  var supervisor = packing_penne(2000)
+  for report in [:broke_down(:silo(0)), level(0, 0), :repaired(:silo(0))] {
+    supervisor.note(clock(9, 30), report)
+  }
+
+  expect supervisor.resume(clock(9, 30), [0, 0]).packers == [:idle]
   expect supervisor.bench.books() == (0, 0, 2000)
 }
 

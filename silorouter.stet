@@ -93,6 +93,13 @@ pub type Plant {
       was.is_working or @silos[at].books.packed <= was.books.packed
     }
   }
+  // **What's thrown out is never packed.**
+  claim every method {
+    every at, was in old @silos {
+      is_to_be_scrapped = was.awaits_cleaning and not was.holds_nothing()
+      not is_to_be_scrapped or @silos[at].books.packed == was.books.packed
+    }
+  }
   // **A false reading unpacks nothing.** While a silo works, what's packed or owed never falls.
   claim every method {
     every at, was in old @silos {

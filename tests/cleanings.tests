@@ -70,6 +70,46 @@ test "egg pasta that lands on unexplained pasta doesn't make it fit to pack afte
   expect bench.books() == (0, 0, 2000)
 }
 
+type Kilos = Int where 1 <= it <= 3000
+type Event = reading(Kilos) | zero | cleaned | plain_job(Bool) | broken(Bool) | restart | plan
+
+test "an emptied egg silo's pasta is packed until a cleaning is reported, and then thrown out" (
+  events: List<Event>,
+) {
+  setup = Setup { ..one_silo, lines: [four_hours, four_hours] }
+  var bench = ordered_cleaned(setup), has_pasta = false, was_cleaned = false, is_broken = false
+  for event in events {
+    match event {
+      :reading(kilos) => {
+        bench.read(kilos)
+        has_pasta = true
+      }
+      :zero => {
+        bench.read(0)
+        has_pasta = false
+      }
+      :cleaned => if not has_pasta {
+        bench.report(:cleaned(:silo(0)))
+        was_cleaned = true
+      }
+      :plain_job(is_on) =>
+        bench.report(:job(Job { line: 1, product: penne, rate: if is_on { kilo } else { 0 } }))
+      :broken(breaks) => {
+        bench.report(if breaks { :broke_down(:silo(0)) } else { :repaired(:silo(0)) })
+        is_broken = breaks
+      }
+      :restart => bench.plant = Plant.restore(bench.plant.save(), setup)
+      :plan => {
+        orders = bench.plan()
+        is_good = has_pasta and not was_cleaned
+        expect (orders.silos[0] is :empty_to_scrap) == (has_pasta and was_cleaned)
+        expect (orders.packers[0] is :pack(_)) == (is_good and not is_broken)
+        expect bench.plant.status().silos[0].has_egg != was_cleaned
+      }
+    }
+  }
+}
+
 // What version 1 saved of `ordered_cleaned(one_silo)`.
 const saved_empty: List<Text> = [
   "010000001f0100000000000089a810571328354a50455cd76746b2b9c3d8c7601aa0252682dd8244e5a10380",

@@ -30,7 +30,9 @@ SPEC.md is a brief, and the owner has settled what it leaves open.
    everything since the save, levels and plans included, and without that record the operators check the
    floor before packing starts. A new plant is taken to be empty and clean.
 8. **Pasta that turns up in an emptied silo is packed as its last product,** unless the silo has since
-   been cleaned or given to another. Throwing it out would make each false 0 cost a silo of good pasta.
+   been reported cleaned or given to another. Throwing it out would make each false 0 cost a silo of good
+   pasta. An egg silo's order to clean is withdrawn meanwhile, even if plain pasta is waiting for it, and its
+   egg mark stays.
 9. **A packer keeps its silo at any speed above 0,** even while a faster one stands idle.
 10. **A report with an invalid `kind` aborts the supervisor,** unless the call is inside
     `silorouter_TRY`. That's the one exception to rule 6.
@@ -78,6 +80,8 @@ SPEC.md is a brief, and the owner has settled what it leaves open.
     line. A plant that never gets that report dries for the times in its setup.
 16. **A cleared jam doesn't slow a press for good.** Packers that are faster than the presses work off the
     backlog. No silo waits for good while a packer, however slow, takes newer pasta of the same product.
+17. **What's thrown out is never packed.** No reading of a silo that's to be emptied to scrap adds to the
+    packed weight.
 
 ## Other rules
 Readings
@@ -103,13 +107,15 @@ Silos
   product that has the fewest. If a product has none, another's emptiest silo is closed and packed out
   for it, but never the last silo of a product that's being made.
 - An empty egg silo is sent for cleaning when plain pasta needs it, or when no egg job is ready to run.
-  It's out of use until it's reported cleaned.
+  It's out of use until it's reported cleaned, or decision 8 withdraws the order.
 - A rise that's believed takes back scrap that isn't final, and then packed pasta, whether or not the
   silo is broken. It takes only what was counted since that product first landed there. Anything more
   takes up room, but isn't in the books.
 - Reporting a repair of a silo that isn't broken changes nothing.
 - Pasta in a silo where none of its product has landed or is about to has to be thrown out, and the
-  silo cleaned. That includes pasta that's there when the plant starts.
+  silo cleaned. That includes pasta that's there when the plant starts. So does any more that lands or
+  turns up there before the cleaning is reported.
+- While a silo is to be emptied to scrap, a fall is all scrapped, and a rise takes back only scrap.
 
 Presses
 - A press slows down when its room would last less than the warning time, at its packers' speeds. It

@@ -157,8 +157,9 @@ still has to give the time that the saved setup gave. A refusal gives the first 
   work out whether that's in time. A run that began for other pasta at risk keeps its packer for the
   shortest run, and no packer can make room in a silo where nothing has landed yet.
 - **Pasta that turns up in an emptied silo is packed as its last product,** even days later, unless the
-  silo has since been cleaned or given to another. That's right if the 0 was false, but it could pack
-  egg pasta that a conveyor put there by mistake.
+  silo has since been reported cleaned or given to another. That's right if the 0 was false, but it could
+  pack egg pasta that a conveyor put there by mistake. It withdraws an order to clean, so report a silo
+  broken while it's being cleaned, if its sensor could then read above 0.
 - **A plant with little to spare may not regain quite all its pace after a jam.** The backlog can leave the
   silos shared out in another way, or the packers in another rhythm, in which a press is slowed now and then.
   That takes several products, or a product that's too fast for any one packer.
@@ -191,13 +192,18 @@ take parts of Stet's standard library on trust, and assume that memory doesn't r
   - A rise takes back no more than itself, first from scrap that isn't final, and then from packed pasta.
   - A fall in a working silo first gives back what rises took from the packed weight. The rest is packed
     if the orders have had a packer on the silo since its last reading, and is otherwise scrapped.
-- **A false reading unpacks nothing.** While a silo works, what a rise takes from its packed weight stays
-  owed until falls give it back. Once its expected level is back where it was, plus what has come due, no
-  less is packed than before. That last part is proved when only readings and landings come in between.
-  With plans or other reports among them, it's only tested.
+  - In a silo that's to be emptied to scrap, a fall is all scrapped, and a rise takes back only scrap.
+- **A false reading unpacks nothing.** While a silo works and has nothing to throw out, what a rise takes from
+  its packed weight stays owed until falls give it back. Once a working silo's expected level is back where it
+  was, plus what has come due, no less is packed than before. That last part is proved when only readings and
+  landings come in between. With plans or other reports among them, it's only tested.
 - **A dump is never packed, if the silo is reported broken first.** From its breakdown until its repair, no
-  call adds to its packed weight, and all the stored pasta that a reading finds gone is scrapped. An
-  `empty_to_scrap` order isn't enough: pasta that's thrown out on that alone can be counted as packed.
+  call adds to its packed weight, and all the stored pasta that a reading finds gone is scrapped.
+- **What's thrown out is never packed.** While a silo is to be emptied to scrap, no call changes its packed
+  weight. What a false 0 had already booked as packed stays so, if the silo was then reported cleaned or
+  given to another product.
+- **An order to clean a silo stands until its cleaning is reported,** unless pasta turns up where good egg
+  pasta was emptied. That withdraws it, if the silo has had nothing to throw out since its last cleaning.
 - **A repair makes scrap final.** Once a broken silo is repaired, its scrap never falls below what it was
   at the repair.
 - **No silo overflows.** After a plan, all that's booked into a silo fits on top of its expected level. The

@@ -101,10 +101,12 @@ pub type Plant {
     }
   }
   // **A false reading unpacks nothing.** While a silo works, what's packed or owed never falls.
+  // But nothing is owed from pasta that's thrown out.
   claim every method {
     every at, was in old @silos {
       silo = @silos[at]
-      not silo.is_working or silo.books.packed + silo.owed >= was.books.packed + was.owed
+      owed = if silo.has_held_scrap { 0 } else { was.owed }
+      not silo.is_working or silo.books.packed + silo.owed >= was.books.packed + owed
     }
   }
   // **A repair makes scrap final.** A silo's scrap is never less than its final scrap.

@@ -69,6 +69,11 @@ pub spec fn has_booked_reading(
   scrapped = silo.books.scrapped - was.books.scrapped
   if silo.books.stored + packed + scrapped != reading + fall { return false }
 
+  // Pasta that's to be thrown out moves only between the stock and the scrap.
+  if silo.has_held_scrap {
+    return packed == 0 and silo.owed == 0 and fall <= scrapped <= max(fall, 0)
+  }
+
   // A rise takes back no more than itself, and no packed pasta while there's scrap that isn't
   // final.
   if fall < 0 {

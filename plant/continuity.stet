@@ -25,6 +25,7 @@ pub spec fn silo_carries_on(silo: Silo, saved: Silo?) -> Bool {
   silo.is_working == was.is_working
     and silo.has_egg == was.has_egg
     and silo.awaits_cleaning == was.awaits_cleaning
+    and silo.has_held_scrap == was.has_held_scrap
     and silo.pasta == was.pasta
     and silo.level == was.level
     and silo.last_reading == was.last_reading

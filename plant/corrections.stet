@@ -20,7 +20,8 @@ pub fn after_readings(before: Silo, readings: [Reading], error: Grams) -> Silo {
   for reading in readings {
     invariant silo.books.packed + silo.owed >= before.books.packed
     invariant silo.final_scrap() == before.final_scrap()
-      and silo.final_packed() == before.final_packed()
+      and (silo.has_held_scrap or silo.final_packed() == before.final_packed())
+    invariant if silo.awaits_cleaning { silo.books.packed >= before.books.packed }
     invariant dry_weight(silo) == dry_weight(before)
 
     silo.land(reading.now)

@@ -45,13 +45,19 @@ pub spec fn line_follows(
 }
 
 pub spec fn silo_follows(silo: Silo, was: Silo, at: Size, report: Report) -> Bool {
-  is_reopened = was.awaits_cleaning and not silo.awaits_cleaning
   last_reading = if report is :level(it) and it.silo == at { it.grams } else { was.last_reading }
   silo.pasta == was.pasta
     and silo.last_reading == last_reading
-    and is_reopened == (was.awaits_cleaning and report == :cleaned(:silo(at)))
+    and (not was.awaits_cleaning or cleaning_follows(silo, was, at, report))
     and silo.is_working == is_working_after(was.is_working, :silo(at), report)
     and silo.has_egg == has_egg_after(was.has_egg, :silo(at), report)
+}
+
+// An order to clean a silo stands until it's cleaned, or its own egg pasta turns up again.
+spec fn cleaning_follows(silo: Silo, was: Silo, at: Size, report: Report) -> Bool {
+  has_turned_up =
+    report is :level(it) and it.silo == at and it.grams > 0 and was.may_still_hold_egg()
+  silo.awaits_cleaning != (report == :cleaned(:silo(at)) or has_turned_up)
 }
 
 pub spec fn packer_follows(packer: Packer, was: Packer, at: Size, report: Report) -> Bool {

@@ -2,7 +2,7 @@
 // silo, so its claims hold whatever the planner decides.
 
 import bytes { Bytes }
-import ./accounts { has_stored_arrivals }
+import ./accounts { has_booked_reading, has_stored_arrivals, is_noise }
 import ./books { Books, Measure, dry_by, dry_of, due_of, moisture_by, moisture_of, weight_of }
 import ./pasta { Grams, Lot, Pasta, Time, Total, max_grams, max_total }
 
@@ -19,15 +19,18 @@ pub type Silo {
   pub readonly booked: Grams = 0,
   // Egg pasta has been sent here since the last cleaning.
   pub readonly has_egg: Bool = false,
-  // Nothing goes in, and nothing is packed, until it has been cleaned.
+  // Nothing goes in, and nothing is packed, until it has been cleaned or the order is withdrawn.
   pub readonly awaits_cleaning: Bool = false,
+  // It has had pasta to throw out since the last cleaning, so that order can't be withdrawn.
+  pub readonly has_held_scrap: Bool = false,
   pub readonly is_working: Bool = true,
   // What became of the lots that have landed here.
   pub readonly books: Books = Books {},
   // What rises have taken from the packed weight, and falls haven't yet given back.
   pub readonly owed: Total = 0,
-  // What no reading can take back: the books as they stood when this pasta first landed, and any
-  // more that was scrapped before the last repair. It's none until this pasta has landed.
+  // What no reading can take back: the books as they stood when this pasta first landed, any more
+  // that was scrapped before the last repair, and any more that was packed before the rest was to
+  // be thrown out. It's none until this pasta has landed.
   final_books: Books? = none,
 }
   claim @booked == @incoming.sum(lot => lot.dry)
@@ -60,8 +63,14 @@ pub type Silo {
   claim every method except [clean] {
     if old @has_egg { @has_egg }
   }
+  // Only a cleaning puts it back in use, unless its own egg pasta turns up again.
+  claim if @has_held_scrap { @awaits_cleaning }
   claim every method except [clean] {
-    if old @awaits_cleaning { @awaits_cleaning }
+    if old @has_held_scrap { @has_held_scrap }
+  }
+  claim every method except [clean] {
+    has_turned_up = (old self).may_still_hold_egg() and @last_reading > 0
+    if old @awaits_cleaning { @awaits_cleaning != has_turned_up }
   }
   // **A dump is never packed.**
   claim every method {
@@ -81,6 +90,15 @@ pub spec fn Silo.weight(self) -> Int { weight_of(@incoming) + @books.total() }
 
 // Whether it's empty. Claims use this, so that a slip in `is_empty` can't change them too.
 pub spec fn Silo.holds_nothing(self) -> Bool { @level == 0 and @last_reading == 0 }
+
+// Whether it was emptied of good egg pasta, and hasn't since been cleaned or given to other pasta.
+pub spec fn Silo.may_still_hold_egg(self) -> Bool {
+  @holds_nothing()
+    and @incoming.size == 0
+    and @has_egg
+    and @final_books is not none
+    and not @has_held_scrap
+}
 
 // The scrap that no reading can take back.
 pub spec fn Silo.final_scrap(self) -> Int { @final_books?.scrapped else @books.scrapped }
@@ -110,6 +128,7 @@ pub spec fn Silo.has_only_landed(self, before: Silo) -> Bool {
     and @has_kept_room(before)
     and @has_egg == before.has_egg
     and @awaits_cleaning == before.awaits_cleaning
+    and (not @awaits_cleaning or @may_still_hold_egg() == before.may_still_hold_egg())
     and @is_working == before.is_working
     and @books.packed == before.books.packed
     and @owed == before.owed
@@ -267,6 +286,7 @@ pub fn Silo.land(edit self, now: Time) {
     == weight_of(lots)
     <= max_total - @books.total()
   if @final_books is none { @final_books = @books }
+  if @awaits_cleaning { @has_held_scrap = true }
   dry = dry_of(lots)
   @level += dry
   @books.stored += dry
@@ -288,6 +308,17 @@ fn Silo.believes(self, level: Grams, was_packing: Bool, soon: Time, error: Grams
   excess > early or (@is_empty() and early == 0)
 }
 
+// Whether any pasta that's here has to be thrown out. Nobody knows what unexplained pasta is, so it
+// can't be packed or added to.
+fn Silo.is_pasta_scrap(self, soon: Time) -> Bool {
+  has_landed = @final_books is not none
+  if @awaits_cleaning {
+    return @has_held_scrap or not (@is_vacant() and @has_egg and has_landed)
+  }
+
+  @is_empty() and not has_landed and not @incoming.any(lot => lot.due <= soon)
+}
+
 // Records a reading that may be off by `error`. `was_packing` says whether a packer has been on the
 // silo since the last one. A lot that's due by `soon` may have begun to land.
 pub fn Silo.read_level(edit self, level: Grams, was_packing: Bool, soon: Time, error: Grams = 0) {
@@ -300,21 +331,38 @@ pub fn Silo.read_level(edit self, level: Grams, was_packing: Bool, soon: Time, e
     @books.scrapped == old @books.scrapped + old @books.stored - level
   }
 
-  // Nobody knows what unexplained pasta is, so it can't be packed or added to.
-  is_explained =
-    not @is_empty() or @final_books is not none or @incoming.any(lot => lot.due <= soon)
-  if level > 0 and not is_explained { @awaits_cleaning = true }
+  // Each gram goes to the right account, at any time when no lot is waiting to land.
+  claim every now: Time {
+    if due_of(@incoming, dry_by(now)) == 0 and due_of(@incoming, moisture_by(now)) == 0 {
+      if is_noise(level, old self, was_packing, now, soon, error) {
+        has_stored_arrivals(self, old self, now)
+      } else {
+        has_booked_reading(self, old self, now, level, was_packing)
+      }
+    }
+  }
+
+  // An order to clean isn't a cleaning, so good pasta that turns up withdraws it.
+  if level > 0 or not @is_empty() {
+    @has_held_scrap = @is_pasta_scrap(soon)
+    @awaits_cleaning = @has_held_scrap
+  }
 
   is_believed = @believes(level, was_packing, soon, error)
   @last_reading = level
   if not is_believed { return }
+
+  // Pasta that's to be thrown out gives nothing to the packed weight, and takes nothing from it.
+  if @has_held_scrap and edit @final_books is some(final) {
+    (final.packed, @owed) = (@books.packed, 0)
+  }
 
   @level = level
   if level < @books.stored {
     // The rise that took packed pasta back may have been false, so a fall undoes that first.
     fall = @books.stored - level
     repaid = min(fall, @owed)
-    packed = if was_packing and @is_working { fall } else { repaid }
+    packed = if was_packing and @is_working and not @has_held_scrap { fall } else { repaid }
     @owed -= repaid
     @books.stored = level
     @books.packed += packed
@@ -345,5 +393,5 @@ pub fn Silo.order_cleaning(edit self) { @awaits_cleaning = true }
 pub fn Silo.clean(edit self) {
   require @is_vacant()
 
-  (@has_egg, @awaits_cleaning, @final_books) = (false, false, none)
+  (@has_egg, @awaits_cleaning, @has_held_scrap, @final_books) = (false, false, false, none)
 }

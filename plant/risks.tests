@@ -188,7 +188,13 @@ test "the packers follow the rules on pasta at risk, whatever changes between pl
     }
 
     for pasta, due in situation.at_risk {
-      if packers.any(packer => helps(packer, pasta, silos, situation)) { continue }
+      // It never waits for a cleaning while a packer that needs none stands idle.
+      helpers = packers.filter(packer => helps(packer, pasta, silos, situation))
+      if not helpers.is_empty() {
+        expect helpers.any(packer => packer.source() is not none)
+          or packers.all(other => other.silo is not none or other.speed == 0 or other.has_egg)
+        continue
+      }
 
       is_clearing = situation.clearing is some(at) and silos[at].level > 0
       if not is_clearing and not silos.any(silo => silo.pasta == pasta and silo.level > 0) {

@@ -362,16 +362,15 @@ fn Factory.check_rescues(self, orders: Orders) {
 
   at_risk = @drying().filter(lot => lot.destination is :no_room and lot.grams > 0)
   for lot in at_risk {
-    is_served = orders.packers.any(order => {
-      (order is :pack(it) and it.product == lot.product)
-        or (order is :clean and not has_egg(lot.product))
-    })
-
+    is_served = orders.packers.any(order => order is :pack(it) and it.product == lot.product)
     if is_served or not @can_pack(lot.product) { continue }
 
+    // A packer that's being cleaned for it excuses all but one that could start at once.
+    is_promised = orders.packers.has(:clean) and not has_egg(lot.product)
     for number, order in orders.packers {
       bagger = @baggers[number]
       if bagger.is_broken or bagger.speed == 0 or order is :clean { continue }
+      if is_promised and (order is not :idle or bagger.has_egg) { continue }
       :pack(pack) = order else panic("a packer is idle while pasta is at risk")
 
       // A product that's in no silo may be having this one packed out for it.

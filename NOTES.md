@@ -143,6 +143,9 @@ Pasta at risk
 - An idle packer goes if there is one, even if it's waiting for more of its own product. One that can go
   straight on to another silo of its product isn't idle. Otherwise the packer with the cheapest changeover
   drops its run, however new. Either is cleaned first if rule 2 says so.
+- While the packer that was chosen is waiting for its cleaning, an idle one that needs none takes its place
+  at the next plan. So it does for a packer that was sent there before the pasta was at risk, if no other
+  has started. The one that's relieved is free for any work.
 - If packers are too few, the product whose pasta at risk is due first gets one first. The last packer
   that's making room for a product leaves it only for pasta at risk that's due sooner, and only if no
   other packer can go.

@@ -254,8 +254,8 @@ packer starts out jammed if its setup gives a speed of 0.
   silo is packed out once the jobs are over. So is it, with one packer and up to two products, that the
   presses regain their pace after a jam and that no silo waits for good.
 - Saving pasta after a lapse. The proofs would allow it all to be scrapped. It's tested that the empty
-  silos go to it first and are cleaned for it, and that it gets a packer by the rules in NOTES.md. Those
-  tests count a packer that's only waiting for its cleaning as being on the job.
+  silos go to it first and are cleaned for it, and that it gets a packer by the rules in NOTES.md. That
+  includes never waiting for a cleaning while a clean packer stands idle.
 - That the library's picture matches a plant. A simulated factory follows the orders through random
   jams, changes of job and drying time, breakdowns and dumps, with uneven plans, slow cleanings and noisy
   sensors, and checks the rules on each turn. Lots land early there only in shifts where no silo breaks.

@@ -48,6 +48,9 @@ pub fn Packer.assign(edit self, silo: Size, pasta: Pasta, now: Time, rescuing: P
 
 pub fn Packer.release(edit self) { @silo = none }
 
+// Another packer has taken its place, so its run for pasta at risk never began.
+pub fn Packer.stand_down(edit self) { (@silo, @rescuing) = (none, none) }
+
 pub fn Packer.clean(edit self, now: Time) {
   require @source() is none
 

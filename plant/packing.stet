@@ -230,6 +230,8 @@ fn Packing.rescue(edit self, risks: [Risk], silos: [Silo], situation: Situation)
     and @outlets == old @outlets
 
   for risk in risks {
+    if risk.is_served(@packers) { continue }
+    @relieve(risk, silos, situation.now)
     if risk.packer_count(@packers) > 0 { continue }
 
     // A silo that's over its capacity has no room to give until the excess has been packed.
@@ -241,6 +243,33 @@ fn Packing.rescue(edit self, risks: [Risk], silos: [Silo], situation: Situation)
     number = rescuer(@packers, pasta, risk, risks, situation) else continue
     @packers[number].assign(at, pasta, situation.now, rescuing: risk.pasta)
   }
+
+  // Pasta that has another packer at work already has the last claim on the idle ones.
+  for risk in risks { @relieve(risk, silos, situation.now) }
+}
+
+// An idle packer that needs no cleaning takes the place of one that pasta at risk is waiting for.
+fn Packing.relieve(edit self, risk: Risk, silos: [Silo], now: Time) {
+  proved require silos.size == @silo_count() and are_fit(@packers, silos)
+  claim are_fit(@packers, silos)
+    and are_reassigned(@packers, old @packers)
+    and @outlets == old @outlets
+
+  awaited = risk.awaited_packer(@packers) else return
+  at = @packers[awaited].silo else never   // It's on one of the risk's silos.
+  pasta = silos[at].packable() else never  // It's well placed.
+
+  var ready = List<Size>()
+  for number, packer in @packers {
+    if packer.can_run() and packer.silo is none and not packer.would_taint(pasta) {
+      ready.push(number)
+    }
+  }
+
+  number =
+    ready.min_by(it => (Int(changeover(@packers[it], pasta)), -@packers[it].speed)) else return
+  @packers[awaited].stand_down()
+  @packers[number].assign(at, pasta, now, rescuing: risk.pasta)
 }
 
 // The packer to set to this pasta for one of the risks. An idle one is best, then one that no pasta

@@ -35,6 +35,23 @@ pub fn Risk.packer_count(self, packers: [Packer]) -> Int {
   packers.count(packer => packer.silo is some(at) and @silos.has(at))
 }
 
+// Whether a packer is making room for it, and isn't just waiting to be cleaned.
+pub fn Risk.is_served(self, packers: [Packer]) -> Bool {
+  packers.any(packer => packer.source() is some(at) and @silos.has(at))
+}
+
+// The packer whose cleaning it's waiting for. That's the one that was chosen for it, or else any
+// that's on its silos, if none of them has started.
+pub fn Risk.awaited_packer(self, packers: [Packer]) -> Size? {
+  chosen = packers.find_where(packer => packer.rescuing == @pasta and @awaits(packer))
+  if chosen is not none or @is_served(packers) { return chosen }
+  packers.find_where(packer => @awaits(packer))
+}
+
+fn Risk.awaits(self, packer: Packer) -> Bool {
+  packer.source() is none and packer.silo is some(at) and @silos.has(at)
+}
+
 // When the first pasta is due that only this one of the packers is making room for.
 pub fn needed_for(packer: Packer, packers: [Packer], risks: [Risk]) -> Time? {
   at = try packer.silo

@@ -97,6 +97,64 @@ test "a silo that's over its capacity is the last choice for making room" {
   expect packing.silos() == [2]
 }
 
+test "a packer that's waiting for its cleaning is relieved only by one that's idle and clean" {
+  (other, is_idle) = (each(fusilli, egg_penne), each(false, true))
+  var silos = full_silos([egg_penne, other, penne]), packing = busy_packers(2, silos)
+  silos[0].read_level(0, was_packing: true, soon: 0)
+
+  // It may have been sent there before the pasta was at risk.
+  packing.assign(silos, each(at(60), at(60, [(penne, 5000)])))
+  expect packing.silos() == [2, 1]
+
+  if is_idle { silos[1].read_level(0, was_packing: true, soon: 0) }
+  packing.assign(silos, at(120, [(penne, 5000)]))
+  expect packing.silos()
+    == if not is_idle { [2, 1] } else if other.has_egg { [2, none] } else { [none, 2] }
+}
+
+test "the pasta that's due first gets the one clean packer, and the other is cleaned for the rest" {
+  var silos = full_silos([egg_penne, fusilli, penne, spelt_penne]), packing = busy_packers(2, silos)
+  silos[0].read_level(0, was_packing: true, soon: 0)
+  packing.assign(silos, at(60, [(penne, 5000)]))
+
+  due = each(4000, 6000)
+  silos[1].read_level(0, was_packing: true, soon: 0)
+  packing.assign(silos, at(120, [(penne, 5000), (spelt_penne, due)]))
+  expect packing.silos() == if due < 5000 { [2, 3] } else { [3, 2] }
+}
+
+test "a chosen packer is relieved though another has started, unless other pasta has none" {
+  var silos = full_silos([egg_penne, egg_penne, fusilli, penne, penne]) + [Silo.new(1000)]
+  var packing = busy_packers(3, silos)
+  for silo in 0..2 { silos[silo].read_level(0, was_packing: true, soon: 0) }
+  packing.assign(silos, at(60, [(penne, 5000)]))
+  packing.clean(1, now: 90)
+
+  is_other_at_risk = each(false, true)
+  var situation = at(120, [(penne, 5000)])
+  if is_other_at_risk {
+    silos[5] = silo_holding(spelt_penne, 1000)
+    situation.at_risk[spelt_penne] = 6000
+  }
+
+  silos[2].read_level(0, was_packing: true, soon: 0)
+  packing.assign(silos, situation)
+  expect packing.silos() == if is_other_at_risk { [3, 4, 5] } else { [none, 4, 3] }
+}
+
+test "a packer that was relieved isn't kept from other pasta at risk" {
+  var silos = full_silos([egg_penne, fusilli, penne, penne]), packing = busy_packers(2, silos)
+  for silo in 0..2 {
+    silos[silo].read_level(0, was_packing: true, soon: 0)
+    packing.assign(silos, at(60 + silo, [(penne, 5000)]))
+  }
+
+  expect packing.silos() == [3, 2]
+  silos[0] = silo_holding(egg_penne, 1000)
+  packing.assign(silos, at(120, [(penne, 5000), (egg_penne, 6000)]))
+  expect packing.silos() == [0, 2]
+}
+
 const products = [penne, fusilli, spelt_penne, egg_penne]
 
 type OneOfThree = Int where 0 <= it < 3
@@ -171,6 +229,10 @@ test "the packers follow the rules on pasta at risk, whatever changes between pl
     packers = packing.packers
     for number, packer in packers {
       was = before[number]
+
+      // One that's relieved while it waits for its cleaning has had no run.
+      was_waiting = was.silo is not none and was.source() is none and was.speed > 0
+      if was_waiting and packers.any(other => other.source() == was.silo) { rescues[number] = none }
       if packer.pasta == was.pasta { continue }
 
       // A new run for pasta at risk is dropped only for the same pasta, or when it has run out.

@@ -1,0 +1,81 @@
+// How often pasta is reported makes no difference to its moisture.
+
+import /plant/books { Books }
+import /plant/pasta { hour }
+import /plant/reports { Job, Level, Pressed }
+import /plant/setup { LineSetup, Setup }
+import /silorouter { Plant }
+import ./bench { kilo, penne }
+import ./floor { four_hours, usual }
+
+const jammed = Setup { ..usual, packer_speeds: [0] }
+
+test "a press that reports each second loses its recipe's moisture, even across restarts" {
+  set_time_limit(120s)
+  restarts = each(false, true)
+  var plant = Plant.new(jammed)
+  for now in 1..=hour {
+    grams = 1000 * kilo * now / hour - plant.total_pressed()
+    plant.report(now, :pressed(Pressed { line: 0, product: penne, grams }))
+    if restarts { plant = Plant.restore(plant.save(), jammed) }
+    if now % 60 == 0 { _ = plant.plan(now) }
+  }
+
+  _ = plant.plan(6 * hour)
+  expect plant.books() == Books { moisture_lost: 200 * kilo, stored: 800 * kilo }
+}
+
+// Each press makes penne at the rate that it's told to, and reports its whole grams at an interval
+// that divides the period. The real pasta loses exactly its recipe's moisture, and the readings are
+// exact.
+fn expect_harmless_jam(setup: Setup, rates: [Int], interval: Int, end: Int) {
+  var plant = Plant.new(setup)
+  for line, rate in rates { plant.report(0, :job(Job { line, product: penne, rate })) }
+
+  // These are in 3,600ths of a gram, and then in milligrams.
+  var unreported = rates.map(_ => 0)
+  var drying = Map<(Size, Int), Int>(), levels = setup.silo_capacities.map(_ => 0)
+  for start in 0..end by setup.period {
+    orders = plant.plan(start)
+    expect orders.grams_at_risk == 0
+    for now in start + interval..=start + setup.period by interval {
+      for line, press in orders.presses {
+        unreported[line] += press.rate * interval
+        grams = unreported[line] / hour
+        unreported[line] %= hour
+        if grams == 0 { continue }
+
+        plant.report(now, :pressed(Pressed { line, product: penne, grams }))
+        due = now + setup.lines[line].drying_time
+        drying[(line, due)] = grams * (1000 - setup.recipes[0].moisture_per_kilo)
+      }
+    }
+
+    // What the library has wrong about a lot's weight lands with its first part.
+    for lot in orders.arrivals { drying[(lot.line, lot.due)] -= lot.grams * 1000 }
+    for lot in orders.arrivals {
+      error = drying.swap_remove((lot.line, lot.due)) else 0
+      if lot.destination is :silo(silo) { levels[silo] += lot.grams * 1000 + error }
+    }
+
+    for silo, milligrams in levels {
+      expect milligrams <= (setup.silo_capacities[silo] + setup.sensor_error) * 1000
+      plant.report(start + setup.period, :level(Level { silo, grams: milligrams.ceil_div(1000) }))
+    }
+  }
+
+  expect plant.books().scrapped == 0
+  expect plant.books().stored > setup.silo_capacities.sum() * 9 / 10
+}
+
+test "a jam costs no pasta, though the press reports each second" {
+  set_time_limit(120s)
+  setup = Setup {
+    ..jammed,
+    lines: [LineSetup { ..four_hours, slowest_rate: 300 * kilo }],
+    silo_capacities: List.filled(2, 20_000 * kilo),
+    sensor_error: 5 * kilo,
+  }
+
+  expect_harmless_jam(setup, [1000 * kilo], interval: 1, end: 70 * hour)
+}

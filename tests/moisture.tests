@@ -3,7 +3,7 @@
 import /plant/books { Books }
 import /plant/pasta { hour }
 import /plant/reports { Job, Level, Pressed }
-import /plant/setup { LineSetup, Setup }
+import /plant/setup { LineSetup, Recipe, Setup }
 import /silorouter { Plant }
 import ./bench { kilo, penne }
 import ./floor { four_hours, usual }
@@ -78,4 +78,24 @@ test "a jam costs no pasta, though the press reports each second" {
   }
 
   expect_harmless_jam(setup, [1000 * kilo], interval: 1, end: 70 * hour)
+}
+
+type Rate = Int where 10 * kilo <= it <= 1000 * kilo
+type Moisture = Int where 0 <= it <= 500
+
+test "no way of reporting makes a jam cost pasta, though several presses share the last gram of room" (
+  rates: [Rate; 3],
+  moisture_per_kilo: Moisture,
+) {
+  count = each(1, 3)
+  setup = Setup {
+    ..jammed,
+    recipes: [Recipe { has_egg: false, moisture_per_kilo }],
+    lines: List.filled(count, LineSetup { drying_time: 120, slowest_rate: 0 }),
+    silo_capacities: List.filled(2, rates[..count].sum() / 20),
+    warning_time: 60,
+    sensor_error: 2 * count,
+  }
+
+  expect_harmless_jam(setup, rates[..count], interval: each(1, 20, 60), end: hour / 3)
 }

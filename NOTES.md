@@ -82,6 +82,9 @@ SPEC.md is a brief, and the owner has settled what it leaves open.
     backlog. No silo waits for good while a packer, however slow, takes newer pasta of the same product.
 17. **What's thrown out is never packed.** No reading of a silo that's to be emptied to scrap adds to the
     packed weight.
+18. **How often pasta is reported makes no difference.** A line's consecutive reports of one product together
+    give the dry weight that one report of their total would, also across a restore. Rule 5 holds however
+    often the presses report.
 
 ## Other rules
 Readings
@@ -122,6 +125,8 @@ Presses
   keeps to its slowest rate until one period's pasta wouldn't fit, and then stops.
 - A job that asks for less than its press's slowest rate is given the rate that it asks for.
 - Presses that make the same product share its room in proportion to their rates.
+- Dry weights are rounded down to whole grams, and a line carries the rest into its next lot, where it needs
+  room. If that lot is of another product, the rest is left as moisture lost.
 - A broken line's dryer still delivers. A line is cleaned only when it's empty, and may be told to
   clean while it's broken.
 
@@ -177,6 +182,9 @@ Packers
 Saves
 - A save is the whole state, with the version of its form, and reads the same on any machine. Its size
   depends on the setup and on what's drying. Saving changes nothing.
+- A save of version 1 opens with its lots and books unchanged, and any order to empty a silo to scrap stands.
+  It doesn't say whether an empty egg silo has had pasta to throw out, so one where its product has landed
+  is taken to have had none.
 - A restored plant's clock stands at the last accepted report or plan before the save.
 - The setup of a restore may add recipes and machines at the ends of their lists, and new machines are
   empty, clean and working. It may change the period, the warning time, the shortest run, the sensors'

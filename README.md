@@ -135,8 +135,7 @@ still has to give the time that the saved setup gave. A refusal gives the first 
   within the new period, even if the last orders run for longer.
 - **Egg pasta that overtakes plain pasta isn't flagged.** No plan orders it, but a press may disobey, or run
   on under orders from before its time was shortened. The plain pasta then keeps its silo.
-- **A version from before the drying time report may refuse a later save** as unreadable, if a time has been
-  changed. That version's own saves still open.
+- **An earlier version of the library refuses this one's saves** as unreadable. Its own saves still open here.
 - **A save's checksum shows damage, not forgery.** Made-up bytes are accepted if they describe a plant that
   agrees with itself. That plant keeps the rules, but needn't match the floor.
 - **A silo still needs headroom above its capacity.** It needs the sensors' error, since a low reading
@@ -184,11 +183,14 @@ take parts of Stet's standard library on trust, and assume that memory doesn't r
 - **A new drying time is for new pasta.** A line starts with its setup's time, and only its own report
   changes that. The report changes no lot's weight or due time, and no other line. A line can't be reported
   cleaned while any lot is still in its dryer.
+- **How often pasta is reported makes no difference to its moisture.** A line's consecutive reports of one
+  product together give the dry weight that one report of their total would. The line carries any part of a
+  gram from one to the next, and no other report, plan or restore changes that.
 - **A reading is believed exactly when NOTES.md says.** One that isn't leaves the silo's expected level
   and the books as they were.
 - **Each gram is in the right account.** Pasta dries for the time that its line had when it was reported,
-  and loses its recipe's moisture, rounded up to a whole gram for each report. It's then stored, or scrapped
-  if it has no silo. After that only a believed reading moves it:
+  and loses its recipe's moisture, to within a gram. It's then stored, or scrapped if it has no silo. After
+  that only a believed reading moves it:
   - A rise takes back no more than itself, first from scrap that isn't final, and then from packed pasta.
   - A fall in a working silo first gives back what rises took from the packed weight. The rest is packed
     if the orders have had a packer on the silo since its last reading, and is otherwise scrapped.
@@ -261,7 +263,7 @@ packer starts out jammed if its setup gives a speed of 0.
   sensors, and checks the rules on each turn. Lots land early there only in shifts where no silo breaks.
 - That readings within the error, and pasta that's at most a period early, never make a lapse. With
   noise alone, the books are exactly right once the silos are packed out. Those tests round the moisture as
-  the library does. In a real plant that reports every second, the rounding can add up to a lapse.
+  the library does. Others weigh the pasta to the milligram, and jam presses that report every second.
 - Exactly how much a rising reading takes back, which is checked against a plain model.
 - That unexplained pasta is noticed and thrown out, the order of the arrivals, `grams_at_risk` when it
   isn't 0, each press's `pace` and slowest rate, that a silo is empty when it's ordered cleaned, and
@@ -277,5 +279,6 @@ silorouter.stet has the exports and their claims, and plant/ has the rest, with 
 There, accounts.stet, continuity.stet, effects.stet, safety.stet, soundness.stet and validity.stet state
 the rules for the claims. Claims aren't run, except that a restore tests those on the saved types.
 saved/ is Stet's record of those types, which it checks later changes against. shift.stet has the proof
-of a whole shift, and plant/corrections.stet that of a series of readings. tests/ has the simulated
-factory and the worked examples, and test/hosts.sh builds and runs the C programs in hosts/c/.
+of a whole shift, plant/corrections.stet that of a series of readings, and plant/reporting.stet that of a
+series of reports from a press. tests/ has the simulated factory and the worked examples, and test/hosts.sh
+builds and runs the C programs in hosts/c/.

@@ -17,8 +17,8 @@ pub type Lapse =
   // A restart lowers a silo's capacity.
   | silo_shrank
 
-// What a press may still make under the last orders, in pressed grams.
-data Quota { pasta: Pasta?, grams: Total }
+// What a press may still make under the last orders, in pressed grams, and the room for it.
+data Quota { pasta: Pasta?, grams: Total, room: Total }
 
 pub type Shift { plant: Plant, expires_at: Time = 1 << 56, quotas: List<Quota> = [] }
   // No pasta has ever come out of a dryer with no silo to go to.
@@ -36,19 +36,24 @@ pub type Shift { plant: Plant, expires_at: Time = 1 << 56, quotas: List<Quota> =
   }
 
 spec fn quota_of(quotas: [Quota], pasta: Pasta) -> Int {
-  quotas.sum(quota => if quota.pasta == pasta { quota.grams } else { 0 })
+  quotas.sum(quota => if quota.pasta == pasta { quota.room } else { 0 })
 }
 
 spec fn has_room_for_quotas(plant: Plant, quotas: [Quota], pasta: Pasta) -> Bool {
   spare_room = room_in(plant.silos, pasta) - load_of(plant.unrouted, pasta)
-  quota_of(quotas, pasta) * pasta.dry_yield <= spare_room * 1000
+  quota_of(quotas, pasta) <= spare_room
 }
 
-// Whether the line can press its quota without tainting it.
+// Whether the line can press its quota without tainting it, and it would dry to just its room.
 spec fn is_fit(quota: Quota, line: Line, setup: Setup) -> Bool {
   pasta = quota.pasta else return true
   effects.is_pasta_of(pasta, pasta.product, setup)
     and (quota.grams == 0 or pasta.has_egg or not line.has_egg)
+    and quota.room == dried(quota.grams, pasta, line)
+}
+
+spec fn dried(grams: Int, pasta: Pasta, line: Line) -> Int {
+  (effects.carried_by(line, pasta.product) + grams * pasta.dry_yield) / 1000
 }
 
 pub fn Shift.new(setup: Setup) -> Shift fails BadSetup { Shift { plant: Plant.new(setup) } }
@@ -71,21 +76,33 @@ fn quotas_of(lines: [Line], presses: [PressOrder], period: Seconds) -> List<Quot
     quota.pasta == lines[at].job?.pasta and quota.grams == presses[at].rate * period / hour
   }
 
+  claim every at, quota in result {
+    if quota.pasta is some(pasta) { quota.room == dried(quota.grams, pasta, lines[at]) }
+  }
+
   claim every pasta: Pasta {
-    quota_of(result, pasta) * hour <= ordered_rate(lines, presses, pasta) * period
+    quota_of(result, pasta) <= ordered_load(lines, presses, period, pasta)
   }
 
   var quotas = List<Quota>()
   for at, line in lines {
     invariant quotas.size == at
     invariant every pasta: Pasta {
-      quota_of(quotas, pasta) * hour <= ordered_rate(lines, presses[..at], pasta) * period
+      quota_of(quotas, pasta) <= ordered_load(lines, presses[..at], period, pasta)
     }
 
-    quotas.push(Quota { pasta: line.job?.pasta, grams: presses[at].rate * period / hour })
+    quotas.push(quota_at(presses[at].rate, line, period))
   }
 
   quotas
+}
+
+fn quota_at(rate: Grams, line: Line, period: Seconds) -> Quota {
+  claim result.room <= load_at(rate, line, period)
+
+  grams = rate * period / hour
+  pasta = line.job?.pasta else return Quota { pasta: none, grams, room: 0 }
+  Quota { pasta, grams, room: (line.carried(pasta) + grams * pasta.dry_yield) / 1000 }
 }
 
 pub fn Shift.report(edit self, now: Int, report: Report) fails Refusal | Lapse {
@@ -104,14 +121,14 @@ pub fn Shift.report(edit self, now: Int, report: Report) fails Refusal | Lapse {
   }
 
   if report is :pressed(pressed) and pressed.grams > 0 {
-    spec lot = @plant.unrouted[@plant.unrouted.size - 1]
+    lot = @plant.unrouted[@plant.unrouted.size - 1]
     spec quotas = @quotas
     prove @quotas[pressed.line].pasta == lot.pasta and not lot.is_tainted and lot.due > @expires_at
-    prove lot.dry * 1000 <= pressed.grams * lot.pasta.dry_yield
     @quotas[pressed.line].grams -= pressed.grams
+    @quotas[pressed.line].room -= lot.dry
     prove every pasta: Pasta {
       quota_of(@quotas, pasta)
-        == quota_of(quotas, pasta) - if pasta == lot.pasta { pressed.grams } else { 0 }
+        == quota_of(quotas, pasta) - if pasta == lot.pasta { lot.dry } else { 0 }
     }
   }
 

@@ -20,7 +20,7 @@ import ./plant/landing { land_all, spill }
 import ./plant/line { Line, PressJob }
 import ./plant/orders { Arrival, Orders, PressOrder, arrivals, packer_order, silo_order }
 import ./plant/overtaking { lines_with_slower_plain }
-import ./plant/pacing { Outlook, fits, ordered_rate, outpaced, pace, wanted_room }
+import ./plant/pacing { Outlook, load_at, ordered_load, outpaced, pace, wanted_room }
 import ./plant/packer { Packer }
 import ./plant/packing { Packing, are_reassigned }
 import ./plant/pasta {
@@ -378,12 +378,7 @@ export fn Plant.plan(edit self, now: Int) -> Orders fails Refusal {
   // **A jam costs no pasta.** All that the presses may make already has room.
   claim if succeeds {
     every pasta: Pasta {
-      fits(
-        ordered_rate(@lines, result.presses, pasta),
-        @setup.period,
-        pasta,
-        room_in(@silos, pasta),
-      )
+      ordered_load(@lines, result.presses, @setup.period, pasta) <= room_in(@silos, pasta)
     }
   }
 

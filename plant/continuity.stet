@@ -14,10 +14,15 @@ pub spec fn line_carries_on(line: Line, saved: Line?, given_time: Int) -> Bool {
     and line.has_egg == was.has_egg
     and line.job == was.job
     and line.empty_at == was.empty_at
+    and line.remainder == was.remainder
 }
 
 spec fn is_new_line(line: Line) -> Bool {
-  line.is_working and not line.has_egg and line.job is none and line.empty_at == 0
+  line.is_working
+    and not line.has_egg
+    and line.job is none
+    and line.empty_at == 0
+    and line.remainder is none
 }
 
 pub spec fn silo_carries_on(silo: Silo, saved: Silo?) -> Bool {

@@ -38,10 +38,33 @@ pub spec fn line_follows(
 
   has_right_job
     and line.drying_time == drying_time
+    and remainder_follows(line, was, at, report, setup)
     and line.empty_at
       == if is_fed { max(was.empty_at, now + was.drying_time) } else { was.empty_at }
     and line.is_working == is_working_after(was.is_working, :line(at), report)
     and line.has_egg == (got_egg or has_egg_after(was.has_egg, :line(at), report))
+}
+
+// Only pasta that's pressed on a line changes what it carries into its next lot.
+spec fn remainder_follows(line: Line, was: Line, at: Size, report: Report, setup: Setup) -> Bool {
+  if report is :pressed(it) and it.line == at and it.grams > 0 {
+    carried_by(line, it.product) == dry_milligrams(it, was, setup) % 1000
+      and (line.remainder is none or line.remainder?.product == it.product)
+  } else {
+    line.remainder == was.remainder
+  }
+}
+
+// The milligrams of this product that rounding has left out of the line's lots.
+pub spec fn carried_by(line: Line, product: Product) -> Int {
+  remainder = line.remainder else return 0
+  if remainder.product == product { remainder.milligrams } else { 0 }
+}
+
+// What a report's pasta dries to, together with what its line carries.
+spec fn dry_milligrams(pressed: Pressed, line: Line, setup: Setup) -> Int {
+  recipe = setup.recipes.get(pressed.product.recipe) else return 0
+  carried_by(line, pressed.product) + pressed.grams * (1000 - recipe.moisture_per_kilo)
 }
 
 pub spec fn silo_follows(silo: Silo, was: Silo, at: Size, report: Report) -> Bool {
@@ -108,7 +131,7 @@ pub spec fn pressed_part(
     if it.is_tainted != (line.has_egg and not recipe.has_egg) { return 0 }
   }
 
-  dry = pressed.grams * (1000 - recipe.moisture_per_kilo) / 1000
+  dry = dry_milligrams(pressed, line, setup) / 1000
   if measure.is_dry { dry } else { pressed.grams - dry }
 }
 
@@ -118,7 +141,7 @@ pub spec fn is_lot_of(lot: Lot, pressed: Pressed, lines: [Line], now: Time, setu
   is_pasta_of(lot.pasta, pressed.product, setup)
     and lot.line == pressed.line
     and lot.due == now + line.drying_time
-    and lot.dry == pressed.grams * lot.pasta.dry_yield / 1000
+    and lot.dry == dry_milligrams(pressed, line, setup) / 1000
     and lot.is_tainted == (line.has_egg and not lot.pasta.has_egg)
 }
 

@@ -1,6 +1,7 @@
 // Decides how much room the presses need, and how fast they may run with the room that they have.
 
-import ./line { Line }
+import ./effects { carried_by }
+import ./line { Line, Milligrams }
 import ./orders { PressOrder }
 import ./packer { Packer }
 import ./pasta { Grams, Pasta, Seconds, Time, hour, max_grams }
@@ -65,16 +66,18 @@ pub data Outlook {
   with_slower_plain: Set<Size> = Set(),
 }
 
-// The rate that all the presses together are told to make this pasta at.
-pub spec fn ordered_rate(lines: [Line], orders: [PressOrder], pasta: Pasta) -> Int {
-  range_list(0, min(lines.size, orders.size)).sum(at => {
-    if lines[at].job?.pasta == pasta { orders[at].rate } else { 0 }
-  })
+// The whole grams of room that a press could fill in a period, with what its line carries.
+pub spec fn load_at(rate: Int, line: Line, period: Int) -> Int {
+  job = line.job else return 0
+  most = carried_by(line, job.pasta.product) * hour + rate * period * job.pasta.dry_yield
+  if rate > 0 { (most + 1000 * hour - 1) / (1000 * hour) } else { 0 }
 }
 
-// Whether all that the presses may make in a period would fit in the silos if no packer ever ran.
-pub spec fn fits(rate: Int, period: Int, pasta: Pasta, room: Int) -> Bool {
-  rate * period * pasta.dry_yield <= room * 1000 * hour
+// The room that all the presses together could fill with this pasta under their orders.
+pub spec fn ordered_load(lines: [Line], orders: [PressOrder], period: Int, pasta: Pasta) -> Int {
+  range_list(0, min(lines.size, orders.size)).sum(at => {
+    if lines[at].job?.pasta == pasta { load_at(orders[at].rate, lines[at], period) } else { 0 }
+  })
 }
 
 pub fn pace(lines: [Line], silos: [Silo], packers: [Packer], outlook: Outlook) -> List<PressOrder> {
@@ -86,7 +89,7 @@ pub fn pace(lines: [Line], silos: [Silo], packers: [Packer], outlook: Outlook) -
 
   // **A jam costs no pasta.**
   claim every pasta: Pasta {
-    fits(ordered_rate(lines, result, pasta), outlook.period, pasta, room_in(silos, pasta))
+    ordered_load(lines, result, outlook.period, pasta) <= room_in(silos, pasta)
   }
 
   // **No egg in plain pasta, and a broken machine gets no work.**
@@ -98,16 +101,14 @@ pub fn pace(lines: [Line], silos: [Silo], packers: [Packer], outlook: Outlook) -
   }
 
   wanted = wanted_rates(lines)
-  var orders = List<PressOrder>(), granted = Map<Pasta, Int>()
+  var orders = List<PressOrder>(), reserved = Map<Pasta, Int>()
   for at, line in lines {
     invariant orders.size == at
     invariant every pasta: Pasta {
-      ordered_rate(lines, orders, pasta) == (granted.get(pasta) else 0)
+      ordered_load(lines, orders, outlook.period, pasta) == (reserved.get(pasta) else 0)
     }
 
-    invariant every pasta: Pasta {
-      fits(granted.get(pasta) else 0, outlook.period, pasta, room_in(silos, pasta))
-    }
+    invariant every pasta: Pasta { 0 <= (reserved.get(pasta) else 0) <= room_in(silos, pasta) }
 
     job = line.ready_job() else {
       orders.push(order_to_wait(line, outlook.now))
@@ -126,10 +127,11 @@ pub fn pace(lines: [Line], silos: [Silo], packers: [Packer], outlook: Outlook) -
     all_wanted = wanted.get(job.pasta) else never  // Each ready job was counted.
     share = share_of(min(steady, all_wanted), job.rate, all_wanted)
 
-    already_granted = granted.get(job.pasta) else 0
-    limit = rate_to_fill(room, job.pasta, outlook.period) - already_granted
+    taken = reserved.get(job.pasta) else 0
+    carried = line.carried(job.pasta)
+    limit = rate_to_fill(max(room - taken, 0), job.pasta, outlook.period, carried)
     order = order_to_press(job.rate, line.slowest_rate, share, limit)
-    granted[job.pasta] = already_granted + order.rate
+    reserved[job.pasta] = taken + room_to_run(order.rate, job.pasta, outlook.period, carried)
     orders.push(order)
   }
 
@@ -145,11 +147,19 @@ fn open_room(silos: [Silo], pasta: Pasta, clearing: Size?) -> Int {
   if clearing is some(at) { room - silos[at].room_for(pasta) } else { room }
 }
 
-// The pressing rate that would fill this much room in this many seconds.
-fn rate_to_fill(room: Int, pasta: Pasta, seconds: Seconds) -> Int {
+// The pressing rate that would fill this much room in this many seconds, on top of what's carried.
+fn rate_to_fill(room: Int, pasta: Pasta, seconds: Seconds, carried: Milligrams = 0) -> Int {
   require 0 <= room <= max_combined and seconds > 0
 
-  room * 1000 * hour / (pasta.dry_yield * seconds)
+  if room == 0 { return 0 }
+  (room * 1000 - carried) * hour / (pasta.dry_yield * seconds)
+}
+
+// The room that a press could fill. It's rounded up, since each line's lots are in whole grams.
+fn room_to_run(rate: Grams, pasta: Pasta, seconds: Seconds, carried: Milligrams) -> Int {
+  if rate == 0 { return 0 }
+  most = i128(rate) * seconds * pasta.dry_yield + carried * hour
+  Int((most + 1000 * hour - 1) / (1000 * hour))
 }
 
 // The pressing rate that this pasta's packers keep up with.

@@ -30,13 +30,6 @@ pub data Product { shape: Int, recipe: Int }
 // A product, with what its recipe says about it.
 pub data Pasta { product: Product, has_egg: Bool, dry_yield: DryYield }
 
-// Rounds down, so that many small lots never need more room than one large one.
-pub fn Pasta.dry_weight(self, pressed: Grams) -> Grams {
-  claim result <= pressed and result * 1000 <= pressed * @dry_yield < (result + 1) * 1000
-
-  pressed * @dry_yield / 1000
-}
-
 // Pasta that's in a dryer, and comes out together.
 pub data Lot {
   line: Size,

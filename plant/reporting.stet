@@ -12,7 +12,12 @@ pub fn dry_weights(before: Line, pasta: Pasta, reports: [Grams]) -> (Int, Int) {
   claim result.0 == result.1
 
   var line = copy before, dry = 0
-  for grams in reports { dry += line.press(0, pasta, grams, now: 0).dry }
+  for at, grams in reports {
+    invariant dry * 1000 + line.carried(pasta)
+      == before.carried(pasta) + reports[..at].sum() * pasta.dry_yield
+
+    dry += line.press(0, pasta, grams, now: 0).dry
+  }
 
   var other = copy before
   (dry, other.press(0, pasta, reports.sum(), now: 0).dry)

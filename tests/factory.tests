@@ -28,6 +28,10 @@ const recipes: List<Recipe> = [
 
 fn has_egg(product: Product) -> Bool { recipes[product.recipe].has_egg }
 
+fn dried(product: Product, grams: Int) -> Int {
+  grams * (1000 - recipes[product.recipe].moisture_per_kilo) / 1000
+}
+
 pub data Batch { product: Product, due: Int, pressed: Int, dry: Int, is_tainted: Bool }
 
 pub data Dryer {
@@ -35,6 +39,9 @@ pub data Dryer {
   job: Product? = none,
   batches: List<Batch> = [],
   has_egg: Bool = false,
+  // What it last pressed, and how much since it pressed anything else.
+  product: Product? = none,
+  pressed: Int = 0,
 }
 
 pub data Bin {
@@ -193,7 +200,9 @@ pub fn Factory.press(edit self, line: Int, product: Product, grams: Int) {
   _ = @cleanings.swap_remove(:line(line))
   edit dryer = @dryers[line]
   due = @now + dryer.drying_time
-  dry = grams * (1000 - recipes[product.recipe].moisture_per_kilo) / 1000
+  if replace(edit dryer.product, product) != product { dryer.pressed = 0 }
+  dry = dried(product, dryer.pressed + grams) - dried(product, dryer.pressed)
+  dryer.pressed += grams
   is_tainted = dryer.has_egg and not has_egg(product)
   dryer.batches.push(Batch { product, due, pressed: grams, dry, is_tainted })
   if has_egg(product) { dryer.has_egg = true }

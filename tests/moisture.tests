@@ -5,7 +5,7 @@ import /plant/pasta { hour }
 import /plant/reports { Job, Level, Pressed }
 import /plant/setup { LineSetup, Recipe, Setup }
 import /silorouter { Plant }
-import ./bench { kilo, penne }
+import ./bench { fusilli, kilo, penne }
 import ./floor { four_hours, usual }
 
 const jammed = Setup { ..usual, packer_speeds: [0] }
@@ -23,6 +23,15 @@ test "a press that reports each second loses its recipe's moisture, even across 
 
   _ = plant.plan(6 * hour)
   expect plant.books() == Books { moisture_lost: 200 * kilo, stored: 800 * kilo }
+}
+
+test "a part of a gram is carried only on its own line, and until another product is pressed" {
+  var plant = Plant.new(Setup { ..jammed, lines: [four_hours, four_hours] })
+  (line, grams, dry) = each((1, 1, 1), (0, 0, 1), (0, 1, 0))
+  plant.report(0, :pressed(Pressed { line: 0, product: penne, grams: 1 }))
+  plant.report(1, :pressed(Pressed { line, product: fusilli, grams }))
+  plant.report(2, :pressed(Pressed { line: 0, product: penne, grams: 1 }))
+  expect plant.dryer_contents(0).sum(lot => lot.grams) == dry
 }
 
 // Each press makes penne at the rate that it's told to, and reports its whole grams at an interval

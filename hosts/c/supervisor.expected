@@ -20,4 +20,4 @@
 27:01  press 0: full speed (17288 kg in the silos)
 27:01  press 1: full speed (17288 kg in the silos)
 
-62608.251 kg pressed = 7500.000 drying + 11129.853 moisture lost + 5490.803 stored + 38487.595 packed + 0.000 scrapped
+62608.208 kg pressed = 7500.000 drying + 11129.643 moisture lost + 5486.565 stored + 38492.000 packed + 0.000 scrapped

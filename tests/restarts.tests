@@ -127,8 +127,22 @@ const first_version: List<Text> = [
   "abdc08f2196054011940380100e0e9edbc67",
 ]
 
-test "a save of version 1 can still be read" {
-  stored = codec.from_hex(first_version.join("")) else panic("it's hex")
+const second_version: List<Text> = [
+  "020000006d0100000000000089a810571328354a50455cd76746b2b9c3d8c7601ae0673582dd8244e5a20480",
+  "000c120a15c99f000019201c00000019403800a107ca23aa89759b00bc95dbabfae1ff00010000e0e0e08845",
+  "27da6c137cd38bd8c7cccdbcdbcdde19204e19100eea01c0270900ea02c0c62d00c0c62d00a1025851abdc19",
+  "40380019100ea202ca23c2850018c80118c8183ce085d0149e190122f152b3930000000000194038a20d0308",
+  "ca239326447caa8943910aa491a5c4b32fda2df0b3fce1ffa106fc016b127b1b68c804fbe1ff00001a00350c",
+  "1a400d0319605483ca2364a4b0b30182e544b17b010119200301001a80841e010085d0149e190122f152b393",
+  "00000000001ac0c62d85d0149e190122f152b39300001a20a107001a80841e1a00350c000083ca2364a4b0b3",
+  "0182e544b17b0101192003600000000100e01ac0c62d85d0149e190122f152b3930000000000000000e0a107",
+  "9a15ca23154e5851aa89abdc08f219605401e01940380100e073839fcb",
+]
+
+test "a save has the same bytes on any machine, and one that was stored can still be read" {
+  expect codec.hex(jammed_save()) == second_version.join("")
+
+  stored = codec.from_hex(each(first_version, second_version).join("")) else panic("it's hex")
   expect Plant.restore(stored, usual).save() == jammed_save()
   expect Plant.restore(stored, usual).status() == restored().plant.status()
 }

@@ -265,6 +265,78 @@ static void test_the_largest_rescue(void) {
   silorouter_drop_Plant(&plant);
 }
 
+static void set_speeds(silorouter_Plant *plant, int64_t now, int first_packer, int64_t rate) {
+  for (int packer = first_packer; packer < MOST_MACHINES; packer++) {
+    silorouter_Speed speed = {.packer = packer, .rate = rate};
+    CHECK(send(plant, now, (silorouter_Report){.kind = silorouter_Report_speed, .speed = speed}) == ACCEPTED);
+  }
+}
+
+static silorouter_Report level(int64_t silo, int64_t grams) {
+  return (silorouter_Report){.kind = silorouter_Report_level, .level = {.silo = silo, .grams = grams}};
+}
+
+// Every silo is full of one shape, and half of them have a packer. Those are nearly emptied and are
+// to be refilled, so all the packers move at once.
+static void test_every_packer_takes_another_silo(void) {
+  enum { HALF = MOST_MACHINES / 2 };
+  silorouter_Plant plant = make(MOST_MACHINES, 800, 60, 3600).ok;
+  set_speeds(&plant, 0, HALF, 0);
+  CHECK(send(&plant, 0, pressed(0, 0, 1000 * MOST_MACHINES)) == ACCEPTED);
+  silorouter_Orders routed = plan(&plant, 0), landed = plan(&plant, 3600);
+  for (int silo = 0; silo < HALF; silo++) CHECK(send(&plant, 7200, level(silo, 4)) == ACCEPTED);
+  CHECK(send(&plant, 7200, pressed(0, 0, 995 * HALF)) == ACCEPTED);
+
+  silorouter_Orders moved = plan(&plant, 7200);
+  for (int i = 0; i < HALF; i++) {
+    silorouter_PackerOrder order = moved.packers.data[i];
+    CHECK(order.kind == silorouter_PackerOrder_pack && order.pack.silo >= HALF);
+  }
+
+  silorouter_drop_Orders(&routed);
+  silorouter_drop_Orders(&landed);
+  silorouter_drop_Orders(&moved);
+  silorouter_drop_Plant(&plant);
+}
+
+// Half the packers have had egg, and each is to be cleaned for its own shape's pasta at risk. Then
+// the other half are unjammed.
+static void test_the_largest_relief(void) {
+  enum { HALF = MOST_MACHINES / 2 };
+  silorouter_Recipe recipes[] = {{.moisture_per_kilo = 200}, {.has_egg = true, .moisture_per_kilo = 200}};
+  silorouter_Setup setup = setup_of(MOST_MACHINES, 800, 60, 3600);
+  setup.recipes.data = recipes;
+  setup.recipes.size = 2;
+  silorouter_Plant plant = silorouter_Plant_new(&setup).ok;
+  set_speeds(&plant, 0, HALF, 0);
+
+  silorouter_Report egg = pressed(HALF, 0, 1000 * HALF);
+  egg.pressed.product.recipe = 1;
+  CHECK(send(&plant, 0, egg) == ACCEPTED);
+  for (int i = 0; i < HALF; i++) CHECK(send(&plant, 1, pressed(i, i, 1000)) == ACCEPTED);
+  silorouter_Orders routed = plan(&plant, 1), landed = plan(&plant, 3600);
+  for (int i = 0; i < HALF; i++) {
+    silorouter_Machine silo = {.kind = silorouter_Machine_silo, .silo = i};
+    silorouter_Report breakdown = {.kind = silorouter_Report_broke_down, .broke_down = silo};
+    CHECK(send(&plant, 3601, breakdown) == ACCEPTED && send(&plant, 3601, pressed(i, i, 1000)) == ACCEPTED);
+  }
+
+  silorouter_Orders waiting = plan(&plant, 3601);
+  set_speeds(&plant, 3602, HALF, 800);
+  silorouter_Orders relieved = plan(&plant, 3602);
+  for (int i = 0; i < HALF; i++) {
+    CHECK(waiting.packers.data[i].kind == silorouter_PackerOrder_clean);
+    CHECK(relieved.packers.data[i].kind == silorouter_PackerOrder_idle);
+    CHECK(relieved.packers.data[HALF + i].kind == silorouter_PackerOrder_pack);
+  }
+
+  silorouter_drop_Orders(&routed);
+  silorouter_drop_Orders(&landed);
+  silorouter_drop_Orders(&waiting);
+  silorouter_drop_Orders(&relieved);
+  silorouter_drop_Plant(&plant);
+}
+
 // Every line presses at the longest time, and then at a short one of its own.
 static void test_every_line_changes_its_time(void) {
   silorouter_Plant plant = make(MOST_MACHINES, MOST_GRAMS, 60, 3600).ok;
@@ -298,6 +370,8 @@ int main(void) {
   test_a_plant_grows_to_the_most_machines();
   test_the_largest_dump();
   test_the_largest_rescue();
+  test_every_packer_takes_another_silo();
+  test_the_largest_relief();
   test_every_line_changes_its_time();
 
   // The most machines, with the largest numbers and then with the most products.

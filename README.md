@@ -185,7 +185,7 @@ take parts of Stet's standard library on trust, and assume that memory doesn't r
   cleaned while any lot is still in its dryer.
 - **How often pasta is reported makes no difference to its moisture.** A line's consecutive reports of one
   product together give the dry weight that one report of their total would. The line carries any part of a
-  gram from one to the next, and no other report, plan or restore changes that.
+  gram from one to the next, and only pasta that's pressed on that line changes it, even across a restore.
 - **A reading is believed exactly when NOTES.md says.** One that isn't leaves the silo's expected level
   and the books as they were.
 - **Each gram is in the right account.** Pasta dries for the time that its line had when it was reported,
@@ -205,7 +205,8 @@ take parts of Stet's standard library on trust, and assume that memory doesn't r
   weight. What a false 0 had already booked as packed stays so, if the silo was then reported cleaned or
   given to another product.
 - **An order to clean a silo stands until its cleaning is reported,** unless pasta turns up where good egg
-  pasta was emptied. That withdraws it, if the silo has had nothing to throw out since its last cleaning.
+  pasta was emptied. That withdraws it, if the silo hasn't since been given to another product, and has had
+  nothing to throw out since its last cleaning.
 - **A repair makes scrap final.** Once a broken silo is repaired, its scrap never falls below what it was
   at the repair.
 - **No silo overflows.** After a plan, all that's booked into a silo fits on top of its expected level. The

@@ -16,7 +16,7 @@ test "a press regains its pace after a jam, though its packer is only a little f
     packer_speeds: [1200 * kilo],
   })
 
-  floor.make_penne(1400)
+  floor.make(penne, 1400)
   floor.run_until(clock(10, 0))
   floor.set_speed(0)
   floor.run_until(clock(10 + each(2..11), 0))
@@ -29,7 +29,7 @@ test "a press regains its pace after a jam, though its packer is only a little f
 test "no silo waits for a day, though the packer is slower than the press" {
   var floor = Floor(Setup { ..usual, silo_capacities: List.filled(3, 3000 * kilo) })
   var waiting_since = [0; 3]
-  floor.make_penne(1000)
+  floor.make(penne, 1000)
   while floor.bench.now < 30 * day {
     if floor.run_minute().packers[0] is :pack(pack) { waiting_since[pack.silo] = floor.bench.now }
     for silo, grams in floor.levels {

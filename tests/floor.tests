@@ -6,7 +6,7 @@ import /plant/pasta { Product, hour }
 import /plant/reports { Job, Level, Pressed, Speed }
 import /plant/setup { LineSetup, Recipe, Setup }
 import /silorouter { Plant }
-import ./bench { Bench, kilo, penne }
+import ./bench { Bench, kilo }
 
 pub const egg_penne = Product { shape: 1, recipe: 1 }
 pub const four_hours = LineSetup { drying_time: 4 * hour, slowest_rate: 0 }
@@ -25,40 +25,72 @@ pub const usual = Setup {
   sensor_error: 20 * kilo,
 }
 
-// `levels` and `speeds` are the real ones, in grams.
-pub data Floor { bench: Bench, levels: List<Int>, speeds: List<Int> }
+// The product is none until its first job. The weight is in grams.
+pub data Press { product: Product? = none, pressed: Int = 0 }
 
-pub fn Floor.new(setup: Setup) -> Floor {
+// The real speed is in grams an hour. Its first product isn't a changeover.
+pub data Packer { speed: Int, product: Product? = none, changed_over_at: List<Int> = [] }
+
+// `levels` are the real ones, in grams. A packer packs nothing during a changeover.
+pub data Floor {
+  bench: Bench,
+  presses: List<Press>,
+  levels: List<Int>,
+  packers: List<Packer>,
+  changeover_time: Int,
+}
+
+pub fn Floor.new(setup: Setup, changeover_time: Int = 0) -> Floor {
   Floor {
     bench: Bench { plant: Plant.new(setup) },
+    presses: setup.lines.map(_ => Press {}),
     levels: setup.silo_capacities.map(_ => 0),
-    speeds: setup.packer_speeds,
+    packers: setup.packer_speeds.map(speed => Packer { speed }),
+    changeover_time,
   }
 }
 
-pub fn Floor.make_penne(edit self, rate: Int) {
-  @bench.report(:job(Job { line: 0, product: penne, rate: rate * kilo }))
+pub fn Floor.make(edit self, product: Product, rate: Int, line: Int = 0) {
+  @presses[line].product = product
+  @bench.report(:job(Job { line, product, rate: rate * kilo }))
 }
 
+// It's for every packer.
 pub fn Floor.set_speed(edit self, rate: Int) {
-  @speeds[0] = rate * kilo
-  @bench.report(:speed(Speed { packer: 0, rate: rate * kilo }))
+  for packer in 0..@packers.size {
+    @packers[packer].speed = rate * kilo
+    @bench.report(:speed(Speed { packer, rate: rate * kilo }))
+  }
 }
 
 // Plans, and returns the orders once they've been followed.
 pub fn Floor.run_minute(edit self) -> Orders {
   orders = @bench.plan()
-  @bench.now += 60
-  for packer, order in orders.packers {
+  for number, order in orders.packers {
     :pack(pack) = order else continue
-    @levels[pack.silo] -= min(@levels[pack.silo], @speeds[packer] / 60)
+    edit packer = @packers[number]
+    if replace(edit packer.product, pack.product) is some(last) and last != pack.product {
+      packer.changed_over_at.push(@bench.now)
+    }
+
+    if packer.changed_over_at.last() is some(time) and @bench.now < time + @changeover_time {
+      continue
+    }
+
+    @levels[pack.silo] -= min(@levels[pack.silo], packer.speed / 60)
   }
 
+  @bench.now += 60
   for lot in orders.arrivals {
     if lot.destination is :silo(silo) { @levels[silo] += lot.grams }
   }
 
-  @bench.report(:pressed(Pressed { line: 0, product: penne, grams: orders.presses[0].rate / 60 }))
+  for line, order in orders.presses {
+    product = @presses[line].product else continue
+    @presses[line].pressed += order.rate / 60
+    @bench.report(:pressed(Pressed { line, product, grams: order.rate / 60 }))
+  }
+
   for silo, grams in @levels { @bench.report(:level(Level { silo, grams })) }
   orders
 }

@@ -1,10 +1,10 @@
 // How the packers work off a backlog.
 
-import /plant/pasta { hour }
+import /plant/pasta { Product, hour }
 import /plant/setup { LineSetup, Setup }
 import ./bench { clock, fusilli, kilo, penne }
 import ./factory { Factory, turn }
-import ./floor { Floor, four_hours, usual }
+import ./floor { Floor, egg_penne, four_hours, usual }
 
 const day = 24 * hour
 
@@ -116,4 +116,117 @@ test "no silo waits for good, whatever the rates, the speed and the jam" (
       expect factory.now - waiting_since[silo] <= longest
     }
   }
+}
+
+type JobRates = List<Rate> where 1 <= it.size <= 4
+type Share = Int where 1 <= it <= 4
+type Shares = List<Share> where 2 <= it.size <= 3
+
+// It makes a shape at each rate. Its packers divide this much speed by their shares.
+fn factory_making(
+  rates: [Int],
+  speed: Int,
+  shares: [Share],
+  take capacities: List<Int>,
+) -> Factory {
+  speeds = shares.map(share => speed * share / shares.sum())
+  var factory = Factory(capacities, speeds, line_count: rates.size)
+  for line, rate in rates {
+    factory.start_job(line, Product { shape: line, recipe: 0 }, rate)
+  }
+
+  factory
+}
+
+fn jam_all(edit factory: Factory, jam: JamHours) {
+  for packer in 0..factory.baggers.size { factory.set_speed(packer, 0) }
+  _ = factory.run(jam * hour / turn)
+  for packer, speed in copy factory.setup.packer_speeds { factory.set_speed(packer, speed) }
+}
+
+test "no press is slowed for good while the packers together have time to spare" (
+  rates: JobRates,
+  shares: Shares,
+  margin: Margin,
+  jam: JamHours,
+) {
+  // Changeovers take up to a twelfth of the packers' time, and each silo holds two hours' pasta.
+  all = dried(rates.sum())
+  capacities = List.filled(shares.size + 2 * rates.size + 2, 2 * all)
+  var factory = factory_making(rates, with_margin(all * 12 / 11, margin), shares, capacities)
+  _ = factory.run(60)
+  if each(false, true) { jam_all(edit factory, jam) }
+  _ = factory.run(7 * day / turn)
+  for orders in factory.run(day / turn) {
+    expect orders.presses.all(press => press.pace is :full_speed)
+  }
+}
+
+test "no silo waits for good while packers help, however little room and time they have" (
+  rates: [Rate; 3],
+  shares: Shares,
+  percent_to_spare: u8,
+  capacities: [Capacity; 6],
+  jam: JamHours,
+) {
+  speed = dried(rates.sum()) * (100 + Int(percent_to_spare)) / 100
+  var factory = factory_making(rates, speed, shares, copy capacities[..])
+  jam_all(edit factory, jam)
+
+  // That's long enough for each silo to have a shortest run, and to be packed out twice.
+  slowest = factory.setup.packer_speeds.min() else panic("it has packers")
+  longest = capacities.sum(grams => factory.setup.shortest_run + 2 * grams * hour / slowest)
+  var waiting_since = [factory.now; 6]
+  for elapsed in 0..3 * longest by turn {
+    // What's left of a job that's over has no press to speak for it.
+    if elapsed / turn == longest / turn { factory.start_job(0, penne, 0) }
+
+    for order in factory.run(1)[0].packers {
+      if order is :pack(pack) { waiting_since[pack.silo] = factory.now }
+    }
+
+    for silo, bin in factory.bins {
+      if bin.grams == 0 { waiting_since[silo] = factory.now }
+      expect factory.now - waiting_since[silo] <= longest
+    }
+  }
+}
+
+// How much of a packer's time a product takes, in percent.
+type Load = Int where 5 <= it <= 45
+
+// Two packers of 2,400 grams an hour, and a product that's too fast for either.
+fn factory_with_fast(fast: Product, slow: Product, loads: (Load, Load)) -> Factory {
+  var factory = Factory(List.filled(6, 3000), [2400, 2400])
+  factory.start_job(0, slow, 30 * loads.0)
+  factory.start_job(1, fast, 30 * (100 + loads.1))
+  _ = factory.run(60)
+  factory
+}
+
+test "no run is cut short to help, or to go back, even after a jam" (
+  loads: (Load, Load),
+  jam: JamHours,
+) {
+  var factory = factory_with_fast(penne, fusilli, loads)
+  jam_all(edit factory, jam)
+  for _ in 0..3 * day / turn {
+    began = factory.baggers.map(bagger => bagger.run_began)
+    _ = factory.run(1)
+    for packer, bagger in factory.baggers {
+      length = bagger.run_began - began[packer]
+      expect length == 0 or length >= factory.setup.shortest_run
+    }
+  }
+}
+
+test "no packer goes between egg and plain pasta to help, even after a jam" (
+  loads: (Load, Load),
+  jam: JamHours,
+) {
+  (fast, slow) = each((fusilli, egg_penne), (egg_penne, fusilli))
+  var factory = factory_with_fast(fast, slow, loads)
+  jam_all(edit factory, jam)
+  _ = factory.run(3 * day / turn)
+  expect factory.changeovers == 2  // Each packer is set up once.
 }

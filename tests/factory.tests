@@ -86,20 +86,22 @@ pub data Factory {
   now: Int = 0,
 }
 
-// Its two dryers take one hour and two at first. A reading is off by up to `sensor_error` grams,
-// and each silo has that much headroom.
+// Its dryers take one hour and two at first, by turns. A reading is off by up to `sensor_error`
+// grams, and each silo has that much headroom.
 pub fn Factory.new(
   take silo_capacities: List<Int>,
   take packer_speeds: List<Int>,
   conditions: Conditions = Conditions {},
   shortest_run: Int = 12 * turn,
   sensor_error: u8 = 0,
+  line_count: Size = 2,
 ) -> Factory {
-  lines: List<LineSetup> = [
+  kinds = [
     LineSetup { drying_time: 6 * turn, slowest_rate: 0 },
     LineSetup { drying_time: 12 * turn, slowest_rate: 120 },
   ]
 
+  lines = List.filled_by(line_count, line => kinds[line % 2])
   setup = Setup {
     recipes,
     lines,
@@ -440,7 +442,11 @@ fn Factory.land_early(edit self) {
   }
 }
 
-fn Factory.drying(self) -> List<Arrival> { @plant.dryer_contents(0) + @plant.dryer_contents(1) }
+fn Factory.drying(self) -> List<Arrival> {
+  var lots = List<Arrival>()
+  for line in 0..@dryers.size { lots.append(@plant.dryer_contents(line)) }
+  lots
+}
 
 fn Factory.fill(edit self, silo: Int, product: Product, grams: Int) {
   edit bin = @bins[silo]

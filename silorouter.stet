@@ -448,7 +448,9 @@ export fn Plant.plan(edit self, now: Int) -> Orders fails Refusal {
     now,
     period: @setup.period,
     shortest_run: @setup.shortest_run,
-    is_short: allocation.is_short or grams_at_risk > 0,
+    sensor_error: @setup.sensor_error,
+    is_short: not allocation.short_of_room.is_empty() or grams_at_risk > 0,
+    short_of_room: allocation.short_of_room,
     clearing: @clearing,
     at_risk: first_due_of_each(@unrouted),
     outpaced: outpaced(@lines, @packing.packers),

@@ -9,8 +9,8 @@ import ./silo { Silo }
 import ./soundness { Site, are_drying, are_sound, is_known }
 
 pub data Allocation {
-  // Some product has less room than it wants.
-  is_short: Bool,
+  // The products that have less room than they want.
+  short_of_room: Set<Pasta>,
   // A silo to empty next, for a product that has none.
   clearing: Size?,
 }
@@ -76,7 +76,7 @@ pub fn allocate(edit silos: [Silo], wanted_room: Map<Pasta, Int>, unrouted: [Lot
 
   is_starved = needs.any(need => need.silo_count == 0)
   Allocation {
-    is_short: needs.any(need => not need.is_met()),
+    short_of_room: Set.of(needs.filter(need => not need.is_met()).map(need => need.pasta)),
     clearing: if is_starved { quickest_to_clear(silos, wanted_room) } else { none },
   }
 }

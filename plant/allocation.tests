@@ -11,13 +11,14 @@ fn being_cleaned(silos: [Silo]) -> List<Bool> { silos.map(silo => silo.awaits_cl
 test "a product is given just the silos that it needs" {
   var silos = [silo_holding(penne, 400)] + empty_silos(3)
   allocation = allocate(edit silos, Map.of_pairs([(penne, 1600)]), [])
-  expect allocation == Allocation { is_short: false, clearing: none }
+  expect allocation == Allocation { short_of_room: Set(), clearing: none }
   expect silos.map(silo => silo.pasta) == [penne, penne, none, none]
 }
 
 test "the last empty silo goes to the product with the fewest" {
   var silos = [silo_holding(penne, 1000)] + empty_silos(1)
-  expect allocate(edit silos, Map.of_pairs([(penne, 5000), (fusilli, 1)]), []).is_short
+  allocation = allocate(edit silos, Map.of_pairs([(penne, 5000), (fusilli, 1)]), [])
+  expect allocation.short_of_room == Set.of([penne])
   expect silos[1].pasta == fusilli
 }
 
@@ -54,7 +55,7 @@ test "no silo is freed for tainted pasta" {
   var silos = [emptied_egg_silo(), silo_holding(fusilli, 100)]
   tainted = Lot { ..lot_of(penne, 400), is_tainted: true }
   allocation = allocate(edit silos, Map.of_pairs([(egg_penne, 500)]), [tainted])
-  expect allocation == Allocation { is_short: false, clearing: none }
+  expect allocation == Allocation { short_of_room: Set(), clearing: none }
   expect being_cleaned(silos) == [false, false]
 }
 

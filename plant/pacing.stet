@@ -45,14 +45,19 @@ pub fn wanted_room(lines: [Line], warning_time: Seconds) -> Map<Pasta, Int> {
   room
 }
 
-// The products that are being made, if all the packers together are faster than all the presses.
-pub fn outpaced(lines: [Line], packers: [Packer]) -> Set<Pasta> {
+// The dry rate of each product that's being made, if all the packers together are faster than all
+// the presses.
+pub fn outpaced(lines: [Line], packers: [Packer]) -> Map<Pasta, Int> {
   proved require lines.size <= max_machines and packers.size <= max_machines
 
   jobs = lines.filter_map(line => line.ready_job())
   dry_rate = jobs.sum(job => job.rate * job.pasta.dry_yield) / 1000
   speed = packers.sum(packer => if packer.can_run() { Int(packer.speed) } else { 0 })
-  if speed > dry_rate { Set.of(jobs.map(job => job.pasta)) } else { Set() }
+  if speed <= dry_rate { return Map() }
+
+  var rates = wanted_rates(lines)
+  for pasta, edit rate in rates { rate = (rate * pasta.dry_yield).ceil_div(1000) }
+  rates
 }
 
 // The facts of one plan that the presses' rates depend on.

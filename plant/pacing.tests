@@ -71,7 +71,7 @@ test "the room that a product asks for is enough for its full rate" (
 test "the presses are outpaced only if the working packers are faster than all of them together" {
   lines = [making(penne, 1000), making(fusilli, 500)]
   var packers = [Packer.new(1200), Packer.new(1)]
-  expect outpaced(lines, packers) == Set.of([penne, fusilli])
+  expect outpaced(lines, packers) == Map.of_pairs([(penne, 800), (fusilli, 400)])
 
   packers[1].is_working = false
   expect outpaced(lines, packers).is_empty()

@@ -1,6 +1,7 @@
 // Assigns the packers to silos, with as few changeovers as will keep the plant moving.
 
 import bytes { Bytes }
+import ./helping { Crews, Opening }
 import ./packer { Packer }
 import ./pasta { Grams, Pasta, Time, Total, hour, max_total }
 import ./risks { Risk, needed_for, risks_of }
@@ -131,18 +132,20 @@ pub fn Packing.assign(edit self, silos: [Silo], situation: Situation) {
   ties = @packers.map(packer => {
     // One that was sent for cleaning hasn't been told to pack yet, and the cleaning isn't wasted.
     is_yet_to_start = packer.silo is some(at) and not @outlets[at].has_packer
-    if is_yet_to_start { Tie.bound } else { tie_of(packer, @packers, silos, situation) }
+    if is_yet_to_start { Tie.starting } else { tie_of(packer, @packers, silos, situation) }
   })
 
+  var crews = Crews(@packers, silos, situation)
   var moves = @possible_moves(silos), is_settled = List.filled(@packers.size, false)
-  moves.sort_by(move => @drawbacks(move, ties[move.packer], situation))
+  moves.sort_by(move => @drawbacks(move, ties[move.packer], crews, situation))
   for move in moves {
     if is_settled[move.packer] or @is_taken(move.silo) { continue }
-    if @is_worthwhile(move, ties[move.packer], risks, situation) {
+    if @is_worthwhile(move, ties[move.packer], risks, crews, situation) {
       // One that only goes on to its product's next silo may still have to give way.
       goes_on = @packers[move.packer].pasta == move.pasta and situation.clearing != move.silo
       is_settled[move.packer] = not (goes_on and ties[move.packer] is :loose)
       @packers[move.packer].assign(move.silo, move.pasta, situation.now)
+      if not goes_on { crews = Crews(@packers, silos, situation) }
     }
   }
 
@@ -354,16 +357,37 @@ fn Packing.possible_moves(self, silos: [Silo]) -> List<Move> {
   moves
 }
 
-fn Packing.is_worthwhile(self, move: Move, tie: Tie, risks: [Risk], situation: Situation) -> Bool {
-  proved require move.packer < @packers.size and move.silo < @outlets.size
+fn Packing.opening(self, move: Move, situation: Situation) -> Opening {
+  proved require move.silo < @outlets.size <= max_machines
+
+  waited = situation.now - @outlets[move.silo].waiting_since
+  is_overdue = situation.clearing == move.silo or waited >= @outlets.size * situation.run()
+  Opening { pasta: move.pasta, waited, is_overdue }
+}
+
+fn Packing.is_worthwhile(
+  self,
+  move: Move,
+  tie: Tie,
+  risks: [Risk],
+  crews: Crews,
+  situation: Situation,
+) -> Bool {
+  proved require move.packer < @packers.size and move.silo < @outlets.size <= max_machines
 
   packer = @packers[move.packer]
   if packer.pasta == move.pasta {
     return packer.silo is none or situation.clearing == move.silo
   }
 
+  match crews.ruling(move.packer, packer, @opening(move, situation), situation) {
+    :go => return tie is not :starting and needed_for(packer, @packers, risks) is none
+    :stay => return false
+    :as_usual => {}
+  }
+
   match tie {
-    :bound => false
+    :bound | :starting => false
     :loose =>
       not is_being_packed(@packers, move.pasta) and needed_for(packer, @packers, risks) is none
     :free => {
@@ -377,7 +401,7 @@ fn Packing.is_worthwhile(self, move: Move, tie: Tie, risks: [Risk], situation: S
 
 // What counts against a move, worst first. Cheap changeovers are preferred, which groups the
 // shapes, and then the oldest pasta gets the fastest packer.
-fn Packing.drawbacks(self, move: Move, tie: Tie, situation: Situation) -> [Int; 6] {
+fn Packing.drawbacks(self, move: Move, tie: Tie, crews: Crews, situation: Situation) -> [Int; 6] {
   proved require move.packer < @packers.size and move.silo < @outlets.size <= max_machines
 
   packer = @packers[move.packer]
@@ -390,7 +414,8 @@ fn Packing.drawbacks(self, move: Move, tie: Tie, situation: Situation) -> [Int; 
   goes_by_age = situation.is_short and (tie is :loose or is_overdue)
   turn = if goes_by_age { waiting_since } else { situation.now }
   disruption = if cost is :not_needed { -1 } else { Int(tie) }
-  urgency = if situation.clearing == move.silo { -1 } else { 0 }
+  is_urgent = crews.is_urgent(@opening(move, situation), situation)
+  urgency = if situation.clearing == move.silo { -2 } else if is_urgent { -1 } else { 0 }
   [disruption, urgency, turn, Int(cost), waiting_since, -packer.speed]
 }
 

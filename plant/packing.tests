@@ -300,7 +300,12 @@ test "a packer that can catch up stays until it has, for up to a shortest run fo
   level = each(10, 11)
   now = each(1199, 1200)
   silos = [filling(penne, level), silo_holding(fusilli, 1000)]
-  situation = Situation { ..at(now, is_short: true), shortest_run: 600, outpaced: Set.of([penne]) }
+  situation = Situation {
+    ..at(now, is_short: true),
+    shortest_run: 600,
+    outpaced: Map.of_pairs([(penne, 500)]),
+  }
+
   var packing = Packing.new([set_up_for(penne)], 2)
   packing.assign(silos, at(0))
   packing.assign(silos, situation)

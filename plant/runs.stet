@@ -2,7 +2,7 @@
 // would leave the other products' silos to fill up.
 
 import ./packer { Packer }
-import ./pasta { Pasta, Seconds, Time, hour }
+import ./pasta { Grams, Pasta, Seconds, Time, hour }
 import ./setup { max_machines }
 import ./silo { Silo }
 
@@ -11,18 +11,22 @@ pub data Situation {
   now: Time,
   period: Seconds,
   shortest_run: Seconds,
+  sensor_error: Grams = 0,
   // Some product is short of room.
   is_short: Bool = false,
+  short_of_room: Set<Pasta> = Set(),
   // A silo that's to be emptied before the others.
   clearing: Size? = none,
   // When each product's first pasta with no room is due.
   at_risk: Map<Pasta, Time> = Map(),
-  // The products whose presses the packers are fast enough to catch up with.
-  outpaced: Set<Pasta> = Set(),
+  // The dry rate of each product whose presses the packers are fast enough to catch up with.
+  outpaced: Map<Pasta, Int> = Map(),
 }
 
 // Lots can come a period apart, so a shorter look could take a steady run for one that's ending.
-fn Situation.run(self) -> Seconds { max(@shortest_run, @period) }
+pub fn Situation.run(self) -> Seconds { max(@shortest_run, @period) }
+
+pub fn Situation.has_lasted_a_run(self, began: Time) -> Bool { @now - began >= @run() }
 
 pub type Tie =
   // It has nothing to stay for.
@@ -30,6 +34,8 @@ pub type Tie =
   // It has had its turn, and gives way to a product that has no packer.
   | loose
   | bound
+  // It has been given a silo, and hasn't yet been told to pack there.
+  | starting
 
 pub fn is_being_packed(packers: [Packer], pasta: Pasta) -> Bool {
   packers.any(packer => packer.silo is not none and packer.pasta == pasta)
@@ -41,7 +47,7 @@ pub fn tie_of(packer: Packer, packers: [Packer], silos: [Silo], situation: Situa
 
   pasta = packer.pasta else return :free
   is_more_due = is_due_by(silos, pasta, situation.now + situation.run())
-  has_had_turn = situation.now - packer.run_began >= situation.run()
+  has_had_turn = situation.has_lasted_a_run(packer.run_began)
 
   if packer.silo is none and (not is_more_due or is_being_packed(packers, pasta)) { return :free }
 
@@ -63,7 +69,7 @@ pub fn is_held_from(packer: Packer, at_risk: Pasta, situation: Situation) -> Boo
   if packer.rescuing is none or packer.rescuing == at_risk { return false }
 
   is_being_cleaned = packer.source() is none
-  is_being_cleaned or situation.now - packer.run_began < situation.run()
+  is_being_cleaned or not situation.has_lasted_a_run(packer.run_began)
 }
 
 // A press with next to no room can go on making lots that dry to nothing, which don't count.

@@ -144,22 +144,30 @@ fn jam_all(edit factory: Factory, jam: JamHours) {
   for packer, speed in copy factory.setup.packer_speeds { factory.set_speed(packer, speed) }
 }
 
+fn expect_full_speed(rates: [Int], shares: [Share], margin: Margin, jam: JamHours?) {
+  // Changeovers take up to a twelfth of the packers' time, and each silo holds two hours' pasta.
+  all = dried(rates.sum())
+  capacities = List.filled(shares.size + 2 * rates.size + 2, 2 * all)
+  var factory = factory_making(rates, with_margin(all * 12 / 11, margin), shares, capacities)
+  _ = factory.run(60)
+  if jam is some(hours) { jam_all(edit factory, hours) }
+  _ = factory.run(7 * day / turn)
+  for orders in factory.run(day / turn) {
+    expect orders.presses.all(press => press.pace is :full_speed)
+  }
+}
+
 test "no press is slowed for good while the packers together have time to spare" (
   rates: JobRates,
   shares: Shares,
   margin: Margin,
   jam: JamHours,
 ) {
-  // Changeovers take up to a twelfth of the packers' time, and each silo holds two hours' pasta.
-  all = dried(rates.sum())
-  capacities = List.filled(shares.size + 2 * rates.size + 2, 2 * all)
-  var factory = factory_making(rates, with_margin(all * 12 / 11, margin), shares, capacities)
-  _ = factory.run(60)
-  if each(false, true) { jam_all(edit factory, jam) }
-  _ = factory.run(7 * day / turn)
-  for orders in factory.run(day / turn) {
-    expect orders.presses.all(press => press.pace is :full_speed)
-  }
+  expect_full_speed(rates, shares, margin, if each(false, true) { jam } else { none })
+}
+
+test "a fast helper doesn't stay on a trickle while a slow packer has the backlog's silo" {
+  expect_full_speed([997, 1221, 1137, 600], shares: [4, 1], margin: 18, jam: 1)
 }
 
 test "no silo waits for good while packers help, however little room and time they have" (
@@ -176,10 +184,12 @@ test "no silo waits for good while packers help, however little room and time th
   // That's long enough for each silo to have a shortest run, and to be packed out twice.
   slowest = factory.setup.packer_speeds.min() else panic("it has packers")
   longest = capacities.sum(grams => factory.setup.shortest_run + 2 * grams * hour / slowest)
+  is_help_needed = factory.setup.packer_speeds.all(it => it < dried(max(rates[1], rates[2])))
   var waiting_since = [factory.now; 6]
   for elapsed in 0..3 * longest by turn {
-    // What's left of a job that's over has no press to speak for it.
-    if elapsed / turn == longest / turn { factory.start_job(0, penne, 0) }
+    // What's left of a job that's over has no press to speak for it. Packers that each keep up with
+    // a product of their own needn't leave for it until they've caught up.
+    if is_help_needed and elapsed / turn == longest / turn { factory.start_job(0, penne, 0) }
 
     for order in factory.run(1)[0].packers {
       if order is :pack(pack) { waiting_since[pack.silo] = factory.now }

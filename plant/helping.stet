@@ -1,0 +1,159 @@
+// Shares the packers' spare time with the products that are too fast for the packers on them.
+// Nothing records which packer is the helper, so any of a product's may be the one that goes back.
+
+import ./packer { Packer }
+import ./pasta { Grams, Pasta, Time, Total, hour, max_grams }
+import ./runs { Situation }
+import ./setup { max_machines }
+import ./silo { Silo }
+
+// One product, and the working packers that are set up for it.
+data Crew {
+  // The dry grams an hour that its jobs ask for, which is 0 if it isn't being made.
+  rate: Int = 0,
+  // What's in its silos that have no packer.
+  waiting: Int = 0,
+  size: Int = 0,
+  speed: Total = 0,
+  // With no packers, it's the speed of the fastest that could come.
+  slowest: Grams = 0,
+  newest_run_began: Time = 0,
+}
+
+// Whether one of its packers couldn't keep up alone.
+fn Crew.needs_help(self) -> Bool { @rate > @slowest }
+
+fn Crew.has_help(self) -> Bool { @needs_help() and @size > 1 }
+
+fn Crew.is_too_slow(self) -> Bool { @size > 0 and @rate > @speed }
+
+// It's empty, and has no say, unless the packers together keep up and some product needs help.
+pub type Crews {
+  by_pasta: Map<Pasta, Crew> = Map(),
+  // The packers with no more than a period's work left. Another packer's silo isn't work for them.
+  caught_up: Set<Size> = Set(),
+  has_egg_helper: Bool = false,
+  has_plain_helper: Bool = false,
+}
+
+// A silo that has pasta and no packer.
+pub data Opening {
+  pasta: Pasta,
+  waited: Int,
+  // It's being cleared, or has waited long enough for every silo to have a run.
+  is_overdue: Bool,
+}
+
+pub type Ruling =
+  | go
+  | stay
+  // Helping doesn't come into it, so the packer's tie to its product decides.
+  | as_usual
+
+pub fn Crews.new(packers: [Packer], silos: [Silo], situation: Situation) -> Crews {
+  proved require packers.size <= max_machines and silos.size <= max_machines
+  proved require every packer in packers {
+    if packer.silo is some(at) { at < silos.size }
+  }
+
+  if situation.outpaced.is_empty() { return Crews {} }
+
+  var crews = crews_of(packers, situation)
+  if not crews.any((_, crew) => crew.needs_help()) { return Crews {} }
+
+  taken = Set.of(packers.filter_map(packer => packer.silo))
+  for at, silo in silos {
+    invariant every _, crew in crews { crew.waiting <= at * 2 * max_grams }
+
+    pasta = silo.packable() else continue
+    edit crew = crews.get_or_insert(pasta, Crew {})
+    if not taken.has(at) { crew.waiting += least_in(silo, situation) }
+  }
+
+  var caught_up = Set<Size>()
+  for number, packer in packers {
+    pasta = packer.pasta else continue
+    crew = crews.get(pasta) else continue
+    at_hand = if packer.silo is some(at) { least_in(silos[at], situation) } else { 0 }
+    if crew.waiting <= packer.speed * situation.period / hour - at_hand { caught_up.add(number) }
+  }
+
+  Crews {
+    caught_up,
+    has_egg_helper: crews.any((pasta, crew) => crew.has_help() and pasta.has_egg),
+    has_plain_helper: crews.any((pasta, crew) => crew.has_help() and not pasta.has_egg),
+    by_pasta: crews,
+  }
+}
+
+// It doesn't count what's waiting.
+fn crews_of(packers: [Packer], situation: Situation) -> Map<Pasta, Crew> {
+  proved require packers.size <= max_machines
+  claim every _, crew in result { crew.waiting == 0 }
+
+  fastest = packers.filter(packer => packer.can_run()).max_by(packer => packer.speed)?.speed else 0
+  var crews = Map<Pasta, Crew>()
+  for pasta, rate in situation.outpaced { crews[pasta] = Crew { rate, slowest: fastest } }
+  for at, packer in packers {
+    invariant every _, crew in crews { crew.size <= at and crew.speed <= at * max_grams }
+
+    pasta = packer.pasta else continue
+    if not packer.can_run() { continue }
+    edit crew = crews.get_or_insert(pasta, Crew {})
+    crew.size += 1
+    crew.speed += packer.speed
+    crew.slowest = min(crew.slowest, packer.speed)
+    crew.newest_run_began = max(crew.newest_run_began, packer.run_began)
+  }
+
+  crews
+}
+
+// A sensor that always read high would otherwise keep a packer from ever catching up.
+fn least_in(silo: Silo, situation: Situation) -> Int { max(silo.level - situation.sensor_error, 0) }
+
+// Whether its product has no packer, and should have one before any other is helped.
+pub fn Crews.is_urgent(self, opening: Opening, situation: Situation) -> Bool {
+  crew = @by_pasta.get(opening.pasta) else return false
+  crew.size == 0 and not crew.can_wait(opening, situation)
+}
+
+fn Crew.can_wait(self, opening: Opening, situation: Situation) -> Bool {
+  @rate > 0 and not situation.short_of_room.has(opening.pasta) and not opening.is_overdue
+}
+
+// Whether the packer with this number should leave its product for a silo of another.
+pub fn Crews.ruling(
+  self,
+  number: Size,
+  packer: Packer,
+  opening: Opening,
+  situation: Situation,
+) -> Ruling {
+  pasta = packer.pasta else return :as_usual
+  own = @by_pasta.get(pasta) else return :as_usual
+  other = @by_pasta.get(opening.pasta) else return :as_usual
+  if own.rate == 0 { return :as_usual }
+  if not situation.has_lasted_a_run(packer.run_began) { return :stay }
+
+  // A cleaning, on the way there or back, is only for a product that has no packer and no helper to
+  // come back to it. A spare packer needn't come back, so it can be cleaned for any.
+  takes_cleaning =
+    packer.would_taint(opening.pasta) or (opening.pasta.has_egg and not pasta.has_egg)
+  has_helper = if opening.pasta.has_egg { @has_egg_helper } else { @has_plain_helper }
+  is_spare = own.speed - packer.speed >= own.rate
+  if takes_cleaning and not is_spare and (other.size > 0 or has_helper) { return :stay }
+
+  can_help = other.is_too_slow() and not takes_cleaning and not situation.at_risk.has(pasta)
+  has_caught_up = @caught_up.has(number)
+  if own.has_help() {
+    // If one left as soon as another came, they'd only have changed places.
+    can_go = situation.has_lasted_a_run(own.newest_run_began) and (other.size == 0 or can_help)
+    if can_go and not other.can_wait(opening, situation) { return :go }
+    if not has_caught_up { return :stay }
+    if can_go and other.size == 0 { return :go }
+  }
+
+  is_backlog = situation.short_of_room.has(opening.pasta) or opening.waited >= situation.run()
+  if can_help and has_caught_up and is_backlog { :go } else { :as_usual }
+}

@@ -337,6 +337,37 @@ static void test_the_largest_relief(void) {
   silorouter_drop_Plant(&plant);
 }
 
+// Each of 400 packers has a shape of its own. Shape 0 is far too fast for one, and has filled every
+// other silo. The rest have caught up, so they all go to help at once.
+static void test_the_most_helpers(void) {
+  enum { SHAPES = 400, SPEED = 8000, FULL_SILO = 10000 };
+  silorouter_Setup setup = setup_of(MOST_MACHINES, SPEED, 60, 3600);
+  setup.packer_speeds.size = SHAPES;
+  silorouter_Plant plant = silorouter_Plant_new(&setup).ok;
+  for (int i = 0; i < SHAPES; i++) CHECK(send(&plant, 0, pressed(i, i, 10)) == ACCEPTED);
+  silorouter_Orders routed = plan(&plant, 0);
+
+  CHECK(send(&plant, 60, pressed(0, 0, (MOST_MACHINES - SHAPES) * FULL_SILO)) == ACCEPTED);
+  silorouter_Orders filled = plan(&plant, 60), started = plan(&plant, 3600);
+  for (int i = 0; i < SHAPES; i++) {
+    silorouter_Job job = {.line = i, .product = {.shape = i}, .rate = i ? 1 : SHAPES * FULL_SILO - 1000};
+    CHECK(send(&plant, 7200, (silorouter_Report){.kind = silorouter_Report_job, .job = job}) == ACCEPTED);
+  }
+
+  silorouter_Orders helping = plan(&plant, 7200);
+  for (int i = 0; i < SHAPES; i++) {
+    silorouter_PackerOrder before = started.packers.data[i], after = helping.packers.data[i];
+    CHECK(before.kind == silorouter_PackerOrder_pack && before.pack.product.shape == i);
+    CHECK(after.kind == silorouter_PackerOrder_pack && after.pack.product.shape == 0);
+  }
+
+  silorouter_drop_Orders(&routed);
+  silorouter_drop_Orders(&filled);
+  silorouter_drop_Orders(&started);
+  silorouter_drop_Orders(&helping);
+  silorouter_drop_Plant(&plant);
+}
+
 // Every line presses at the longest time, and then at a short one of its own.
 static void test_every_line_changes_its_time(void) {
   silorouter_Plant plant = make(MOST_MACHINES, MOST_GRAMS, 60, 3600).ok;
@@ -372,6 +403,7 @@ int main(void) {
   test_the_largest_rescue();
   test_every_packer_takes_another_silo();
   test_the_largest_relief();
+  test_the_most_helpers();
   test_every_line_changes_its_time();
 
   // The most machines, with the largest numbers and then with the most products.

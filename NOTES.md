@@ -1,10 +1,12 @@
 # Notes
 
 ## Open questions
-1. **Should a shared packer work off one product's backlog while another's press waits?** Rule 16 needs it:
-   with runs of equal length, the faster of two presses could stay slowed for good. So for now a packer
-   that can catch up stays for up to one shortest run for each silo (see Packers). After a jam, the other
-   product may wait that long.
+1. **Should a packer help if its own product hasn't the room to wait for a shortest run?** For now it does,
+   since that room has often gone to the other product's backlog, and only help frees it. But where the silos
+   are simply too few, the helper's own press is then slowed a little on each round.
+2. **May a spare packer still be cleaned to help?** For now it may, if the others on its product keep up
+   without it, since it needn't come back. Otherwise a packer that once joined an egg product could stand idle
+   for good, beside a plain press that's slowed.
 
 ## Decisions
 SPEC.md is a brief, and the owner has settled what it leaves open.
@@ -48,6 +50,8 @@ SPEC.md is a brief, and the owner has settled what it leaves open.
     the plain pasta keeps its silo.
 15. **The questions in REVIEWS.md's reviews of 24cdae0 and 201dcf8 stay as built,** except that no silo is
     left waiting for good (rule 16).
+16. **A product's only packer may stay to work off its backlog,** for up to one shortest run for each silo.
+    After a jam, another product may wait that long.
 
 ## Rules that must always hold
 1. **No mixing.** A silo never holds two shapes or recipes at once. One whose last reading was above 0
@@ -78,13 +82,16 @@ SPEC.md is a brief, and the owner has settled what it leaves open.
     give a plant whose books don't add up or whose orders mix products.
 15. **A new drying time is for new pasta.** Setting one changes no lot that's already drying, and no other
     line. A plant that never gets that report dries for the times in its setup.
-16. **A cleared jam doesn't slow a press for good.** Packers that are faster than the presses work off the
-    backlog. No silo waits for good while a packer, however slow, takes newer pasta of the same product.
+16. **No press is slowed for good while a packer has the time to help it,** after a jam or without one. That
+    takes packers that together are faster than the presses, with time left for their changeovers. It takes
+    help that needs no cleaning, a silo for each packer on a product, and room for the products that wait.
+    No silo waits for good while a packer, however slow, takes newer pasta of the same product.
 17. **What's thrown out is never packed.** No reading of a silo that's to be emptied to scrap adds to the
     packed weight.
 18. **How often pasta is reported makes no difference.** A line's consecutive reports of one product together
     give the dry weight that one report of their total would, also across a restore. Rule 5 holds however
     often the presses report.
+19. **Helping doesn't leave the helper's own product waiting for good.**
 
 ## Other rules
 Readings
@@ -178,6 +185,26 @@ Packers
   is told to pack it before it gives way.
 - A spare packer changes over to help another only when room is short, or a silo has waited for as long
   as the shortest run.
+
+Helping
+- These rules apply only while the working packers together are faster than all the jobs that are ready to
+  run, and some product needs help. One does if its jobs, once dry, are too fast for any one of its packers
+  alone, or for the plant's fastest if it has none. They then go ahead of those under Packers.
+- A product's packers are the working ones that are set up for it. If it needs help and has several, any of
+  them may be the one that goes back.
+- No packer leaves a product that's being made before its shortest run is up, even with nothing to pack.
+- A packer has caught up if its own silo, and those of its product that have no packer, hold no more than a
+  period's packing. The sensors' error is taken off each level for this.
+- One that has caught up goes to a product that's too fast for its packers together, if that's short of room
+  or the silo has waited for as long as the shortest run. It doesn't leave a product with pasta at risk to help.
+- A product can't wait if it's short of room or is no longer being made. Nor can a silo that was closed for
+  another product, or has waited for one shortest run for each silo in the plant. One of those whose product
+  has no packer goes ahead of cheaper changeovers.
+- Once help has lasted for the shortest run, a packer is given up to a product that can't wait, and has no
+  packer or too few. One that has caught up goes to any product that has none. The others stay.
+- A packer doesn't leave a product that's being made, if going or coming back would need a cleaning. It may
+  if the others there keep up without it. It may also go to a product with no packer, unless a product of
+  that kind, egg or plain, has a helper to give back.
 
 Saves
 - A save is the whole state, with the version of its form, and reads the same on any machine. Its size

@@ -5,7 +5,8 @@ clock. The library tracks what's inside each dryer, chooses silos for it, assign
 cleaning, and says how fast each press may run.
 
 Pasta gets its room in a silo *before* it's pressed, so a jam at the packers slows the presses and
-never strands what's already drying. NOTES.md has the rules and the owner's decisions.
+never strands what's already drying. A packer with time to spare helps a product that's too fast for its own
+packers. NOTES.md has the rules and the owner's decisions.
 
 ## Build it and run the demo
 
@@ -159,6 +160,15 @@ still has to give the time that the saved setup gave. A refusal gives the first 
   silo has since been reported cleaned or given to another. That's right if the 0 was false, but it could
   pack egg pasta that a conveyor put there by mistake. It withdraws an order to clean, so report a silo
   broken while it's being cleaned, if its sensor could then read above 0.
+- **A plant with little to spare needn't reach full speed.** The library doesn't know how long a changeover
+  takes, so it counts that time as spare. If changeovers take more than the packers have left, helping can
+  slow the helper's own press as well. A longer shortest run means fewer of them.
+- **No packer helps if that would take a cleaning,** on the way there or back, unless its own product can do
+  without it. So a plain press that's too fast for its packers stays slowed while an egg packer has time to
+  spare, and the other way round.
+- **Helping takes room.** A silo has at most one packer, so a product that can only get one silo gets no help.
+  And the helper's own press is slowed if its silos can't hold what it makes in a shortest run, on top of its
+  drying time and the warning time.
 - **A plant with little to spare may not regain quite all its pace after a jam.** The backlog can leave the
   silos shared out in another way, or the packers in another rhythm, in which a press is slowed now and then.
   That takes several products, or a product that's too fast for any one packer.
@@ -256,6 +266,9 @@ packer starts out jammed if its setup gives a speed of 0.
   healthy plant runs at full speed, that each product gets its turn when room is short, and that every
   silo is packed out once the jobs are over. So is it, with one packer and up to two products, that the
   presses regain their pace after a jam and that no silo waits for good.
+- Helping, with up to four products and three packers of unequal speeds. It's tested that every press reaches
+  full speed if there's time and room to spare, and that no silo waits for good even if there isn't. With two
+  packers, it's tested that helping cuts no run short and takes no cleaning.
 - Saving pasta after a lapse. The proofs would allow it all to be scrapped. It's tested that the empty
   silos go to it first and are cleaned for it, and that it gets a packer by the rules in NOTES.md. That
   includes never waiting for a cleaning while a clean packer stands idle.

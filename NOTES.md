@@ -84,8 +84,9 @@ SPEC.md is a brief, and the owner has settled what it leaves open.
     line. A plant that never gets that report dries for the times in its setup.
 16. **No press is slowed for good while a packer has the time to help it,** after a jam or without one. That
     takes packers that together are faster than the presses, with time left for their changeovers. It takes
-    help that needs no cleaning, a silo for each packer on a product, and room for the products that wait.
-    No silo waits for good while a packer, however slow, takes newer pasta of the same product.
+    help that needs no cleaning, a silo for each packer on a product, and room for the products that wait. A
+    plant with little time or room to spare needn't reach full speed. No silo waits for good while a packer,
+    however slow, takes newer pasta of the same product.
 17. **What's thrown out is never packed.** No reading of a silo that's to be emptied to scrap adds to the
     packed weight.
 18. **How often pasta is reported makes no difference.** A line's consecutive reports of one product together

@@ -1,13 +1,5 @@
 # Notes
 
-## Open questions
-1. **Should a packer help if its own product hasn't the room to wait for a shortest run?** For now it does,
-   since that room has often gone to the other product's backlog, and only help frees it. But where the silos
-   are simply too few, the helper's own press is then slowed a little on each round.
-2. **May a spare packer still be cleaned to help?** For now it may, if the others on its product keep up
-   without it, since it needn't come back. Otherwise a packer that once joined an egg product could stand idle
-   for good, beside a plain press that's slowed.
-
 ## Decisions
 SPEC.md is a brief, and the owner has settled what it leaves open.
 
@@ -132,7 +124,9 @@ Presses
 - A press slows down when its room would last less than the warning time, at its packers' speeds. It
   keeps to its slowest rate until one period's pasta wouldn't fit, and then stops.
 - A job that asks for less than its press's slowest rate is given the rate that it asks for.
-- Presses that make the same product share its room in proportion to their rates.
+- Presses that make the same product are each offered a share of the rate that its room and packers allow, in
+  proportion to their jobs' rates. A share that's under a press's slowest rate is raised to that. The lines then
+  take the period's room in the setup's order, and a later one is slowed further or stopped if too little is left.
 - Dry weights are rounded down to whole grams, and a line carries the rest into its next lot, where it needs
   room. If that lot is of another product, the rest is left as moisture lost.
 - A broken line's dryer still delivers. A line is cleaned only when it's empty, and may be told to
@@ -198,14 +192,15 @@ Helping
   period's packing. The sensors' error is taken off each level for this.
 - One that has caught up goes to a product that's too fast for its packers together, if that's short of room
   or the silo has waited for as long as the shortest run. It doesn't leave a product with pasta at risk to help.
+- A packer helps even if its own product is short of room, since help is often what frees that room.
 - A product can't wait if it's short of room or is no longer being made. Nor can a silo that was closed for
   another product, or has waited for one shortest run for each silo in the plant. One of those whose product
   has no packer goes ahead of cheaper changeovers.
 - Once help has lasted for the shortest run, a packer is given up to a product that can't wait, and has no
   packer or too few. One that has caught up goes to any product that has none. The others stay.
 - A packer doesn't leave a product that's being made, if going or coming back would need a cleaning. It may
-  if the others there keep up without it. It may also go to a product with no packer, unless a product of
-  that kind, egg or plain, has a helper to give back.
+  if the others there keep up without it, so a spare packer may be cleaned to help. It may also go to a product
+  with no packer, unless a product of that kind, egg or plain, has a helper to give back.
 
 Saves
 - A save is the whole state, with the version of its form, and reads the same on any machine. Its size

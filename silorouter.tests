@@ -1,40 +1,20 @@
 import ./plant/orders { Pack }
-import ./plant/reports { DryingTime, Job, Level, Pressed, Speed }
 import ./plant/setup { LineSetup, Recipe }
 import ./plant/status { JobStatus, LineStatus, PackerStatus, SiloStatus }
-
-const penne = Product { shape: 1, recipe: 0 }
-const fusilli = Product { shape: 2, recipe: 0 }
-const egg_penne = Product { shape: 1, recipe: 1 }
+import ./tests/fixtures {
+  drying_time, egg_penne, fusilli, job, level, one_hour, penne, pressed, speed, usual,
+}
 
 // Pasta dries for an hour and loses a fifth of its weight. Each silo holds 1,000 grams.
 fn small_setup(silos: Size = 2) -> Setup {
   Setup {
-    recipes: [
-      Recipe { has_egg: false, moisture_per_kilo: 200 },
-      Recipe { has_egg: true, moisture_per_kilo: 200 },
-    ],
-    lines: List.filled(2, LineSetup { drying_time: hour, slowest_rate: 0 }),
+    ..usual,
+    lines: [one_hour, one_hour],
     silo_capacities: List.filled(silos, 1000),
     packer_speeds: [600],
-    period: 60,
-    warning_time: hour,
-    shortest_run: hour,
     sensor_error: 0,
   }
 }
-
-fn pressed(product: Product, grams: Int, line: Int = 0) -> Report {
-  :pressed(Pressed { line, product, grams })
-}
-
-fn job(product: Product, rate: Int, line: Int = 0) -> Report { :job(Job { line, product, rate }) }
-
-fn speed(packer: Int, rate: Int) -> Report { :speed(Speed { packer, rate }) }
-
-fn drying_time(line: Int, seconds: Int) -> Report { :drying_time(DryingTime { line, seconds }) }
-
-fn level(silo: Int, grams: Int) -> Report { :level(Level { silo, grams }) }
 
 test "a setup that's out of range is refused, with the part that's wrong" {
   good = small_setup()

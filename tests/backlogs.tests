@@ -2,11 +2,9 @@
 
 import /plant/pasta { Product, hour }
 import /plant/setup { LineSetup, Setup }
-import ./bench { clock, fusilli, kilo, penne }
 import ./factory { Factory, turn }
-import ./floor { Floor, egg_penne, four_hours, usual }
-
-const day = 24 * hour
+import ./fixtures { clock, day, egg_penne, four_hours, fusilli, kilo, penne, usual }
+import ./floor { Floor }
 
 test "a press regains its pace after a jam, though its packer is only a little faster" {
   set_time_limit(120s)

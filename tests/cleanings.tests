@@ -2,13 +2,10 @@
 
 import codec
 import /plant/orders as instructions { Orders, Pack }
-import /plant/reports { Job }
 import /plant/setup { Setup }
 import /silorouter { Plant }
-import ./bench { Bench, clock, kilo, penne }
-import ./floor { egg_penne, four_hours, usual }
-
-const one_silo = Setup { ..usual, silo_capacities: [3000 * kilo] }
+import ./bench { Bench }
+import ./fixtures { clock, egg_penne, four_hours, job, kilo, one_silo, penne, usual }
 
 fn Bench.read_next_minute(edit self, kilos: Int) -> Orders {
   @now += 60
@@ -19,12 +16,10 @@ fn Bench.read_next_minute(edit self, kilos: Int) -> Orders {
 // Silo 0 had 2,000 kg of egg pasta and the packer, and has read 0 at 4:01. Any second line has a
 // plain job.
 fn ordered_cleaned(setup: Setup) -> Bench {
-  var bench = Bench { plant: Plant.new(setup) }
+  var bench = Bench(setup)
   bench.press(egg_penne, 2500)
   bench.wait_until(clock(1, 0))
-  if setup.lines.size > 1 {
-    bench.report(:job(Job { line: 1, product: penne, rate: 600 * kilo }))
-  }
+  if setup.lines.size > 1 { bench.report(job(penne, 600 * kilo, line: 1)) }
 
   bench.wait_until(clock(3, 59))
   _ = bench.read_next_minute(2000)
@@ -57,7 +52,7 @@ test "pasta that turns up after a cleaning is thrown out, however often it reads
 }
 
 test "egg pasta that lands on unexplained pasta doesn't make it fit to pack after a 0" {
-  var bench = Bench { plant: Plant.new(one_silo) }
+  var bench = Bench(one_silo)
   bench.press(egg_penne, 2500)
   _ = bench.plan()
   bench.read(300)
@@ -92,8 +87,7 @@ test "an emptied egg silo's pasta is packed until a cleaning is reported, and th
         bench.report(:cleaned(:silo(0)))
         was_cleaned = true
       }
-      :plain_job(is_on) =>
-        bench.report(:job(Job { line: 1, product: penne, rate: if is_on { kilo } else { 0 } }))
+      :plain_job(is_on) => bench.report(job(penne, if is_on { kilo } else { 0 }, line: 1))
       :broken(breaks) => {
         bench.report(if breaks { :broke_down(:silo(0)) } else { :repaired(:silo(0)) })
         is_broken = breaks

@@ -2,28 +2,10 @@
 // Rates here are in kilograms an hour.
 
 import /plant/orders as instructions { Orders }
-import /plant/pasta { Product, hour }
-import /plant/reports { Job, Level, Pressed, Speed }
-import /plant/setup { LineSetup, Recipe, Setup }
-import /silorouter { Plant }
-import ./bench { Bench, kilo }
-
-pub const egg_penne = Product { shape: 1, recipe: 1 }
-pub const four_hours = LineSetup { drying_time: 4 * hour, slowest_rate: 0 }
-
-pub const usual = Setup {
-  recipes: [
-    Recipe { has_egg: false, moisture_per_kilo: 200 },
-    Recipe { has_egg: true, moisture_per_kilo: 200 },
-  ],
-  lines: [four_hours],
-  silo_capacities: [3000 * kilo, 3000 * kilo],
-  packer_speeds: [600 * kilo],
-  period: 60,
-  warning_time: hour,
-  shortest_run: hour,
-  sensor_error: 20 * kilo,
-}
+import /plant/pasta { Product }
+import /plant/setup { Setup }
+import ./bench { Bench }
+import ./fixtures { job, kilo, level, pressed, speed }
 
 // The product is none until its first job. The weight is in grams.
 pub data Press { product: Product? = none, pressed: Int = 0 }
@@ -42,24 +24,24 @@ pub data Floor {
 
 pub fn Floor.new(setup: Setup, changeover_time: Int = 0) -> Floor {
   Floor {
-    bench: Bench { plant: Plant.new(setup) },
+    bench: Bench(setup),
     presses: setup.lines.map(_ => Press {}),
     levels: setup.silo_capacities.map(_ => 0),
-    packers: setup.packer_speeds.map(speed => Packer { speed }),
+    packers: setup.packer_speeds.map(rate => Packer { speed: rate }),
     changeover_time,
   }
 }
 
 pub fn Floor.make(edit self, product: Product, rate: Int, line: Int = 0) {
   @presses[line].product = product
-  @bench.report(:job(Job { line, product, rate: rate * kilo }))
+  @bench.report(job(product, rate * kilo, line))
 }
 
 // It's for every packer.
 pub fn Floor.set_speed(edit self, rate: Int) {
   for packer in 0..@packers.size {
     @packers[packer].speed = rate * kilo
-    @bench.report(:speed(Speed { packer, rate: rate * kilo }))
+    @bench.report(speed(packer, rate * kilo))
   }
 }
 
@@ -88,10 +70,10 @@ pub fn Floor.run_minute(edit self) -> Orders {
   for line, order in orders.presses {
     product = @presses[line].product else continue
     @presses[line].pressed += order.rate / 60
-    @bench.report(:pressed(Pressed { line, product, grams: order.rate / 60 }))
+    @bench.report(pressed(product, order.rate / 60, line))
   }
 
-  for silo, grams in @levels { @bench.report(:level(Level { silo, grams })) }
+  for silo, grams in @levels { @bench.report(level(silo, grams)) }
   orders
 }
 

@@ -4,38 +4,30 @@
 import /plant/envelope { unwrap, wrap }
 import /plant/orders as instructions { Arrival }
 import /plant/pasta { Product, hour }
-import /plant/reports { Job, Level, Pressed }
-import /plant/setup { LineSetup, Recipe, Setup }
+import /plant/setup { Setup }
 import /silorouter { Plant }
+import ./fixtures { egg_penne, job, level, one_hour, penne, pressed, usual }
 
-const penne = Product { shape: 1, recipe: 0 }
-const egg_penne = Product { shape: 1, recipe: 1 }
-
-const usual = Setup {
-  recipes: [
-    Recipe { has_egg: false, moisture_per_kilo: 200 },
-    Recipe { has_egg: true, moisture_per_kilo: 200 },
-  ],
-  lines: List.filled(2, LineSetup { drying_time: hour, slowest_rate: 0 }),
+// Small numbers keep its save short, so that every change to it can be tried.
+const tiny = Setup {
+  ..usual,
+  lines: [one_hour, one_hour],
   silo_capacities: [100, 100, 100],
   packer_speeds: [60, 60],
-  period: 60,
-  warning_time: hour,
-  shortest_run: hour,
   sensor_error: 0,
 }
 
 // Both products are being packed. Some lots have a silo, one has no room, and one is tainted.
 fn true_contents() -> List<u8> {
-  var plant = Plant.new(usual)
-  plant.report(0, :job(Job { line: 1, product: penne, rate: 100 }))
-  plant.report(0, :pressed(Pressed { line: 0, product: egg_penne, grams: 125 }))
-  plant.report(0, :pressed(Pressed { line: 1, product: penne, grams: 25 }))
+  var plant = Plant.new(tiny)
+  plant.report(0, job(penne, 100, line: 1))
+  plant.report(0, pressed(egg_penne, 125))
+  plant.report(0, pressed(penne, 25, line: 1))
   for now in [0, hour] { _ = plant.plan(now) }
-  plant.report(hour, :pressed(Pressed { line: 0, product: egg_penne, grams: 150 }))
-  plant.report(hour, :pressed(Pressed { line: 0, product: penne, grams: 10 }))
-  plant.report(hour, :pressed(Pressed { line: 1, product: penne, grams: 25 }))
-  plant.report(hour, :level(Level { silo: 1, grams: 15 }))
+  plant.report(hour, pressed(egg_penne, 150))
+  plant.report(hour, pressed(penne, 10))
+  plant.report(hour, pressed(penne, 25, line: 1))
+  plant.report(hour, level(1, 15))
   expect plant.plan(hour).grams_at_risk == 20
 
   save = plant.save()
@@ -43,7 +35,7 @@ fn true_contents() -> List<u8> {
 }
 
 // This panics, and so fails the test, if the recipe isn't one of the setup's.
-fn has_egg(product: Product) -> Bool { usual.recipes[product.recipe].has_egg }
+fn has_egg(product: Product) -> Bool { tiny.recipes[product.recipe].has_egg }
 
 fn drying(plant: Plant) -> List<Arrival> { plant.dryer_contents(0) + plant.dryer_contents(1) }
 
@@ -93,16 +85,16 @@ fn expect_safe_plan(edit plant: Plant, now: Int) {
 
 // Returns whether it was accepted.
 fn expect_harmless(contents: [u8]) -> Bool {
-  var plant = Plant.restore(wrap(contents), usual) catch _ { return false }
+  var plant = Plant.restore(wrap(contents), tiny) catch _ { return false }
   expect_consistent(plant)
 
   start = plant.status().now
-  plant.report(start, :job(Job { line: 0, product: penne, rate: 100 }))
+  plant.report(start, job(penne, 100))
   for wait in [0, hour - 1, hour, 2 * hour] {
     now = min(start + wait, 1 << 56)
     expect_safe_plan(edit plant, now)
     expect_consistent(plant)
-    if wait == hour { plant.report(now, :level(Level { silo: 0, grams: 0 })) }
+    if wait == hour { plant.report(now, level(0, 0)) }
   }
 
   true

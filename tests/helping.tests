@@ -3,14 +3,11 @@
 
 import /plant/pasta { Product, hour }
 import /plant/setup { Setup }
-import ./bench { clock, fusilli, kilo, penne }
-import ./floor { Floor, four_hours, usual }
+import ./fixtures { clock, day, egg_fusilli, farfalle, four_hours, fusilli, kilo, penne, usual }
+import ./floor { Floor }
 
-const day = 24 * hour
 const month = 30 * day
 const ton = 1000 * kilo
-const farfalle = Product { shape: 3, recipe: 0 }
-const egg_fusilli = Product { shape: 2, recipe: 1 }
 
 // It has a line, a packer and four silos for each job, and a changeover takes ten minutes.
 fn floor_making(jobs: [(Product, Int)], capacity: Int = 3000, speed: Int = 1200) -> Floor {

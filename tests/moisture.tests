@@ -1,14 +1,9 @@
 // How often pasta is reported makes no difference to its moisture.
 
-import /plant/books { Books }
 import /plant/pasta { hour }
-import /plant/reports { Job, Level, Pressed }
 import /plant/setup { LineSetup, Recipe, Setup }
 import /silorouter { Plant }
-import ./bench { fusilli, kilo, penne }
-import ./floor { four_hours, usual }
-
-const jammed = Setup { ..usual, packer_speeds: [0] }
+import ./fixtures { books, four_hours, fusilli, jammed, job, kilo, level, penne, pressed }
 
 test "a press that reports each second loses its recipe's moisture, even across restarts" {
   set_time_limit(120s)
@@ -16,21 +11,21 @@ test "a press that reports each second loses its recipe's moisture, even across 
   var plant = Plant.new(jammed)
   for now in 1..=hour {
     grams = 1000 * kilo * now / hour - plant.total_pressed()
-    plant.report(now, :pressed(Pressed { line: 0, product: penne, grams }))
+    plant.report(now, pressed(penne, grams))
     if restarts { plant = Plant.restore(plant.save(), jammed) }
     if now % 60 == 0 { _ = plant.plan(now) }
   }
 
   _ = plant.plan(6 * hour)
-  expect plant.books() == Books { moisture_lost: 200 * kilo, stored: 800 * kilo }
+  expect plant.books() == books(moisture_lost: 200, stored: 800)
 }
 
 test "a part of a gram is carried only on its own line, and until another product is pressed" {
   var plant = Plant.new(Setup { ..jammed, lines: [four_hours, four_hours] })
   (line, grams, dry) = each((1, 1, 1), (0, 0, 1), (0, 1, 0))
-  plant.report(0, :pressed(Pressed { line: 0, product: penne, grams: 1 }))
-  plant.report(1, :pressed(Pressed { line, product: fusilli, grams }))
-  plant.report(2, :pressed(Pressed { line: 0, product: penne, grams: 1 }))
+  plant.report(0, pressed(penne, 1))
+  plant.report(1, pressed(fusilli, grams, line))
+  plant.report(2, pressed(penne, 1))
   expect plant.dryer_contents(0).sum(lot => lot.grams) == dry
 }
 
@@ -39,7 +34,7 @@ test "a part of a gram is carried only on its own line, and until another produc
 // exact.
 fn expect_harmless_jam(setup: Setup, rates: [Int], interval: Int, end: Int) {
   var plant = Plant.new(setup)
-  for line, rate in rates { plant.report(0, :job(Job { line, product: penne, rate })) }
+  for line, rate in rates { plant.report(0, job(penne, rate, line)) }
 
   // These are in 3,600ths of a gram, and then in milligrams.
   var unreported = rates.map(_ => 0)
@@ -54,7 +49,7 @@ fn expect_harmless_jam(setup: Setup, rates: [Int], interval: Int, end: Int) {
         unreported[line] %= hour
         if grams == 0 { continue }
 
-        plant.report(now, :pressed(Pressed { line, product: penne, grams }))
+        plant.report(now, pressed(penne, grams, line))
         due = now + setup.lines[line].drying_time
         drying[(line, due)] = grams * (1000 - setup.recipes[0].moisture_per_kilo)
       }
@@ -69,7 +64,7 @@ fn expect_harmless_jam(setup: Setup, rates: [Int], interval: Int, end: Int) {
 
     for silo, milligrams in levels {
       expect milligrams <= (setup.silo_capacities[silo] + setup.sensor_error) * 1000
-      plant.report(start + setup.period, :level(Level { silo, grams: milligrams.ceil_div(1000) }))
+      plant.report(start + setup.period, level(silo, milligrams.ceil_div(1000)))
     }
   }
 

@@ -1,12 +1,18 @@
 // Which readings are believed, and what they do to the books. Weights here are in kilograms.
 
 import /plant/orders as instructions { Pack }
-import /plant/reports { Job, Speed }
-import ./bench { Bench, clock, fusilli, kilo, penne }
+import /plant/setup { Setup }
+import ./bench { Bench }
+import ./fixtures { clock, fusilli, job, kilo, no_moisture, one_hour, one_silo, penne, speed }
+
+// It has one silo, and its pasta dries for an hour and loses no moisture.
+fn bench_with(error: Int) -> Bench {
+  Bench(Setup { ..one_silo, recipes: [no_moisture], lines: [one_hour], sensor_error: error * kilo })
+}
 
 // At 1:01 its silo holds 2,000 kg and has no packer, and the rest of its room is promised.
 fn full_plant(error: Int) -> Bench {
-  var bench = Bench(error)
+  var bench = bench_with(error)
   bench.jam()
   bench.press(penne, 2000)
   bench.wait_until(clock(1, 0))
@@ -28,17 +34,17 @@ test "a sensor that wavers within its error costs no pasta, and moves nothing in
 }
 
 test "a reading that the error can't explain is believed in full" {
-  (error, kilos, at_risk, books) =
+  (error, kilos, at_risk, expected) =
     each((20, 2041, 41, (2000, 0, 0)), (20, 1959, 0, (1959, 0, 41)), (0, 2001, 1, (2000, 0, 0)))
 
   var bench = full_plant(error)
   bench.read(kilos)
-  expect bench.plan().grams_at_risk == at_risk * kilo and bench.books() == books
+  expect bench.plan().grams_at_risk == at_risk * kilo and bench.books() == expected
 }
 
 test "pasta that lands early takes no more room than it was promised" {
   (kilos, at_risk) = each((2985, 0), (3000, 0), (3001, 30))
-  var bench = Bench(error: 0)
+  var bench = bench_with(error: 0)
   bench.jam()
   bench.press(penne, 2970)
   bench.wait_until(clock(0, 2))
@@ -53,7 +59,7 @@ test "pasta that lands early takes no more room than it was promised" {
 }
 
 test "the least reading of an empty silo is believed, if nothing is due within a period" {
-  var bench = Bench(error: 20)
+  var bench = bench_with(error: 20)
   bench.jam()
   if each(false, true) {
     bench.press(penne, 30)
@@ -67,7 +73,7 @@ test "the least reading of an empty silo is believed, if nothing is due within a
 // Its silo broke when half of a 30 kg lot had landed early. At 1:01 it's repaired, and its line is
 // given a job of fusilli.
 fn plant_with_early_pasta() -> Bench {
-  var bench = Bench(error: 20)
+  var bench = bench_with(error: 20)
   bench.jam()
   bench.press(penne, 30)
   bench.wait_until(clock(0, 59, 30))
@@ -75,7 +81,7 @@ fn plant_with_early_pasta() -> Bench {
   bench.report(:broke_down(:silo(0)))
   bench.wait_until(clock(1, 1))
   bench.report(:repaired(:silo(0)))
-  bench.report(:job(Job { line: 0, product: fusilli, rate: 600 * kilo }))
+  bench.report(job(fusilli, 600 * kilo))
   bench
 }
 
@@ -95,13 +101,13 @@ test "a silo whose last reading was above 0 isn't taken for empty, though nothin
 
 test "pasta that landed early is packed out, so that its silo isn't lost for good" {
   var bench = plant_with_early_pasta()
-  bench.report(:speed(Speed { packer: 0, rate: 600 * kilo }))
+  bench.report(speed(0, 600 * kilo))
   expect bench.plan().packers == [:pack(Pack { silo: 0, product: penne })]
 }
 
 // 2,000 kg has been packed from its silo, which holds 1,000 kg and has no packer.
 fn partly_packed_plant() -> Bench {
-  var bench = Bench(error: 20)
+  var bench = bench_with(error: 20)
   bench.press(penne, 3000)
   bench.wait_until(clock(4, 20))
   bench.read(1000)
@@ -149,7 +155,7 @@ test "a broken silo's fall is all scrap, and after its repair nothing is owed" {
 
 // README.md gives this as a limit.
 test "pasta that's packed before it's due can be booked as scrap" {
-  var bench = Bench(error: 0)
+  var bench = bench_with(error: 0)
   bench.press(penne, 1000)
   bench.wait_until(clock(0, 59))
   bench.read(10)

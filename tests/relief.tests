@@ -3,8 +3,8 @@
 
 import /plant/orders as instructions { Pack }
 import /plant/setup { Setup }
-import ./bench { clock, kilo, penne }
-import ./floor { Floor, egg_penne, four_hours, usual }
+import ./fixtures { clock, egg_penne, four_hours, kilo, penne, usual }
+import ./floor { Floor }
 
 test "a repaired packer saves the pasta that another is being cleaned for" {
   var floor = Floor(Setup {

@@ -1,8 +1,9 @@
 // How the packer makes room for pasta that's at risk. Weights here are in kilograms.
 
 import /plant/orders as instructions { Orders, Pack }
-import /plant/pasta { hour }
-import ./bench { Bench, clock, fusilli, kilo, penne }
+import /plant/setup { Setup }
+import ./bench { Bench }
+import ./fixtures { clock, four_hours, fusilli, kilo, no_moisture, penne, usual }
 
 // Three silos and two lines, with what's really in each silo.
 data Floor { bench: Bench, levels: [Int; 3] = [0; 3] }
@@ -25,7 +26,15 @@ fn Floor.run_until(edit self, time: Int) -> Orders {
 
 // At 4:02 the packer has just begun on silo 0, and the silo for this much more penne has broken.
 fn floor_after_breakdown(kilos: Int) -> Floor {
-  var floor = Floor { bench: Bench(error: 0, silos: 3, lines: 2, drying_time: 4 * hour) }
+  setup = Setup {
+    ..usual,
+    recipes: [no_moisture],
+    lines: [four_hours, four_hours],
+    silo_capacities: List.filled(3, 3000 * kilo),
+    sensor_error: 0,
+  }
+
+  var floor = Floor { bench: Bench(setup) }
   floor.bench.press(fusilli, 3000)
   _ = floor.run_until(clock(0, 1))
   floor.bench.press(penne, 3000, line: 1)

@@ -1,38 +1,20 @@
-// Worked examples of a restart. There's one line that dries for four hours, two silos of 3,000 kg
-// and a packer that does 600 kg an hour. Pasta loses a fifth of its weight. Weights here are in
-// kilograms.
+// Worked examples of a restart, with the usual setup.
 
 import codec
-import /plant/books { Books }
 import /plant/orders as instructions { Arrival, Pack }
 import /plant/pasta { Product, hour }
-import /plant/reports { Job, Level, Pressed, Report, Speed }
 import /plant/setup { LineSetup, Recipe, Setup }
 import /plant/status { LineStatus, PackerStatus, SiloStatus, Status }
 import /silorouter { Plant }
-import ./bench { Bench, clock, fusilli, kilo }
-
-const egg_penne = Product { shape: 1, recipe: 1 }
-const plain = Recipe { has_egg: false, moisture_per_kilo: 200 }
-const egg = Recipe { has_egg: true, moisture_per_kilo: 200 }
-const line = LineSetup { drying_time: 4 * hour, slowest_rate: 0 }
-
-const usual = Setup {
-  recipes: [plain, egg],
-  lines: [line],
-  silo_capacities: [3000 * kilo, 3000 * kilo],
-  packer_speeds: [600 * kilo],
-  period: 60,
-  warning_time: hour,
-  shortest_run: hour,
-  sensor_error: 20 * kilo,
+import ./bench { Bench }
+import ./fixtures {
+  books, clock, egg, egg_penne, four_hours, fusilli, job, kilo, level, one_hour, one_silo, plain,
+  pressed, speed, usual,
 }
-
-const one_silo = Setup { ..usual, silo_capacities: [3000 * kilo] }
 
 // At 4:00 the packer is jammed, and silo 0 has 2,000 kg of egg penne with 800 kg on its way.
 fn jammed_save() -> List<u8> {
-  var bench = Bench { plant: Plant.new(usual) }
+  var bench = Bench(usual)
   bench.jam()
   bench.press(egg_penne, 2500)
   _ = bench.plan()
@@ -49,22 +31,6 @@ fn restored(given: Setup = usual) -> Bench {
 }
 
 fn restart(edit bench: Bench) { bench.plant = Plant.restore(bench.plant.save(), usual) }
-
-fn books(drying: Int, moisture_lost: Int, stored: Int, packed: Int, scrapped: Int) -> Books {
-  Books {
-    drying: drying * kilo,
-    moisture_lost: moisture_lost * kilo,
-    stored: stored * kilo,
-    packed: packed * kilo,
-    scrapped: scrapped * kilo,
-  }
-}
-
-fn speed(kilos: Int) -> Report { :speed(Speed { packer: 0, rate: kilos * kilo }) }
-
-fn job(product: Product, kilos: Int) -> Report {
-  :job(Job { line: 0, product, rate: kilos * kilo })
-}
 
 // Part of the lot that's due at 6:00.
 fn arrival(kilos: Int, silo: Size) -> Arrival {
@@ -87,7 +53,7 @@ const empty_silo = SiloStatus {
 
 test "a restored plant has the books, lots, marks and clock that were saved" {
   var bench = restored()
-  expect bench.plant.books() == books(1000, 500, 2000, 0, 0)
+  expect bench.plant.books() == books(drying: 1000, moisture_lost: 500, stored: 2000)
   expect bench.plant.dryer_contents(0) == [arrival(800, silo: 0)]
   expect bench.plant.status() == Status {
     now: clock(4, 0),
@@ -106,7 +72,7 @@ test "a restored plant has the books, lots, marks and clock that were saved" {
   }
 
   expect bench.plant.save() == jammed_save()
-  expect bench.plant.report(clock(3, 59), speed(0)) fails :bad_time
+  expect bench.plant.report(clock(3, 59), speed(0, 0)) fails :bad_time
 
   bench.now = clock(4, 1)
   bench.read(2000)
@@ -149,20 +115,20 @@ test "a save has the same bytes on any machine, and one that was stored can stil
 
 test "pasta that came due during a restart has landed, and the egg line has to be cleaned" {
   var bench = Bench { ..restored(), now: clock(7, 0) }
-  bench.report(job(fusilli, 600))
+  bench.report(job(fusilli, 600 * kilo))
   expect bench.plan().presses[0].pace is :clean
-  expect bench.plant.books() == books(0, 700, 2800, 0, 0)
+  expect bench.plant.books() == books(moisture_lost: 700, stored: 2800)
 }
 
 test "after a shorter restart, the egg line waits for its dryer to empty" {
   var bench = Bench { ..restored(), now: clock(5, 0) }
-  bench.report(job(fusilli, 600))
+  bench.report(job(fusilli, 600 * kilo))
   expect bench.plan().presses[0].pace is :emptying
 }
 
 test "restarts after every call keep what's packed, and what a false reading owes to it" {
   var bench = restored()
-  bench.report(speed(600))
+  bench.report(speed(0, 600 * kilo))
   restart(edit bench)
   expect bench.plan().packers == [:pack(Pack { silo: 0, product: egg_penne })]
   restart(edit bench)
@@ -170,9 +136,9 @@ test "restarts after every call keep what's packed, and what a false reading owe
   bench.now = clock(5, 0)
   bench.read(1400)
   restart(edit bench)
-  expect bench.plant.books() == books(1000, 500, 1400, 600, 0)
+  expect bench.plant.books() == books(drying: 1000, moisture_lost: 500, stored: 1400, packed: 600)
 
-  bench.report(speed(0))
+  bench.report(speed(0, 0))
   restart(edit bench)
   _ = bench.plan()
   for kilos in [1400, 2000, 1400] {
@@ -182,7 +148,7 @@ test "restarts after every call keep what's packed, and what a false reading owe
   }
 
   restart(edit bench)
-  expect bench.plant.books() == books(1000, 500, 1400, 600, 0)
+  expect bench.plant.books() == books(drying: 1000, moisture_lost: 500, stored: 1400, packed: 600)
 }
 
 test "a packer that's added starts work, and an old one keeps its saved speed" {
@@ -195,7 +161,7 @@ test "a packer that's added starts work, and an old one keeps its saved speed" {
   expect bench.plan().packers == [:idle, :pack(Pack { silo: 0, product: egg_penne })]
   expect bench.plant.status().packers.map(packer => packer.speed) == [0, 600 * kilo]
   expect bench.plant.status().silos[2] == empty_silo
-  expect bench.plant.books() == books(1000, 500, 2000, 0, 0)
+  expect bench.plant.books() == books(drying: 1000, moisture_lost: 500, stored: 2000)
 }
 
 test "a line that's added is clean, and can make a recipe that's added" {
@@ -203,7 +169,7 @@ test "a line that's added is clean, and can make a recipe that's added" {
   var bench = restored(Setup {
     ..usual,
     recipes: [plain, egg, Recipe { has_egg: false, moisture_per_kilo: 100 }],
-    lines: [line, LineSetup { drying_time: hour, slowest_rate: 0 }],
+    lines: [four_hours, one_hour],
   })
 
   expect bench.plant.status().lines[1]
@@ -225,7 +191,7 @@ test "a new period, warning time, error and slowest rate apply at once" {
   slowest = each(0, 500)
   var bench = restored(Setup {
     ..usual,
-    lines: [LineSetup { ..line, slowest_rate: slowest * kilo }],
+    lines: [LineSetup { ..four_hours, slowest_rate: slowest * kilo }],
     period: 120,
     warning_time: 10 * hour,
     sensor_error: 50 * kilo,
@@ -233,7 +199,7 @@ test "a new period, warning time, error and slowest rate apply at once" {
 
   // The 3,200 kg of room would take 4,000 kg of pressed pasta.
   bench.read(2100)
-  bench.report(job(egg_penne, 600))
+  bench.report(job(egg_penne, 600 * kilo))
   orders = bench.plan()
   expect orders.expires_at == clock(4, 2)
   expect orders.presses[0].rate == max(400, slowest) * kilo
@@ -261,7 +227,7 @@ test "a lot that comes due before the next plan lands where it was sent, though 
 
 test "a setup that doesn't fit the save is refused, with the first part that's missing or changed" {
   save = jammed_save()
-  quicker = LineSetup { ..line, drying_time: 3 * hour }
+  quicker = LineSetup { ..four_hours, drying_time: 3 * hour }
   expect Plant.restore(save, one_silo) fails :misfit(:silo(1))
   expect Plant.restore(save, Setup { ..usual, lines: [quicker] }) fails :misfit(:line(0))
   expect Plant.restore(save, Setup {
@@ -308,8 +274,8 @@ test "a save that's cut short, added to or changed in any byte is unreadable" {
 
 test "a save is still small after 30 days of work" {
   var bench = restored(), levels = [2000 * kilo, 0]
-  bench.report(speed(600))
-  bench.report(job(egg_penne, 600))
+  bench.report(speed(0, 600 * kilo))
+  bench.report(job(egg_penne, 600 * kilo))
   end = bench.now + 30 * 24 * hour
   while bench.now < end + 12 * hour {
     if bench.now == end { bench.report(job(egg_penne, 0)) }
@@ -324,11 +290,11 @@ test "a save is still small after 30 days of work" {
     }
 
     grams = orders.presses[0].rate / 60
-    bench.report(:pressed(Pressed { line: 0, product: egg_penne, grams }))
-    for silo, level in levels { bench.report(:level(Level { silo, grams: level })) }
+    bench.report(pressed(egg_penne, grams))
+    for silo, stored in levels { bench.report(level(silo, stored)) }
   }
 
-  pressed = 3500 + 30 * 24 * 600
-  expect bench.plant.books() == books(0, pressed / 5, 0, pressed / 5 * 4, 0)
+  kilos = 3500 + 30 * 24 * 600
+  expect bench.plant.books() == books(moisture_lost: kilos / 5, packed: kilos / 5 * 4)
   expect bench.plant.save().size < 4000
 }

@@ -1,11 +1,11 @@
-// A supervisor that stops, and resumes by the steps in README.md. Weights here are in kilograms.
+// A supervisor that stops, and resumes by the steps in README.md.
 
 import /plant/orders as instructions { Orders, Pack }
 import /plant/pasta { Product }
-import /plant/reports { DryingTime, Job, Level, Pressed, Report, Speed }
+import /plant/reports { Report }
 import /silorouter { Plant }
-import ./bench { Bench, clock, fusilli, kilo, penne }
-import ./floor { usual }
+import ./bench { Bench }
+import ./fixtures { clock, drying_time, fusilli, job, kilo, level, penne, pressed, speed, usual }
 
 type Entry = report(Report) | plan
 
@@ -40,17 +40,9 @@ fn Supervisor.resume(edit self, now: Int, levels: [Int]) -> Orders {
   @bench.plan()
 }
 
-fn pressed(product: Product, grams: Int) -> Report { :pressed(Pressed { line: 0, product, grams }) }
-
-fn level(silo: Int, kilos: Int) -> Report { :level(Level { silo, grams: kilos * kilo }) }
-
-fn job(product: Product, kilos: Int) -> Report {
-  :job(Job { line: 0, product, rate: kilos * kilo })
-}
-
 // It saves at 4:00, when silo 0 has this much penne and has just got the packer.
 fn packing_penne(kilos: Int) -> Supervisor {
-  var bench = Bench { plant: Plant.new(usual) }
+  var bench = Bench(usual)
   bench.report(pressed(penne, kilos * kilo * 5 / 4))
   _ = bench.plan()
   bench.now = clock(4, 0)
@@ -62,7 +54,7 @@ fn packing_penne(kilos: Int) -> Supervisor {
 test "a silo that changed its shape after the save is packed as the new one" {
   var supervisor = packing_penne(10)
   supervisor.report_and_plan(clock(4, 1), level(0, 0))
-  supervisor.report_and_plan(clock(4, 1), job(fusilli, 1200))
+  supervisor.report_and_plan(clock(4, 1), job(fusilli, 1200 * kilo))
   for minute in 2..=60 {
     supervisor.report_and_plan(clock(4, minute), pressed(fusilli, 20 * kilo))
   }
@@ -107,12 +99,12 @@ type Event =
 
 fn Event.report(self) -> Report {
   match self {
-    :job(shape, kilos) => job(Product { shape, recipe: 0 }, kilos)
+    :job(shape, kilos) => job(Product { shape, recipe: 0 }, kilos * kilo)
     :pressed(shape, kilos) => pressed(Product { shape, recipe: 0 }, kilos * kilo)
-    :level(silo, kilos) => level(silo, kilos)
+    :level(silo, kilos) => level(silo, kilos * kilo)
     :emptied(silo) => level(silo, 0)
-    :speed(kilos) => :speed(Speed { packer: 0, rate: kilos * kilo })
-    :drying_time(minutes) => :drying_time(DryingTime { line: 0, seconds: clock(0, 2 + minutes) })
+    :speed(kilos) => speed(0, kilos * kilo)
+    :drying_time(minutes) => drying_time(0, clock(0, 2 + minutes))
     :broke_down(silo) => :broke_down(:silo(silo))
     :repaired(silo) => :repaired(:silo(silo))
   }

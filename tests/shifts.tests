@@ -3,10 +3,7 @@
 import /plant/pasta { Product, hour }
 import /plant/setup { Setup }
 import ./factory { Conditions, Factory, turn }
-
-const penne = Product { shape: 1, recipe: 0 }
-const fusilli = Product { shape: 2, recipe: 0 }
-const egg_penne = Product { shape: 1, recipe: 1 }
+import ./fixtures { egg_penne, fusilli, penne }
 
 type OneOfTwo = Int where 0 <= it < 2
 type OneOfThree = Int where 0 <= it < 3

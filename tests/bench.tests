@@ -16,10 +16,17 @@ pub fn Bench.report(edit self, report: Report) { @plant.report(@now, report) }
 
 pub fn Bench.plan(edit self) -> Orders { @plant.plan(@now) }
 
+pub fn Bench.restart(edit self, setup: Setup) { @plant = Plant.restore(@plant.save(), setup) }
+
 pub fn Bench.jam(edit self) { @report(speed(0, 0)) }
 
 pub fn Bench.press(edit self, product: Product, kilos: Int, line: Int = 0) {
   @report(pressed(product, kilos * kilo, line))
+}
+
+pub fn Bench.press_and_plan(edit self, product: Product, kilos: Int, line: Int = 0) {
+  @press(product, kilos, line)
+  _ = @plan()
 }
 
 pub fn Bench.read(edit self, kilos: Int, silo: Int = 0) { @report(level(silo, kilos * kilo)) }
@@ -29,6 +36,14 @@ pub fn Bench.wait_until(edit self, time: Int) {
   while @now < time {
     _ = @plan()
     @now = min((@now / 60 + 1) * 60, time)
+  }
+}
+
+// Before each reading, it plans and waits for a minute.
+pub fn Bench.read_each_minute(edit self, readings: [Int]) {
+  for kilos in readings {
+    @wait_until(@now + 60)
+    @read(kilos)
   }
 }
 

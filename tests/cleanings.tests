@@ -92,7 +92,7 @@ test "an emptied egg silo's pasta is packed until a cleaning is reported, and th
         bench.report(if breaks { :broke_down(:silo(0)) } else { :repaired(:silo(0)) })
         is_broken = breaks
       }
-      :restart => bench.plant = Plant.restore(bench.plant.save(), setup)
+      :restart => bench.restart(setup)
       :plan => {
         orders = bench.plan()
         is_good = has_pasta and not was_cleaned

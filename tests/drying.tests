@@ -13,11 +13,6 @@ import ./fixtures {
 const two_lines = Setup { ..jammed, recipes: [plain], lines: [four_hours, four_hours] }
 const with_egg = Setup { ..two_lines, recipes: [plain, egg] }
 
-fn Bench.press_and_plan(edit self, kilos: Int, line: Int = 0, product: Product = penne) {
-  @press(product, kilos, line)
-  _ = @plan()
-}
-
 fn Bench.drying_times(self) -> List<Int> { @plant.status().lines.map(line => line.drying_time) }
 
 // Each lot's dry weight, and when it's due.
@@ -30,7 +25,7 @@ fn Bench.dryer(self, line: Int = 0) -> List<(Int, Int)> {
 test "a longer time holds back its own line's pasta, and no other's" {
   var bench = Bench(two_lines)
   bench.report(drying_time(0, 5 * hour))
-  for line in 0..2 { bench.press_and_plan(1000, line) }
+  for line in 0..2 { bench.press_and_plan(penne, 1000, line) }
   expect bench.drying_times() == [5 * hour, 4 * hour]
 
   _ = bench.plant.plan(clock(4, 0))
@@ -42,7 +37,7 @@ test "a longer time holds back its own line's pasta, and no other's" {
 test "with a shorter time, pasta is expected when it comes, and isn't thrown out" {
   var bench = Bench(two_lines)
   bench.report(drying_time(0, 3 * hour))
-  bench.press_and_plan(1000)
+  bench.press_and_plan(penne, 1000)
   expect bench.plant.plan(clock(2, 58)).arrivals == []
   expect bench.plant.plan(clock(2, 59)).arrivals.map(lot => (lot.grams, lot.due, lot.destination))
     == [(800 * kilo, clock(3, 0), :silo(0))]
@@ -55,11 +50,11 @@ test "with a shorter time, pasta is expected when it comes, and isn't thrown out
 
 test "the order of the reports decides a lot's time, even at the same moment" {
   var bench = Bench(two_lines)
-  bench.press_and_plan(1000)
+  bench.press_and_plan(penne, 1000)
   bench.now = clock(1, 0)
-  bench.press_and_plan(500)
+  bench.press_and_plan(penne, 500)
   bench.report(drying_time(0, 6 * hour))
-  bench.press_and_plan(250)
+  bench.press_and_plan(penne, 250)
   expect bench.dryer() == [(800, clock(4, 0)), (400, clock(5, 0)), (200, clock(7, 0))]
 }
 
@@ -71,7 +66,7 @@ test "a time that's set on a broken line outlasts its repair and a new job" {
   bench.report(:repaired(:line(0)))
   bench.report(job(penne, 600 * kilo))
   bench.now = clock(1, 0)
-  bench.press_and_plan(1000)
+  bench.press_and_plan(penne, 1000)
   expect bench.dryer() == [(800, clock(6, 0))]
 }
 
@@ -94,15 +89,15 @@ test "any time from just over the period to a million seconds is accepted" {
   seconds = each(61, 1_000_000)
   var bench = Bench(two_lines)
   bench.report(drying_time(0, seconds))
-  bench.press_and_plan(1000)
+  bench.press_and_plan(penne, 1000)
   expect bench.dryer() == [(800, seconds)]
 }
 
 test "a line isn't empty until its slowest lot is out, though a later one overtakes that" {
   var bench = Bench(with_egg)
-  bench.press_and_plan(1000, product: egg_penne)
+  bench.press_and_plan(egg_penne, 1000)
   bench.report(drying_time(0, hour))
-  bench.press_and_plan(500, product: egg_penne)
+  bench.press_and_plan(egg_penne, 500)
   bench.report(job(penne, 600 * kilo))
   expect bench.dryer() == [(400, clock(1, 0)), (800, clock(4, 0))]
 
@@ -120,7 +115,7 @@ test "a line isn't empty until its slowest lot is out, though a later one overta
 
 test "an egg job waits until its pasta can't overtake plain pasta, and other jobs don't" {
   var bench = Bench(with_egg)
-  bench.press_and_plan(1000)
+  bench.press_and_plan(penne, 1000)
   bench.report(drying_time(0, 3 * hour))
   bench.report(job(penne, 600 * kilo))
   expect bench.plan().presses[0].pace is :full_speed
@@ -133,7 +128,7 @@ test "an egg job waits until its pasta can't overtake plain pasta, and other job
 
 test "an egg job also waits for plain pasta that has no silo yet" {
   var bench = Bench(Setup { ..with_egg, silo_capacities: [] })
-  bench.press_and_plan(1000)
+  bench.press_and_plan(penne, 1000)
   bench.report(drying_time(0, 3 * hour))
   bench.report(job(egg_penne, 600 * kilo))
   expect bench.plan().presses[0].pace is :emptying
@@ -141,7 +136,7 @@ test "an egg job also waits for plain pasta that has no silo yet" {
 
 test "an egg job doesn't wait for egg pasta, or for plain pasta that's already tainted" {
   var bench = Bench(with_egg)
-  for product in [egg_penne, penne] { bench.press_and_plan(500, product: product) }
+  for product in [egg_penne, penne] { bench.press_and_plan(product, 500) }
   bench.report(drying_time(0, 3 * hour))
   bench.report(job(egg_penne, 600 * kilo))
   expect bench.plan().presses[0].pace is :full_speed
@@ -149,9 +144,9 @@ test "an egg job doesn't wait for egg pasta, or for plain pasta that's already t
 
 test "egg pasta that's pressed anyway has the new time, and the plain pasta keeps its silo" {
   var bench = Bench(with_egg)
-  bench.press_and_plan(1000)
+  bench.press_and_plan(penne, 1000)
   bench.report(drying_time(0, 3 * hour))
-  bench.press_and_plan(500, product: egg_penne)
+  bench.press_and_plan(egg_penne, 500)
   expect bench.dryer() == [(400, clock(3, 0)), (800, clock(4, 0))]
 }
 
@@ -161,7 +156,7 @@ test "a restored line keeps its current time, and the setup has to give the one 
   save = bench.plant.save()
   bench = Bench { plant: Plant.restore(save, two_lines), now: clock(1, 0) }
   expect bench.drying_times() == [5 * hour, 4 * hour]
-  bench.press_and_plan(1000)
+  bench.press_and_plan(penne, 1000)
   expect bench.dryer() == [(800, clock(6, 0))]
 
   five_hours = LineSetup { ..four_hours, drying_time: 5 * hour }
@@ -173,10 +168,10 @@ test "a save is restored while its dryer has pasta that takes longer than any ti
   var bench = Bench(two_lines)
   for seconds in [1_000_000, 61] {
     bench.report(drying_time(0, seconds))
-    bench.press_and_plan(1000)
+    bench.press_and_plan(penne, 1000)
   }
 
-  bench.plant = Plant.restore(bench.plant.save(), two_lines)
+  bench.restart(two_lines)
   expect bench.dryer() == [(800, 61), (800, 1_000_000)]
 }
 
@@ -223,6 +218,6 @@ test "a save from before this report opens, and its lines' times can be changed"
   expect bench.drying_times() == [4 * hour, 4 * hour]
 
   bench.report(drying_time(0, 5 * hour))
-  bench.press_and_plan(500)
+  bench.press_and_plan(penne, 500)
   expect bench.dryer() == [(800, clock(4, 0)), (400, clock(6, 0))]
 }

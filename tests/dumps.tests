@@ -1,149 +1,137 @@
 // How the books count a silo that breaks, is dumped and is repaired. Weights here are in kilograms.
 
 import random
-import /plant/books { Books }
-import /plant/pasta { Product, hour }
-import /plant/reports { Level, Pressed }
-import /plant/setup { LineSetup, Recipe, Setup }
-import /silorouter { Plant }
+import /plant/pasta { hour }
+import /plant/setup { Setup }
+import ./bench { Bench }
+import ./fixtures { books, clock, kilo, one_hour, one_silo, penne, plain }
 
-const kilo = 1000
-const penne = Product { shape: 1, recipe: 0 }
+fn Bench.break_silo(edit self) { @report(:broke_down(:silo(0))) }
 
-type Step = press(Int) | level(Int) | broken | repaired | plan
+fn Bench.repair_silo(edit self) { @report(:repaired(:silo(0))) }
 
-fn Plant.follow(edit self, now: Int, steps: [Step]) {
-  for step in steps {
-    match step {
-      :press(kilos) =>
-        @report(now, :pressed(Pressed { line: 0, product: penne, grams: kilos * kilo }))
-      :level(kilos) => @report(now, :level(Level { silo: 0, grams: kilos * kilo }))
-      :broken => @report(now, :broke_down(:silo(0)))
-      :repaired => @report(now, :repaired(:silo(0)))
-      :plan => _ = @plan(now)
-    }
-  }
-}
-
-fn books(stored: Int, packed: Int, scrapped: Int, moisture_lost: Int = 500) -> Books {
-  Books {
-    moisture_lost: moisture_lost * kilo,
-    stored: stored * kilo,
-    packed: packed * kilo,
-    scrapped: scrapped * kilo,
-  }
-}
-
-// At 3,660 s, its one silo holds 1,990 kg of penne, and its one packer is on it and has packed 10.
-fn packing_plant(error: Int = 0) -> Plant {
-  var plant = Plant.new(Setup {
-    recipes: [Recipe { has_egg: false, moisture_per_kilo: 200 }],
-    lines: [LineSetup { drying_time: hour, slowest_rate: 0 }],
-    silo_capacities: [3000 * kilo],
-    packer_speeds: [600 * kilo],
-    period: 60,
-    warning_time: hour,
-    shortest_run: hour,
-    sensor_error: error * kilo,
-  })
-
-  plant.follow(0, [:press(2500), :plan])
-  expect plant.plan(3600).packers[0] is :pack(_)
-  plant.follow(3660, [:level(1990)])
-  expect plant.books() == books(stored: 1990, packed: 10, scrapped: 0)
-  plant
+// At 1:01, its one silo holds 1,990 kg of penne, and its one packer is on it and has packed 10.
+fn packing_plant(error: Int = 0) -> Bench {
+  setup = Setup { ..one_silo, recipes: [plain], lines: [one_hour], sensor_error: error * kilo }
+  var bench = Bench(setup)
+  bench.press_and_plan(penne, 2500)
+  bench.now = clock(1, 0)
+  expect bench.plan().packers[0] is :pack(_)
+  bench.now = clock(1, 1)
+  bench.read(1990)
+  expect bench.plant.books() == books(moisture_lost: 500, stored: 1990, packed: 10)
+  bench
 }
 
 test "a dump is scrapped, though a packer is on the silo" {
-  var plant = packing_plant()
-  plant.follow(3660, [:broken, :level(0)])
-  expect plant.books() == books(stored: 0, packed: 10, scrapped: 1990)
+  var bench = packing_plant()
+  bench.break_silo()
+  bench.read(0)
+  expect bench.plant.books() == books(moisture_lost: 500, packed: 10, scrapped: 1990)
 }
 
 test "a dump is scrapped after a plan has taken the packer off" {
-  var plant = packing_plant()
-  plant.follow(3660, [:broken])
-  expect plant.plan(3660).packers == [:idle]
-  plant.follow(3720, [:level(0)])
-  expect plant.books() == books(stored: 0, packed: 10, scrapped: 1990)
+  var bench = packing_plant()
+  bench.break_silo()
+  expect bench.plan().packers == [:idle]
+  bench.now += 60
+  bench.read(0)
+  expect bench.plant.books() == books(moisture_lost: 500, packed: 10, scrapped: 1990)
 }
 
 test "what left between the last reading and a breakdown is scrapped" {
-  var plant = packing_plant()
-  plant.follow(3660, [:plan])
-  plant.follow(3690, [:broken])
-  plant.follow(3720, [:level(1985)])
-  expect plant.books() == books(stored: 1985, packed: 10, scrapped: 5)
+  var bench = packing_plant()
+  bench.wait_until(clock(1, 1, 30))
+  bench.break_silo()
+  bench.now = clock(1, 2)
+  bench.read(1985)
+  expect bench.plant.books() == books(moisture_lost: 500, stored: 1985, packed: 10, scrapped: 5)
 }
 
 test "a fall that's reported just before a breakdown is packed" {
-  var plant = packing_plant()
-  plant.follow(3660, [:plan])
-  plant.follow(3690, [:level(1985), :broken])
-  plant.follow(3720, [:level(1985)])
-  expect plant.books() == books(stored: 1985, packed: 15, scrapped: 0)
+  var bench = packing_plant()
+  bench.wait_until(clock(1, 1, 30))
+  bench.read(1985)
+  bench.break_silo()
+  bench.now = clock(1, 2)
+  bench.read(1985)
+  expect bench.plant.books() == books(moisture_lost: 500, stored: 1985, packed: 15)
 }
 
 test "a sensor's noise doesn't add up while the silo is broken" {
-  var plant = packing_plant()
-  plant.follow(3660, [:broken, :plan])
-  plant.follow(3720, [:level(1980), :plan])
-  plant.follow(3780, [:level(1990)])
-  expect plant.books() == books(stored: 1990, packed: 10, scrapped: 0)
+  var bench = packing_plant()
+  bench.break_silo()
+  bench.read_each_minute([1980, 1990])
+  expect bench.plant.books() == books(moisture_lost: 500, stored: 1990, packed: 10)
 }
 
 test "a rise after a repair takes back packed pasta, and none of the dump" {
-  var plant = packing_plant()
-  plant.follow(3660, [:broken, :plan])
-  plant.follow(3720, [:level(1200), :repaired, :plan])
-  plant.follow(3780, [:level(1190)])
-  expect plant.books() == books(stored: 1190, packed: 20, scrapped: 790)
+  var bench = packing_plant()
+  bench.break_silo()
+  bench.read_each_minute([1200])
+  bench.repair_silo()
+  bench.read_each_minute([1190])
+  expect bench.plant.books() == books(moisture_lost: 500, stored: 1190, packed: 20, scrapped: 790)
 
-  plant.follow(3780, [:level(1195)])
-  expect plant.books() == books(stored: 1195, packed: 15, scrapped: 790)
+  bench.read(1195)
+  expect bench.plant.books() == books(moisture_lost: 500, stored: 1195, packed: 15, scrapped: 790)
 }
 
 test "a dump stays scrapped when the same pasta fills the silo again" {
-  var plant = packing_plant()
-  plant.follow(3660, [:broken, :plan])
-  plant.follow(3720, [:level(1990), :plan])
-  plant.follow(3780, [:level(0), :repaired, :press(1000), :plan])
-  plant.follow(7380, [:plan])
-  plant.follow(7440, [:level(780), :plan, :level(790)])
-  expect plant.books() == books(stored: 790, packed: 20, scrapped: 1990, moisture_lost: 700)
+  var bench = packing_plant()
+  bench.break_silo()
+  bench.read_each_minute([1990, 0])
+  bench.repair_silo()
+  bench.press_and_plan(penne, 1000)
+  bench.now = clock(2, 3)
+  bench.read_each_minute([780])
+  _ = bench.plan()
+  bench.read(790)
+  expect bench.plant.books() == books(moisture_lost: 700, stored: 790, packed: 20, scrapped: 1990)
 }
 
 test "a dump stays scrapped when the silo breaks again" {
-  var plant = packing_plant()
-  plant.follow(3660, [:broken, :level(1200), :repaired, :broken, :level(1100), :level(1205)])
-  expect plant.books() == books(stored: 1205, packed: 5, scrapped: 790)
+  var bench = packing_plant()
+  bench.break_silo()
+  bench.read(1200)
+  bench.repair_silo()
+  bench.break_silo()
+  for kilos in [1100, 1205] { bench.read(kilos) }
+  expect bench.plant.books() == books(moisture_lost: 500, stored: 1205, packed: 5, scrapped: 790)
 }
 
 test "nine hours of a noisy sensor take none of a dump back" {
-  var plant = packing_plant(), noise = random.new(1)
-  plant.follow(3660, [:broken, :level(0), :repaired, :press(1000), :plan])
+  var bench = packing_plant(), noise = random.new(1)
+  bench.break_silo()
+  bench.read(0)
+  bench.repair_silo()
+  bench.press_and_plan(penne, 1000)
 
   // The packer takes 10 kg a minute, and each hour's lot brings the silo back to 800 kg.
   for hours in 1..=9 {
-    start = 3660 + hours * hour
-    plant.follow(start, [:press(750), :plan])
+    bench.now = clock(1, 1) + hours * hour
+    bench.press_and_plan(penne, 750)
     for minutes in 1..60 {
-      reading = 800 - 10 * minutes + noise.below(31) - 15
-      plant.follow(start + 60 * minutes, [:level(reading), :plan])
+      bench.now += 60
+      bench.read(800 - 10 * minutes + noise.below(31) - 15)
+      _ = bench.plan()
     }
   }
 
-  expect plant.books().scrapped == 1990 * kilo
+  expect bench.plant.books().scrapped == 1990 * kilo
 }
 
 test "a repair of a silo that isn't broken makes no scrap final" {
-  var plant = packing_plant()
-  plant.report(3660, :broke_down(:packer(0)))
-  plant.follow(3660, [:plan, :level(1990), :level(1980), :repaired])
-  expect plant.books() == books(stored: 1980, packed: 10, scrapped: 10)
+  var bench = packing_plant()
+  bench.report(:broke_down(:packer(0)))
+  _ = bench.plan()
+  for kilos in [1990, 1980] { bench.read(kilos) }
+  bench.repair_silo()
+  expect bench.plant.books() == books(moisture_lost: 500, stored: 1980, packed: 10, scrapped: 10)
 
-  plant.follow(3720, [:level(1990)])
-  expect plant.books() == books(stored: 1990, packed: 10, scrapped: 0)
+  bench.now += 60
+  bench.read(1990)
+  expect bench.plant.books() == books(moisture_lost: 500, stored: 1990, packed: 10)
 }
 
 // A plain model of that silo's books, written from the rules in NOTES.md.
@@ -195,20 +183,20 @@ test "the books match a plain model through any readings, breakdowns and repairs
   events: List<Event>,
 ) {
   error = each(0, 1, 20, 400)
-  var plant = packing_plant(error), ledger = Ledger { error }, now = 3660
+  var bench = packing_plant(error), ledger = Ledger { error }
   for event in events {
-    now += 10
+    bench.now += 10
     match event {
       :reading(kilos) => {
-        plant.follow(now, [:level(kilos)])
+        bench.read(kilos)
         ledger.read_level(kilos)
       }
       :breakdown => {
-        plant.follow(now, [:broken])
+        bench.break_silo()
         ledger.is_broken = true
       }
       :repair => {
-        plant.follow(now, [:repaired])
+        bench.repair_silo()
         if ledger.is_broken {
           ledger.final_scrap += replace(edit ledger.new_scrap, 0)
           ledger.owed = 0
@@ -217,15 +205,16 @@ test "the books match a plain model through any readings, breakdowns and repairs
         ledger.is_broken = false
       }
       :plan => {
-        ledger.has_packer = plant.plan(now).packers[0] is :pack(_)
+        ledger.has_packer = bench.plan().packers[0] is :pack(_)
         if ledger.has_packer { ledger.had_packer_since_reading = true }
       }
       :packer_broken(is_broken) => {
-        plant.report(now, if is_broken { :broke_down(:packer(0)) } else { :repaired(:packer(0)) })
+        bench.report(if is_broken { :broke_down(:packer(0)) } else { :repaired(:packer(0)) })
       }
     }
 
     scrapped = ledger.final_scrap + ledger.new_scrap
-    expect plant.books() == books(ledger.stored, ledger.packed, scrapped)
+    expect bench.plant.books()
+      == books(moisture_lost: 500, stored: ledger.stored, packed: ledger.packed, scrapped: scrapped)
   }
 }

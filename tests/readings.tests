@@ -115,13 +115,6 @@ fn partly_packed_plant() -> Bench {
   bench
 }
 
-fn Bench.read_each_minute(edit self, readings: [Int]) {
-  for kilos in readings {
-    @wait_until(@now + 60)
-    @read(kilos)
-  }
-}
-
 test "a false high reading doesn't turn packed pasta into scrap" {
   var bench = partly_packed_plant()
   bench.read_each_minute([1000, 3000, 1000])

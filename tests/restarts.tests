@@ -16,11 +16,9 @@ import ./fixtures {
 fn jammed_save() -> List<u8> {
   var bench = Bench(usual)
   bench.jam()
-  bench.press(egg_penne, 2500)
-  _ = bench.plan()
+  bench.press_and_plan(egg_penne, 2500)
   bench.now = clock(2, 0)
-  bench.press(egg_penne, 1000)
-  _ = bench.plan()
+  bench.press_and_plan(egg_penne, 1000)
   bench.now = clock(4, 0)
   _ = bench.plan()
   bench.plant.save()
@@ -29,8 +27,6 @@ fn jammed_save() -> List<u8> {
 fn restored(given: Setup = usual) -> Bench {
   Bench { plant: Plant.restore(jammed_save(), given), now: clock(4, 0) }
 }
-
-fn restart(edit bench: Bench) { bench.plant = Plant.restore(bench.plant.save(), usual) }
 
 // Part of the lot that's due at 6:00.
 fn arrival(kilos: Int, silo: Size) -> Arrival {
@@ -129,25 +125,25 @@ test "after a shorter restart, the egg line waits for its dryer to empty" {
 test "restarts after every call keep what's packed, and what a false reading owes to it" {
   var bench = restored()
   bench.report(speed(0, 600 * kilo))
-  restart(edit bench)
+  bench.restart(usual)
   expect bench.plan().packers == [:pack(Pack { silo: 0, product: egg_penne })]
-  restart(edit bench)
+  bench.restart(usual)
 
   bench.now = clock(5, 0)
   bench.read(1400)
-  restart(edit bench)
+  bench.restart(usual)
   expect bench.plant.books() == books(drying: 1000, moisture_lost: 500, stored: 1400, packed: 600)
 
   bench.report(speed(0, 0))
-  restart(edit bench)
+  bench.restart(usual)
   _ = bench.plan()
   for kilos in [1400, 2000, 1400] {
-    restart(edit bench)
+    bench.restart(usual)
     bench.now += 60
     bench.read(kilos)
   }
 
-  restart(edit bench)
+  bench.restart(usual)
   expect bench.plant.books() == books(drying: 1000, moisture_lost: 500, stored: 1400, packed: 600)
 }
 
@@ -174,8 +170,7 @@ test "a line that's added is clean, and can make a recipe that's added" {
 
   expect bench.plant.status().lines[1]
     == LineStatus { is_working: true, has_egg: false, job: none, drying_time: hour }
-  bench.press(spelt_penne, 1000, line: 1)
-  _ = bench.plan()
+  bench.press_and_plan(spelt_penne, 1000, line: 1)
   expect bench.plant.dryer_contents(1) == [
     Arrival {
       line: 1,

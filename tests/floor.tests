@@ -1,4 +1,5 @@
 // A plant for long worked examples, which follows its orders and reports exact levels each minute.
+// It fails the test if a lot has no silo, or a packer is sent to an empty one.
 // Rates here are in kilograms an hour.
 
 import /plant/orders as instructions { Orders }
@@ -50,6 +51,7 @@ pub fn Floor.run_minute(edit self) -> Orders {
   orders = @bench.plan()
   for number, order in orders.packers {
     :pack(pack) = order else continue
+    expect @levels[pack.silo] > 0
     edit packer = @packers[number]
     if replace(edit packer.product, pack.product) is some(last) and last != pack.product {
       packer.changed_over_at.push(@bench.now)
@@ -64,7 +66,8 @@ pub fn Floor.run_minute(edit self) -> Orders {
 
   @bench.now += 60
   for lot in orders.arrivals {
-    if lot.destination is :silo(silo) { @levels[silo] += lot.grams }
+    :silo(silo) = lot.destination else panic("pasta came out with no silo")
+    @levels[silo] += lot.grams
   }
 
   for line, order in orders.presses {

@@ -1,44 +1,25 @@
-// How the packer makes room for pasta that's at risk. Weights here are in kilograms.
+// How the packers make room for pasta that's at risk. Weights here are in kilograms.
 
-import /plant/orders as instructions { Orders, Pack }
+import /plant/orders as instructions { Pack }
 import /plant/setup { Setup }
-import ./bench { Bench }
-import ./fixtures { clock, four_hours, fusilli, kilo, no_moisture, penne, usual }
-
-// Three silos and two lines, with what's really in each silo.
-data Floor { bench: Bench, levels: [Int; 3] = [0; 3] }
-
-// Plans and follows the orders each minute before `time`, and returns the last of them.
-fn Floor.run_until(edit self, time: Int) -> Orders {
-  loop {
-    orders = @bench.plan()
-    @bench.now += 60
-    if orders.packers[0] is :pack(pack) { @levels[pack.silo] -= 10 }
-    for arrival in orders.arrivals {
-      :silo(silo) = arrival.destination else panic("pasta came out with no silo")
-      @levels[silo] += arrival.grams / kilo
-    }
-
-    for silo, kilos in @levels { @bench.read(kilos, silo) }
-    if @bench.now >= time { return orders }
-  }
-}
+import ./fixtures { clock, egg_penne, four_hours, fusilli, kilo, no_moisture, penne, usual }
+import ./floor { Floor }
 
 // At 4:02 the packer has just begun on silo 0, and the silo for this much more penne has broken.
 fn floor_after_breakdown(kilos: Int) -> Floor {
-  setup = Setup {
+  var floor = Floor(Setup {
     ..usual,
     recipes: [no_moisture],
     lines: [four_hours, four_hours],
     silo_capacities: List.filled(3, 3000 * kilo),
     sensor_error: 0,
-  }
+  })
 
-  var floor = Floor { bench: Bench(setup) }
   floor.bench.press(fusilli, 3000)
-  _ = floor.run_until(clock(0, 1))
+  floor.run_until(clock(0, 1))
   floor.bench.press(penne, 3000, line: 1)
-  expect floor.run_until(clock(4, 2)).packers == [:pack(Pack { silo: 0, product: fusilli })]
+  floor.run_until(clock(4, 1))
+  expect floor.run_minute().packers == [:pack(Pack { silo: 0, product: fusilli })]
 
   floor.bench.press(penne, kilos, line: 1)
   expect floor.bench.plan().grams_at_risk == 0
@@ -52,26 +33,56 @@ test "a packer drops a new run to make room for pasta that has lost its silo" {
   expect orders.grams_at_risk == 1000 * kilo
   expect orders.packers == [:pack(Pack { silo: 1, product: penne })]
 
-  _ = floor.run_until(clock(5, 42))
+  floor.run_until(clock(5, 42))
   expect floor.bench.plan().grams_at_risk == 0
-  _ = floor.run_until(clock(9, 0))
+  floor.run_until(clock(9, 0))
   expect floor.bench.books().2 == 0
 }
 
 test "a run that began for pasta at risk isn't dropped for more until the shortest run is up" {
   var floor = floor_after_breakdown(100)
-  _ = floor.run_until(clock(4, 12))
+  floor.run_until(clock(4, 12))
   expect floor.bench.plan().grams_at_risk == 0
 
-  _ = floor.run_until(clock(4, 20))
+  floor.run_until(clock(4, 20))
   floor.bench.press(fusilli, 100)
-  for minute in 21..=62 {
-    orders = floor.run_until(clock(4, minute))
+  while floor.bench.now < clock(5, 2) {
+    orders = floor.run_minute()
     expect orders.grams_at_risk == 80 * kilo
     expect orders.packers == [:pack(Pack { silo: 1, product: penne })]
   }
 
   expect floor.bench.plan().packers == [:pack(Pack { silo: 0, product: fusilli })]
-  _ = floor.run_until(clock(9, 0))
+  floor.run_until(clock(9, 0))
   expect floor.bench.books().2 == 0
+}
+
+test "a repaired packer saves the pasta that another is being cleaned for" {
+  var floor = Floor(Setup {
+    ..usual,
+    lines: [four_hours, four_hours],
+    silo_capacities: List.filled(3, 3000 * kilo),
+    packer_speeds: List.filled(2, 1200 * kilo),
+  })
+
+  floor.bench.report(:broke_down(:packer(1)))
+  floor.bench.press(egg_penne, 125)
+  floor.run_until(clock(0, 10))
+  floor.bench.press(penne, 3750, line: 1)
+  floor.run_until(clock(1, 0))
+  floor.bench.press(penne, 1000, line: 1)
+
+  floor.run_until(clock(4, 5))
+  expect floor.levels[0] == 0
+  floor.bench.report(:broke_down(:silo(0)))
+  floor.run_until(clock(4, 10))
+  floor.bench.report(:broke_down(:silo(2)))
+  expect floor.run_minute().packers == [:clean, :idle]
+
+  floor.bench.report(:repaired(:packer(1)))
+  expect floor.run_minute().packers == [:idle, :pack(Pack { silo: 1, product: penne })]
+  floor.run_until(clock(5, 10))
+  floor.bench.report(:cleaned(:packer(0)))
+  floor.run_until(clock(9, 0))
+  expect floor.bench.books() == (0, 3900, 0)
 }

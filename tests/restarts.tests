@@ -8,9 +8,10 @@ import /plant/status { LineStatus, PackerStatus, SiloStatus, Status }
 import /silorouter { Plant }
 import ./bench { Bench }
 import ./fixtures {
-  books, clock, egg, egg_penne, four_hours, fusilli, job, kilo, level, one_hour, one_silo, plain,
-  pressed, speed, usual,
+  books, clock, day, egg, egg_penne, four_hours, fusilli, job, kilo, one_hour, one_silo, plain,
+  speed, usual,
 }
+import ./floor { Floor }
 
 // At 4:00 the packer is jammed, and silo 0 has 2,000 kg of egg penne with 800 kg on its way.
 fn jammed_save() -> List<u8> {
@@ -268,28 +269,14 @@ test "a save that's cut short, added to or changed in any byte is unreadable" {
 }
 
 test "a save is still small after 30 days of work" {
-  var bench = restored(), levels = [2000 * kilo, 0]
-  bench.report(speed(0, 600 * kilo))
-  bench.report(job(egg_penne, 600 * kilo))
-  end = bench.now + 30 * 24 * hour
-  while bench.now < end + 12 * hour {
-    if bench.now == end { bench.report(job(egg_penne, 0)) }
-    orders = bench.plan()
-    bench.now += 60
-    if orders.packers[0] is :pack(pack) {
-      levels[pack.silo] = max(levels[pack.silo] - 10 * kilo, 0)
-    }
-
-    for lot in orders.arrivals {
-      if lot.destination is :silo(silo) { levels[silo] += lot.grams }
-    }
-
-    grams = orders.presses[0].rate / 60
-    bench.report(pressed(egg_penne, grams))
-    for silo, stored in levels { bench.report(level(silo, stored)) }
-  }
+  var floor = Floor { ..Floor(usual), bench: restored(), levels: [2000 * kilo, 0] }
+  floor.set_speed(600)
+  floor.make(egg_penne, 600)
+  floor.run_until(clock(4, 0) + 30 * day)
+  floor.make(egg_penne, 0)
+  floor.run_until(clock(16, 0) + 30 * day)
 
   kilos = 3500 + 30 * 24 * 600
-  expect bench.plant.books() == books(moisture_lost: kilos / 5, packed: kilos / 5 * 4)
-  expect bench.plant.save().size < 4000
+  expect floor.bench.plant.books() == books(moisture_lost: kilos / 5, packed: kilos / 5 * 4)
+  expect floor.bench.plant.save().size < 4000
 }

@@ -1,11 +1,11 @@
 // Pasta that turns up in a silo that's been ordered cleaned. Weights here are in kilograms.
 
-import codec
 import /plant/orders as instructions { Orders, Pack }
 import /plant/setup { Setup }
 import /silorouter { Plant }
 import ./bench { Bench }
 import ./fixtures { clock, egg_penne, four_hours, job, kilo, one_silo, penne, usual }
+import ./old_saves { bytes_of, v1_ordered_cleaned, v1_ordered_scrapped }
 
 fn Bench.read_next_minute(edit self, kilos: Int) -> Orders {
   @now += 60
@@ -104,40 +104,17 @@ test "an emptied egg silo's pasta is packed until a cleaning is reported, and th
   }
 }
 
-// What version 1 saved of `ordered_cleaned(one_silo)`.
-const saved_empty: List<Text> = [
-  "010000001f0100000000000089a810571328354a50455cd76746b2b9c3d8c7601aa0252682dd8244e5a10380",
-  "000a15c99f00197c3801a107ca23aa89759b00bc95dbabfae1ff01011940381ac02709e0e083ca2364a4b0b3",
-  "0182e544b17b0101192003884527da6c137cd38bd8c7cccdbcdbcdde19204e19100eea01c0270900ea01c0c6",
-  "2d00a1025851abdc1940380019100ea202ca23c2850018c80118c8183ce085d0149e190122f152b393000000",
-  "0000197c38a10c0308ca23447caa8943910aa491a5c4b32fda2df0b3fce1ff600100010185d0149e190122f1",
-  "52b39300000000001ac0c62d85d0149e190122f152b393001a80841e1a20a107000000000083ca2364a4b0b3",
-  "0182e544b17b0101192003a1069a15ca235851aa89abdc08f2194038011940380100e04f9a4f61",
-]
-
-// And a minute later, when the silo had read 1,980 kg and was ordered emptied to scrap.
-const saved_as_scrap: List<Text> = [
-  "010000002a0100000000000089a810571328354a50455cd76746b2b9c3d8c7601aa0252682dd8244e5a10380",
-  "000a15c99f0019b83800a107ca23aa89759b00bc95dbabfae1ff01011940381ac02709e0e083ca2364a4b0b3",
-  "0182e544b17b0101192003884527da6c137cd38bd8c7cccdbcdbcdde19204e19100eea01c0270900ea01c0c6",
-  "2d00a1025851abdc1940380019100ea202ca23c2850018c80118c8183ce085d0149e190122f152b393000000",
-  "000019b838a10c0308ca23447caa8943910aa491a5c4b32fda2df0b3fce1ff60011a60361e010185d0149e19",
-  "0122f152b39300000000001ac0c62d85d0149e190122f152b3930019204e1a20a107001a60361e001a60361e",
-  "1a60361e83ca2364a4b0b30182e544b17b0101192003a1069a15ca235851aa89abdc08f21940380119403801",
-  "00e0d2548542",
-]
-
 fn restored(hex: [Text]) -> Bench {
-  plant = Plant.restore(codec.from_hex(hex.join("")) else panic("it's hex"), one_silo)
+  plant = Plant.restore(bytes_of(hex), one_silo)
   Bench { now: plant.status().now, plant }
 }
 
 test "an order to clean that version 1 saved is withdrawn too" {
-  expect_packed_after_all(restored(saved_empty))
+  expect_packed_after_all(restored(v1_ordered_cleaned))
 }
 
 test "what version 1 ordered thrown out is booked as scrap, even after a false reading" {
-  var bench = restored(saved_as_scrap)
+  var bench = restored(v1_ordered_scrapped)
   expect bench.books() == (1980, 20, 0)
   _ = bench.read_next_minute(each(0, 1980, 2500))
   expect bench.read_next_minute(1000).silos == [:empty_to_scrap]

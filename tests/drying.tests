@@ -1,6 +1,5 @@
 // Worked examples of a change of drying time.
 
-import codec
 import /plant/pasta { Product, hour }
 import /plant/reports { Refusal }
 import /plant/setup { LineSetup, Setup }
@@ -9,6 +8,7 @@ import ./bench { Bench }
 import ./fixtures {
   books, clock, drying_time, egg, egg_penne, four_hours, jammed, job, kilo, penne, plain,
 }
+import ./old_saves { bytes_of, v1_before_drying_times }
 
 const two_lines = Setup { ..jammed, recipes: [plain], lines: [four_hours, four_hours] }
 const with_egg = Setup { ..two_lines, recipes: [plain, egg] }
@@ -200,20 +200,8 @@ test "the first line that doesn't fit is named, whichever the reason" {
   expect Plant.restore(save_with_ten_minutes(too_quick), setup) fails :misfit(:line(0))
 }
 
-// Saved before there was this report, by a plant whose line 0 pressed 1,000 kg at 0:00.
-const earlier_save: List<Text> = [
-  "01000000490100000000000089a810571328354a50455cd76746b2b9c3d8c7601a40420f82dd8244e5a20380",
-  "000a15c99f000000000000a107ca23aa89759b00bc95dbabfae1ff00010000e0e0e0884527da6c137cd38bd8",
-  "c7cccdbcdbcdde19204e19100e4100ea02c0c62d00c0c62d00a2025851abdc194038001940380019100ea102",
-  "ca23c2850018c8183ce085d0149e190122f152b393000000000000a20c0308ca23447caa8943910aa491a5c4",
-  "b32fda2df0b3fce1ffa106fc016b127b1b68c804fbe1ff00001a00350c1a400d0319403883ca2364a4b0b300",
-  "82e544b17b010019200300000100e01ac0c62d85d0149e190122f152b39300000000001a00350c000083ca23",
-  "64a4b0b30082e544b17b01001920036000000100e01ac0c62d85d0149e190122f152b3930000000000000000",
-  "e0a2069a15ca235851aa89abdc08f2194038001940380100e000001940380100e0025282a8",
-]
-
 test "a save from before this report opens, and its lines' times can be changed" {
-  stored = codec.from_hex(earlier_save.join("")) else panic("it's hex")
+  stored = bytes_of(v1_before_drying_times)
   var bench = Bench { plant: Plant.restore(stored, two_lines), now: clock(1, 0) }
   expect bench.drying_times() == [4 * hour, 4 * hour]
 

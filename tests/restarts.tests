@@ -1,6 +1,5 @@
 // Worked examples of a restart, with the usual setup.
 
-import codec
 import /plant/orders as instructions { Arrival, Pack }
 import /plant/pasta { Product, hour }
 import /plant/setup { LineSetup, Recipe, Setup }
@@ -12,6 +11,7 @@ import ./fixtures {
   speed, usual,
 }
 import ./floor { Floor }
+import ./old_saves { bytes_of, v1_jammed, v2_jammed }
 
 // At 4:00 the packer is jammed, and silo 0 has 2,000 kg of egg penne with 800 kg on its way.
 fn jammed_save() -> List<u8> {
@@ -76,36 +76,10 @@ test "a restored plant has the books, lots, marks and clock that were saved" {
   expect bench.plan().silos == [:carry_on, :carry_on]
 }
 
-// What `jammed_save` gave in version 1 of the form. Supervisors have stored saves like it, so later
-// versions have to go on reading it.
-const first_version: List<Text> = [
-  "01000000620100000000000089a810571328354a50455cd76746b2b9c3d8c7601ae0673582dd8244e5a20380",
-  "000a15c99f0019201c000019403800a107ca23aa89759b00bc95dbabfae1ff00010000e0e0e0884527da6c13",
-  "7cd38bd8c7cccdbcdbcdde19204e19100eea01c0270900ea02c0c62d00c0c62d00a1025851abdc1940380019",
-  "100ea202ca23c2850018c80118c8183ce085d0149e190122f152b3930000000000194038a20c0308ca23447c",
-  "aa8943910aa491a5c4b32fda2df0b3fce1ffa106fc016b127b1b68c804fbe1ff00001a00350c1a400d031960",
-  "5483ca2364a4b0b30182e544b17b0101192003011a80841e010085d0149e190122f152b39300000000001ac0",
-  "c62d85d0149e190122f152b39300001a20a107001a80841e1a00350c000083ca2364a4b0b30182e544b17b01",
-  "011920036000000100e01ac0c62d85d0149e190122f152b3930000000000000000e0a1069a15ca235851aa89",
-  "abdc08f2196054011940380100e0e9edbc67",
-]
-
-const second_version: List<Text> = [
-  "020000006d0100000000000089a810571328354a50455cd76746b2b9c3d8c7601ae0673582dd8244e5a20480",
-  "000c120a15c99f000019201c00000019403800a107ca23aa89759b00bc95dbabfae1ff00010000e0e0e08845",
-  "27da6c137cd38bd8c7cccdbcdbcdde19204e19100eea01c0270900ea02c0c62d00c0c62d00a1025851abdc19",
-  "40380019100ea202ca23c2850018c80118c8183ce085d0149e190122f152b3930000000000194038a20d0308",
-  "ca239326447caa8943910aa491a5c4b32fda2df0b3fce1ffa106fc016b127b1b68c804fbe1ff00001a00350c",
-  "1a400d0319605483ca2364a4b0b30182e544b17b010119200301001a80841e010085d0149e190122f152b393",
-  "00000000001ac0c62d85d0149e190122f152b39300001a20a107001a80841e1a00350c000083ca2364a4b0b3",
-  "0182e544b17b0101192003600000000100e01ac0c62d85d0149e190122f152b3930000000000000000e0a107",
-  "9a15ca23154e5851aa89abdc08f219605401e01940380100e073839fcb",
-]
-
 test "a save has the same bytes on any machine, and one that was stored can still be read" {
-  expect codec.hex(jammed_save()) == second_version.join("")
+  expect jammed_save() == bytes_of(v2_jammed)
 
-  stored = codec.from_hex(each(first_version, second_version).join("")) else panic("it's hex")
+  stored = bytes_of(each(v1_jammed, v2_jammed))
   expect Plant.restore(stored, usual).save() == jammed_save()
   expect Plant.restore(stored, usual).status() == restored().plant.status()
 }

@@ -1,9 +1,10 @@
 // How the packers work off a backlog.
 
-import /plant/pasta { Product, hour }
+import /plant/pasta { hour }
 import /plant/setup { LineSetup, Setup }
+import ./draws { Capacity, JamHours, Margin, Rate, dried, jam_all, with_margin }
 import ./factory { Factory, turn }
-import ./fixtures { clock, day, egg_penne, four_hours, fusilli, kilo, penne, usual }
+import ./fixtures { clock, day, four_hours, fusilli, kilo, penne, usual }
 import ./floor { Floor }
 
 test "a press regains its pace after a jam, though its packer is only a little faster" {
@@ -39,23 +40,12 @@ test "no silo waits for a day, though the packer is slower than the press" {
   expect floor.bench.plant.books().packed >= 425_000 * kilo
 }
 
-type Rate = Int where 600 <= it <= 3000
-type JamHours = Int where 1 <= it <= 12
 type SiloCount = Int where 2 <= it <= 4
-
-// How much more there is of something than the presses need, in percent.
-type Margin = Int where 10 <= it <= 60
-
-fn with_margin(needed: Int, margin: Margin) -> Int { needed * (100 + margin) / 100 }
-
-fn dried(grams: Int) -> Int { grams * 4 / 5 }
 
 // After a jam, the packer has five days to work off the backlog.
 fn expect_recovery(take factory: Factory, jam: JamHours) {
   _ = factory.run(60)
-  factory.set_speed(0, 0)
-  _ = factory.run(jam * hour / turn)
-  factory.set_speed(0, factory.setup.packer_speeds[0])
+  jam_all(edit factory, jam)
   _ = factory.run(5 * day / turn)
   for orders in factory.run(day / turn) {
     expect orders.presses.all(press => press.pace is :full_speed | :idle)
@@ -88,8 +78,6 @@ test "no jam slows a press for good, if two products share a packer that's faste
   expect_recovery(factory, jam)
 }
 
-type Capacity = Int where 500 <= it <= 3000
-
 test "no silo waits for good, whatever the rates, the speed and the jam" (
   rates: (Rate, Rate),
   speed: Rate,
@@ -102,9 +90,7 @@ test "no silo waits for good, whatever the rates, the speed and the jam" (
 
   // That's long enough for each silo to have a shortest run, and to be packed out twice.
   longest = capacities.sum(grams => factory.setup.shortest_run + 2 * grams * hour / speed)
-  factory.set_speed(0, 0)
-  _ = factory.run(jam * hour / turn)
-  factory.set_speed(0, speed)
+  jam_all(edit factory, jam)
 
   var waiting_since = [factory.now; 4]
   for _ in 0..3 * longest / turn {
@@ -114,127 +100,4 @@ test "no silo waits for good, whatever the rates, the speed and the jam" (
       expect factory.now - waiting_since[silo] <= longest
     }
   }
-}
-
-type JobRates = List<Rate> where 1 <= it.size <= 4
-type Share = Int where 1 <= it <= 4
-type Shares = List<Share> where 2 <= it.size <= 3
-
-// It makes a shape at each rate. Its packers divide this much speed by their shares.
-fn factory_making(
-  rates: [Int],
-  speed: Int,
-  shares: [Share],
-  take capacities: List<Int>,
-) -> Factory {
-  speeds = shares.map(share => speed * share / shares.sum())
-  var factory = Factory(capacities, speeds, line_count: rates.size)
-  for line, rate in rates {
-    factory.start_job(line, Product { shape: line, recipe: 0 }, rate)
-  }
-
-  factory
-}
-
-fn jam_all(edit factory: Factory, jam: JamHours) {
-  for packer in 0..factory.baggers.size { factory.set_speed(packer, 0) }
-  _ = factory.run(jam * hour / turn)
-  for packer, speed in copy factory.setup.packer_speeds { factory.set_speed(packer, speed) }
-}
-
-fn expect_full_speed(rates: [Int], shares: [Share], margin: Margin, jam: JamHours?) {
-  // Changeovers take up to a twelfth of the packers' time, and each silo holds two hours' pasta.
-  all = dried(rates.sum())
-  capacities = List.filled(shares.size + 2 * rates.size + 2, 2 * all)
-  var factory = factory_making(rates, with_margin(all * 12 / 11, margin), shares, capacities)
-  _ = factory.run(60)
-  if jam is some(hours) { jam_all(edit factory, hours) }
-  _ = factory.run(7 * day / turn)
-  for orders in factory.run(day / turn) {
-    expect orders.presses.all(press => press.pace is :full_speed)
-  }
-}
-
-test "no press is slowed for good while the packers together have time to spare" (
-  rates: JobRates,
-  shares: Shares,
-  margin: Margin,
-  jam: JamHours,
-) {
-  expect_full_speed(rates, shares, margin, if each(false, true) { jam } else { none })
-}
-
-test "a fast helper doesn't stay on a trickle while a slow packer has the backlog's silo" {
-  expect_full_speed([997, 1221, 1137, 600], shares: [4, 1], margin: 18, jam: 1)
-}
-
-test "no silo waits for good while packers help, however little room and time they have" (
-  rates: [Rate; 3],
-  shares: Shares,
-  percent_to_spare: u8,
-  capacities: [Capacity; 6],
-  jam: JamHours,
-) {
-  speed = dried(rates.sum()) * (100 + Int(percent_to_spare)) / 100
-  var factory = factory_making(rates, speed, shares, copy capacities[..])
-  jam_all(edit factory, jam)
-
-  // That's long enough for each silo to have a shortest run, and to be packed out twice.
-  slowest = factory.setup.packer_speeds.min() else panic("it has packers")
-  longest = capacities.sum(grams => factory.setup.shortest_run + 2 * grams * hour / slowest)
-  is_help_needed = factory.setup.packer_speeds.all(it => it < dried(max(rates[1], rates[2])))
-  var waiting_since = [factory.now; 6]
-  for elapsed in 0..3 * longest by turn {
-    // What's left of a job that's over has no press to speak for it. Packers that each keep up with
-    // a product of their own needn't leave for it until they've caught up.
-    if is_help_needed and elapsed / turn == longest / turn { factory.start_job(0, penne, 0) }
-
-    for order in factory.run(1)[0].packers {
-      if order is :pack(pack) { waiting_since[pack.silo] = factory.now }
-    }
-
-    for silo, bin in factory.bins {
-      if bin.grams == 0 { waiting_since[silo] = factory.now }
-      expect factory.now - waiting_since[silo] <= longest
-    }
-  }
-}
-
-// How much of a packer's time a product takes, in percent.
-type Load = Int where 5 <= it <= 45
-
-// Two packers of 2,400 grams an hour, and a product that's too fast for either.
-fn factory_with_fast(fast: Product, slow: Product, loads: (Load, Load)) -> Factory {
-  var factory = Factory(List.filled(6, 3000), [2400, 2400])
-  factory.start_job(0, slow, 30 * loads.0)
-  factory.start_job(1, fast, 30 * (100 + loads.1))
-  _ = factory.run(60)
-  factory
-}
-
-test "no run is cut short to help, or to go back, even after a jam" (
-  loads: (Load, Load),
-  jam: JamHours,
-) {
-  var factory = factory_with_fast(penne, fusilli, loads)
-  jam_all(edit factory, jam)
-  for _ in 0..3 * day / turn {
-    began = factory.baggers.map(bagger => bagger.run_began)
-    _ = factory.run(1)
-    for packer, bagger in factory.baggers {
-      length = bagger.run_began - began[packer]
-      expect length == 0 or length >= factory.setup.shortest_run
-    }
-  }
-}
-
-test "no packer goes between egg and plain pasta to help, even after a jam" (
-  loads: (Load, Load),
-  jam: JamHours,
-) {
-  (fast, slow) = each((fusilli, egg_penne), (egg_penne, fusilli))
-  var factory = factory_with_fast(fast, slow, loads)
-  jam_all(edit factory, jam)
-  _ = factory.run(3 * day / turn)
-  expect factory.changeovers == 2  // Each packer is set up once.
 }

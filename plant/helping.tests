@@ -1,37 +1,17 @@
+import ./packer_samples { at, busy_packers, silos_of }
 import ./packing { Packing }
-import ./pasta { Product }
-import ./samples { egg_fusilli, egg_penne, fusilli, lot_of, penne, silo_holding, spelt_penne }
+import ./samples {
+  egg_fusilli, egg_penne, farfalle, filling, fusilli, penne, silo_holding, spelt_penne,
+}
 
-const farfalle = Pasta { ..penne, product: Product { shape: 3, recipe: 0 } }
-
-// The packers do 600 grams an hour, which is 10 in a period.
-fn at(now: Time, rates: [(Pasta, Int)], short: [Pasta] = []) -> Situation {
+// The packers together keep up with these dry rates, and these products are short of room.
+fn making(rates: [(Pasta, Int)], now: Time, short: [Pasta] = []) -> Situation {
   Situation {
-    now,
-    period: 60,
-    shortest_run: 1000,
-    is_short: not short.is_empty(),
+    ..at(now, is_short: not short.is_empty()),
     short_of_room: Set.of(short),
     outpaced: Map.of_pairs(rates),
   }
 }
-
-// A silo with more of its pasta due soon.
-fn filling(pasta: Pasta, level: Int) -> Silo {
-  var silo = silo_holding(pasta, 500)
-  silo.read_level(level, was_packing: true, soon: 0)
-  silo.book(lot_of(pasta, 100, due: 1500))
-  silo
-}
-
-// Packers that began on the first silos at time 0, one on each.
-fn busy_packers(count: Size, silos: [Silo]) -> Packing {
-  var packing = Packing.new(List.filled(count, Packer.new(600)), silos.size)
-  packing.assign(silos[..count] + List.filled(silos.size - count, Silo.new(1000)), at(0, []))
-  packing
-}
-
-fn Packing.silos(self) -> List<Size?> { @packers.map(packer => packer.silo) }
 
 // Penne has a packer, and a second silo. The other packer has this much fusilli left.
 fn backlog(left: Int = 10) -> List<Silo> {
@@ -45,23 +25,23 @@ test "a packer helps once it has had its run and caught up, if the other is too 
   left = each(10, 11)
   rate = each(600, 601)
   var packing = busy_packers(2, backlog())
-  packing.assign(backlog(left), at(now, [(penne, rate), (fusilli, 100)], short: [penne]))
-  expect packing.silos() == [0, if now == 1000 and left == 10 and rate == 601 { 2 } else { 1 }]
+  packing.assign(backlog(left), making([(penne, rate), (fusilli, 100)], now, short: [penne]))
+  expect silos_of(packing) == [0, if now == 1000 and left == 10 and rate == 601 { 2 } else { 1 }]
 }
 
 test "a sensor that reads high doesn't keep a packer from helping" {
   left = each(30, 31)
   var packing = busy_packers(2, backlog())
-  packing.assign(backlog(left), Situation { ..at(1000, too_fast), sensor_error: 20 })
-  expect packing.silos() == [0, if left == 30 { 2 } else { 1 }]
+  packing.assign(backlog(left), Situation { ..making(too_fast, 1000), sensor_error: 20 })
+  expect silos_of(packing) == [0, if left == 30 { 2 } else { 1 }]
 }
 
 test "a product with room isn't helped until one of its silos has waited for a shortest run" {
   now = each(1099, 1100)
   var packing = busy_packers(2, backlog())
-  packing.assign(backlog()[..2] + [Silo.new(1000)], at(100, too_fast))
-  packing.assign(backlog(), at(now, too_fast))
-  expect packing.silos() == [0, if now == 1100 { 2 } else { 1 }]
+  packing.assign(backlog()[..2] + [Silo.new(1000)], making(too_fast, 100))
+  packing.assign(backlog(), making(too_fast, now))
+  expect silos_of(packing) == [0, if now == 1100 { 2 } else { 1 }]
 }
 
 test "no more packers help than it takes to keep up" {
@@ -69,14 +49,14 @@ test "no more packers help than it takes to keep up" {
   silos = [filling(penne, 500), filling(fusilli, 10), filling(farfalle, 10)]
     + List.filled(2, silo_holding(penne, 1000))
   var packing = busy_packers(3, silos)
-  packing.assign(silos, at(1000, [(penne, rate), (fusilli, 100), (farfalle, 100)]))
+  packing.assign(silos, making([(penne, rate), (fusilli, 100), (farfalle, 100)], 1000))
   expect packing.packers.count(packer => packer.pasta == penne) == if rate == 1200 { 2 } else { 3 }
 }
 
 // The fusilli packer has gone to help at time 1,000.
 fn helped(silos: [Silo], rates: [(Pasta, Int)] = too_fast, count: Size = 2) -> Packing {
   var packing = busy_packers(count, silos)
-  packing.assign(silos, at(1000, rates))
+  packing.assign(silos, making(rates, 1000))
   expect packing.packers[1].pasta == penne
   packing
 }
@@ -85,26 +65,26 @@ test "the helper's product gets a packer back when it's short of room, but not w
   now = each(1999, 2000)
   short = each(penne, fusilli)
   var packing = helped(backlog())
-  packing.assign(backlog(300), at(now, too_fast, short: [short]))
-  expect packing.silos().has(1) == (now == 2000 and short == fusilli)
+  packing.assign(backlog(300), making(too_fast, now, short: [short]))
+  expect silos_of(packing).has(1) == (now == 2000 and short == fusilli)
   expect packing.packers.any(packer => packer.pasta == penne)
 }
 
 test "the helper's product gets a packer back once it has waited a shortest run for each silo" {
   var silos = backlog(), packing = busy_packers(2, silos)
-  packing.assign(silos, at(999, too_fast))
-  packing.assign(silos, at(1000, too_fast))
+  packing.assign(silos, making(too_fast, 999))
+  packing.assign(silos, making(too_fast, 1000))
   now = each(3998, 3999)
-  packing.assign(backlog(300), at(now, too_fast))
-  expect packing.silos().has(1) == (now == 3999)
+  packing.assign(backlog(300), making(too_fast, now))
+  expect silos_of(packing).has(1) == (now == 3999)
 }
 
 test "a helper whose silo runs out still has its shortest run" {
   now = each(1999, 2000)
   var silos = backlog(), packing = helped(silos)
   silos[2].read_level(0, was_packing: true, soon: 0)
-  packing.assign(silos, at(now, too_fast))
-  expect packing.silos() == [0, if now == 2000 { 1 } else { none }]
+  packing.assign(silos, making(too_fast, now))
+  expect silos_of(packing) == [0, if now == 2000 { 1 } else { none }]
 }
 
 test "what's left of a job that's over is packed before a cheaper changeover to help" {
@@ -116,19 +96,19 @@ test "what's left of a job that's over is packed before a cheaper changeover to 
   ]
 
   var packing = busy_packers(2, silos)
-  packing.assign(silos, at(1000, [(penne, 800), (spelt_penne, 100)]))
-  expect packing.silos() == [0, 3]
+  packing.assign(silos, making([(penne, 800), (spelt_penne, 100)], 1000))
+  expect silos_of(packing) == [0, 3]
 }
 
 test "a packer with nothing due doesn't leave a product that's being made, if that takes a cleaning" {
   (fast, own) = each((penne, egg_fusilli), (egg_penne, fusilli))
   is_being_made = each(false, true)
   var silos = [filling(fast, 500), silo_holding(own, 10), silo_holding(fast, 1000)]
-  var packing = busy_packers(2, silos), situation = at(1000, [(fast, 800)], short: [fast])
+  var packing = busy_packers(2, silos), situation = making([(fast, 800)], 1000, short: [fast])
   silos[1].read_level(0, was_packing: true, soon: 0)
   if is_being_made { situation.outpaced[own] = 100 }
   packing.assign(silos, situation)
-  expect packing.silos() == [0, if is_being_made { none } else { 2 }]
+  expect silos_of(packing) == [0, if is_being_made { none } else { 2 }]
 }
 
 test "a spare packer is still cleaned to help, since its product doesn't need it back" {
@@ -141,23 +121,23 @@ test "a spare packer is still cleaned to help, since its product doesn't need it
 
   var packing = busy_packers(3, silos)
   silos[2].read_level(0, was_packing: true, soon: 0)
-  packing.assign(silos, at(1000, [(penne, 800), (egg_fusilli, 100)]))
-  expect packing.silos() == [0, 1, 3]
+  packing.assign(silos, making([(penne, 800), (egg_fusilli, 100)], 1000))
+  expect silos_of(packing) == [0, 1, 3]
 }
 
 test "an egg packer isn't cleaned to stand in for a helper" {
   silos = backlog()[..2] + [filling(egg_penne, 10), silo_holding(penne, 1000)]
   rates = too_fast + [(egg_penne, 100)]
   var packing = helped(silos, rates, count: 3)
-  packing.assign(silos, at(1060, rates, short: [fusilli]))
-  expect packing.silos() == [0, 3, 2]
+  packing.assign(silos, making(rates, 1060, short: [fusilli]))
+  expect silos_of(packing) == [0, 3, 2]
 }
 
 test "pasta at risk takes a helper back at once" {
-  var packing = helped(backlog()), situation = at(1060, too_fast, short: [fusilli])
+  var packing = helped(backlog()), situation = making(too_fast, 1060, short: [fusilli])
   situation.at_risk[fusilli] = 5000
   packing.assign(backlog(), situation)
-  expect packing.silos().has(1)
+  expect silos_of(packing).has(1)
 }
 
 test "no packer leaves pasta at risk to help, even if it has another" {
@@ -170,16 +150,16 @@ test "no packer leaves pasta at risk to help, even if it has another" {
   ]
 
   var packing = busy_packers(3, silos)
-  var situation = at(1000, [(penne, 800), (fusilli, 700)], short: [penne, fusilli])
+  var situation = making([(penne, 800), (fusilli, 700)], 1000, short: [penne, fusilli])
   if is_at_risk { situation.at_risk[fusilli] = 5000 }
   packing.assign(silos, situation)
-  expect packing.silos().has(3) != is_at_risk
+  expect silos_of(packing).has(3) != is_at_risk
 }
 
 test "a helper goes back once it has caught up, though the other packer's silo is full" {
   left = each(10, 11)
   var silos = backlog(), packing = helped(silos)
   silos[2] = filling(penne, left)
-  packing.assign(silos, at(2000, too_fast))
-  expect packing.silos() == [0, if left == 10 { 1 } else { 2 }]
+  packing.assign(silos, making(too_fast, 2000))
+  expect silos_of(packing) == [0, if left == 10 { 1 } else { 2 }]
 }

@@ -1,5 +1,8 @@
+import ./packer_samples { at }
 import ./pasta { Product }
-import ./samples { egg_penne, fusilli, lot_of, penne, silo_holding, spelt_penne }
+import ./samples {
+  egg_penne, filling, full_silos, fusilli, lot_of, penne, silo_holding, spelt_penne,
+}
 
 // A packer that last packed this pasta at time 0, and is now idle.
 fn set_up_for(pasta: Pasta) -> Packer {
@@ -7,20 +10,6 @@ fn set_up_for(pasta: Pasta) -> Packer {
   packer.assign(0, pasta, now: 0)
   packer.release()
   packer
-}
-
-fn full_silos(contents: [Pasta]) -> List<Silo> { contents.map(pasta => silo_holding(pasta, 1000)) }
-
-fn at(now: Time, is_short: Bool = false) -> Situation {
-  Situation { now, period: 60, shortest_run: 1000, is_short }
-}
-
-// A silo with more of its pasta due at time 1,500.
-fn filling(pasta: Pasta, level: Int) -> Silo {
-  var silo = silo_holding(pasta, 500)
-  silo.read_level(level, was_packing: true, soon: 0)
-  silo.book(lot_of(pasta, 100, due: 1500))
-  silo
 }
 
 fn Packing.sources(self) -> List<Size?> { @packers.map(packer => packer.source()) }
@@ -223,7 +212,7 @@ test "a packer moves to a silo of its product that's being cleared" {
   silos = full_silos([penne, penne])
   var packing = Packing.new([set_up_for(penne)], 2)
   packing.assign(silos, at(0))
-  packing.assign(silos, Situation { ..at(60, is_short: true), clearing: 1 })
+  packing.assign(silos, at(60, is_short: true, clearing: 1))
   expect packing.sources() == [1]
 }
 
@@ -251,7 +240,7 @@ test "a packer leaves a silo that's being refilled once it has packed what it fo
 
 test "a packer whose turn is over stays on a silo that's being cleared" {
   var (packing, silos) = after_turn(0)
-  packing.assign(silos, Situation { ..at(1500, is_short: true), clearing: 0 })
+  packing.assign(silos, at(1500, is_short: true, clearing: 0))
   expect packing.sources() == [0]
 }
 

@@ -1,10 +1,11 @@
-// Pasta for the tests of this folder.
+// Pasta and silos for the tests of this folder.
 
 import ./pasta { Grams, Lot, Pasta, Product, Time }
 import ./silo { Silo }
 
 pub const penne = Pasta { product: Product { shape: 1, recipe: 0 }, has_egg: false, dry_yield: 800 }
 pub const fusilli = Pasta { ..penne, product: Product { shape: 2, recipe: 0 } }
+pub const farfalle = Pasta { ..penne, product: Product { shape: 3, recipe: 0 } }
 pub const spelt_penne = Pasta { ..penne, product: Product { shape: 1, recipe: 2 } }
 pub const egg_penne = Pasta { ..penne, product: Product { shape: 1, recipe: 1 }, has_egg: true }
 pub const egg_fusilli = Pasta { ..egg_penne, product: Product { shape: 2, recipe: 1 } }
@@ -20,5 +21,17 @@ pub fn silo_holding(pasta: Pasta, grams: Grams) -> Silo {
   silo.switch_to(pasta)
   silo.book(lot_of(pasta, grams))
   silo.land(100)
+  silo
+}
+
+pub fn full_silos(contents: [Pasta]) -> List<Silo> {
+  contents.map(pasta => silo_holding(pasta, 1000))
+}
+
+// A silo with more of its pasta due at time 1,500.
+pub fn filling(pasta: Pasta, level: Int) -> Silo {
+  var silo = silo_holding(pasta, 500)
+  silo.read_level(level, was_packing: true, soon: 0)
+  silo.book(lot_of(pasta, 100, due: 1500))
   silo
 }

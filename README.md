@@ -256,10 +256,6 @@ take parts of Stet's standard library on trust, and assume that memory doesn't r
   restore, and it's proved that no true save fails the check.
 - **No call panics or runs forever.** No index is out of range, and no sum overflows.
 
-The rules take two things for granted that are neither proved nor tested. One is that a restore which adds
-silos remembers which silos have had a packer since their last reading. The other is that a new plant's
-packer starts out jammed if its setup gives a speed of 0.
-
 ## What's only tested
 - The choices: which silo, which packer, when to change over or clean, and how early to slow down. The
   proofs would allow presses that never ran and packers that never moved. So it's only tested that a

@@ -1,8 +1,10 @@
 import ./plant/orders { Pack }
 import ./plant/setup { LineSetup, Recipe }
 import ./plant/status { JobStatus, LineStatus, PackerStatus, SiloStatus }
+import ./tests/bench { Bench }
 import ./tests/fixtures {
-  drying_time, egg_penne, fusilli, job, level, one_hour, penne, pressed, speed, usual,
+  clock, drying_time, egg_penne, fusilli, jammed, job, kilo, level, one_hour, penne, pressed, speed,
+  usual,
 }
 
 // Pasta dries for an hour and loses a fifth of its weight. Each silo holds 1,000 grams.
@@ -186,6 +188,16 @@ test "pasta that's found in a silo at the start is thrown out, and the silo is c
   plant.report(60, level(0, 0))
   expect plant.plan(60).silos == [:clean]
   expect plant.books() == Books {}
+}
+
+test "a packer starts out jammed if its setup gives a speed of 0" {
+  var bench = Bench(jammed)
+  bench.press_and_plan(penne, 2500)
+  expect bench.report_and_plan(clock(4, 0), level(0, 2000 * kilo)).packers == [:idle]
+  expect bench.plant.status().packers[0].speed == 0
+
+  orders = bench.report_and_plan(clock(4, 1), speed(0, 600 * kilo))
+  expect orders.packers == [:pack(Pack { silo: 0, product: penne })]
 }
 
 test "a packer packs egg pasta, is cleaned, and then packs plain pasta" {

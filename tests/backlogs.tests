@@ -1,10 +1,12 @@
 // How the packers work off a backlog.
 
+import /plant/orders as instructions { Pack, PackerOrder }
 import /plant/pasta { hour }
 import /plant/setup { LineSetup, Setup }
+import ./bench { Bench }
 import ./draws { Capacity, JamHours, Margin, Rate, dried, jam_all, with_margin }
 import ./factory { Factory, turn }
-import ./fixtures { clock, day, four_hours, fusilli, kilo, penne, usual }
+import ./fixtures { clock, day, four_hours, fusilli, kilo, level, penne, pressed, usual }
 import ./floor { Floor }
 
 test "a press regains its pace after a jam, though its packer is only a little faster" {
@@ -38,6 +40,30 @@ test "no silo waits for a day, though the packer is slower than the press" {
   }
 
   expect floor.bench.plant.books().packed >= 425_000 * kilo
+}
+
+test "a spare packer joins another once a silo has waited the shortest run, even one under a period" {
+  shortest_run = each(0, 60)
+  var bench = Bench(Setup {
+    ..usual,
+    silo_capacities: List.filled(3, 3000 * kilo),
+    packer_speeds: List.filled(2, 600 * kilo),
+    shortest_run,
+  })
+
+  bench.press_and_plan(penne, 3750)
+  bench.press_and_plan(fusilli, 125)
+  _ = bench.report_and_plan(clock(0, 1, 30), pressed(penne, 125 * kilo))
+  expect bench.plant.plan(clock(4, 0)).packers
+    == [:pack(Pack { silo: 0, product: penne }), :pack(Pack { silo: 1, product: fusilli })]
+  expect bench.report_and_plan(clock(4, 1, 29), level(1, 0)).packers[1] is :idle
+
+  joins = PackerOrder.pack(Pack { silo: 2, product: penne })
+  for now in [clock(4, 1, 30), clock(4, 2, 28)] {
+    expect bench.plant.plan(now).packers[1] == if shortest_run == 0 { joins } else { :idle }
+  }
+
+  expect bench.plant.plan(clock(4, 2, 29)).packers[1] == joins
 }
 
 type SiloCount = Int where 2 <= it <= 4

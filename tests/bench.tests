@@ -16,6 +16,12 @@ pub fn Bench.report(edit self, report: Report) { @plant.report(@now, report) }
 
 pub fn Bench.plan(edit self) -> Orders { @plant.plan(@now) }
 
+pub fn Bench.report_and_plan(edit self, time: Int, report: Report) -> Orders {
+  @now = time
+  @report(report)
+  @plan()
+}
+
 pub fn Bench.restart(edit self, setup: Setup) { @plant = Plant.restore(@plant.save(), setup) }
 
 pub fn Bench.jam(edit self) { @report(speed(0, 0)) }

@@ -1,10 +1,12 @@
-// Pasta that turns up in a silo that's been ordered cleaned. Weights here are in kilograms.
+// Pasta that turns up in a silo after it has read 0. Weights here are in kilograms.
 
 import /plant/orders as instructions { Orders, Pack }
 import /plant/setup { Setup }
 import /silorouter { Plant }
 import ./bench { Bench }
-import ./fixtures { clock, egg_penne, four_hours, job, kilo, one_silo, penne, usual }
+import ./fixtures {
+  clock, egg_penne, four_hours, fusilli, job, kilo, level, one_silo, penne, usual,
+}
 import ./old_saves { bytes_of, v1_ordered_cleaned, v1_ordered_scrapped }
 
 fn Bench.read_next_minute(edit self, kilos: Int) -> Orders {
@@ -38,6 +40,31 @@ fn expect_packed_after_all(take bench: Bench) {
 test "egg pasta is packed after a false 0, even if plain pasta is waiting for its silo" {
   setup = each(usual, Setup { ..one_silo, lines: [four_hours, four_hours] })
   expect_packed_after_all(ordered_cleaned(setup))
+}
+
+test "egg pasta that turns up while its silo is broken is packed after the repair" {
+  var bench = ordered_cleaned(usual)
+  _ = bench.report_and_plan(clock(4, 2), :broke_down(:silo(0)))
+  orders = bench.read_next_minute(1980)
+  expect orders.silos[0] is :carry_on and orders.packers == [:idle]
+  expect bench.books() == (1980, 20, 0)
+
+  repaired = bench.report_and_plan(clock(4, 4), :repaired(:silo(0)))
+  expect repaired.packers == [:pack(Pack { silo: 0, product: egg_penne })]
+  expect bench.plant.status().silos[0].has_egg
+}
+
+test "pasta that turns up in a silo that's gone to another job is thrown out, but stays packed" {
+  var bench = Bench(one_silo)
+  bench.press_and_plan(penne, 2500)
+  _ = bench.report_and_plan(clock(4, 0), level(0, 2000 * kilo))
+  _ = bench.read_next_minute(0)
+  _ = bench.report_and_plan(clock(4, 1), job(fusilli, 600 * kilo))
+
+  orders = bench.read_next_minute(1980)
+  expect orders.silos == [:empty_to_scrap] and orders.packers == [:idle]
+  expect orders.presses[0].pace is :no_room and bench.books() == (0, 2000, 0)
+  expect bench.read_next_minute(0).silos == [:clean] and bench.books() == (0, 2000, 0)
 }
 
 test "pasta that turns up after a cleaning is thrown out, however often it reads 0" {

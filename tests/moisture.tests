@@ -3,7 +3,10 @@
 import /plant/pasta { hour }
 import /plant/setup { LineSetup, Recipe, Setup }
 import /silorouter { Plant }
-import ./fixtures { books, four_hours, fusilli, jammed, job, kilo, level, penne, pressed }
+import ./bench { Bench }
+import ./fixtures {
+  books, drying_time, four_hours, fusilli, jammed, job, kilo, level, penne, pressed, usual,
+}
 
 test "a press that reports each second loses its recipe's moisture, even across restarts" {
   set_time_limit(120s)
@@ -27,6 +30,20 @@ test "a part of a gram is carried only on its own line, and until another produc
   plant.report(1, pressed(fusilli, grams, line))
   plant.report(2, pressed(penne, 1))
   expect plant.dryer_contents(0).sum(lot => lot.grams) == dry
+}
+
+test "a part of a gram outlasts a restart, a new drying time and a breakdown" {
+  var bench = Bench(usual)
+  for now, product in [penne, penne, fusilli, penne, penne] {
+    _ = bench.report_and_plan(now, pressed(product, 3))
+  }
+
+  expect bench.plant.dryer_contents(0).map(lot => lot.grams) == [2, 2, 2, 2, 2]
+
+  bench.restart(usual)
+  events = [drying_time(0, 5 * hour), :broke_down(:line(0)), :repaired(:line(0)), pressed(penne, 3)]
+  for report in events { _ = bench.report_and_plan(5, report) }
+  expect bench.plant.dryer_contents(0).map(lot => lot.grams) == [2, 2, 2, 2, 2, 3]
 }
 
 // Each press makes penne at the rate that it's told to, and reports its whole grams at an interval

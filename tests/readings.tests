@@ -1,9 +1,11 @@
 // Which readings are believed, and what they do to the books. Weights here are in kilograms.
 
-import /plant/orders as instructions { Pack }
+import /plant/orders as instructions { Pack, PackerOrder, SiloOrder }
 import /plant/setup { Setup }
 import ./bench { Bench }
-import ./fixtures { clock, fusilli, job, kilo, no_moisture, one_hour, one_silo, penne, speed }
+import ./fixtures {
+  clock, fusilli, jammed, job, kilo, level, no_moisture, one_hour, one_silo, penne, speed, usual,
+}
 
 // It has one silo, and its pasta dries for an hour and loses no moisture.
 fn bench_with(error: Int) -> Bench {
@@ -146,7 +148,8 @@ test "a broken silo's fall is all scrap, and after its repair nothing is owed" {
   expect bench.books() == (2400, 0, 600)
 }
 
-// README.md gives this as a limit.
+// README.md gives the rest as limits.
+
 test "pasta that's packed before it's due can be booked as scrap" {
   var bench = bench_with(error: 0)
   bench.press(penne, 1000)
@@ -162,4 +165,31 @@ test "pasta that's packed before it's due can be booked as scrap" {
   bench.wait_until(clock(1, 0))
   bench.read(995)
   expect bench.books() == (995, 0, 5)
+}
+
+test "a false high reading can turn scrap that isn't final into packed pasta" {
+  var bench = Bench(jammed)
+  bench.press_and_plan(penne, 2500)
+  _ = bench.report_and_plan(clock(4, 0), level(0, 2000 * kilo))
+  _ = bench.report_and_plan(clock(4, 1), level(0, 1500 * kilo))
+  expect bench.books() == (1500, 0, 500)
+
+  _ = bench.report_and_plan(clock(4, 2), speed(0, 600 * kilo))
+  _ = bench.report_and_plan(clock(4, 3), level(0, 2500 * kilo))
+  expect bench.books() == (2000, 0, 0)
+  _ = bench.report_and_plan(clock(4, 4), level(0, 1480 * kilo))
+  expect bench.books() == (1480, 520, 0)
+}
+
+test "any amount of unknown pasta is packed if a lot is due in its silo within a period" {
+  (minute, silo_order, packer_order) = each(
+    (58, SiloOrder.empty_to_scrap, PackerOrder.idle),
+    (59, SiloOrder.carry_on, PackerOrder.pack(Pack { silo: 0, product: penne })),
+  )
+
+  var bench = Bench(usual)
+  bench.press_and_plan(penne, 16)
+  orders = bench.report_and_plan(clock(3, minute), level(0, 2000 * kilo))
+  expect orders.silos[0] == silo_order and orders.packers == [packer_order]
+  expect bench.books() == (0, 0, 0)
 }

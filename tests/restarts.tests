@@ -7,8 +7,8 @@ import /plant/status { LineStatus, PackerStatus, SiloStatus, Status }
 import /silorouter { Plant }
 import ./bench { Bench }
 import ./fixtures {
-  books, clock, day, egg, egg_penne, four_hours, fusilli, job, kilo, one_hour, one_silo, plain,
-  speed, usual,
+  books, clock, day, egg, egg_penne, four_hours, fusilli, job, kilo, level, one_hour, one_silo,
+  penne, plain, speed, usual,
 }
 import ./floor { Floor }
 import ./old_saves { bytes_of, v1_jammed, v2_jammed }
@@ -133,6 +133,17 @@ test "a packer that's added starts work, and an old one keeps its saved speed" {
   expect bench.plant.status().packers.map(packer => packer.speed) == [0, 600 * kilo]
   expect bench.plant.status().silos[2] == empty_silo
   expect bench.plant.books() == books(drying: 1000, moisture_lost: 500, stored: 2000)
+}
+
+test "a restore that adds a silo remembers which silos have had a packer" {
+  var bench = Bench(usual)
+  bench.press_and_plan(penne, 2500)
+  orders = bench.report_and_plan(clock(4, 0), level(0, 2000 * kilo))
+  expect orders.packers == [:pack(Pack { silo: 0, product: penne })]
+
+  bench.restart(Setup { ..usual, silo_capacities: List.filled(3, 3000 * kilo) })
+  _ = bench.report_and_plan(clock(5, 0), level(0, 1400 * kilo))
+  expect bench.books() == (1400, 600, 0)
 }
 
 test "a line that's added is clean, and can make a recipe that's added" {

@@ -20,9 +20,7 @@ fn Supervisor.new(take bench: Bench) -> Supervisor {
 fn Supervisor.note(edit self, time: Int, report: Report) { @record.push((time, :report(report))) }
 
 fn Supervisor.report_and_plan(edit self, time: Int, report: Report) {
-  @bench.now = time
-  @bench.report(report)
-  _ = @bench.plan()
+  _ = @bench.report_and_plan(time, report)
   @record.extend([(time, :report(report)), (time, :plan)])
 }
 

@@ -20,7 +20,9 @@ import ./plant/landing { land_all, spill }
 import ./plant/line { Line, PressJob }
 import ./plant/orders { Arrival, Orders, PressOrder, arrivals, packer_order, silo_order }
 import ./plant/overtaking { lines_with_slower_plain }
-import ./plant/pacing { Outlook, load_at, ordered_load, outpaced, pace, wanted_room }
+import ./plant/pacing {
+  Outlook, dry_rates, load_at, ordered_load, pace, packers_keep_up, wanted_room,
+}
 import ./plant/packer { Packer }
 import ./plant/packing { Packing, are_reassigned }
 import ./plant/pasta {
@@ -31,7 +33,6 @@ import ./plant/routing {
   all_due, all_keep_promises, are_replanned, first_due_of_each, load_of, none_tainted, room_in,
   route, weight_in,
 }
-import ./plant/runs { Situation }
 import ./plant/safety {
   has_room_for_bookings, is_safe_arrival, is_safe_packing, is_safe_pressing, keeps_egg_behind,
   lots_like, scraps_nothing, share_no_silo,
@@ -41,6 +42,7 @@ import ./plant/silo { Silo }
 import ./plant/soundness { Site, is_drying, is_known, is_sound }
 import ./plant/status { Status, line_status, packer_status, silo_status }
 import ./plant/validity
+import ./plant/situation { Situation }
 
 pub type Plant {
   setup: Setup,
@@ -449,11 +451,11 @@ export fn Plant.plan(edit self, now: Int) -> Orders fails Refusal {
     period: @setup.period,
     shortest_run: @setup.shortest_run,
     sensor_error: @setup.sensor_error,
-    is_short: not allocation.short_of_room.is_empty() or grams_at_risk > 0,
     short_of_room: allocation.short_of_room,
-    clearing: @clearing,
     at_risk: first_due_of_each(@unrouted),
-    outpaced: outpaced(@lines, @packing.packers),
+    clearing: @clearing,
+    dry_rates: dry_rates(@lines),
+    packers_keep_up: packers_keep_up(@lines, @packing.packers),
   }
 
   @packing.assign(@silos, situation)

@@ -3,9 +3,9 @@
 
 import ./packer { Packer }
 import ./pasta { Grams, Pasta, Time, Total, hour, max_grams }
-import ./runs { Situation }
 import ./setup { max_machines }
 import ./silo { Silo }
+import ./situation { Situation }
 
 // One product, and the working packers that are set up for it.
 data Crew {
@@ -56,7 +56,7 @@ pub fn Crews.new(packers: [Packer], silos: [Silo], situation: Situation) -> Crew
     if packer.silo is some(at) { at < silos.size }
   }
 
-  if situation.outpaced.is_empty() { return Crews {} }
+  if not situation.packers_keep_up or situation.dry_rates.is_empty() { return Crews {} }
 
   var crews = crews_of(packers, situation)
   if not crews.any((_, crew) => crew.needs_help()) { return Crews {} }
@@ -93,7 +93,7 @@ fn crews_of(packers: [Packer], situation: Situation) -> Map<Pasta, Crew> {
 
   fastest = packers.filter(packer => packer.can_run()).max_by(packer => packer.speed)?.speed else 0
   var crews = Map<Pasta, Crew>()
-  for pasta, rate in situation.outpaced { crews[pasta] = Crew { rate, slowest: fastest } }
+  for pasta, rate in situation.dry_rates { crews[pasta] = Crew { rate, slowest: fastest } }
   for at, packer in packers {
     invariant every _, crew in crews { crew.size <= at and crew.speed <= at * max_grams }
 

@@ -7,9 +7,10 @@ import ./samples {
 // The packers together keep up with these dry rates, and these products are short of room.
 fn making(rates: [(Pasta, Int)], now: Time, short: [Pasta] = []) -> Situation {
   Situation {
-    ..at(now, is_short: not short.is_empty()),
+    ..at(now),
     short_of_room: Set.of(short),
-    outpaced: Map.of_pairs(rates),
+    dry_rates: Map.of_pairs(rates),
+    packers_keep_up: true,
   }
 }
 
@@ -106,7 +107,7 @@ test "a packer with nothing due doesn't leave a product that's being made, if th
   var silos = [filling(fast, 500), silo_holding(own, 10), silo_holding(fast, 1000)]
   var packing = busy_packers(2, silos), situation = making([(fast, 800)], 1000, short: [fast])
   silos[1].read_level(0, was_packing: true, soon: 0)
-  if is_being_made { situation.outpaced[own] = 100 }
+  if is_being_made { situation.dry_rates[own] = 100 }
   packing.assign(silos, situation)
   expect silos_of(packing) == [0, if is_being_made { none } else { 2 }]
 }

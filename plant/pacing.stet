@@ -45,19 +45,25 @@ pub fn wanted_room(lines: [Line], warning_time: Seconds) -> Map<Pasta, Int> {
   room
 }
 
-// The dry rate of each product that's being made, if all the packers together are faster than all
-// the presses.
-pub fn outpaced(lines: [Line], packers: [Packer]) -> Map<Pasta, Int> {
-  proved require lines.size <= max_machines and packers.size <= max_machines
-
-  jobs = lines.filter_map(line => line.ready_job())
-  dry_rate = jobs.sum(job => job.rate * job.pasta.dry_yield) / 1000
-  speed = packers.sum(packer => if packer.can_run() { Int(packer.speed) } else { 0 })
-  if speed <= dry_rate { return Map() }
+// The dry grams an hour that the presses would like to make of each product.
+pub fn dry_rates(lines: [Line]) -> Map<Pasta, Int> {
+  proved require lines.size <= max_machines
 
   var rates = wanted_rates(lines)
   for pasta, edit rate in rates { rate = (rate * pasta.dry_yield).ceil_div(1000) }
   rates
+}
+
+// Whether the working packers together are faster than all the jobs that are ready to run.
+pub fn packers_keep_up(lines: [Line], packers: [Packer]) -> Bool {
+  proved require lines.size <= max_machines and packers.size <= max_machines
+
+  milligrams = lines.sum(line => {
+    if line.ready_job() is some(job) { job.rate * job.pasta.dry_yield } else { 0 }
+  })
+
+  speed = packers.sum(packer => if packer.can_run() { Int(packer.speed) } else { 0 })
+  speed > milligrams / 1000
 }
 
 // The facts of one plan that the presses' rates depend on.

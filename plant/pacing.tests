@@ -68,11 +68,12 @@ test "the room that a product asks for is enough for its full rate" (
   expect pace(lines, [silo], [], Outlook { ..outlook, warning_time })[0].pace is :full_speed
 }
 
-test "the presses are outpaced only if the working packers are faster than all of them together" {
+test "the packers keep up only if the working ones are faster than all the presses together" {
   lines = [making(penne, 1000), making(fusilli, 500)]
   var packers = [Packer.new(1200), Packer.new(1)]
-  expect outpaced(lines, packers) == Map.of_pairs([(penne, 800), (fusilli, 400)])
+  expect dry_rates(lines) == Map.of_pairs([(penne, 800), (fusilli, 400)])
+  expect packers_keep_up(lines, packers)
 
   packers[1].is_working = false
-  expect outpaced(lines, packers).is_empty()
+  expect not packers_keep_up(lines, packers)
 }

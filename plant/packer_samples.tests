@@ -4,9 +4,9 @@
 import ./packer { Packer }
 import ./packing { Packing }
 import ./pasta { Pasta, Time }
-import ./runs { Situation }
 import ./samples { empty_silos, penne }
 import ./silo { Silo }
+import ./situation { Situation }
 
 // If room is short, it's penne's.
 pub fn at(
@@ -19,7 +19,6 @@ pub fn at(
     now,
     period: 60,
     shortest_run: 1000,
-    is_short: is_short or not at_risk.is_empty(),
     short_of_room: if is_short { Set.of([penne]) } else { Set() },
     clearing,
     at_risk: Map.of_pairs(at_risk),

@@ -5,9 +5,10 @@ import ./helping { Crews, Opening }
 import ./packer { Packer }
 import ./pasta { Grams, Pasta, Time, Total, hour, max_total }
 import ./risks { Risk, needed_for, risks_of }
-import ./runs { Situation, Tie, is_being_packed, is_held_from, tie_of }
+import ./runs { Tie, is_being_packed, is_held_from, tie_of }
 import ./setup { max_machines }
 import ./silo { Silo }
+import ./situation { Situation }
 
 pub type Packing { pub readonly packers: List<Packer>, outlets: List<Outlet> }
   where packers.size <= max_machines and outlets.size <= max_machines
@@ -393,7 +394,8 @@ fn Packing.is_worthwhile(
     :free => {
       // A product has two silos for a while whenever one fills up. That alone isn't a backlog.
       is_backlog = situation.now - @outlets[move.silo].waiting_since >= situation.shortest_run
-      is_needed = situation.is_short or is_backlog or not is_being_packed(@packers, move.pasta)
+      is_needed =
+        situation.is_room_short() or is_backlog or not is_being_packed(@packers, move.pasta)
       is_needed or packer.pasta is none
     }
   }
@@ -411,7 +413,7 @@ fn Packing.drawbacks(self, move: Move, tie: Tie, crews: Crews, situation: Situat
   // When room is short, turns go by age, or a few recipes of one shape could shut out the rest. A
   // free packer still groups the shapes, until a silo has waited long enough for all to have a run.
   is_overdue = situation.now - waiting_since >= @outlets.size * situation.shortest_run
-  goes_by_age = situation.is_short and (tie is :loose or is_overdue)
+  goes_by_age = situation.is_room_short() and (tie is :loose or is_overdue)
   turn = if goes_by_age { waiting_since } else { situation.now }
   disruption = if cost is :not_needed { -1 } else { Int(tie) }
   is_urgent = crews.is_urgent(@opening(move, situation), situation)

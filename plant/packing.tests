@@ -105,6 +105,7 @@ test "a packer gives way however short the shortest run is" {
   situation = Situation { ..at(1440, is_short: true), shortest_run: each(0, 59, 60) }
   var packing = Packing.new([set_up_for(penne)], 2)
   for now in [1380, 1440] { packing.assign(silos, Situation { ..situation, now }) }
+
   expect packing.sources() == [1]
 }
 
@@ -292,7 +293,8 @@ test "a packer that can catch up stays until it has, for up to a shortest run fo
   situation = Situation {
     ..at(now, is_short: true),
     shortest_run: 600,
-    outpaced: Map.of_pairs([(penne, 500)]),
+    dry_rates: Map.of_pairs([(penne, 500)]),
+    packers_keep_up: true,
   }
 
   var packing = Packing.new([set_up_for(penne)], 2)

@@ -2,8 +2,8 @@
 
 import ./packer { Packer }
 import ./pasta { Pasta, Time }
-import ./runs { Situation }
 import ./silo { Silo }
+import ./situation { Situation }
 
 // One product's pasta at risk: when the first of it is due, and the silos that it needs packed.
 pub data Risk { pasta: Pasta, due: Time, silos: List<Size> }

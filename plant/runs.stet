@@ -5,28 +5,7 @@ import ./packer { Packer }
 import ./pasta { Grams, Pasta, Seconds, Time, hour }
 import ./setup { max_machines }
 import ./silo { Silo }
-
-// The facts of one plan that the packers' moves depend on.
-pub data Situation {
-  now: Time,
-  period: Seconds,
-  shortest_run: Seconds,
-  sensor_error: Grams = 0,
-  // Some product is short of room.
-  is_short: Bool = false,
-  short_of_room: Set<Pasta> = Set(),
-  // A silo that's to be emptied before the others.
-  clearing: Size? = none,
-  // When each product's first pasta with no room is due.
-  at_risk: Map<Pasta, Time> = Map(),
-  // The dry rate of each product whose presses the packers are fast enough to catch up with.
-  outpaced: Map<Pasta, Int> = Map(),
-}
-
-// Lots can come a period apart, so a shorter look could take a steady run for one that's ending.
-pub fn Situation.run(self) -> Seconds { max(@shortest_run, @period) }
-
-pub fn Situation.has_lasted_a_run(self, began: Time) -> Bool { @now - began >= @run() }
+import ./situation { Situation }
 
 pub type Tie =
   // It has nothing to stay for.
@@ -58,9 +37,10 @@ pub fn tie_of(packer: Packer, packers: [Packer], silos: [Silo], situation: Situa
   has_caught_up = stock <= packer.speed * situation.period / hour
 
   // Runs of equal length could give a fast press too little of the packer ever to regain its pace.
-  is_catching_up = situation.outpaced.has(pasta)
+  is_catching_up = situation.packers_keep_up
+    and situation.dry_rates.has(pasta)
     and situation.now - packer.run_began < silos.size * situation.run()
-  if has_caught_up or (situation.is_short and not is_catching_up) { :loose } else { :bound }
+  if has_caught_up or (situation.is_room_short() and not is_catching_up) { :loose } else { :bound }
 }
 
 // Whether its run began for other pasta at risk, and is too new to drop for this. Otherwise two

@@ -1,8 +1,9 @@
 // Shares the packers' spare time with the products that are too fast for the packers on them.
 // Nothing records which packer is the helper, so any of a product's may be the one that goes back.
 
+import ./backlogs { Opening, has_caught_up_for_helping, least_in }
 import ./packer { Packer }
-import ./pasta { Grams, Pasta, Time, Total, hour, max_grams }
+import ./pasta { Grams, Pasta, Time, Total, max_grams }
 import ./setup { max_machines }
 import ./silo { Silo }
 import ./situation { Situation }
@@ -30,18 +31,10 @@ fn Crew.is_too_slow(self) -> Bool { @size > 0 and @rate > @speed }
 // It's empty, and has no say, unless the packers together keep up and some product needs help.
 pub type Crews {
   by_pasta: Map<Pasta, Crew> = Map(),
-  // The packers with no more than a period's work left. Another packer's silo isn't work for them.
+  // The packers with no more than a period's work left.
   caught_up: Set<Size> = Set(),
   has_egg_helper: Bool = false,
   has_plain_helper: Bool = false,
-}
-
-// A silo that has pasta and no packer.
-pub data Opening {
-  pasta: Pasta,
-  waited: Int,
-  // It's being cleared, or has waited long enough for every silo to have a run.
-  is_overdue: Bool,
 }
 
 pub type Ruling =
@@ -74,8 +67,7 @@ pub fn Crews.new(packers: [Packer], silos: [Silo], situation: Situation) -> Crew
   for number, packer in packers {
     pasta = packer.pasta else continue
     crew = crews.get(pasta) else continue
-    at_hand = if packer.silo is some(at) { least_in(silos[at], situation) } else { 0 }
-    if crew.waiting <= packer.speed * situation.period / hour - at_hand { caught_up.add(number) }
+    if has_caught_up_for_helping(packer, crew.waiting, silos, situation) { caught_up.add(number) }
   }
 
   Crews {
@@ -109,9 +101,6 @@ fn crews_of(packers: [Packer], situation: Situation) -> Map<Pasta, Crew> {
   crews
 }
 
-// A sensor that always read high would otherwise keep a packer from ever catching up.
-fn least_in(silo: Silo, situation: Situation) -> Int { max(silo.level - situation.sensor_error, 0) }
-
 // Whether its product has no packer, and should have one before any other is helped.
 pub fn Crews.is_urgent(self, opening: Opening, situation: Situation) -> Bool {
   crew = @by_pasta.get(opening.pasta) else return false
@@ -119,7 +108,9 @@ pub fn Crews.is_urgent(self, opening: Opening, situation: Situation) -> Bool {
 }
 
 fn Crew.can_wait(self, opening: Opening, situation: Situation) -> Bool {
-  @rate > 0 and not situation.short_of_room.has(opening.pasta) and not opening.is_overdue
+  @rate > 0
+    and not situation.short_of_room.has(opening.pasta)
+    and not opening.is_overdue_for_helping(situation)
 }
 
 // Whether the packer with this number should leave its product for a silo of another.
@@ -154,6 +145,6 @@ pub fn Crews.ruling(
     if can_go and other.size == 0 { return :go }
   }
 
-  is_backlog = situation.short_of_room.has(opening.pasta) or opening.waited >= situation.run()
+  is_backlog = opening.is_backlog_for_helping(situation)
   if can_help and has_caught_up and is_backlog { :go } else { :as_usual }
 }

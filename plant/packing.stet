@@ -1,7 +1,8 @@
 // Assigns the packers to silos, with as few changeovers as will keep the plant moving.
 
 import bytes { Bytes }
-import ./helping { Crews, Opening }
+import ./backlogs { Opening }
+import ./helping { Crews }
 import ./packer { Packer }
 import ./pasta { Grams, Pasta, Time, Total, hour, max_total }
 import ./risks { Risk, needed_for, risks_of }
@@ -361,9 +362,12 @@ fn Packing.possible_moves(self, silos: [Silo]) -> List<Move> {
 fn Packing.opening(self, move: Move, situation: Situation) -> Opening {
   proved require move.silo < @outlets.size <= max_machines
 
-  waited = situation.now - @outlets[move.silo].waiting_since
-  is_overdue = situation.clearing == move.silo or waited >= @outlets.size * situation.run()
-  Opening { pasta: move.pasta, waited, is_overdue }
+  Opening {
+    pasta: move.pasta,
+    waited: situation.now - @outlets[move.silo].waiting_since,
+    is_clearing: situation.clearing == move.silo,
+    silo_count: @outlets.size,
+  }
 }
 
 fn Packing.is_worthwhile(
@@ -381,7 +385,8 @@ fn Packing.is_worthwhile(
     return packer.silo is none or situation.clearing == move.silo
   }
 
-  match crews.ruling(move.packer, packer, @opening(move, situation), situation) {
+  opening = @opening(move, situation)
+  match crews.ruling(move.packer, packer, opening, situation) {
     :go => return tie is not :starting and needed_for(packer, @packers, risks) is none
     :stay => return false
     :as_usual => {}
@@ -391,13 +396,9 @@ fn Packing.is_worthwhile(
     :bound | :starting => false
     :loose =>
       not is_being_packed(@packers, move.pasta) and needed_for(packer, @packers, risks) is none
-    :free => {
-      // A product has two silos for a while whenever one fills up. That alone isn't a backlog.
-      is_backlog = situation.now - @outlets[move.silo].waiting_since >= situation.shortest_run
-      is_needed =
-        situation.is_room_short() or is_backlog or not is_being_packed(@packers, move.pasta)
-      is_needed or packer.pasta is none
-    }
+    :free => opening.is_backlog(situation)
+      or not is_being_packed(@packers, move.pasta)
+      or packer.pasta is none
   }
 }
 
@@ -409,15 +410,15 @@ fn Packing.drawbacks(self, move: Move, tie: Tie, crews: Crews, situation: Situat
   packer = @packers[move.packer]
   cost = changeover(packer, move.pasta)
   waiting_since = @outlets[move.silo].waiting_since
+  opening = @opening(move, situation)
 
   // When room is short, turns go by age, or a few recipes of one shape could shut out the rest. A
   // free packer still groups the shapes, until a silo has waited long enough for all to have a run.
-  is_overdue = situation.now - waiting_since >= @outlets.size * situation.shortest_run
-  goes_by_age = situation.is_room_short() and (tie is :loose or is_overdue)
+  goes_by_age = situation.is_room_short() and (tie is :loose or opening.is_overdue(situation))
   turn = if goes_by_age { waiting_since } else { situation.now }
   disruption = if cost is :not_needed { -1 } else { Int(tie) }
-  is_urgent = crews.is_urgent(@opening(move, situation), situation)
-  urgency = if situation.clearing == move.silo { -2 } else if is_urgent { -1 } else { 0 }
+  is_urgent = crews.is_urgent(opening, situation)
+  urgency = if opening.is_clearing { -2 } else if is_urgent { -1 } else { 0 }
   [disruption, urgency, turn, Int(cost), waiting_since, -packer.speed]
 }
 

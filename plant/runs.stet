@@ -1,8 +1,9 @@
 // Decides when a packer may leave its product. Staying saves a changeover, but staying for good
 // would leave the other products' silos to fill up.
 
+import ./backlogs { has_caught_up }
 import ./packer { Packer }
-import ./pasta { Grams, Pasta, Seconds, Time, hour }
+import ./pasta { Pasta }
 import ./setup { max_machines }
 import ./silo { Silo }
 import ./situation { Situation }
@@ -33,14 +34,13 @@ pub fn tie_of(packer: Packer, packers: [Packer], silos: [Silo], situation: Situa
   // A run that's coming to its end is finished.
   if not is_more_due or not has_had_turn { return :bound }
 
-  stock = silos.sum(silo => if silo.pasta == pasta and silo.is_usable() { silo.level } else { 0 })
-  has_caught_up = stock <= packer.speed * situation.period / hour
-
   // Runs of equal length could give a fast press too little of the packer ever to regain its pace.
   is_catching_up = situation.packers_keep_up
     and situation.dry_rates.has(pasta)
     and situation.now - packer.run_began < silos.size * situation.run()
-  if has_caught_up or (situation.is_room_short() and not is_catching_up) { :loose } else { :bound }
+  gives_way = has_caught_up(packer, pasta, silos, situation)
+    or (situation.is_room_short() and not is_catching_up)
+  if gives_way { :loose } else { :bound }
 }
 
 // Whether its run began for other pasta at risk, and is too new to drop for this. Otherwise two

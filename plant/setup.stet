@@ -36,8 +36,8 @@ pub data Setup {
   // for this long at its full rate, if there is any.
   warning_time: Int,
   // How long a packer stays with a product that's still coming, before it may change over. The
-  // changeover is part of this time, so make it much longer than one. It counts as at least a
-  // period.
+  // changeover is part of this time, so make it much longer than one. A run lasts at least a
+  // period, even if this is less.
   shortest_run: Int,
   // The most that a reading of any silo's level may be off by, in either direction.
   sensor_error: Int,

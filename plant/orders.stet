@@ -57,7 +57,7 @@ pub fn packer_order(packer: Packer) -> PackerOrder {
     return :pack(Pack { silo, product: pasta.product })
   }
 
-  if packer.silo is none { :idle } else { :clean }
+  if packer.awaits_cleaning() { :clean } else { :idle }
 }
 
 pub data Orders {

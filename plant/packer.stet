@@ -32,6 +32,18 @@ pub fn Packer.can_run(self) -> Bool { @is_working and @speed > 0 }
 
 pub fn Packer.would_taint(self, pasta: Pasta) -> Bool { @has_egg and not pasta.has_egg }
 
+// What it takes to set a packer to some pasta, cheapest first.
+pub type Changeover = not_needed | recipe | shape | cleaning
+
+pub fn Packer.changeover_to(self, pasta: Pasta) -> Changeover {
+  if @would_taint(pasta) { return :cleaning }
+
+  // One that has never run is tried before one that would lose its shape.
+  last = @pasta else return :recipe
+  if last == pasta { return :not_needed }
+  if last.product.shape == pasta.product.shape { :recipe } else { :shape }
+}
+
 // The silo that it's drawing from. One that has a silo but needs a cleaning first has none.
 pub fn Packer.source(self) -> Size? {
   // **No egg in plain pasta.**
@@ -39,6 +51,9 @@ pub fn Packer.source(self) -> Size? {
 
   if @would_taint(try @pasta) { none } else { @silo }
 }
+
+// Whether it has been given a silo, and can't start there until it has been cleaned.
+pub fn Packer.awaits_cleaning(self) -> Bool { @silo is not none and @source() is none }
 
 pub fn Packer.assign(edit self, silo: Size, pasta: Pasta, now: Time, rescuing: Pasta? = none) {
   if @pasta != pasta { (@run_began, @rescuing) = (now, rescuing) }
@@ -55,6 +70,6 @@ pub fn Packer.clean(edit self, now: Time) {
   require @source() is none
 
   // The wait for a cleaning isn't part of the run.
-  if @silo is not none { @run_began = now }
+  if @awaits_cleaning() { @run_began = now }
   @has_egg = false
 }

@@ -3,8 +3,9 @@
 import bytes { Bytes }
 import ./backlogs { Opening }
 import ./helping { Crews }
+import ./outlet { Outlet }
 import ./packer { Packer }
-import ./pasta { Grams, Pasta, Time, Total, hour, max_total }
+import ./pasta { Grams, Pasta, Time, hour, max_total }
 import ./risks { Risk, needed_for, risks_of }
 import ./runs { Tie, is_being_packed, is_held_from, tie_of }
 import ./setup { max_machines }
@@ -31,25 +32,8 @@ spec fn have_own_silos(packers: [Packer]) -> Bool {
   }
 }
 
-// What the packers have done with one silo.
-data Outlet {
-  // When it last had a packer, or nothing to pack.
-  waiting_since: Time = 0,
-  // The last plan told a packer to draw from it. A packer's own `source` won't do for this, since
-  // that changes as soon as it's reported cleaned.
-  has_packer: Bool = false,
-  // A packer may have drawn from it since its last reading, which may come after the packer has
-  // left.
-  was_drawn: Bool = false,
-  // All that had landed in it when its packer came. What lands later is for another turn.
-  landed_before_turn: Total = 0,
-}
-
 // A packer that could go to a silo.
 data Move { packer: Size, silo: Size, pasta: Pasta }
-
-// What a move costs, cheapest first.
-type Changeover = not_needed | recipe | shape | cleaning
 
 // Whether the last plan told a packer to draw from a silo.
 pub spec fn Packing.has_packer(self, silo: Int) -> Bool { @outlets.get(silo)?.has_packer == true }
@@ -97,8 +81,7 @@ pub fn Packing.clean(edit self, packer: Size, now: Time) {
 pub fn Packing.note_reading(edit self, silo: Size) -> Bool {
   proved require silo < @silo_count()
 
-  edit outlet = @outlets[silo]
-  replace(edit outlet.was_drawn, outlet.has_packer)
+  @outlets[silo].note_reading()
 }
 
 pub fn Packing.assign(edit self, silos: [Silo], situation: Situation) {
@@ -154,13 +137,8 @@ pub fn Packing.assign(edit self, silos: [Silo], situation: Situation) {
   @take_turns(silos, situation)
 
   for at, silo in silos {
-    if @is_taken(at) or silo.packable() is none { @outlets[at].waiting_since = situation.now }
-
-    edit outlet = @outlets[at]
     has_packer = @packers.any(packer => packer.source() == at)
-    if has_packer and not outlet.has_packer { outlet.landed_before_turn = silo.landed() }
-    outlet.has_packer = has_packer
-    if has_packer { outlet.was_drawn = true }
+    @outlets[at].note_plan(silo, @is_taken(at), has_packer, situation.now)
   }
 }
 
@@ -272,7 +250,7 @@ fn Packing.relieve(edit self, risk: Risk, silos: [Silo], now: Time) {
   }
 
   number =
-    ready.min_by(it => (Int(changeover(@packers[it], pasta)), -@packers[it].speed)) else return
+    ready.min_by(it => (Int(@packers[it].changeover_to(pasta)), -@packers[it].speed)) else return
   @packers[awaited].stand_down()
   @packers[number].assign(at, pasta, now, rescuing: risk.pasta)
 }
@@ -302,7 +280,7 @@ fn rescuer(
 
   best = try candidates.min_by(((number, deadline)) => {
     packer = packers[number]
-    (packer.silo is not none, -deadline, Int(changeover(packer, pasta)), -packer.speed)
+    (packer.silo is not none, -deadline, Int(packer.changeover_to(pasta)), -packer.speed)
   })
 
   best.0
@@ -408,7 +386,7 @@ fn Packing.drawbacks(self, move: Move, tie: Tie, crews: Crews, situation: Situat
   proved require move.packer < @packers.size and move.silo < @outlets.size <= max_machines
 
   packer = @packers[move.packer]
-  cost = changeover(packer, move.pasta)
+  cost = packer.changeover_to(move.pasta)
   waiting_since = @outlets[move.silo].waiting_since
   opening = @opening(move, situation)
 
@@ -420,13 +398,4 @@ fn Packing.drawbacks(self, move: Move, tie: Tie, crews: Crews, situation: Situat
   is_urgent = crews.is_urgent(opening, situation)
   urgency = if opening.is_clearing { -2 } else if is_urgent { -1 } else { 0 }
   [disruption, urgency, turn, Int(cost), waiting_since, -packer.speed]
-}
-
-fn changeover(packer: Packer, pasta: Pasta) -> Changeover {
-  if packer.would_taint(pasta) { return :cleaning }
-
-  // One that has never run is tried before one that would lose its shape.
-  last = packer.pasta else return :recipe
-  if last == pasta { return :not_needed }
-  if last.product.shape == pasta.product.shape { :recipe } else { :shape }
 }

@@ -49,7 +49,7 @@ pub fn Risk.awaited_packer(self, packers: [Packer]) -> Size? {
 }
 
 fn Risk.awaits(self, packer: Packer) -> Bool {
-  packer.source() is none and packer.silo is some(at) and @silos.has(at)
+  packer.awaits_cleaning() and packer.silo is some(at) and @silos.has(at)
 }
 
 // When the first pasta is due that only this one of the packers is making room for.

@@ -47,9 +47,7 @@ pub fn tie_of(packer: Packer, packers: [Packer], silos: [Silo], situation: Situa
 // products could take the packer from each other at every plan.
 pub fn is_held_from(packer: Packer, at_risk: Pasta, situation: Situation) -> Bool {
   if packer.rescuing is none or packer.rescuing == at_risk { return false }
-
-  is_being_cleaned = packer.source() is none
-  is_being_cleaned or not situation.has_lasted_a_run(packer.run_began)
+  packer.awaits_cleaning() or not situation.has_lasted_a_run(packer.run_began)
 }
 
 // A press with next to no room can go on making lots that dry to nothing, which don't count.

@@ -1,5 +1,6 @@
-// Shares the packers' spare time with the products that are too fast for the packers on them.
-// Nothing records which packer is the helper, so any of a product's may be the one that goes back.
+// The rules that share the packers' spare time with the products that are too fast for the packers
+// on them. leaving.stet puts them in order. Nothing records which packer is the helper, so any of a
+// product's may be the one that goes back.
 
 import ./backlogs { Opening, has_caught_up_for_helping, least_in }
 import ./packer { Packer }
@@ -36,12 +37,6 @@ pub type Crews {
   has_egg_helper: Bool = false,
   has_plain_helper: Bool = false,
 }
-
-pub type Ruling =
-  | go
-  | stay
-  // Helping doesn't come into it, so the packer's tie to its product decides.
-  | as_usual
 
 pub fn Crews.new(packers: [Packer], silos: [Silo], situation: Situation) -> Crews {
   proved require packers.size <= max_machines and silos.size <= max_machines
@@ -113,38 +108,64 @@ fn Crew.can_wait(self, opening: Opening, situation: Situation) -> Bool {
     and not opening.is_overdue_for_helping(situation)
 }
 
-// Whether the packer with this number should leave its product for a silo of another.
-pub fn Crews.ruling(
-  self,
-  number: Size,
-  packer: Packer,
+// A packer whose product is being made, and a silo of another product that it could go to.
+pub type Prospect {
+  pasta: Pasta,
+  own: Crew,
+  has_caught_up: Bool,
   opening: Opening,
-  situation: Situation,
-) -> Ruling {
-  pasta = packer.pasta else return :as_usual
-  own = @by_pasta.get(pasta) else return :as_usual
-  other = @by_pasta.get(opening.pasta) else return :as_usual
-  if own.rate == 0 { return :as_usual }
-  if not situation.has_lasted_a_run(packer.run_began) { return :stay }
+  other: Crew,
+  // Going, or coming back, would need one.
+  takes_cleaning: Bool,
+  // A product of the silo's kind, egg or plain, has a helper that could go there with no cleaning.
+  has_helper_of_its_kind: Bool,
+}
 
-  // A cleaning, on the way there or back, is only for a product that has no packer and no helper to
-  // come back to it. A spare packer needn't come back, so it can be cleaned for any.
-  takes_cleaning =
-    packer.would_taint(opening.pasta) or (opening.pasta.has_egg and not pasta.has_egg)
-  has_helper = if opening.pasta.has_egg { @has_egg_helper } else { @has_plain_helper }
-  is_spare = own.speed - packer.speed >= own.rate
-  if takes_cleaning and not is_spare and (other.size > 0 or has_helper) { return :stay }
+// It's none if helping doesn't come into it.
+pub fn Crews.prospect(self, number: Size, packer: Packer, opening: Opening) -> Prospect? {
+  pasta = try packer.pasta
+  own = try @by_pasta.get(pasta)
+  if own.rate == 0 { return none }
 
-  can_help = other.is_too_slow() and not takes_cleaning and not situation.at_risk.has(pasta)
-  has_caught_up = @caught_up.has(number)
-  if own.has_help() {
-    // If one left as soon as another came, they'd only have changed places.
-    can_go = situation.has_lasted_a_run(own.newest_run_began) and (other.size == 0 or can_help)
-    if can_go and not other.can_wait(opening, situation) { return :go }
-    if not has_caught_up { return :stay }
-    if can_go and other.size == 0 { return :go }
+  other = try @by_pasta.get(opening.pasta)
+  has_egg = opening.pasta.has_egg
+  Prospect {
+    pasta,
+    own,
+    has_caught_up: @caught_up.has(number),
+    opening,
+    other,
+    takes_cleaning: packer.would_taint(opening.pasta) or (has_egg and not pasta.has_egg),
+    has_helper_of_its_kind: if has_egg { @has_egg_helper } else { @has_plain_helper },
+  }
+}
+
+// A cleaning is only for a product that has no packer, and no helper to come back to it. A spare
+// packer needn't come back, so it can be cleaned for any.
+pub fn Prospect.wastes_cleaning(self, packer: Packer) -> Bool {
+  is_spare = @own.speed - packer.speed >= @own.rate
+  @takes_cleaning and not is_spare and (@other.size > 0 or @has_helper_of_its_kind)
+}
+
+// A product with help gives a packer up to one that can't wait. One that has caught up goes to any
+// that has no packer.
+pub fn Prospect.gives_helper_back(self, situation: Situation) -> Bool {
+  // If one left as soon as another came, they'd only have changed places.
+  if not @own.has_help() or not situation.has_lasted_a_run(@own.newest_run_began) { return false }
+
+  if @other.size == 0 {
+    return @has_caught_up or not @other.can_wait(@opening, situation)
   }
 
-  is_backlog = opening.is_backlog_for_helping(situation)
-  if can_help and has_caught_up and is_backlog { :go } else { :as_usual }
+  @can_help(situation) and not @other.can_wait(@opening, situation)
+}
+
+pub fn Prospect.goes_to_help(self, situation: Situation) -> Bool {
+  @has_caught_up and @can_help(situation) and @opening.is_backlog_for_helping(situation)
+}
+
+pub fn Prospect.is_still_helping(self) -> Bool { @own.has_help() and not @has_caught_up }
+
+fn Prospect.can_help(self, situation: Situation) -> Bool {
+  @other.is_too_slow() and not @takes_cleaning and not situation.at_risk.has(@pasta)
 }

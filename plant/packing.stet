@@ -3,11 +3,11 @@
 import bytes { Bytes }
 import ./backlogs { Opening }
 import ./helping { Crews }
+import ./leaving { Tie, should_leave, tie_of }
 import ./outlet { Outlet }
 import ./packer { Packer }
 import ./pasta { Grams, Pasta, Time, hour, max_total }
-import ./risks { Risk, needed_for, risks_of }
-import ./runs { Tie, is_being_packed, is_held_from, tie_of }
+import ./risks { Risk, is_held_from, needed_for, risks_of }
 import ./setup { max_machines }
 import ./silo { Silo }
 import ./situation { Situation }
@@ -114,12 +114,7 @@ pub fn Packing.assign(edit self, silos: [Silo], situation: Situation) {
     @rescue(risks, silos, situation)
   }
 
-  ties = @packers.map(packer => {
-    // One that was sent for cleaning hasn't been told to pack yet, and the cleaning isn't wasted.
-    is_yet_to_start = packer.silo is some(at) and not @outlets[at].has_packer
-    if is_yet_to_start { Tie.starting } else { tie_of(packer, @packers, silos, situation) }
-  })
-
+  ties = @packers.map(packer => tie_of(packer, @packers, silos, @outlets, situation))
   var crews = Crews(@packers, silos, situation)
   var moves = @possible_moves(silos), is_settled = List.filled(@packers.size, false)
   moves.sort_by(move => @drawbacks(move, ties[move.packer], crews, situation))
@@ -363,21 +358,7 @@ fn Packing.is_worthwhile(
     return packer.silo is none or situation.clearing == move.silo
   }
 
-  opening = @opening(move, situation)
-  match crews.ruling(move.packer, packer, opening, situation) {
-    :go => return tie is not :starting and needed_for(packer, @packers, risks) is none
-    :stay => return false
-    :as_usual => {}
-  }
-
-  match tie {
-    :bound | :starting => false
-    :loose =>
-      not is_being_packed(@packers, move.pasta) and needed_for(packer, @packers, risks) is none
-    :free => opening.is_backlog(situation)
-      or not is_being_packed(@packers, move.pasta)
-      or packer.pasta is none
-  }
+  should_leave(move.packer, tie, @opening(move, situation), @packers, crews, risks, situation)
 }
 
 // What counts against a move, worst first. Cheap changeovers are preferred, which groups the

@@ -57,3 +57,10 @@ pub fn needed_for(packer: Packer, packers: [Packer], risks: [Risk]) -> Time? {
   at = try packer.silo
   risks.first_where(risk => risk.silos.has(at) and risk.packer_count(packers) == 1)?.due
 }
+
+// Whether its run began for other pasta at risk, and is too new to drop for this. Otherwise two
+// products could take the packer from each other at every plan.
+pub fn is_held_from(packer: Packer, at_risk: Pasta, situation: Situation) -> Bool {
+  if packer.rescuing is none or packer.rescuing == at_risk { return false }
+  packer.awaits_cleaning() or not situation.has_lasted_a_run(packer.run_began)
+}

@@ -24,10 +24,11 @@ import ./plant/pacing {
   Outlook, dry_rates, load_at, ordered_load, pace, packers_keep_up, wanted_room,
 }
 import ./plant/packer { Packer }
-import ./plant/packing { Packing, are_reassigned }
+import ./plant/packing { Packing }
 import ./plant/pasta {
   Grams, Lot, Pasta, Product, Seconds, Time, Total, hour, max_grams, max_seconds, max_total,
 }
+import ./plant/placement { are_reassigned }
 import ./plant/reports { Machine, Refusal, Report }
 import ./plant/routing {
   all_due, all_keep_promises, are_replanned, first_due_of_each, load_of, none_tainted, room_in,

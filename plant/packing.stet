@@ -4,13 +4,16 @@ import bytes { Bytes }
 import ./backlogs { Opening }
 import ./helping { Crews }
 import ./leaving { Tie, should_leave, tie_of }
+import ./moves { Move, is_taken, possible_moves, release_stranded }
 import ./outlet { Outlet }
 import ./packer { Packer }
-import ./pasta { Grams, Pasta, Time, hour, max_total }
+import ./pasta { Grams, Pasta, Time, max_total }
+import ./placement { are_fit, are_reassigned, have_own_silos, is_well_placed }
 import ./risks { Risk, is_held_from, needed_for, risks_of }
 import ./setup { max_machines }
 import ./silo { Silo }
 import ./situation { Situation }
+import ./turns { go_on, take_turns }
 
 pub type Packing { pub readonly packers: List<Packer>, outlets: List<Outlet> }
   where packers.size <= max_machines and outlets.size <= max_machines
@@ -23,17 +26,6 @@ pub type Packing { pub readonly packers: List<Packer>, outlets: List<Outlet> }
   claim every method { @outlets.size == old @outlets.size }
 
 pub Packing is Bytes
-
-spec fn have_own_silos(packers: [Packer]) -> Bool {
-  every first in 0..packers.size {
-    every second in 0..packers.size {
-      first == second or packers[first].silo is none or packers[first].silo != packers[second].silo
-    }
-  }
-}
-
-// A packer that could go to a silo.
-data Move { packer: Size, silo: Size, pasta: Pasta }
 
 // Whether the last plan told a packer to draw from a silo.
 pub spec fn Packing.has_packer(self, silo: Int) -> Bool { @outlets.get(silo)?.has_packer == true }
@@ -101,25 +93,20 @@ pub fn Packing.assign(edit self, silos: [Silo], situation: Situation) {
     packer.silo is none or (packer.is_working and packer.speed > 0)
   }
 
-  were_busy = @packers.map(packer => packer.silo is not none)
-  for edit packer in @packers {
-    if packer.silo is some(at) and not (packer.can_run() and silos[at].packable() == packer.pasta) {
-      packer.release()
-    }
-  }
-
+  were_released = release_stranded(edit @packers, silos)
   risks = risks_of(silos, situation)
   if not risks.is_empty() {
-    @continue_runs(were_busy, silos, situation.now)
+    // A packer whose silo has just run out isn't idle if there's another of its product.
+    go_on(edit @packers, were_released, silos, @outlets, situation.now)
     @rescue(risks, silos, situation)
   }
 
   ties = @packers.map(packer => tie_of(packer, @packers, silos, @outlets, situation))
   var crews = Crews(@packers, silos, situation)
-  var moves = @possible_moves(silos), is_settled = List.filled(@packers.size, false)
+  var moves = possible_moves(@packers, silos), is_settled = List.filled(@packers.size, false)
   moves.sort_by(move => @drawbacks(move, ties[move.packer], crews, situation))
   for move in moves {
-    if is_settled[move.packer] or @is_taken(move.silo) { continue }
+    if is_settled[move.packer] or is_taken(@packers, move.silo) { continue }
     if @is_worthwhile(move, ties[move.packer], risks, crews, situation) {
       // One that only goes on to its product's next silo may still have to give way.
       goes_on = @packers[move.packer].pasta == move.pasta and situation.clearing != move.silo
@@ -129,71 +116,12 @@ pub fn Packing.assign(edit self, silos: [Silo], situation: Situation) {
     }
   }
 
-  @take_turns(silos, situation)
+  take_turns(edit @packers, silos, @outlets, situation)
 
   for at, silo in silos {
     has_packer = @packers.any(packer => packer.source() == at)
-    @outlets[at].note_plan(silo, @is_taken(at), has_packer, situation.now)
+    @outlets[at].note_plan(silo, is_taken(@packers, at), has_packer, situation.now)
   }
-}
-
-// A packer whose silo has just run out isn't idle if there's another of its product to go on to.
-fn Packing.continue_runs(edit self, were_busy: [Bool], silos: [Silo], now: Time) {
-  proved require were_busy.size == @packers.size and silos.size == @silo_count()
-  proved require are_fit(@packers, silos)
-  claim are_fit(@packers, silos)
-    and are_reassigned(@packers, old @packers)
-    and @outlets == old @outlets
-
-  var moves = @possible_moves(silos)
-  moves.retain(move => were_busy[move.packer] and @packers[move.packer].pasta == move.pasta)
-  moves.sort_by(move => @outlets[move.silo].waiting_since)
-  for move in moves {
-    if @packers[move.packer].silo is none and not @is_taken(move.silo) {
-      @packers[move.packer].assign(move.silo, move.pasta, now)
-    }
-  }
-}
-
-// A silo that's refilled as it's packed may never run out. So a packer whose turn there is over
-// goes on to the silo of its product that has waited longest.
-fn Packing.take_turns(edit self, silos: [Silo], situation: Situation) {
-  proved require silos.size == @silo_count() and are_fit(@packers, silos)
-  proved require every silo in silos { silo.books.total() <= max_total }
-  claim are_fit(@packers, silos)
-    and are_reassigned(@packers, old @packers)
-    and @outlets == old @outlets
-
-  var are_done = @packers.map(packer => @is_turn_over(packer, silos, situation))
-  if not are_done.has(true) { return }
-
-  var moves = @possible_moves(silos)
-  moves.retain(move => are_done[move.packer] and @packers[move.packer].pasta == move.pasta)
-  moves.sort_by(move => @outlets[move.silo].waiting_since)
-  for move in moves {
-    // A silo that's over its capacity has no room to give until the excess has been packed.
-    silo = silos[move.silo]
-    if situation.at_risk.has(move.pasta) and silo.level > silo.capacity { continue }
-
-    if are_done[move.packer] and not @is_taken(move.silo) {
-      @packers[move.packer].assign(move.silo, move.pasta, situation.now)
-      are_done[move.packer] = false
-    }
-  }
-}
-
-// Whether more is on its way to a packer's silo, and too little is left of what it found there to
-// keep it busy for a period.
-fn Packing.is_turn_over(self, packer: Packer, silos: [Silo], situation: Situation) -> Bool {
-  proved require silos.size == @silo_count() and is_well_placed(packer, silos)
-  proved require every silo in silos { silo.books.total() <= max_total }
-
-  at = packer.source() else return false
-  silo = silos[at]
-  if not @outlets[at].has_packer or silo.booked == 0 or situation.clearing == at { return false }
-
-  newer = silo.landed() - @outlets[at].landed_before_turn
-  newer > silo.level - (packer.speed * situation.period).ceil_div(hour)
 }
 
 // Gives a packer to each product at risk that has none, in the order that they're due.
@@ -279,57 +207,6 @@ fn rescuer(
   })
 
   best.0
-}
-
-// Whether all that has changed is which silos and pasta the packers have been given.
-pub spec fn are_reassigned(packers: [Packer], before: [Packer]) -> Bool {
-  packers.size == before.size and every at, packer in packers {
-    was = before[at]
-    packer.speed == was.speed
-      and packer.is_working == was.is_working
-      and (packer.has_egg or not was.has_egg)
-  }
-}
-
-spec fn are_fit(packers: [Packer], silos: [Silo]) -> Bool {
-  every packer in packers {
-    is_well_placed(packer, silos)
-      and (packer.silo is none or (packer.is_working and packer.speed > 0))
-  }
-}
-
-// This reads the fields themselves, so that a slip in `packable` can't change it too.
-spec fn is_well_placed(packer: Packer, silos: [Silo]) -> Bool {
-  at = packer.silo else return true
-  silo = silos.get(at) else return false
-  silo.pasta == packer.pasta
-    and not silo.holds_nothing()
-    and silo.is_working
-    and not silo.awaits_cleaning
-}
-
-fn Packing.is_taken(self, silo: Size) -> Bool { @packers.any(packer => packer.silo == silo) }
-
-fn Packing.possible_moves(self, silos: [Silo]) -> List<Move> {
-  claim every move in result {
-    move.silo < silos.size and silos[move.silo].packable() == move.pasta
-  }
-
-  claim every move in result {
-    move.packer < @packers.size and @packers[move.packer].can_run()
-  }
-
-  var moves = List<Move>()
-  for at, silo in silos {
-    pasta = silo.packable() else continue
-    if @is_taken(at) { continue }
-
-    for number, packer in @packers {
-      if packer.can_run() { moves.push(Move { packer: number, silo: at, pasta }) }
-    }
-  }
-
-  moves
 }
 
 fn Packing.opening(self, move: Move, situation: Situation) -> Opening {

@@ -6,7 +6,7 @@ import ./helping { Crews }
 import ./outlet { Outlet }
 import ./packer { Packer }
 import ./pasta { Pasta }
-import ./risks { Risk, needed_for }
+import ./rescues { Risk, needed_for }
 import ./setup { max_machines }
 import ./silo { Silo }
 import ./situation { Situation }

@@ -7,13 +7,13 @@ import ./leaving { Tie, should_leave, tie_of }
 import ./moves { Move, is_taken, possible_moves, release_stranded }
 import ./outlet { Outlet }
 import ./packer { Packer }
-import ./pasta { Grams, Pasta, Time, max_total }
-import ./placement { are_fit, are_reassigned, have_own_silos, is_well_placed }
-import ./risks { Risk, is_held_from, needed_for, risks_of }
+import ./pasta { Grams, Time, max_total }
+import ./placement { are_reassigned, have_own_silos, is_well_placed }
+import ./rescues { Risk, rescue, risks_of }
 import ./setup { max_machines }
 import ./silo { Silo }
 import ./situation { Situation }
-import ./turns { go_on, take_turns }
+import ./turns { take_turns }
 
 pub type Packing { pub readonly packers: List<Packer>, outlets: List<Outlet> }
   where packers.size <= max_machines and outlets.size <= max_machines
@@ -95,11 +95,7 @@ pub fn Packing.assign(edit self, silos: [Silo], situation: Situation) {
 
   were_released = release_stranded(edit @packers, silos)
   risks = risks_of(silos, situation)
-  if not risks.is_empty() {
-    // A packer whose silo has just run out isn't idle if there's another of its product.
-    go_on(edit @packers, were_released, silos, @outlets, situation.now)
-    @rescue(risks, silos, situation)
-  }
+  rescue(edit @packers, were_released, risks, silos, @outlets, situation)
 
   ties = @packers.map(packer => tie_of(packer, @packers, silos, @outlets, situation))
   var crews = Crews(@packers, silos, situation)
@@ -122,91 +118,6 @@ pub fn Packing.assign(edit self, silos: [Silo], situation: Situation) {
     has_packer = @packers.any(packer => packer.source() == at)
     @outlets[at].note_plan(silo, is_taken(@packers, at), has_packer, situation.now)
   }
-}
-
-// Gives a packer to each product at risk that has none, in the order that they're due.
-fn Packing.rescue(edit self, risks: [Risk], silos: [Silo], situation: Situation) {
-  proved require silos.size == @silo_count() and are_fit(@packers, silos)
-  proved require every risk in risks {
-    every at in risk.silos { at < silos.size }
-  }
-
-  claim are_fit(@packers, silos)
-    and are_reassigned(@packers, old @packers)
-    and @outlets == old @outlets
-
-  for risk in risks {
-    if risk.is_served(@packers) { continue }
-    @relieve(risk, silos, situation.now)
-    if risk.packer_count(@packers) > 0 { continue }
-
-    // A silo that's over its capacity has no room to give until the excess has been packed.
-    at = risk.silos.min_by(at => {
-      (silos[at].level + silos[at].booked - silos[at].capacity, @outlets[at].waiting_since)
-    }) else continue
-
-    pasta = silos[at].packable() else continue
-    number = rescuer(@packers, pasta, risk, risks, situation) else continue
-    @packers[number].assign(at, pasta, situation.now, rescuing: risk.pasta)
-  }
-
-  // Pasta that has another packer at work already has the last claim on the idle ones.
-  for risk in risks { @relieve(risk, silos, situation.now) }
-}
-
-// An idle packer that needs no cleaning takes the place of one that pasta at risk is waiting for.
-fn Packing.relieve(edit self, risk: Risk, silos: [Silo], now: Time) {
-  proved require silos.size == @silo_count() and are_fit(@packers, silos)
-  claim are_fit(@packers, silos)
-    and are_reassigned(@packers, old @packers)
-    and @outlets == old @outlets
-
-  awaited = risk.awaited_packer(@packers) else return
-  at = @packers[awaited].silo else never   // It's on one of the risk's silos.
-  pasta = silos[at].packable() else never  // It's well placed.
-
-  var ready = List<Size>()
-  for number, packer in @packers {
-    if packer.can_run() and packer.silo is none and not packer.would_taint(pasta) {
-      ready.push(number)
-    }
-  }
-
-  number =
-    ready.min_by(it => (Int(@packers[it].changeover_to(pasta)), -@packers[it].speed)) else return
-  @packers[awaited].stand_down()
-  @packers[number].assign(at, pasta, now, rescuing: risk.pasta)
-}
-
-// The packer to set to this pasta for one of the risks. An idle one is best, then one that no pasta
-// at risk needs, and last the one whose pasta has the longest to wait.
-fn rescuer(
-  packers: [Packer],
-  pasta: Pasta,
-  risk: Risk,
-  risks: [Risk],
-  situation: Situation,
-) -> Size? {
-  claim if result is some(number) { number < packers.size and packers[number].can_run() }
-
-  var candidates = List<(Size, Int)>()
-  for number, packer in packers {
-    if not packer.can_run() { continue }
-
-    drops_run = packer.silo is not none and packer.pasta != pasta
-    if drops_run and is_held_from(packer, risk.pasta, situation) { continue }
-
-    needed = if drops_run { needed_for(packer, packers, risks) } else { none }
-    deadline: Int = needed else Int.max_value()
-    if deadline > risk.due { candidates.push((number, deadline)) }
-  }
-
-  best = try candidates.min_by(((number, deadline)) => {
-    packer = packers[number]
-    (packer.silo is not none, -deadline, Int(packer.changeover_to(pasta)), -packer.speed)
-  })
-
-  best.0
 }
 
 fn Packing.opening(self, move: Move, situation: Situation) -> Opening {

@@ -1,5 +1,5 @@
 import ./packer_samples { at }
-import ./pasta { Product }
+import ./pasta { Pasta, Product }
 import ./samples {
   egg_penne, filling, full_silos, fusilli, lot_of, penne, silo_holding, spelt_penne,
 }

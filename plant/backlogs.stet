@@ -5,7 +5,7 @@
 // setup gives it, and helping counts it as at least a period. That shows only if it's shorter.
 
 import ./packer { Packer }
-import ./pasta { Pasta, hour }
+import ./pasta { Pasta, Time, hour }
 import ./setup { max_machines }
 import ./silo { Silo }
 import ./situation { Situation }
@@ -13,7 +13,7 @@ import ./situation { Situation }
 // A silo that has pasta and no packer.
 pub data Opening {
   pasta: Pasta,
-  waited: Int,
+  waiting_since: Time,
   // It's being emptied for another product.
   is_clearing: Bool,
   // How many silos the plant has, each of which may want a run.
@@ -51,24 +51,26 @@ fn packed_in_period(packer: Packer, situation: Situation) -> Int {
   packer.speed * situation.period / hour
 }
 
+fn Opening.wait(self, situation: Situation) -> Int { situation.now - @waiting_since }
+
 // A product has two silos for a while whenever one fills up, which alone isn't a backlog. This is
 // for a packer with nothing to do, so any product's lack of room is reason enough.
 pub fn Opening.is_backlog(self, situation: Situation) -> Bool {
-  situation.is_room_short() or @waited >= situation.shortest_run
+  situation.is_room_short() or @wait(situation) >= situation.shortest_run
 }
 
 // A helper leaves work of its own, so it has to be this product that lacks room.
 pub fn Opening.is_backlog_for_helping(self, situation: Situation) -> Bool {
-  situation.short_of_room.has(@pasta) or @waited >= situation.run()
+  situation.short_of_room.has(@pasta) or @wait(situation) >= situation.run()
 }
 
 // It has waited long enough for every silo to have a run. This only ranks the moves, and a silo
 // that's being cleared has a higher rank already.
 pub fn Opening.is_overdue(self, situation: Situation) -> Bool {
-  @waited >= @silo_count * situation.shortest_run
+  @wait(situation) >= @silo_count * situation.shortest_run
 }
 
 // This can take a packer from a product with help, which a silo that's being cleared may do too.
 pub fn Opening.is_overdue_for_helping(self, situation: Situation) -> Bool {
-  @is_clearing or @waited >= @silo_count * situation.run()
+  @is_clearing or @wait(situation) >= @silo_count * situation.run()
 }

@@ -20,6 +20,14 @@ pub type Tie =
   | bound
   // It has been given a silo, and hasn't yet been told to pack there.
   | starting
+  // This plan has chosen its silo.
+  | settled
+
+// A packer moves once in a plan. But a loose one that only `goes_on` to its product's next silo may
+// still have to give way.
+pub fn Tie.after_move(self, goes_on: Bool) -> Tie {
+  if self is :loose and goes_on { :loose } else { :settled }
+}
 
 // Whether the packer with this number leaves its product for a silo of another. The last packer
 // that's making room for pasta at risk never does.
@@ -65,7 +73,7 @@ fn has_reason_to_leave(
       or opening.is_backlog(situation)
       or not is_being_packed(packers, opening.pasta)
     :loose => not is_being_packed(packers, opening.pasta)
-    :bound | :starting => false
+    :bound | :starting | :settled => false
   }
 }
 

@@ -1,15 +1,14 @@
-// Assigns the packers to silos, with as few changeovers as will keep the plant moving.
+// The packers, and what they've done with each silo. A plan assigns them in a few steps, each of
+// which has its own module, with as few changeovers as will keep the plant moving.
 
 import bytes { Bytes }
-import ./backlogs { Opening }
-import ./helping { Crews }
-import ./leaving { Tie, should_leave, tie_of }
-import ./moves { Move, is_taken, possible_moves, release_stranded }
+import ./choosing { make_best_moves }
+import ./moves { is_taken, release_stranded }
 import ./outlet { Outlet }
 import ./packer { Packer }
 import ./pasta { Grams, Time, max_total }
 import ./placement { are_reassigned, have_own_silos, is_well_placed }
-import ./rescues { Risk, rescue, risks_of }
+import ./rescues { rescue, risks_of }
 import ./setup { max_machines }
 import ./silo { Silo }
 import ./situation { Situation }
@@ -76,6 +75,7 @@ pub fn Packing.note_reading(edit self, silo: Size) -> Bool {
   @outlets[silo].note_reading()
 }
 
+// Gives each packer its silo for the next period. Pasta at risk has the first claim on them.
 pub fn Packing.assign(edit self, silos: [Silo], situation: Situation) {
   proved require silos.size == @silo_count() and silos.size <= max_machines
   proved require if situation.clearing is some(at) { at < silos.size }
@@ -96,75 +96,11 @@ pub fn Packing.assign(edit self, silos: [Silo], situation: Situation) {
   were_released = release_stranded(edit @packers, silos)
   risks = risks_of(silos, situation)
   rescue(edit @packers, were_released, risks, silos, @outlets, situation)
-
-  ties = @packers.map(packer => tie_of(packer, @packers, silos, @outlets, situation))
-  var crews = Crews(@packers, silos, situation)
-  var moves = possible_moves(@packers, silos), is_settled = List.filled(@packers.size, false)
-  moves.sort_by(move => @drawbacks(move, ties[move.packer], crews, situation))
-  for move in moves {
-    if is_settled[move.packer] or is_taken(@packers, move.silo) { continue }
-    if @is_worthwhile(move, ties[move.packer], risks, crews, situation) {
-      // One that only goes on to its product's next silo may still have to give way.
-      goes_on = @packers[move.packer].pasta == move.pasta and situation.clearing != move.silo
-      is_settled[move.packer] = not (goes_on and ties[move.packer] is :loose)
-      @packers[move.packer].assign(move.silo, move.pasta, situation.now)
-      if not goes_on { crews = Crews(@packers, silos, situation) }
-    }
-  }
-
+  make_best_moves(edit @packers, risks, silos, @outlets, situation)
   take_turns(edit @packers, silos, @outlets, situation)
 
   for at, silo in silos {
     has_packer = @packers.any(packer => packer.source() == at)
     @outlets[at].note_plan(silo, is_taken(@packers, at), has_packer, situation.now)
   }
-}
-
-fn Packing.opening(self, move: Move, situation: Situation) -> Opening {
-  proved require move.silo < @outlets.size <= max_machines
-
-  Opening {
-    pasta: move.pasta,
-    waited: situation.now - @outlets[move.silo].waiting_since,
-    is_clearing: situation.clearing == move.silo,
-    silo_count: @outlets.size,
-  }
-}
-
-fn Packing.is_worthwhile(
-  self,
-  move: Move,
-  tie: Tie,
-  risks: [Risk],
-  crews: Crews,
-  situation: Situation,
-) -> Bool {
-  proved require move.packer < @packers.size and move.silo < @outlets.size <= max_machines
-
-  packer = @packers[move.packer]
-  if packer.pasta == move.pasta {
-    return packer.silo is none or situation.clearing == move.silo
-  }
-
-  should_leave(move.packer, tie, @opening(move, situation), @packers, crews, risks, situation)
-}
-
-// What counts against a move, worst first. Cheap changeovers are preferred, which groups the
-// shapes, and then the oldest pasta gets the fastest packer.
-fn Packing.drawbacks(self, move: Move, tie: Tie, crews: Crews, situation: Situation) -> [Int; 6] {
-  proved require move.packer < @packers.size and move.silo < @outlets.size <= max_machines
-
-  packer = @packers[move.packer]
-  cost = packer.changeover_to(move.pasta)
-  waiting_since = @outlets[move.silo].waiting_since
-  opening = @opening(move, situation)
-
-  // When room is short, turns go by age, or a few recipes of one shape could shut out the rest. A
-  // free packer still groups the shapes, until a silo has waited long enough for all to have a run.
-  goes_by_age = situation.is_room_short() and (tie is :loose or opening.is_overdue(situation))
-  turn = if goes_by_age { waiting_since } else { situation.now }
-  disruption = if cost is :not_needed { -1 } else { Int(tie) }
-  is_urgent = crews.is_urgent(opening, situation)
-  urgency = if opening.is_clearing { -2 } else if is_urgent { -1 } else { 0 }
-  [disruption, urgency, turn, Int(cost), waiting_since, -packer.speed]
 }

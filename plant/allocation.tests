@@ -1,8 +1,10 @@
-import ./samples { egg_fusilli, egg_penne, empty_silos, fusilli, lot_of, penne, silo_holding }
+import ./samples {
+  egg_fusilli, egg_penne, empty_silos, fusilli, lot_of, pack_down, penne, silo_holding,
+}
 
 fn emptied_egg_silo() -> Silo {
   var silo = silo_holding(egg_penne, 400)
-  silo.read_level(0, was_packing: true, soon: 0)
+  pack_down(edit silo, to: 0)
   silo
 }
 

@@ -1,7 +1,7 @@
 import ./packer_samples { at, busy_packers, silos_of }
 import ./packing { Packing }
 import ./samples {
-  egg_fusilli, egg_penne, farfalle, filling, fusilli, penne, silo_holding, spelt_penne,
+  egg_fusilli, egg_penne, farfalle, filling, fusilli, pack_down, penne, silo_holding, spelt_penne,
 }
 
 // The packers together keep up with these dry rates, and these products are short of room.
@@ -83,7 +83,7 @@ test "the helper's product gets a packer back once it has waited a shortest run 
 test "a helper whose silo runs out still has its shortest run" {
   now = each(1999, 2000)
   var silos = backlog(), packing = helped(silos)
-  silos[2].read_level(0, was_packing: true, soon: 0)
+  pack_down(edit silos[2], to: 0)
   packing.assign(silos, making(too_fast, now))
   expect silos_of(packing) == [0, if now == 2000 { 1 } else { none }]
 }
@@ -106,7 +106,7 @@ test "a packer with nothing due doesn't leave a product that's being made, if th
   is_being_made = each(false, true)
   var silos = [filling(fast, 500), silo_holding(own, 10), silo_holding(fast, 1000)]
   var packing = busy_packers(2, silos), situation = making([(fast, 800)], 1000, short: [fast])
-  silos[1].read_level(0, was_packing: true, soon: 0)
+  pack_down(edit silos[1], to: 0)
   if is_being_made { situation.dry_rates[own] = 100 }
   packing.assign(silos, situation)
   expect silos_of(packing) == [0, if is_being_made { none } else { 2 }]
@@ -121,7 +121,7 @@ test "a spare packer is still cleaned to help, since its product doesn't need it
   ]
 
   var packing = busy_packers(3, silos)
-  silos[2].read_level(0, was_packing: true, soon: 0)
+  pack_down(edit silos[2], to: 0)
   packing.assign(silos, making([(penne, 800), (egg_fusilli, 100)], 1000))
   expect silos_of(packing) == [0, 1, 3]
 }

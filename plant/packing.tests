@@ -1,7 +1,8 @@
 import ./packer_samples { at }
 import ./pasta { Pasta, Product }
 import ./samples {
-  egg_penne, filling, full_silos, fusilli, lot_of, penne, silo_holding, spelt_penne,
+  egg_penne, filling, full_silos, fusilli, lot_of, pack_down, penne, read_exactly, silo_holding,
+  spelt_penne,
 }
 
 // A packer that last packed this pasta at time 0, and is now idle.
@@ -26,7 +27,7 @@ test "a packer finishes its product, then its shape, and then changes over" {
   for expected in [2, 3, 1, 0] {
     packing.assign(silos, at(0))
     expect packing.sources() == [expected]
-    silos[expected].read_level(0, was_packing: true, soon: 0)
+    pack_down(edit silos[expected], to: 0)
   }
 
   packing.assign(silos, at(0))
@@ -131,7 +132,7 @@ test "when room is short, the pasta that has waited longest is next, whatever it
   var silos = [filling(penne, 10), filling(spelt_penne, 0), silo_holding(fusilli, 1000)]
   var packing = Packing.new([set_up_for(penne)], 3)
   packing.assign(silos, at(10))
-  silos[1].read_level(500, was_packing: false, soon: 0)
+  read_exactly(edit silos[1], 500, was_packing: false)
   packing.assign(silos, at(1000, is_short))
   expect packing.sources() == [if is_short { 2 } else { 1 }]
 }
@@ -146,7 +147,7 @@ test "cheaper changeovers can't keep a product from its turn when room is short"
     silo = packing.sources()[0] else panic("two silos are full")
     turns.push(silo)
     silos = full_silos([penne, spelt_penne, fusilli])
-    silos[silo].read_level(0, was_packing: true, soon: 0)
+    pack_down(edit silos[silo], to: 0)
   }
 
   expect turns[..6] == [0, 1, 0, 1, 0, 1]
@@ -193,7 +194,7 @@ test "when room is short, no mix of products keeps one waiting for more than two
       if source != number { continue }
 
       cycle = cycles[number]
-      silo.read_level(silo.level - 1, was_packing: true, soon: 0)
+      pack_down(edit silo, to: silo.level - 1)
       if silo.level == 0 {
         silo.book(lot_of(products[number], cycle.stock, now + 60 * (1 + cycle.gap)))
       }
@@ -225,7 +226,7 @@ fn after_turn(left: Int, is_more_coming: Bool = true) -> (Packing, List<Silo>) {
   packing.assign(silos, at(10))
   silos[1] = silo_holding(penne, 1000)
   silos[0].land(1500)
-  silos[0].read_level(left + 100, was_packing: true, soon: 0)
+  pack_down(edit silos[0], to: left + 100)
   if is_more_coming { silos[0].book(lot_of(penne, 100, due: 2000)) }
   (packing, silos)
 }
@@ -250,7 +251,7 @@ test "a silo that's over its capacity misses its turn only while its product has
   var (packing, silos) = after_turn(0)
   var situation = at(1500, is_short: true)
   if is_at_risk { situation.at_risk[penne] = 5000 }
-  silos[2].read_level(1200, was_packing: false, soon: 0)
+  read_exactly(edit silos[2], 1200, was_packing: false)
   packing.assign(silos, situation)
   expect packing.sources() == [if is_at_risk { 1 } else { 2 }]
 }

@@ -1,10 +1,12 @@
 import ./packer_samples { at, busy_packers, silos_of }
 import ./pasta { Pasta }
-import ./samples { egg_penne, full_silos, fusilli, lot_of, penne, silo_holding, spelt_penne }
+import ./samples {
+  egg_penne, full_silos, fusilli, lot_of, pack_down, penne, read_exactly, silo_holding, spelt_penne,
+}
 
 test "an idle packer goes to pasta at risk, though it needs a cleaning and a busy one doesn't" {
   var silos = full_silos([spelt_penne, egg_penne, penne]), packing = busy_packers(2, silos)
-  silos[1].read_level(0, was_packing: true, soon: 0)
+  pack_down(edit silos[1], to: 0)
   packing.assign(silos, at(60, at_risk: [(penne, 5000)]))
   expect silos_of(packing) == [0, 2] and packing.packers[1].source() is none
 }
@@ -50,7 +52,7 @@ test "a product that's in no silo gets a packer on the one that's being cleared"
 
 test "only the last packer that's making room for pasta at risk is kept from giving way" {
   var silos = full_silos([penne, penne, fusilli, spelt_penne]), packing = busy_packers(2, silos)
-  silos[0].read_level(500, was_packing: true, soon: 0)
+  pack_down(edit silos[0], to: 500)
   silos[0].book(lot_of(penne, 500, due: 1500))
   packing.assign(silos, at(1000, at_risk: [(penne, 5000)]))
   expect silos_of(packing) == [3, 1]
@@ -59,18 +61,18 @@ test "only the last packer that's making room for pasta at risk is kept from giv
 test "a run that began for pasta at risk goes on in its product's next silo" {
   var silos = full_silos([fusilli, penne, penne]), packing = busy_packers(1, silos)
   packing.assign(silos, at(60, at_risk: [(penne, 5000)]))
-  silos[1].read_level(0, was_packing: true, soon: 0)
+  pack_down(edit silos[1], to: 0)
   packing.assign(silos, at(120, at_risk: [(fusilli, 5000)]))
   expect silos_of(packing) == [2]
 
-  silos[2].read_level(0, was_packing: true, soon: 0)
+  pack_down(edit silos[2], to: 0)
   packing.assign(silos, at(180, at_risk: [(fusilli, 5000)]))
   expect silos_of(packing) == [0]
 }
 
 test "a silo that's over its capacity is the last choice for making room" {
   var silos = full_silos([fusilli, penne, penne]), packing = busy_packers(1, silos)
-  silos[1].read_level(1200, was_packing: false, soon: 0)
+  read_exactly(edit silos[1], 1200, was_packing: false)
   packing.assign(silos, at(60, at_risk: [(penne, 5000)]))
   expect silos_of(packing) == [2]
 }
@@ -78,13 +80,13 @@ test "a silo that's over its capacity is the last choice for making room" {
 test "a packer that's waiting for its cleaning is relieved only by one that's idle and clean" {
   (other, is_idle) = (each(fusilli, egg_penne), each(false, true))
   var silos = full_silos([egg_penne, other, penne]), packing = busy_packers(2, silos)
-  silos[0].read_level(0, was_packing: true, soon: 0)
+  pack_down(edit silos[0], to: 0)
 
   // It may have been sent there before the pasta was at risk.
   packing.assign(silos, each(at(60, is_short: true), at(60, at_risk: [(penne, 5000)])))
   expect silos_of(packing) == [2, 1]
 
-  if is_idle { silos[1].read_level(0, was_packing: true, soon: 0) }
+  if is_idle { pack_down(edit silos[1], to: 0) }
   packing.assign(silos, at(120, at_risk: [(penne, 5000)]))
   expect silos_of(packing)
     == if not is_idle { [2, 1] } else if other.has_egg { [2, none] } else { [none, 2] }
@@ -92,11 +94,11 @@ test "a packer that's waiting for its cleaning is relieved only by one that's id
 
 test "the pasta that's due first gets the one clean packer, and the other is cleaned for the rest" {
   var silos = full_silos([egg_penne, fusilli, penne, spelt_penne]), packing = busy_packers(2, silos)
-  silos[0].read_level(0, was_packing: true, soon: 0)
+  pack_down(edit silos[0], to: 0)
   packing.assign(silos, at(60, at_risk: [(penne, 5000)]))
 
   due = each(4000, 6000)
-  silos[1].read_level(0, was_packing: true, soon: 0)
+  pack_down(edit silos[1], to: 0)
   packing.assign(silos, at(120, at_risk: [(penne, 5000), (spelt_penne, due)]))
   expect silos_of(packing) == if due < 5000 { [2, 3] } else { [3, 2] }
 }
@@ -104,7 +106,7 @@ test "the pasta that's due first gets the one clean packer, and the other is cle
 test "a chosen packer is relieved though another has started, unless other pasta has none" {
   var silos = full_silos([egg_penne, egg_penne, fusilli, penne, penne]) + [Silo.new(1000)]
   var packing = busy_packers(3, silos)
-  for silo in 0..2 { silos[silo].read_level(0, was_packing: true, soon: 0) }
+  for silo in 0..2 { pack_down(edit silos[silo], to: 0) }
   packing.assign(silos, at(60, at_risk: [(penne, 5000)]))
   packing.clean(1, now: 90)
 
@@ -115,7 +117,7 @@ test "a chosen packer is relieved though another has started, unless other pasta
     situation.at_risk[spelt_penne] = 6000
   }
 
-  silos[2].read_level(0, was_packing: true, soon: 0)
+  pack_down(edit silos[2], to: 0)
   packing.assign(silos, situation)
   expect silos_of(packing) == if is_other_at_risk { [3, 4, 5] } else { [none, 4, 3] }
 }
@@ -123,7 +125,7 @@ test "a chosen packer is relieved though another has started, unless other pasta
 test "a packer that was relieved isn't kept from other pasta at risk" {
   var silos = full_silos([egg_penne, fusilli, penne, penne]), packing = busy_packers(2, silos)
   for silo in 0..2 {
-    silos[silo].read_level(0, was_packing: true, soon: 0)
+    pack_down(edit silos[silo], to: 0)
     packing.assign(silos, at(60 + silo, at_risk: [(penne, 5000)]))
   }
 

@@ -1,4 +1,4 @@
-import ./samples { egg_penne, empty_silos, fusilli, lot_of, penne }
+import ./samples { egg_penne, empty_silos, fusilli, lot_of, pack_down, penne, read_exactly }
 
 // Routes these lots, and returns those that have no room.
 fn send(edit silos: [Silo], take lots: List<Lot>) -> List<Lot> {
@@ -25,7 +25,7 @@ test "filling stays with one silo, though the one before it has room again" {
   var silos = empty_silos(2)
   expect send(edit silos, [lot_of(penne, 1200)]) == []
   silos[0].land(100)
-  silos[0].read_level(500, was_packing: true, soon: 0)
+  pack_down(edit silos[0], to: 500)
   expect send(edit silos, [lot_of(penne, 100, due: 200)]) == []
   expect bookings(silos) == [0, 300]
 }
@@ -50,7 +50,7 @@ test "a high reading moves only what no longer fits" {
   var silos = empty_silos(2)
   expect send(edit silos, [lot_of(penne, 400, due: 1), lot_of(penne, 600, due: 2)]) == []
   silos[0].land(1)
-  silos[0].read_level(440, was_packing: false, soon: 0)
+  read_exactly(edit silos[0], 440, was_packing: false)
   expect send(edit silos, []) == []
   expect bookings(silos) == [560, 40]
 }

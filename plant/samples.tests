@@ -24,6 +24,13 @@ pub fn silo_holding(pasta: Pasta, grams: Grams) -> Silo {
   silo
 }
 
+// A reading with no error, and no lot that may have landed early.
+pub fn read_exactly(edit silo: Silo, level: Grams, was_packing: Bool) {
+  silo.read_level(level, was_packing, soon: 0, error: 0)
+}
+
+pub fn pack_down(edit silo: Silo, to: Grams) { read_exactly(edit silo, to, was_packing: true) }
+
 pub fn full_silos(contents: [Pasta]) -> List<Silo> {
   contents.map(pasta => silo_holding(pasta, 1000))
 }
@@ -31,7 +38,7 @@ pub fn full_silos(contents: [Pasta]) -> List<Silo> {
 // A silo with more of its pasta due at time 1,500.
 pub fn filling(pasta: Pasta, level: Int) -> Silo {
   var silo = silo_holding(pasta, 500)
-  silo.read_level(level, was_packing: true, soon: 0)
+  pack_down(edit silo, to: level)
   silo.book(lot_of(pasta, 100, due: 1500))
   silo
 }

@@ -321,7 +321,7 @@ fn Silo.is_pasta_scrap(self, soon: Time) -> Bool {
 
 // Records a reading that may be off by `error`. `was_packing` says whether a packer has been on the
 // silo since the last one. A lot that's due by `soon` may have begun to land.
-pub fn Silo.read_level(edit self, level: Grams, was_packing: Bool, soon: Time, error: Grams = 0) {
+pub fn Silo.read_level(edit self, level: Grams, was_packing: Bool, soon: Time, error: Grams) {
   proved require @weight() <= max_total
   claim @weight() == (old self).weight()
   claim @last_reading == level

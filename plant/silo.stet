@@ -1,6 +1,8 @@
 // One silo, and the lots in the dryers that it has promised room to. Only this module can change a
 // silo, so its claims hold whatever the planner decides.
 
+part readings
+
 import bytes { Bytes }
 import ./accounts { has_booked_reading, has_stored_arrivals, is_noise }
 import ./books { Books, Measure, dry_by, dry_of, due_of, moisture_by, moisture_of, weight_of }
@@ -84,6 +86,35 @@ pub type Silo {
   }
 
 pub Silo is Bytes
+
+// Where a silo stands between one cleaning and the next, whether or not it's broken.
+type Condition =
+  // It's in service, and none of its pasta has landed yet.
+  | unused
+  // It's in service, and its pasta has landed, though that may all have gone since.
+  | in_use
+  // It was ordered cleaned once its good egg pasta had gone. Pasta that turns up is that again.
+  | emptied_of_egg
+  // It was ordered cleaned, and has had no good pasta that could turn up again.
+  | to_be_cleaned
+  // It has had pasta to throw out. All that's found in it is scrap until it's cleaned.
+  | spoiled
+
+// A save's bytes have the fields that this comes from, so it's worked out here and isn't stored.
+fn Silo.condition(self) -> Condition {
+  has_landed = @final_books is not none
+  if not @awaits_cleaning {
+    return if has_landed { :in_use } else { :unused }
+  }
+
+  if @has_held_scrap { return :spoiled }
+
+  // This is for a save of version 1, which lacks `has_held_scrap`. Only scrap gets a silo ordered
+  // cleaned while it has pasta in it or on its way. A vacant one is taken to have had none.
+  if not @is_vacant() { return :spoiled }
+
+  if @has_egg and has_landed { :emptied_of_egg } else { :to_be_cleaned }
+}
 
 // All the pressed weight that this silo accounts for.
 pub spec fn Silo.weight(self) -> Int { weight_of(@incoming) + @books.total() }
@@ -286,97 +317,14 @@ pub fn Silo.land(edit self, now: Time) {
     == weight_of(lots)
     <= max_total - @books.total()
   if @final_books is none { @final_books = @books }
+
+  // It lands on scrap. Only a silo from a save of version 1 isn't marked for that already.
   if @awaits_cleaning { @has_held_scrap = true }
+
   dry = dry_of(lots)
   @level += dry
   @books.stored += dry
   @books.moisture_lost += moisture_of(lots)
-}
-
-// Whether a reading shows a real change, and not just the sensor's error or pasta that's early.
-fn Silo.believes(self, level: Grams, was_packing: Bool, soon: Time, error: Grams) -> Bool {
-  if level == 0 or not @is_working { return true }
-
-  // The reading that was last believed may have been as far out the other way.
-  if level < @level { return was_packing or @level - level > 2 * error }
-  excess = level - @level - 2 * error
-
-  // Most readings are settled without a look through the lots, of which there may be thousands.
-  if excess <= 0 and not @is_empty() { return false }
-  early = dry_of(@incoming.filter(lot => lot.due <= soon))
-  prove early == due_of(@incoming, dry_by(soon))
-  excess > early or (@is_empty() and early == 0)
-}
-
-// Whether any pasta that's here has to be thrown out. Nobody knows what unexplained pasta is, so it
-// can't be packed or added to.
-fn Silo.is_pasta_scrap(self, soon: Time) -> Bool {
-  has_landed = @final_books is not none
-  if @awaits_cleaning {
-    return @has_held_scrap or not (@is_vacant() and @has_egg and has_landed)
-  }
-
-  @is_empty() and not has_landed and not @incoming.any(lot => lot.due <= soon)
-}
-
-// Records a reading that may be off by `error`. `was_packing` says whether a packer has been on the
-// silo since the last one. A lot that's due by `soon` may have begun to land.
-pub fn Silo.read_level(edit self, level: Grams, was_packing: Bool, soon: Time, error: Grams) {
-  proved require @weight() <= max_total
-  claim @weight() == (old self).weight()
-  claim @last_reading == level
-
-  // **A dump is never packed.** All that a broken silo is found to have lost is scrap.
-  claim if not old @is_working and level <= old @books.stored {
-    @books.scrapped == old @books.scrapped + old @books.stored - level
-  }
-
-  // Each gram goes to the right account, at any time when no lot is waiting to land.
-  claim every now: Time {
-    if due_of(@incoming, dry_by(now)) == 0 and due_of(@incoming, moisture_by(now)) == 0 {
-      if is_noise(level, old self, was_packing, now, soon, error) {
-        has_stored_arrivals(self, old self, now)
-      } else {
-        has_booked_reading(self, old self, now, level, was_packing)
-      }
-    }
-  }
-
-  // An order to clean isn't a cleaning, so good pasta that turns up withdraws it.
-  if level > 0 or not @is_empty() {
-    @has_held_scrap = @is_pasta_scrap(soon)
-    @awaits_cleaning = @has_held_scrap
-  }
-
-  is_believed = @believes(level, was_packing, soon, error)
-  @last_reading = level
-  if not is_believed { return }
-
-  // Pasta that's to be thrown out gives nothing to the packed weight, and takes nothing from it.
-  if @has_held_scrap and edit @final_books is some(final) {
-    (final.packed, @owed) = (@books.packed, 0)
-  }
-
-  @level = level
-  if level < @books.stored {
-    // The rise that took packed pasta back may have been false, so a fall undoes that first.
-    fall = @books.stored - level
-    repaid = min(fall, @owed)
-    packed = if was_packing and @is_working and not @has_held_scrap { fall } else { repaid }
-    @owed -= repaid
-    @books.stored = level
-    @books.packed += packed
-    @books.scrapped += fall - packed
-  } else if @final_books is some(final) {
-    // Earlier readings were too low. Without this, a sensor's noise would add up in the books.
-    rise = level - @books.stored
-    unscrapped = min(rise, @books.scrapped - final.scrapped)
-    unpacked = min(rise - unscrapped, @books.packed - final.packed)
-    @books.scrapped -= unscrapped
-    @books.packed -= unpacked
-    @books.stored += unscrapped + unpacked
-    if @is_working { @owed += unpacked }
-  }
 }
 
 pub fn Silo.set_working(edit self, is_working: Bool) {

@@ -5,7 +5,7 @@
 must not panic
 must terminate
 
-part shift
+part claim_terms, recording, refusals, restoring, shift
 
 import bytes { Bytes }
 import ./plant/accounts {
@@ -206,47 +206,6 @@ export fn Plant.restore(save: [u8], setup: Setup) -> Plant fails BadRestore {
   saved.with_setup(setup)
 }
 
-// New machines are empty, clean and working. An old line keeps its drying time, and an old packer
-// its speed.
-fn Plant.with_setup(self, setup: Setup) -> Plant {
-  proved require validity.is_good_setup(setup) and validity.can_replace(setup, @setup, @lines)
-  claim result.setup == setup and result.carries_on(self)
-  claim if setup == @setup { identical(result, self) }
-
-  var lines = List<Line>(), silos = List<Silo>()
-  for at, given in setup.lines {
-    invariant lines.size == at
-    invariant every done, line in lines {
-      continuity.line_carries_on(line, @lines.get(done), setup.lines[done].drying_time)
-    }
-
-    line = @lines.get(at) else Line.new(given.drying_time, given.slowest_rate)
-    lines.push(line.with_slowest_rate(given.slowest_rate))
-  }
-
-  for at, capacity in setup.silo_capacities {
-    invariant silos.size == at and weight_in(silos) == weight_in(@silos[..min(at, @silos.size)])
-    invariant every done, silo in silos { continuity.silo_carries_on(silo, @silos.get(done)) }
-
-    silo = @silos.get(at) else Silo.new(capacity)
-    silos.push(silo.with_capacity(capacity))
-  }
-
-  spec was = Site { setup: @setup, lines: @lines, now: @now }
-  spec site = Site { setup, lines, now: @now }
-  prove every pasta: Pasta {
-    if is_known(pasta, @setup) { is_known(pasta, setup) }
-  }
-
-  prove every lot: Lot {
-    if is_drying(lot, was) { is_drying(lot, site) }
-  }
-
-  new_packers = setup.packer_speeds[@packing.packers.size..].map(speed => Packer.new(speed))
-  packing = @packing.extended(new_packers, silos.size - @silos.size)
-  Plant { ..self, setup, lines, silos, packing }
-}
-
 // Records something that has happened in the plant.
 export fn Plant.report(edit self, now: Int, report: Report) fails Refusal {
   spec is_bad_time = validity.is_bad_time(now, old @now)
@@ -294,49 +253,6 @@ export fn Plant.report(edit self, now: Int, report: Report) fails Refusal {
   if @refusal(now, report) is some(refusal) { fail refusal }
   @advance(now)
   @record(report)
-}
-
-// Applies a report that has been accepted, once the plant has advanced to its time.
-fn Plant.record(edit self, report: Report) {
-  proved require @accepts(report)
-  claim @now == old @now and @machines_follow(old self, report) and @books_follow(old self, report)
-  claim @room_follows(old self, report) and @unrouted_follow(old self, report)
-  claim @pressed == old @pressed + if report is :pressed(it) { it.grams } else { 0 }
-  claim every measure: Measure {
-    @due(measure)
-      == (old self).due(measure) + effects.pressed_part(report, @now, old @lines, @setup, measure)
-  }
-
-  prove @due(dry_by(@now)) == 0 and @due(moisture_by(@now)) == 0
-  prove every silo in @silos {
-    due_of(silo.incoming, dry_by(@now)) == 0 and due_of(silo.incoming, moisture_by(@now)) == 0
-  }
-
-  now = @now
-  match report {
-    :job(job) => {
-      pasta = @pasta_of(job.product)
-      @lines[job.line].job = if job.rate > 0 { PressJob { pasta, rate: job.rate } } else { none }
-    }
-    :pressed(pressed) => {
-      if pressed.grams == 0 { return }
-      pasta = @pasta_of(pressed.product)
-      @unrouted.push(@lines[pressed.line].press(pressed.line, pasta, pressed.grams, now))
-      @pressed += pressed.grams
-    }
-    :level(level) => {
-      was_packing = @packing.note_reading(level.silo)
-      soon = now + @setup.period
-      @silos[level.silo].read_level(level.grams, was_packing, soon, @setup.sensor_error)
-    }
-    :speed(speed) => @packing.set_speed(speed.packer, speed.rate)
-    :broke_down(machine) => @set_working(machine, false)
-    :repaired(machine) => @set_working(machine, true)
-    :cleaned(:line(line)) => @lines[line].clean(now)
-    :cleaned(:silo(silo)) => @silos[silo].clean()
-    :cleaned(:packer(packer)) => @packing.clean(packer, now)
-    :drying_time(drying) => @lines[drying.line].drying_time = drying.seconds
-  }
 }
 
 // Decides what the plant does next. Call it at least once in each period, after reporting all that
@@ -524,211 +440,8 @@ export fn Plant.status(self) -> Status {
   }
 }
 
-spec fn Plant.is_saved_as(self, save: [u8]) -> Bool {
-  envelope.is_intact(save) and bytes.spells(envelope.contents_of(save), self)
-}
-
-// It has the saved plant's clock, accounts, lots and machines, and any other machine is new.
-spec fn Plant.carries_on(self, saved: Plant) -> Bool {
-  @now == saved.now
-    and @pressed == saved.pressed
-    and @spilled == saved.spilled
-    and @unrouted == saved.unrouted
-    and @lines.size >= saved.lines.size
-    and @silos.size >= saved.silos.size
-    and @packing.packers.size >= saved.packing.packers.size
-    and every at, line in @lines {
-      continuity.line_carries_on(line, saved.lines.get(at), @setup.lines[at].drying_time)
-    }
-    and every at, silo in @silos { continuity.silo_carries_on(silo, saved.silos.get(at)) }
-    and every at, packer in @packing.packers {
-      continuity.packer_carries_on(packer, saved.packing.packers.get(at), @setup.packer_speeds[at])
-    }
-}
-
-spec fn Plant.accepts(self, report: Report) -> Bool {
-  not validity.names_unknown_machine(report, @setup)
-    and not validity.names_unknown_recipe(report, @setup)
-    and not validity.is_out_of_range(report, @pressed, @setup.period)
-    and not validity.cleans_machine_in_use(report, @now, @lines, @silos, @packing.packers)
-}
-
-spec fn Plant.machines_follow(self, was: Plant, report: Report) -> Bool {
-  every at, line in @lines {
-    was.lines.get(at) is some(before)
-      and effects.line_follows(line, before, at, report, @now, @setup)
-  }
-    and every at, silo in @silos {
-      was.silos.get(at) is some(before) and effects.silo_follows(silo, before, at, report)
-    }
-    and every at, packer in @packing.packers {
-      was.packing.packers.get(at) is some(before)
-        and effects.packer_follows(packer, before, at, report)
-    }
-}
-
-// Only a silo's own reading packs or scraps its pasta, and that starts its packer's record afresh.
-spec fn Plant.books_follow(self, was: Plant, report: Report) -> Bool {
-  has_spilled(@spilled, was.spilled, was.unrouted, @now)
-    and @silos.size == was.silos.size
-    and every at, before in was.silos {
-      had_packer = was.packing.was_drawn(at)
-      has_packer = was.packing.has_packer(at)
-      @packing.has_packer(at) == has_packer
-        and if report is :level(it) and it.silo == at {
-          @packing.was_drawn(at) == has_packer
-            and if is_noise(it.grams, before, had_packer, @now, @soon(), @setup.sensor_error) {
-              has_stored_arrivals(@silos[at], before, @now)
-            } else {
-              has_booked_reading(@silos[at], before, @now, it.grams, had_packer)
-            }
-        } else {
-          has_stored_arrivals(@silos[at], before, @now) and @packing.was_drawn(at) == had_packer
-        }
-    }
-}
-
-spec fn Plant.room_follows(self, was: Plant, report: Report) -> Bool {
-  @silos.size == was.silos.size and every at, before in was.silos {
-    @silos[at].has_kept_room(before)
-      or effects.takes_room(report, at, before, @now, @soon(), @setup.sensor_error)
-  }
-}
-
-// Pressed pasta has no silo until the next plan.
-spec fn Plant.unrouted_follow(self, was: Plant, report: Report) -> Bool {
-  waiting = if @now == was.now { was.unrouted } else { was.unrouted.filter(lot => lot.due > @now) }
-  if report is :pressed(pressed) and pressed.grams > 0 {
-    lot = @unrouted.last() else return false
-    @unrouted == waiting + [lot] and effects.is_lot_of(lot, pressed, was.lines, @now, @setup)
-  } else {
-    @unrouted == waiting
-  }
-}
-
-// All that's in the dryers is fit for a silo and has room in one, and no silo holds unknown pasta.
-spec fn Plant.has_room_for_all(self) -> Bool {
-  all_keep_promises(@silos)
-    and none_tainted(@unrouted)
-    and every silo in @silos { silo.holds_nothing() or not silo.awaits_cleaning }
-    and every pasta: Pasta { load_of(@unrouted, pasta) <= room_in(@silos, pasta) }
-}
-
-// The pasta that's due by this time may have landed already.
-spec fn Plant.soon(self) -> Time { @now + @setup.period }
-
-spec fn Plant.due(self, measure: Measure) -> Int { all_due(@silos, @unrouted, measure) }
-
-// The part of that which will still be in the dryers at `now`.
-spec fn Plant.due_after(self, now: Time, measure: Measure) -> Int {
-  @due(measure) - @due(measure.until(now))
-}
-
 fn books_of_drying(lots: [Lot]) -> Books {
   proved require weight_of(lots) <= max_total
 
   Books { drying: lots.sum(lot => lot.dry + lot.moisture) }
-}
-
-fn Plant.refusal(self, now: Int, report: Report) -> Refusal? {
-  if not @is_valid_time(now) { return :bad_time }
-
-  match report {
-    :job(job) => return @press_refusal(job.line, job.product, job.rate)
-    :pressed(pressed) => {
-      if @press_refusal(pressed.line, pressed.product, pressed.grams) is some(refusal) {
-        return refusal
-      }
-
-      if pressed.grams > max_total - @pressed { return :out_of_range }
-    }
-    :level(level) => {
-      if not @has(:silo(level.silo)) { return :unknown_machine }
-      if not is_grams(level.grams) { return :out_of_range }
-    }
-    :speed(speed) => {
-      if not @has(:packer(speed.packer)) { return :unknown_machine }
-      if not is_grams(speed.rate) { return :out_of_range }
-    }
-    :broke_down(machine) | :repaired(machine) => if not @has(machine) { return :unknown_machine }
-    :cleaned(machine) => {
-      if not @has(machine) { return :unknown_machine }
-      if @is_in_use(machine, now) { return :in_use }
-    }
-    :drying_time(drying) => {
-      if not @has(:line(drying.line)) { return :unknown_machine }
-      if not @setup.period < drying.seconds <= max_seconds { return :out_of_range }
-    }
-  }
-
-  none
-}
-
-fn Plant.press_refusal(self, line: Int, product: Product, grams: Int) -> Refusal? {
-  if not @has(:line(line)) { return :unknown_machine }
-  if not 0 <= product.recipe < @setup.recipes.size { return :unknown_recipe }
-  if is_grams(grams) { none } else { :out_of_range }
-}
-
-fn Plant.is_valid_time(self, now: Int) -> Bool { @now <= now <= 1 << 56 }
-
-fn Plant.has(self, machine: Machine) -> Bool {
-  match machine {
-    :line(line) => 0 <= line < @lines.size
-    :silo(silo) => 0 <= silo < @silos.size
-    :packer(packer) => 0 <= packer < @packing.packers.size
-  }
-}
-
-fn Plant.is_in_use(self, machine: Machine, now: Time) -> Bool {
-  proved require @has(machine)
-
-  match machine {
-    :line(line) => not @lines[line].is_empty(now)
-    :silo(silo) => not @silos[silo].is_vacant()
-    :packer(packer) => @packing.packers[packer].source() is not none
-  }
-}
-
-fn Plant.pasta_of(self, product: Product) -> Pasta {
-  proved require 0 <= product.recipe < @setup.recipes.size
-
-  recipe = @setup.recipes[product.recipe]
-  Pasta { product, has_egg: recipe.has_egg, dry_yield: 1000 - recipe.moisture_per_kilo }
-}
-
-fn Plant.set_working(edit self, machine: Machine, is_working: Bool) {
-  proved require @has(machine)
-
-  match machine {
-    :line(line) => @lines[line].is_working = is_working
-    :silo(silo) => @silos[silo].set_working(is_working)
-    :packer(packer) => @packing.set_working(packer, is_working)
-  }
-}
-
-// Moves the lots that are due out of the dryers, to wherever the last plan sent them.
-fn Plant.advance(edit self, now: Time) {
-  proved require not validity.is_bad_time(now, @now)
-  claim every at, was in old @silos {
-    @silos[at].has_only_landed(was) and has_stored_arrivals(@silos[at], was, now)
-  }
-
-  claim every at, was in old @silos { has_kept_later_lots(@silos[at], was, now) }
-  claim has_spilled(@spilled, old @spilled, old @unrouted, now)
-  claim if (old self).has_room_for_all() { @has_room_for_all() }
-  claim @unrouted
-    == if now == old @now { old @unrouted } else { (old @unrouted).filter(lot => lot.due > now) }
-  claim @now == now
-    and @pressed == old @pressed
-    and @lines == old @lines
-    and identical(@packing, old @packing)
-  claim every measure: Measure { @due(measure) == (old self).due_after(now, measure) }
-
-  prove @due(dry_by(@now)) == 0 and @due(moisture_by(@now)) == 0
-
-  if now == @now { return }
-  @now = now
-  land_all(edit @silos, now)
-  spill(edit @unrouted, edit @spilled, now)
 }

@@ -42,7 +42,7 @@ fn Plant.press_refusal(self, line: Int, product: Product, grams: Int) -> Refusal
   if is_grams(grams) { none } else { :out_of_range }
 }
 
-fn Plant.is_valid_time(self, now: Int) -> Bool { @now <= now <= 1 << 56 }
+fn Plant.is_valid_time(self, now: Int) -> Bool { @now <= now <= latest_call }
 
 fn Plant.has(self, machine: Machine) -> Bool {
   match machine {

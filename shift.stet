@@ -20,7 +20,7 @@ pub type Lapse =
 // What a press may still make under the last orders, in pressed grams, and the room for it.
 data Quota { pasta: Pasta?, grams: Total, room: Total }
 
-pub type Shift { plant: Plant, expires_at: Time = 1 << 56, quotas: List<Quota> = [] }
+pub type Shift { plant: Plant, expires_at: Time = latest_call, quotas: List<Quota> = [] }
   // No pasta has ever come out of a dryer with no silo to go to.
   claim @plant.spilled.scrapped == 0
   // The rest is what keeps that true. All that's drying has room, and so has all that may be
@@ -202,7 +202,7 @@ fn Shift.lapse(self, now: Int, report: Report) -> Lapse? {
 }
 
 fn landed_by(silo: Silo, time: Int) -> Grams {
-  claim if 0 <= time <= 1 << 60 { result == due_of(silo.incoming, dry_by(time)) }
+  claim if 0 <= time <= max_time { result == due_of(silo.incoming, dry_by(time)) }
 
   dry_of(silo.incoming.filter(lot => lot.due <= time))
 }

@@ -26,7 +26,8 @@ import ./plant/pacing {
 import ./plant/packer { Packer }
 import ./plant/packing { Packing }
 import ./plant/pasta {
-  Grams, Lot, Pasta, Product, Seconds, Time, Total, hour, max_grams, max_seconds, max_total,
+  Grams, Lot, Pasta, Product, Seconds, Time, Total, hour, latest_call, max_grams, max_seconds,
+  max_time, max_total,
 }
 import ./plant/placement { are_reassigned }
 import ./plant/reports { Machine, Refusal, Report }
@@ -61,7 +62,7 @@ pub type Plant {
 }
   // This stops a few made-up bytes from asking for a lot of memory.
   where lines.size <= max_machines and silos.size <= max_machines
-  claim validity.is_good_setup(@setup) and @now <= 1 << 56
+  claim validity.is_good_setup(@setup) and @now <= latest_call
   claim @lines.size == @setup.lines.size and @silos.size == @setup.silo_capacities.size
   claim @packing.packers.size == @setup.packer_speeds.size and @packing.silo_count() == @silos.size
   claim if @clearing is some(at) { at < @silos.size }

@@ -1,7 +1,7 @@
 // A press and its dryer. The lots in the dryer are kept by the silos that they're going to.
 
 import bytes { Bytes }
-import ./pasta { Grams, Lot, Pasta, Product, Seconds, Time }
+import ./pasta { Grams, Lot, Pasta, Product, Seconds, Time, latest_call }
 
 // What the supervisor wants a press to make, and how fast in pressed grams an hour.
 pub data PressJob { pasta: Pasta, rate: Grams where it > 0 }
@@ -53,7 +53,7 @@ pub fn Line.carried(self, pasta: Pasta) -> Milligrams {
 // Records pasta that has gone into the dryer. It's too late to refuse it, so plain pasta that
 // followed egg is marked, and no silo will take it.
 pub fn Line.press(edit self, number: Size, pasta: Pasta, grams: Grams, now: Time) -> Lot {
-  proved require now <= 1 << 56
+  proved require now <= latest_call
   claim result.weight() == grams and result.pasta == pasta
   claim result.is_tainted == (old @has_egg and not pasta.has_egg)
   claim if pasta.has_egg { @has_egg }

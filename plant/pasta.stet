@@ -13,8 +13,15 @@ pub type Total = Int where it >= 0
 // Times are in seconds, and rates are by the hour.
 pub const hour = 3600
 
+// The latest time that a call may give.
+pub const latest_call = 1 << 56
+
+// A lot is due, and orders expire, after the call that made them, so a Time has to go further. Any
+// limit with room for that would do, but this one also decides which saves can be read.
+pub const max_time = 1 << 60
+
 // Seconds on the supervisor's clock.
-pub type Time = Int where 0 <= it <= 1 << 60
+pub type Time = Int where 0 <= it <= max_time
 
 // The longest span of time in a setup, which is over 11 days.
 pub const max_seconds = 1_000_000

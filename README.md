@@ -288,7 +288,7 @@ take parts of Stet's standard library on trust, and assume that memory doesn't r
 silorouter.stet has the exports and their claims, and plant/ has the rest, with its tests beside it.
 There, accounts.stet, continuity.stet, effects.stet, safety.stet, soundness.stet and validity.stet state
 the rules for the claims. Claims aren't run, except that a restore tests those on the saved types.
-saved/ is Stet's record of those types, which it checks later changes against. shift.stet has the proof
-of a whole shift, plant/corrections.stet that of a series of readings, and plant/reporting.stet that of a
+saved/ is Stet's record of those types, which it checks later changes against. shift_proof.stet has the proof
+of a whole shift, plant/corrections_proof.stet that of a series of readings, and plant/reporting_proof.stet that of a
 series of reports from a press. tests/ has the simulated factory and the worked examples, and test/hosts.sh
 builds and runs the C programs in hosts/c/.

@@ -5,7 +5,7 @@
 must not panic
 must terminate
 
-part claim_terms, recording, refusals, restoring, shift
+part claim_terms, recording, refusals, restoring, shift_proof
 
 import bytes { Bytes }
 import ./plant/accounts {

@@ -31,11 +31,15 @@ pub type Pace =
 // `rate` is the most that the press may make of its job, in pressed grams an hour.
 pub data PressOrder { pace: Pace, rate: Int }
 
+// Each plan's order replaces the last, so an order to clean can be withdrawn before it's done.
 pub type SiloOrder =
+  // It needs nothing. If this follows `clean` before a cleaning was reported, don't clean it.
   | carry_on
-  // It has pasta in it that the library didn't send there.
+  // It has pasta in it that the library can't explain. Once it reads 0, it's ordered cleaned.
   | empty_to_scrap
-  // It's out of use until it's reported cleaned.
+  // It's out of use until it's reported cleaned. But if it was emptied of good egg pasta and then
+  // reads above 0, the order is withdrawn and that pasta is packed. So report it broken while it's
+  // being cleaned, if its sensor could then read above 0.
   | clean
 
 pub fn silo_order(silo: Silo) -> SiloOrder {

@@ -1,5 +1,5 @@
-// What false readings can do to a silo's books, over any series of them in a real Silo. It isn't
-// in the C library.
+// The proof that false readings unpack nothing, over any series of them in a real Silo. It isn't in
+// the C library.
 
 import ./pasta { Grams, Time, max_total }
 import ./silo { Silo }

@@ -1,5 +1,5 @@
-// What becomes of pasta that's reported in any number of parts, on a real Line. It isn't in the C
-// library.
+// The proof that it makes no difference how many parts pasta is reported in, on a real Line. It
+// isn't in the C library.
 
 import ./line { Line }
 import ./pasta { Grams, Pasta, max_grams }

@@ -1,21 +1,97 @@
 # Pasta Silo Router
 
-A library that a pasta plant's C supervisor calls. The supervisor keeps the sensors, conveyors and
-clock. The library tracks what's inside each dryer, chooses silos for it, assigns the packers, orders
-cleaning, and says how fast each press may run.
+Pasta that enters a factory's dryer comes out hours later, whether or not there's room for it. This library
+makes sure that there is. It tracks what's inside each dryer, chooses silos for it, sends packing machines to
+empty them, orders cleaning after egg pasta, and says how fast each press may run. It also accounts for every
+gram that was pressed.
 
-Pasta gets its room in a silo *before* it's pressed, so a jam at the packers slows the presses and
-never strands what's already drying. A packer with time to spare helps a product that's too fast for its own
-packers. NOTES.md has the rules and the owner's decisions.
+It's written in Stet, for the plant's *supervisor* to call. That's a program in C, which keeps the sensors, the
+conveyors and the clock. The supervisor *reports* what has happened, asks for a *plan*, and follows the plan's
+*orders*. It does that at least once in each *period*, which is typically a minute.
 
-## Build it and run the demo
+## How it sees a plant
+A *line* is a press and its dryer. The supervisor gives each line a *job*, which is a rate and a *product*, and
+a product is a shape and a recipe. The pasta of one report from a press is a *lot*, which is due out of the dryer
+one drying time later. Every dryer can reach every silo, and every *packer* can pack any shape from any silo.
+
+Pasta gets its room in a silo before it's pressed. So a jam at the packers slows the presses, and never strands
+what's already drying. It also means that a plant runs at full speed only if its silos can hold all that's in its
+dryers. If something else takes a lot's room, such as a broken silo, that pasta is *at risk* until it has room again.
+
+The library groups the packers' work, so that they seldom change over from one product to another. A packer with
+time to spare helps a product that's too fast for its own packers. The library never chooses what a press makes.
+
+The *books* say how much pasta is drying, lost as moisture, stored, packed and scrapped. The moisture is the
+recipe's figure, and the packed weight comes from the silos' levels, since nothing counts the bags.
+
+NOTES.md has the rules that must always hold, and the finer rules that this page leaves out.
+
+## A first program
+This program sets up a plant, reports a job, asks for a plan and reads the press's order. Weights are in grams,
+rates are in grams an hour, and times are in seconds on a clock that never jumps.
+
+```c
+#include <inttypes.h>
+#include <stdio.h>
+
+#include "silorouter.h"
+
+enum { KG = 1000, MINUTE = 60, HOUR = 3600 };
+
+int main(void) {
+  // The plant has one recipe, one line, two silos and one packer.
+  silorouter_Recipe recipes[] = {{.has_egg = false, .moisture_per_kilo = 200}};
+  silorouter_LineSetup lines[] = {{.drying_time = 4 * HOUR, .slowest_rate = 0}};
+  int64_t capacities[] = {3000 * KG, 3000 * KG}, speeds[] = {600 * KG};
+  silorouter_Setup setup = {
+      .recipes = {.data = recipes, .size = 1},
+      .lines = {.data = lines, .size = 1},
+      .silo_capacities = {.data = capacities, .size = 2},
+      .packer_speeds = {.data = speeds, .size = 1},
+      .period = MINUTE,
+      .warning_time = HOUR,
+      .shortest_run = HOUR,
+      .sensor_error = 20 * KG,
+  };
+  silorouter_PlantOrBadSetup made = silorouter_Plant_new(&setup);
+  if (made.kind != silorouter_PlantOrBadSetup_ok) return 1;
+  silorouter_Plant plant = made.ok;
+
+  // Line 0 is to make shape 1 from recipe 0. A shape is any number that you choose.
+  int64_t now = 0;
+  silorouter_Report job = {
+      .kind = silorouter_Report_job,
+      .job = {.line = 0, .product = {.shape = 1, .recipe = 0}, .rate = 700 * KG},
+  };
+  if (silorouter_Plant_report(&plant, now, &job).kind != silorouter_NothingOrRefusal_ok) return 1;
+
+  silorouter_OrdersOrRefusal plan = silorouter_Plant_plan(&plant, now);
+  if (plan.kind != silorouter_OrdersOrRefusal_ok) return 1;
+  printf("Line 0 may press %" PRId64 " kg an hour for the next %" PRId64 " seconds.\n",
+         plan.ok.presses.data[0].rate / KG, plan.ok.expires_at - now);
+
+  silorouter_drop_Orders(&plan.ok);
+  silorouter_drop_Plant(&plant);
+  return 0;
+}
+```
+
+Save it as example.c in this folder, and then build the library and run it:
 
     stet release silorouter.stet --lib c -o dist/c
-    cc -O2 -iquote dist/c hosts/c/supervisor.c dist/c/libsilorouter.a -pthread -o dist/supervisor
-    dist/supervisor
+    cc -O2 -iquote dist/c example.c dist/c/libsilorouter.a -pthread -o dist/example
+    dist/example
 
-The demo runs a simulated plant for a day and a half, and saves, frees and restores it during the jam.
-Part of what it prints:
+It prints this:
+
+```text
+Line 0 may press 700 kg an hour for the next 60 seconds.
+```
+
+## Running a plant
+The orders also say where each lot goes as it comes out, which silo each packer is to empty, and what has to be
+cleaned. hosts/c/supervisor.c is a whole supervisor that follows them, so start from that. It builds in the same
+way, and runs a simulated plant for a day and a half. This is part of what it prints:
 
     15:00  * both packers jam
     18:22  press 0: slowed (5684 kg in the silos)
@@ -23,9 +99,7 @@ Part of what it prints:
     27:00  * the jam is cleared
     27:01  press 0: full speed (17288 kg in the silos)
 
-## Calling it
-Start from hosts/c/supervisor.c. The generated dist/c/silorouter.h documents each type. Weights are in
-grams, rates in grams an hour, and times in seconds on a clock that never jumps.
+These are the calls. The generated header, dist/c/silorouter.h, explains each type and each field of the setup.
 
 | Call | What it does |
 |-|-|
@@ -52,7 +126,7 @@ The supervisor has to do its part:
 - Give the most that a reading can be off by as `sensor_error`, and report the readings as they are.
   The library doesn't believe a rise that the error, or pasta that lands up to a period early, could
   explain, nor a small dip in a silo with no packer. NOTES.md has the exact rule.
-- Keep the period short, and give each silo a capacity that leaves headroom (see below).
+- Keep the period short, and give each silo a capacity that leaves headroom (see Limits).
 - Use a plant from one thread at a time.
 
 ## Changing a drying time
@@ -121,7 +195,7 @@ still has to give the time that the saved setup gave. A refusal gives the first 
 |-|-|
 | `bad_setup` | The setup would be refused for a new plant, and this says why |
 | `unreadable` | The save is damaged, is of an unknown version, or contradicts itself |
-| `misfit` | This recipe, line, silo or packer is missing, or the setup has changed its recipe or drying time, or the line's current time is no longer than the period |
+| `misfit` | This recipe, line, silo or packer is the first, in that order, that doesn't fit. It's missing, or the setup has changed the recipe or the line's drying time, or the line's current time is no longer than the period |
 
 ## Limits
 - **The library can't know what happened after the last save unless it's told.** Pasta that was pressed
@@ -285,10 +359,20 @@ take parts of Stet's standard library on trust, and assume that memory doesn't r
 - The C interface, up to 1,000 machines of each kind.
 
 ## Where things are
-silorouter.stet has the exports and their claims, and plant/ has the rest, with its tests beside it.
-There, accounts.stet, continuity.stet, effects.stet, safety.stet, soundness.stet and validity.stet state
-the rules for the claims. Claims aren't run, except that a restore tests those on the saved types.
-saved/ is Stet's record of those types, which it checks later changes against. shift_proof.stet has the proof
-of a whole shift, plant/corrections_proof.stet that of a series of readings, and plant/reporting_proof.stet that of a
-series of reports from a press. tests/ has the simulated factory and the worked examples, and test/hosts.sh
-builds and runs the C programs in hosts/c/.
+- silorouter.stet has the plant, its exports and their claims. The other files beside it are parts of that module.
+- plant/ has the machines and the planning, with their tests beside them. A plan goes through routing.stet and
+  allocation.stet for the silos, packing.stet for the packers, and pacing.stet for the presses.
+- plant/packing.stet lists the steps that assign the packers, and plant/leaving.stet decides when one leaves its
+  product.
+- The claims are written in the terms of claim_terms.stet and, in plant/, of accounts.stet, continuity.stet,
+  effects.stet, placement.stet, safety.stet, soundness.stet and validity.stet. Those repeat some of the code on
+  purpose, so that one slip can't change both. Claims aren't run, except that a restore tests those on the saved types.
+- Each file whose name ends in _proof.stet proves a rule about a whole series of calls.
+- saved/ is Stet's record of the saved types, which it checks later changes against, and proofs/ keeps the proofs
+  that were slow to find.
+- tests/ has the tests of a whole plant, by subject. They share the setup and reports in fixtures.tests, and three
+  rigs. A Bench is a plant with a clock, a Floor also follows the orders, and a Factory adds noise and mishaps and
+  checks the rules on each turn.
+- test/hosts.sh builds and runs the C programs in hosts/c/, and the one on this page.
+
+To check a change, run `stet prove --thorough`, and then `stet test --thorough --scripts`.

@@ -40,9 +40,7 @@ SPEC.md is a brief, and the owner has settled what it leaves open.
 14. **An egg job waits until its pasta can't overtake plain pasta in the dryer,** which it could once a
     drying time is shortened. Egg pasta that's pressed anyway flags nothing. It's due at the new time, and
     the plain pasta keeps its silo.
-15. **The questions in REVIEWS.md's reviews of 24cdae0 and 201dcf8 stay as built,** except that no silo is
-    left waiting for good (rule 16).
-16. **A product's only packer may stay to work off its backlog,** for up to one shortest run for each silo.
+15. **A product's only packer may stay to work off its backlog,** for up to one shortest run for each silo.
     After a jam, another product may wait that long.
 
 ## Rules that must always hold

@@ -198,58 +198,79 @@ still has to give the time that the saved setup gave. A refusal gives the first 
 | `misfit` | This recipe, line, silo or packer is the first, in that order, that doesn't fit. It's missing, or the setup has changed the recipe or the line's drying time, or the line's current time is no longer than the period |
 
 ## Limits
-- **The library can't know what happened after the last save unless it's told.** Pasta that was pressed
-  since then is in no account and has no silo, and egg that went through a machine leaves no mark. Pasta
-  that no plan has given a silo is booked as scrap when it's due, even if you report it afterward.
-- **Orders expire while the supervisor is down,** and they list only a period's arrivals. The library takes
-  it that later lots went where `dryer_contents` said, so the conveyors need that list to get through a
-  longer stop.
-- **A tighter setup can put pasta at risk.** After a capacity is lowered, the next plan moves what no longer
-  fits, and a lot that's due before that plan still lands where it was sent. A smaller error or a shorter
-  period applies at once, so a reading that's higher than an earlier, rougher one may take room. Plan
-  within the new period, even if the last orders run for longer.
-- **Egg pasta that overtakes plain pasta isn't flagged.** No plan orders it, but a press may disobey, or run
-  on under orders from before its time was shortened. The plain pasta then keeps its silo.
-- **An earlier version of the library refuses this one's saves** as unreadable. Its own saves still open here.
-- **A save's checksum shows damage, not forgery.** Made-up bytes are accepted if they describe a plant that
-  agrees with itself. That plant keeps the rules, but needn't match the floor.
-- **A silo still needs headroom above its capacity.** It needs the sensors' error, since a low reading
-  may be believed. That's enough while it gets only the pasta that the library expects, and gets it on
-  time or early. But a real rise can pass for noise, as when pasta is damper than its recipe says, and
-  pasta that's late looks like room. To allow for those, leave three times the error, plus the most that
-  can land in the silo in a period.
-- **Early landing can still put packed pasta in the books as scrap.** A lot is booked when it's due. If a
-  packer takes some of it before then and leaves, the silo is found short with no packer on it. That's
-  scrap, if the shortfall is over twice the error or the silo reads 0. And if a silo breaks while a lot
-  is landing, the whole lot is booked wherever the rest of it goes. The accounts still add up.
-- **A real loss after a rise is counted as packed.** The readings can't tell it from a false reading
-  that's being corrected, so a fall first gives back what rises took from the packed weight. If the silo
-  breaks before a false high reading is corrected, the whole fall is scrap instead.
-- **A small loss isn't booked at once.** With no packer on a silo, the books can show up to twice the
-  error more than it reads. If a packer comes next, the difference is counted as packed.
-- **Pasta at risk can still be lost.** It gets a packer as soon as the rules allow, but the library doesn't
-  work out whether that's in time. A run that began for other pasta at risk keeps its packer for the
-  shortest run, and no packer can make room in a silo where nothing has landed yet.
-- **Pasta that turns up in an emptied silo is packed as its last product,** even days later, unless the
-  silo has since been reported cleaned or given to another. That's right if the 0 was false, but it could
-  pack egg pasta that a conveyor put there by mistake. It withdraws an order to clean, so report a silo
-  broken while it's being cleaned, if its sensor could then read above 0.
-- **A plant with little to spare needn't reach full speed.** The library doesn't know how long a changeover
-  takes, so it counts that time as spare. If changeovers take more than the packers have left, helping can
-  slow the helper's own press as well. A longer shortest run means fewer of them.
+### Room in the silos
+- **A silo needs headroom above its capacity.** It needs the sensors' error, since a low reading may be believed.
+  That's enough while it gets only the pasta that the library expects, and gets it on time or early. But a real
+  rise can pass for noise, as when pasta is damper than its recipe says, and pasta that's late looks like room. To
+  allow for those, leave three times the error, plus the most that can land in the silo in a period.
+- **Pasta at risk can still be lost.** It gets a packer as soon as the rules allow, but the library doesn't work
+  out whether that's in time. A run that began for other pasta at risk keeps its packer for the shortest run. No
+  packer can make room in a silo where nothing has landed yet, and the silo that's cleared for pasta at risk may
+  still be waiting for its own lot.
+
+### Pasta that isn't what the library expects
+- **Any amount of unknown pasta is packed if a lot is due in that silo within a period.** The library takes it
+  for the start of that lot, and gives no warning.
+- **Pasta that turns up in an emptied silo is packed as its last product,** even days later, unless the silo has
+  since been reported cleaned or given to another. That's right if the 0 was false, but it could pack egg pasta
+  that a conveyor put there by mistake. It withdraws an order to clean, so report a silo broken while it's being
+  cleaned, if its sensor could then read above 0.
+- **Egg pasta that overtakes plain pasta isn't flagged.** No plan orders it, but a press may disobey, or run on
+  under orders from before its time was shortened. The plain pasta then keeps its silo.
+
+### The books
+The accounts always add up, but the readings can't always tell which one a weight belongs in.
+- **Lost pasta can be counted as packed.** A real loss after a rise looks like a false reading that's being
+  corrected, so a fall first gives back what rises took from the packed weight. A false high reading can also turn
+  scrap that isn't final into packed pasta, if a packer is on the silo when it's corrected. Scrap becomes final
+  when its silo is repaired, cleaned or given to another product.
+- **A small loss isn't booked at once.** With no packer on a silo, the books can show up to twice the error more
+  than it reads. If a packer comes next, the difference is counted as packed.
+- **Packed pasta can be counted as scrap.** If a silo breaks before a false high reading is corrected, the whole
+  fall is scrap. And a lot is only booked when it's due, so if a packer takes some that landed early and leaves,
+  the silo is found short with no packer on it. That's scrap, if the shortfall is over twice the error or the silo
+  reads 0.
+- **A lot isn't divided by a breakdown.** If a silo breaks while a lot is landing, the whole lot is booked
+  wherever the rest of it goes.
+
+### The presses
+- **A press's pace needn't change smoothly.** It may be started every other minute, or go from full speed to a stop.
+- **Presses don't take turns.** With room for only one slowest rate, the first line gets nearly all of it.
+- **A plant with little to spare needn't reach full speed.** The library doesn't know how long a changeover takes,
+  so it counts that time as spare. If changeovers take more than the packers have left, helping can slow the
+  helper's own press as well. A longer shortest run means fewer of them.
+- **Nor need it regain quite all its pace after a jam.** The backlog can leave the silos shared out in another
+  way, or the packers in another rhythm, in which a press is slowed now and then. That takes several products, or
+  a product that's too fast for any one packer.
+
+### The packers
 - **No packer helps if that would take a cleaning,** on the way there or back, unless its own product can do
-  without it. So a plain press that's too fast for its packers stays slowed while an egg packer has time to
-  spare, and the other way round.
+  without it. So a plain press that's too fast for its packers stays slowed while an egg packer has time to spare,
+  and the other way round. A fast packer can stay on a slow egg product while slower ones fall behind on plain pasta.
 - **Helping takes room.** A silo has at most one packer, so a product that can only get one silo gets no help.
   And the helper's own press is slowed if its silos can't hold what it makes in a shortest run, on top of its
   drying time and the warning time.
-- **A plant with little to spare may not regain quite all its pace after a jam.** The backlog can leave the
-  silos shared out in another way, or the packers in another rhythm, in which a press is slowed now and then.
-  That takes several products, or a product that's too fast for any one packer.
-- **A packer at a crawl keeps its silo,** even at 10 kg an hour while a spare stands idle. Report its
-  speed as 0 to have it relieved.
-- **An invalid `kind` in a report aborts the process,** and so does a lack of memory, unless the call is
-  inside `silorouter_TRY` (see silorouter_rt.h).
+- **What's left of a finished job can wait over a day** while the packers only just keep up with their own products.
+- **A packer at a crawl keeps its silo,** even at 10 kg an hour while a faster one stands idle. Report its speed
+  as 0 to have it relieved.
+
+### Stops and saves
+- **The library can't know what happened after the last save unless it's told.** Pasta that was pressed since then
+  is in no account and has no silo, and egg that went through a machine leaves no mark. Pasta that no plan has
+  given a silo is booked as scrap when it's due, even if you report it afterward.
+- **Orders expire while the supervisor is down,** and they list only a period's arrivals. The library takes it
+  that later lots went where `dryer_contents` said, so the conveyors need that list to get through a longer stop.
+- **A tighter setup can put pasta at risk.** After a capacity is lowered, the next plan moves what no longer fits,
+  and a lot that's due before that plan still lands where it was sent. A smaller error or a shorter period applies
+  at once, so a reading that's higher than an earlier, rougher one may take room. Plan within the new period, even
+  if the last orders run for longer.
+- **An earlier version of the library refuses this one's saves** as unreadable. Its own saves still open here.
+- **A save's checksum shows damage, not forgery.** Made-up bytes are accepted if they describe a plant that agrees
+  with itself. That plant keeps the rules, but needn't match the floor.
+
+### Calls from C
+- **An invalid `kind` in a report aborts the process,** and so does a lack of memory, unless the call is inside
+  `silorouter_TRY` (see silorouter_rt.h).
 
 ## What's proved
 These hold for any series of calls, on a new plant or one that's restored from any bytes, unless a rule says
@@ -331,32 +352,34 @@ take parts of Stet's standard library on trust, and assume that memory doesn't r
 - **No call panics or runs forever.** No index is out of range, and no sum overflows.
 
 ## What's only tested
-- The choices: which silo, which packer, when to change over or clean, and how early to slow down. The
-  proofs would allow presses that never ran and packers that never moved. So it's only tested that a
-  healthy plant runs at full speed, that each product gets its turn when room is short, and that every
-  silo is packed out once the jobs are over. So is it, with one packer and up to two products, that the
-  presses regain their pace after a jam and that no silo waits for good.
-- Helping, with up to four products and three packers of unequal speeds. It's tested that every press reaches
-  full speed if there's time and room to spare, and that no silo waits for good even if there isn't. With two
+- **The library's choices** of a silo or a packer, and of when to change over, clean or slow down, aren't proved.
+  The proofs would allow presses that never ran and packers that never moved. Tests show that a healthy plant runs
+  at full speed, that each product gets its turn when room is short, and that every silo is packed out once the
+  jobs are over. With one packer and up to two products, they show that the presses regain their pace after a jam,
+  and that no silo waits for good.
+- **Helping** is tested with up to four products and three packers of unequal speeds. Every press has to reach
+  full speed if there's time and room to spare, and no silo may wait for good even if there isn't. With two
   packers, it's tested that helping cuts no run short and takes no cleaning.
-- Saving pasta after a lapse. The proofs would allow it all to be scrapped. It's tested that the empty
-  silos go to it first and are cleaned for it, and that it gets a packer by the rules in NOTES.md. That
+- **Saving pasta after a lapse** isn't proved, so the proofs would allow it all to be scrapped. It's tested that
+  the empty silos go to it first and are cleaned for it, and that it gets a packer by the rules in NOTES.md. That
   includes never waiting for a cleaning while a clean packer stands idle.
-- That the library's picture matches a plant. A simulated factory follows the orders through random
-  jams, changes of job and drying time, breakdowns and dumps, with uneven plans, slow cleanings and noisy
+- **The library's picture of the plant** is compared with a simulated factory. That follows the orders through
+  random jams, changes of job and drying time, breakdowns and dumps, with uneven plans, slow cleanings and noisy
   sensors, and checks the rules on each turn. Lots land early there only in shifts where no silo breaks.
-- That readings within the error, and pasta that's at most a period early, never make a lapse. With
-  noise alone, the books are exactly right once the silos are packed out. Those tests round the moisture as
-  the library does. Others weigh the pasta to the milligram, and jam presses that report every second.
-- Exactly how much a rising reading takes back, which is checked against a plain model.
-- That unexplained pasta is noticed and thrown out, the order of the arrivals, `grams_at_risk` when it
-  isn't 0, each press's `pace` and slowest rate, that a silo is empty when it's ordered cleaned, and
-  which part of a bad setup is named.
-- That a report leaves each lot its silo, which reason a report gets when several apply, that an egg job
-  waits no longer than it has to, and that earlier saves open.
-- What the status shows, the size of a save, and that its bytes are those of a stored sample. The form
-  doesn't depend on the machine, but the sample has been tried on only one kind.
-- The C interface, up to 1,000 machines of each kind.
+- **Readings** that are within the error, and pasta that's at most a period early, make no lapse in those tests.
+  With noise alone, the books are exactly right once the silos are packed out. Those tests round the moisture as
+  the library does. Others weigh the pasta to the milligram, and jam presses that report every second. Exactly how
+  much a rising reading takes back is checked against a plain model.
+- **Some details of the orders** are only tested. They are that unexplained pasta is noticed and thrown out, that a
+  silo is empty when it's ordered cleaned, and that an egg job waits no longer than it has to. So are the order of
+  the arrivals, `grams_at_risk` when it isn't 0, and each press's `pace` and slowest rate.
+- **Some details of the other calls** are too. They are which part of a bad setup is named, which reason a report
+  gets when several apply, that a report leaves each lot its silo, and what the status shows. So is it that a new
+  plant's packer starts out jammed if its setup gives a speed of 0.
+- **Saves** are tested for their size, and against stored samples, which show that earlier saves open. The form
+  doesn't depend on the machine, but the samples have been tried on only one kind. It's also only tested that a
+  restore which adds silos remembers which silos have had a packer since their last reading.
+- **The C interface** is tested with up to 1,000 machines of each kind.
 
 ## Where things are
 - silorouter.stet has the plant, its exports and their claims. The other files beside it are parts of that module.

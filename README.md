@@ -103,7 +103,7 @@ These are the calls. The generated header, dist/c/silorouter.h, explains each ty
 
 | Call | What it does |
 |-|-|
-| `silorouter_Plant_new` | Starts an empty, clean plant from its recipes, lines, silos, packers and sensors' error |
+| `silorouter_Plant_new` | Starts a plant, which is taken to be empty and clean, from its recipes, lines, silos, packers and sensors' error |
 | `silorouter_Plant_report` | Records a job, pasta pressed, a level, a packing speed, a breakdown, a repair, a cleaning or a drying time |
 | `silorouter_Plant_plan` | Returns the orders for the next period. Free them with `silorouter_drop_Orders` |
 | `silorouter_Plant_dryer_contents` | Lists what's in a dryer, and where it will go. Free it with `silorouter_drop_ArrivalList` |
@@ -281,8 +281,8 @@ take parts of Stet's standard library on trust, and assume that memory doesn't r
   a packer the product of its silo.
 - **No egg in plain pasta.** Egg marks a line, a silo or a packer until its own cleaning is reported, and
   no order gives plain pasta to one that's marked. Plain pasta that's pressed on a marked line anyway is
-  flagged, and no silo takes a flagged lot. No plan runs an egg job whose pasta would come out ahead of
-  unflagged plain pasta in its dryer.
+  flagged, and no silo takes a flagged lot, so it's scrapped. No plan runs an egg job whose pasta would
+  come out ahead of unflagged plain pasta in its dryer.
 - **Nothing goes missing.** Drying, moisture lost, stored, packed and scrapped always add up to exactly
   what was reported pressed.
 - **A new drying time is for new pasta.** A line starts with its setup's time, and only its own report

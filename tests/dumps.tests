@@ -134,7 +134,7 @@ test "a repair of a silo that isn't broken makes no scrap final" {
   expect bench.plant.books() == books(moisture_lost: 500, stored: 1990, packed: 10)
 }
 
-// A plain model of that silo's books, written from the rules in NOTES.md.
+// A plain model of that silo's books, written from the rules in README.md and NOTES.md.
 data Ledger {
   error: Int,
   expected: Int = 1990,

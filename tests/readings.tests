@@ -126,7 +126,7 @@ test "a false high reading doesn't turn packed pasta into scrap" {
   expect bench.books() == (900, 2000, 100)
 }
 
-// This is decision 11 in NOTES.md.
+// This is the last part of rule 11 in NOTES.md.
 test "a false reading that's corrected in steps leaves the last small one stored, and not scrapped" {
   var bench = partly_packed_plant()
   bench.read_each_minute([1000, 3000, 1030, 1000])

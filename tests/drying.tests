@@ -1,6 +1,6 @@
 // Worked examples of a change of drying time.
 
-import /plant/pasta { Product, hour }
+import /plant/pasta { hour }
 import /plant/reports { Refusal }
 import /plant/setup { LineSetup, Setup }
 import /silorouter { Plant }
